@@ -1,0 +1,41 @@
+# Notes
+
+## Open questions
+The brief is silent on these. Each has the answer that the app gives today.
+
+- **Which shipments does a shortfall affect?** Those that load in a week whose projected stock is below zero. So earlier sailings get their fruit first, and all the shipments of a short week are named, since the app doesn't choose among them.
+- **May the planner cut a shipment to end a shortfall?** No. They can make themselves one of its market's managers, which everyone sees in the history, and which also shows them that market's private notes.
+- **Does a new sailing time move the shipments that are already planned?** No, since that could take a colleague's fruit. Each keeps its loading week, and is marked with the day on which it would now arrive, until its manager plans it again.
+- **When has a shipment sailed?** When its loading week has ended in New Zealand. The plan goes by weeks, so all of this week is still open, even a day of it that has passed.
+- **Does fruit spoil, or come in varieties?** No. A tray keeps until its season ends. To plan Gold and Green apart, give each a season of its own.
+
+## Rules that always hold
+
+### Fruit
+1. A week's projected stock is all that's packed up to the end of that week, less all that's loaded by then.
+2. The trays free in a week are the lowest projected stock from that week onward, or none if that's negative.
+3. Two managers can't both take the same free trays. Planning, changing or cancelling a shipment never makes a week short, and never makes a short week shorter.
+4. A manager can always take the trays that are free. They can also cut, delay or cancel a shipment that hasn't sailed, even while the season is short.
+5. A lower estimate never trims, moves or removes anyone's shipment. It's saved even if it leaves the season short, and the app then names the first short week and the shipments affected.
+6. A shipment loads in the week of its season that holds its arrival day less its sailing time.
+7. Nobody plans a loading in a week that has ended, or changes a shipment that has sailed. If a past week is short, its fruit wasn't all there, so its shipments can still be cut, delayed or cancelled.
+8. Every change to a season, a market or a shipment is written in the history under the name of whoever made it, and the history is never changed.
+
+### People
+| | Sees | Does |
+|-|-|-|
+| A visitor | Only the sign-in form | Nothing. People join by invitation |
+| A market manager | Every season, market and shipment, the history, and their own markets' private notes | Plans, changes and cancels their own markets' shipments |
+| A supply planner | The same, and people's email addresses | Also keeps the seasons, the packing estimates and the markets, says who manages each market, and invites or disables managers |
+| An admin | The same as a planner | Also gives out roles |
+
+9. Only a market's managers can plan, change or cancel its shipments, whatever anyone's role is.
+10. Only a market's managers can read or write the private notes on its shipments.
+11. Only a planner or an admin can change a season, its estimate or a market.
+
+## Other rules
+- Weeks run from Monday to Sunday, and are numbered from the season's first. A season has 1 to 60 of them.
+- Seasons don't share fruit, and may overlap. No two seasons have the same name, and nor do two markets.
+- A season's first Monday never changes, and it can be made longer but not shorter.
+- A season or a market can only be deleted while it has no shipments.
+- A sailing takes 1 to 90 days. A week's packing, or a shipment, is at most 100,000,000 trays.
