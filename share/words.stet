@@ -1,0 +1,11 @@
+// How dates and amounts are written, on the page and in the server's messages alike.
+import time { Date }
+import zone
+import ./calendar { Calendar }
+
+pub fn day_and_year(date: Date) -> Text { zone.format("%-d %b %Y", date.start_of_day()) }
+
+pub fn span(dates: Calendar) -> Text {
+  length = dates.weeks.with_noun("week", "weeks")
+  "{day_and_year(dates.starts)} to {day_and_year(dates.ends())}, {length}"
+}
