@@ -14,11 +14,11 @@ fn is_allowed(user_id: Str, role: Int = 0, make_edit: fn(edit State)) -> Bool {
 test "only staff can set someone else's name" {
   expect is_allowed("ann", current => current.names.put("ann", "Ann"))
   expect not is_allowed("bo", current => current.names.put("ann", "Ann"))
-  expect is_allowed("bo", Role.staff.rank(), current => current.names.put("ann", "Ann"))
+  expect is_allowed("bo", Role.planner.rank(), current => current.names.put("ann", "Ann"))
 }
 
 test "only a planner can change a season" {
   season = Season { name: "Gold", starts: Date { year: 2027, month: 3, day: 1 }, packing: [100] }
-  expect is_allowed("pat", Role.staff.rank(), current => current.seasons.put("gold", season))
+  expect is_allowed("pat", Role.planner.rank(), current => current.seasons.put("gold", season))
   expect not is_allowed("ann", current => current.seasons.put("gold", season))
 }

@@ -1,33 +1,39 @@
 // The first screen, which lists the seasons.
+import icons { Icon }
 import ../../share/words
 import ../../src/account
 import ../../src/seasons
-import ./layout { Field, Layout }
+import ./layout { Shell }
+import ./season_forms { NewSeasonDialog }
 
-view SeasonsScreen() at "/" in Layout {
+view SeasonsScreen() at "/" in Shell {
   live listed = await Server.seasons.list()
-  live is_planner = await Server.account.is_staff()
+  live is_planner = await Server.account.is_planner()
+  var is_adding = false
 
   <header>
-    <h1>"Seasons"</h1>
-    <button on.click={Server.sign_out("/")}>"Sign out"</button>
+    <hgroup>
+      <h1>"Seasons"</h1><p>"Each is one pool of fruit, which every market draws on."</p>
+    </hgroup>
+    if @is_planner {
+      <button class="primary" on.click={@is_adding = true}>
+        <Icon name={icons.plus}/>"New season"
+      </button>
+    }
   </header>
+  if @listed.is_empty() {
+    <p class="empty">
+      if @is_planner {
+        "Start a season, and then enter how many trays will be packed each week."
+      } else {
+        "Your supply planner hasn't started a season yet."
+      }
+    </p>
+  }
   <ul class="list">
     for season in @listed {
       <li><div>{season.name}<small>{words.span(season.calendar)}</small></div></li>
     }
   </ul>
-  if @is_planner {
-    <form
-      on.submit={
-        _ = await Server.seasons.add(form)
-        form.reset()
-      }
-    >
-      <Field label="Name" name="name" required/>
-      <Field label="First Monday" name="starts" type="date" required/>
-      <Field label="Weeks" name="weeks" inputmode="numeric" value="32" required/>
-      <button class="primary">"Add season"</button>
-    </form>
-  }
+  if @is_adding { <NewSeasonDialog on.close={@is_adding = false}/> }
 }
