@@ -1,0 +1,106 @@
+// The arithmetic of promising fruit. The server decides with it, and the page previews with it.
+// Each list has an item for each week of a season.
+
+// The trays that one shipment takes, and the week in which it takes them.
+pub data Load { week: Size, trays: Size }
+
+pub const no_load = Load { week: 0, trays: 0 }
+
+pub fn Load.taken_by(self, week: Int) -> Int {
+  if @week <= week { @trays } else { 0 }
+}
+
+// Returns the stock at the end of each week, which is negative if the week is short.
+pub fn project(packed: [Int], loaded: [Int]) -> List<Int> {
+  require packed.size == loaded.size
+  claim result.size == packed.size
+  claim every week in 0..result.size {
+    result[week] == packed[..week + 1].sum() - loaded[..week + 1].sum()
+  }
+
+  var stock = List<Int>(), on_hand = 0
+  for week in 0..packed.size {
+    on_hand += packed[week] - loaded[week]
+    stock.push(on_hand)
+  }
+
+  stock
+}
+
+// Returns the lowest stock from this week onward, or 0 if that's negative.
+pub fn free(stock: [Int], week: Int) -> Int {
+  require 0 <= week < stock.size
+  claim if any later in week..stock.size { stock[later] < 0 } {
+    result == 0
+  } else {
+    (every later in week..stock.size { result <= stock[later] })
+      and (any later in week..stock.size { result == stock[later] })
+  }
+
+  room(stock, week, no_load)
+}
+
+// Returns the most trays that a shipment can load in this week, if it gives back what it `holds`.
+// In a short week that's still all that it holds, since keeping those makes nothing worse.
+pub fn room(stock: [Int], week: Int, holds: Load) -> Int {
+  require 0 <= week < stock.size
+  claim every later in week..stock.size { result <= spare(stock, later, holds) }
+  claim any later in week..stock.size { result == spare(stock, later, holds) }
+
+  spare(stock, tightest_week(stock, week, holds), holds)
+}
+
+// Returns the first of the weeks from this one onward that limit its room.
+pub fn tightest_week(stock: [Int], week: Int, holds: Load) -> Int {
+  require 0 <= week < stock.size
+  claim week <= result < stock.size
+  claim every later in week..stock.size {
+    spare(stock, result, holds) <= spare(stock, later, holds)
+  }
+
+  var tightest = week
+  for later in week..stock.size {
+    if spare(stock, later, holds) < spare(stock, tightest, holds) { tightest = later }
+  }
+
+  tightest
+}
+
+fn spare(stock: [Int], week: Int, holds: Load) -> Int { max(0, stock[week]) + holds.taken_by(week) }
+
+pub fn first_short_week(stock: [Int]) -> Size? {
+  claim if result is some(week) { week < stock.size and stock[week] < 0 }
+  claim every earlier in 0..(result else stock.size) { stock[earlier] >= 0 }
+
+  stock.find_where(trays => trays < 0)
+}
+
+// Whether a change has made no week short, and no short week shorter.
+pub fn starves_nobody(before: [Int], after: [Int]) -> Bool {
+  claim result
+    == (before.size == after.size
+      and every week in 0..after.size { after[week] >= 0 or after[week] >= before[week] })
+
+  if before.size != after.size { return false }
+  for week, trays in after {
+    if trays < min(0, before[week]) { return false }
+  }
+
+  true
+}
+
+// `room` is neither too generous nor too mean. A load fits in it exactly when it starves nobody.
+pub proof fn room_is_exact(before: [Int], after: [Int], held: Load, wanted: Load) {
+  require wanted.week < before.size and after.size == before.size
+  require every week in 0..after.size {
+    after[week] == before[week] + held.taken_by(week) - wanted.taken_by(week)
+  }
+
+  claim starves_nobody(before, after) == (wanted.trays <= room(before, wanted.week, held))
+}
+
+// However short the season is, there's room to cut a shipment or to delay it.
+pub proof fn giving_way_fits(stock: [Int], held: Load, wanted: Load) {
+  require held.week <= wanted.week < stock.size and wanted.trays <= held.trays
+  claim wanted.trays <= room(stock, wanted.week, held)
+}
