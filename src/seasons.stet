@@ -3,6 +3,7 @@ import calls
 import unicode
 import server/backend { Staff, Tx, User }
 import ../share/calendar { Calendar, Monday, WeekCount }
+import ./history
 import ./state { Name, Season, State }
 
 pub data ListedSeason { key id: Text, name: Text, calendar: Calendar }
@@ -27,6 +28,7 @@ export mutation add(
   id = tx.new_id()
   check_name_is_free(db, id, name)
   db.seasons.insert(id, Season { name, starts, packing: List.filled(weeks, 0) })
+  history.record(edit db, edit tx, name, "started the season {name}.")
   id
 }
 

@@ -22,10 +22,15 @@ pub data Season { name: Name, starts: Monday, packing: Packing }
 
 pub fn Season.calendar(self) -> Calendar { Calendar { starts: @starts, weeks: @packing.size } }
 
+// One line of the history. `subject` is a season's or a market's name as it was then, and `text`
+// completes a sentence that begins with the author's name.
+pub data Entry { at: Moment, author_id: Text, subject: Text, text: Text }
+
 pub type State {
   // By user id. Show these to others, and not email addresses.
   pub names: store.Table<Text, UserName> = store.Table(),
   pub seasons: store.Table<Text, Season> = store.Table(),  // by id
+  pub history: store.Table<Text, Entry> = store.Table(),   // by id, so the oldest is first
 }
 
 pub State is store.Tables
@@ -52,16 +57,26 @@ pub State is saved_state.Stored {
   // nothing is saved. To add a rule, copy one of these, and test it in state.tests.
   fn rules(before: State, after: State, edit tx: saved_state.Tx) {
     // A new table won't compile until it's listed here. Give it a rule, or write `name: _`.
-    State { names, seasons } = after
+    State { names, seasons, history } = after
 
     only_own_name = names.all_changes(before.names, (member_id, _, _) => member_id == tx.user_id)
     tx.guard_rule(
-      "only staff can set someone else's name",
+      "only a planner can set someone else's name",
       only_own_name or tx.role >= Role.planner.rank(),
     )
 
-    planners_only =
-      tx.role >= Role.planner.rank() or seasons.all_changes(before.seasons, (_, _, _) => false)
-    tx.guard_rule("only a planner can change a season", planners_only)
+    same_seasons = seasons.all_changes(before.seasons, (_, _, _) => false)
+    tx.guard_rule(
+      "only a planner can change a season",
+      same_seasons or tx.role >= Role.planner.rank(),
+    )
+
+    is_recorded = same_seasons or history.size() > before.history.size()
+    is_signed = history.all_new_values(before.history, it => it.author_id, id => id == tx.user_id)
+    tx.guard_rule(
+      "every change is in the history, under its author's name",
+      is_recorded and is_signed,
+    )
+    tx.guard_rule("the history is never changed", history.all_old_rows(before.history, _ => false))
   }
 }

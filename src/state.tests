@@ -2,23 +2,55 @@
 // would notice if a rule were weakened or removed. The same works for a rule that you add.
 import time { Date }
 
-// Returns whether the rules let `user_id` make this edit.
-fn is_allowed(user_id: Str, role: Int = 0, make_edit: fn(edit State)) -> Bool {
-  before = State {}
-  var after = copy before, tx = saved_state.fake_tx(user_id, Moment.epoch(), role)
+// Returns the name of the rule that this edit breaks, if any.
+fn broken_rule(user_id: Str, role: Role, make_edit: fn(edit State)) -> Text? {
+  before = sample_state()
+  var after = copy before, tx = saved_state.fake_tx(user_id, march(10).start_of_day(), role.rank())
+  after.history.put("2", entry_by(user_id))
   make_edit(edit after)
   saved_state.run_rules(before, after, edit tx)
-  tx.broken_rule is none  // It's an Error, whose text() is the rule's message, or else its name.
+  tx.broken_rule.map(rule => "{rule.text()}")
 }
 
-test "only staff can set someone else's name" {
-  expect is_allowed("ann", current => current.names.put("ann", "Ann"))
-  expect not is_allowed("bo", current => current.names.put("ann", "Ann"))
-  expect is_allowed("bo", Role.planner.rank(), current => current.names.put("ann", "Ann"))
+fn sample_state() -> State {
+  var sample = State {}
+  sample.seasons.put("gold", gold([100, 100, 0, 50]))
+  sample.history.put("1", entry_by("pat"))
+  sample
+}
+
+fn march(day: time.Day) -> Date { Date { year: 2027, month: 3, day } }
+fn gold(packing: Packing) -> Season { Season { name: "Gold", starts: march(1), packing } }
+
+fn entry_by(author_id: Str) -> Entry {
+  Entry { at: Moment.epoch(), author_id, subject: "Gold", text: "did something." }
+}
+
+test "only a planner can set someone else's name" {
+  expect broken_rule("ann", :manager, db => db.names.put("ann", "Ann")) is none
+  expect broken_rule("pat", :planner, db => db.names.put("ann", "Ann")) is none
+  expect broken_rule("bo", :manager, db => db.names.put("ann", "Ann"))
+    == "only a planner can set someone else's name"
 }
 
 test "only a planner can change a season" {
-  season = Season { name: "Gold", starts: Date { year: 2027, month: 3, day: 1 }, packing: [100] }
-  expect is_allowed("pat", Role.planner.rank(), current => current.seasons.put("gold", season))
-  expect not is_allowed("ann", current => current.seasons.put("gold", season))
+  lower = gold([100, 10, 0, 50])
+  expect broken_rule("pat", :planner, db => db.seasons.put("gold", lower)) is none
+  expect broken_rule("ann", :manager, db => db.seasons.put("gold", lower))
+    == "only a planner can change a season"
+}
+
+test "every change is in the history, under its author's name" {
+  rule = "every change is in the history, under its author's name"
+  expect broken_rule("pat", :planner, db => db.history.put("2", entry_by("ann"))) == rule
+  unrecorded = broken_rule("pat", :planner, db => {
+    db.seasons.put("gold", gold([100, 10, 0, 50]))
+    db.history.remove("2")
+  })
+
+  expect unrecorded == rule
+}
+
+test "the history is never changed" {
+  expect broken_rule("pat", :admin, db => db.history.remove("1")) == "the history is never changed"
 }

@@ -1,0 +1,28 @@
+// Who changed what, and when. Everyone may read it, so nothing private goes in it.
+import server/backend { Tx, User }
+import ./account
+import ./state { Entry, State }
+
+pub data Change { key id: Text, at: Moment, author: Text, subject: Text, text: Text }
+
+// `next` is what to pass as `before` for the following page, if there is one.
+pub data Changes { items: List<Change>, next: Text? }
+
+const page_size = 50
+
+// Gives the newest first.
+export query list(_user: User, db: State, before: Text?) -> Changes {
+  page = db.history.all().reversed().page(before else "", page_size, (id, entry) => Change {
+    id,
+    at: entry.at,
+    author: account.name_of(db, entry.author_id),
+    subject: entry.subject,
+    text: entry.text,
+  })
+
+  Changes { items: page.items, next: page.next }
+}
+
+pub fn record(edit db: State, edit tx: Tx, subject: Str, text: Str) {
+  db.history.insert(tx.new_id(), Entry { at: tx.now, author_id: tx.user_id, subject, text })
+}
