@@ -4,6 +4,7 @@ import time { Date }
 pub const max_weeks = 60
 
 pub type WeekCount = Int where 1 <= it <= max_weeks, "A season has from 1 to 60 weeks."
+pub type SailingDays = Int where 1 <= it <= 90, "A sailing takes from 1 to 90 days."
 
 pub type Monday = Date
   where 2000 <= it.year <= 2200 and it.monday() == it,

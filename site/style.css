@@ -5,6 +5,8 @@
 
 .logo { width: 1.75rem; height: 1.75rem; flex: none }
 .short-form { max-width: 26rem }
+.tight { --gap: 0.375rem }
+footer > .aside { margin-inline-end: auto }
 .pair { display: grid; grid-template-columns: repeat(auto-fit, minmax(9rem, 1fr)); gap: 1rem }
 
 /* Signing in */

@@ -13,6 +13,7 @@ test "each route keeps users apart" with scenarios {
   access_test.run(play, set_up_users, [
     :shared("/_calls/reset/*"),
     :shared("/_calls/seasons/list"),
+    :shared("/_calls/markets/list"),
     :shared("/_calls/history/list"),
   ])
 }
@@ -49,7 +50,11 @@ fn set_up_users(name: Str) -> Customer {
   Customer {
     people: [user],
     staff: [copy admin, copy clerk],  // They may see every user's data.
-    staff_only: ["/_calls/people/*", "/_calls/seasons/add"],
+    staff_only: [
+      "/_calls/people/*",
+      "/_calls/seasons/add",
+      "/_calls/markets/* except /_calls/markets/list",
+    ],
     refused: [(signed_out, "/_calls/account/my_name"), (clerk, only_for_admins)],
     leavers: [(leaver, admin.new_call(Server.people.set_disabled(leaver_id, true)))],
   }

@@ -33,9 +33,8 @@ export mutation add(
 }
 
 fn check_name_is_free(db: State, id: Str, name: Str) {
-  for row in db.seasons.all() {
-    if row.key() != id and unicode.name_key(row.value().name) == unicode.name_key(name) {
-      fail calls.invalid("There's already a season with that name.", field: "name")
-    }
+  if db.seasons.find(it => it.name, unicode.name_key(name)) is some((other_id, _))
+      and other_id != id {
+    fail calls.invalid("There's already a season with that name.", field: "name")
   }
 }

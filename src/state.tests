@@ -15,6 +15,7 @@ fn broken_rule(user_id: Str, role: Role, make_edit: fn(edit State)) -> Text? {
 fn sample_state() -> State {
   var sample = State {}
   sample.seasons.put("gold", gold([100, 100, 0, 50]))
+  sample.markets.put("japan", Market { name: "Japan", sailing_days: 14, manager_ids: ["ann"] })
   sample.history.put("1", entry_by("pat"))
   sample
 }
@@ -38,6 +39,13 @@ test "only a planner can change a season" {
   expect broken_rule("pat", :planner, db => db.seasons.put("gold", lower)) is none
   expect broken_rule("ann", :manager, db => db.seasons.put("gold", lower))
     == "only a planner can change a season"
+}
+
+test "only a planner can change a market" {
+  taken_over = Market { name: "Japan", sailing_days: 14, manager_ids: ["bo"] }
+  expect broken_rule("pat", :planner, db => db.markets.put("japan", taken_over)) is none
+  expect broken_rule("bo", :manager, db => db.markets.put("japan", taken_over))
+    == "only a planner can change a market"
 }
 
 test "every change is in the history, under its author's name" {

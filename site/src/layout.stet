@@ -40,6 +40,9 @@ pub view Shell(children: view()) in Layout {
         <a href="/" aria-current={if @area == "seasons" { "page" }}>
           <Icon name={icons.calendar_range}/>"Seasons"
         </a>
+        <a href="/markets" aria-current={if @area == "markets" { "page" }}>
+          <Icon name={icons.globe}/>"Markets"
+        </a>
         <a href="/history" aria-current={if @area == "history" { "page" }}>
           <Icon name={icons.history}/>"History"
         </a>

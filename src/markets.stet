@@ -1,0 +1,104 @@
+// The overseas markets, with their sailing times and their managers.
+import calls { Edit, Seen }
+import fields
+import unicode
+import server/backend { Staff, Tx, User }
+import ../share/calendar { SailingDays }
+import ./access
+import ./account
+import ./history
+import ./state { Market, Name, State }
+
+pub data MarketDetails { name: Name, sailing_days: SailingDays, manager_ids: List<Text> }
+pub data ListedMarket { key id: Text, details: MarketDetails, managers: Text, is_mine: Bool }
+
+pub ListedMarket is fields.Fields
+
+fn details_of(market: Market) -> MarketDetails {
+  Market { name, sailing_days, manager_ids } = market
+  MarketDetails { name, sailing_days, manager_ids }
+}
+
+pub fn manager_names(db: State, market: Market) -> Text {
+  market.manager_ids.map(id => account.name_of(db, id)).join(", ")
+}
+
+export query list(user: User, db: State) -> List<ListedMarket> {
+  listed = db.markets.all().to_list().map(((id, market)) => ListedMarket {
+    id,
+    details: details_of(market),
+    managers: manager_names(db, market),
+    is_mine: db.manages(user.id, id),
+  })
+
+  listed.sorted_by(market => unicode.lower(market.details.name))
+}
+
+// Returns the new market's id.
+export mutation add(_: Staff, edit db: State, edit tx: Tx, details: MarketDetails) -> Text {
+  id = tx.new_id()
+  market = checked(db, tx, id, details)
+  history.record(edit db, edit tx, market.name, "added the market {describe(db, market)}.")
+  db.markets.insert(id, market)
+  id
+}
+
+// The shipments that are already planned keep their loading weeks.
+export mutation update(
+  _: Staff,
+  edit db: State,
+  edit tx: Tx,
+  id: Text,
+  change: Edit<MarketDetails>,
+) -> MarketDetails {
+  saved = access.market(db, id)
+  market = checked(db, tx, id, change.over(details_of(saved)))
+  if market != saved {
+    text = "changed {describe(db, saved)} to {describe(db, market)}."
+    history.record(edit db, edit tx, market.name, text)
+    db.markets.put(id, market)
+  }
+
+  details_of(market)
+}
+
+export mutation delete(_: Staff, edit db: State, edit tx: Tx, id: Text, seen: Seen<MarketDetails>) {
+  market = access.market(db, id)
+  seen.check_unchanged(details_of(market))
+  db.markets.remove(id)
+  history.record(edit db, edit tx, market.name, "deleted the market {market.name}.")
+}
+
+// For someone whose account is about to be removed.
+pub fn drop_manager(edit db: State, edit tx: Tx, user_id: Str) {
+  name = account.name_of(db, user_id)
+  for (id, market) in db.markets.all().to_list() {
+    if not market.manager_ids.has(user_id) { continue }
+    db.markets.put(id, Market {
+      ..market,
+      manager_ids: market.manager_ids.filter(it => it != user_id),
+    })
+
+    history.record(edit db, edit tx, market.name, "took {name} off {market.name}.")
+  }
+}
+
+fn checked(db: State, tx: Tx, id: Str, details: MarketDetails) -> Market {
+  MarketDetails { name, sailing_days, manager_ids } = details
+  if db.markets.find(it => it.name, unicode.name_key(name)) is some((other_id, _))
+      and other_id != id {
+    fail calls.invalid("There's already a market with that name.", field: "name")
+  }
+
+  if manager_ids.any(it => tx.members.get(it) is none)
+      or Set.of(manager_ids).size < manager_ids.size {
+    fail calls.invalid("Choose each manager once, from the people who have an account.")
+  }
+
+  Market { name, sailing_days, manager_ids }
+}
+
+fn describe(db: State, market: Market) -> Text {
+  managers: Text = if market.manager_ids.is_empty() { "nobody" } else { manager_names(db, market) }
+  "{market.name} ({market.sailing_days.with_noun("day", "days")}, managed by {managers})"
+}

@@ -1,0 +1,74 @@
+import test_tabs { css, role }
+import server/scenarios
+import ./account { signed_in }
+import ./history { latest_change }
+import ./main { play }
+import ./people { id_of, invited }
+
+with scenarios
+
+fn japan(manager_ids: List<Text>) -> MarketDetails {
+  MarketDetails { name: "Japan", sailing_days: 14, manager_ids }
+}
+
+test "a planner adds a market, gives it a manager, edits it and deletes it" with test_tabs {
+  play(() => {
+    (ann, _) = invited("ann")
+    tab = signed_in("admin").open_tab("/markets")
+    tab.click("New market")
+    tab.type("Name", "Japan")
+    tab.type("Sailing time in days", "0")
+    tab.type("Managers", "an")
+    tab.click(role(:option, "ann"))
+    tab.click("Add market")
+    expect tab.is_visible("A sailing takes from 1 to 90 days.")
+    tab.type("Sailing time in days", "14")
+    tab.click("Add market")
+    expect ann.open_tab("/markets").texts(css("tbody td")) == ["Japan Yours", "ann", "14", ""]
+
+    tab.click("Edit Japan")
+    tab.type("Sailing time in days", "16")
+    tab.click("Save")
+    expect latest_change(ann)
+      == "Admin changed Japan (14 days, managed by ann) to Japan (16 days, managed by ann)."
+    tab.click("Edit Japan")
+    tab.click("Delete market")
+    tab.click("Delete")
+    expect ann.send(Server.markets.list()).is_empty()
+  })
+}
+
+test "a manager can't add, change or delete a market, even their own" {
+  play(() => {
+    (ann, ann_id) = invited("ann")
+    details = japan([ann_id])
+    id = signed_in("admin").send(Server.markets.add(details))
+    expect ann.send(Server.markets.add(details)) fails e and e.kind is :forbidden
+    expect ann.send(Server.markets.update(id, Edit.of(details, japan([])))) fails e
+      and e.kind is :forbidden
+    expect ann.send(Server.markets.delete(id, Seen.of(details))) fails e and e.kind is :forbidden
+  })
+}
+
+test "a market needs a name of its own, and managers who exist" {
+  play(() => {
+    planner = signed_in("admin")
+    expect planner.send(Server.markets.add(japan(["ghost"]))) fails e
+      and e.message.contains("who have an account")
+    _ = planner.send(Server.markets.add(japan([])))
+    expect planner.send(Server.markets.add(MarketDetails { ..japan([]), name: "japan" })) fails e
+      and e.message == "There's already a market with that name."
+  })
+}
+
+test "withdrawing an invitation takes that person off their markets" {
+  play(() => {
+    planner = signed_in("admin")
+    planner.send(Server.people.invite("cy", "cy@example.com", :manager))
+    cy_id = id_of(planner, "cy")
+    _ = planner.send(Server.markets.add(japan([cy_id])))
+    planner.send(Server.people.withdraw(cy_id))
+    expect planner.send(Server.markets.list())[0].details == japan([])
+    expect latest_change(planner) == "Admin took cy off Japan."
+  })
+}
