@@ -4,8 +4,12 @@ import unicode
 import server/members
 import server/saved_state
 import server/store
+import ../share/booking { Booking }
 import ../share/calendar { Calendar, Monday, SailingDays, max_weeks }
+import ../share/stock
 import ./roles { Role }
+import ./rules
+import ./today
 
 // A form shows the message that follows each `where`.
 pub type UserName = Text
@@ -22,6 +26,8 @@ pub type Packing = List<Packed> where 1 <= it.size <= max_weeks
 pub data Season { name: Name, starts: Monday, packing: Packing }
 
 pub fn Season.calendar(self) -> Calendar { Calendar { starts: @starts, weeks: @packing.size } }
+
+pub fn Season.week_at(self, now: Moment) -> Int { @calendar().week_of(today.in_new_zealand(now)) }
 
 pub data SeasonIndexes { name: store.Index<Text> }
 
@@ -41,6 +47,20 @@ pub MarketIndexes is store.Indexes<Text, Market> {
   }
 }
 
+pub data Shipment { season_id: Text, market_id: Text, week: Size, booking: Booking }
+
+// Its key in `State.loaded`.
+pub fn Shipment.slot(self) -> (Text, Int) { (@season_id, @week) }
+
+pub data ShipmentIndexes { season: store.Index<Text>, market: store.Index<Text> }
+
+pub ShipmentIndexes is store.Indexes<Text, Shipment> {
+  fn add_keys(edit self, _id: Text, shipment: Shipment) {
+    @season.add(shipment.season_id)
+    @market.add(shipment.market_id)
+  }
+}
+
 // One line of the history. `subject` is a season's or a market's name as it was then, and `text`
 // completes a sentence that begins with the author's name.
 pub data Entry { at: Moment, author_id: Text, subject: Text, text: Text }
@@ -50,6 +70,9 @@ pub type State {
   pub names: store.Table<Text, UserName> = store.Table(),
   pub seasons: store.Table<Text, Season, store.InMemory, SeasonIndexes> = store.Table(),
   pub markets: store.Table<Text, Market, store.InMemory, MarketIndexes> = store.Table(),
+  pub shipments: store.Table<Text, Shipment, store.InMemory, ShipmentIndexes> = store.Table(),
+  // The trays that the shipments load, by season id and week.
+  pub loaded: store.Table<(Text, Int), Int> = store.Table(),
   pub history: store.Table<Text, Entry> = store.Table(),  // by id, so the oldest is first
 }
 
@@ -61,6 +84,28 @@ pub fn State.manages(self, user_id: Str, market_id: Str) -> Bool {
     == (@markets.row(market_id) is some(row) and any id in row.manager_ids { id == user_id })
 
   @markets.get(market_id) is some(market) and market.manager_ids.has(user_id)
+}
+
+// Returns the trays that are loaded in each of a season's first weeks.
+pub fn State.loading(self, season_id: Str, weeks: Size) -> List<Int> {
+  List.filled_by(weeks, week => @loaded.get((season_id, week)) else 0)
+}
+
+// Returns each week's projected stock. A season that doesn't exist has no weeks.
+pub fn State.stock(self, season_id: Str) -> List<Int> {
+  season = @seasons.get(season_id) else return []
+  stock.project(season.packing, @loading(season_id, season.packing.size))
+}
+
+pub fn State.week_has_ended(self, shipment: Shipment, now: Moment) -> Bool {
+  @seasons.get(shipment.season_id) is some(season) and shipment.week < season.week_at(now)
+}
+
+// In a short week the fruit wasn't all there, so its shipments stay open to be put right.
+pub fn State.has_sailed(self, shipment: Shipment, now: Moment) -> Bool {
+  @week_has_ended(shipment, now)
+    and @stock(shipment.season_id).get(shipment.week) is some(trays)
+    and trays >= 0
 }
 
 pub const database = saved_state.Database<State>.new()
@@ -85,32 +130,60 @@ pub State is saved_state.Stored {
   // nothing is saved. To add a rule, copy one of these, and test it in state.tests.
   fn rules(before: State, after: State, edit tx: saved_state.Tx) {
     // A new table won't compile until it's listed here. Give it a rule, or write `name: _`.
-    State { names, seasons, markets, history } = after
+    State { names, seasons, markets, shipments, loaded: _, history } = after
+    is_planner = tx.role >= Role.planner.rank()
+    same_seasons = seasons.all_changes(before.seasons, (_, _, _) => false)
+    same_markets = markets.all_changes(before.markets, (_, _, _) => false)
+    same_shipments = shipments.all_changes(before.shipments, (_, _, _) => false)
 
     only_own_name = names.all_changes(before.names, (member_id, _, _) => member_id == tx.user_id)
-    tx.guard_rule(
-      "only a planner can set someone else's name",
-      only_own_name or tx.role >= Role.planner.rank(),
-    )
+    tx.guard_rule("only a planner can set someone else's name", only_own_name or is_planner)
+    tx.guard_rule("only a planner can change a season", same_seasons or is_planner)
+    tx.guard_rule("only a planner can change a market", same_markets or is_planner)
 
-    same_seasons = seasons.all_changes(before.seasons, (_, _, _) => false)
-    tx.guard_rule(
-      "only a planner can change a season",
-      same_seasons or tx.role >= Role.planner.rank(),
-    )
+    weeks_stay = rules.seasons_keep_their_weeks(before, after)
+    tx.guard_rule("a season keeps the weeks that it has", weeks_stay)
 
-    same_markets = markets.all_changes(before.markets, (_, _, _) => false)
-    tx.guard_rule(
-      "only a planner can change a market",
-      same_markets or tx.role >= Role.planner.rank(),
-    )
+    only_own = rules.only_own_shipments(before, after, tx.user_id)
+    tx.guard_rule("only a market's managers can change its shipments", only_own)
 
-    is_recorded = (same_seasons and same_markets) or history.size() > before.history.size()
+    nobody_starved = rules.nobody_is_starved(before, after)
+    tx.guard_rule("nobody takes trays that aren't free", nobody_starved)
+    tx.guard_rule("a new estimate changes no shipment", same_seasons or same_shipments)
+
+    past_stays = rules.the_past_is_kept(before, after, tx.now)
+    tx.guard_rule("nobody ships in the past, or changes what has sailed", past_stays)
+
+    is_recorded =
+      (same_seasons and same_markets and same_shipments) or history.size() > before.history.size()
     is_signed = history.all_new_values(before.history, it => it.author_id, id => id == tx.user_id)
     tx.guard_rule(
       "every change is in the history, under its author's name",
       is_recorded and is_signed,
     )
     tx.guard_rule("the history is never changed", history.all_old_rows(before.history, _ => false))
+  }
+
+  // A release also tests these on the rows that it starts with.
+  fn invariants(before: State, after: State, edit checks: saved_state.Checks) {
+    adds_up = after.shipments.totals_match(
+      before.shipments,
+      key: shipment => shipment.slot(),
+      amount: shipment => shipment.booking.trays,
+      totals: after.loaded,
+      totals_before: before.loaded,
+      total: trays => trays,
+    )
+    checks.guard_rule("a week loads the sum of its shipments", adds_up)
+
+    counted_back = after.shipments.all_new_values(
+      before.shipments,
+      it => it,
+      it => rules.is_counted_back(after, it),
+    )
+    checks.guard_rule("a shipment loads in the week that it's counted back to", counted_back)
+
+    no_orphans = rules.nothing_is_orphaned(before, after)
+    checks.guard_rule("a shipment's season and market exist", no_orphans)
   }
 }

@@ -1,6 +1,8 @@
 // These tests break each rule in `State.rules` on purpose. The mutations never do, so nothing else
 // would notice if a rule were weakened or removed. The same works for a rule that you add.
 import time { Date }
+import ../share/booking { Trays }
+import ../share/calendar { days_after }
 
 // Returns the name of the rule that this edit breaks, if any.
 fn broken_rule(user_id: Str, role: Role, make_edit: fn(edit State)) -> Text? {
@@ -12,12 +14,31 @@ fn broken_rule(user_id: Str, role: Role, make_edit: fn(edit State)) -> Text? {
   tx.broken_rule.map(rule => "{rule.text()}")
 }
 
+// Ann manages Japan and Bo manages Spain. Ann has 30 trays that sailed in the first week, and 150
+// to load in the third. So the stock is [70, 170, 20, 70], and it's now the second week.
 fn sample_state() -> State {
   var sample = State {}
   sample.seasons.put("gold", gold([100, 100, 0, 50]))
   sample.markets.put("japan", Market { name: "Japan", sailing_days: 14, manager_ids: ["ann"] })
+  sample.markets.put("spain", Market { name: "Spain", sailing_days: 14, manager_ids: ["bo"] })
+  force(edit sample, "sailed", "japan", week: 0, trays: 30)
+  force(edit sample, "later", "japan", week: 2, trays: 150)
   sample.history.put("1", entry_by("pat"))
   sample
+}
+
+// Saves a shipment without any of a mutation's checks.
+fn force(edit db: State, id: Str, market_id: Str, week: Size, trays: Trays) {
+  remove(edit db, id)
+  booking = Booking { arrives: days_after(march(15), week * 7), sailing_days: 14, trays }
+  db.shipments.put(id, Shipment { season_id: "gold", market_id, week, booking })
+  db.loaded.put(("gold", week), (db.loaded.get(("gold", week)) else 0) + trays)
+}
+
+fn remove(edit db: State, id: Str) {
+  shipment = db.shipments.get(id) else return
+  db.shipments.remove(id)
+  _ = db.loaded.update(shipment.slot(), trays => { trays -= shipment.booking.trays })
 }
 
 fn march(day: time.Day) -> Date { Date { year: 2027, month: 3, day } }
@@ -61,4 +82,63 @@ test "every change is in the history, under its author's name" {
 
 test "the history is never changed" {
   expect broken_rule("pat", :admin, db => db.history.remove("1")) == "the history is never changed"
+}
+
+test "a season keeps the weeks that it has" {
+  changed = each(gold([100, 100, 0]), Season { ..gold([100, 100, 0, 50]), starts: march(8) })
+  expect broken_rule("pat", :planner, db => db.seasons.put("gold", changed))
+    == "a season keeps the weeks that it has"
+}
+
+test "only a market's managers can change its shipments" {
+  (rule, role) =
+    ("only a market's managers can change its shipments", each(Role.manager, Role.admin))
+  expect broken_rule("ann", role, db => remove(edit db, "later")) is none
+  expect broken_rule("bo", role, db => remove(edit db, "later")) == rule
+  expect broken_rule("bo", role, db => force(edit db, "later", "spain", 2, 150)) == rule
+  expect broken_rule("bo", role, db => force(edit db, "new", "japan", 2, 1)) == rule
+}
+
+test "nobody takes trays that aren't free" {
+  expect broken_rule("bo", :manager, db => force(edit db, "new", "spain", 1, 20)) is none
+  expect broken_rule("bo", :manager, db => force(edit db, "new", "spain", 1, 21))
+    == "nobody takes trays that aren't free"
+}
+
+test "a new estimate changes no shipment, even the planner's own" {
+  trimmed = broken_rule("ann", :planner, db => {
+    db.seasons.put("gold", gold([100, 50, 0, 50]))
+    force(edit db, "later", "japan", 2, 120)
+  })
+
+  expect trimmed == "a new estimate changes no shipment"
+}
+
+test "nobody ships in the past, or changes what has sailed" {
+  rule = "nobody ships in the past, or changes what has sailed"
+  expect broken_rule("ann", :manager, db => force(edit db, "new", "japan", 0, 1)) == rule
+  expect broken_rule("ann", :manager, db => force(edit db, "later", "japan", 0, 1)) == rule
+  expect broken_rule("ann", :manager, db => remove(edit db, "sailed")) == rule
+}
+
+test "a week loads the sum of its shipments" {
+  expect broken_rule("ann", :manager, db => db.loaded.put(("gold", 2), 0))
+    == "a week loads the sum of its shipments"
+}
+
+test "a shipment loads in the week that it's counted back to" {
+  rule = "a shipment loads in the week that it's counted back to"
+  expect broken_rule("ann", :manager, db => force(edit db, "later", "japan", 4, 150)) == rule
+  slower = broken_rule("ann", :manager, db => {
+    _ = db.shipments.update("later", it => { it.booking.sailing_days = 15 })
+  })
+
+  expect slower == rule
+}
+
+test "a shipment's season and market exist" {
+  rule = "a shipment's season and market exist"
+  expect broken_rule("pat", :planner, db => db.markets.remove("spain")) is none
+  expect broken_rule("pat", :planner, db => db.markets.remove("japan")) == rule
+  expect broken_rule("pat", :planner, db => db.seasons.remove("gold")) == rule
 }

@@ -1,0 +1,14 @@
+// What a manager asks for.
+import time { Date }
+import ./calendar { Calendar, Day, SailingDays, days_after }
+
+pub type Trays = Int where 1 <= it <= 100_000_000, "Enter a whole number from 1 to 100,000,000."
+
+// This keeps the sailing time that it was counted back with, since the market's may change.
+pub data Booking { arrives: Day, sailing_days: SailingDays, trays: Trays }
+
+pub fn Booking.sails(self) -> Date { days_after(@arrives, -@sailing_days) }
+
+pub fn Booking.loading_week(self, calendar: Calendar) -> Int {
+  calendar.count_back(@arrives, @sailing_days)
+}

@@ -1,0 +1,54 @@
+// The tests behind `State.rules` that take more than a line. Each compares the State before a
+// change with the State after it.
+import ../share/stock
+import ./state { Shipment, State }
+
+pub fn seasons_keep_their_weeks(before: State, after: State) -> Bool {
+  after.seasons.all_changes(before.seasons, (_, old_season, new_season) => {
+    (some(was), some(now)) = (old_season, new_season) else return true
+    now.starts == was.starts and now.packing.size >= was.packing.size
+  })
+}
+
+pub fn only_own_shipments(before: State, after: State, user_id: Str) -> Bool {
+  after.shipments.all_old_rows(before.shipments, it => before.manages(user_id, it.market_id))
+    and after.shipments.all_new_values(
+      before.shipments,
+      it => it.market_id,
+      id => before.manages(user_id, id),
+    )
+}
+
+// An invariant ties `loaded` to the shipments, so no shipment can take trays without changing it.
+pub fn nobody_is_starved(before: State, after: State) -> Bool {
+  after.loaded.all_changes(before.loaded, ((season_id, _), _, _) => {
+    stock.starves_nobody(before.stock(season_id), after.stock(season_id))
+  })
+}
+
+pub fn the_past_is_kept(before: State, after: State, now: Moment) -> Bool {
+  after.shipments.all_changes(before.shipments, (_, was, shipment) => {
+    if was is some(saved) and before.has_sailed(saved, now) { return false }
+    planned = shipment else return true
+    not before.week_has_ended(planned, now) or was?.slot() == planned.slot()
+  })
+}
+
+pub fn is_counted_back(db: State, shipment: Shipment) -> Bool {
+  db.seasons.get(shipment.season_id) is some(season)
+    and shipment.week == shipment.booking.loading_week(season.calendar())
+    and shipment.week < season.packing.size
+}
+
+pub fn nothing_is_orphaned(before: State, after: State) -> Bool {
+  State { seasons, markets, shipments, .. } = after
+  shipments.all_new_values(before.shipments, it => it.market_id, id => markets.has(id))
+    and markets.all_changes(
+      before.markets,
+      (id, _, _) => markets.has(id) or shipments.count_by(it => it.market, id) == 0,
+    )
+    and seasons.all_changes(
+      before.seasons,
+      (id, _, _) => seasons.has(id) or shipments.count_by(it => it.season, id) == 0,
+    )
+}
