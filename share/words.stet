@@ -3,6 +3,13 @@ import time { Date }
 import zone
 import ./calendar { Calendar }
 
+pub fn trays(count: Int) -> Text {
+  if count == 1 { "1 tray" } else { "{count.with_commas()} trays" }
+}
+
+pub fn days(count: Int) -> Text { count.with_noun("day", "days") }
+pub fn week(dates: Calendar, index: Int) -> Text { "week {index + 1} ({day(dates.monday(index))})" }
+pub fn day(date: Date) -> Text { zone.format("%-d %b", date.start_of_day()) }
 pub fn day_and_year(date: Date) -> Text { zone.format("%-d %b %Y", date.start_of_day()) }
 
 pub fn span(dates: Calendar) -> Text {

@@ -1,8 +1,33 @@
 // Who may do what. Everyone who is signed in may read the plan, and an export that takes `Staff` is
 // only for planners and admins.
 import calls
-import ./state { Market, State }
+import ./state { Market, Season, Shipment, State }
+
+pub fn season(db: State, id: Str) -> Season {
+  db.seasons.get(id) else fail calls.not_found("There's no such season. It may have been deleted.")
+}
 
 pub fn market(db: State, id: Str) -> Market {
   db.markets.get(id) else fail calls.not_found("There's no such market. It may have been deleted.")
+}
+
+// No role stands in for being one of a market's managers, not even an admin's.
+pub fn own_market(db: State, user_id: Str, id: Str) -> Market {
+  found = market(db, id)
+  if not db.manages(user_id, id) {
+    fail calls.forbidden("Only {found.name}'s managers can plan or change its shipments.")
+  }
+
+  found
+}
+
+// Returns a shipment that this user may still change or cancel.
+pub fn own_open_shipment(db: State, user_id: Str, now: Moment, id: Str) -> Shipment {
+  shipment = db.shipments.get(id) else fail calls.not_found("That shipment has been cancelled.")
+  _ = own_market(db, user_id, shipment.market_id)
+  if db.has_sailed(shipment, now) {
+    fail calls.invalid("That shipment has sailed, so it can't be changed.")
+  }
+
+  shipment
 }

@@ -1,21 +1,22 @@
+import calls { Edit }
 import server/access_test { Customer }
 import server/scenarios { anonymous }
 import server/two_worlds
 import ./account { signed_in }
+import ./board { march, to_japan }
 import ./main { play }
+import ./markets { MarketDetails }
 import ./people { invited }
+import ./seasons
+import ./estimates
+import ./shipments
 
-// This fails if a user can see or change what's another's, or use what's only for staff. It finds
-// each export by itself, so keep it when you replace the example. If the app is meant to share
-// something, list that here.
-test "each route keeps users apart" with scenarios {
+// Everyone who is signed in works on one plan, so every route is `:shared`. This fails if a visitor
+// or a leaver can use one, or a manager can use what's only for planners. It finds each export by
+// itself. shipments.tests has what one manager can't do to another.
+test "each route refuses those who may not use it" with scenarios {
   set_time_limit(5m)
-  access_test.run(play, set_up_users, [
-    :shared("/_calls/reset/*"),
-    :shared("/_calls/seasons/list"),
-    :shared("/_calls/markets/list"),
-    :shared("/_calls/history/list"),
-  ])
+  access_test.run(play, set_up_users, [:shared("/*")])
 }
 
 // The test above lets a `:shared` route send anything. This one plays a scene twice, changing only
@@ -43,19 +44,30 @@ const only_for_admins = """
 // This is called for each of two users, on one server. If the test can't make an export work, it
 // prints a line to add here, and a release waits for that.
 fn set_up_users(name: Str) -> Customer {
-  (user, signed_out, admin) = (invited(name).0, invited("old-{name}").0, signed_in("admin"))
+  ((user, user_id), signed_out, admin) =
+    (invited(name), invited("old-{name}").0, signed_in("admin"))
   expect signed_out.post("/_calls/sign_out", "").status() == 204
   ((clerk, _), (leaver, leaver_id)) =
     (invited("clerk-{name}", :planner), invited("left-{name}", :planner))
+  season = clerk.send(Server.seasons.add("{name} crop", march(1), 2))
+  _ = clerk.send(Server.estimates.revise(season, Edit.of([0, 0], [5000, 5000]), ""))
+  details = MarketDetails { name: "{name} market", sailing_days: 14, manager_ids: [user_id] }
+  market = clerk.send(Server.markets.add(details))
+  _ = user.send(Server.shipments.add(season, market, to_japan(march(22), 10)))
   Customer {
     people: [user],
     staff: [copy admin, copy clerk],  // They may see every user's data.
     staff_only: [
       "/_calls/people/*",
-      "/_calls/seasons/add",
+      "/_calls/estimates/*",
+      "/_calls/seasons/* except /_calls/seasons/list",
       "/_calls/markets/* except /_calls/markets/list",
     ],
-    refused: [(signed_out, "/_calls/account/my_name"), (clerk, only_for_admins)],
+    refused: [
+      (signed_out, "/_calls/account/my_name"),
+      (clerk, only_for_admins),
+      (clerk, "/_calls/shipments/*"),
+    ],
     leavers: [(leaver, admin.new_call(Server.people.set_disabled(leaver_id, true)))],
   }
 }

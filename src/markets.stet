@@ -4,6 +4,7 @@ import fields
 import unicode
 import server/backend { Staff, Tx, User }
 import ../share/calendar { SailingDays }
+import ../share/words
 import ./access
 import ./account
 import ./history
@@ -65,6 +66,10 @@ export mutation update(
 export mutation delete(_: Staff, edit db: State, edit tx: Tx, id: Text, seen: Seen<MarketDetails>) {
   market = access.market(db, id)
   seen.check_unchanged(details_of(market))
+  if db.shipments.count_by(it => it.market, id) > 0 {
+    fail calls.invalid("{market.name} has shipments, so it can't be deleted.")
+  }
+
   db.markets.remove(id)
   history.record(edit db, edit tx, market.name, "deleted the market {market.name}.")
 }
@@ -100,5 +105,5 @@ fn checked(db: State, tx: Tx, id: Str, details: MarketDetails) -> Market {
 
 fn describe(db: State, market: Market) -> Text {
   managers: Text = if market.manager_ids.is_empty() { "nobody" } else { manager_names(db, market) }
-  "{market.name} ({market.sailing_days.with_noun("day", "days")}, managed by {managers})"
+  "{market.name} ({words.days(market.sailing_days)}, managed by {managers})"
 }

@@ -4,10 +4,13 @@ import server/http
 import ./account
 import ./account_mail
 import ./seasons
+import ./estimates
 import ./history
 import ./markets
 import ./people
+import ./plans
 import ./reset
+import ./shipments
 import ./state { database }
 
 // To keep one user from filling the server, add `calls_per_tenant` (`stet doc OVERLOAD`).
@@ -20,11 +23,14 @@ pub fn config() -> http.Config {
 // A file's add_routes serves its queries and mutations.
 pub fn add(edit router: backend.Router) {
   account.add_routes(edit router)
-  seasons.add_routes(edit router)
+  estimates.add_routes(edit router)
   history.add_routes(edit router)
   markets.add_routes(edit router)
   people.add_routes(edit router)
+  plans.add_routes(edit router)
   reset.add_routes(edit router)
+  seasons.add_routes(edit router)
+  shipments.add_routes(edit router)
   backend.add_sign_out(edit router, database)
   router.background(() => account_mail.send_links(database))
 }

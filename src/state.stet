@@ -5,8 +5,10 @@ import server/members
 import server/saved_state
 import server/store
 import ../share/booking { Booking }
-import ../share/calendar { Calendar, Monday, SailingDays, max_weeks }
+import ../share/calendar { Calendar, Monday, SailingDays }
+import ../share/plan { Packing }
 import ../share/stock
+import ../share/supply { Supply }
 import ./roles { Role }
 import ./rules
 import ./today
@@ -17,11 +19,6 @@ pub type UserName = Text
 
 pub type Name = Text
   where not it.is_blank() and it.char_count() <= 40, "Enter a name of up to 40 characters."
-
-pub type Packed = Int where 0 <= it <= 100_000_000, "Enter a whole number from 0 to 100,000,000."
-
-// The trays that will be packed in each week of a season.
-pub type Packing = List<Packed> where 1 <= it.size <= max_weeks
 
 pub data Season { name: Name, starts: Monday, packing: Packing }
 
@@ -97,6 +94,10 @@ pub fn State.stock(self, season_id: Str) -> List<Int> {
   stock.project(season.packing, @loading(season_id, season.packing.size))
 }
 
+pub fn State.supply(self, id: Str, season: Season, now: Moment) -> Supply {
+  Supply { calendar: season.calendar(), this_week: season.week_at(now), stock: @stock(id) }
+}
+
 pub fn State.week_has_ended(self, shipment: Shipment, now: Moment) -> Bool {
   @seasons.get(shipment.season_id) is some(season) and shipment.week < season.week_at(now)
 }
@@ -106,6 +107,21 @@ pub fn State.has_sailed(self, shipment: Shipment, now: Moment) -> Bool {
   @week_has_ended(shipment, now)
     and @stock(shipment.season_id).get(shipment.week) is some(trays)
     and trays >= 0
+}
+
+pub fn State.add_shipment(edit self, id: Str, shipment: Shipment) {
+  @shipments.insert(id, shipment)
+  @add_to_week(shipment.slot(), shipment.booking.trays)
+}
+
+pub fn State.remove_shipment(edit self, id: Str) {
+  shipment = @shipments.get(id) else return
+  @shipments.remove(id)
+  @add_to_week(shipment.slot(), -shipment.booking.trays)
+}
+
+fn State.add_to_week(edit self, slot: (Text, Int), trays: Int) {
+  @loaded.put(slot, (@loaded.get(slot) else 0) + trays)
 }
 
 pub const database = saved_state.Database<State>.new()

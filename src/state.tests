@@ -29,16 +29,9 @@ fn sample_state() -> State {
 
 // Saves a shipment without any of a mutation's checks.
 fn force(edit db: State, id: Str, market_id: Str, week: Size, trays: Trays) {
-  remove(edit db, id)
+  db.remove_shipment(id)
   booking = Booking { arrives: days_after(march(15), week * 7), sailing_days: 14, trays }
-  db.shipments.put(id, Shipment { season_id: "gold", market_id, week, booking })
-  db.loaded.put(("gold", week), (db.loaded.get(("gold", week)) else 0) + trays)
-}
-
-fn remove(edit db: State, id: Str) {
-  shipment = db.shipments.get(id) else return
-  db.shipments.remove(id)
-  _ = db.loaded.update(shipment.slot(), trays => { trays -= shipment.booking.trays })
+  db.add_shipment(id, Shipment { season_id: "gold", market_id, week, booking })
 }
 
 fn march(day: time.Day) -> Date { Date { year: 2027, month: 3, day } }
@@ -93,8 +86,8 @@ test "a season keeps the weeks that it has" {
 test "only a market's managers can change its shipments" {
   (rule, role) =
     ("only a market's managers can change its shipments", each(Role.manager, Role.admin))
-  expect broken_rule("ann", role, db => remove(edit db, "later")) is none
-  expect broken_rule("bo", role, db => remove(edit db, "later")) == rule
+  expect broken_rule("ann", role, db => db.remove_shipment("later")) is none
+  expect broken_rule("bo", role, db => db.remove_shipment("later")) == rule
   expect broken_rule("bo", role, db => force(edit db, "later", "spain", 2, 150)) == rule
   expect broken_rule("bo", role, db => force(edit db, "new", "japan", 2, 1)) == rule
 }
@@ -118,7 +111,7 @@ test "nobody ships in the past, or changes what has sailed" {
   rule = "nobody ships in the past, or changes what has sailed"
   expect broken_rule("ann", :manager, db => force(edit db, "new", "japan", 0, 1)) == rule
   expect broken_rule("ann", :manager, db => force(edit db, "later", "japan", 0, 1)) == rule
-  expect broken_rule("ann", :manager, db => remove(edit db, "sailed")) == rule
+  expect broken_rule("ann", :manager, db => db.remove_shipment("sailed")) == rule
 }
 
 test "a week loads the sum of its shipments" {

@@ -1,0 +1,32 @@
+// A season's whole plan, as one person is shown it.
+import ./booking { Booking }
+import ./calendar { max_weeks }
+import ./stock
+import ./supply { Supply }
+
+pub type Packed = Int where 0 <= it <= 100_000_000, "Enter a whole number from 0 to 100,000,000."
+
+// The trays that will be packed in each week of a season.
+pub type Packing = List<Packed> where 1 <= it.size <= max_weeks
+
+pub data PlannedShipment {
+  key id: Text,
+  market_id: Text,
+  market: Text,
+  managers: Text,
+  week: Size,
+  booking: Booking,
+  is_mine: Bool,
+}
+
+// `packing` and `loading` have each week's trays, and the shipments are in order of sailing.
+pub data Plan {
+  id: Text,
+  name: Text,
+  supply: Supply,
+  packing: Packing,
+  loading: List<Int>,
+  shipments: List<PlannedShipment>,
+}
+
+pub fn Plan.free(self, week: Int) -> Int { stock.free(@supply.stock, week) }

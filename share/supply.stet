@@ -1,0 +1,43 @@
+// Whether a booking fits in a season. The page asks as a manager types, and the server asks again
+// as it saves.
+import ./booking { Booking }
+import ./calendar { Calendar }
+import ./stock { Load }
+import ./words
+
+// `this_week` is negative before the season begins.
+pub data Supply { calendar: Calendar, this_week: Int, stock: List<Int> }
+  where stock.size == calendar.weeks
+
+pub type Misfit = outside_season | week_ended | too_many
+
+// `holds` is what the shipment loads now, or `no_load` if it's a new one.
+pub fn Supply.misfit(self, wanted: Booking, holds: Load) -> Misfit? {
+  // The rules would all hold if every booking were refused, so this says exactly which ones fit.
+  spec loads = wanted.loading_week(@calendar)
+  claim (result is none)
+    == (0 <= loads < @stock.size
+      and (loads >= @this_week or (holds.trays > 0 and loads == holds.week))
+      and wanted.trays <= stock.room(@stock, loads, holds))
+
+  week = wanted.loading_week(@calendar)
+  stays_put = holds.trays > 0 and week == holds.week
+  if week < 0 or week >= @calendar.weeks { return :outside_season }
+  if week < @this_week and not stays_put { return :week_ended }
+  if wanted.trays > stock.room(@stock, week, holds) { return :too_many }
+  none
+}
+
+pub fn Supply.explain(self, misfit: Misfit, wanted: Booking, holds: Load) -> Text {
+  week = wanted.loading_week(@calendar)
+  sails = "To arrive then, it would have to sail on {words.day_and_year(wanted.sails())}"
+  match misfit {
+    :outside_season => "{sails}, which is outside the season."
+    :week_ended => "{sails}, in a week that has ended."
+    :too_many => {
+      room = stock.room(@stock, week, holds)
+      amount: Text = if room == 0 { "no trays" } else { "only {words.trays(room)}" }
+      "This shipment can have {amount} in {words.week(@calendar, week)}."
+    }
+  }
+}

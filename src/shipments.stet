@@ -1,0 +1,91 @@
+// Planning, changing and cancelling shipments. Mutations take effect one at a time, so trays that
+// are found to be free here are still free when they're saved.
+import calls { Edit, Seen }
+import server/backend { Tx }
+import ../share/booking { Booking }
+import ../share/stock { Load, no_load }
+import ../share/words
+import ./access
+import ./history
+import ./state { Market, Shipment, State }
+
+// Returns the new shipment's id.
+export mutation add(
+  edit db: State,
+  edit tx: Tx,
+  season_id: Text,
+  market_id: Text,
+  booking: Booking,
+) -> Text {
+  market = access.own_market(db, tx.user_id, market_id)
+  check_sailing_time(market, booking)
+  week = find_room(db, tx.now, season_id, booking, no_load)
+  (id, shipment) = (tx.new_id(), Shipment { season_id, market_id, week, booking })
+  db.add_shipment(id, shipment)
+  record(edit db, edit tx, season_id, "planned {market.name}'s {describe(shipment)}.")
+  id
+}
+
+export mutation update(edit db: State, edit tx: Tx, id: Text, change: Edit<Booking>) -> Booking {
+  saved = access.own_open_shipment(db, tx.user_id, tx.now, id)
+  booking = change.over(saved.booking)
+  if booking != saved.booking { rebook(edit db, edit tx, id, saved, booking) }
+  booking
+}
+
+fn rebook(edit db: State, edit tx: Tx, id: Str, saved: Shipment, booking: Booking) {
+  market = access.market(db, saved.market_id)
+
+  // A shipment that only changes in size keeps its old sailing time, so that it can always be cut.
+  if booking != (Booking { ..saved.booking, trays: booking.trays }) {
+    check_sailing_time(market, booking)
+  }
+
+  week = find_room(db, tx.now, saved.season_id, booking, Load {
+    week: saved.week,
+    trays: saved.booking.trays,
+  })
+
+  shipment = Shipment { ..saved, week, booking }
+  db.remove_shipment(id)
+  db.add_shipment(id, shipment)
+  text = "changed {market.name}'s {describe(saved)} to {describe(shipment)}."
+  record(edit db, edit tx, saved.season_id, text)
+}
+
+export mutation cancel(edit db: State, edit tx: Tx, id: Text, seen: Seen<Booking>) {
+  saved = access.own_open_shipment(db, tx.user_id, tx.now, id)
+  seen.check_unchanged(saved.booking)
+  market = access.market(db, saved.market_id)
+  db.remove_shipment(id)
+  record(edit db, edit tx, saved.season_id, "cancelled {market.name}'s {describe(saved)}.")
+}
+
+// The page sends the sailing time that it showed, so nobody gets a week that they didn't expect.
+fn check_sailing_time(market: Market, booking: Booking) {
+  if booking.sailing_days != market.sailing_days {
+    fail calls.invalid(
+      "The sailing to {market.name} now takes {words.days(market.sailing_days)}. Check the loading week, and try again."
+    )
+  }
+}
+
+// Returns the booking's loading week, or refuses it with the reason why it doesn't fit.
+fn find_room(db: State, now: Moment, season_id: Str, booking: Booking, holds: Load) -> Size {
+  supply = db.supply(season_id, access.season(db, season_id), now)
+  if supply.misfit(booking, holds) is some(misfit) {
+    fail calls.invalid("That wasn't saved. {supply.explain(misfit, booking, holds)}")
+  }
+
+  booking.loading_week(supply.calendar)
+}
+
+fn describe(shipment: Shipment) -> Text {
+  Booking { arrives, trays, .. } = shipment.booking
+  "{words.trays(trays)} (loading in week {shipment.week + 1}, arriving {words.day(arrives)})"
+}
+
+fn record(edit db: State, edit tx: Tx, season_id: Str, text: Str) {
+  season = access.season(db, season_id)
+  history.record(edit db, edit tx, season.name, text)
+}
