@@ -1,5 +1,5 @@
 // A season's whole plan, as one person is shown it.
-import ./booking { Booking }
+import ./booking { Booking, Note }
 import ./calendar { max_weeks }
 import ./stock
 import ./supply { Supply }
@@ -17,6 +17,7 @@ pub data PlannedShipment {
   week: Size,
   booking: Booking,
   is_mine: Bool,
+  note: Note,  // This is blank unless it's mine.
 }
 
 // `packing` and `loading` have each week's trays, and the shipments are in order of sailing.

@@ -1,6 +1,8 @@
 // Who may do what. Everyone who is signed in may read the plan, and an export that takes `Staff` is
 // only for planners and admins.
 import calls
+import server/private_rows
+import ../share/booking { Note }
 import ./state { Market, Season, Shipment, State }
 
 pub fn season(db: State, id: Str) -> Season {
@@ -30,4 +32,14 @@ pub fn own_open_shipment(db: State, user_id: Str, now: Moment, id: Str) -> Shipm
   }
 
   shipment
+}
+
+// Returns a shipment's note, which is blank for anyone outside its market.
+pub fn note(db: State, user_id: Str, shipment_id: Str) -> Note {
+  claim result.is_empty()
+    or (db.notes.row(shipment_id) is some(row) and db.manages(user_id, row.owner))
+
+  stored = db.notes.get(shipment_id) else return ""
+  if not db.manages(user_id, stored.owner) { return "" }
+  stored.read(private_rows.read_as(stored.owner)) else panic("it's being read as its owner")
 }

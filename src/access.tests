@@ -1,15 +1,16 @@
-import calls { Edit }
+import calls { Edit, Seen }
 import server/access_test { Customer }
 import server/scenarios { anonymous }
 import server/two_worlds
+import ../share/booking { ShipmentDetails }
 import ./account { signed_in }
-import ./board { march, to_japan }
+import ./board { march, set_up, to_japan }
 import ./main { play }
 import ./markets { MarketDetails }
 import ./people { invited }
 import ./seasons
 import ./estimates
-import ./shipments
+import ./shipments { cancelling, changing }
 
 // Everyone who is signed in works on one plan, so every route is `:shared`. This fails if a visitor
 // or a leaver can use one, or a manager can use what's only for planners. It finds each export by
@@ -22,7 +23,7 @@ test "each route refuses those who may not use it" with scenarios {
 // The test above lets a `:shared` route send anything. This one plays a scene twice, changing only
 // a secret, and fails if any route then sends an outsider something different. Copy it for each
 // thing that your app hides, such as a private title or a bid.
-test "only staff can tell what a member's email address is" with scenarios {
+test "only a planner can tell what someone's email address is" with scenarios {
   set_time_limit(5m)
   two_worlds.run(play, worlds => {
     (admin, (bo, _)) = (signed_in("admin"), invited("bo"))
@@ -32,6 +33,26 @@ test "only staff can tell what a member's email address is" with scenarios {
       () => admin.post_call(Server.people.invite("Ann", "ann@example.com", :manager)),
       () => admin.post_call(Server.people.invite("Ann", "amy@example.com", :manager)),
     )
+  })
+}
+
+test "only a market's managers can tell what its notes say" with scenarios {
+  set_time_limit(5m)
+  two_worlds.run(play, worlds => {
+    (board, booking) = (set_up(), to_japan(march(22), 10))
+    _ = worlds.secretly_either(
+      owner: board.ann,
+      outsiders: [board.bo, board.pat, anonymous()],
+      () => board.ann.post_call(board.adding(board.japan, booking, note: "At $41")),
+      () => board.ann.post_call(board.adding(board.japan, booking, note: "At $38")),
+    )
+
+    // A right guess has to be refused just as a wrong one is.
+    (id, guess) = (board.plan().shipments[0].id, ShipmentDetails { booking, note: "At $41" })
+    for outsider in [board.bo, board.pat] {
+      _ = outsider.post_call(Server.shipments.update(id, Edit.of(guess, guess)))
+      _ = outsider.post_call(Server.shipments.cancel(id, Seen.of(guess)))
+    }
   })
 }
 
@@ -53,7 +74,10 @@ fn set_up_users(name: Str) -> Customer {
   _ = clerk.send(Server.estimates.revise(season, Edit.of([0, 0], [5000, 5000]), ""))
   details = MarketDetails { name: "{name} market", sailing_days: 14, manager_ids: [user_id] }
   market = clerk.send(Server.markets.add(details))
-  _ = user.send(Server.shipments.add(season, market, to_japan(march(22), 10)))
+  (small, large) = (to_japan(march(22), 10), to_japan(march(22), 20))
+  adding = Server.shipments.add(season, market, ShipmentDetails { booking: small })
+  _ = user.send(changing(user.send(adding), small, large))
+  user.send(cancelling(user.send(adding), small))
   Customer {
     people: [user],
     staff: [copy admin, copy clerk],  // They may see every user's data.

@@ -2,7 +2,7 @@
 import calls { Edit, ExportCall }
 import time { Date }
 import server/scenarios { TestClient }
-import ../share/booking { Booking }
+import ../share/booking { Booking, ShipmentDetails }
 import ../share/calendar { Day }
 import ../share/plan { Packing, Plan }
 import ./estimates
@@ -61,8 +61,8 @@ pub fn Board.estimate(self, packing: Packing) {
   _ = @pat.send(Server.estimates.revise(@gold, Edit.of(@plan().packing, packing), ""))
 }
 
-pub fn Board.adding(self, market_id: Str, booking: Booking) -> ExportCall<Text> {
-  Server.shipments.add(@gold, market_id, booking)
+pub fn Board.adding(self, market_id: Str, booking: Booking, note: Str = "") -> ExportCall<Text> {
+  Server.shipments.add(@gold, market_id, ShipmentDetails { booking, note })
 }
 
 pub fn Board.ship_to_japan(self, arrives: Day, trays: Int) -> Text {

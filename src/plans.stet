@@ -33,5 +33,6 @@ fn planned(user_id: Str, db: State, id: Str, saved: Shipment) -> PlannedShipment
     week: saved.week,
     booking: saved.booking,
     is_mine: db.manages(user_id, saved.market_id),
+    note: access.note(db, user_id, id),
   }
 }

@@ -19,6 +19,11 @@ pub fn only_own_shipments(before: State, after: State, user_id: Str) -> Bool {
     )
 }
 
+pub fn only_own_notes(before: State, after: State, user_id: Str) -> Bool {
+  after.notes.all_old_rows(before.notes, it => before.manages(user_id, it.owner))
+    and after.notes.all_new_values(before.notes, it => it.owner, id => before.manages(user_id, id))
+}
+
 // An invariant ties `loaded` to the shipments, so no shipment can take trays without changing it.
 pub fn nobody_is_starved(before: State, after: State) -> Bool {
   after.loaded.all_changes(before.loaded, ((season_id, _), _, _) => {

@@ -2,7 +2,8 @@
 // are found to be free here are still free when they're saved.
 import calls { Edit, Seen }
 import server/backend { Tx }
-import ../share/booking { Booking }
+import server/private_rows { Private }
+import ../share/booking { Booking, Note, ShipmentDetails }
 import ../share/stock { Load, no_load }
 import ../share/words
 import ./access
@@ -15,22 +16,30 @@ export mutation add(
   edit tx: Tx,
   season_id: Text,
   market_id: Text,
-  booking: Booking,
+  details: ShipmentDetails,
 ) -> Text {
+  ShipmentDetails { booking, note } = details
   market = access.own_market(db, tx.user_id, market_id)
   check_sailing_time(market, booking)
   week = find_room(db, tx.now, season_id, booking, no_load)
   (id, shipment) = (tx.new_id(), Shipment { season_id, market_id, week, booking })
   db.add_shipment(id, shipment)
+  db.notes.put(id, Private(market_id, note))
   record(edit db, edit tx, season_id, "planned {market.name}'s {describe(shipment)}.")
   id
 }
 
-export mutation update(edit db: State, edit tx: Tx, id: Text, change: Edit<Booking>) -> Booking {
+export mutation update(
+  edit db: State,
+  edit tx: Tx,
+  id: Text,
+  change: Edit<ShipmentDetails>,
+) -> ShipmentDetails {
   saved = access.own_open_shipment(db, tx.user_id, tx.now, id)
-  booking = change.over(saved.booking)
-  if booking != saved.booking { rebook(edit db, edit tx, id, saved, booking) }
-  booking
+  details = change.over(details_of(db, tx.user_id, id, saved))
+  if details.booking != saved.booking { rebook(edit db, edit tx, id, saved, details.booking) }
+  db.notes.put(id, Private(saved.market_id, details.note))
+  details
 }
 
 fn rebook(edit db: State, edit tx: Tx, id: Str, saved: Shipment, booking: Booking) {
@@ -53,12 +62,17 @@ fn rebook(edit db: State, edit tx: Tx, id: Str, saved: Shipment, booking: Bookin
   record(edit db, edit tx, saved.season_id, text)
 }
 
-export mutation cancel(edit db: State, edit tx: Tx, id: Text, seen: Seen<Booking>) {
+export mutation cancel(edit db: State, edit tx: Tx, id: Text, seen: Seen<ShipmentDetails>) {
   saved = access.own_open_shipment(db, tx.user_id, tx.now, id)
-  seen.check_unchanged(saved.booking)
+  seen.check_unchanged(details_of(db, tx.user_id, id, saved))
   market = access.market(db, saved.market_id)
   db.remove_shipment(id)
+  db.notes.remove(id)
   record(edit db, edit tx, saved.season_id, "cancelled {market.name}'s {describe(saved)}.")
+}
+
+fn details_of(db: State, user_id: Str, id: Str, saved: Shipment) -> ShipmentDetails {
+  ShipmentDetails { booking: saved.booking, note: access.note(db, user_id, id) }
 }
 
 // The page sends the sailing time that it showed, so nobody gets a week that they didn't expect.

@@ -9,8 +9,13 @@ import ./markets
 
 with scenarios
 
-fn changing(id: Str, was: Booking, wanted: Booking) -> calls.ExportCall<Booking> {
-  Server.shipments.update(id, Edit.of(was, wanted))
+pub fn changing(id: Str, was: Booking, wanted: Booking) -> calls.ExportCall<ShipmentDetails> {
+  change = Edit.of(ShipmentDetails { booking: was }, ShipmentDetails { booking: wanted })
+  Server.shipments.update(id, change)
+}
+
+pub fn cancelling(id: Str, booking: Booking) -> calls.ExportCall<()> {
+  Server.shipments.cancel(id, Seen.of(ShipmentDetails { booking }))
 }
 
 test "an early shipment can take all that a colleague's later sailing leaves, and no more" {
@@ -79,7 +84,7 @@ test "nobody but Japan's manager can touch its shipments, and she can't once she
       expect other.send(board.adding(board.japan, booking)) fails e and e.kind is :forbidden
       expect other.send(changing(id, booking, to_japan(march(22), 1))) fails e
         and e.kind is :forbidden
-      expect other.send(Server.shipments.cancel(id, Seen.of(booking))) fails e
+      expect other.send(cancelling(id, booking)) fails e
         and e.message == "Only Japan's managers can plan or change its shipments."
     }
   })
@@ -92,10 +97,9 @@ test "a screen that's out of date can't change or cancel a shipment" {
     _ = board.ann.send(changing(id, first, second))
     expect board.ann.send(changing(id, first, to_japan(march(22), 1))) fails e
       and e.code == "changed_elsewhere"
-    expect board.ann.send(Server.shipments.cancel(id, Seen.of(first))) fails e
-      and e.code == "changed_elsewhere"
+    expect board.ann.send(cancelling(id, first)) fails e and e.code == "changed_elsewhere"
     expect board.plan().loading == [0, 0, 3500, 0, 0, 0]
-    board.ann.send(Server.shipments.cancel(id, Seen.of(second)))
+    board.ann.send(cancelling(id, second))
     expect board.plan().free(2) == 3500
   })
 }
@@ -122,8 +126,7 @@ test "once its week has ended in New Zealand, a shipment is fixed unless that we
     id = board.ship_to_japan(march(15), 800)
     wait(1h)
     expect board.ship_to_japan(march(15), 1) fails e and e.message.contains("a week that has ended")
-    expect board.ann.send(Server.shipments.cancel(id, Seen.of(booking))) fails e
-      and e.message.contains("has sailed")
+    expect board.ann.send(cancelling(id, booking)) fails e and e.message.contains("has sailed")
     cutting = changing(id, booking, to_japan(march(15), 700))
     expect board.ann.send(cutting) fails e and e.message.contains("has sailed")
     board.estimate([700, 2000, 500, 0, 1500, 0])

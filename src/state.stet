@@ -2,9 +2,10 @@
 // synced to a log on disk before the reply is sent.
 import unicode
 import server/members
+import server/private_rows { Private }
 import server/saved_state
 import server/store
-import ../share/booking { Booking }
+import ../share/booking { Booking, Note }
 import ../share/calendar { Calendar, Monday, SailingDays }
 import ../share/plan { Packing }
 import ../share/stock
@@ -70,6 +71,8 @@ pub type State {
   pub shipments: store.Table<Text, Shipment, store.InMemory, ShipmentIndexes> = store.Table(),
   // The trays that the shipments load, by season id and week.
   pub loaded: store.Table<(Text, Int), Int> = store.Table(),
+  // By shipment id. Each one's owner is its market's id.
+  pub notes: store.Table<Text, Private<Note>> = store.Table(),
   pub history: store.Table<Text, Entry> = store.Table(),  // by id, so the oldest is first
 }
 
@@ -146,7 +149,7 @@ pub State is saved_state.Stored {
   // nothing is saved. To add a rule, copy one of these, and test it in state.tests.
   fn rules(before: State, after: State, edit tx: saved_state.Tx) {
     // A new table won't compile until it's listed here. Give it a rule, or write `name: _`.
-    State { names, seasons, markets, shipments, loaded: _, history } = after
+    State { names, seasons, markets, shipments, loaded: _, notes: _, history } = after
     is_planner = tx.role >= Role.planner.rank()
     same_seasons = seasons.all_changes(before.seasons, (_, _, _) => false)
     same_markets = markets.all_changes(before.markets, (_, _, _) => false)
@@ -162,6 +165,9 @@ pub State is saved_state.Stored {
 
     only_own = rules.only_own_shipments(before, after, tx.user_id)
     tx.guard_rule("only a market's managers can change its shipments", only_own)
+
+    own_notes = rules.only_own_notes(before, after, tx.user_id)
+    tx.guard_rule("only a market's managers can write its notes", own_notes)
 
     nobody_starved = rules.nobody_is_starved(before, after)
     tx.guard_rule("nobody takes trays that aren't free", nobody_starved)

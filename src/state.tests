@@ -92,6 +92,13 @@ test "only a market's managers can change its shipments" {
   expect broken_rule("bo", role, db => force(edit db, "new", "japan", 2, 1)) == rule
 }
 
+test "only a market's managers can write its notes" {
+  note = Private("japan", Note("At $41"))
+  expect broken_rule("ann", :manager, db => db.notes.put("later", note)) is none
+  expect broken_rule("bo", :admin, db => db.notes.put("later", note))
+    == "only a market's managers can write its notes"
+}
+
 test "nobody takes trays that aren't free" {
   expect broken_rule("bo", :manager, db => force(edit db, "new", "spain", 1, 20)) is none
   expect broken_rule("bo", :manager, db => force(edit db, "new", "spain", 1, 21))
