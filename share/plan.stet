@@ -1,6 +1,7 @@
 // A season's whole plan, as one person is shown it.
 import ./booking { Booking, Note }
 import ./calendar { max_weeks }
+import ./shortfall { Shortfall }
 import ./stock
 import ./supply { Supply }
 
@@ -31,3 +32,5 @@ pub data Plan {
 }
 
 pub fn Plan.free(self, week: Int) -> Int { stock.free(@supply.stock, week) }
+pub fn Plan.weeks(self) -> Size { @packing.size }
+pub fn Plan.shortfall(self) -> Shortfall? { shortfall.find(@supply.stock, @shipments) }

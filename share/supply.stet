@@ -9,6 +9,11 @@ import ./words
 pub data Supply { calendar: Calendar, this_week: Int, stock: List<Int> }
   where stock.size == calendar.weeks
 
+// Returns none once the season has ended.
+pub fn Supply.first_open_week(self) -> Int? {
+  if @this_week < @calendar.weeks { max(0, @this_week) } else { none }
+}
+
 pub type Misfit = outside_season | week_ended | too_many
 
 // `holds` is what the shipment loads now, or `no_load` if it's a new one.

@@ -18,3 +18,29 @@ footer > .aside { margin-inline-end: auto }
 .sign-in-again[open] { display: grid; gap: 1rem }
 .sign-in-again > .row { order: -1 }
 .sign-in-again::backdrop { background: var(--background) }
+
+/* A season */
+.season-nav { display: flex; gap: 1.5rem; border-block-end: 1px solid var(--border) }
+.season-nav a {
+  margin-block-end: -1px;
+  padding-block: 0.5rem;
+  border-block-end: 2px solid transparent;
+  color: var(--muted-foreground);
+  font-weight: 500;
+  text-decoration: none;
+}
+.season-nav a:hover { color: var(--foreground) }
+.season-nav a[aria-current] { border-color: var(--primary); color: var(--foreground) }
+.headline dd, .free-trays { color: var(--primary-text) }
+.deficit { color: var(--destructive); font-weight: 600 }
+.weeks tr:has(.deficit) { --row-background: var(--destructive-soft) }
+
+.shortfall {
+  display: grid;
+  gap: 0.5rem;
+  padding: 1rem 1.25rem 0.5rem;
+  border: 1px solid color-mix(in srgb, var(--destructive) 30%, transparent);
+  border-radius: var(--radius);
+  background: color-mix(in srgb, var(--destructive-soft) 45%, var(--background));
+}
+.shortfall h2 { display: flex; align-items: center; gap: 0.5rem; color: var(--destructive) }

@@ -32,7 +32,12 @@ view SeasonsScreen() at "/" in Shell {
   }
   <ul class="list">
     for season in @listed {
-      <li><div>{season.name}<small>{words.span(season.calendar)}</small></div></li>
+      <li>
+        <div>
+          <a href="/seasons/{season.id}">{season.name}</a>
+          <small>{words.span(season.calendar)}</small>
+        </div>
+      </li>
     }
   </ul>
   if @is_adding { <NewSeasonDialog on.close={@is_adding = false}/> }

@@ -1,0 +1,21 @@
+// What a season's screens share.
+import router
+import ../../share/words
+import ../../src/plans
+import ./layout { Shell }
+
+pub view SeasonLayout(id: Text, children: view()) at "/seasons/{id}" in Shell {
+  live plan = await Server.plans.get(id)
+  live screen: Text = router.segments().get(2) else "stock"
+
+  <title>{@plan.name}</title>
+  <header>
+    <hgroup><h1>{@plan.name}</h1><p>{words.span(@plan.supply.calendar)}</p></hgroup>
+  </header>
+  <nav class="season-nav" aria-label="This season">
+    <a href="/seasons/{id}" aria-current={if @screen == "stock" { "page" }}>
+      "Stock"
+    </a>
+  </nav>
+  children()
+}

@@ -1,0 +1,55 @@
+// The numbers behind the chart, with a row for each week.
+import fields
+import time { Date }
+import extra/data_table { column }
+import ../../share/plan { Plan }
+import ../../share/words
+
+data WeekRow { number: Int, monday: Date, packed: Int, loaded: Int, stock: Int, free: Int }
+
+WeekRow is fields.Fields
+
+fn rows(plan: Plan) -> List<WeekRow> {
+  List.filled_by(plan.weeks(), week => WeekRow {
+    number: week + 1,
+    monday: plan.supply.calendar.monday(week),
+    packed: plan.packing[week],
+    loaded: plan.loading[week],
+    stock: plan.supply.stock[week],
+    free: plan.free(week),
+  })
+}
+
+pub view WeekTable(plan: Plan) {
+  live columns = [
+    column("number", "Week", sortable: false, width: 72),
+    column("monday", "Begins", sortable: false),
+    column("packed", "Packed", sortable: false),
+    column("loaded", "Loaded", sortable: false),
+    column("stock", "Projected stock", sortable: false),
+    column("free", "Free", sortable: false),
+  ]
+  live table = data_table.table(rows(plan), row => "{row.number}", @columns, data_table.Query {
+    page_size: plan.weeks(),
+  })
+
+  <data_table.Table table={@table} label="Weeks" cards={false} class="weeks pin-first">
+    view cell(row, field) {
+      match field {
+        "monday" => {
+          "{words.day(row.monday)} "
+          if row.number == plan.supply.this_week + 1 { <span class="badge primary">"Now"</span> }
+        }
+        "packed" => <Amount trays={row.packed}/>
+        "loaded" => <Amount trays={row.loaded}/>
+        "stock" => <Amount trays={row.stock}/>
+        "free" => <strong class="free-trays"><Amount trays={row.free}/></strong>
+        else => "{row.number}"
+      }
+    }
+  </data_table.Table>
+}
+
+pub view Amount(trays: Int) {
+  <span class.muted={trays == 0} class.deficit={trays < 0}>{trays.with_commas()}</span>
+}

@@ -1,0 +1,69 @@
+// These read back what the stock screen shows, and compare it with sums that were done by hand.
+import test_tabs { BrowserTab, css }
+import server/scenarios { becomes_true, wait }
+import ./account { signed_in }
+import ./board { Board, april, march, set_up }
+import ./main { play }
+
+with scenarios
+
+// Its stock is [600, 2600, 2300, 300, 1800, 1100].
+pub fn busy_board() -> Board {
+  board = set_up()
+  _ = board.ship_to_japan(april(19), 700)
+  _ = board.ship_to_spain(april(22), 2000)
+  _ = board.ship_to_japan(march(29), 800)
+  _ = board.ship_to_japan(march(15), 400)
+  board
+}
+
+pub fn table_column(tab: BrowserTab, position: Int) -> List<Text> {
+  tab.texts(css("tbody td:nth-child({position})"))
+}
+
+test "the stock screen has each week's stock and free trays" with test_tabs {
+  play(() => {
+    tab = busy_board().bo.open_tab("/")
+    tab.click("Gold")
+    expect tab.texts(css(".stats dd")) == ["300", "1,100", "3,900", "5,000"]
+    expect table_column(tab, 2) == ["1 Mar Now", "8 Mar", "15 Mar", "22 Mar", "29 Mar", "5 Apr"]
+    expect table_column(tab, 3) == ["1,000", "2,000", "500", "0", "1,500", "0"]
+    expect table_column(tab, 4) == ["400", "0", "800", "2,000", "0", "700"]
+    expect table_column(tab, 5) == ["600", "2,600", "2,300", "300", "1,800", "1,100"]
+    expect table_column(tab, 6) == ["300", "300", "300", "300", "1,100", "1,100"]
+    expect tab.count(css(".shortfall")) == 0
+  })
+}
+
+test "when the estimate falls, an open screen names the first week and the shipments"
+    with test_tabs {
+  play(() => {
+    board = busy_board()
+    tab = board.bo.open_tab("/seasons/{board.gold}")
+    board.estimate([500, 400, 200, 0, 2800, 0])
+    expect becomes_true(
+      15s,
+      () => tab.is_visible("The fruit first runs short in week 3 (15 Mar), by 100 trays."),
+    )
+    expect tab.has_text(css(".shortfall"), "At its worst the season is 2,100 trays short.")
+    expect tab.texts(css(".shortfall strong")) == ["Japan, 800 trays", "Spain, 2,000 trays"]
+    expect tab.texts(css(".shortfall small"))
+      == ["Loads in week 3 (15 Mar) · ann", "Loads in week 4 (22 Mar) · bo"]
+    expect tab.texts(css(".shortfall .badge")) == ["Week is 100 short", "Week is 2,100 short"]
+    expect table_column(tab, 5) == ["100", "500", "-100", "-2,100", "700", "0"]
+    expect table_column(tab, 6) == ["0", "0", "0", "0", "0", "0"]
+  })
+}
+
+test "the free trays are this week's, until the season has ended" with test_tabs {
+  play(() => {
+    board = busy_board()
+    wait(24h * 28)
+    tab = signed_in("bo").open_tab("/seasons/{board.gold}")
+    expect tab.texts(css(".headline dd")) == ["1,100"]
+    tab.close()
+    wait(24h * 14)
+    expect signed_in("ann").open_tab("/seasons/{board.gold}").texts(css(".stats dd"))
+      == ["1,100", "3,900", "5,000"]
+  })
+}
