@@ -16,3 +16,10 @@ pub fn span(dates: Calendar) -> Text {
   length = dates.weeks.with_noun("week", "weeks")
   "{day_and_year(dates.starts)} to {day_and_year(dates.ends())}, {length}"
 }
+
+pub fn listed(items: [Text]) -> Text {
+  if items.size <= 2 { return items.join(" and ") }
+  "{items[..items.size - 1].join(", ")} and {items[items.size - 1]}"
+}
+
+expect listed(["Japan", "China", "Spain"]) == "Japan, China and Spain"

@@ -1,4 +1,5 @@
 @import "stet/look";
+@import "./chart.css";
 
 /* The build works out the page's colors from this one. `stet doc PAGE-PARTS.look` has the other settings, and the classes. */
 @palette { color: #4d7c0f; gray: warm }
@@ -7,6 +8,8 @@
 .short-form { max-width: 26rem }
 .tight { --gap: 0.375rem }
 footer > .aside { margin-inline-end: auto }
+td .badge { margin-inline: 0 }
+.list small { white-space: normal }
 .pair { display: grid; grid-template-columns: repeat(auto-fit, minmax(9rem, 1fr)); gap: 1rem }
 
 /* Signing in */
@@ -31,9 +34,29 @@ footer > .aside { margin-inline-end: auto }
 }
 .season-nav a:hover { color: var(--foreground) }
 .season-nav a[aria-current] { border-color: var(--primary); color: var(--foreground) }
+.stats > div { border: 0 }
 .headline dd, .free-trays { color: var(--primary-text) }
 .deficit { color: var(--destructive); font-weight: 600 }
 .weeks tr:has(.deficit) { --row-background: var(--destructive-soft) }
+.weeks :is(th, td):first-child { width: 3rem }
+
+/* A phone has room for the stock and the free trays, and not for what's packed and loaded. */
+@media (width < 40rem) {
+  .weeks :is(th, td):is(:nth-child(3), :nth-child(4)) { display: none }
+}
+
+.week-panel {
+  display: flex;
+  flex-wrap: wrap;
+  align-items: center;
+  gap: 0.5rem 2rem;
+  padding: 0.875rem 1.25rem;
+  border-radius: var(--radius);
+  background: var(--muted);
+}
+.week-panel hgroup { min-width: 12rem }
+.week-panel h3 { font-size: 1.25rem }
+.week-panel .reason { flex: 1 1 16rem }
 
 .shortfall {
   display: grid;

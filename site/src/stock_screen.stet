@@ -1,15 +1,28 @@
 // A season's main screen, which shows what's free in each week.
 import ../../share/plan { Plan }
 import ../../src/plans
+import ./sailings_strip { SailingsStrip }
 import ./season_layout { SeasonLayout }
 import ./shortfall_alert { ShortfallAlert }
+import ./stock_chart { Legend, StockChart }
+import ./week_panel { WeekPanel }
 import ./week_table { WeekTable }
 
-view StockScreen(id: Text) at "/seasons/{id}" in SeasonLayout {
+// `week` is the number of the week that's picked on the chart.
+view StockScreen(id: Text, edit week: Int? = none) at "/seasons/{id}" in SeasonLayout {
   live plan = await Server.plans.get(id)
+  live picked = (@week else (@plan.supply.this_week + 1)).clamp(1, @plan.weeks()) - 1
 
   <ShortfallAlert plan={@plan}/>
   <Figures plan={@plan}/>
+  <section>
+    <header><h2>"Stock across the season"</h2><Legend/></header>
+    <div class="chart">
+      <StockChart supply={@plan.supply} selected={@picked} on.pick={@week = value + 1}/>
+      <SailingsStrip plan={@plan} on.pick={@week = value + 1}/>
+    </div>
+    <WeekPanel plan={@plan} week={@picked}/>
+  </section>
   <section>
     <h2>"Week by week"</h2>
     <WeekTable plan={@plan}/>

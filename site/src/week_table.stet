@@ -22,18 +22,18 @@ fn rows(plan: Plan) -> List<WeekRow> {
 
 pub view WeekTable(plan: Plan) {
   live columns = [
-    column("number", "Week", sortable: false, width: 72),
+    column("number", "Week", sortable: false),
     column("monday", "Begins", sortable: false),
     column("packed", "Packed", sortable: false),
     column("loaded", "Loaded", sortable: false),
-    column("stock", "Projected stock", sortable: false),
+    column("stock", "Stock", sortable: false),
     column("free", "Free", sortable: false),
   ]
   live table = data_table.table(rows(plan), row => "{row.number}", @columns, data_table.Query {
     page_size: plan.weeks(),
   })
 
-  <data_table.Table table={@table} label="Weeks" cards={false} class="weeks pin-first">
+  <data_table.Table table={@table} label="Weeks" cards={false} class="weeks">
     view cell(row, field) {
       match field {
         "monday" => {

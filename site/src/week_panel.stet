@@ -1,0 +1,43 @@
+// The week that's picked on the chart: what's free in it, and why it isn't more.
+import ../../share/plan { Plan }
+import ../../share/stock { no_load }
+import ../../share/words
+
+pub view WeekPanel(plan: Plan, week: Int) {
+  calendar = plan.supply.calendar
+
+  <div class="week-panel" aria-live="polite">
+    <hgroup>
+      <p>
+        "Week {week + 1}, {words.day(calendar.monday(week))} to {words.day(calendar.sunday(week))}"
+      </p>
+      <h3>"{words.trays(plan.free(week))} free"</h3>
+    </hgroup>
+    <p class="reason">
+      if week < plan.supply.this_week { "This week has ended. " }
+      {explain(plan, week)}
+    </p>
+  </div>
+}
+
+fn explain(plan: Plan, week: Int) -> Text {
+  on_hand = plan.supply.stock[week]
+  if on_hand < 0 {
+    return "The stock is {words.trays(-on_hand)} short of what's been promised."
+  }
+
+  if on_hand == 0 { return "There's no fruit left in stock." }
+  if on_hand == plan.free(week) { return "No later sailing depends on this week's stock." }
+  "The stock is {words.trays(on_hand)}. {bottleneck(plan, stock.tightest_week(plan.supply.stock, week, no_load))}"
+}
+
+// Says whose sailings bring the stock down in this week.
+fn bottleneck(plan: Plan, week: Int) -> Text {
+  var markets = List<Text>()
+  for shipment in plan.shipments {
+    if shipment.week == week and not markets.has(shipment.market) { markets.push(shipment.market) }
+  }
+
+  when = words.week(plan.supply.calendar, week)
+  "It falls to {plan.supply.stock[week].with_commas()} in {when}, after loading for {words.listed(markets)}."
+}

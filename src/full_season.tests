@@ -1,0 +1,67 @@
+// A season of a real size, which is also the one to take screenshots of.
+import calls { Edit }
+import test_tabs { css }
+import time { Date }
+import server/scenarios
+import ../share/booking { Booking }
+import ../share/calendar { days_after }
+import ../share/plan { Packed, Packing }
+import ./board { Board, march }
+import ./estimates
+import ./main { play }
+import ./markets { MarketDetails }
+import ./people { invited }
+import ./seasons
+
+const thousands_packed = [
+  40, 90, 180, 320, 480, 620, 740, 810, 840, 820, 760, 660, 540, 410, 280, 170, 90, 40,
+]
+
+pub fn set_up() -> Board {
+  ((pat, _), (ann, ann_id), (bo, bo_id)) =
+    (invited("Mere", :planner), invited("Aiko"), invited("Mateo"))
+  gold = pat.send(Server.seasons.add("Gold 2027", Date { year: 2027, month: 2, day: 15 }, 32))
+  packing: Packing = List.filled_by(32, week => Packed((thousands_packed.get(week) else 0) * 1000))
+  _ = pat.send(
+    Server.estimates.revise(gold, Edit.of(List.filled(32, 0), packing), "Orchard survey")
+  )
+
+  routes = [
+    ("Japan", 14, ann_id),
+    ("Spain", 31, bo_id),
+    ("China", 17, ann_id),
+    ("North America", 21, bo_id),
+  ]
+  ids = routes.map(((name, sailing_days, id)) => {
+    pat.send(Server.markets.add(MarketDetails { name, sailing_days, manager_ids: [id] }))
+  })
+
+  board = Board { pat, ann, bo, gold, japan: ids[0], spain: ids[1] }
+  for index, (_, sailing_days, manager_id) in routes {
+    manager = if manager_id == ann_id { board.ann } else { board.bo }
+    for week in index..28 by 3 + index {
+      trays = (if 7 <= week <= 10 { 420_000 } else { 110_000 }) + (week * 37 % 11) * 18_500
+      booking = Booking {
+        arrives: days_after(march(3), week * 7 + sailing_days),
+        sailing_days,
+        trays,
+      }
+
+      _ = manager.send(board.adding(ids[index], booking, note: "Charter {100 + week}"))
+    }
+  }
+
+  board
+}
+
+test "a full season fits on a phone" with scenarios, test_tabs {
+  play(() => {
+    board = set_up()
+    tab = board.pat.open_tab("/")
+    tab.resize(360, 740)
+    for screen in [""] {
+      tab.visit("/seasons/{board.gold}{screen}")
+      expect tab.is_visible("Gold 2027") and not tab.overflows_horizontally(css("html"))
+    }
+  })
+}
