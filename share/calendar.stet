@@ -25,6 +25,9 @@ pub fn Calendar.ends(self) -> Date { @sunday(@weeks - 1) }
 // A day before the season is in a negative week, and one after it is in `weeks` or later.
 pub fn Calendar.week_of(self, day: Date) -> Int { @count_back(day, 0) }
 
+// Returns 0 for a Monday, and 6 for a Sunday.
+pub fn Calendar.day_in_week(self, day: Date) -> Int { time.days_between(@starts, day).floor_mod(7) }
+
 // Returns the week in which a ship has to load, to arrive on this day.
 pub fn Calendar.count_back(self, arrives: Date, sailing_days: Int) -> Int {
   spec monday = @starts.day_number() + 7 * result

@@ -33,6 +33,26 @@ pub fn Supply.misfit(self, wanted: Booking, holds: Load) -> Misfit? {
   none
 }
 
+// Returns the earliest open week that has room for this many trays.
+pub fn Supply.first_week_for(self, trays: Int, holds: Load) -> Int? {
+  for week in (try @first_open_week())..@stock.size {
+    if trays <= stock.room(@stock, week, holds) { return week }
+  }
+
+  none
+}
+
+// Returns the supply as it would be with this booking, whether or not it fits.
+pub fn Supply.trying(self, wanted: Booking, holds: Load) -> Supply {
+  week = wanted.loading_week(@calendar)
+  if week < 0 or week >= @calendar.weeks { return self }
+  load = Load { week, trays: wanted.trays }
+  Supply {
+    ..self,
+    stock: List.filled_by(@stock.size, it => @stock[it] + holds.taken_by(it) - load.taken_by(it)),
+  }
+}
+
 pub fn Supply.explain(self, misfit: Misfit, wanted: Booking, holds: Load) -> Text {
   week = wanted.loading_week(@calendar)
   sails = "To arrive then, it would have to sail on {words.day_and_year(wanted.sails())}"

@@ -36,6 +36,10 @@ button.week-bar:is(:hover, [aria-current]) { background: color-mix(in srgb, var(
 .legend li { display: flex; align-items: center; gap: 0.375rem; margin: 0 }
 .legend i { width: 0.75rem; height: 0.75rem; border-radius: 2px; print-color-adjust: exact }
 
+.chart.compact { --gutter: 2.5rem }
+.compact .plot { height: 7rem; margin-block-start: 1rem }
+.compact .week-axis .wide-only { display: none }
+
 @media (width < 40rem) {
   .chart { --gutter: 3.5rem }
   .plot { height: 11rem }

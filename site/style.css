@@ -67,3 +67,18 @@ td .badge { margin-inline: 0 }
   background: color-mix(in srgb, var(--destructive-soft) 45%, var(--background));
 }
 .shortfall h2 { display: flex; align-items: center; gap: 0.5rem; color: var(--destructive) }
+
+/* A shipment's dialog */
+dialog.booking { width: 40rem; max-width: calc(100vw - 1rem); text-align: start; white-space: normal }
+.verdict {
+  display: grid;
+  gap: 0.375rem;
+  align-content: center;
+  min-height: 4.5rem;
+  padding: 0.75rem 1rem;
+  border-radius: var(--radius);
+  background: var(--muted);
+}
+.verdict p { display: flex; align-items: center; gap: 0.5rem }
+.verdict svg { flex: none }
+.verdict .row:empty { display: none }

@@ -1,8 +1,10 @@
 // What a season's screens share.
+import icons { Icon }
 import router
 import ../../share/words
 import ../../src/plans
 import ./layout { Shell }
+import ./new_shipment { NewShipmentButton }
 
 pub view SeasonLayout(id: Text, children: view()) at "/seasons/{id}" in Shell {
   live plan = await Server.plans.get(id)
@@ -11,6 +13,11 @@ pub view SeasonLayout(id: Text, children: view()) at "/seasons/{id}" in Shell {
   <title>{@plan.name}</title>
   <header>
     <hgroup><h1>{@plan.name}</h1><p>{words.span(@plan.supply.calendar)}</p></hgroup>
+    if @plan.supply.first_open_week() is some(week) {
+      <NewShipmentButton plan={@plan} week={week} class="primary">
+        <Icon name={icons.ship}/>"Plan an arrival"
+      </NewShipmentButton>
+    }
   </header>
   <nav class="season-nav" aria-label="This season">
     <a href="/seasons/{id}" aria-current={if @screen == "stock" { "page" }}>

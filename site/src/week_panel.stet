@@ -2,11 +2,12 @@
 import ../../share/plan { Plan }
 import ../../share/stock { no_load }
 import ../../share/words
+import ./new_shipment { NewShipmentButton }
 
 pub view WeekPanel(plan: Plan, week: Int) {
   calendar = plan.supply.calendar
 
-  <div class="week-panel" aria-live="polite">
+  <div class="week-panel">
     <hgroup>
       <p>
         "Week {week + 1}, {words.day(calendar.monday(week))} to {words.day(calendar.sunday(week))}"
@@ -17,6 +18,9 @@ pub view WeekPanel(plan: Plan, week: Int) {
       if week < plan.supply.this_week { "This week has ended. " }
       {explain(plan, week)}
     </p>
+    if week >= plan.supply.this_week {
+      <NewShipmentButton plan={plan} week={week}>"Load in week {week + 1}"</NewShipmentButton>
+    }
   </div>
 }
 

@@ -1,0 +1,127 @@
+// A manager plans an arrival, through the page.
+import test_tabs { BrowserTab, css }
+import server/scenarios { TestClient, becomes_true, wait }
+import ./board { Board }
+import ./history { latest_change }
+import ./main { play }
+import ./people { id_of }
+import ./plans { busy_board, table_column }
+
+with scenarios
+
+fn fill_in(board: Board, manager: TestClient, arrival: Str, trays: Str) -> BrowserTab {
+  tab = manager.open_tab("/seasons/{board.gold}")
+  tab.click("Plan an arrival")
+  tab.type("Arrival", arrival)
+  tab.type("Trays", trays)
+  tab
+}
+
+pub fn verdict(tab: BrowserTab) -> List<Text> { tab.texts(css(".verdict p")) }
+
+test "an arrival is counted back as it's typed, and then takes its trays" with test_tabs {
+  play(() => {
+    board = busy_board()
+    tab = fill_in(board, board.bo, "2027-04-29", "")
+    expect verdict(tab)
+      == ["Loads in week 5, sailing on 29 Mar for 31 days.", "It can have up to 1,100 trays."]
+    tab.type("Trays", "1,000")
+    expect verdict(tab)[1] == "It fits, with 100 trays to spare."
+    expect tab.name_of(css("dialog .week-bar[aria-current]"))
+      == "Week 5, 29 Mar: 800 in stock, 100 free"
+    tab.click("Promise trays")
+    expect tab.is_visible("Those trays are now promised to Spain.")
+    expect table_column(tab, 4) == ["400", "0", "800", "2,000", "1,000", "700"]
+  })
+}
+
+test "a manager who asks for too much is offered fewer trays, or a later week" with test_tabs {
+  play(() => {
+    board = busy_board()
+    tab = fill_in(board, board.ann, "2027-03-24", "900")
+    expect verdict(tab)[1] == "This shipment can have only 300 trays in week 2 (8 Mar)."
+    tab.click("Load it all in week 5")
+    expect tab.value("Arrival") == "2027-04-14"
+    tab.type("Trays", "1101")
+    tab.click("Make it 1,100")
+    tab.click("Promise trays")
+    expect board.plan().loading[4] == 1100
+  })
+}
+
+test "a mistake is explained, and nothing is saved" with test_tabs {
+  play(() => {
+    board = busy_board()
+    tab = fill_in(board, board.ann, "2027-03-10", "0")
+    tab.click("Promise trays")
+    expect tab.is_visible("Enter a whole number from 1 to 100,000,000.")
+    tab.type("Trays", "5")
+    tab.click("Promise trays")
+    expect tab.is_visible(
+      "That wasn't saved. To arrive then, it would have to sail on 24 Feb 2027, which is outside the season."
+    )
+    tab.type("Arrival", "9999-12-31")
+    tab.click("Promise trays")
+    expect tab.is_visible("Choose a day in a year from 2000 to 2300.")
+    expect board.plan().shipments.size == 4
+  })
+}
+
+test "a manager whose request is overtaken is told what's left" with test_tabs {
+  play(() => {
+    board = busy_board()
+    (ann, bo) = (
+      fill_in(board, board.ann, "2027-03-22", "250"),
+      fill_in(board, board.bo, "2027-04-22", "200"),
+    )
+    ann.set_network(:late_request(2s))
+    ann.click("Promise trays")
+    bo.click("Promise trays")
+    refusal = "That wasn't saved. This shipment can have only 100 trays in week 2 (8 Mar)."
+    expect becomes_true(10s, () => ann.is_visible(refusal))
+    expect ann.value("Trays") == "250" and board.plan().loading == [400, 0, 800, 2200, 0, 700]
+  })
+}
+
+test "trays are promised once, whatever the network does" with test_tabs {
+  play(() => {
+    board = busy_board()
+    tab = fill_in(board, board.ann, "2027-03-22", "100")
+    tab.set_network(each(:lost_request(1), :lost_reply(1), :repeat(5s)))
+    tab.click("Promise trays")
+    wait(45s)
+    expect board.plan().loading[1] == 100 and not tab.is_visible("Promise trays")
+  })
+}
+
+test "an open form follows a new sailing time" with test_tabs {
+  play(() => {
+    board = busy_board()
+    tab = fill_in(board, board.ann, "2027-03-22", "100")
+    board.change_japan(japan => { japan.sailing_days = 15 })
+    expect becomes_true(
+      15s,
+      () => verdict(tab)[0] == "Loads in week 1, sailing on 7 Mar for 15 days.",
+    )
+    tab.click("Promise trays")
+    expect board.plan().loading[0] == 500
+  })
+}
+
+test "someone with two markets starts from a week on the chart, and chooses one" with test_tabs {
+  play(() => {
+    board = busy_board()
+    bo_id = id_of(board.pat, "bo")
+    board.change_japan(japan => japan.manager_ids.push(bo_id))
+    expect not board.pat.open_tab("/seasons/{board.gold}").is_visible("Plan an arrival")
+    tab = board.bo.open_tab("/seasons/{board.gold}?week=5")
+    tab.click("Load in week 5")
+    expect verdict(tab)[0] == "Loads in week 5, sailing on 4 Apr for 14 days."
+    tab.type("Market", "Spain")
+    expect verdict(tab)[0] == "Loads in week 5, sailing on 4 Apr for 31 days."
+    tab.type("Trays", "50")
+    tab.click("Promise trays")
+    expect latest_change(board.bo)
+      == "bo planned Spain's 50 trays (loading in week 5, arriving 5 May)."
+  })
+}
