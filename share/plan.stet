@@ -1,8 +1,9 @@
 // A season's whole plan, as one person is shown it.
-import ./booking { Booking, Note }
-import ./calendar { max_weeks }
+import time { Date }
+import ./booking { Booking, Note, ShipmentDetails }
+import ./calendar { days_after, max_weeks }
 import ./shortfall { Shortfall }
-import ./stock
+import ./stock { Load }
 import ./supply { Supply }
 
 pub type Packed = Int where 0 <= it <= 100_000_000, "Enter a whole number from 0 to 100,000,000."
@@ -15,10 +16,25 @@ pub data PlannedShipment {
   market_id: Text,
   market: Text,
   managers: Text,
+  days_now: Int,  // The market's sailing time today, or the booking's once it has sailed.
   week: Size,
   booking: Booking,
   is_mine: Bool,
   note: Note,  // This is blank unless it's mine.
+}
+
+pub fn PlannedShipment.load(self) -> Load { Load { week: @week, trays: @booking.trays } }
+pub fn PlannedShipment.due(self) -> Date { days_after(@booking.sails(), @days_now) }
+
+pub fn PlannedShipment.details(self) -> ShipmentDetails {
+  ShipmentDetails { booking: @booking, note: @note }
+}
+
+pub table Status | label: Str | tone: Literal {
+  covered        | "Covered"  | "success"
+  loading        | "Loading"  | "hue-1"
+  sailed         | "Sailed"   | "muted"
+  short          | "Short"    | "danger"
 }
 
 // `packing` and `loading` have each week's trays, and the shipments are in order of sailing.
@@ -34,3 +50,9 @@ pub data Plan {
 pub fn Plan.free(self, week: Int) -> Int { stock.free(@supply.stock, week) }
 pub fn Plan.weeks(self) -> Size { @packing.size }
 pub fn Plan.shortfall(self) -> Shortfall? { shortfall.find(@supply.stock, @shipments) }
+
+pub fn Plan.status(self, shipment: PlannedShipment) -> Status {
+  if @supply.stock[shipment.week] < 0 { return :short }
+  if @supply.has_sailed(shipment.week) { return :sailed }
+  if shipment.week == @supply.this_week { :loading } else { :covered }
+}

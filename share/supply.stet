@@ -14,6 +14,9 @@ pub fn Supply.first_open_week(self) -> Int? {
   if @this_week < @calendar.weeks { max(0, @this_week) } else { none }
 }
 
+// In a short week the fruit wasn't all there, so its shipments stay open to be put right.
+pub fn Supply.has_sailed(self, week: Int) -> Bool { week < @this_week and @stock[week] >= 0 }
+
 pub type Misfit = outside_season | week_ended | too_many
 
 // `holds` is what the shipment loads now, or `no_load` if it's a new one.

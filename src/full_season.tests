@@ -59,7 +59,7 @@ test "a full season fits on a phone" with scenarios, test_tabs {
     board = set_up()
     tab = board.pat.open_tab("/")
     tab.resize(360, 740)
-    for screen in [""] {
+    for screen in ["", "/shipments"] {
       tab.visit("/seasons/{board.gold}{screen}")
       expect tab.is_visible("Gold 2027") and not tab.overflows_horizontally(css("html"))
     }

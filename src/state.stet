@@ -105,11 +105,9 @@ pub fn State.week_has_ended(self, shipment: Shipment, now: Moment) -> Bool {
   @seasons.get(shipment.season_id) is some(season) and shipment.week < season.week_at(now)
 }
 
-// In a short week the fruit wasn't all there, so its shipments stay open to be put right.
 pub fn State.has_sailed(self, shipment: Shipment, now: Moment) -> Bool {
-  @week_has_ended(shipment, now)
-    and @stock(shipment.season_id).get(shipment.week) is some(trays)
-    and trays >= 0
+  season = @seasons.get(shipment.season_id) else return false
+  @supply(shipment.season_id, season, now).has_sailed(shipment.week)
 }
 
 pub fn State.add_shipment(edit self, id: Str, shipment: Shipment) {

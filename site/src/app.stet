@@ -9,6 +9,7 @@ import ./history_screen
 import ./markets_screen
 import ./people_screen
 import ./reset_screens
+import ./shipments_screen
 import ./sign_in { SignInForm }
 import ./stock_screen
 

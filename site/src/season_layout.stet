@@ -23,6 +23,9 @@ pub view SeasonLayout(id: Text, children: view()) at "/seasons/{id}" in Shell {
     <a href="/seasons/{id}" aria-current={if @screen == "stock" { "page" }}>
       "Stock"
     </a>
+    <a href="/seasons/{id}/shipments" aria-current={if @screen == "shipments" { "page" }}>
+      "Shipments"
+    </a>
   </nav>
   children()
 }

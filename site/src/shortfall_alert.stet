@@ -3,7 +3,7 @@ import icons { Icon }
 import ../../share/plan { Plan, PlannedShipment }
 import ../../share/words
 
-pub view ShortfallAlert(plan: Plan) {
+pub view ShortfallAlert(plan: Plan, buttons: view(PlannedShipment)) {
   short = plan.shortfall() else return
 
   <div class="shortfall" role="status">
@@ -15,12 +15,14 @@ pub view ShortfallAlert(plan: Plan) {
       "Nothing has been trimmed. Cutting or delaying these shipments, or earlier ones, closes the gap."
     </p>
     <ul class="list">
-      for shipment in short.affected { <AffectedRow plan={plan} shipment={shipment}/> }
+      for shipment in short.affected {
+        <AffectedRow plan={plan} shipment={shipment}>buttons(shipment)</AffectedRow>
+      }
     </ul>
   </div>
 }
 
-view AffectedRow(plan: Plan, shipment: PlannedShipment) {
+view AffectedRow(plan: Plan, shipment: PlannedShipment, children: view()) {
   <li>
     <div>
       <strong>"{shipment.market}, {words.trays(shipment.booking.trays)}"</strong>
@@ -29,6 +31,7 @@ view AffectedRow(plan: Plan, shipment: PlannedShipment) {
         if not shipment.managers.is_empty() { " · {shipment.managers}" }
       </small>
     </div>
+    children()
     <span class="badge danger">
       "Week is {(-plan.supply.stock[shipment.week]).with_commas()} short"
     </span>

@@ -1,6 +1,7 @@
 // A season's main screen, which shows what's free in each week.
 import ../../share/plan { Plan }
 import ../../src/plans
+import ./edit_shipment { ChangeButton, ShipmentEditor }
 import ./sailings_strip { SailingsStrip }
 import ./season_layout { SeasonLayout }
 import ./shortfall_alert { ShortfallAlert }
@@ -12,8 +13,13 @@ import ./week_table { WeekTable }
 view StockScreen(id: Text, edit week: Int? = none) at "/seasons/{id}" in SeasonLayout {
   live plan = await Server.plans.get(id)
   live picked = (@week else (@plan.supply.this_week + 1)).clamp(1, @plan.weeks()) - 1
+  var editing_id: Text? = none
 
-  <ShortfallAlert plan={@plan}/>
+  <ShortfallAlert plan={@plan}>
+    view buttons(shipment) {
+      <ChangeButton plan={@plan} shipment={shipment} id={edit @editing_id}/>
+    }
+  </ShortfallAlert>
   <Figures plan={@plan}/>
   <section>
     <header><h2>"Stock across the season"</h2><Legend/></header>
@@ -27,6 +33,7 @@ view StockScreen(id: Text, edit week: Int? = none) at "/seasons/{id}" in SeasonL
     <h2>"Week by week"</h2>
     <WeekTable plan={@plan}/>
   </section>
+  <ShipmentEditor plan={@plan} id={edit @editing_id}/>
 }
 
 view Figures(plan: Plan) {

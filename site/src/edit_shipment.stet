@@ -1,0 +1,85 @@
+// Where a manager changes or cancels a shipment.
+import calls
+import editing { Draft }
+import widgets/dialog
+import widgets/toasts
+import ../../share/plan { Plan, PlannedShipment }
+import ../../share/words
+import ../../src/shipments
+import ./booking_fields { BookingFields }
+
+// Draws the dialog while `id` is that of one of the plan's shipments.
+pub view ShipmentEditor(plan: Plan, edit id: Text?) {
+  if plan.shipments.first_where(it => it.id == @id) is some(shipment) {
+    <EditDialog key={shipment.id} plan={plan} shipment={shipment} on.close={@id = none}/>
+  }
+}
+
+pub view ChangeButton(plan: Plan, shipment: PlannedShipment, edit id: Text?) {
+  if shipment.is_mine and plan.status(shipment) != :sailed {
+    <button
+      class="small"
+      aria-label="Change {shipment.market}'s arrival on {words.day(shipment.booking.arrives)}"
+      on.click={@id = shipment.id}
+    >
+      "Change"
+    </button>
+  }
+}
+
+view EditDialog(plan: Plan, shipment: PlannedShipment, on.close) {
+  live decision = calls.deciding_on(shipment.details())
+  var draft = Draft.of(shipment.details())
+  var is_recounted = false
+  live keeps_dates =
+    not @is_recounted and @draft.booking.arrives.value() == shipment.booking.arrives
+  live sailing_days = if @keeps_dates { shipment.booking.sailing_days } else { shipment.days_now }
+
+  fn cancel() {
+    is_sure = await dialog.confirm(
+      "Cancel {words.trays(shipment.booking.trays)} to {shipment.market}?",
+      detail: "Another manager may take them straight away.",
+      accept: "Give them up",
+      decline: "Keep them",
+      is_destructive: true,
+    )
+    if is_sure { await Server.shipments.cancel(shipment.id, @decision.seen) }
+  }
+
+  <dialog.Dialog class="booking" aria-label="Change a shipment" on.close={on.close()}>
+    <form
+      edits={edit @draft}
+      key={shipment.id}
+      on.submit={
+        await Server.shipments.update(shipment.id, form)
+        toasts.show("The shipment has been saved.", kind: :success)
+        on.close()
+      }
+    >
+      <h2>"Change a shipment to {shipment.market}"</h2>
+      if @sailing_days != shipment.days_now {
+        <div class="alert warning">
+          <p>
+            "The sailing now takes {words.days(shipment.days_now)}, so this would arrive on {words.day(shipment.due())}. "
+            <button type="button" class="link" on.click={@is_recounted = true}>
+              "Count back again"
+            </button>
+          </p>
+        </div>
+      }
+      <BookingFields
+        supply={plan.supply}
+        sailing_days={@sailing_days}
+        holds={shipment.load()}
+        details={edit @draft}
+      />
+      <footer>
+        <button type="button" class="ghost danger aside" on.click={await cancel()}>
+          "Cancel shipment"
+        </button>
+        <button type="button" on.click={on.close()}>"Close"</button>
+        <button class="primary">"Save"</button>
+      </footer>
+    </form>
+  </dialog.Dialog>
+}

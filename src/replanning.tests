@@ -1,0 +1,104 @@
+// Managers list, change and cancel their shipments, through the page.
+import test_tabs { css }
+import server/scenarios { wait }
+import ./board { march, to_japan }
+import ./main { play }
+import ./planning { verdict }
+import ./plans { busy_board, table_column }
+import ./shipments { changing }
+
+with scenarios
+
+test "every shipment is listed, and a manager can change their own until they sail" with test_tabs {
+  play(() => {
+    board = busy_board()
+    board.estimate([1000, 1500, 500, 0, 1500, 0])
+    wait(24h * 14)
+    tab = board.ann.open_tab("/seasons/{board.gold}/shipments")
+    expect table_column(tab, 1) == ["Japan", "Japan", "Spain", "Japan"]
+    expect table_column(tab, 2) == ["400", "800", "2,000", "700"]
+    expect table_column(tab, 3) == ["1", "3", "4", "6"]
+    expect table_column(tab, 4) == ["1 Mar", "15 Mar", "22 Mar", "5 Apr"]
+    expect table_column(tab, 5) == ["15 Mar", "29 Mar", "22 Apr", "19 Apr"]
+    expect table_column(tab, 6) == ["Sailed", "Loading", "Short", "Covered"]
+    expect table_column(tab, 8) == ["", "Change", "", "Change"]
+  })
+}
+
+test "a manager ends a shortfall from its alert, by cutting their shipment" with test_tabs {
+  play(() => {
+    board = busy_board()
+    board.estimate([1000, 1500, 500, 0, 1500, 0])
+    tab = board.bo.open_tab("/seasons/{board.gold}")
+    tab.click("Change Spain's arrival on 22 Apr")
+    expect verdict(tab)[1] == "Its week is still 200 trays short."
+    tab.click("Make it 1,800")
+    tab.click("Save")
+    expect tab.count(css(".shortfall")) == 0
+    expect table_column(tab, 5) == ["600", "2,100", "1,800", "0", "1,500", "800"]
+  })
+}
+
+test "cancelling asks first, and then frees the trays" with test_tabs {
+  play(() => {
+    board = busy_board()
+    tab = board.bo.open_tab("/seasons/{board.gold}/shipments")
+    tab.click("Change Spain's arrival on 22 Apr")
+    tab.click("Cancel shipment")
+    tab.click("Keep them")
+    expect board.plan().free(1) == 300
+    tab.click("Cancel shipment")
+    tab.click("Give them up")
+    expect board.plan().free(1) == 2300 and table_column(tab, 2) == ["400", "800", "700"]
+  })
+}
+
+test "a note is listed and downloaded for its own market alone" with test_tabs {
+  play(() => {
+    board = busy_board()
+    tab = board.bo.open_tab("/seasons/{board.gold}/shipments")
+    tab.click("Change Spain's arrival on 22 Apr")
+    tab.type("Private note", "For Mercado Sol")
+    tab.click("Save")
+    expect table_column(tab, 7) == ["", "", "For Mercado Sol", ""]
+    tab.click("Download")
+    expect tab.downloads()[0]
+      .text()
+      .contains("Spain,2000,4,2027-03-22,2027-04-22,Covered,For Mercado Sol")
+    expect not board.ann.open_tab("/seasons/{board.gold}/shipments")
+      .received_text()
+      .contains("Mercado")
+  })
+}
+
+test "a new sailing time is pointed out, and used only when the manager asks" with test_tabs {
+  play(() => {
+    board = busy_board()
+    board.change_japan(japan => { japan.sailing_days = 17 })
+    tab = board.ann.open_tab("/seasons/{board.gold}/shipments")
+    tab.click("Change Japan's arrival on 29 Mar")
+    tab.type("Trays", "750")
+    tab.click("Save")
+    expect table_column(tab, 5)[1] == "29 Mar Now 1 Apr" and board.plan().loading[2] == 750
+    tab.click("Change Japan's arrival on 29 Mar")
+    tab.click("Count back again")
+    tab.click("Save")
+    expect table_column(tab, 5)[1] == "29 Mar" and board.plan().loading[1] == 750
+  })
+}
+
+test "a change from another device isn't overwritten until the manager says so" with test_tabs {
+  play(() => {
+    board = busy_board()
+    tab = board.ann.open_tab("/seasons/{board.gold}/shipments")
+    tab.click("Change Japan's arrival on 29 Mar")
+    tab.type("Trays", "750")
+    id = board.plan().shipments[1].id
+    _ = board.ann.send(changing(id, to_japan(march(29), 800), to_japan(march(29), 500)))
+    tab.click("Save")
+    expect board.plan().loading[2] == 500
+    tab.click("Keep mine")
+    tab.click("Save")
+    expect board.plan().loading[2] == 750
+  })
+}
