@@ -11,6 +11,13 @@ pub type Packed = Int where 0 <= it <= 100_000_000, "Enter a whole number from 0
 // The trays that will be packed in each week of a season.
 pub type Packing = List<Packed> where 1 <= it.size <= max_weeks
 
+// An estimate is edited in this form, so that two planners' changes are merged week by week.
+pub data WeekEstimate { key week: Int, trays: Packed }
+
+pub fn by_week(packing: Packing) -> List<WeekEstimate> {
+  List.filled_by(packing.size, week => WeekEstimate { week, trays: packing[week] })
+}
+
 pub data PlannedShipment {
   key id: Text,
   market_id: Text,
@@ -55,4 +62,9 @@ pub fn Plan.status(self, shipment: PlannedShipment) -> Status {
   if @supply.stock[shipment.week] < 0 { return :short }
   if @supply.has_sailed(shipment.week) { return :sailed }
   if shipment.week == @supply.this_week { :loading } else { :covered }
+}
+
+// Returns the plan as it would be with another estimate.
+pub fn Plan.repacked(self, packing: Packing) -> Plan {
+  Plan { ..self, packing, supply: Supply { ..@supply, stock: stock.project(packing, @loading) } }
 }

@@ -82,3 +82,18 @@ dialog.booking { width: 40rem; max-width: calc(100vw - 1rem); text-align: start;
 .verdict p { display: flex; align-items: center; gap: 0.5rem }
 .verdict svg { flex: none }
 .verdict .row:empty { display: none }
+
+/* The packing estimate */
+.adjuster { display: flex; flex-flow: row wrap; align-items: end; gap: 0.75rem }
+.adjuster input { width: 6rem }
+.adjuster p { margin-block-end: 0.4rem }
+.packing { display: grid; grid-template-columns: minmax(0, 1fr); align-items: start; gap: 2rem }
+.packing input[inputmode] { width: 6.5rem; text-align: end; font-variant-numeric: tabular-nums }
+.packing .revised { background: var(--warning-soft) }
+.preview .shortfall h2 { font-size: 1em }
+
+@media (width >= 60rem) {
+  .packing { grid-template-columns: minmax(0, 2fr) minmax(0, 3fr) }
+  .preview { position: sticky; top: 4.5rem }
+  .preview .shortfall { max-height: 15rem; overflow: auto }
+}

@@ -3,6 +3,7 @@ import server/access_test { Customer }
 import server/scenarios { anonymous }
 import server/two_worlds
 import ../share/booking { ShipmentDetails }
+import ../share/plan { by_week }
 import ./account { signed_in }
 import ./board { march, set_up, to_japan }
 import ./main { play }
@@ -71,7 +72,8 @@ fn set_up_users(name: Str) -> Customer {
   ((clerk, _), (leaver, leaver_id)) =
     (invited("clerk-{name}", :planner), invited("left-{name}", :planner))
   season = clerk.send(Server.seasons.add("{name} crop", march(1), 2))
-  _ = clerk.send(Server.estimates.revise(season, Edit.of([0, 0], [5000, 5000]), ""))
+  estimate = Edit.of(by_week([0, 0]), by_week([5000, 5000]))
+  _ = clerk.send(Server.estimates.revise(season, estimate, ""))
   details = MarketDetails { name: "{name} market", sailing_days: 14, manager_ids: [user_id] }
   market = clerk.send(Server.markets.add(details))
   (small, large) = (to_japan(march(22), 10), to_japan(march(22), 20))

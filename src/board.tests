@@ -4,7 +4,7 @@ import time { Date }
 import server/scenarios { TestClient }
 import ../share/booking { Booking, ShipmentDetails }
 import ../share/calendar { Day }
-import ../share/plan { Packing, Plan }
+import ../share/plan { Packing, Plan, by_week }
 import ./estimates
 import ./markets { MarketDetails }
 import ./people { invited }
@@ -58,7 +58,8 @@ pub fn to_spain(arrives: Day, trays: Int) -> Booking {
 pub fn Board.plan(self) -> Plan { @pat.send(Server.plans.get(@gold)) }
 
 pub fn Board.estimate(self, packing: Packing) {
-  _ = @pat.send(Server.estimates.revise(@gold, Edit.of(@plan().packing, packing), ""))
+  change = Edit.of(by_week(@plan().packing), by_week(packing))
+  _ = @pat.send(Server.estimates.revise(@gold, change, ""))
 }
 
 pub fn Board.adding(self, market_id: Str, booking: Booking, note: Str = "") -> ExportCall<Text> {

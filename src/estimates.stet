@@ -1,10 +1,11 @@
 // The planner's estimate of what will be packed.
 import calls { Edit }
 import server/backend { Staff, Tx }
-import ../share/plan { Packing }
+import ../share/plan { Packing, WeekEstimate, by_week }
 import ../share/words
 import ./access
 import ./history
+import ./plans
 import ./state { Season, State }
 
 pub type Reason = Text where it.char_count() <= 200, "Keep the reason to 200 characters."
@@ -15,20 +16,26 @@ export mutation revise(
   edit db: State,
   edit tx: Tx,
   id: Text,
-  change: Edit<Packing>,
+  change: Edit<List<WeekEstimate>>,
   reason: Reason,
-) -> Packing {
+) -> List<WeekEstimate> {
   season = access.season(db, id)
-  packing = change.over(season.packing)
-  if packing.size != season.packing.size {
-    fail calls.invalid("Give a number for each week of the season.")
+  saved = by_week(season.packing)
+  weeks = change.over(saved)
+  if weeks == saved { return weeks }
+  if weeks.map(it => it.week) != saved.map(it => it.week) {
+    fail calls.invalid("Give a number for each week of the season, in order.")
   }
 
-  if packing == season.packing { return packing }
-
+  packing: Packing = weeks.map(it => it.trays)
   db.seasons.put(id, Season { ..season, packing })
-  history.record(edit db, edit tx, season.name, describe(season.packing, packing, reason))
-  packing
+  var text = describe(season.packing, packing, reason)
+  if plans.shown_to(tx.user_id, db, tx.now, id).shortfall() is some(short) {
+    text.add(" {short.headline(season.calendar())}")
+  }
+
+  history.record(edit db, edit tx, season.name, text)
+  weeks
 }
 
 fn describe(before: Packing, after: Packing, reason: Str) -> Text {

@@ -1,13 +1,11 @@
 // A season of a real size, which is also the one to take screenshots of.
-import calls { Edit }
 import test_tabs { css }
 import time { Date }
 import server/scenarios
 import ../share/booking { Booking }
 import ../share/calendar { days_after }
-import ../share/plan { Packed, Packing }
+import ../share/plan { Packed }
 import ./board { Board, march }
-import ./estimates
 import ./main { play }
 import ./markets { MarketDetails }
 import ./people { invited }
@@ -21,11 +19,6 @@ pub fn set_up() -> Board {
   ((pat, _), (ann, ann_id), (bo, bo_id)) =
     (invited("Mere", :planner), invited("Aiko"), invited("Mateo"))
   gold = pat.send(Server.seasons.add("Gold 2027", Date { year: 2027, month: 2, day: 15 }, 32))
-  packing: Packing = List.filled_by(32, week => Packed((thousands_packed.get(week) else 0) * 1000))
-  _ = pat.send(
-    Server.estimates.revise(gold, Edit.of(List.filled(32, 0), packing), "Orchard survey")
-  )
-
   routes = [
     ("Japan", 14, ann_id),
     ("Spain", 31, bo_id),
@@ -37,6 +30,7 @@ pub fn set_up() -> Board {
   })
 
   board = Board { pat, ann, bo, gold, japan: ids[0], spain: ids[1] }
+  board.estimate(List.filled_by(32, week => Packed((thousands_packed.get(week) else 0) * 1000)))
   for index, (_, sailing_days, manager_id) in routes {
     manager = if manager_id == ann_id { board.ann } else { board.bo }
     for week in index..28 by 3 + index {
@@ -59,7 +53,7 @@ test "a full season fits on a phone" with scenarios, test_tabs {
     board = set_up()
     tab = board.pat.open_tab("/")
     tab.resize(360, 740)
-    for screen in ["", "/shipments"] {
+    for screen in ["", "/shipments", "/packing"] {
       tab.visit("/seasons/{board.gold}{screen}")
       expect tab.is_visible("Gold 2027") and not tab.overflows_horizontally(css("html"))
     }

@@ -7,6 +7,7 @@ import ./account_screen
 import ./seasons_screen
 import ./history_screen
 import ./markets_screen
+import ./packing_screen
 import ./people_screen
 import ./reset_screens
 import ./shipments_screen

@@ -1,4 +1,5 @@
 // The planner's dialogs for a season.
+import router
 import widgets/dialog
 import ../../src/seasons
 import ./layout { Field }
@@ -7,8 +8,8 @@ pub view NewSeasonDialog(on.close) {
   <dialog.Dialog aria-label="Start a season" on.close={on.close()}>
     <form
       on.submit={
-        _ = await Server.seasons.add(form)
-        on.close()
+        id = await Server.seasons.add(form)
+        router.push("/seasons/{id}/packing")
       }
     >
       <h2>"Start a season"</h2>

@@ -2,12 +2,14 @@
 import icons { Icon }
 import router
 import ../../share/words
+import ../../src/account
 import ../../src/plans
 import ./layout { Shell }
 import ./new_shipment { NewShipmentButton }
 
 pub view SeasonLayout(id: Text, children: view()) at "/seasons/{id}" in Shell {
   live plan = await Server.plans.get(id)
+  live is_planner = await Server.account.is_planner()
   live screen: Text = router.segments().get(2) else "stock"
 
   <title>{@plan.name}</title>
@@ -26,6 +28,11 @@ pub view SeasonLayout(id: Text, children: view()) at "/seasons/{id}" in Shell {
     <a href="/seasons/{id}/shipments" aria-current={if @screen == "shipments" { "page" }}>
       "Shipments"
     </a>
+    if @is_planner {
+      <a href="/seasons/{id}/packing" aria-current={if @screen == "packing" { "page" }}>
+        "Packing estimate"
+      </a>
+    }
   </nav>
   children()
 }

@@ -5,11 +5,11 @@ import extra/data_table { column }
 import ../../share/plan { Plan }
 import ../../share/words
 
-data WeekRow { number: Int, monday: Date, packed: Int, loaded: Int, stock: Int, free: Int }
+pub data WeekRow { number: Int, monday: Date, packed: Int, loaded: Int, stock: Int, free: Int }
 
-WeekRow is fields.Fields
+pub WeekRow is fields.Fields
 
-fn rows(plan: Plan) -> List<WeekRow> {
+pub fn rows(plan: Plan) -> List<WeekRow> {
   List.filled_by(plan.weeks(), week => WeekRow {
     number: week + 1,
     monday: plan.supply.calendar.monday(week),

@@ -1,0 +1,81 @@
+// Where the planner revises the estimate, and sees what that would do before saving it.
+import editing { Draft }
+import widgets/toasts
+import ../../share/plan { Packing, Plan, WeekEstimate, by_week }
+import ../../src/account
+import ../../src/estimates
+import ../../src/plans
+import ./layout { Field }
+import ./packing_table { Adjuster, PackingTable }
+import ./season_layout { SeasonLayout }
+import ./shortfall_alert { ShortfallAlert }
+import ./stock_chart { Legend, StockChart }
+
+view PackingScreen(id: Text) at "/seasons/{id}/packing" in SeasonLayout {
+  live plan = await Server.plans.get(id)
+  live is_planner = await Server.account.is_planner()
+
+  if @is_planner {
+    <PackingForm saved={@plan}/>
+  } else {
+    <p class="empty">
+      "Only a supply planner can change the estimate. You can read it under Stock."
+    </p>
+  }
+}
+
+view PackingForm(saved: Plan) {
+  var draft = Draft.of(by_week(saved.packing))
+  live preview = saved.repacked(as_typed(@draft, saved.packing))
+  live is_changed = @preview.packing != saved.packing
+
+  <Adjuster
+    calendar={saved.supply.calendar}
+    first_week={saved.supply.first_open_week() else 0}
+    weeks={edit @draft}
+  />
+  <form
+    class="packing"
+    edits={edit @draft}
+    key={saved.id}
+    on.submit={
+      await Server.estimates.revise(saved.id, form)
+      form.reset()
+      toasts.show("The estimate has been saved.", kind: :success)
+    }
+  >
+    <PackingTable preview={@preview} saved={saved.packing} weeks={edit @draft}/>
+    <div class="card stack preview">
+      <div class="row">
+        <h2>"A crop of {@preview.packing.sum().with_commas()} trays"</h2>
+        if @is_changed {
+          <span class="badge warning end">
+            "Not saved. It was {saved.packing.sum().with_commas()}."
+          </span>
+        }
+      </div>
+      <div class="chart compact">
+        <StockChart supply={@preview.supply} on.pick={Window.focus("packed-{value}")}/>
+        <Legend/>
+      </div>
+      <ShortfallAlert plan={@preview}/>
+      <Field
+        label="Reason, for the history"
+        name="reason"
+        placeholder="Hail near Te Puke"
+        autocomplete="off"
+      />
+      <div class="row">
+        <button class="primary">"Save estimate"</button>
+        if @is_changed {
+          <button type="button" on.click={form.reset()}>"Undo changes"</button>
+        }
+      </div>
+    </div>
+  </form>
+}
+
+// A week whose field doesn't hold a number yet is previewed as it's saved.
+fn as_typed(weeks: Draft<List<WeekEstimate>>, saved: Packing) -> Packing {
+  List.filled_by(saved.size, week => weeks.get(week)?.trays.value() else saved[week])
+}

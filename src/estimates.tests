@@ -1,0 +1,86 @@
+import test_tabs { css }
+import server/scenarios
+import ./board { set_up }
+import ./history { latest_change }
+import ./main { play }
+import ./plans { busy_board, table_column }
+
+with scenarios
+
+test "the planner sees whom a lower estimate affects before saving, and nobody is trimmed"
+    with test_tabs {
+  play(() => {
+    board = busy_board()
+    before = board.plan()
+    tab = board.pat.open_tab("/seasons/{board.gold}")
+    tab.click("Packing estimate")
+    tab.type("Trays packed in week 2", "1,500")
+    tab.press_in("Trays packed in week 2", "enter")
+    expect tab.is_focused("Trays packed in week 3") and board.plan() == before
+    expect tab.is_visible("A crop of 4,500 trays") and tab.is_visible("Not saved. It was 5,000.")
+    expect table_column(tab, 4) == ["600", "2,100", "1,800", "-200", "1,300", "600"]
+    expect tab.is_visible("The fruit first runs short in week 4 (22 Mar), by 200 trays.")
+    expect tab.texts(css(".shortfall strong")) == ["Spain, 2,000 trays"]
+
+    tab.type("Reason, for the history", "Hail")
+    tab.click("Save estimate")
+    expect board.plan().packing[1] == 1500 and board.plan().shipments == before.shipments
+    expect tab.value("Trays packed in week 2") == "1500"
+    expect latest_change(board.bo)
+      == "pat revised 1 week of the estimate, taking the crop from 5,000 to 4,500 trays (“Hail”). The fruit first runs short in week 4 (22 Mar), by 200 trays."
+  })
+}
+
+test "an estimate can be pasted, changed by a percentage, and undone" with test_tabs {
+  play(() => {
+    board = set_up()
+    tab = board.pat.open_tab("/seasons/{board.gold}/packing")
+    tab.type("Trays packed in week 1", "7")
+    tab.click("Undo changes")
+    tab.paste("Trays packed in week 6", "1\n2\n")
+    tab.paste("Trays packed in week 1", "1\t2\n3\t4\n")
+    expect tab.has_text(css("body"), "Paste one row or column")
+    tab.paste("Trays packed in week 2", "3,000\r\n2,000\r\n999\r\n")
+    tab.type("Change every week from", "week 3 (15 Mar)")
+    tab.type("By percent", "-10")
+    tab.click("Apply")
+    tab.click("Save estimate")
+    expect board.plan().packing == [1000, 3000, 1800, 899, 1350, 0]
+  })
+}
+
+test "a week that isn't a whole number of trays stops the save" with test_tabs {
+  play(() => {
+    board = set_up()
+    tab = board.pat.open_tab("/seasons/{board.gold}/packing")
+    tab.paste("Trays packed in week 1", "5\n{each("-1", "lots", "1,5")}")
+    tab.click("Save estimate")
+    expect tab.count(css(".field-error")) == 1 and board.plan().packing[0] == 1000
+  })
+}
+
+test "two planners who revise different weeks both keep their changes" with test_tabs {
+  play(() => {
+    board = set_up()
+    tab = board.pat.open_tab("/seasons/{board.gold}/packing")
+    tab.type("Trays packed in week 1", "900")
+    board.estimate([1000, 2000, 500, 0, 1500, 77])
+    tab.click("Save estimate")
+    expect board.plan().packing[0] == 1000
+    tab.click("Save estimate")
+    expect board.plan().packing == [900, 2000, 500, 0, 1500, 77]
+  })
+}
+
+test "the server takes an estimate only from a planner, and only for the season's weeks" {
+  play(() => {
+    board = set_up()
+    saved = by_week(board.plan().packing)
+    expect board.ann.send(Server.estimates.revise(board.gold, Edit.of(saved, saved), "")) fails e
+      and e.kind is :forbidden
+    for wrong in [by_week([1, 2]), saved.reversed()] {
+      expect board.pat.send(Server.estimates.revise(board.gold, Edit.of(saved, wrong), "")) fails e
+        and e.message == "Give a number for each week of the season, in order."
+    }
+  })
+}
