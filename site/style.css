@@ -22,6 +22,17 @@ td .badge { margin-inline: 0 }
 .sign-in-again > .row { order: -1 }
 .sign-in-again::backdrop { background: var(--background) }
 
+/* The list of seasons. A card's link covers all of it. */
+.season { position: relative; display: grid; grid-template-columns: repeat(auto-fit, minmax(min(24rem, 100%), 1fr)); gap: 1rem 2rem }
+.season:hover { border-color: var(--primary) }
+.season h2 { font-size: 1.25rem }
+.season h2 a { color: inherit; text-decoration: none }
+.season h2 a::after { content: ""; position: absolute; inset: 0; z-index: 1 }
+.season .stats { display: flex; flex-wrap: wrap; gap: 0 2rem }
+.season .stats > div { flex: none; container-type: normal }
+.season dd { font-size: 1.375rem }
+.sketch { min-height: 6rem }
+
 /* A season */
 .season-nav { display: flex; gap: 1.5rem; border-block-end: 1px solid var(--border) }
 .season-nav a {

@@ -1,19 +1,30 @@
 // The seasons, each of which is one pool of fruit.
-import calls
+import calls { Edit, Seen }
 import unicode
-import server/backend { Staff, Tx, User }
+import server/backend { Now, Staff, Tx, User }
 import ../share/calendar { Calendar, Monday, WeekCount }
+import ../share/plan { Packing }
+import ../share/supply { Supply }
+import ./access
 import ./history
 import ./state { Name, Season, State }
 
-pub data ListedSeason { key id: Text, name: Text, calendar: Calendar }
+pub data ListedSeason { key id: Text, name: Text, supply: Supply, crop: Int, promised: Int }
+pub data SeasonDetails { name: Name, weeks: WeekCount }
 
-// Gives the latest season first.
-export query list(_user: User, db: State) -> List<ListedSeason> {
-  listed = db.seasons.all()
-    .to_list()
-    .map(((id, season)) => ListedSeason { id, name: season.name, calendar: season.calendar() })
-  listed.sorted_by(season => -season.calendar.starts.day_number())
+// Gives the seasons that are under way, then those to come, and then those that have ended.
+export query list(_user: User, db: State, now: Now) -> List<ListedSeason> {
+  listed = db.seasons.all().to_list().map(((id, season)) => ListedSeason {
+    id,
+    name: season.name,
+    supply: db.supply(id, season, now),
+    crop: season.packing.sum(),
+    promised: db.loading(id, season.packing.size).sum(),
+  })
+
+  listed.sorted_by(
+    it => (it.supply.first_open_week() is none, it.supply.this_week < 0, it.supply.this_week.abs())
+  )
 }
 
 // Returns the new season's id. Nothing is packed in it yet.
@@ -30,6 +41,45 @@ export mutation add(
   db.seasons.insert(id, Season { name, starts, packing: List.filled(weeks, 0) })
   history.record(edit db, edit tx, name, "started the season {name}.")
   id
+}
+
+// Renames a season, or adds weeks in which nothing is packed yet.
+export mutation update(
+  _: Staff,
+  edit db: State,
+  edit tx: Tx,
+  id: Text,
+  change: Edit<SeasonDetails>,
+) -> SeasonDetails {
+  saved = access.season(db, id)
+  was = SeasonDetails { name: saved.name, weeks: saved.packing.size }
+  details = change.over(was)
+  if details == was { return details }
+  if details.weeks < was.weeks {
+    fail calls.invalid("A season can be made longer, but not shorter.", field: "weeks")
+  }
+
+  check_name_is_free(db, id, details.name)
+  packing: Packing = List.filled_by(details.weeks, week => saved.packing.get(week) else 0)
+  db.seasons.put(id, Season { ..saved, name: details.name, packing })
+  history.record(edit db, edit tx, details.name, "changed {describe(was)} to {describe(details)}.")
+  details
+}
+
+// `seen` keeps one planner from deleting an estimate that another has just entered.
+export mutation delete(_: Staff, edit db: State, edit tx: Tx, id: Text, seen: Seen<Packing>) {
+  season = access.season(db, id)
+  seen.check_unchanged(season.packing)
+  if db.shipments.count_by(it => it.season, id) > 0 {
+    fail calls.invalid("{season.name} has shipments, so it can't be deleted.")
+  }
+
+  db.seasons.remove(id)
+  history.record(edit db, edit tx, season.name, "deleted the season {season.name}.")
+}
+
+fn describe(details: SeasonDetails) -> Text {
+  "{details.name} ({details.weeks.with_noun("week", "weeks")})"
 }
 
 fn check_name_is_free(db: State, id: Str, name: Str) {

@@ -121,8 +121,10 @@ pub fn State.remove_shipment(edit self, id: Str) {
   @add_to_week(shipment.slot(), -shipment.booking.trays)
 }
 
+// An empty week has no row, so that a deleted season leaves none behind.
 fn State.add_to_week(edit self, slot: (Text, Int), trays: Int) {
-  @loaded.put(slot, (@loaded.get(slot) else 0) + trays)
+  total = (@loaded.get(slot) else 0) + trays
+  if total == 0 { @loaded.remove(slot) } else { @loaded.put(slot, total) }
 }
 
 pub const database = saved_state.Database<State>.new()

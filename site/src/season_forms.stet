@@ -1,7 +1,10 @@
 // The planner's dialogs for a season.
+import calls
+import editing { Draft }
 import router
 import widgets/dialog
-import ../../src/seasons
+import ../../share/plan { Plan }
+import ../../src/seasons { SeasonDetails }
 import ./layout { Field }
 
 pub view NewSeasonDialog(on.close) {
@@ -24,6 +27,43 @@ pub view NewSeasonDialog(on.close) {
       <footer>
         <button type="button" on.click={on.close()}>"Close"</button>
         <button class="primary">"Add season"</button>
+      </footer>
+    </form>
+  </dialog.Dialog>
+}
+
+pub view EditSeasonDialog(plan: Plan, on.close) {
+  live decision = calls.deciding_on(plan.packing)
+  var draft = Draft.of(SeasonDetails { name: plan.name, weeks: plan.weeks() })
+
+  fn delete() {
+    question = "Delete {plan.name}, with its packing estimate?"
+    if await dialog.confirm(question, accept: "Delete", is_destructive: true) {
+      await Server.seasons.delete(plan.id, @decision.seen)
+      router.replace("/")
+    }
+  }
+
+  <dialog.Dialog aria-label="Edit a season" on.close={on.close()}>
+    <form
+      edits={edit @draft}
+      key={plan.id}
+      on.submit={
+        await Server.seasons.update(plan.id, form)
+        on.close()
+      }
+    >
+      <h2>{plan.name}</h2>
+      <div class="pair">
+        <Field label="Name" value={edit @draft.name} required autocomplete="off"/>
+        <Field label="Length in weeks" value={edit @draft.weeks} inputmode="numeric" required/>
+      </div>
+      <footer>
+        <button type="button" class="ghost danger aside" on.click={await delete()}>
+          "Delete season"
+        </button>
+        <button type="button" on.click={on.close()}>"Close"</button>
+        <button class="primary">"Save"</button>
       </footer>
     </form>
   </dialog.Dialog>

@@ -6,15 +6,20 @@ import ../../src/account
 import ../../src/plans
 import ./layout { Shell }
 import ./new_shipment { NewShipmentButton }
+import ./season_forms { EditSeasonDialog }
 
 pub view SeasonLayout(id: Text, children: view()) at "/seasons/{id}" in Shell {
   live plan = await Server.plans.get(id)
   live is_planner = await Server.account.is_planner()
   live screen: Text = router.segments().get(2) else "stock"
+  var is_editing = false
 
   <title>{@plan.name}</title>
   <header>
     <hgroup><h1>{@plan.name}</h1><p>{words.span(@plan.supply.calendar)}</p></hgroup>
+    if @is_planner {
+      <button on.click={@is_editing = true}>"Edit season"</button>
+    }
     if @plan.supply.first_open_week() is some(week) {
       <NewShipmentButton plan={@plan} week={week} class="primary">
         <Icon name={icons.ship}/>"Plan an arrival"
@@ -35,4 +40,7 @@ pub view SeasonLayout(id: Text, children: view()) at "/seasons/{id}" in Shell {
     }
   </nav>
   children()
+  if @is_editing {
+    <EditSeasonDialog plan={@plan} on.close={@is_editing = false}/>
+  }
 }

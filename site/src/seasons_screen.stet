@@ -1,10 +1,14 @@
 // The first screen, which lists the seasons.
 import icons { Icon }
+import ../../share/shortfall
+import ../../share/supply { Supply }
 import ../../share/words
 import ../../src/account
-import ../../src/seasons
+import ../../src/seasons { ListedSeason }
 import ./layout { Shell }
 import ./season_forms { NewSeasonDialog }
+import ./stock_chart { StockSketch }
+import ./stock_screen { FreeNow }
 
 view SeasonsScreen() at "/" in Shell {
   live listed = await Server.seasons.list()
@@ -30,15 +34,43 @@ view SeasonsScreen() at "/" in Shell {
       }
     </p>
   }
-  <ul class="list">
-    for season in @listed {
-      <li>
-        <div>
-          <a href="/seasons/{season.id}">{season.name}</a>
-          <small>{words.span(season.calendar)}</small>
-        </div>
-      </li>
-    }
-  </ul>
+  <div class="stack">
+    for season in @listed { <SeasonCard season={season}/> }
+  </div>
   if @is_adding { <NewSeasonDialog on.close={@is_adding = false}/> }
+}
+
+view SeasonCard(season: ListedSeason) {
+  supply = season.supply
+
+  <article class="card season">
+    <div class="stack">
+      <hgroup>
+        <div class="row">
+          <h2><a href="/seasons/{season.id}">{season.name}</a></h2>
+          <Stage supply={supply}/>
+        </div>
+        <p>{words.span(supply.calendar)}</p>
+      </hgroup>
+      <dl class="stats">
+        <FreeNow supply={supply}/>
+        <div><dt>"Promised"</dt><dd>{season.promised.with_commas()}</dd></div>
+        <div><dt>"Crop estimate"</dt><dd>{season.crop.with_commas()}</dd></div>
+      </dl>
+      if shortfall.find(supply.stock, []) is some(short) {
+        <p class="danger">{short.headline(supply.calendar)}</p>
+      }
+    </div>
+    <StockSketch projected={supply.stock}/>
+  </article>
+}
+
+view Stage(supply: Supply) {
+  if supply.this_week < 0 {
+    <span class="badge">"To come"</span>
+  } else if supply.this_week < supply.calendar.weeks {
+    <span class="badge primary">"Week {supply.this_week + 1}"</span>
+  } else {
+    <span class="badge">"Ended"</span>
+  }
 }

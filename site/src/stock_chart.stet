@@ -53,6 +53,19 @@ pub view StockChart(supply: Supply, selected: Int? = none, on.pick: Int) {
   <WeekAxis calendar={supply.calendar}/>
 }
 
+// Just the bars, for a list of seasons.
+pub view StockSketch(projected: List<Int>) {
+  live axis = Scale.fitting(projected)
+
+  <div class="chart-weeks sketch" aria-hidden="true">
+    for week, on_hand in projected key week {
+      <div class="week-bar">
+        <Bar axis={@axis} on_hand={on_hand} free={stock.free(projected, week)}/>
+      </div>
+    }
+  </div>
+}
+
 fn summarize(supply: Supply, week: Int) -> Text {
   (on_hand, free) = (supply.stock[week], stock.free(supply.stock, week))
   title = "Week {week + 1}, {words.day(supply.calendar.monday(week))}"

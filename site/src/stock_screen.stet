@@ -1,5 +1,7 @@
 // A season's main screen, which shows what's free in each week.
 import ../../share/plan { Plan }
+import ../../share/stock
+import ../../share/supply { Supply }
 import ../../src/plans
 import ./edit_shipment { ChangeButton, ShipmentEditor }
 import ./sailings_strip { SailingsStrip }
@@ -40,16 +42,20 @@ view Figures(plan: Plan) {
   last_week = plan.weeks() - 1
 
   <dl class="stats">
-    if plan.supply.first_open_week() is some(week) {
-      <div class="headline">
-        <dt>
-          if week == plan.supply.this_week { "Free this week" } else { "Free in week 1" }
-        </dt>
-        <dd>{plan.free(week).with_commas()}</dd>
-      </div>
-    }
+    <FreeNow supply={plan.supply}/>
     <div><dt>"Free by the last week"</dt><dd>{plan.free(last_week).with_commas()}</dd></div>
     <div><dt>"Promised"</dt><dd>{plan.loading.sum().with_commas()}</dd></div>
     <div><dt>"Crop estimate"</dt><dd>{plan.packing.sum().with_commas()}</dd></div>
   </dl>
+}
+
+pub view FreeNow(supply: Supply) {
+  week = supply.first_open_week() else return
+
+  <div class="headline">
+    <dt>
+      if week == supply.this_week { "Trays free this week" } else { "Trays free in week 1" }
+    </dt>
+    <dd>{stock.free(supply.stock, week).with_commas()}</dd>
+  </div>
 }
