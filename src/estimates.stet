@@ -2,11 +2,13 @@
 import calls { Edit }
 import server/backend { Staff, Tx }
 import ../share/plan { Packing, WeekEstimate, by_week }
+import ../share/stock
 import ../share/words
 import ./access
 import ./history
 import ./plans
 import ./state { Season, State }
+import ./warnings
 
 pub type Reason = Text where it.char_count() <= 200, "Keep the reason to 200 characters."
 
@@ -27,11 +29,14 @@ export mutation revise(
     fail calls.invalid("Give a number for each week of the season, in order.")
   }
 
+  stock_before = db.stock(id)
   packing: Packing = weeks.map(it => it.trays)
   db.seasons.put(id, Season { ..season, packing })
   var text = describe(season.packing, packing, reason)
   if plans.shown_to(tx.user_id, db, tx.now, id).shortfall() is some(short) {
     text.add(" {short.headline(season.calendar())}")
+    is_worse = not stock.starves_nobody(stock_before, db.stock(id))
+    if is_worse { warnings.queue(db, edit tx, id, short) }
   }
 
   history.record(edit db, edit tx, season.name, text)

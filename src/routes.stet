@@ -12,6 +12,7 @@ import ./plans
 import ./reset
 import ./shipments
 import ./state { database }
+import ./warnings
 
 // To keep one user from filling the server, add `calls_per_tenant` (`stet doc OVERLOAD`).
 pub fn config() -> http.Config {
@@ -33,6 +34,7 @@ pub fn add(edit router: backend.Router) {
   shipments.add_routes(edit router)
   backend.add_sign_out(edit router, database)
   router.background(() => account_mail.send_links(database))
+  router.background(() => warnings.send_queued())
 }
 
 // Says who sent each request.

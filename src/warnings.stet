@@ -1,0 +1,79 @@
+// Mails the managers whose shipments a lower estimate affects, since most of them are asleep when
+// it's saved.
+import error
+import json { Json }
+import smtp
+import server/backend { Tx }
+import server/jobs
+import server/mail
+import ../share/plan { Plan }
+import ../share/shortfall { Shortfall }
+import ../share/words
+import ./access
+import ./mail_settings { Mailer }
+import ./plans
+import ./state { State, database }
+
+data Warning { manager_id: Text, season_id: Text }
+
+Warning is Json { is_saved = true }
+
+data Warnings {}
+
+Warnings is jobs.Queue {
+  name = "shortfall_warnings"
+  Value = Warning
+}
+
+pub fn queue(db: State, edit tx: Tx, season_id: Str, short: Shortfall) {
+  manager_ids = short.affected.flat_map(it => access.market(db, it.market_id).manager_ids)
+  for id in Set.of(manager_ids) {
+    Warnings {}.add(edit tx, id, Warning { manager_id: id, season_id })
+  }
+}
+
+// Runs until the server stops. account_mail.stet logs what's wrong with the settings.
+pub fn send_queued() {
+  (mailer, site_url) = (mail_settings.mailer(), mail_settings.site_url()) catch _ { return }
+  Warnings {}.run_calls(database, :one_peer, job => send(mailer, site_url, job.value))
+}
+
+// This reads the plan afresh at each try, so a warning that's no longer true isn't sent.
+fn send(mailer: Mailer, site_url: Href, job: Warning) {
+  Warning { manager_id, season_id } = job
+  member = database.members().get(manager_id) else return
+  db = database.state()
+  if member.disabled or member.invited or not db.seasons.has(season_id) { return }
+  plan = plans.shown_to(manager_id, db, Clock.now(), season_id) catch _ {
+    fail error.other("the plan can't be read")
+  }
+
+  warning = compose(plan) else return
+  link: Href = "{site_url}/seasons/{season_id}"
+  address =
+    smtp.Address.parse_international(member.name) else fail jobs.give_up(error.other("bad address"))
+  message = smtp.Mail {
+    sender: smtp.Mailbox { name: "Fruit Left to Promise", address: mailer.sender },
+    to: [smtp.Mailbox { name: "", address }],
+    subject: "A lower crop estimate affects your shipments",
+    text: "{warning}\n\n{link}\n",
+  }
+
+  jobs.require_sent(mail.try_send_smtp(mailer.relay, "", message))
+}
+
+// Returns none if none of the reader's shipments is affected.
+fn compose(plan: Plan) -> Text? {
+  (short, calendar) = (try plan.shortfall(), plan.supply.calendar)
+  lines = short.affected.filter(it => it.is_mine).map(it => {
+    "- {it.market}, {words.trays(it.booking.trays)}, loading in {words.week(calendar, it.week)}"
+  })
+
+  if lines.is_empty() { return none }
+  """
+    The estimate for {plan.name} has fallen. {short.headline(calendar)}
+
+    These shipments of yours load in a short week. Nothing has been trimmed.
+    {lines.join("\n")}
+    """
+}
