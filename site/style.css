@@ -34,7 +34,7 @@ td .badge { margin-inline: 0 }
 .sketch { min-height: 6rem }
 
 /* A season */
-.season-nav { display: flex; gap: 1.5rem; border-block-end: 1px solid var(--border) }
+.season-nav { display: flex; gap: 1.5rem; margin-block-start: 0.5rem; border-block-end: 1px solid var(--border) }
 .season-nav a {
   margin-block-end: -1px;
   padding-block: 0.5rem;
@@ -43,9 +43,11 @@ td .badge { margin-inline: 0 }
   font-weight: 500;
   text-decoration: none;
 }
+.season-nav .badge { margin-inline-start: 0.375rem }
 .season-nav a:hover { color: var(--foreground) }
 .season-nav a[aria-current] { border-color: var(--primary); color: var(--foreground) }
 .stats > div { border: 0 }
+.stats + section { margin-block-start: 1.25rem }
 .headline dd, .free-trays { color: var(--primary-text) }
 .deficit { color: var(--destructive); font-weight: 600 }
 .weeks tr:has(.deficit) { --row-background: var(--destructive-soft) }
@@ -67,7 +69,7 @@ td .badge { margin-inline: 0 }
 }
 .week-panel hgroup { min-width: 12rem }
 .week-panel h3 { font-size: 1.25rem }
-.week-panel .reason { flex: 1 1 16rem }
+.week-panel .reason { flex: 1 1 16rem; max-width: none }
 
 .shortfall {
   display: grid;
@@ -90,21 +92,27 @@ dialog.booking { width: 40rem; max-width: calc(100vw - 1rem); text-align: start;
   border-radius: var(--radius);
   background: var(--muted);
 }
+.verdict > * { margin: 0 }
 .verdict p { display: flex; align-items: center; gap: 0.5rem }
+.verdict button, .week-panel > button { border: 1px solid var(--input); background: var(--card) }
+.verdict button:hover, .week-panel > button:hover { background: var(--selected) }
 .verdict svg { flex: none }
 .verdict .row:empty { display: none }
 
 /* The packing estimate */
 .adjuster { display: flex; flex-flow: row wrap; align-items: end; gap: 0.75rem }
+.adjuster, .packing { max-width: none }
+.adjuster button { align-self: end }
 .adjuster input { width: 6rem }
 .adjuster p { margin-block-end: 0.4rem }
 .packing { display: grid; grid-template-columns: minmax(0, 1fr); align-items: start; gap: 2rem }
 .packing input[inputmode] { width: 6.5rem; text-align: end; font-variant-numeric: tabular-nums }
 .packing .revised { background: var(--warning-soft) }
+.save-row { display: flex; flex-wrap: wrap; align-items: end; gap: 0.5rem }
+.save-row > div { flex: 1 1 14rem }
 .preview .shortfall h2 { font-size: 1em }
 
 @media (width >= 60rem) {
   .packing { grid-template-columns: minmax(0, 2fr) minmax(0, 3fr) }
-  .preview { position: sticky; top: 4.5rem }
-  .preview .shortfall { max-height: 15rem; overflow: auto }
+  .preview { position: sticky; top: 4.5rem; max-height: calc(100dvh - 5.5rem); overflow: auto }
 }

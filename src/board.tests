@@ -75,7 +75,7 @@ pub fn Board.ship_to_spain(self, arrives: Day, trays: Int) -> Text {
 }
 
 pub fn Board.change_japan(self, change: fn(edit MarketDetails)) {
-  was = copy @pat.send(Server.markets.list())[0].details
+  was = copy @pat.send(Server.markets.list()).filter(it => it.id == @japan)[0].details
   var details = copy was
   change(edit details)
   _ = @pat.send(Server.markets.update(@japan, Edit.of(was, details)))

@@ -48,6 +48,19 @@ pub fn set_up() -> Board {
   board
 }
 
+test "a full season's estimate isn't cut off on a small laptop" with scenarios, test_tabs {
+  play(() => {
+    board = set_up()
+    tab = board.pat.open_tab("/seasons/{board.gold}/packing")
+    tab.resize(1024, 640)
+    tab.type("By percent", "-50")
+    tab.click("Apply")
+    expect not tab.bounding_box(css("table")).overlaps(tab.bounding_box(css(".preview")))
+    tab.click("Save estimate")
+    expect board.plan().packing.sum() == 4_010_000
+  })
+}
+
 test "a full season fits on a phone" with scenarios, test_tabs {
   play(() => {
     board = set_up()

@@ -58,19 +58,19 @@ view PackingForm(saved: Plan) {
         <StockChart supply={@preview.supply} on.pick={Window.focus("packed-{value}")}/>
         <Legend/>
       </div>
-      <ShortfallAlert plan={@preview}/>
-      <Field
-        label="Reason, for the history"
-        name="reason"
-        placeholder="Hail near Te Puke"
-        autocomplete="off"
-      />
-      <div class="row">
+      <div class="save-row">
+        <Field
+          label="Reason, for the history"
+          name="reason"
+          placeholder="Hail near Te Puke"
+          autocomplete="off"
+        />
         <button class="primary">"Save estimate"</button>
         if @is_changed {
           <button type="button" on.click={form.reset()}>"Undo changes"</button>
         }
       </div>
+      <ShortfallAlert plan={@preview}/>
     </div>
   </form>
 }
