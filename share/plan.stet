@@ -68,3 +68,14 @@ pub fn Plan.status(self, shipment: PlannedShipment) -> Status {
 pub fn Plan.repacked(self, packing: Packing) -> Plan {
   Plan { ..self, packing, supply: Supply { ..@supply, stock: stock.project(packing, @loading) } }
 }
+
+// Returns the names of the markets that load in this week, leaving out one shipment if it's given.
+pub fn Plan.markets_loading(self, week: Int, except_id: Text? = none) -> List<Text> {
+  var markets = List<Text>()
+  for shipment in @shipments {
+    if shipment.week != week or shipment.id == except_id { continue }
+    if not markets.has(shipment.market) { markets.push(shipment.market) }
+  }
+
+  markets
+}

@@ -40,6 +40,7 @@ test "a manager who asks for too much is offered fewer trays, or a later week" w
     board = busy_board()
     tab = fill_in(board, board.ann, "2027-03-24", "900")
     expect verdict(tab)[1] == "This shipment can have only 300 trays in week 2 (8 Mar)."
+    expect verdict(tab)[2] == "Any more would starve Spain in week 4."
     tab.click("Load it all in week 5")
     expect tab.value("Arrival") == "2027-04-14"
     tab.type("Trays", "1101")

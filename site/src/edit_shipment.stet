@@ -68,9 +68,9 @@ view EditDialog(plan: Plan, shipment: PlannedShipment, on.close) {
         </div>
       }
       <BookingFields
-        supply={plan.supply}
+        plan={plan}
         sailing_days={@sailing_days}
-        holds={shipment.load()}
+        saved={shipment}
         details={edit @draft}
       />
       <footer>

@@ -5,7 +5,6 @@ import widgets/toasts
 import ../../share/booking { ShipmentDetails }
 import ../../share/calendar { days_after }
 import ../../share/plan { Plan }
-import ../../share/stock { no_load }
 import ../../src/markets { ListedMarket }
 import ../../src/shipments
 import ./booking_fields { BookingFields }
@@ -61,9 +60,9 @@ view NewShipmentDialog(plan: Plan, mine: List<ListedMarket>, week: Int, on.close
         </label>
       }
       <BookingFields
-        supply={plan.supply}
+        plan={plan}
         sailing_days={@market.details.sailing_days}
-        holds={no_load}
+        saved={none}
         details={edit @draft}
       />
       <footer>

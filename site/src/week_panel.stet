@@ -32,16 +32,10 @@ fn explain(plan: Plan, week: Int) -> Text {
 
   if on_hand == 0 { return "There's no fruit left in stock." }
   if on_hand == plan.free(week) { return "No later sailing depends on this week's stock." }
-  "The stock is {words.trays(on_hand)}. {bottleneck(plan, stock.tightest_week(plan.supply.stock, week, no_load))}"
-}
 
-// Says whose sailings bring the stock down in this week.
-fn bottleneck(plan: Plan, week: Int) -> Text {
-  var markets = List<Text>()
-  for shipment in plan.shipments {
-    if shipment.week == week and not markets.has(shipment.market) { markets.push(shipment.market) }
-  }
-
-  when = words.week(plan.supply.calendar, week)
-  "It falls to {plan.supply.stock[week].with_commas()} in {when}, after loading for {words.listed(markets)}."
+  tightest = stock.tightest_week(plan.supply.stock, week, no_load)
+  lowest =
+    "{plan.supply.stock[tightest].with_commas()} in {words.week(plan.supply.calendar, tightest)}"
+  markets = words.listed(plan.markets_loading(tightest))
+  "The stock is {words.trays(on_hand)}. It falls to {lowest}, after loading for {markets}."
 }
