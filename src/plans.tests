@@ -4,6 +4,9 @@ import server/scenarios { becomes_true, wait }
 import ./account { signed_in }
 import ./board { Board, april, march, set_up }
 import ./main { play }
+import ./markets { MarketDetails }
+import ./people { invited }
+import ./seasons
 
 with scenarios
 
@@ -65,5 +68,24 @@ test "the free trays are this week's, until the season has ended" with test_tabs
     wait(24h * 14)
     expect signed_in("ann").open_tab("/seasons/{board.gold}").texts(css(".stats dd"))
       == ["1,100", "3,900", "5,000"]
+  })
+}
+
+test "an empty season tells each person what's missing" with test_tabs {
+  play(() => {
+    (planner, (ann, ann_id)) = (signed_in("admin"), invited("ann"))
+    screen = "/seasons/{planner.send(Server.seasons.add("Green", march(15), 1))}"
+    expect planner.open_tab(screen).is_visible("added their markets")
+    tab = ann.open_tab(screen)
+    expect tab.has_text(css(".alert"), "give you a market")
+      and tab.is_visible("Trays free in week 1")
+    _ = planner.send(Server.markets.add(MarketDetails {
+      name: "Korea",
+      sailing_days: 16,
+      manager_ids: [ann_id],
+    }))
+
+    tab.reload()
+    expect tab.has_text(css(".alert"), "has entered an estimate")
   })
 }

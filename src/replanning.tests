@@ -1,6 +1,6 @@
 // Managers list, change and cancel their shipments, through the page.
 import test_tabs { css }
-import server/scenarios { wait }
+import server/scenarios { becomes_true, wait }
 import ./board { march, to_japan }
 import ./main { play }
 import ./planning { verdict }
@@ -22,6 +22,9 @@ test "every shipment is listed, and a manager can change their own until they sa
     expect table_column(tab, 5) == ["15 Mar", "29 Mar", "22 Apr", "19 Apr"]
     expect table_column(tab, 6) == ["Sailed", "Loading", "Short", "Covered"]
     expect table_column(tab, 8) == ["", "Change", "", "Change"]
+    expect tab.is_visible("1 short") and tab.is_visible("3,900 trays in all")
+    tab.type(css("input[type=search]"), "japan")
+    expect becomes_true(5s, () => tab.is_visible("1,900 trays in all"))
   })
 }
 

@@ -1,8 +1,10 @@
 // What a season's screens share.
 import icons { Icon }
 import router
+import ../../share/plan { Plan }
 import ../../share/words
 import ../../src/account
+import ../../src/markets { ListedMarket }
 import ../../src/plans
 import ./layout { Shell }
 import ./new_shipment { NewShipmentButton }
@@ -11,6 +13,7 @@ import ./season_forms { EditSeasonDialog }
 pub view SeasonLayout(id: Text, children: view()) at "/seasons/{id}" in Shell {
   live plan = await Server.plans.get(id)
   live is_planner = await Server.account.is_planner()
+  live listed = await Server.markets.list()
   live screen: Text = router.segments().get(2) else "stock"
   var is_editing = false
 
@@ -32,6 +35,9 @@ pub view SeasonLayout(id: Text, children: view()) at "/seasons/{id}" in Shell {
     </a>
     <a href="/seasons/{id}/shipments" aria-current={if @screen == "shipments" { "page" }}>
       "Shipments"
+      if @plan.shortfall() is some(short) {
+        <span class="badge danger">"{short.affected.size} short"</span>
+      }
     </a>
     if @is_planner {
       <a href="/seasons/{id}/packing" aria-current={if @screen == "packing" { "page" }}>
@@ -39,8 +45,26 @@ pub view SeasonLayout(id: Text, children: view()) at "/seasons/{id}" in Shell {
       </a>
     }
   </nav>
+  <NextStep plan={@plan} listed={@listed} is_planner={@is_planner}/>
   children()
   if @is_editing {
     <EditSeasonDialog plan={@plan} on.close={@is_editing = false}/>
+  }
+}
+
+// Says what still has to be set up before fruit can be promised.
+view NextStep(plan: Plan, listed: List<ListedMarket>, is_planner: Bool) {
+  if is_planner {
+    if listed.is_empty() {
+      <div class="alert">
+        <p>
+          "Managers can plan arrivals once you've "<a href="/markets">"added their markets"</a>"."
+        </p>
+      </div>
+    }
+  } else if not listed.any(market => market.is_mine) {
+    <div class="alert">"To plan arrivals, ask your supply planner to give you a market."</div>
+  } else if plan.packing.sum() == 0 {
+    <div class="alert">"Trays will be free once your supply planner has entered an estimate."</div>
   }
 }

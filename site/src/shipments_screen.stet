@@ -38,6 +38,7 @@ view ShipmentsScreen(id: Text) at "/seasons/{id}/shipments" in SeasonLayout {
   ]
   live table =
     data_table.table(rows(@plan), row => row.shipment.id, @columns, default_sort: "sails")
+  live total = @table.matching_rows().sum(row => row.shipment.booking.trays)
   var editing_id: Text? = none
 
   <data_table.DataTable
@@ -46,6 +47,7 @@ view ShipmentsScreen(id: Text) at "/seasons/{id}/shipments" in SeasonLayout {
     empty="Nobody has planned an arrival yet."
   >
     view buttons() {
+      <span class="muted total">"{words.trays(@total)} in all"</span>
       <button on.click={Files.download(File([sheet(@table.matching_rows())], "shipments.csv"))}>
         <Icon name={icons.download}/>"Download"
       </button>
