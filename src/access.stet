@@ -27,6 +27,10 @@ pub fn own_market(db: State, user_id: Str, id: Str) -> Market {
 pub fn own_open_shipment(db: State, user_id: Str, now: Moment, id: Str) -> Shipment {
   shipment = db.shipments.get(id) else fail calls.not_found("That shipment has been cancelled.")
   _ = own_market(db, user_id, shipment.market_id)
+  if db.notes.get(id) is some(stored) and stored.owner != shipment.market_id {
+    panic("a note belongs to its shipment's market")
+  }
+
   if db.has_sailed(shipment, now) {
     fail calls.invalid("That shipment has sailed, so it can't be changed.")
   }

@@ -77,7 +77,11 @@ export mutation delete(_: Staff, edit db: State, edit tx: Tx, id: Text, seen: Se
 // For someone whose account is about to be removed.
 pub fn drop_manager(edit db: State, edit tx: Tx, user_id: Str) {
   name = account.name_of(db, user_id)
-  for (id, market) in db.markets.all().to_list() {
+  for id in db.markets.all().keys() {
+    invariant every other: Text { db.markets.has(other) == (old db).markets.has(other) }
+    invariant db.history.size() > (old db).history.size() or identical(db, old db)
+
+    market = access.market(db, id)
     if not market.manager_ids.has(user_id) { continue }
     db.markets.put(id, Market {
       ..market,

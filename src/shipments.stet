@@ -24,7 +24,7 @@ export mutation add(
   week = find_room(db, tx.now, season_id, booking, no_load)
   (id, shipment) = (tx.new_id(), Shipment { season_id, market_id, week, booking })
   db.add_shipment(id, shipment)
-  db.notes.put(id, Private(market_id, note))
+  db.notes.insert(id, Private(market_id, note))
   record(edit db, edit tx, season_id, "planned {market.name}'s {describe(shipment)}.")
   id
 }
@@ -50,11 +50,8 @@ fn rebook(edit db: State, edit tx: Tx, id: Str, saved: Shipment, booking: Bookin
     check_sailing_time(market, booking)
   }
 
-  week = find_room(db, tx.now, saved.season_id, booking, Load {
-    week: saved.week,
-    trays: saved.booking.trays,
-  })
-
+  holds = Load { week: saved.week, trays: saved.booking.trays }
+  week = find_room(db, tx.now, saved.season_id, booking, holds)
   shipment = Shipment { ..saved, week, booking }
   db.remove_shipment(id)
   db.add_shipment(id, shipment)

@@ -6,7 +6,7 @@ import server/private_rows { Private }
 import server/saved_state
 import server/store
 import ../share/booking { Booking, Note }
-import ../share/calendar { Calendar, Monday, SailingDays }
+import ../share/calendar { Calendar, Monday, SailingDays, WeekCount, max_weeks }
 import ../share/plan { Packing }
 import ../share/stock
 import ../share/supply { Supply }
@@ -86,13 +86,31 @@ pub fn State.manages(self, user_id: Str, market_id: Str) -> Bool {
   @markets.get(market_id) is some(market) and market.manager_ids.has(user_id)
 }
 
+// The trays that are loaded up to the end of a week.
+pub spec fn State.loaded_by(self, season_id: Str, week: Int) -> Int {
+  range_list(0, week + 1).sum(earlier => {
+    if 0 <= earlier < max_weeks { @loaded.row((season_id, earlier)) else 0 } else { 0 }
+  })
+}
+
 // Returns the trays that are loaded in each of a season's first weeks.
-pub fn State.loading(self, season_id: Str, weeks: Size) -> List<Int> {
+pub fn State.loading(self, season_id: Str, weeks: WeekCount) -> List<Int> {
+  claim result.size == weeks
+  claim every week in 0..weeks { result[..week + 1].sum() == @loaded_by(season_id, week) }
+
   List.filled_by(weeks, week => @loaded.get((season_id, week)) else 0)
 }
 
 // Returns each week's projected stock. A season that doesn't exist has no weeks.
 pub fn State.stock(self, season_id: Str) -> List<Int> {
+  claim if @seasons.row(season_id) is some(row) {
+    result.size == row.packing.size and every week in 0..result.size {
+      result[week] == row.packing[..week + 1].sum() - @loaded_by(season_id, week)
+    }
+  } else {
+    result.is_empty()
+  }
+
   season = @seasons.get(season_id) else return []
   stock.project(season.packing, @loading(season_id, season.packing.size))
 }
@@ -123,6 +141,11 @@ pub fn State.remove_shipment(edit self, id: Str) {
 
 // An empty week has no row, so that a deleted season leaves none behind.
 fn State.add_to_week(edit self, slot: (Text, Int), trays: Int) {
+  claim every week in 0..max_weeks {
+    @loaded_by(slot.0, week)
+      == (old self).loaded_by(slot.0, week) + (if 0 <= slot.1 <= week { trays } else { 0 })
+  }
+
   total = (@loaded.get(slot) else 0) + trays
   if total == 0 { @loaded.remove(slot) } else { @loaded.put(slot, total) }
 }
@@ -145,45 +168,63 @@ pub State is saved_state.Stored {
   keeps_jobs = true
   staff_role = Role.planner.rank()  // The lowest rank for an export that takes `Staff`.
 
-  // This runs after every change, whichever mutation, job or sign-up made it. If a rule is broken,
-  // nothing is saved. To add a rule, copy one of these, and test it in state.tests.
+  // This runs after every change, whichever mutation or job made it. If a rule is broken, nothing
+  // is saved. Each `proved require` has `stet prove` show that no change can break its rule.
   fn rules(before: State, after: State, edit tx: saved_state.Tx) {
-    // A new table won't compile until it's listed here. Give it a rule, or write `name: _`.
+    // A new table won't compile until it's listed here. Give it a rule, and test that in
+    // state.tests.
     State { names, seasons, markets, shipments, loaded: _, notes: _, history } = after
     is_planner = tx.role >= Role.planner.rank()
     same_seasons = seasons.all_changes(before.seasons, (_, _, _) => false)
     same_markets = markets.all_changes(before.markets, (_, _, _) => false)
     same_shipments = shipments.all_changes(before.shipments, (_, _, _) => false)
 
-    only_own_name = names.all_changes(before.names, (member_id, _, _) => member_id == tx.user_id)
-    tx.guard_rule("only a planner can set someone else's name", only_own_name or is_planner)
-    tx.guard_rule("only a planner can change a season", same_seasons or is_planner)
-    tx.guard_rule("only a planner can change a market", same_markets or is_planner)
+    own_name = names.all_changes(before.names, (member_id, _, _) => member_id == tx.user_id)
+    kept_names = tx.keeps_rule("only a planner can set someone else's name", own_name or is_planner)
+    proved require kept_names
 
-    weeks_stay = rules.seasons_keep_their_weeks(before, after)
-    tx.guard_rule("a season keeps the weeks that it has", weeks_stay)
+    kept_seasons = tx.keeps_rule("only a planner can change a season", same_seasons or is_planner)
+    proved require kept_seasons
 
-    only_own = rules.only_own_shipments(before, after, tx.user_id)
-    tx.guard_rule("only a market's managers can change its shipments", only_own)
+    kept_markets = tx.keeps_rule("only a planner can change a market", same_markets or is_planner)
+    proved require kept_markets
+
+    own_shipments = rules.only_own_shipments(before, after, tx.user_id)
+    kept_owners = tx.keeps_rule("only a market's managers can change its shipments", own_shipments)
+    proved require kept_owners
 
     own_notes = rules.only_own_notes(before, after, tx.user_id)
-    tx.guard_rule("only a market's managers can write its notes", own_notes)
+    kept_notes = tx.keeps_rule("only a market's managers can write its notes", own_notes)
+    proved require kept_notes
+
+    weeks_stay = rules.seasons_keep_their_weeks(before, after)
+    kept_weeks = tx.keeps_rule("a season keeps the weeks that it has", weeks_stay)
+    proved require kept_weeks
 
     nobody_starved = rules.nobody_is_starved(before, after)
-    tx.guard_rule("nobody takes trays that aren't free", nobody_starved)
-    tx.guard_rule("a new estimate changes no shipment", same_seasons or same_shipments)
+    kept_promises = tx.keeps_rule("nobody takes trays that aren't free", nobody_starved)
+    proved require kept_promises
+
+    no_trimming = same_seasons or same_shipments
+    kept_shipments = tx.keeps_rule("a new estimate changes no shipment", no_trimming)
+    proved require kept_shipments
 
     past_stays = rules.the_past_is_kept(before, after, tx.now)
-    tx.guard_rule("nobody ships in the past, or changes what has sailed", past_stays)
+    kept_past = tx.keeps_rule("nobody ships in the past, or changes what has sailed", past_stays)
+    proved require kept_past
 
     is_recorded =
       (same_seasons and same_markets and same_shipments) or history.size() > before.history.size()
+    kept_record = tx.keeps_rule("every change is in the history", is_recorded)
+    proved require kept_record
+
     is_signed = history.all_new_values(before.history, it => it.author_id, id => id == tx.user_id)
-    tx.guard_rule(
-      "every change is in the history, under its author's name",
-      is_recorded and is_signed,
-    )
-    tx.guard_rule("the history is never changed", history.all_old_rows(before.history, _ => false))
+    kept_signatures = tx.keeps_rule("nobody signs the history for someone else", is_signed)
+    proved require kept_signatures
+
+    is_fixed = history.all_old_rows(before.history, _ => false)
+    kept_history = tx.keeps_rule("the history is never changed", is_fixed)
+    proved require kept_history
   }
 
   // A release also tests these on the rows that it starts with.
@@ -196,16 +237,20 @@ pub State is saved_state.Stored {
       totals_before: before.loaded,
       total: trays => trays,
     )
-    checks.guard_rule("a week loads the sum of its shipments", adds_up)
+    kept_adds_up = checks.keeps_rule("a week loads the sum of its shipments", adds_up)
+    proved require kept_adds_up
 
     counted_back = after.shipments.all_new_values(
       before.shipments,
       it => it,
       it => rules.is_counted_back(after, it),
     )
-    checks.guard_rule("a shipment loads in the week that it's counted back to", counted_back)
+    kept_counted_back =
+      checks.keeps_rule("a shipment loads in the week that it's counted back to", counted_back)
+    proved require kept_counted_back
 
     no_orphans = rules.nothing_is_orphaned(before, after)
-    checks.guard_rule("a shipment's season and market exist", no_orphans)
+    kept_no_orphans = checks.keeps_rule("a shipment's season and market exist", no_orphans)
+    proved require kept_no_orphans
   }
 }

@@ -63,14 +63,14 @@ test "only a planner can change a market" {
 }
 
 test "every change is in the history, under its author's name" {
-  rule = "every change is in the history, under its author's name"
-  expect broken_rule("pat", :planner, db => db.history.put("2", entry_by("ann"))) == rule
+  expect broken_rule("pat", :planner, db => db.history.put("2", entry_by("ann")))
+    == "nobody signs the history for someone else"
   unrecorded = broken_rule("pat", :planner, db => {
     db.seasons.put("gold", gold([100, 10, 0, 50]))
     db.history.remove("2")
   })
 
-  expect unrecorded == rule
+  expect unrecorded == "every change is in the history"
 }
 
 test "the history is never changed" {
