@@ -74,7 +74,12 @@ fn set_up_users(name: Str) -> Customer {
   season = clerk.send(Server.seasons.add("{name} crop", march(1), 2))
   estimate = Edit.of(by_week([0, 0]), by_week([5000, 5000]))
   _ = clerk.send(Server.estimates.revise(season, estimate, ""))
-  details = MarketDetails { name: "{name} market", sailing_days: 14, manager_ids: [user_id] }
+  details = MarketDetails {
+    name: "{name} market",
+    sailing_days: 14,
+    manager_ids: [user_id, leaver_id],
+  }
+
   market = clerk.send(Server.markets.add(details))
   (small, large) = (to_japan(march(22), 10), to_japan(march(22), 20))
   adding = Server.shipments.add(season, market, ShipmentDetails { booking: small })
