@@ -23,7 +23,12 @@ td .badge { margin-inline: 0 }
 .sign-in-again::backdrop { background: var(--background) }
 
 /* The list of seasons. A card's link covers all of it. */
-.season { position: relative; display: grid; grid-template-columns: repeat(auto-fit, minmax(min(24rem, 100%), 1fr)); gap: 1rem 2rem }
+.season {
+  position: relative;
+  display: grid;
+  grid-template-columns: repeat(auto-fit, minmax(min(24rem, 100%), 1fr));
+  gap: 1rem 2rem;
+}
 .season:hover { border-color: var(--primary) }
 .season h2 { font-size: 1.25rem }
 .season h2 a { color: inherit; text-decoration: none }
@@ -34,7 +39,12 @@ td .badge { margin-inline: 0 }
 .sketch { min-height: 6rem }
 
 /* A season */
-.season-nav { display: flex; gap: 1.5rem; margin-block-start: 0.5rem; border-block-end: 1px solid var(--border) }
+.season-nav {
+  display: flex;
+  gap: 1.5rem;
+  margin-block-start: 0.5rem;
+  border-block-end: 1px solid var(--border);
+}
 .season-nav a {
   margin-block-end: -1px;
   padding-block: 0.5rem;
@@ -74,15 +84,50 @@ td .badge { margin-inline: 0 }
 .shortfall {
   display: grid;
   gap: 0.5rem;
-  padding: 1rem 1.25rem 0.5rem;
+  padding: 1rem 1.25rem;
   border: 1px solid color-mix(in srgb, var(--destructive) 30%, transparent);
   border-radius: var(--radius);
   background: color-mix(in srgb, var(--destructive-soft) 45%, var(--background));
 }
 .shortfall h2 { display: flex; align-items: center; gap: 0.5rem; color: var(--destructive) }
+.shortfall > p { max-width: none; margin: 0 }
+.short-week {
+  display: flex;
+  flex-wrap: wrap;
+  align-items: center;
+  gap: 0.5rem;
+  padding-block-start: 0.5rem;
+  border-block-start: 1px solid color-mix(in srgb, var(--destructive) 15%, transparent);
+}
+.short-week hgroup { flex: 0 0 8.5rem }
+.short-week h3 { font-size: 1em }
+.short-week ul {
+  display: grid;
+  flex: 1 1 16rem;
+  grid-template-columns: repeat(auto-fill, minmax(min(18rem, 100%), 1fr));
+  gap: 0.5rem;
+  margin: 0;
+  padding: 0;
+}
+.short-week li {
+  display: flex;
+  align-items: center;
+  justify-content: space-between;
+  gap: 0.5rem;
+  margin: 0;
+  padding: 0.375rem 0.75rem;
+  border-radius: var(--radius);
+  background: var(--card);
+}
+.short-week small { display: block }
 
 /* A shipment's dialog */
-dialog.booking { width: 40rem; max-width: calc(100vw - 1rem); text-align: start; white-space: normal }
+dialog.booking {
+  width: 40rem;
+  max-width: calc(100vw - 1rem);
+  text-align: start;
+  white-space: normal;
+}
 .verdict {
   display: grid;
   gap: 0.375rem;

@@ -50,9 +50,10 @@ test "when the estimate falls, an open screen names the first week and the shipm
     )
     expect tab.has_text(css(".shortfall"), "At its worst the season is 2,100 trays short.")
     expect tab.texts(css(".shortfall strong")) == ["Japan, 800 trays", "Spain, 2,000 trays"]
-    expect tab.texts(css(".shortfall small"))
-      == ["Loads in week 3 (15 Mar) · ann", "Loads in week 4 (22 Mar) · bo"]
-    expect tab.texts(css(".shortfall .badge")) == ["Week is 100 short", "Week is 2,100 short"]
+    expect tab.texts(css(".shortfall small")) == ["Arrives 29 Mar · ann", "Arrives 22 Apr · bo"]
+    expect tab.texts(css(".shortfall h3")) == ["Week 3, 15 Mar", "Week 4, 22 Mar"]
+    expect tab.texts(css(".shortfall .deficit")) == ["100 short", "2,100 short"]
+    expect tab.has_text(css(".shortfall"), "need to cut or delay")
     expect table_column(tab, 5) == ["100", "500", "-100", "-2,100", "700", "0"]
     expect table_column(tab, 6) == ["0", "0", "0", "0", "0", "0"]
   })

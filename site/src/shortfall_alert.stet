@@ -6,34 +6,42 @@ import ../../share/words
 pub view ShortfallAlert(plan: Plan, buttons: view(PlannedShipment)) {
   short = plan.shortfall() else return
 
+  // A delay only helps if enough fruit is packed in the end.
+  remedy = if plan.supply.stock[plan.weeks() - 1] < 0 { "cut" } else { "cut or delay" }
+
   <div class="shortfall" role="status">
     <h2><Icon name={icons.triangle_alert}/>{short.headline(plan.supply.calendar)}</h2>
     <p>
       if short.at_worst > short.missing {
         "At its worst the season is {words.trays(short.at_worst)} short. "
       }
-      "Nothing has been trimmed. Cutting or delaying these shipments, or earlier ones, closes the gap."
+      "Nothing has been trimmed. Managers will need to {remedy} these shipments, or earlier ones."
     </p>
-    <ul class="list">
-      for shipment in short.affected {
-        <AffectedRow plan={plan} shipment={shipment}>buttons(shipment)</AffectedRow>
-      }
-    </ul>
+    for week in 0..plan.weeks() {
+      affected = short.affected.filter(shipment => shipment.week == week)
+      if affected.is_empty() { continue }
+      <div class="short-week">
+        <hgroup>
+          <h3>"Week {week + 1}, {words.day(plan.supply.calendar.monday(week))}"</h3>
+          <p class="deficit">"{(-plan.supply.stock[week]).with_commas()} short"</p>
+        </hgroup>
+        <ul>
+          for shipment in affected {
+            <li>
+              <div>
+                <strong>"{shipment.market}, {words.trays(shipment.booking.trays)}"</strong>
+                <small class="muted">{describe(shipment)}</small>
+              </div>
+              buttons(shipment)
+            </li>
+          }
+        </ul>
+      </div>
+    }
   </div>
 }
 
-view AffectedRow(plan: Plan, shipment: PlannedShipment, children: view()) {
-  <li>
-    <div>
-      <strong>"{shipment.market}, {words.trays(shipment.booking.trays)}"</strong>
-      <small>
-        "Loads in {words.week(plan.supply.calendar, shipment.week)}"
-        if not shipment.managers.is_empty() { " · {shipment.managers}" }
-      </small>
-    </div>
-    children()
-    <span class="badge danger">
-      "Week is {(-plan.supply.stock[shipment.week]).with_commas()} short"
-    </span>
-  </li>
+fn describe(shipment: PlannedShipment) -> Text {
+  managers: Str = if shipment.managers.is_empty() { "no manager" } else { shipment.managers }
+  "Arrives {words.day(shipment.booking.arrives)} · {managers}"
 }
