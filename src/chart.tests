@@ -1,6 +1,7 @@
 // These read the chart back from the page.
 import test_tabs { BrowserTab, css }
 import server/scenarios
+import ./board { march }
 import ./main { play }
 import ./plans { busy_board }
 
@@ -32,6 +33,12 @@ test "each bar is split into free and held trays, and a short week's hangs below
     expect tab.name_of(css(".week-bar.is-short")) == "Week 4, 22 Mar: 500 short"
     expect tab.count(css(".sailings button")) == 4
     expect tab.name_of(css(".sailings .is-short")) == "Spain loads 2,000 trays in week 4"
+    expect tab.texts(css(".week-axis b")) == ["Mar", "Apr"]
+    tab.click("Week 4, 22 Mar: 500 short")
+    expect tab.is_visible("The stock is 500 trays short of what's been promised.")
+    tab.visit("/")
+    expect ["free", "held", "short"].map(color => tab.count(css(".sketch .fill-{color}")))
+      == [2, 4, 1]
   })
 }
 
@@ -48,5 +55,17 @@ test "picking a week says whose later sailing needs its stock" with test_tabs {
     tab.click("Japan loads 700 trays in week 6")
     expect tab.is_visible("1,100 trays free")
     expect tab.texts(css(".reason")) == ["No later sailing depends on this week's stock."]
+  })
+}
+
+test "a market's dot adds up its week's shipments, and half the width is a quarter of the trays"
+    with test_tabs {
+  play(() => {
+    board = busy_board()
+    _ = board.ship_to_japan(march(17), 100)
+    tab = board.ann.open_tab("/seasons/{board.gold}")
+    expect tab.is_visible("Japan loads 500 trays in week 1")
+    dots = tab.bounding_boxes(css(".sailings i"))
+    expect percent(dots[0].width / dots[3].width) == 50
   })
 }

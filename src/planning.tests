@@ -126,3 +126,15 @@ test "someone with two markets starts from a week on the chart, and chooses one"
       == "bo planned Spain's 50 trays (loading in week 5, arriving 5 May)."
   })
 }
+
+test "an arrival that's too soon is offered the first week that's still open" with test_tabs {
+  play(() => {
+    board = busy_board()
+    wait(24h * 14)
+    tab = fill_in(board, board.ann, "2027-03-24", "100")
+    expect verdict(tab)[1]
+      == "To arrive then, it would have to sail on 10 Mar 2027, in a week that has ended."
+    tab.click("Load it all in week 3")
+    expect tab.value("Arrival") == "2027-03-31"
+  })
+}

@@ -56,6 +56,8 @@ test "when the estimate falls, an open screen names the first week and the shipm
     expect tab.has_text(css(".shortfall"), "need to cut or delay")
     expect table_column(tab, 5) == ["100", "500", "-100", "-2,100", "700", "0"]
     expect table_column(tab, 6) == ["0", "0", "0", "0", "0", "0"]
+    board.estimate([500, 400, 200, 0, 2799, 0])
+    expect becomes_true(15s, () => tab.has_text(css(".shortfall"), "need to cut these shipments"))
   })
 }
 

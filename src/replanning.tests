@@ -25,6 +25,10 @@ test "every shipment is listed, and a manager can change their own until they sa
     expect tab.is_visible("1 short") and tab.is_visible("3,900 trays in all")
     tab.type(css("input[type=search]"), "japan")
     expect becomes_true(5s, () => tab.is_visible("1,900 trays in all"))
+    tab.click("Download")
+    expect tab.downloads()[0].text().lines().size == 4
+    board.change_japan(japan => { japan.sailing_days = 15 })
+    expect becomes_true(15s, () => table_column(tab, 5)[..2] == ["15 Mar", "29 Mar Now 30 Mar"])
   })
 }
 
@@ -103,5 +107,19 @@ test "a change from another device isn't overwritten until the manager says so" 
     tab.click("Keep mine")
     tab.click("Save")
     expect board.plan().loading[2] == 750
+  })
+}
+
+test "a shipment that grows too large is offered its own trays and the free ones" with test_tabs {
+  play(() => {
+    board = busy_board()
+    tab = board.bo.open_tab("/seasons/{board.gold}/shipments")
+    tab.click("Change Spain's arrival on 22 Apr")
+    tab.type("Trays", "2400")
+    expect verdict(tab)[1..] == ["This shipment can have only 2,300 trays in week 4 (22 Mar)."]
+    expect tab.is_visible("Make it 2,300")
+    tab.click("Load it all in week 5")
+    tab.click("Save")
+    expect board.plan().loading == [400, 0, 800, 0, 2400, 700]
   })
 }
