@@ -25,7 +25,17 @@ pub data Season { name: Name, starts: Monday, packing: Packing }
 
 pub fn Season.calendar(self) -> Calendar { Calendar { starts: @starts, weeks: @packing.size } }
 
-pub fn Season.week_at(self, now: Moment) -> Int { @calendar().week_of(today.in_new_zealand(now)) }
+pub fn Season.week_at(self, now: Moment) -> Int {
+  claim @is_past(result - 1, now) and not @is_past(result, now)
+
+  @calendar().week_of(today.in_new_zealand(now))
+}
+
+// Whether a week's Sunday is over in New Zealand. This compares days where the code compares weeks,
+// so that one slip can't change both.
+pub spec fn Season.is_past(self, week: Int, now: Moment) -> Bool {
+  @starts.day_number() + 7 * week + 6 < today.in_new_zealand(now).day_number()
+}
 
 pub data SeasonIndexes { name: store.Index<Text> }
 
@@ -93,6 +103,13 @@ pub spec fn State.loaded_by(self, season_id: Str, week: Int) -> Int {
   })
 }
 
+// Whether more is loaded by the end of a week than is packed by then.
+pub spec fn State.is_short(self, season_id: Str, week: Int) -> Bool {
+  @seasons.row(season_id) is some(season)
+    and 0 <= week < season.packing.size
+    and @loaded_by(season_id, week) > season.packing[..week + 1].sum()
+}
+
 // Returns the trays that are loaded in each of a season's first weeks.
 pub fn State.loading(self, season_id: Str, weeks: WeekCount) -> List<Int> {
   claim result.size == weeks
@@ -120,10 +137,19 @@ pub fn State.supply(self, id: Str, season: Season, now: Moment) -> Supply {
 }
 
 pub fn State.week_has_ended(self, shipment: Shipment, now: Moment) -> Bool {
+  claim result
+    == (@seasons.row(shipment.season_id) is some(row) and row.is_past(shipment.week, now))
+
   @seasons.get(shipment.season_id) is some(season) and shipment.week < season.week_at(now)
 }
 
 pub fn State.has_sailed(self, shipment: Shipment, now: Moment) -> Bool {
+  // The rules and the mutations both call this, so they'd agree on a mistake in it.
+  claim result
+    == (@seasons.row(shipment.season_id) is some(row)
+      and row.is_past(shipment.week, now)
+      and not @is_short(shipment.season_id, shipment.week))
+
   season = @seasons.get(shipment.season_id) else return false
   @supply(shipment.season_id, season, now).has_sailed(shipment.week)
 }

@@ -6,7 +6,10 @@ import ../share/calendar { days_after }
 
 // Returns the name of the rule that this edit breaks, if any.
 fn broken_rule(user_id: Str, role: Role, make_edit: fn(edit State)) -> Text? {
-  before = sample_state()
+  broken_from(sample_state(), user_id, role, make_edit)
+}
+
+fn broken_from(before: State, user_id: Str, role: Role, make_edit: fn(edit State)) -> Text? {
   var after = copy before, tx = saved_state.fake_tx(user_id, march(10).start_of_day(), role.rank())
   after.history.put("2", entry_by(user_id))
   make_edit(edit after)
@@ -119,6 +122,32 @@ test "nobody ships in the past, or changes what has sailed" {
   expect broken_rule("ann", :manager, db => force(edit db, "new", "japan", 0, 1)) == rule
   expect broken_rule("ann", :manager, db => force(edit db, "later", "japan", 0, 1)) == rule
   expect broken_rule("ann", :manager, db => db.remove_shipment("sailed")) == rule
+  expect broken_rule("ann", :manager, db => force(edit db, "sailed", "japan", 0, 29)) == rule
+}
+
+test "a shipment that took a past week's last tray has sailed" {
+  var before = sample_state()
+  before.seasons.put("gold", gold([30, 100, 0, 50]))
+  expect broken_from(before, "ann", :manager, db => db.remove_shipment("sailed"))
+    == "nobody ships in the past, or changes what has sailed"
+}
+
+test "in a past week that's short, a shipment can give way, but can't grow or be joined" {
+  var before = sample_state()
+  before.seasons.put("gold", gold([29, 200, 0, 50]))
+  expect broken_from(before, "ann", :manager, db => db.remove_shipment("sailed")) is none
+  expect broken_from(before, "ann", :manager, db => force(edit db, "sailed", "japan", 0, 29))
+    is none
+  expect broken_from(before, "ann", :manager, db => force(edit db, "sailed", "japan", 1, 30))
+    is none
+  expect broken_from(before, "ann", :manager, db => force(edit db, "sailed", "japan", 0, 31))
+    == "nobody takes trays that aren't free"
+  swapped = broken_from(before, "ann", :manager, db => {
+    db.remove_shipment("sailed")
+    force(edit db, "later", "japan", 0, 1)
+  })
+
+  expect swapped == "nobody ships in the past, or changes what has sailed"
 }
 
 test "a week loads the sum of its shipments" {
