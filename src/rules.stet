@@ -39,6 +39,15 @@ pub fn the_past_is_kept(before: State, after: State, now: Moment) -> Bool {
   })
 }
 
+// A shipment that only changes in size keeps the sailing time that it was planned with.
+pub fn new_dates_use_the_markets_time(before: State, after: State) -> Bool {
+  after.shipments.all_new_values(
+    before.shipments,
+    it => (it.market_id, it.booking.arrives, it.booking.sailing_days),
+    ((market_id, _, days)) => after.markets.get(market_id)?.sailing_days == days,
+  )
+}
+
 pub fn is_counted_back(db: State, shipment: Shipment) -> Bool {
   db.seasons.get(shipment.season_id) is some(season)
     and shipment.week == shipment.booking.loading_week(season.calendar())

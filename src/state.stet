@@ -235,6 +235,10 @@ pub State is saved_state.Stored {
     kept_shipments = tx.keeps_rule("a new estimate changes no shipment", no_trimming)
     proved require kept_shipments
 
+    is_current = rules.new_dates_use_the_markets_time(before, after)
+    kept_times = tx.keeps_rule("a new date uses its market's sailing time", is_current)
+    proved require kept_times
+
     past_stays = rules.the_past_is_kept(before, after, tx.now)
     kept_past = tx.keeps_rule("nobody ships in the past, or changes what has sailed", past_stays)
     proved require kept_past

@@ -37,6 +37,10 @@ fn force(edit db: State, id: Str, market_id: Str, week: Size, trays: Trays) {
   db.add_shipment(id, Shipment { season_id: "gold", market_id, week, booking })
 }
 
+fn recount(edit db: State, id: Str, sailing_days: SailingDays) {
+  _ = db.shipments.update(id, it => { it.booking.sailing_days = sailing_days })
+}
+
 fn march(day: time.Day) -> Date { Date { year: 2027, month: 3, day } }
 fn gold(packing: Packing) -> Season { Season { name: "Gold", starts: march(1), packing } }
 
@@ -117,6 +121,24 @@ test "a new estimate changes no shipment, even the planner's own" {
   expect trimmed == "a new estimate changes no shipment"
 }
 
+test "a new date uses its market's sailing time, and a new size needn't" {
+  rule = "a new date uses its market's sailing time"
+  var before = sample_state()
+  _ = before.markets.update("japan", it => { it.sailing_days = 13 })
+  expect broken_from(before, "ann", :manager, db => force(edit db, "new", "japan", 2, 1)) == rule
+  expect broken_from(before, "ann", :manager, db => force(edit db, "later", "japan", 3, 1)) == rule
+  expect broken_from(before, "ann", :manager, db => force(edit db, "later", "japan", 2, 1)) is none
+  expect broken_from(before, "ann", :manager, db => recount(edit db, "later", 12)) == rule
+  expect broken_from(before, "ann", :manager, db => recount(edit db, "later", 13)) is none
+}
+
+test "a shipment that's moved to another market can't keep the first one's sailing time" {
+  var before = sample_state()
+  before.markets.put("china", Market { name: "China", sailing_days: 17, manager_ids: ["ann"] })
+  expect broken_from(before, "ann", :manager, db => force(edit db, "later", "china", 2, 150))
+    == "a new date uses its market's sailing time"
+}
+
 test "nobody ships in the past, or changes what has sailed" {
   rule = "nobody ships in the past, or changes what has sailed"
   expect broken_rule("ann", :manager, db => force(edit db, "new", "japan", 0, 1)) == rule
@@ -158,11 +180,9 @@ test "a week loads the sum of its shipments" {
 test "a shipment loads in the week that it's counted back to" {
   rule = "a shipment loads in the week that it's counted back to"
   expect broken_rule("ann", :manager, db => force(edit db, "later", "japan", 4, 150)) == rule
-  slower = broken_rule("ann", :manager, db => {
-    _ = db.shipments.update("later", it => { it.booking.sailing_days = 15 })
-  })
-
-  expect slower == rule
+  var slower = sample_state()
+  _ = slower.markets.update("japan", it => { it.sailing_days = 15 })
+  expect broken_from(slower, "ann", :manager, db => recount(edit db, "later", 15)) == rule
 }
 
 test "a shipment's season and market exist" {
