@@ -1,7 +1,7 @@
 // Who may do what. Everyone who is signed in may read the plan, and an export that takes `Staff` is
 // only for planners and admins.
 import calls
-import server/private_rows
+import server/private_rows { Private }
 import ../share/booking { Note }
 import ./state { Market, Season, Shipment, State }
 
@@ -42,6 +42,13 @@ pub fn own_open_shipment(db: State, user_id: Str, now: Moment, id: Str) -> Shipm
 pub fn note(db: State, user_id: Str, shipment_id: Str) -> Note {
   claim result.is_empty()
     or (db.notes.row(shipment_id) is some(row) and db.manages(user_id, row.owner))
+  claim if db.is_valid() and not result.is_empty() {
+    db.shipments.row(shipment_id) is some(shipment) and db.manages(user_id, shipment.market_id)
+  }
+
+  claim if db.notes.row(shipment_id) is some(row) and db.manages(user_id, row.owner) {
+    identical(row, Private(row.owner, result))
+  }
 
   stored = db.notes.get(shipment_id) else return ""
   if not db.manages(user_id, stored.owner) { return "" }

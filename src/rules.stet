@@ -66,3 +66,21 @@ pub fn nothing_is_orphaned(before: State, after: State) -> Bool {
       (id, _, _) => seasons.has(id) or shipments.count_by(it => it.season, id) == 0,
     )
 }
+
+// Either a note or its shipment may be the row that changed.
+pub fn notes_follow_their_shipments(before: State, after: State) -> Bool {
+  claim if after.notes.has_same_origin(before.notes)
+      and after.shipments.has_same_origin(before.shipments)
+      and result
+      and before.notes_match_shipments() {
+    after.notes_match_shipments()
+  }
+
+  after.notes.all_changes(before.notes, (id, _, _) => note_matches(after, id))
+    and after.shipments.all_changes(before.shipments, (id, _, _) => note_matches(after, id))
+}
+
+fn note_matches(db: State, id: Str) -> Bool {
+  note = db.notes.get(id) else return true
+  db.shipments.get(id)?.market_id == note.owner
+}

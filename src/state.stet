@@ -88,6 +88,17 @@ pub type State {
 
 pub State is store.Tables
 
+// What other proofs may assume about the saved rows. `invariants` proves that it always holds.
+pub spec fn State.is_valid(self) -> Bool { @notes_match_shipments() }
+
+pub spec fn State.notes_match_shipments(self) -> Bool {
+  every id: Text {
+    if @notes.row(id) is some(note) { @shipments.row(id)?.market_id == note.owner }
+  }
+}
+
+pub proof fn new_state_is_valid() { claim State {}.is_valid() }
+
 pub fn State.manages(self, user_id: Str, market_id: Str) -> Bool {
   // The rules and the mutations both call this, so only this claim would notice a mistake in it.
   claim result
@@ -282,5 +293,12 @@ pub State is saved_state.Stored {
     no_orphans = rules.nothing_is_orphaned(before, after)
     kept_no_orphans = checks.keeps_rule("a shipment's season and market exist", no_orphans)
     proved require kept_no_orphans
+
+    notes_follow = rules.notes_follow_their_shipments(before, after)
+    kept_note_owners = checks.keeps_rule("a note belongs to its shipment's market", notes_follow)
+    proved require kept_note_owners
+
+    // Those only test the rows that changed, and this says that that's enough.
+    proved require if before.is_valid() and checks.have_passed() { after.is_valid() }
   }
 }

@@ -104,6 +104,23 @@ test "only a market's managers can write its notes" {
   expect broken_rule("ann", :manager, db => db.notes.put("later", note)) is none
   expect broken_rule("bo", :admin, db => db.notes.put("later", note))
     == "only a market's managers can write its notes"
+  var before = sample_state()
+  before.notes.put("later", note)
+  expect broken_from(before, "bo", :admin, db => db.notes.remove("later"))
+    == "only a market's managers can write its notes"
+}
+
+test "a note belongs to its shipment's market" {
+  (rule, note) = ("a note belongs to its shipment's market", Private("spain", Note("At $41")))
+  expect broken_rule("bo", :manager, db => db.notes.put("later", note)) == rule
+  expect broken_rule("bo", :manager, db => db.notes.put("unplanned", note)) == rule
+
+  var before = sample_state()
+  before.notes.put("later", Private("japan", Note("At $41")))
+  _ = before.markets.update("spain", it => it.manager_ids.push("ann"))
+  expect broken_from(before, "ann", :manager, db => force(edit db, "later", "spain", 2, 150))
+    == rule
+  expect broken_from(before, "ann", :manager, db => db.remove_shipment("later")) == rule
 }
 
 test "nobody takes trays that aren't free" {
