@@ -1,6 +1,6 @@
 import calls { Edit, Seen }
 import server/access_test { Customer }
-import server/scenarios { anonymous }
+import server/scenarios { anonymous, checkpoint, wait }
 import server/two_worlds
 import ../share/booking { ShipmentDetails }
 import ../share/plan { by_week }
@@ -12,6 +12,7 @@ import ./people { invited }
 import ./seasons
 import ./estimates
 import ./shipments { cancelling, changing }
+import ./plans
 
 // Everyone who is signed in works on one plan, so every route is `:shared`. This fails if a visitor
 // or a leaver can use one, or a manager can use what's only for planners. It finds each export by
@@ -54,6 +55,25 @@ test "only a market's managers can tell what its notes say" with scenarios {
       _ = outsider.post_call(Server.shipments.update(id, Edit.of(guess, guess)))
       _ = outsider.post_call(Server.shipments.cancel(id, Seen.of(guess)))
     }
+  })
+}
+
+// Neither the test above nor privacy.stet looks at the log or the mail.
+test "a note isn't logged or mailed, and is hidden from its writer once she leaves its market"
+    with scenarios {
+  play(() => {
+    (board, since, note) = (set_up(), checkpoint(), "For Mercado Sol")
+    _ = board.ann.send(board.adding(board.japan, to_japan(march(22), 777), note: note))
+    expect board.ann.send(board.adding(board.japan, to_japan(march(22), 9000), note: note)) fails e
+      and e.kind is :invalid
+    board.estimate([0, 0, 0, 0, 0, 0])
+    wait(1m)
+    expect since.places_reached("Japan, 777 trays") == [:mail("ann@example.com")]
+    expect since.places_reached(note).is_empty()
+
+    expect board.ann.send(Server.plans.get(board.gold)).shipments[0].note == note
+    board.change_japan(japan => japan.manager_ids.clear())
+    expect board.ann.send(Server.plans.get(board.gold)).shipments[0].note == ""
   })
 }
 

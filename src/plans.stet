@@ -26,7 +26,7 @@ pub fn shown_to(user_id: Str, db: State, now: Moment, id: Str) -> Plan {
 }
 
 fn planned(user_id: Str, db: State, supply: Supply, id: Str, saved: Shipment) -> PlannedShipment {
-  market = access.market(db, saved.market_id)
+  market = db.markets.get(saved.market_id) else panic("a shipment's market exists")
   PlannedShipment {
     id,
     market_id: saved.market_id,
