@@ -54,11 +54,29 @@ pub data Plan {
   shipments: List<PlannedShipment>,
 }
 
-pub fn Plan.free(self, week: Int) -> Int { stock.free(@supply.stock, week) }
 pub fn Plan.weeks(self) -> Size { @packing.size }
-pub fn Plan.shortfall(self) -> Shortfall? { shortfall.find(@supply.stock, @shipments) }
+
+pub fn Plan.free(self, week: Int) -> Int {
+  claim @supply.stock[week..].min() is some(lowest) and result == max(0, lowest)
+
+  stock.free(@supply.stock, week)
+}
+
+pub fn Plan.shortfall(self) -> Shortfall? {
+  claim result?.week == stock.first_short_week(@supply.stock)
+  claim if result is some(found) {
+    found.affected == @shipments.filter(it => @supply.stock[it.week] < 0)
+  }
+
+  shortfall.find(@supply.stock, @shipments)
+}
 
 pub fn Plan.status(self, shipment: PlannedShipment) -> Status {
+  spec is_short = @supply.stock[shipment.week] < 0
+  claim (result is :short) == is_short
+  claim (result is :sailed) == (not is_short and shipment.week < @supply.this_week)
+  claim (result is :covered) == (not is_short and shipment.week > @supply.this_week)
+
   if @supply.stock[shipment.week] < 0 { return :short }
   if @supply.has_sailed(shipment.week) { return :sailed }
   if shipment.week == @supply.this_week { :loading } else { :covered }
@@ -66,11 +84,24 @@ pub fn Plan.status(self, shipment: PlannedShipment) -> Status {
 
 // Returns the plan as it would be with another estimate.
 pub fn Plan.repacked(self, packing: Packing) -> Plan {
+  claim every week in 0..packing.size {
+    result.supply.stock[week] == packing[..week + 1].sum() - @loading[..week + 1].sum()
+  }
+
+  // Nothing else differs, so a preview trims no shipment.
+  claim identical(result, Plan { ..self, packing, supply: result.supply })
+  claim result.supply.calendar == @supply.calendar and result.supply.this_week == @supply.this_week
+
   Plan { ..self, packing, supply: Supply { ..@supply, stock: stock.project(packing, @loading) } }
 }
 
 // Returns the names of the markets that load in this week, leaving out one shipment if it's given.
 pub fn Plan.markets_loading(self, week: Int, except_id: Text? = none) -> List<Text> {
+  claim every name: Text {
+    result.has(name)
+      == @shipments.any(it => it.market == name and it.week == week and it.id != except_id)
+  }
+
   var markets = List<Text>()
   for shipment in @shipments {
     if shipment.week != week or shipment.id == except_id { continue }

@@ -17,6 +17,12 @@ pub fn find(projected: [Int], shipments: [PlannedShipment]) -> Shortfall? {
       and found.affected == shipments.filter(it => projected[it.week] < 0)
   }
 
+  // `at_worst` more trays from the start would cover every week, and one fewer wouldn't.
+  claim if result is some(found) {
+    (every trays in projected { trays + found.at_worst >= 0 })
+      and (any trays in projected { trays + found.at_worst == 0 })
+  }
+
   week = try stock.first_short_week(projected)
   Shortfall {
     week,

@@ -38,6 +38,14 @@ pub fn Supply.misfit(self, wanted: Booking, holds: Load) -> Misfit? {
 
 // Returns the earliest open week that has room for this many trays.
 pub fn Supply.first_week_for(self, trays: Int, holds: Load) -> Int? {
+  claim if result is some(found) {
+    max(0, @this_week) <= found < @stock.size and trays <= stock.room(@stock, found, holds)
+  }
+
+  claim every earlier in max(0, @this_week)..(result else @stock.size) {
+    trays > stock.room(@stock, earlier, holds)
+  }
+
   for week in (try @first_open_week())..@stock.size {
     if trays <= stock.room(@stock, week, holds) { return week }
   }
@@ -47,6 +55,19 @@ pub fn Supply.first_week_for(self, trays: Int, holds: Load) -> Int? {
 
 // Returns the supply as it would be with this booking, whether or not it fits.
 pub fn Supply.trying(self, wanted: Booking, holds: Load) -> Supply {
+  spec loads = wanted.loading_week(@calendar)
+  claim result.calendar == @calendar and result.this_week == @this_week
+  claim if 0 <= loads < @stock.size {
+    every at in 0..@stock.size {
+      result.stock[at]
+        == @stock[at]
+          + (if at >= holds.week { holds.trays } else { 0 })
+          - (if at >= loads { wanted.trays } else { 0 })
+    }
+  } else {
+    result.stock == @stock
+  }
+
   week = wanted.loading_week(@calendar)
   if week < 0 or week >= @calendar.weeks { return self }
   load = Load { week, trays: wanted.trays }
@@ -54,6 +75,14 @@ pub fn Supply.trying(self, wanted: Booking, holds: Load) -> Supply {
     ..self,
     stock: List.filled_by(@stock.size, it => @stock[it] + holds.taken_by(it) - load.taken_by(it)),
   }
+}
+
+// Nobody is told that a booking fits while its preview starves a colleague, or that it's too large
+// while its preview starves nobody.
+pub proof fn the_verdict_matches_the_preview(supply: Supply, wanted: Booking, holds: Load) {
+  spec is_harmless = stock.starves_nobody(supply.stock, supply.trying(wanted, holds).stock)
+  claim if supply.misfit(wanted, holds) is none { is_harmless }
+  claim if supply.misfit(wanted, holds) is some(:too_many) { not is_harmless }
 }
 
 pub fn Supply.explain(self, misfit: Misfit, wanted: Booking, holds: Load) -> Text {
