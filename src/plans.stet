@@ -7,10 +7,24 @@ import ./markets
 import ./state { Shipment, State }
 
 export query get(user: User, db: State, now: Now, id: Text) -> Plan {
+  claim if succeeds {
+    has_the_seasons_stock(result, db, now, id)
+      and lists_the_seasons_shipments(result.shipments, db, id)
+  }
+
   shown_to(user.id, db, now, id)
 }
 
 pub fn shown_to(user_id: Str, db: State, now: Moment, id: Str) -> Plan {
+  claim succeeds == db.seasons.has(id)
+  claim if succeeds { has_the_seasons_stock(result, db, now, id) }
+  claim if succeeds { lists_the_seasons_shipments(result.shipments, db, id) }
+
+  // A warning's mail lists the shipments that are marked as its reader's.
+  claim if succeeds {
+    every it in result.shipments { it.is_mine == db.manages(user_id, it.market_id) }
+  }
+
   season = access.season(db, id)
   supply = db.supply(id, season, now)
   rows = db.shipments.all_with_key(it => it.season, id).to_list()
@@ -42,4 +56,30 @@ fn planned(user_id: Str, db: State, supply: Supply, id: Str, saved: Shipment) ->
     is_mine: db.manages(user_id, saved.market_id),
     note: access.note(db, user_id, id),
   }
+}
+
+spec fn has_the_seasons_stock(plan: Plan, db: State, now: Moment, id: Str) -> Bool {
+  season = db.seasons.row(id) else return false
+  db.is_supply_of(plan.supply, id, now)
+    and plan.packing == season.packing
+    and plan.loading.size == season.packing.size
+    and every week in 0..plan.loading.size {
+      plan.loading[..week + 1].sum() == db.loaded_by(id, week)
+    }
+}
+
+// Each of the season's shipments is listed once, as it's saved, and no other is.
+spec fn lists_the_seasons_shipments(listed: [PlannedShipment], db: State, season_id: Str) -> Bool {
+  (every it in listed {
+    db.shipments.row(it.id)
+      == Shipment { season_id, market_id: it.market_id, week: it.week, booking: it.booking }
+  })
+    and (every id: Text {
+      if db.shipments.row(id)?.season_id == season_id {
+        any it in listed { it.id == id }
+      }
+    })
+    and (every i in 0..listed.size {
+      every j in 0..i { listed[i].id != listed[j].id }
+    })
 }

@@ -143,7 +143,21 @@ pub fn State.stock(self, season_id: Str) -> List<Int> {
   stock.project(season.packing, @loading(season_id, season.packing.size))
 }
 
+// Whether a Supply has this season's own calendar, week and stock.
+pub spec fn State.is_supply_of(self, supply: Supply, season_id: Str, now: Moment) -> Bool {
+  season = @seasons.row(season_id) else return false
+  supply.calendar.starts == season.starts
+    and season.is_past(supply.this_week - 1, now)
+    and not season.is_past(supply.this_week, now)
+    and supply.stock.size == season.packing.size
+    and every week in 0..supply.stock.size {
+      supply.stock[week] == season.packing[..week + 1].sum() - @loaded_by(season_id, week)
+    }
+}
+
 pub fn State.supply(self, id: Str, season: Season, now: Moment) -> Supply {
+  claim if @seasons.row(id) == season { @is_supply_of(result, id, now) }
+
   Supply { calendar: season.calendar(), this_week: season.week_at(now), stock: @stock(id) }
 }
 
