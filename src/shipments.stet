@@ -7,6 +7,7 @@ import ../share/booking { Booking, Note, ShipmentDetails }
 import ../share/stock { Load, no_load }
 import ../share/words
 import ./access
+import ./entitlements { can_become, changeable, is_current, is_free, is_open, is_saved }
 import ./history
 import ./state { Market, Shipment, State }
 
@@ -18,6 +19,17 @@ export mutation add(
   market_id: Text,
   details: ShipmentDetails,
 ) -> Text {
+  // The store's rules would all hold if every call were refused, so these say which ones are saved.
+  claim succeeds
+    == ((old db).manages(old tx.user_id, market_id)
+      and is_current(old db, market_id, details.booking)
+      and is_open(old db, old tx.now, season_id, details.booking)
+      and is_free(old db, season_id, details.booking, no_load))
+  claim if succeeds {
+    is_saved(db, result, season_id, market_id, details)
+      and db.shipments.differs_only_at(old db.shipments, result)
+  }
+
   ShipmentDetails { booking, note } = details
   market = access.own_market(db, tx.user_id, market_id)
   check_sailing_time(market, booking)
@@ -35,6 +47,16 @@ export mutation update(
   id: Text,
   change: Edit<ShipmentDetails>,
 ) -> ShipmentDetails {
+  claim every wanted: ShipmentDetails {
+    if changeable(old db, old tx.user_id, old tx.now, id) is some(was)
+        and identical(change, Edit.of(details_of(old db, old tx.user_id, id, was), wanted)) {
+      succeeds == can_become(old db, old tx.now, was, wanted.booking)
+        and (fails or is_saved(db, id, was.season_id, was.market_id, wanted))
+    }
+  }
+
+  claim if succeeds { db.shipments.differs_only_at(old db.shipments, id) }
+
   saved = access.own_open_shipment(db, tx.user_id, tx.now, id)
   details = change.over(details_of(db, tx.user_id, id, saved))
   if details.booking != saved.booking { rebook(edit db, edit tx, id, saved, details.booking) }
@@ -60,6 +82,13 @@ fn rebook(edit db: State, edit tx: Tx, id: Str, saved: Shipment, booking: Bookin
 }
 
 export mutation cancel(edit db: State, edit tx: Tx, id: Text, seen: Seen<ShipmentDetails>) {
+  claim succeeds
+    == (changeable(old db, old tx.user_id, old tx.now, id) is some(was)
+      and seen.value == details_of(old db, old tx.user_id, id, was))
+  claim if succeeds {
+    not db.shipments.has(id) and db.shipments.differs_only_at(old db.shipments, id)
+  }
+
   saved = access.own_open_shipment(db, tx.user_id, tx.now, id)
   seen.check_unchanged(details_of(db, tx.user_id, id, saved))
   market = access.market(db, saved.market_id)
@@ -83,6 +112,10 @@ fn check_sailing_time(market: Market, booking: Booking) {
 
 // Returns the booking's loading week, or refuses it with the reason why it doesn't fit.
 fn find_room(db: State, now: Moment, season_id: Str, booking: Booking, holds: Load) -> Size {
+  claim if succeeds {
+    db.seasons.has(season_id) and is_free(db, season_id, booking, holds)
+  }
+
   supply = db.supply(season_id, access.season(db, season_id), now)
   if supply.misfit(booking, holds) is some(misfit) {
     fail calls.invalid("That wasn't saved. {supply.explain(misfit, booking, holds)}")
@@ -97,6 +130,8 @@ fn describe(shipment: Shipment) -> Text {
 }
 
 fn record(edit db: State, edit tx: Tx, season_id: Str, text: Str) {
+  claim succeeds == (old db).seasons.has(season_id)
+
   season = access.season(db, season_id)
   history.record(edit db, edit tx, season.name, text)
 }

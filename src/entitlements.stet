@@ -1,0 +1,81 @@
+// What a manager is entitled to, for the claims in shipments.stet. It's written from NOTES.md, and
+// on purpose calls none of the code that decides whether a booking fits.
+import server/private_rows { Private }
+import ../share/booking { Booking, ShipmentDetails }
+import ../share/stock { Load, no_load }
+import ../share/supply { Supply }
+import ./state { Season, Shipment, State }
+
+spec fn week_of(season: Season, booking: Booking) -> Int {
+  (booking.arrives.day_number() - booking.sailing_days - season.starts.day_number()).floor_div(7)
+}
+
+pub spec fn is_current(db: State, market_id: Str, booking: Booking) -> Bool {
+  db.markets.row(market_id)?.sailing_days == booking.sailing_days
+}
+
+// Whether it loads in a week of the season that hasn't ended.
+pub spec fn is_open(db: State, now: Moment, season_id: Str, booking: Booking) -> Bool {
+  season = db.seasons.row(season_id) else return false
+  week = week_of(season, booking)
+  0 <= week < season.packing.size and not season.is_past(week, now)
+}
+
+// Whether each week from its loading onward has in stock all that it needs beyond what it `holds`.
+pub spec fn is_free(db: State, season_id: Str, booking: Booking, holds: Load) -> Bool {
+  season = db.seasons.row(season_id) else return false
+  every week in max(0, week_of(season, booking))..season.packing.size {
+    needs = booking.trays - (if week >= holds.week { holds.trays } else { 0 })
+    needs <= 0 or needs <= season.packing[..week + 1].sum() - db.loaded_by(season_id, week)
+  }
+}
+
+// Returns the shipment if it's this user's, and hasn't sailed.
+pub spec fn changeable(db: State, user_id: Str, now: Moment, id: Str) -> Shipment? {
+  shipment = try db.shipments.row(id)
+  season = try db.seasons.row(shipment.season_id)
+  has_sailed =
+    season.is_past(shipment.week, now) and not db.is_short(shipment.season_id, shipment.week)
+  if db.manages(user_id, shipment.market_id) and not has_sailed { shipment } else { none }
+}
+
+pub spec fn can_become(db: State, now: Moment, saved: Shipment, wanted: Booking) -> Bool {
+  season = db.seasons.row(saved.season_id) else return false
+  keeps_dates =
+    wanted.arrives == saved.booking.arrives and wanted.sailing_days == saved.booking.sailing_days
+  stays_put = week_of(season, wanted) == saved.week and saved.week < season.packing.size
+  wanted == saved.booking
+    or ((keeps_dates or is_current(db, saved.market_id, wanted))
+      and (stays_put or is_open(db, now, saved.season_id, wanted))
+      and is_free(db, saved.season_id, wanted, Load {
+        week: saved.week,
+        trays: saved.booking.trays,
+      }))
+}
+
+pub spec fn is_saved(
+  db: State,
+  id: Str,
+  season_id: Str,
+  market_id: Str,
+  details: ShipmentDetails,
+) -> Bool {
+  shipment = db.shipments.row(id) else return false
+  shipment.season_id == season_id
+    and shipment.market_id == market_id
+    and shipment.booking == details.booking
+    and identical(db.notes.row(id), some(Private(market_id, details.note)))
+}
+
+// A new shipment is entitled to just the trays that a plan shows as free.
+pub proof fn what_is_shown_as_free_is_free(
+  db: State,
+  now: Moment,
+  season_id: Str,
+  shown: Supply,
+  booking: Booking,
+) {
+  require db.is_supply_of(shown, season_id, now) and is_open(db, now, season_id, booking)
+  claim is_free(db, season_id, booking, no_load)
+    == (booking.trays <= stock.free(shown.stock, booking.loading_week(shown.calendar)))
+}
