@@ -4,11 +4,7 @@ import server/private_rows { Private }
 import ../share/booking { Booking, ShipmentDetails }
 import ../share/stock { Load, no_load }
 import ../share/supply { Supply }
-import ./state { Season, Shipment, State }
-
-spec fn week_of(season: Season, booking: Booking) -> Int {
-  (booking.arrives.day_number() - booking.sailing_days - season.starts.day_number()).floor_div(7)
-}
+import ./state { Shipment, State }
 
 pub spec fn is_current(db: State, market_id: Str, booking: Booking) -> Bool {
   db.markets.row(market_id)?.sailing_days == booking.sailing_days
@@ -17,14 +13,14 @@ pub spec fn is_current(db: State, market_id: Str, booking: Booking) -> Bool {
 // Whether it loads in a week of the season that hasn't ended.
 pub spec fn is_open(db: State, now: Moment, season_id: Str, booking: Booking) -> Bool {
   season = db.seasons.row(season_id) else return false
-  week = week_of(season, booking)
+  week = season.week_of(booking)
   0 <= week < season.packing.size and not season.is_past(week, now)
 }
 
 // Whether each week from its loading onward has in stock all that it needs beyond what it `holds`.
 pub spec fn is_free(db: State, season_id: Str, booking: Booking, holds: Load) -> Bool {
   season = db.seasons.row(season_id) else return false
-  every week in max(0, week_of(season, booking))..season.packing.size {
+  every week in max(0, season.week_of(booking))..season.packing.size {
     needs = booking.trays - (if week >= holds.week { holds.trays } else { 0 })
     needs <= 0 or needs <= season.packing[..week + 1].sum() - db.loaded_by(season_id, week)
   }
@@ -43,7 +39,7 @@ pub spec fn can_become(db: State, now: Moment, saved: Shipment, wanted: Booking)
   season = db.seasons.row(saved.season_id) else return false
   keeps_dates =
     wanted.arrives == saved.booking.arrives and wanted.sailing_days == saved.booking.sailing_days
-  stays_put = week_of(season, wanted) == saved.week and saved.week < season.packing.size
+  stays_put = season.week_of(wanted) == saved.week and saved.week < season.packing.size
   wanted == saved.booking
     or ((keeps_dates or is_current(db, saved.market_id, wanted))
       and (stays_put or is_open(db, now, saved.season_id, wanted))
@@ -78,4 +74,26 @@ pub proof fn what_is_shown_as_free_is_free(
   require db.is_supply_of(shown, season_id, now) and is_open(db, now, season_id, booking)
   claim is_free(db, season_id, booking, no_load)
     == (booking.trays <= stock.free(shown.stock, booking.loading_week(shown.calendar)))
+}
+
+// However short the season is, and whatever has happened to the sailing time, a shipment can be
+// cut. It can also be put off to any week of its season that hasn't ended.
+pub proof fn a_shipment_can_always_give_way(
+  db: State,
+  now: Moment,
+  id: Text,
+  saved: Shipment,
+  wanted: Booking,
+) {
+  require db.is_valid() and db.shipments.row(id) == saved
+  require wanted.trays <= saved.booking.trays
+  claim can_become(db, now, saved, Booking { ..saved.booking, trays: wanted.trays })
+
+  spec sails_no_sooner = wanted.arrives.day_number() - wanted.sailing_days
+    >= saved.booking.arrives.day_number() - saved.booking.sailing_days
+  claim if sails_no_sooner
+      and is_current(db, saved.market_id, wanted)
+      and is_open(db, now, saved.season_id, wanted) {
+    can_become(db, now, saved, wanted)
+  }
 }

@@ -3,6 +3,11 @@
 import ../share/stock
 import ./state { Shipment, State }
 
+// A table can only be compared with itself as it was earlier in the same change.
+spec fn are_of_one_change(before: State, after: State) -> Bool {
+  after.shipments.has_same_origin(before.shipments) and after.notes.has_same_origin(before.notes)
+}
+
 pub fn seasons_keep_their_weeks(before: State, after: State) -> Bool {
   after.seasons.all_changes(before.seasons, (_, old_season, new_season) => {
     (some(was), some(now)) = (old_season, new_season) else return true
@@ -48,7 +53,19 @@ pub fn new_dates_use_the_markets_time(before: State, after: State) -> Bool {
   )
 }
 
-pub fn is_counted_back(db: State, shipment: Shipment) -> Bool {
+pub fn shipments_are_counted_back(before: State, after: State) -> Bool {
+  claim if result and are_of_one_change(before, after) {
+    every id: Text {
+      if after.shipments.row(id) is some(it) {
+        before.shipments.row(id) == it or after.is_in_its_week(it)
+      }
+    }
+  }
+
+  after.shipments.all_new_values(before.shipments, it => it, it => is_counted_back(after, it))
+}
+
+fn is_counted_back(db: State, shipment: Shipment) -> Bool {
   db.seasons.get(shipment.season_id) is some(season)
     and shipment.week == shipment.booking.loading_week(season.calendar())
     and shipment.week < season.packing.size
@@ -69,10 +86,7 @@ pub fn nothing_is_orphaned(before: State, after: State) -> Bool {
 
 // Either a note or its shipment may be the row that changed.
 pub fn notes_follow_their_shipments(before: State, after: State) -> Bool {
-  claim if after.notes.has_same_origin(before.notes)
-      and after.shipments.has_same_origin(before.shipments)
-      and result
-      and before.notes_match_shipments() {
+  claim if result and are_of_one_change(before, after) and before.notes_match_shipments() {
     after.notes_match_shipments()
   }
 

@@ -37,6 +37,11 @@ pub spec fn Season.is_past(self, week: Int, now: Moment) -> Bool {
   @starts.day_number() + 7 * week + 6 < today.in_new_zealand(now).day_number()
 }
 
+// The week that holds a booking's arrival day less its sailing time.
+pub spec fn Season.week_of(self, booking: Booking) -> Int {
+  (booking.arrives.day_number() - booking.sailing_days - @starts.day_number()).floor_div(7)
+}
+
 pub data SeasonIndexes { name: store.Index<Text> }
 
 pub SeasonIndexes is store.Indexes<Text, Season> {
@@ -89,7 +94,17 @@ pub type State {
 pub State is store.Tables
 
 // What other proofs may assume about the saved rows. `invariants` proves that it always holds.
-pub spec fn State.is_valid(self) -> Bool { @notes_match_shipments() }
+pub spec fn State.is_valid(self) -> Bool {
+  @notes_match_shipments() and every id: Text {
+    if @shipments.row(id) is some(it) { @is_in_its_week(it) }
+  }
+}
+
+pub spec fn State.is_in_its_week(self, shipment: Shipment) -> Bool {
+  @seasons.row(shipment.season_id) is some(season)
+    and shipment.week == season.week_of(shipment.booking)
+    and shipment.week < season.packing.size
+}
 
 pub spec fn State.notes_match_shipments(self) -> Bool {
   every id: Text {
@@ -295,11 +310,7 @@ pub State is saved_state.Stored {
     kept_adds_up = checks.keeps_rule("a week loads the sum of its shipments", adds_up)
     proved require kept_adds_up
 
-    counted_back = after.shipments.all_new_values(
-      before.shipments,
-      it => it,
-      it => rules.is_counted_back(after, it),
-    )
+    counted_back = rules.shipments_are_counted_back(before, after)
     kept_counted_back =
       checks.keeps_rule("a shipment loads in the week that it's counted back to", counted_back)
     proved require kept_counted_back
@@ -312,7 +323,8 @@ pub State is saved_state.Stored {
     kept_note_owners = checks.keeps_rule("a note belongs to its shipment's market", notes_follow)
     proved require kept_note_owners
 
-    // Those only test the rows that changed, and this says that that's enough.
+    // Every change leaves the State valid, and no release starts on one that isn't.
+    prove if checks.have_passed() { counted_back and notes_follow }
     proved require if before.is_valid() and checks.have_passed() { after.is_valid() }
   }
 }
