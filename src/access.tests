@@ -9,17 +9,21 @@ import ./board { march, set_up, to_japan }
 import ./main { play }
 import ./markets { MarketDetails }
 import ./people { invited }
-import ./seasons
+import ./seasons { SeasonDetails }
 import ./estimates
 import ./shipments { cancelling, changing }
 import ./plans
 
-// Everyone who is signed in works on one plan, so every route is `:shared`. This fails if a visitor
-// or a leaver can use one, or a manager can use what's only for planners. It finds each export by
-// itself. shipments.tests has what one manager can't do to another.
+// Everyone who is signed in reads one plan, so only the routes that change shipments aren't
+// `:shared`. This fails if a visitor or a leaver can use a route, or a manager can use another's
+// shipments or what's only for planners. It finds each export by itself.
 test "each route refuses those who may not use it" with scenarios {
   set_time_limit(5m)
-  access_test.run(play, set_up_users, [:shared("/*")])
+  access_test.run(play, set_up_users, [
+    :shared("/* except /_calls/shipments/*"),
+    :shared_input("POST /_calls/shipments/add", "season_id"),  // Every market ships from a season.
+    :shared_reply("/_calls/shipments/*"),  // A refusal names the market, which everyone may see.
+  ])
 }
 
 // The test above lets a `:shared` route send anything. This one plays a scene twice, changing only
@@ -35,6 +39,19 @@ test "only a planner can tell what someone's email address is" with scenarios {
       () => admin.post_call(Server.people.invite("Ann", "ann@example.com", :manager)),
       () => admin.post_call(Server.people.invite("Ann", "amy@example.com", :manager)),
     )
+
+    // Ann is given a market, so that the markets and the history have to say who she is.
+    ann_id = admin.send(Server.people.list()).filter(it => it.name == "Ann")[0].id
+    (gold, japan) = (
+      SeasonDetails { name: "Gold", weeks: 6 },
+      MarketDetails { name: "Japan", sailing_days: 14, manager_ids: [ann_id] },
+    )
+    gold_id = admin.send(Server.seasons.add(gold.name, march(1), gold.weeks))
+    japan_id = admin.send(Server.markets.add(japan))
+    for outsider in [bo, anonymous()] {
+      _ = outsider.post_call(Server.seasons.update(gold_id, Edit.of(gold, gold)))
+      _ = outsider.post_call(Server.markets.update(japan_id, Edit.of(japan, japan)))
+    }
   })
 }
 
@@ -83,6 +100,9 @@ const only_for_admins = """
   /_calls/people/set_disabled
   """
 
+const only_once_signed_in =
+  "/_calls/* except /_calls/account/sign_in /_calls/reset/* /_calls/session /_calls/sign_out"
+
 // This is called for each of two users, on one server. If the test can't make an export work, it
 // prints a line to add here, and a release waits for that.
 fn set_up_users(name: Str) -> Customer {
@@ -105,6 +125,11 @@ fn set_up_users(name: Str) -> Customer {
   adding = Server.shipments.add(season, market, ShipmentDetails { booking: small })
   _ = user.send(changing(user.send(adding), small, large))
   user.send(cancelling(user.send(adding), small))
+  _ = leaver.send(changing(leaver.send(adding), small, large))
+
+  // `leavers` aren't tried on a `:shared` route, so this one is `refused` all of them.
+  (disabled, disabled_id) = invited("gone-{name}", :planner)
+  admin.send(Server.people.set_disabled(disabled_id, true))
   Customer {
     people: [user],
     staff: [copy admin, copy clerk],  // They may see every user's data.
@@ -115,7 +140,8 @@ fn set_up_users(name: Str) -> Customer {
       "/_calls/markets/* except /_calls/markets/list",
     ],
     refused: [
-      (signed_out, "/_calls/account/my_name"),
+      (signed_out, only_once_signed_in),
+      (disabled, only_once_signed_in),
       (clerk, only_for_admins),
       (clerk, "/_calls/shipments/*"),
     ],
