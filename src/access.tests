@@ -1,9 +1,10 @@
 import calls { Edit, Seen }
 import server/access_test { Customer }
+import server/request_search
 import server/scenarios { anonymous, checkpoint, wait }
 import server/two_worlds
 import ../share/booking { ShipmentDetails }
-import ../share/plan { by_week }
+import ../share/plan { Packing, by_week }
 import ./account { signed_in }
 import ./board { march, set_up, to_japan }
 import ./main { play }
@@ -26,7 +27,17 @@ test "each route refuses those who may not use it" with scenarios {
   ])
 }
 
-// The test above lets a `:shared` route send anything. This one plays a scene twice, changing only
+// The proofs say nothing of a call that panics, so this looks for one. Each seed spends ten seconds
+// finding the routes, so there are a few long searches, and not 128 short ones.
+test "no request makes the server panic" with scenarios {
+  set_time_limit(5m)
+
+  // The search can't follow an invitation. reset.tests and markets.tests have these two.
+  except: [Str] = ["POST /_calls/reset/set_password", "POST /_calls/people/withdraw"]
+  request_search.run(play, each(0, 1, 2, 3), set_up_and_delete, except: except, requests: 2000)
+}
+
+// The first test lets a `:shared` route send anything. This one plays a scene twice, changing only
 // a secret, and fails if any route then sends an outsider something different. Copy it for each
 // thing that your app hides, such as a private title or a bid.
 test "only a planner can tell what someone's email address is" with scenarios {
@@ -147,4 +158,14 @@ fn set_up_users(name: Str) -> Customer {
     ],
     leavers: [(leaver, admin.new_call(Server.people.set_disabled(leaver_id, true)))],
   }
+}
+
+// The search starts from the requests that it has seen succeed.
+fn set_up_and_delete(name: Str) -> Customer {
+  (customer, admin) = (set_up_users(name), signed_in("admin"))
+  spare = MarketDetails { name: "spare {name}", sailing_days: 1, manager_ids: [] }
+  admin.send(Server.markets.delete(admin.send(Server.markets.add(spare)), Seen.of(spare)))
+  season = admin.send(Server.seasons.add(spare.name, march(1), 1))
+  admin.send(Server.seasons.delete(season, Seen.of(Packing([0]))))
+  customer
 }
