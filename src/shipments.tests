@@ -1,4 +1,5 @@
 // These call the server directly, as anyone could.
+import sim
 import tasks
 import server/scenarios { anonymous, kill, start, wait }
 import ./board { april, march, set_up, to_japan, to_spain }
@@ -31,7 +32,8 @@ test "an early shipment can take all that a colleague's later sailing leaves, an
   })
 }
 
-test "of two managers who go for the same trays at once, just one gets them" {
+// Each seed runs the tasks in other orders.
+test "of two managers who go for the same trays at once, just one gets them" (_seed: sim.Seed) {
   play(() => {
     board = set_up()
     asks = [
@@ -43,6 +45,30 @@ test "of two managers who go for the same trays at once, just one gets them" {
     expect replies.count(reply => reply.status() == 200) == 1
     expect replies.count(reply => reply.contains("only 1,500 trays")) == 1
     expect board.plan().loading.sum() == 2000
+  })
+}
+
+test "a shipment that's changed and cancelled at once gives its trays back once, or keeps them" (
+  _seed: sim.Seed,
+) {
+  play(() => {
+    (board, booking) = (set_up(), to_japan(march(22), 400))
+    id = board.ship_to_japan(march(22), 400)
+    replies = simulate(only: [], () => tasks.map_index(3, i => {
+      if i == 0 {
+        return board.ann.post_call(changing(id, booking, to_japan(march(29), 900)))
+      }
+
+      board.ann.post_call(cancelling(id, booking))
+    }))
+
+    (statuses, loading) = (replies.map(it => it.status()), board.plan().loading)
+    if statuses[0] == 200 {
+      expect statuses == [200, 400, 400] and loading == [0, 0, 900, 0, 0, 0]
+      expect replies.count(it => it.contains("changed_elsewhere")) == 2
+    } else {
+      expect statuses.sorted() == [200, 404, 404] and loading == [0, 0, 0, 0, 0, 0]
+    }
   })
 }
 
