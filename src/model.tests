@@ -1,29 +1,47 @@
-// Plays generated days of work against the server, and against a plain model that hands out each
+// Plays generated weeks of work against the server, and against a plain model that hands out each
 // tray from a list. The model shares no arithmetic with the app.
-import server/scenarios
-import ../share/booking { Booking }
+import calls { Edit }
+import server/scenarios { kill, move_clock, start }
+import ../share/booking { Booking, ShipmentDetails }
 import ../share/calendar { days_after }
-import ../share/plan { Packed, Plan }
+import ../share/plan { Packed, Plan, Status, by_week }
 import ./board { Board, march, set_up, to_japan }
+import ./estimates
 import ./main { play }
+import ./plans
+import ./seasons
 import ./shipments { cancelling, changing }
 
+const weeks = [0, 1, 2, 3, 4, 5]
+
 type Week = Int where 0 <= it < 6
+type Weekday = Int where 0 <= it < 7
 type Amount = Int where 1 <= it <= 9
+type Market = japan | spain
 
-data Order { week: Week, trays: Amount }
+data Order { week: Week, weekday: Weekday = 3, trays: Amount }
 
-type Step = book(Order) | rebook(Order) | cancel | estimate(Order)
+// The u8 picks one of the market's sailings.
+type Work = book(Order) | rebook(u8, Order) | resize(u8, Amount) | cancel(u8)
+type Step = japan(Work) | spain(Work) | estimate(Week, Amount) | slow_japan | next_week | restart
 
-// A step that changes or cancels an order acts on the oldest.
-data Model { packing: List<Packed>, orders: List<(Text, Order)> = [] }
+data Sailing { id: Text, market: Market, order: Order, days: Int }
+
+type Answer = saved | too_many | week_ended | sailed
+
+data Model {
+  packing: List<Packed>,
+  sailings: List<Sailing> = [],
+  this_week: Int = 0,
+  days_to_japan: Int = 14,
+}
 
 // Returns how many of the trays that are ordered up to this week can't be found.
 fn Model.unfilled(self, through: Int) -> Int {
   var coolstore = List<Int>(), missing = 0
   for week in 0..=through { coolstore.grow_by(@packing[week], week) }
-  for (_, order) in @orders.filter(it => it.1.week <= through) {
-    for _ in 0..order.trays {
+  for sailing in @sailings.filter(it => it.order.week <= through) {
+    for _ in 0..sailing.order.trays {
       if coolstore.pop() is none { missing += 1 }
     }
   }
@@ -32,74 +50,203 @@ fn Model.unfilled(self, through: Int) -> Int {
 }
 
 fn Model.is_no_worse_than(self, before: Model) -> Bool {
-  [0, 1, 2, 3, 4, 5].all(week => @unfilled(week) <= before.unfilled(week))
+  weeks.all(week => @unfilled(week) <= before.unfilled(week))
 }
 
 fn Model.free(self, week: Week) -> Int {
   var trial = copy self, taken = 0
   loop {
-    trial.orders.push(("", Order { week, trays: 1 }))
+    trial.sailings.push(Sailing {
+      id: "",
+      market: :japan,
+      order: Order { week, trays: 1 },
+      days: 1,
+    })
+
     if not trial.is_no_worse_than(self) { return taken }
     taken += 1
   }
 }
 
-fn Order.booking(self) -> Booking { to_japan(days_after(march(18), @week * 7), @trays) }
-
-fn take_step(board: Board, edit model: Model, step: Step) {
-  var next = copy model
-  match step {
-    :book(order) => {
-      id = board.ann.send(board.adding(board.japan, order.booking())) catch e {
-        expect e.message.contains("This shipment can have")
-        ""
-      }
-
-      next.orders.push((id, order))
-      expect id.is_empty() != next.is_no_worse_than(model)
-    }
-    :rebook(order) => {
-      (id, was) = model.orders.first() else return
-      next.orders[0].1 = order
-      reply = board.ann.post_call(changing(id, was.booking(), order.booking()))
-      expect (reply.status() == 200) == next.is_no_worse_than(model)
-      expect reply.status() == 200 or reply.contains("This shipment can have")
-    }
-    :cancel => {
-      (id, was) = model.orders.first() else return
-      _ = next.orders.remove(0)
-      board.ann.send(cancelling(id, was.booking()))
-    }
-    :estimate(order) => {
-      next.packing[order.week] = order.trays - 1
-      board.estimate(next.packing)
-    }
+fn Model.status(self, sailing: Sailing) -> Status {
+  if @unfilled(sailing.order.week) > 0 { return :short }
+  match sailing.order.week - @this_week {
+    0 => :loading
+    1..=5 => :covered
+    else => :sailed
   }
-
-  if step is :estimate(_) or next.is_no_worse_than(model) { model = next }
 }
 
-fn compare(plan: Plan, model: Model) {
+// What a manager sends. A new sailing has no `was`, and a cancelled one no `wanted`.
+data Request { market: Market, was: Sailing?, wanted: Sailing? }
+
+// Returns none if the market has no sailing to work on.
+fn Model.request(self, market: Market, work: Work) -> Request? {
+  days = if market is :japan { @days_to_japan } else { 31 }
+  match work {
+    :book(order) => Request { market, was: none, wanted: Sailing { id: "", market, order, days } }
+    :rebook(pick, order) => {
+      was = try @pick(market, pick)
+      Request { market, was, wanted: Sailing { ..was, order, days } }
+    }
+    :resize(pick, trays) => {
+      was = try @pick(market, pick)
+      Request { market, was, wanted: Sailing { ..was, order: Order { ..was.order, trays } } }
+    }
+    :cancel(pick) => Request { market, was: try @pick(market, pick), wanted: none }
+  }
+}
+
+fn Model.pick(self, market: Market, pick: Int) -> Sailing? {
+  own = @sailings.filter(it => it.market == market)
+  if own.is_empty() { none } else { copy own[pick % own.size] }
+}
+
+// `id` is the one that the server gave the sailing.
+fn Model.answer(edit self, request: Request, id: Str) -> Answer {
+  var next = copy self
+  if request.was is some(was) {
+    if @status(was) is :sailed { return :sailed }
+    next.sailings.retain(it => it.id != was.id)
+  }
+
+  if request.wanted is some(wanted) {
+    is_moved = request.was?.order.week != wanted.order.week
+    if is_moved and wanted.order.week < @this_week { return :week_ended }
+    next.sailings.push(Sailing { ..wanted, id })
+  }
+
+  if not next.is_no_worse_than(self) { return :too_many }
+  self = next
+  :saved
+}
+
+fn Sailing.booking(self) -> Booking {
+  arrives = days_after(march(1), @order.week * 7 + @order.weekday + @days)
+  Booking { arrives, sailing_days: @days, trays: @order.trays }
+}
+
+// Returns the server's answer, and the sailing's id.
+fn send(board: Board, request: Request) -> (Answer, Text) {
+  manager = if request.market is :japan { board.ann } else { board.bo }
+  market_id = if request.market is :japan { board.japan } else { board.spain }
+  reply = match (request.was, request.wanted) {
+    (none, some(wanted)) => manager.post_call(board.adding(market_id, wanted.booking()))
+    (some(was), some(wanted)) =>
+      manager.post_call(changing(was.id, was.booking(), wanted.booking()))
+    (some(was), none) => manager.post_call(cancelling(was.id, was.booking()))
+    (none, none) => never
+  }
+
+  if reply.status() == 200 { return (:saved, request.was?.id else reply.text_at("")) }
+  if reply.contains("has sailed") { return (:sailed, "") }
+  if reply.contains("a week that has ended") { return (:week_ended, "") }
+  expect reply.contains("This shipment can have")
+  (:too_many, "")
+}
+
+fn work_alone(board: Board, edit model: Model, market: Market, work: Work) {
+  request = model.request(market, work) else return
+  (answer, id) = send(board, request)
+  expected = model.answer(request, id)
+  expect answer == expected
+}
+
+fn take_step(board: Board, edit model: Model, step: Step) {
+  match step {
+    :japan(work) => work_alone(board, edit model, :japan, work)
+    :spain(work) => work_alone(board, edit model, :spain, work)
+    :estimate(week, trays) => {
+      model.packing[week] = trays - 1
+      preview = board.plan().repacked(model.packing)
+      board.estimate(model.packing)
+      expect board.plan().supply == preview.supply
+    }
+    :slow_japan => {
+      model.days_to_japan = min(90, model.days_to_japan + 5)
+      board.change_japan(japan => { japan.sailing_days = model.days_to_japan })
+    }
+    // After a fifth week, everyone would have to sign in again.
+    :next_week => if model.this_week < 4 {
+      model.this_week += 1
+      move_clock(24h * 7)
+    }
+    :restart => {
+      kill()
+      start([])
+    }
+  }
+}
+
+fn compare(board: Board, model: Model) {
+  plan = board.ann.send(Server.plans.get(board.gold))
   for week in 0..6 { expect plan.free(week) == model.free(week) }
-  expect plan.shortfall()?.week == [0, 1, 2, 3, 4, 5].find_where(week => model.unfilled(week) > 0)
-  affected = model.orders.filter(it => model.unfilled(it.1.week) > 0).map(it => it.0)
-  expect (plan.shortfall()?.affected else []).map(it => it.id).sorted() == affected.sorted()
-  expect plan.shipments.map(it => (it.id, Int(it.week), Int(it.booking.trays))).sorted()
-    == model.orders.map(((id, order)) => (id, Int(order.week), Int(order.trays))).sorted()
+
+  (short, unfilled) = (plan.shortfall(), weeks.map(week => model.unfilled(week)))
+  expect short?.week == unfilled.find_where(it => it > 0)
+  expect short?.missing == unfilled.first_where(it => it > 0)
+  expect (short?.at_worst else 0) == unfilled.max()
+  affected = model.sailings.filter(it => unfilled[it.order.week] > 0).map(it => it.id)
+  expect (short?.affected else []).map(it => it.id).sorted() == affected.sorted()
+
+  expect plan.shipments.map(it => it.id).sorted() == model.sailings.map(it => it.id).sorted()
+  for shown in plan.shipments {
+    sailing = model.sailings.first_where(it => it.id == shown.id) else never
+    expect shown.week == sailing.order.week and shown.booking == sailing.booking()
+    expect plan.status(shown) == model.status(sailing)
+    expect shown.is_mine == (sailing.market is :japan)
+    is_retimed = sailing.market is :japan and model.status(sailing) is not :sailed
+    expect shown.days_now == if is_retimed { model.days_to_japan } else { sailing.days }
+  }
+}
+
+// Most of the crop goes first, so that a lower estimate often leaves the season short.
+const opening: List<Step> = [
+  :japan(:book(Order { week: 1, trays: 9 })),
+  :spain(:book(Order { week: 0, trays: 4 })),
+  :spain(:book(Order { week: 3, trays: 5 })),
+]
+
+fn play_steps(steps: [Step]) -> Model {
+  board = set_up()
+  var model = Model { packing: [9, 9, 3, 0, 6, 0] }
+  board.estimate(model.packing)
+
+  // Another season has the same weeks, and neither its fruit nor its shipment may show in this one.
+  green = board.pat.send(Server.seasons.add("Green", march(1), 2))
+  _ = board.pat.send(Server.estimates.revise(green, Edit.of(by_week([0, 0]), by_week([50, 0])), ""))
+  details = ShipmentDetails { booking: to_japan(march(22), 7) }
+  _ = board.ann.send(Server.shipments.add(green, board.japan, details))
+
+  for step in opening + steps {
+    take_step(board, edit model, step)
+    compare(board, model)
+  }
+
+  model
 }
 
 test "the server agrees with a plain model" (steps: List<Step>) with scenarios {
   set_time_limit(5m)
-  play(() => {
-    board = set_up()
-    var model = Model { packing: [9, 9, 3, 0, 6, 0] }
-    board.estimate(model.packing)
+  play(() => { _ = play_steps(steps) })
+}
 
-    // Most of the crop goes first, so that a lower estimate often leaves the season short.
-    opening: List<Step> = [:book(Order { week: 1, trays: 9 }), :book(Order { week: 3, trays: 9 })]
-    for step in opening + steps {
-      take_step(board, edit model, step)
-      compare(board.plan(), model)
-    }
+test "the server agrees with the model as a past week falls short and is put right" with scenarios {
+  play(() => {
+    model = play_steps([
+      :next_week,
+      :next_week,
+      :japan(:cancel(0)),  // It has sailed.
+      :estimate(0, 1),     // Now neither of the past weeks had all its fruit.
+      :slow_japan,
+      :spain(:rebook(0, Order { week: 1, trays: 4 })),  // That week has ended too.
+      :japan(:rebook(0, Order { week: 1, weekday: 6, trays: 8 })),
+      :japan(:resize(0, 9)),  // It can't have that tray back.
+      :spain(:rebook(0, Order { week: 2, weekday: 0, trays: 4 })),
+      :japan(:resize(0, 7)),  // Spain gave way, so this has sailed after all.
+    ])
+
+    expect model.sailings.map(it => (it.market, Int(it.order.week), Int(it.order.trays)))
+      == [(:spain, 3, 5), (:japan, 1, 8), (:spain, 2, 4)]
   })
 }
