@@ -1,6 +1,7 @@
 // Plays generated weeks of work against the server, and against a plain model that hands out each
 // tray from a list. The model shares no arithmetic with the app.
 import calls { Edit }
+import tasks
 import server/scenarios { kill, move_clock, start }
 import ../share/booking { Booking, ShipmentDetails }
 import ../share/calendar { days_after }
@@ -207,8 +208,7 @@ const opening: List<Step> = [
   :spain(:book(Order { week: 3, trays: 5 })),
 ]
 
-fn play_steps(steps: [Step]) -> Model {
-  board = set_up()
+fn play_steps(board: Board, steps: [Step]) -> Model {
   var model = Model { packing: [9, 9, 3, 0, 6, 0] }
   board.estimate(model.packing)
 
@@ -228,12 +228,12 @@ fn play_steps(steps: [Step]) -> Model {
 
 test "the server agrees with a plain model" (steps: List<Step>) with scenarios {
   set_time_limit(5m)
-  play(() => { _ = play_steps(steps) })
+  play(() => { _ = play_steps(set_up(), steps) })
 }
 
 test "the server agrees with the model as a past week falls short and is put right" with scenarios {
   play(() => {
-    model = play_steps([
+    model = play_steps(set_up(), [
       :next_week,
       :next_week,
       :japan(:cancel(0)),  // It has sailed.
@@ -248,5 +248,45 @@ test "the server agrees with the model as a past week falls short and is put rig
 
     expect model.sailings.map(it => (it.market, Int(it.order.week), Int(it.order.trays)))
       == [(:spain, 3, 5), (:japan, 1, 8), (:spain, 2, 4)]
+  })
+}
+
+test "two managers and the planner who act at once get what they would in some order" (
+  japan: Work,
+  spain: Work,
+  week: Week,
+  trays: Amount,
+) with scenarios {
+  set_time_limit(5m)
+  play(() => {
+    board = set_up()
+    before = play_steps(board, [])
+    requests = [before.request(:japan, japan) else never, before.request(:spain, spain) else never]
+    var packing = copy before.packing
+    packing[week] = trays - 1
+    revising =
+      Server.estimates.revise(board.gold, Edit.of(by_week(before.packing), by_week(packing)), "")
+    replies = simulate(only: [], () => tasks.map_index(3, i => {
+      if requests.get(i) is some(request) { return send(board, request) }
+      _ = board.pat.send(revising)
+      (Answer.saved, Text(""))
+    }))
+
+    orders = [[0, 1, 2], [0, 2, 1], [1, 0, 2], [1, 2, 0], [2, 0, 1], [2, 1, 0]]
+    explanations = orders.filter_map(order => {
+      var model = copy before
+      for i in order {
+        if i == 2 {
+          model.packing = packing
+        } else if model.answer(requests[i], replies[i].1) != replies[i].0 {
+          return none
+        }
+      }
+
+      some(model)
+    })
+
+    expect not explanations.is_empty()
+    compare(board, explanations[0])
   })
 }
