@@ -15,6 +15,9 @@ pub type Packing = List<Packed> where 1 <= it.size <= max_weeks
 pub data WeekEstimate { key week: Int, trays: Packed }
 
 pub fn by_week(packing: Packing) -> List<WeekEstimate> {
+  claim result.size == packing.size
+  claim every at in 0..packing.size { result[at].week == at and result[at].trays == packing[at] }
+
   List.filled_by(packing.size, week => WeekEstimate { week, trays: packing[week] })
 }
 

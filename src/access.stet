@@ -13,6 +13,11 @@ pub fn market(db: State, id: Str) -> Market {
   db.markets.get(id) else fail calls.not_found("There's no such market. It may have been deleted.")
 }
 
+// For an id that comes from a saved shipment, whose market is proved to exist.
+pub fn shipping_market(db: State, id: Str) -> Market {
+  db.markets.get(id) else panic("a shipment's market exists")
+}
+
 // No role stands in for being one of a market's managers, not even an admin's.
 pub fn own_market(db: State, user_id: Str, id: Str) -> Market {
   found = market(db, id)

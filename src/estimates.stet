@@ -21,6 +21,15 @@ export mutation revise(
   change: Edit<List<WeekEstimate>>,
   reason: Reason,
 ) -> List<WeekEstimate> {
+  // However low it is, an estimate from a screen that's up to date is saved as it was typed.
+  claim every typed: Packing {
+    if (old db).seasons.row(id) is some(was)
+        and typed.size == was.packing.size
+        and identical(change, Edit.of(by_week(was.packing), by_week(typed))) {
+      succeeds and db.seasons.row(id) == (Season { ..was, packing: typed })
+    }
+  }
+
   season = access.season(db, id)
   saved = by_week(season.packing)
   weeks = change.over(saved)

@@ -29,6 +29,9 @@ pub fn shown_to(user_id: Str, db: State, now: Moment, id: Str) -> Plan {
   supply = db.supply(id, season, now)
   rows = db.shipments.all_with_key(it => it.season, id).to_list()
   shipments = rows.map(((shipment_id, saved)) => planned(user_id, db, supply, shipment_id, saved))
+
+  // This is much quicker to prove before the sort.
+  prove lists_the_seasons_shipments(shipments, db, id)
   Plan {
     id,
     name: season.name,
@@ -40,7 +43,10 @@ pub fn shown_to(user_id: Str, db: State, now: Moment, id: Str) -> Plan {
 }
 
 fn planned(user_id: Str, db: State, supply: Supply, id: Str, saved: Shipment) -> PlannedShipment {
-  market = db.markets.get(saved.market_id) else panic("a shipment's market exists")
+  claim result.id == id and result.market_id == saved.market_id
+  claim result.week == saved.week and result.booking == saved.booking
+
+  market = access.shipping_market(db, saved.market_id)
   PlannedShipment {
     id,
     market_id: saved.market_id,

@@ -26,7 +26,7 @@ Warnings is jobs.Queue {
 }
 
 pub fn queue(db: State, edit tx: Tx, season_id: Str, short: Shortfall) {
-  manager_ids = short.affected.flat_map(it => access.market(db, it.market_id).manager_ids)
+  manager_ids = short.affected.flat_map(it => access.shipping_market(db, it.market_id).manager_ids)
   for id in Set.of(manager_ids) {
     Warnings {}.add(edit tx, id, Warning { manager_id: id, season_id })
   }
