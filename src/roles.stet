@@ -11,6 +11,11 @@ pub table Role.rank(self) -> Int {
   :admin   => 5
 }
 
+// The store's rules and `Staff` both go by these ranks, so they'd agree on a mistake in them.
+claim every role: Role {
+  (role.rank() >= Role.planner.rank()) == (role is :planner | :admin)
+}
+
 pub fn with_rank(rank: Int) -> Role {
   Role.all.filter(role => role.rank() <= rank).max_by(role => role.rank()) else :manager
 }

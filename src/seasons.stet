@@ -14,6 +14,7 @@ pub data SeasonDetails { name: Name, weeks: WeekCount }
 
 // Gives the seasons that are under way, then those to come, and then those that have ended.
 export query list(_user: User, db: State, now: Now) -> List<ListedSeason> {
+  claim succeeds and result.size == db.seasons.size()
   claim if succeeds {
     every it in result { db.is_supply_of(it.supply, it.id, now) }
   }

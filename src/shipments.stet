@@ -98,6 +98,9 @@ export mutation cancel(edit db: State, edit tx: Tx, id: Text, seen: Seen<Shipmen
 }
 
 fn details_of(db: State, user_id: Str, id: Str, saved: Shipment) -> ShipmentDetails {
+  // The claims above take this to be what an up-to-date screen shows.
+  claim result.booking == saved.booking and result.note == access.note(db, user_id, id)
+
   ShipmentDetails { booking: saved.booking, note: access.note(db, user_id, id) }
 }
 
