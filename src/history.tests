@@ -1,10 +1,15 @@
+import calls { Edit, Seen }
 import test_tabs { css }
 import time { Date }
-import server/scenarios { TestClient }
+import server/scenarios { TestClient, move_clock }
+import ../share/booking { ShipmentDetails }
 import ./account { signed_in }
+import ./board { march, set_up, to_japan }
 import ./main { play }
+import ./markets
 import ./people { invited }
-import ./seasons
+import ./seasons { SeasonDetails }
+import ./shipments { changing }
 
 pub fn latest_change(reader: TestClient) -> Text {
   changes = reader.send(Server.history.list(none))
@@ -27,5 +32,38 @@ test "a manager reads who did what, newest first and a page at a time" with scen
     tab.click("Older changes")
     expect tab.texts(css(".history p"))
       == ["Admin started the season Crop 2.", "Admin started the season Crop 1."]
+  })
+}
+
+test "each change has one line, and a refusal or a note has none" with scenarios {
+  play(() => {
+    (board, booking) = (set_up(), to_japan(march(29), 300))
+    id = board.ship_to_japan(march(22), 400)
+    expect board.ship_to_japan(march(22), 9000) fails e and e.kind is :invalid
+    _ = board.ann.send(changing(id, to_japan(march(22), 400), booking))
+    noted = ShipmentDetails { booking, note: "At $41" }
+    _ = board.ann.send(Server.shipments.update(id, Edit.of(ShipmentDetails { booking }, noted)))
+    board.ann.send(Server.shipments.cancel(id, Seen.of(noted)))
+    renaming =
+      Edit.of(SeasonDetails { name: "Gold", weeks: 6 }, SeasonDetails { name: "Red", weeks: 7 })
+    _ = board.pat.send(Server.seasons.update(board.gold, renaming))
+    spain = Seen.of(board.pat.send(Server.markets.list())[1].details)
+    board.pat.send(Server.markets.delete(board.spain, spain))
+    move_clock(24h)
+    board.pat.send(Server.seasons.delete(board.gold, Seen.of(board.plan().packing)))
+
+    changes = board.bo.send(Server.history.list(none)).items.reversed()
+    expect changes.map(it => "{time.date(it.at).day} {it.subject}: {it.author} {it.text}") == [
+      "1 Gold: pat started the season Gold.",
+      "1 Japan: pat added the market Japan (14 days, managed by ann).",
+      "1 Spain: pat added the market Spain (31 days, managed by bo).",
+      "1 Gold: pat revised 4 weeks of the estimate, taking the crop from 0 to 5,000 trays.",
+      "1 Gold: ann planned Japan's 400 trays (loading in week 2, arriving 22 Mar).",
+      "1 Gold: ann changed Japan's 400 trays (loading in week 2, arriving 22 Mar) to 300 trays (loading in week 3, arriving 29 Mar).",
+      "1 Gold: ann cancelled Japan's 300 trays (loading in week 3, arriving 29 Mar).",
+      "1 Red: pat changed Gold (6 weeks) to Red (7 weeks).",
+      "1 Spain: pat deleted the market Spain.",
+      "2 Red: pat deleted the season Red.",
+    ]
   })
 }

@@ -80,8 +80,21 @@ test "every change is in the history, under its author's name" {
   expect unrecorded == "every change is in the history"
 }
 
+test "a change to a market or a shipment has to be in the history too" {
+  is_to_market = each(true, false)
+  unrecorded = broken_rule("ann", :planner, db => {
+    if is_to_market { db.markets.remove("spain") } else { db.remove_shipment("later") }
+    db.history.remove("2")
+  })
+
+  expect unrecorded == "every change is in the history"
+}
+
 test "the history is never changed" {
   expect broken_rule("pat", :admin, db => db.history.remove("1")) == "the history is never changed"
+  reworded = Entry { ..entry_by("pat"), text: "did nothing." }
+  expect broken_rule("pat", :admin, db => db.history.put("1", reworded))
+    == "the history is never changed"
 }
 
 test "a season keeps the weeks that it has" {
