@@ -1,4 +1,4 @@
-import server/scenarios { checkpoint, last_as_reply, wait }
+import server/scenarios { checkpoint, kill, last_as_reply, set_peer, start, wait }
 import ./main { play }
 import ./people { id_of }
 import ./plans { busy_board }
@@ -34,5 +34,42 @@ test "someone who has left isn't mailed" {
     board.estimate([1000, 0, 0, 0, 0, 0])
     wait(1m)
     expect since.outgoing_calls("MAIL bo@example.com").is_empty()
+  })
+}
+
+test "each of a market's managers gets one mail, unless they haven't accepted their invitation" {
+  play(() => {
+    board = busy_board()
+    board.pat.send(Server.people.invite("cy", "cy@example.com", :manager))
+    others = [id_of(board.pat, "cy"), id_of(board.pat, "pat"), id_of(board.pat, "bo")]
+    board.change_japan(japan => japan.manager_ids.extend(others))
+    wait(1m)
+
+    since = checkpoint()
+    board.estimate([1000, 0, 0, 0, 0, 0])
+    wait(1m)
+    expect ["ann", "pat", "bo", "cy"].map(it => since.outgoing_calls("MAIL {it}@example.com").size)
+      == [1, 1, 1, 0]
+    body = last_as_reply(since.outgoing_calls("MAIL bo@example.com")).body
+    expect body.contains("- Japan, 800 trays") and body.contains("- Spain, 2,000 trays")
+    expect body.contains("https://app.example/seasons/{board.gold}")
+  })
+}
+
+test "a warning outlasts an outage and a crash, unless the crop has recovered by then" {
+  has_recovered = each(false, true)
+  play(() => {
+    board = busy_board()
+    set_peer("smtp", :down)
+    board.estimate([1000, 1500, 500, 0, 1500, 0])
+    wait(10s)
+    kill()
+    start([])
+    if has_recovered { board.estimate([1000, 1700, 500, 0, 1500, 0]) }
+
+    since = checkpoint()
+    set_peer("smtp", :ok)
+    wait(1h)
+    expect since.outgoing_calls("MAIL bo@example.com").size == if has_recovered { 0 } else { 1 }
   })
 }
