@@ -16,25 +16,40 @@ Start reading at share/stock.stet, which has the arithmetic, and src/state.stet,
 
 ## What's proved
 
-For every change that the server can save:
+For every change that the server can save (src/state.stet):
 - No change to a shipment makes a week short, or a short week shorter. So two managers can't take the same trays.
 - A change to an estimate changes no shipment.
-- A week's load is the sum of its shipments, and each shipment loads in the week that holds its arrival less its sailing time. That this is its market's sailing time when it's planned is only tested.
-- Only a market's managers change its shipments or their notes. Only a planner or an admin changes a season or a market.
+- A week's load is the sum of its shipments, and each shipment loads in the week that holds its arrival less its sailing time. When it's planned or given new dates, that's its market's sailing time.
+- Nobody puts a shipment in a week that has ended, or changes one that has sailed. A week has ended once its Sunday is over, and its shipments have then sailed unless it's short. Finding today's date in New Zealand is only tested.
+- Only a market's managers change its shipments or their notes, and a note belongs to its shipment's market. Only a planner or an admin changes a season or a market.
 - A change to a season, a market or a shipment adds to the history under its author's name, and no line of that is ever changed. What the line says is only tested.
-- Nobody puts a shipment in a week that has ended, or changes one that has sailed. Working out which weeks have ended, and which shipments have sailed, is only tested.
 
-For the functions that work things out:
+A server that refused everything would keep those, so it's also proved what it accepts, from a screen that's up to date (src/shipments.stet, src/entitlements.stet and src/estimates.stet):
+- A manager's new shipment is saved exactly when it loads in an open week of the season, and asks for no more than the plan shows as free.
+- Until a shipment has sailed, its manager can cut it, cancel it, or put it off to any open week of its season, however short the season is. In an open week, they can add to it or bring it forward exactly when that starves nobody.
+- What's saved is what was asked for, and no other shipment changes.
+- An estimate is saved as it was typed, however low it is.
+
+For the figures that people decide by (src/plans.stet and share/):
+- A plan has its own season's stock, and lists each of that season's shipments once, as it's saved.
 - A week's stock is all that's packed by then, less all that's loaded. Its free trays are the lowest stock from then on, or none if that's negative.
-- A booking in an open week of the season is found to fit exactly when it starves nobody, and there's always room to cut or delay one. That a booking which fits is then saved is only tested.
-- A shortfall names the first short week and just the shipments of the short weeks. Fetching the season's shipments for it is only tested.
-- The one function that can read a private note gives a blank to anyone outside the note's market.
+- A shortfall names the first short week, what's missing then and at worst, and just the shipments of the short weeks.
+- A shipment is Short if its week is. Otherwise it's Sailed, Loading or Covered, as its week is past, under way or to come.
+- A preview has the stock that its estimate or booking would leave. A booking that's said to fit starves nobody, and one that's said to be too large would. The week that's offered instead is the first open one with room.
 
-The proofs trust Stet's store, and say nothing of a call that panics, which saves nothing.
+For private notes (src/privacy.stet):
+- The one function that can read a note gives it to the managers of its shipment's market, and a blank to anyone else.
+- What a saved note says makes no difference to the plan, the seasons, the markets or the history that anyone else is sent, or to the reply when they try to change or cancel a shipment. That no other reply gives it away, and that it isn't copied into the history, the mail or the log, is only tested. Nothing checks how long a reply takes.
+
+The proofs trust Stet's store, and its word for who is calling. They stop at what a function returns, so they don't cover the page that calls it and draws the answer. They say nothing of a call that panics or that meets a full disk, which saves nothing.
+
+## What's checked as it runs
+
+The first list above is also checked at each change. A new release tests the rows that it starts with against `State.invariants`, and doesn't start if one is wrong. The limits on numbers, dates and lengths, and that no two seasons or markets share a name, are checked on every call.
 
 ## What's only tested
 
-Everything that the page shows, the mail, signing in, and who may read the plan. The tests open the real page for several people, read back its figures and its chart, and compare the server with a plain model. They also cover races, screens that are out of date, lost replies and crashes.
+Everything that the page shows, the mail, signing in, and who may read the plan. The tests open the real page for several people, and read back its figures and its chart. They compare the server with a plain model over generated weeks of work, and with two managers and the planner acting at once. They try the routes as a visitor, another manager and someone who has left, and search for a request that panics. They also cover screens that are out of date, lost replies, crashes and a mail outage.
 
 ## Stet's parts
 

@@ -1,5 +1,5 @@
 // Proves that what a private note says makes no difference to what anyone outside its market is
-// sent, even in a refusal. Nothing calls this code. Add a function for each new query of the State.
+// sent, even in a refusal. Nothing calls this code. Add a function for each new query.
 import calls { Edit, Seen }
 import server/backend { Now, Tx, User }
 import server/private_rows { Private }
