@@ -145,6 +145,21 @@ test "a lower estimate trims nothing, and its manager can then cut or delay, but
   })
 }
 
+test "a shipment that's brought ahead of a short week can only take what that week doesn't need" {
+  play(() => {
+    (board, booking) = (set_up(), to_japan(april(5), 1500))
+    _ = board.ship_to_spain(april(22), 2000)
+    id = board.ship_to_japan(april(5), 1500)
+
+    // Both load in week 4, by when there are now 2,200 trays. A day sooner is in week 3.
+    board.estimate([1000, 700, 500, 0, 1500, 0])
+    expect board.ann.send(changing(id, booking, to_japan(april(4), each(1500, 201)))) fails e
+      and e.message.contains("only 200 trays in week 3")
+    _ = board.ann.send(changing(id, booking, to_japan(april(4), 200)))
+    expect board.plan().supply.stock == [1000, 1700, 2000, 0, 1500, 1500]
+  })
+}
+
 test "once its week has ended in New Zealand, a shipment is fixed unless that week is short" {
   play(() => {
     (board, booking) = (set_up(), to_japan(march(15), 800))
