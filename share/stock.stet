@@ -76,7 +76,7 @@ pub fn first_short_week(stock: [Int]) -> Size? {
 }
 
 // Whether a change has made no week short, and no short week shorter.
-pub fn starves_nobody(before: [Int], after: [Int]) -> Bool {
+pub fn is_no_shorter(before: [Int], after: [Int]) -> Bool {
   claim result
     == (before.size == after.size
       and every week in 0..after.size { after[week] >= 0 or after[week] >= before[week] })
@@ -84,6 +84,21 @@ pub fn starves_nobody(before: [Int], after: [Int]) -> Bool {
   if before.size != after.size { return false }
   for week, trays in after {
     if trays < min(0, before[week]) { return false }
+  }
+
+  true
+}
+
+// Whether the sailings of each short week still have all the fruit that they had. Its closing stock
+// can't show that alone, since it's the same if one of them loads a week sooner and is served first.
+pub fn starves_nobody(before: [Int], after: [Int]) -> Bool {
+  claim result
+    == (is_no_shorter(before, after)
+      and every week in 1..after.size { after[week] >= 0 or after[week - 1] >= before[week - 1] })
+
+  if not is_no_shorter(before, after) { return false }
+  for week in 1..after.size {
+    if after[week] < 0 and after[week - 1] < before[week - 1] { return false }
   }
 
   true

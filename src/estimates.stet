@@ -44,7 +44,7 @@ export mutation revise(
   var text = describe(season.packing, packing, reason)
   if plans.shown_to(tx.user_id, db, tx.now, id).shortfall() is some(short) {
     text.add(" {short.headline(season.calendar())}")
-    is_worse = not stock.starves_nobody(stock_before, db.stock(id))
+    is_worse = not stock.is_no_shorter(stock_before, db.stock(id))
     if is_worse { warnings.queue(db, edit tx, id, short) }
   }
 

@@ -50,8 +50,15 @@ fn Model.unfilled(self, through: Int) -> Int {
   missing
 }
 
+fn Model.ordered_ahead_of(self, week: Int) -> Int {
+  @sailings.filter(it => it.order.week < week).sum(it => it.order.trays)
+}
+
 fn Model.is_no_worse_than(self, before: Model) -> Bool {
-  weeks.all(week => @unfilled(week) <= before.unfilled(week))
+  weeks.filter(week => @unfilled(week) > 0).all(week => {
+    @unfilled(week) <= before.unfilled(week)
+      and @ordered_ahead_of(week) <= before.ordered_ahead_of(week)
+  })
 }
 
 fn Model.free(self, week: Week) -> Int {
@@ -248,6 +255,18 @@ test "the server agrees with the model as a past week falls short and is put rig
 
     expect model.sailings.map(it => (it.market, Int(it.order.week), Int(it.order.trays)))
       == [(:spain, 3, 5), (:japan, 1, 8), (:spain, 2, 4)]
+  })
+}
+
+test "the server agrees with the model wherever one of a short week's two shipments moves"
+    with scenarios {
+  order = Order { week: each(0..6), trays: each(3, 4, 5) }
+  play(() => {
+    _ = play_steps(set_up(), [
+      :spain(:rebook(1, Order { week: 1, trays: 5 })),
+      :estimate(1, 8),
+      :spain(:rebook(1, order)),
+    ])
   })
 }
 

@@ -142,6 +142,14 @@ test "nobody takes trays that aren't free" {
     == "nobody takes trays that aren't free"
 }
 
+test "nobody takes a short week's fruit by loading ahead of it" {
+  var before = sample_state()
+  force(edit before, "rival", "spain", week: 2, trays: 50)
+  expect broken_from(before, "bo", :manager, db => force(edit db, "rival", "spain", 1, 20)) is none
+  expect broken_from(before, "bo", :manager, db => force(edit db, "rival", "spain", 1, 21))
+    == "nobody takes trays that aren't free"
+}
+
 test "a new estimate changes no shipment, even the planner's own" {
   trimmed = broken_rule("ann", :planner, db => {
     db.seasons.put("gold", gold([100, 50, 0, 50]))
