@@ -14,7 +14,7 @@ The brief is silent on these. Each has the answer that the app gives today.
 ### Fruit
 1. A week's projected stock is all that's packed up to the end of that week, less all that's loaded by then.
 2. The trays free in a week are the lowest projected stock from that week onward, or none if that's negative.
-3. Two managers can't both take the same free trays. Planning, changing or cancelling a shipment never makes a week short, and never makes a short week shorter.
+3. Two managers can't both take the same free trays. Planning, changing or cancelling a shipment never makes a week short, and never makes a short week shorter. Nor can a shipment be brought forward out of a week that it leaves short, since it would then be served ahead of the others there.
 4. A manager can always take the trays that are free. They can also cut, delay or cancel a shipment that hasn't sailed, even while the season is short. A delay is a later sailing, in a week of the same season that hasn't ended.
 5. A lower estimate never trims, moves or removes anyone's shipment. It's saved even if it leaves the season short, and the app then names the first short week and the shipments affected.
 6. A shipment loads in the week of its season that holds its arrival day less its sailing time. That's the time that its market had when the shipment was planned, or last given new dates.

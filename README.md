@@ -17,7 +17,7 @@ Start reading at share/stock.stet, which has the arithmetic, and src/state.stet,
 ## What's proved
 
 For every change that the server can save (src/state.stet):
-- No change to a shipment makes a week short, or a short week shorter. So two managers can't take the same trays.
+- No change to a shipment makes a week short, makes a short week shorter, or loads more trays ahead of a week that it leaves short. So two managers can't take the same trays.
 - A change to an estimate changes no shipment.
 - A week's load is the sum of its shipments, and each shipment loads in the week that holds its arrival less its sailing time. When it's planned or given new dates, that's its market's sailing time.
 - Nobody puts a shipment in a week that has ended, or changes one that has sailed. A week has ended once its Sunday is over, and its shipments have then sailed unless it's short. Finding today's date in New Zealand is only tested.

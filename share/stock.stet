@@ -41,13 +41,12 @@ pub fn free(stock: [Int], week: Int) -> Int {
 }
 
 // Returns the most trays that a shipment can load in this week, if it gives back what it `holds`.
-// In a short week that's still all that it holds, since keeping those makes nothing worse.
 pub fn room(stock: [Int], week: Int, holds: Load) -> Int {
   require 0 <= week < stock.size
-  claim every later in week..stock.size { result <= spare(stock, later, holds) }
-  claim any later in week..stock.size { result == spare(stock, later, holds) }
+  claim every later in week..stock.size { result <= spare(stock, later, week, holds) }
+  claim any later in week..stock.size { result == spare(stock, later, week, holds) }
 
-  spare(stock, tightest_week(stock, week, holds), holds)
+  spare(stock, tightest_week(stock, week, holds), week, holds)
 }
 
 // Returns the first of the weeks from this one onward that limit its room.
@@ -55,18 +54,23 @@ pub fn tightest_week(stock: [Int], week: Int, holds: Load) -> Int {
   require 0 <= week < stock.size
   claim week <= result < stock.size
   claim every later in week..stock.size {
-    spare(stock, result, holds) <= spare(stock, later, holds)
+    spare(stock, result, week, holds) <= spare(stock, later, week, holds)
   }
 
   var tightest = week
   for later in week..stock.size {
-    if spare(stock, later, holds) < spare(stock, tightest, holds) { tightest = later }
+    if spare(stock, later, week, holds) < spare(stock, tightest, week, holds) { tightest = later }
   }
 
   tightest
 }
 
-fn spare(stock: [Int], week: Int, holds: Load) -> Int { max(0, stock[week]) + holds.taken_by(week) }
+// Returns what a week can spare for a shipment that `loads` by then. A short week lets it keep what
+// it holds, which makes nothing worse, unless it's leaving that week to load ahead of the others.
+fn spare(stock: [Int], week: Int, loads: Int, holds: Load) -> Int {
+  if loads < week and week == holds.week { return max(0, stock[week] + holds.trays) }
+  max(0, stock[week]) + holds.taken_by(week)
+}
 
 pub fn first_short_week(stock: [Int]) -> Size? {
   claim if result is some(week) { week < stock.size and stock[week] < 0 }
@@ -90,7 +94,8 @@ pub fn is_no_shorter(before: [Int], after: [Int]) -> Bool {
 }
 
 // Whether the sailings of each short week still have all the fruit that they had. Its closing stock
-// can't show that alone, since it's the same if one of them loads a week sooner and is served first.
+// can't show that alone, since it's the same if one of them loads a week sooner and is served
+// first.
 pub fn starves_nobody(before: [Int], after: [Int]) -> Bool {
   claim result
     == (is_no_shorter(before, after)

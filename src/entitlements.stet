@@ -18,11 +18,14 @@ pub spec fn is_open(db: State, now: Moment, season_id: Str, booking: Booking) ->
 }
 
 // Whether each week from its loading onward has in stock all that it needs beyond what it `holds`.
+// If it's brought forward, the week that it leaves mustn't be left short.
 pub spec fn is_free(db: State, season_id: Str, booking: Booking, holds: Load) -> Bool {
   season = db.seasons.row(season_id) else return false
   every week in max(0, season.week_of(booking))..season.packing.size {
     needs = booking.trays - (if week >= holds.week { holds.trays } else { 0 })
-    needs <= 0 or needs <= season.packing[..week + 1].sum() - db.loaded_by(season_id, week)
+    goes_ahead = week == holds.week and season.week_of(booking) < week
+    (needs <= 0 and not goes_ahead)
+      or needs <= season.packing[..week + 1].sum() - db.loaded_by(season_id, week)
   }
 }
 

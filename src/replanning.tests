@@ -1,7 +1,7 @@
 // Managers list, change and cancel their shipments, through the page.
 import test_tabs { css }
 import server/scenarios { becomes_true, wait }
-import ./board { march, to_japan }
+import ./board { april, march, to_japan }
 import ./main { play }
 import ./planning { verdict }
 import ./plans { busy_board, table_column }
@@ -43,6 +43,21 @@ test "a manager ends a shortfall from its alert, by cutting their shipment" with
     tab.click("Save")
     expect tab.count(css(".shortfall")) == 0
     expect table_column(tab, 5) == ["600", "2,100", "1,800", "0", "1,500", "800"]
+  })
+}
+
+test "a manager who would load ahead of a short week is told whom that starves" with test_tabs {
+  play(() => {
+    board = busy_board()
+    _ = board.ship_to_japan(april(5), 300)
+    board.estimate([1000, 1800, 500, 0, 1500, 0])
+    tab = board.ann.open_tab("/seasons/{board.gold}")
+    tab.click("Change Japan's arrival on 5 Apr")
+    tab.type("Arrival", "2027-04-04")
+    expect verdict(tab)[1..] == [
+      "This shipment can have only 100 trays in week 3 (15 Mar).",
+      "Any more would starve Spain in week 4.",
+    ]
   })
 }
 
