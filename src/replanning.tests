@@ -109,6 +109,21 @@ test "a new sailing time is pointed out, and used only when the manager asks" wi
   })
 }
 
+test "a shipment loads in the week that's offered, though the sailing time has changed"
+    with test_tabs {
+  play(() => {
+    board = busy_board()
+    board.change_japan(japan => { japan.sailing_days = 17 })
+    tab = board.ann.open_tab("/seasons/{board.gold}/shipments")
+    tab.click("Change Japan's arrival on 29 Mar")
+    tab.type("Trays", "1500")
+    tab.click("Load it all in week 5")
+    expect verdict(tab)[0] == "Loads in week 5, sailing on 29 Mar for 17 days."
+    tab.click("Save")
+    expect board.plan().loading == [400, 0, 0, 2000, 1500, 700]
+  })
+}
+
 test "a change from another device isn't overwritten until the manager says so" with test_tabs {
   play(() => {
     board = busy_board()
