@@ -1,7 +1,7 @@
 // Managers list, change and cancel their shipments, through the page.
 import test_tabs { css }
 import server/scenarios { becomes_true, wait }
-import ./board { april, march, to_japan }
+import ./board { april, march, set_up, to_japan }
 import ./main { play }
 import ./planning { verdict }
 import ./plans { busy_board, table_column }
@@ -121,6 +121,26 @@ test "a shipment loads in the week that's offered, though the sailing time has c
     expect verdict(tab)[0] == "Loads in week 5, sailing on 29 Mar for 17 days."
     tab.click("Save")
     expect board.plan().loading == [400, 0, 0, 2000, 1500, 700]
+  })
+}
+
+// With 7 or 21 days, one of the weeks gives the arrival that the shipment already has.
+test "each week that's picked is the one that loads, on the ship's own weekday" with test_tabs {
+  (days, first, second) = (each(7, 14, 17, 21), each(1, 2, 3), each(1, 3))
+  play(() => {
+    board = set_up()
+    _ = board.ship_to_japan(march(30), 10)  // It sails on the Tuesday of week 3.
+    board.change_japan(japan => { japan.sailing_days = days })
+    tab = board.ann.open_tab("/seasons/{board.gold}/shipments")
+    tab.click("Change Japan's arrival on 30 Mar")
+    for week in [first, second] {
+      tab.click(css("dialog .week-bar:nth-child({week + 1})"))
+      expect verdict(tab)[0].starts_with("Loads in week {week + 1}, sailing on {2 + 7 * week} Mar")
+    }
+
+    tab.click("Save")
+    booking = board.plan().shipments[0].booking
+    expect booking.sails() == march(2 + 7 * second) and booking.sailing_days == days
   })
 }
 
