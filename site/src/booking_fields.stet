@@ -11,12 +11,14 @@ import ./layout { Field }
 import ./stock_chart { Legend, StockChart }
 import ./verdict { Verdict }
 
-// `saved` is none for a new shipment.
+// `saved` is none for a new shipment. `on.move` says that it's been moved to another week, and so
+// needs its market's current sailing time.
 pub view BookingFields(
   plan: Plan,
   sailing_days: Int,
   saved: PlannedShipment?,
   edit details: Draft<ShipmentDetails>,
+  on.move,
 ) {
   live calendar = plan.supply.calendar
   live holds = saved?.load() else no_load
@@ -34,8 +36,11 @@ pub view BookingFields(
 
   // A ship usually keeps to its day of the week, so this does too.
   fn move_to(picked: Int) {
+    if @week == picked { return }
     weekday = @arrives.map(day => @calendar.day_in_week(days_after(day, -sailing_days))) else 0
-    @details.booking.arrives.set(days_after(@calendar.monday(picked), weekday + sailing_days))
+    days_now = saved?.days_now else sailing_days
+    @details.booking.arrives.set(days_after(@calendar.monday(picked), weekday + days_now))
+    on.move()
   }
 
   <div class="pair">

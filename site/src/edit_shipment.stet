@@ -72,6 +72,7 @@ view EditDialog(plan: Plan, shipment: PlannedShipment, on.close) {
         sailing_days={@sailing_days}
         saved={shipment}
         details={edit @draft}
+        on.move={@is_recounted = true}
       />
       <footer>
         <button type="button" class="ghost danger aside" on.click={await cancel()}>
