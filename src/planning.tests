@@ -127,6 +127,20 @@ test "someone with two markets starts from a week on the chart, and chooses one"
   })
 }
 
+test "an open form keeps its market when its manager is given another" with test_tabs {
+  play(() => {
+    board = busy_board()
+    (tab, bo_id) = (fill_in(board, board.bo, "2027-04-22", "100"), id_of(board.pat, "bo"))
+    tab.type("Private note", "For Mercado Sol")
+    board.change_japan(japan => japan.manager_ids.push(bo_id))
+    wait(15s)
+    tab.click("Promise trays")
+    expect board.ann.send(Server.plans.get(board.gold)).shipments.all(it => it.note.is_empty())
+    expect latest_change(board.bo)
+      == "bo planned Spain's 100 trays (loading in week 4, arriving 22 Apr)."
+  })
+}
+
 test "an arrival that's too soon is offered the first week that's still open" with test_tabs {
   play(() => {
     board = busy_board()
