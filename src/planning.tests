@@ -1,9 +1,11 @@
 // A manager plans an arrival, through the page.
+import calls { Seen }
 import test_tabs { BrowserTab, css }
 import server/scenarios { TestClient, becomes_true, wait }
-import ./board { Board }
+import ./board { Board, set_up }
 import ./history { latest_change }
 import ./main { play }
+import ./markets { MarketDetails }
 import ./people { id_of }
 import ./plans { busy_board, table_column }
 
@@ -138,6 +140,39 @@ test "an open form keeps its market when its manager is given another" with test
     expect board.ann.send(Server.plans.get(board.gold)).shipments.all(it => it.note.is_empty())
     expect latest_change(board.bo)
       == "bo planned Spain's 100 trays (loading in week 4, arriving 22 Apr)."
+  })
+}
+
+type Reshuffle = adds_china | renames_japan | takes_japan_away | deletes_japan
+
+test "whatever the planner does meanwhile, a form for Japan books for Japan or says why it can't"
+    with test_tabs {
+  (reshuffle, has_spain_too) = (each(Reshuffle.all), each(true, false))
+  play(() => {
+    board = set_up()
+    both = [id_of(board.pat, "ann"), id_of(board.pat, "bo")]
+    japan = MarketDetails { name: "Japan", sailing_days: 14, manager_ids: both }
+    board.change_japan(it => { it = japan })
+    tab = fill_in(board, if has_spain_too { board.bo } else { board.ann }, "2027-04-22", "100")
+    match reshuffle {
+      :adds_china => {
+        _ = board.pat.send(Server.markets.add(MarketDetails { ..japan, name: "China" }))
+      }
+      :renames_japan => board.change_japan(it => { it.name = "Tokyo" })
+      :takes_japan_away => board.change_japan(it => it.manager_ids.clear())
+      :deletes_japan => board.pat.send(Server.markets.delete(board.japan, Seen.of(japan)))
+    }
+
+    wait(15s)
+    tab.click("Promise trays")
+    booked = board.plan().shipments.map(it => it.market_id)
+    if reshuffle is :adds_china | :renames_japan {
+      expect booked == [board.japan]
+    } else {
+      why = if reshuffle is :deletes_japan { "no such market" } else { "Only Japan's managers" }
+      expect booked.is_empty() and tab.has_text(css(".form-error"), why)
+      expect tab.value("Trays") == "100"
+    }
   })
 }
 
