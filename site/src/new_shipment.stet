@@ -13,18 +13,34 @@ import ./booking_fields { BookingFields }
 pub view NewShipmentButton(plan: Plan, week: Int, children: view(), ...button) {
   live listed = Server.markets.list()
   live mine = (@listed else []).filter(market => market.is_mine)
-  var is_open = false
+  var open_for: ListedMarket? = none
 
-  if @mine.is_empty() { return }
-  <button on.click={@is_open = true} ...>children()</button>
-  if @is_open {
-    <NewShipmentDialog plan={plan} mine={@mine} week={week} on.close={@is_open = false}/>
+  if not @mine.is_empty() {
+    <button on.click={@open_for = @mine.first()} ...>children()</button>
+  }
+  if @open_for is some(first) {
+    <NewShipmentDialog
+      key={first.id}
+      plan={plan}
+      mine={@mine}
+      first={first}
+      week={week}
+      on.close={@open_for = none}
+    />
   }
 }
 
-view NewShipmentDialog(plan: Plan, mine: List<ListedMarket>, week: Int, on.close) {
-  var chosen_id: Text? = none
-  live market = mine.first_where(it => it.id == @chosen_id) else mine[0]
+view NewShipmentDialog(
+  plan: Plan,
+  mine: List<ListedMarket>,
+  first: ListedMarket,
+  week: Int,
+  on.close,
+) {
+  // Only the manager changes this. If it stops being theirs, the server says so when they save.
+  var chosen = first
+  live market = mine.first_where(it => it.id == @chosen.id) else @chosen
+  live choices = if mine.has(@market) { mine } else { mine + [@market] }
 
   // It suggests a sailing on the Sunday, which can't have passed while its week is open.
   live suggested = days_after(plan.supply.calendar.sunday(week), @market.details.sailing_days)
@@ -36,7 +52,7 @@ view NewShipmentDialog(plan: Plan, mine: List<ListedMarket>, week: Int, on.close
   // A day that the manager has entered stays, and one that was only suggested follows the market.
   fn choose(id: Text) {
     was_suggested = @draft.booking.arrives.value() == @suggested
-    @chosen_id = id
+    @chosen = @choices.first_where(it => it.id == id) else panic("it was one of the options")
     if was_suggested { @draft.booking.arrives.set(@suggested) }
   }
 
@@ -51,11 +67,11 @@ view NewShipmentDialog(plan: Plan, mine: List<ListedMarket>, week: Int, on.close
       }
     >
       <h2>"Plan an arrival in {@market.details.name}"</h2>
-      if mine.size > 1 {
+      if @choices.size > 1 {
         <label>
           "Market"
           <select value={@market.id} on.change={choose(value)}>
-            for option in mine { <option value={option.id}>{option.details.name}</option> }
+            for option in @choices { <option value={option.id}>{option.details.name}</option> }
           </select>
         </label>
       }
