@@ -59,6 +59,18 @@ test "a week that isn't a whole number of trays stops the save" with test_tabs {
   })
 }
 
+test "a pasted estimate is still there after a look at the shipments" with test_tabs {
+  play(() => {
+    board = set_up()
+    tab = board.pat.open_tab("/seasons/{board.gold}/packing")
+    tab.paste("Trays packed in week 1", "11\n22\n33\n")
+    tab.click("Shipments")
+    tab.click("Packing estimate")
+    tab.click("Save estimate")
+    expect board.plan().packing == [11, 22, 33, 0, 1500, 0]
+  })
+}
+
 test "two planners who revise different weeks both keep their changes" with test_tabs {
   play(() => {
     board = set_up()
