@@ -71,6 +71,47 @@ test "a pasted estimate is still there after a look at the shipments" with test_
   })
 }
 
+type Entry = typed | pasted | by_percent
+type Detour = link | back | reload | another_planner
+
+test "an estimate is kept until it's saved, however it's entered and wherever the planner goes"
+    with test_tabs {
+  (entry, detour) = (each(Entry.all), each(Detour.all))
+  play(() => {
+    board = set_up()
+    tab = board.pat.open_tab("/seasons/{board.gold}/packing")
+    match entry {
+      :typed => tab.type("Trays packed in week 5", "750")
+      :pasted => tab.paste("Trays packed in week 4", "0\n750")
+      :by_percent => {
+        tab.type("Change every week from", "week 5 (29 Mar)")
+        tab.type("By percent", "-50")
+        tab.click("Apply")
+      }
+    }
+
+    if detour is :reload { tab.reload() } else { tab.click("Shipments") }
+    if detour is :another_planner { board.estimate([900, 2000, 500, 0, 1500, 0]) }
+    if detour is :back { tab.back() } else { tab.click("Packing estimate") }
+    expect tab.value("Trays packed in week 5") == "750" and board.plan().packing[4] == 1500
+    tab.click("Save estimate")
+    first_week = if detour is :another_planner { 900 } else { 1000 }
+    expect board.plan().packing == [first_week, 2000, 500, 0, 750, 0]
+  })
+}
+
+test "an estimate that's been saved or undone doesn't come back" with test_tabs {
+  play(() => {
+    board = set_up()
+    tab = board.pat.open_tab("/seasons/{board.gold}/packing")
+    tab.type("Trays packed in week 1", "7")
+    tab.click(each("Save estimate", "Undo changes"))
+    board.estimate([900, 2000, 500, 0, 1500, 0])
+    tab.reload()
+    expect tab.value("Trays packed in week 1") == "900"
+  })
+}
+
 test "two planners who revise different weeks both keep their changes" with test_tabs {
   play(() => {
     board = set_up()
