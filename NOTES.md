@@ -41,6 +41,7 @@ The brief is silent on these. Each has the answer that the app gives today.
 - A sailing takes 1 to 90 days. A week's packing, or a shipment, is at most 100,000,000 trays.
 - When an estimate makes any week short or shorter, each manager who has an affected shipment is mailed a list of theirs, unless they're disabled or haven't accepted their invitation.
 - The planner may revise any week, including one that has ended. Changing weeks by a percentage rounds each down.
+- An estimate that hasn't been saved is kept on the planner's device, until they save it or undo it.
 - The history leaves out private notes, and changes to them.
 - A shipment that has sailed keeps its dates and its note, and isn't marked when its market's sailing time changes.
 - A manager who is disabled stays listed on their markets until a planner takes them off. Withdrawing an invitation takes that person off at once.

@@ -1,4 +1,5 @@
 // Where the planner revises the estimate, and sees what that would do before saving it.
+import drafts
 import editing { Draft }
 import widgets/toasts
 import ../../share/plan { Packing, Plan, WeekEstimate, by_week }
@@ -70,6 +71,7 @@ view PackingForm(saved: Plan) {
           <button type="button" on.click={form.reset()}>"Undo changes"</button>
         }
       </div>
+      <drafts.Autosave name="estimate"/>
       <ShortfallAlert plan={@preview}/>
     </div>
   </form>
