@@ -53,7 +53,7 @@ test "a week that isn't a whole number of trays stops the save" with test_tabs {
   play(() => {
     board = set_up()
     tab = board.pat.open_tab("/seasons/{board.gold}/packing")
-    tab.paste("Trays packed in week 1", "5\n{each("-1", "lots", "1,5")}")
+    tab.paste("Trays packed in week 1", "5\n{each("-1", "lots", "1,5", "1234,567")}")
     tab.click("Save estimate")
     expect tab.count(css(".field-error")) == 1 and board.plan().packing[0] == 1000
   })
