@@ -59,6 +59,18 @@ test "a week that isn't a whole number of trays stops the save" with test_tabs {
   })
 }
 
+test "a pasted number is read just as it would be if it were typed" with test_tabs {
+  text: Text = "{each("", "0", "12", "1234")}{each(",5", ",500", ",500,000", ".500")}"
+  play(() => {
+    board = set_up()
+    tab = board.pat.open_tab("/seasons/{board.gold}/packing")
+    tab.type("Trays packed in week 1", text)
+    as_typed = table_column(tab, 4)
+    tab.paste("Trays packed in week 1", "{text}\n2000")
+    expect table_column(tab, 4) == as_typed
+  })
+}
+
 test "a pasted estimate is still there after a look at the shipments" with test_tabs {
   play(() => {
     board = set_up()
