@@ -63,11 +63,11 @@ pub view PackingTable(preview: Plan, saved: Packing, edit weeks: Draft<List<Week
   </data_table.Table>
 }
 
-// Turns 12,000 into 12000. It leaves 1,5 for its field to refuse, since that may mean one and a
-// half.
+// Turns 12,000 into 12000. A comma anywhere else may be a decimal one, so it's left for the field
+// to refuse.
 fn ungrouped(text: Str) -> Text {
-  groups = text.split(',').list()
-  if groups[1..].all(group => group.size == 3) { groups.join("") } else { text }
+  digits = text.replace(",", "")
+  if digits.to_int()?.with_commas() == text { digits } else { text }
 }
 
 type Percent = Int where -100 <= it <= 100, "Enter a whole number from -100 to 100."
