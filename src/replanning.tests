@@ -109,6 +109,19 @@ test "a new sailing time is pointed out, and used only when the manager asks" wi
   })
 }
 
+test "the download has the day on which a slower sailing now arrives" with test_tabs {
+  play(() => {
+    board = busy_board()
+    board.change_japan(japan => { japan.sailing_days = 17 })
+    tab = board.ann.open_tab("/seasons/{board.gold}/shipments")
+    tab.click("Download")
+    expect tab.downloads()[0].text().lines()[2..4] == [
+      "Japan,800,3,2027-03-15,2027-03-29,Covered,,2027-04-01",
+      "Spain,2000,4,2027-03-22,2027-04-22,Covered,,",
+    ]
+  })
+}
+
 test "a shipment loads in the week that's offered, though the sailing time has changed"
     with test_tabs {
   play(() => {
