@@ -122,6 +122,24 @@ test "the download has the day on which a slower sailing now arrives" with test_
   })
 }
 
+test "every screen that gives a shipment's old arrival gives its new one too" with test_tabs {
+  (days, due) = each((13, "29 Mar"), (17, "2 Apr"))
+  play(() => {
+    board = set_up()
+    _ = board.ship_to_japan(march(30), 10)
+    board.estimate([0, 0, 0, 0, 0, 0])
+    board.change_japan(japan => { japan.sailing_days = days })
+    tab = board.pat.open_tab("/seasons/{board.gold}{each("", "/shipments", "/packing")}")
+    if tab.is_visible(css("input[type=search]")) {
+      tab.type(css("input[type=search]"), due)
+      wait(5s)
+    }
+
+    mentions = tab.texts(css("td, li, p")).filter(it => it.contains("30 Mar"))
+    expect not mentions.is_empty() and mentions.all(it => it.contains(due))
+  })
+}
+
 test "a shipment loads in the week that's offered, though the sailing time has changed"
     with test_tabs {
   play(() => {
