@@ -36,6 +36,11 @@ pub data PlannedShipment {
 pub fn PlannedShipment.load(self) -> Load { Load { week: @week, trays: @booking.trays } }
 pub fn PlannedShipment.due(self) -> Date { days_after(@booking.sails(), @days_now) }
 
+// Returns none unless its market's sailing time has changed.
+pub fn PlannedShipment.new_arrival(self) -> Date? {
+  if @days_now == @booking.sailing_days { none } else { @due() }
+}
+
 pub fn PlannedShipment.details(self) -> ShipmentDetails {
   ShipmentDetails { booking: @booking, note: @note }
 }

@@ -11,7 +11,7 @@ import ../../src/plans
 import ./edit_shipment { ChangeButton, ShipmentEditor }
 import ./season_layout { SeasonLayout }
 
-data ShipmentRow { shipment: PlannedShipment, week: Int, sails: Date, status: Text }
+data ShipmentRow { shipment: PlannedShipment, week: Int, sails: Date, due: Date, status: Text }
 
 ShipmentRow is fields.Fields
 
@@ -20,6 +20,7 @@ fn rows(plan: Plan) -> List<ShipmentRow> {
     shipment,
     week: shipment.week + 1,
     sails: shipment.booking.sails(),
+    due: shipment.due(),
     status: plan.status(shipment).label,
   })
 }
@@ -31,7 +32,7 @@ view ShipmentsScreen(id: Text) at "/seasons/{id}/shipments" in SeasonLayout {
     column("shipment.booking.trays", "Trays"),
     column("week", "Loading week"),
     column("sails", "Sails"),
-    column("shipment.booking.arrives", "Arrives"),
+    column("shipment.booking.arrives", "Arrives", also_shows: ["due"]),
     column("status", "Status", filter: true),
     column("shipment.note", "Your note", cell_class: "wrap"),
     data_table.actions_column("Changes", width: 96),
@@ -69,16 +70,18 @@ view ShipmentsScreen(id: Text) at "/seasons/{id}/shipments" in SeasonLayout {
 
 view Arrival(shipment: PlannedShipment) {
   "{words.day(shipment.booking.arrives)} "
-  if shipment.due() != shipment.booking.arrives {
+  if shipment.new_arrival() is some(day) {
     <span class="badge warning" data-tip="The sailing time has changed.">
-      "Now {words.day(shipment.due())}"
+      "Now {words.day(day)}"
     </span>
   }
 }
 
 fn sheet(shown: [ShipmentRow]) -> Text {
   var writer = csv.Writer.for_people(',', [:words])
-  writer.write_row(["Market", "Trays", "Loading week", "Sails", "Arrives", "Status", "Your note"])
+  writer.write_row([
+    "Market", "Trays", "Loading week", "Sails", "Arrives", "Status", "Your note", "Now arrives",
+  ])
   for row in shown {
     PlannedShipment { market, booking, note, .. } = row.shipment
     writer.write_row([
@@ -89,6 +92,7 @@ fn sheet(shown: [ShipmentRow]) -> Text {
       "{booking.arrives}",
       row.status,
       note,
+      row.shipment.new_arrival().map(day => "{day}") else "",
     ])
   }
 

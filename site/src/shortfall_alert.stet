@@ -43,5 +43,6 @@ pub view ShortfallAlert(plan: Plan, buttons: view(PlannedShipment)) {
 
 fn describe(shipment: PlannedShipment) -> Text {
   managers: Str = if shipment.managers.is_empty() { "no manager" } else { shipment.managers }
-  "Arrives {words.day(shipment.booking.arrives)} · {managers}"
+  change = shipment.new_arrival().map(day => ", now {words.day(day)}") else ""
+  "Arrives {words.day(shipment.booking.arrives)}{change} · {managers}"
 }
