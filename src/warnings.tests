@@ -73,3 +73,16 @@ test "a warning outlasts an outage and a crash, unless the crop has recovered by
     expect since.outgoing_calls("MAIL bo@example.com").size == if has_recovered { 0 } else { 1 }
   })
 }
+
+test "a manager whose mailbox was full is warned once it has room" {
+  play(() => {
+    board = busy_board()
+    set_peer("smtp", :status(552))
+    board.estimate([1000, 1500, 500, 0, 1500, 0])
+    wait(1m)
+    since = checkpoint()
+    set_peer("smtp", :ok)
+    wait(1h)
+    expect since.outgoing_calls("MAIL bo@example.com").size == 1
+  })
+}
