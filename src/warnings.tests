@@ -1,4 +1,4 @@
-import server/scenarios { checkpoint, kill, last_as_reply, set_peer, start, wait }
+import server/scenarios { PeerResponse, checkpoint, kill, last_as_reply, set_peer, start, wait }
 import ./main { play }
 import ./people { id_of }
 import ./plans { busy_board }
@@ -80,6 +80,21 @@ test "a manager whose mailbox was full is warned once it has room" {
     set_peer("smtp", :status(552))
     board.estimate([1000, 1500, 500, 0, 1500, 0])
     wait(1m)
+    since = checkpoint()
+    set_peer("smtp", :ok)
+    wait(1h)
+    expect since.outgoing_calls("MAIL bo@example.com").size == 1
+  })
+}
+
+test "a warning outlasts a long weekend of any trouble with the relay" {
+  set_time_limit(2m)
+  trouble: PeerResponse = each(:down, :drop, :status(452), :status(550))
+  play(() => {
+    board = busy_board()
+    set_peer("smtp", trouble)
+    board.estimate([1000, 1500, 500, 0, 1500, 0])
+    wait(24h * 4)
     since = checkpoint()
     set_peer("smtp", :ok)
     wait(1h)
