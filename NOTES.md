@@ -39,7 +39,7 @@ The brief is silent on these. Each has the answer that the app gives today.
 - A season's first Monday never changes, and it can be made longer but not shorter.
 - A season or a market can only be deleted while it has no shipments.
 - A sailing takes 1 to 90 days. A week's packing, or a shipment, is at most 100,000,000 trays.
-- When an estimate makes any week short or shorter, each manager who has an affected shipment is mailed a list of theirs, unless they're disabled or haven't accepted their invitation.
+- When an estimate makes any week short or shorter, each manager who has an affected shipment is mailed a list of theirs, unless they're disabled or haven't accepted their invitation. A mail that can't be sent is tried again for as long as it's true.
 - The planner may revise any week, including one that has ended. Changing weeks by a percentage rounds each down.
 - An estimate that hasn't been saved is kept on the planner's device, until they save it or undo it.
 - The history leaves out private notes, and changes to them.

@@ -35,7 +35,15 @@ pub fn queue(db: State, edit tx: Tx, season_id: Str, short: Shortfall) {
 // Runs until the server stops. account_mail.stet logs what's wrong with the settings.
 pub fn send_queued() {
   (mailer, site_url) = (mail_settings.mailer(), mail_settings.site_url()) catch _ { return }
-  Warnings {}.run_calls(database, :one_peer, job => send(mailer, site_url, job.value))
+
+  // A refusal may only mean a full mailbox, so a warning is tried for as long as it's true.
+  options = jobs.Options { give_up: :not_ever }
+  Warnings {}.run_calls(
+    database,
+    :one_peer,
+    job => send(mailer, site_url, job.value),
+    options: options,
+  )
 }
 
 // This reads the plan afresh at each try, so a warning that's no longer true isn't sent.

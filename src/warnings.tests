@@ -1,4 +1,6 @@
-import server/scenarios { PeerResponse, checkpoint, kill, last_as_reply, set_peer, start, wait }
+import server/scenarios {
+  Behavior, PeerResponse, checkpoint, kill, last_as_reply, set_peer, set_peer_behavior, start, wait,
+}
 import ./main { play }
 import ./people { id_of }
 import ./plans { busy_board }
@@ -99,5 +101,18 @@ test "a warning outlasts a long weekend of any trouble with the relay" {
     set_peer("smtp", :ok)
     wait(1h)
     expect since.outgoing_calls("MAIL bo@example.com").size == 1
+  })
+}
+
+test "an address that keeps being refused doesn't hold up a colleague's warning" {
+  play(() => {
+    board = busy_board()
+    set_peer_behavior("smtp", Behavior { response: :status(550), path: "bo@example.com" })
+    for cut in 0..20 { board.estimate([1000, 1500 - cut, 500, 0, 1500, 0]) }
+    wait(1h)
+    since = checkpoint()
+    board.estimate([1000, 0, 0, 0, 0, 0])
+    wait(1m)
+    expect since.outgoing_calls("MAIL ann@example.com").size == 1
   })
 }
