@@ -38,6 +38,17 @@ test "a planner adds a market, gives it a manager, edits it and deletes it" with
   })
 }
 
+test "two people with one name can be told apart when choosing a manager" with test_tabs {
+  play(() => {
+    (planner, _) = (signed_in("admin"), invited("ann"))
+    planner.send(Server.people.invite("ann", "other@example.com", :manager))
+    tab = planner.open_tab("/markets")
+    tab.click("New market")
+    tab.type("Managers", "ann")
+    expect Set.of(tab.texts(css("[role=option]"))).size == 2
+  })
+}
+
 test "a manager can't add, change or delete a market, even their own" {
   play(() => {
     (ann, ann_id) = invited("ann")
