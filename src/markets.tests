@@ -49,6 +49,23 @@ test "two people with one name can be told apart when choosing a manager" with t
   })
 }
 
+test "a market goes to the person whose address is picked, however alike the names look"
+    with test_tabs {
+  (lookalike, wanted) = (each("ann", "\u{430}nn"), each("ann", "other"))
+  play(() => {
+    (planner, _) = (signed_in("admin"), invited("ann"))
+    planner.send(Server.people.invite(lookalike, "other@example.com", :manager))
+    _ = planner.send(Server.markets.add(japan([])))
+    tab = planner.open_tab("/markets")
+    tab.click("Edit Japan")
+    tab.type("Managers", "{wanted}@example.com")
+    expect tab.has_text(css("[role=option]"), "{wanted}@example.com")
+    tab.click(css("[role=option]"))
+    tab.click("Save")
+    expect planner.send(Server.markets.list())[0].details == japan([id_of(planner, wanted)])
+  })
+}
+
 test "a manager can't add, change or delete a market, even their own" {
   play(() => {
     (ann, ann_id) = invited("ann")
