@@ -19,7 +19,7 @@ test "a planner adds a market, gives it a manager, edits it and deletes it" with
     tab.type("Name", "Japan")
     tab.type("Sailing time in days", "0")
     tab.type("Managers", "an")
-    tab.click(role(:option, "ann"))
+    tab.click(role(:option, "ann (ann@example.com)"))
     tab.click("Add market")
     expect tab.is_visible("A sailing takes from 1 to 90 days.")
     tab.type("Sailing time in days", "14")

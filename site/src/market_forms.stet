@@ -87,11 +87,14 @@ view MarketFields(edit market: Draft<MarketDetails>) {
   }
 }
 
+// Two people may have the same name.
+fn describe(person: Person) -> Text { "{person.name} ({person.email})" }
+
 view ManagerPicker(everyone: List<Person>, edit ids: Draft<List<Text>>) {
   var search = ""
-  live names = Map.of(everyone, person => (person.id, person.name))
+  live names = Map.of(everyone, person => (person.id, describe(person)))
   live matches =
-    everyone.filter(it => not it.is_disabled and text_search.contains(it.name, @search))
+    everyone.filter(it => not it.is_disabled and text_search.contains(describe(it), @search))
 
   <div class="stack tight">
     <label for="managers">"Managers"</label>
@@ -101,7 +104,7 @@ view ManagerPicker(everyone: List<Person>, edit ids: Draft<List<Text>>) {
         value: id,
         label: @names.get(id) else "Removed",
       })}
-      options={@matches.map(person => Option { value: person.id, label: person.name })}
+      options={@matches.map(person => Option { value: person.id, label: describe(person) })}
       no_options="Nobody else has that name. Invite them on the People screen."
       on.search={@search = value}
       on.change={@ids.set(value.map(option => option.value))}
