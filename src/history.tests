@@ -2,7 +2,7 @@ import calls { Edit, Seen }
 import test_tabs { css }
 import time { Date }
 import server/scenarios { TestClient, move_clock }
-import ../share/booking { ShipmentDetails }
+import ../share/booking { Booking, ShipmentDetails }
 import ./account { signed_in }
 import ./board { march, set_up, to_japan }
 import ./main { play }
@@ -65,5 +65,15 @@ test "each change has one line, and a refusal or a note has none" with scenarios
       "1 Spain: pat deleted the market Spain.",
       "2 Red: pat deleted the season Red.",
     ]
+  })
+}
+
+test "a shipment that's only counted back again has a line that says so" with scenarios {
+  play(() => {
+    (board, booking) = (set_up(), to_japan(march(29), 300))
+    id = board.ship_to_japan(march(29), 300)
+    board.change_japan(japan => { japan.sailing_days = 12 })
+    _ = board.ann.send(changing(id, booking, Booking { ..booking, sailing_days: 12 }))
+    expect latest_change(board.bo).ends_with(" Its sailing now takes 12 days, and not 14.")
   })
 }
