@@ -77,3 +77,25 @@ test "a shipment that's only counted back again has a line that says so" with sc
     expect latest_change(board.bo).ends_with(" Its sailing now takes 12 days, and not 14.")
   })
 }
+
+test "no two different changes to a shipment read alike" with scenarios {
+  play(() => {
+    (board, booking) = (set_up(), to_japan(march(29), 10))
+    var lines = Set<Text>()
+    for sailing_days in [14, 13, 12] {
+      for (day, trays) in [(29, 10), (29, 11), (30, 10)] {
+        board.change_japan(japan => { japan.sailing_days = 14 })
+        id = board.ship_to_japan(march(29), 10)
+        board.change_japan(japan => { japan.sailing_days = sailing_days })
+        _ = board.ann.send(changing(id, booking, Booking {
+          arrives: march(day),
+          sailing_days,
+          trays,
+        }))
+
+        is_new = lines.add(latest_change(board.bo))
+        expect is_new
+      }
+    }
+  })
+}
