@@ -77,8 +77,7 @@ fn rebook(edit db: State, edit tx: Tx, id: Str, saved: Shipment, booking: Bookin
   shipment = Shipment { ..saved, week, booking }
   db.remove_shipment(id)
   db.add_shipment(id, shipment)
-  text = "changed {market.name}'s {describe(saved)} to {describe(shipment)}."
-  record(edit db, edit tx, saved.season_id, text)
+  record(edit db, edit tx, saved.season_id, describe_change(market, saved, shipment))
 }
 
 export mutation cancel(edit db: State, edit tx: Tx, id: Text, seen: Seen<ShipmentDetails>) {
@@ -130,6 +129,13 @@ fn find_room(db: State, now: Moment, season_id: Str, booking: Booking, holds: Lo
 fn describe(shipment: Shipment) -> Text {
   Booking { arrives, trays, .. } = shipment.booking
   "{words.trays(trays)} (loading in week {shipment.week + 1}, arriving {words.day(arrives)})"
+}
+
+fn describe_change(market: Market, was: Shipment, now: Shipment) -> Text {
+  text = "changed {market.name}'s {describe(was)} to {describe(now)}."
+  (old_days, days) = (was.booking.sailing_days, now.booking.sailing_days)
+  if days == old_days { return text }
+  "{text} Its sailing now takes {words.days(days)}, and not {old_days}."
 }
 
 fn record(edit db: State, edit tx: Tx, season_id: Str, text: Str) {
