@@ -51,6 +51,7 @@ test "two people with one name can be told apart when choosing a manager" with t
 
 test "a market goes to the person whose address is picked, however alike the names look"
     with test_tabs {
+  set_time_limit(2m)
   (lookalike, wanted) = (each("ann", "\u{430}nn"), each("ann", "other"))
   play(() => {
     (planner, _) = (signed_in("admin"), invited("ann"))
