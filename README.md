@@ -27,7 +27,7 @@ For every change that the server can save (src/state.stet):
 A server that refused everything would keep those, so it's also proved what it accepts, from a screen that's up to date (src/shipments.stet, src/entitlements.stet and src/estimates.stet):
 - A manager's new shipment is saved exactly when it loads in an open week of the season, and asks for no more than the plan shows as free.
 - Until a shipment has sailed, its manager can cut it, cancel it, or put it off to any open week of its season, however short the season is. In an open week, they can add to it or bring it forward exactly when that starves nobody.
-- What's saved is what was asked for, and no other shipment changes.
+- What's saved is what was asked for, and no other shipment or note changes. Once a shipment has sailed, even a change to its note is refused.
 - An estimate is saved as it was typed, however low it is.
 
 For the figures that people decide by (src/plans.stet and share/):

@@ -28,6 +28,7 @@ export mutation add(
   claim if succeeds {
     is_saved(db, result, season_id, market_id, details)
       and db.shipments.differs_only_at(old db.shipments, result)
+      and db.notes.differs_only_at(old db.notes, result)
   }
 
   ShipmentDetails { booking, note } = details
@@ -55,7 +56,14 @@ export mutation update(
     }
   }
 
-  claim if succeeds { db.shipments.differs_only_at(old db.shipments, id) }
+  claim if succeeds and (old db).is_valid() {
+    changeable(old db, old tx.user_id, old tx.now, id) is not none
+  }
+
+  claim if succeeds {
+    db.shipments.differs_only_at(old db.shipments, id)
+      and db.notes.differs_only_at(old db.notes, id)
+  }
 
   saved = access.own_open_shipment(db, tx.user_id, tx.now, id)
   details = change.over(details_of(db, tx.user_id, id, saved))
@@ -85,7 +93,9 @@ export mutation cancel(edit db: State, edit tx: Tx, id: Text, seen: Seen<Shipmen
     == (changeable(old db, old tx.user_id, old tx.now, id) is some(was)
       and seen.value == details_of(old db, old tx.user_id, id, was))
   claim if succeeds {
-    not db.shipments.has(id) and db.shipments.differs_only_at(old db.shipments, id)
+    not db.shipments.has(id)
+      and db.shipments.differs_only_at(old db.shipments, id)
+      and db.notes.differs_only_at(old db.notes, id)
   }
 
   saved = access.own_open_shipment(db, tx.user_id, tx.now, id)
