@@ -18,7 +18,7 @@ Start reading at share/stock.stet, which has the arithmetic, and src/state.stet,
 
 For every change that the server can save (src/state.stet):
 - No change to a shipment makes a week short, makes a short week shorter, or loads more trays ahead of a week that it leaves short. So two managers can't take the same trays.
-- A change to an estimate changes no shipment.
+- A change to an estimate or a sailing time changes no shipment.
 - A week's load is the sum of its shipments, and each shipment loads in the week that holds its arrival less its sailing time. When it's planned or given new dates, that's its market's sailing time.
 - Nobody puts a shipment in a week that has ended, or changes one that has sailed. A week has ended once its Sunday is over, and its shipments have then sailed unless it's short. Finding today's date in New Zealand is only tested.
 - Only a market's managers change its shipments or their notes, and a note belongs to its shipment's market. Only a planner or an admin changes a season or a market.

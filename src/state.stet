@@ -275,6 +275,10 @@ pub State is saved_state.Stored {
     kept_shipments = tx.keeps_rule("a new estimate changes no shipment", no_trimming)
     proved require kept_shipments
 
+    no_moving = same_markets or same_shipments
+    kept_sailings = tx.keeps_rule("a change to a market changes no shipment", no_moving)
+    proved require kept_sailings
+
     is_current = rules.new_dates_use_the_markets_time(before, after)
     kept_times = tx.keeps_rule("a new date uses its market's sailing time", is_current)
     proved require kept_times

@@ -159,6 +159,15 @@ test "a new estimate changes no shipment, even the planner's own" {
   expect trimmed == "a new estimate changes no shipment"
 }
 
+test "a change to a market changes no shipment, even the planner's own" {
+  moved = broken_rule("ann", :planner, db => {
+    _ = db.markets.update("japan", it => { it.sailing_days = 13 })
+    recount(edit db, "later", 13)
+  })
+
+  expect moved == "a change to a market changes no shipment"
+}
+
 test "a new date uses its market's sailing time, and a new size needn't" {
   rule = "a new date uses its market's sailing time"
   var before = sample_state()
