@@ -28,7 +28,7 @@ A server that refused everything would keep those, so it's also proved what it a
 - A manager's new shipment is saved exactly when it loads in an open week of the season, and asks for no more than the plan shows as free.
 - Until a shipment has sailed, its manager can cut it, cancel it, or put it off to any open week of its season, however short the season is. In an open week, they can add to it or bring it forward exactly when that starves nobody.
 - What's saved is what was asked for, and no other shipment or note changes. Once a shipment has sailed, even a change to its note is refused.
-- An estimate is saved as it was typed, however low it is.
+- An estimate is saved as it was typed, however low it is. Renaming or lengthening a season leaves it alone (src/seasons.stet).
 
 For the figures that people decide by (src/plans.stet and share/):
 - A plan has its own season's stock, and lists each of that season's shipments once, as it's saved.

@@ -56,6 +56,15 @@ export mutation update(
   id: Text,
   change: Edit<SeasonDetails>,
 ) -> SeasonDetails {
+  // This warns nobody, so it mustn't change the estimate.
+  claim if succeeds {
+    (old db).seasons.row(id) is some(before)
+      and db.seasons.row(id) is some(after)
+      and every week in 0..after.packing.size {
+        after.packing[week] == (before.packing.get(week) else 0)
+      }
+  }
+
   saved = access.season(db, id)
   was = SeasonDetails { name: saved.name, weeks: saved.packing.size }
   details = change.over(was)
