@@ -3,11 +3,14 @@
 ## Open questions
 The brief is silent on these. Each has the answer that the app gives today.
 
+- **How much of a past week may be undone when it turns out short?** All of it, and this needs an answer before a release. If a past week is 1 tray short, its manager can cancel a shipment of 400, and 399 trays that may be at sea become free. That can't be put back, and nor can a cut that's mistyped. The alternative is to allow a cut of no more than the week is short, but then a ship that never left couldn't be cancelled.
 - **Which shipments does a shortfall affect?** Those that load in a week whose projected stock is below zero. So earlier sailings get their fruit first, and all the shipments of a short week are named, since the app doesn't choose among them.
 - **May the planner cut a shipment to end a shortfall?** No. They can make themselves one of its market's managers, which everyone sees in the history, and which also shows them that market's private notes.
-- **Does a new sailing time move the shipments that are already planned?** No, since that could take a colleague's fruit. Each keeps its loading week, and is marked with the day on which it would now arrive, until its manager plans it again.
+- **Does a new sailing time move the shipments that are already planned?** No, since that could take a colleague's fruit. Each keeps its loading week, and is marked with the day on which it would now arrive, until its manager plans it again. Any new arrival uses the new time, so a slightly later one may have to load earlier, and be refused.
 - **When has a shipment sailed?** When its loading week has ended in New Zealand. The plan goes by weeks, so all of this week is still open, even a day of it that has passed.
 - **Does fruit spoil, or come in varieties?** No. A tray keeps until its season ends. To plan Gold and Green apart, give each a season of its own.
+- **Does the history have to serve as an audit?** No. It gives names, which two people may share, and a planner chooses the name of anyone they invite. For an estimate it gives the crop's old and new totals, and not each week's.
+- **Is there a limit on one manager's bookings?** No. One account can take every free tray, or add so many shipments that the plan is too large for anyone to open. Each adds up to 1 KB to it.
 
 ## Rules that always hold
 

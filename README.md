@@ -20,7 +20,7 @@ For every change that the server can save (src/state.stet):
 - No change to a shipment makes a week short, makes a short week shorter, or loads more trays ahead of a week that it leaves short. So two managers can't take the same trays.
 - A change to an estimate or a sailing time changes no shipment.
 - A week's load is the sum of its shipments, and each shipment loads in the week that holds its arrival less its sailing time. When it's planned or given new dates, that's its market's sailing time.
-- Nobody puts a shipment in a week that has ended, or changes one that has sailed. A week has ended once its Sunday is over, and its shipments have then sailed unless it's short. Finding today's date in New Zealand is only tested.
+- Nobody puts a shipment in a week that has ended, or changes one that has sailed. A week has ended once its Sunday is over, and its shipments have then sailed unless it's short. So lowering a past week's estimate can reopen them. Finding today's date in New Zealand is only tested.
 - Only a market's managers change its shipments or their notes, and a note belongs to its shipment's market. Only a planner or an admin changes a season or a market.
 - A change to a season, a market or a shipment adds to the history under its author's name, and no line of that is ever changed. What the line says is only tested.
 
@@ -39,7 +39,7 @@ For the figures that people decide by (src/plans.stet and share/):
 
 For private notes (src/privacy.stet):
 - The one function that can read a note gives it to the managers of its shipment's market, and a blank to anyone else.
-- What a saved note says makes no difference to the plan, the seasons, the markets or the history that anyone else is sent, or to the reply when they try to change or cancel a shipment. That no other reply gives it away, and that it isn't copied into the history, the mail or the log, is only tested. Nothing checks how long a reply takes.
+- What a saved note says makes no difference to the plan, the seasons, the markets or the history that anyone else is sent, or to the reply when they try to change or cancel a shipment. That no other reply gives it away, and that it isn't copied into the history, the mail or the log, is only tested. Nothing checks how long a reply takes, or what its compressed size tells someone who watches the network.
 
 The proofs trust Stet's store, and its word for who is calling. They stop at what a function returns, so they don't cover the page that calls it and draws the answer. They say nothing of a call that panics or that meets a full disk, which saves nothing.
 
@@ -49,7 +49,7 @@ The first list above is also checked at each change. A new release tests the row
 
 ## What's only tested
 
-Everything that the page shows, the mail, signing in, and who may read the plan. The tests open the real page for several people, and read back its figures and its chart. They compare the server with a plain model over generated weeks of work, and with two managers and the planner acting at once. They try the routes as a visitor, another manager and someone who has left, and search for a request that panics. They also cover screens that are out of date, lost replies, crashes and a mail outage.
+Everything that the page shows, the market and the dates that it sends, the mail, signing in, and who may read the plan. The tests open the real page for several people, and read back its figures and its chart. They compare the server with a plain model over generated weeks of work, and with two managers and the planner acting at once. They try the routes as a visitor, another manager and someone who has left, and search for a request that panics. They also cover screens that are out of date, lost replies, crashes and a mail outage.
 
 ## Stet's parts
 
