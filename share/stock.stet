@@ -79,6 +79,23 @@ pub fn first_short_week(stock: [Int]) -> Size? {
   stock.find_where(trays => trays < 0)
 }
 
+// Returns the trays by which a week's stock is below both zero and every earlier week's. So a tray
+// that leaves several weeks short is only missing from the first.
+pub fn missing(stock: [Int], week: Int) -> Int {
+  require 0 <= week < stock.size
+  claim result >= 0
+  claim every trays: Int {
+    if trays > 0 {
+      (trays <= result)
+        == (stock[week] + trays <= 0
+          and every earlier in 0..week { stock[week] + trays <= stock[earlier] })
+    }
+  }
+
+  lowest_before = min(0, stock[..week].min() else 0)
+  max(0, lowest_before - stock[week])
+}
+
 // Whether a change has made no week short, and no short week shorter.
 pub fn is_no_shorter(before: [Int], after: [Int]) -> Bool {
   claim result

@@ -28,3 +28,9 @@ test "a shipment in a short week can keep its trays, and can't add to them" {
 test "the first of two equally tight weeks is named" {
   expect tightest_week([9, 4, 7, 4], 0, no_load) == 1
 }
+
+test "no missing tray counts twice" {
+  stock = [-10, -30, -25, 40, -30, -31]
+  expect List.filled_by(6, week => missing(stock, week)) == [10, 20, 0, 0, 0, 1]
+  expect List.filled_by(3, week => missing([50, 0, -5], week)) == [0, 0, 5]
+}

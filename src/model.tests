@@ -28,7 +28,7 @@ type Step = japan(Work) | spain(Work) | estimate(Week, Amount) | slow_japan | ne
 
 data Sailing { id: Text, market: Market, order: Order, days: Int }
 
-type Answer = saved | too_many | week_ended | sailed
+type Answer = saved | too_many | week_ended | sailed | at_sea
 
 data Model {
   packing: List<Packed>,
@@ -48,6 +48,24 @@ fn Model.unfilled(self, through: Int) -> Int {
   }
 
   missing
+}
+
+// Loads each week in turn with what the coolstore really has, and returns how many trays this
+// week's ships went without.
+fn Model.left_behind(self, week: Int) -> Int {
+  var coolstore = List<Int>(), missing = 0
+  for current in 0..=week {
+    coolstore.grow_by(@packing[current], current)
+    for _ in 0..@ordered_in(current) {
+      if coolstore.pop() is none and current == week { missing += 1 }
+    }
+  }
+
+  missing
+}
+
+fn Model.ordered_in(self, week: Int) -> Int {
+  @sailings.filter(it => it.order.week == week).sum(it => it.order.trays)
 }
 
 fn Model.ordered_ahead_of(self, week: Int) -> Int {
@@ -124,6 +142,10 @@ fn Model.answer(edit self, request: Request, id: Str) -> Answer {
     next.sailings.push(Sailing { ..wanted, id })
   }
 
+  for week in 0..@this_week {
+    if @ordered_in(week) - next.ordered_in(week) > @left_behind(week) { return :at_sea }
+  }
+
   if not next.is_no_worse_than(self) { return :too_many }
   self = next
   :saved
@@ -149,6 +171,7 @@ fn send(board: Board, request: Request) -> (Answer, Text) {
   if reply.status() == 200 { return (:saved, request.was?.id else reply.text_at("")) }
   if reply.contains("has sailed") { return (:sailed, "") }
   if reply.contains("a week that has ended") { return (:week_ended, "") }
+  if reply.contains("has ended and is missing") { return (:at_sea, "") }
   expect reply.contains("This shipment can have")
   (:too_many, "")
 }
@@ -247,6 +270,8 @@ test "the server agrees with the model as a past week falls short and is put rig
       :estimate(0, 1),     // Now neither of the past weeks had all its fruit.
       :slow_japan,
       :spain(:rebook(0, Order { week: 1, trays: 4 })),  // That week has ended too.
+      :japan(:resize(0, 8)),  // Its week is short, but the trays are missing from Spain's.
+      :estimate(1, 9),  // Now one is missing from Japan's too.
       :japan(:rebook(0, Order { week: 1, weekday: 6, trays: 8 })),
       :japan(:resize(0, 9)),  // It can't have that tray back.
       :spain(:rebook(0, Order { week: 2, weekday: 0, trays: 4 })),
@@ -268,6 +293,20 @@ test "the server agrees with the model wherever one of a short week's two shipme
       :spain(:rebook(1, order)),
     ])
   })
+}
+
+// The first week loads Spain's 4 trays, and the second Japan's 9.
+test "the server agrees with the model however short two past weeks are" (
+  packed: (Amount, Amount),
+  works: List<(Market, Work)>,
+) with scenarios {
+  set_time_limit(5m)
+  falls: List<Step> = [:next_week, :next_week, :estimate(0, packed.0), :estimate(1, packed.1)]
+  steps = works.map(((market, work)) => {
+    if market is :japan { Step.japan(work) } else { Step.spain(work) }
+  })
+
+  play(() => { _ = play_steps(set_up(), falls + steps) })
 }
 
 test "two managers and the planner who act at once get what they would in some order" (

@@ -44,6 +44,15 @@ pub fn the_past_is_kept(before: State, after: State, now: Moment) -> Bool {
   })
 }
 
+// The rest of what a past week loaded is at sea, so it mustn't be promised again.
+pub fn only_missing_trays_come_off(before: State, after: State, now: Moment) -> Bool {
+  after.loaded.all_changes(before.loaded, ((season_id, week), was, trays) => {
+    season = before.seasons.get(season_id) else return true
+    has_ended = 0 <= week < min(season.week_at(now), season.packing.size)
+    not has_ended or (was else 0) - (trays else 0) <= stock.missing(before.stock(season_id), week)
+  })
+}
+
 // A shipment that only changes in size keeps the sailing time that it was planned with.
 pub fn new_dates_use_the_markets_time(before: State, after: State) -> Bool {
   after.shipments.all_new_values(

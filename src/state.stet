@@ -287,6 +287,10 @@ pub State is saved_state.Stored {
     kept_past = tx.keeps_rule("nobody ships in the past, or changes what has sailed", past_stays)
     proved require kept_past
 
+    only_missing = rules.only_missing_trays_come_off(before, after, tx.now)
+    kept_at_sea = tx.keeps_rule("a past week gives up no more than it's missing", only_missing)
+    proved require kept_at_sea
+
     is_recorded =
       (same_seasons and same_markets and same_shipments) or history.size() > before.history.size()
     kept_record = tx.keeps_rule("every change is in the history", is_recorded)

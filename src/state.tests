@@ -203,7 +203,7 @@ test "a shipment that took a past week's last tray has sailed" {
 
 test "in a past week that's short, a shipment can give way, but can't grow or be joined" {
   var before = sample_state()
-  before.seasons.put("gold", gold([29, 200, 0, 50]))
+  before.seasons.put("gold", gold([0, 229, 0, 50]))
   expect broken_from(before, "ann", :manager, db => db.remove_shipment("sailed")) is none
   expect broken_from(before, "ann", :manager, db => force(edit db, "sailed", "japan", 0, 29))
     is none
@@ -217,6 +217,19 @@ test "in a past week that's short, a shipment can give way, but can't grow or be
   })
 
   expect swapped == "nobody ships in the past, or changes what has sailed"
+}
+
+test "a past week gives up no more than it's missing" {
+  rule = "a past week gives up no more than it's missing"
+  var before = sample_state()
+  before.seasons.put("gold", gold([29, 200, 0, 50]))
+  expect broken_from(before, "ann", :manager, db => force(edit db, "sailed", "japan", 0, 29))
+    is none
+  expect broken_from(before, "ann", :manager, db => force(edit db, "sailed", "japan", 0, 28))
+    == rule
+  expect broken_from(before, "ann", :manager, db => force(edit db, "sailed", "japan", 1, 30))
+    == rule
+  expect broken_from(before, "ann", :manager, db => db.remove_shipment("sailed")) == rule
 }
 
 test "a week loads the sum of its shipments" {
