@@ -3,7 +3,6 @@
 ## Open questions
 The brief is silent on these. Each has the answer that the app gives today.
 
-- **How much of a past week may be undone when it turns out short?** All of it, and this needs an answer before a release. If a past week is 1 tray short, its manager can cancel a shipment of 400, and 399 trays that may be at sea become free. That can't be put back, and nor can a cut that's mistyped. The alternative is to allow a cut of no more than the week is short, but then a ship that never left couldn't be cancelled.
 - **Which shipments does a shortfall affect?** Those that load in a week whose projected stock is below zero. So earlier sailings get their fruit first, and all the shipments of a short week are named, since the app doesn't choose among them.
 - **May the planner cut a shipment to end a shortfall?** No. They can make themselves one of its market's managers, which everyone sees in the history, and which also shows them that market's private notes.
 - **Does a new sailing time move the shipments that are already planned?** No, since that could take a colleague's fruit. Each keeps its loading week, and is marked with the day on which it would now arrive, until its manager plans it again. Any new arrival uses the new time, so a slightly later one may have to load earlier, and be refused.
@@ -18,10 +17,13 @@ The brief is silent on these. Each has the answer that the app gives today.
 1. A week's projected stock is all that's packed up to the end of that week, less all that's loaded by then.
 2. The trays free in a week are the lowest projected stock from that week onward, or none if that's negative.
 3. Two managers can't both take the same free trays. Planning, changing or cancelling a shipment never makes a week short, and never makes a short week shorter. Nor can a shipment be brought forward out of a week that it leaves short, since it would then be served ahead of the others there.
-4. A manager can always take the trays that are free. They can also cut, delay or cancel a shipment that hasn't sailed, even while the season is short. A delay is a later sailing, in a week of the same season that hasn't ended.
+4. A manager can always take the trays that are free. In a week that hasn't ended, they can also cut, delay or cancel any shipment of theirs, however short the season is. A delay is a later sailing, in a week of the same season that hasn't ended.
 5. A lower estimate never trims, moves or removes anyone's shipment. It's saved even if it leaves the season short, and the app then names the first short week and the shipments affected.
 6. A shipment loads in the week of its season that holds its arrival day less its sailing time. That's the time that its market had when the shipment was planned, or last given new dates.
-7. Nobody plans a loading in a week that has ended, or changes a shipment that has sailed. If a past week is short, its fruit wasn't all there, so its shipments can still be cut, delayed or cancelled.
+7. Nobody plans a loading in a week that has ended, or changes a shipment that has sailed. If a past week is short, its fruit wasn't all there, so its shipments can still be cut, delayed or cancelled, within these limits.
+   - A week that has ended is **missing** the trays by which its stock is below both zero and every earlier week's stock. Stocks of -10, -30 and -25 are missing 10, 20 and none.
+   - No change takes more off such a week than it's missing when the change is saved, even when two managers act at once. A cut gives up the difference. Cancelling a shipment, or moving it to another week, gives up all of it.
+   - The managers can always end a past week's shortfall by cutting or cancelling, in any order, and each week gives up the same number of trays whoever goes first.
 8. Every change to a season, a market or a shipment is written in the history under the name of whoever made it, and the history is never changed.
 
 ### People

@@ -10,6 +10,11 @@ pub fn Load.taken_by(self, week: Int) -> Int {
   if @week <= week { @trays } else { 0 }
 }
 
+// Returns the trays that come off this load's week if it's changed to these.
+pub fn Load.given_up_for(self, week: Int, trays: Int) -> Int {
+  if week == @week { @trays - trays } else { @trays }
+}
+
 // Returns the stock at the end of each week, which is negative if the week is short.
 pub fn project(packed: [Int], loaded: [Int]) -> List<Int> {
   require packed.size == loaded.size

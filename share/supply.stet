@@ -17,7 +17,17 @@ pub fn Supply.first_open_week(self) -> Int? {
 // In a short week the fruit wasn't all there, so its shipments stay open to be put right.
 pub fn Supply.has_sailed(self, week: Int) -> Bool { week < @this_week and @stock[week] >= 0 }
 
-pub type Misfit = outside_season | week_ended | too_many
+// Returns the most trays that can come off a shipment. Once its week has ended, the others are at
+// sea.
+pub fn Supply.can_give_up(self, holds: Load) -> Int {
+  if holds.week >= @this_week { return holds.trays }
+  min(holds.trays, stock.missing(@stock, holds.week))
+}
+
+// Whether a shipment can be cancelled or moved to another week, either of which gives up all of it.
+pub fn Supply.can_leave(self, holds: Load) -> Bool { @can_give_up(holds) == holds.trays }
+
+pub type Misfit = outside_season | week_ended | at_sea | too_many
 
 // `holds` is what the shipment loads now, or `no_load` if it's a new one.
 pub fn Supply.misfit(self, wanted: Booking, holds: Load) -> Misfit? {
@@ -26,12 +36,14 @@ pub fn Supply.misfit(self, wanted: Booking, holds: Load) -> Misfit? {
   claim (result is none)
     == (0 <= loads < @stock.size
       and (loads >= @this_week or (holds.trays > 0 and loads == holds.week))
+      and holds.trays - (if loads == holds.week { wanted.trays } else { 0 }) <= @can_give_up(holds)
       and wanted.trays <= stock.room(@stock, loads, holds))
 
   week = wanted.loading_week(@calendar)
   stays_put = holds.trays > 0 and week == holds.week
   if week < 0 or week >= @calendar.weeks { return :outside_season }
   if week < @this_week and not stays_put { return :week_ended }
+  if holds.given_up_for(week, wanted.trays) > @can_give_up(holds) { return :at_sea }
   if wanted.trays > stock.room(@stock, week, holds) { return :too_many }
   none
 }
@@ -91,10 +103,16 @@ pub fn Supply.explain(self, misfit: Misfit, wanted: Booking, holds: Load) -> Tex
   match misfit {
     :outside_season => "{sails}, which is outside the season."
     :week_ended => "{sails}, in a week that has ended."
+    :at_sea => @explain_at_sea(holds.week, holds.given_up_for(week, wanted.trays))
     :too_many => {
       room = stock.room(@stock, week, holds)
       amount: Text = if room == 0 { "no trays" } else { "only {words.trays(room)}" }
       "This shipment can have {amount} in {words.week(@calendar, week)}."
     }
   }
+}
+
+pub fn Supply.explain_at_sea(self, week: Int, given_up: Int) -> Text {
+  missing = words.trays_or_none(stock.missing(@stock, week))
+  "It would take {words.trays(given_up)} off {words.week(@calendar, week)}, which has ended and is missing {missing}."
 }

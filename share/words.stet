@@ -7,6 +7,10 @@ pub fn trays(count: Int) -> Text {
   if count == 1 { "1 tray" } else { "{count.with_commas()} trays" }
 }
 
+pub fn trays_or_none(count: Int) -> Text {
+  if count == 0 { "no trays" } else { trays(count) }
+}
+
 pub fn days(count: Int) -> Text { count.with_noun("day", "days") }
 pub fn week(dates: Calendar, index: Int) -> Text { "week {index + 1} ({day(dates.monday(index))})" }
 pub fn day(date: Date) -> Text { zone.format("%-d %b", date.start_of_day()) }

@@ -38,14 +38,27 @@ pub spec fn changeable(db: State, user_id: Str, now: Moment, id: Str) -> Shipmen
   if db.manages(user_id, shipment.market_id) and not has_sailed { shipment } else { none }
 }
 
+// Whether this many trays may come off a shipment's week. If that has ended, its stock mustn't rise
+// above zero, or above any earlier week's.
+pub spec fn may_give_up(db: State, now: Moment, saved: Shipment, trays: Int) -> Bool {
+  season = db.seasons.row(saved.season_id) else return false
+  if trays <= 0 or not season.is_past(saved.week, now) { return true }
+  left = season.packing[..saved.week + 1].sum() - db.loaded_by(saved.season_id, saved.week) + trays
+  left <= 0 and every earlier in 0..saved.week {
+    left <= season.packing[..earlier + 1].sum() - db.loaded_by(saved.season_id, earlier)
+  }
+}
+
 pub spec fn can_become(db: State, now: Moment, saved: Shipment, wanted: Booking) -> Bool {
   season = db.seasons.row(saved.season_id) else return false
   keeps_dates =
     wanted.arrives == saved.booking.arrives and wanted.sailing_days == saved.booking.sailing_days
   stays_put = season.week_of(wanted) == saved.week and saved.week < season.packing.size
+  given_up = saved.booking.trays - (if stays_put { wanted.trays } else { 0 })
   wanted == saved.booking
     or ((keeps_dates or is_current(db, saved.market_id, wanted))
       and (stays_put or is_open(db, now, saved.season_id, wanted))
+      and may_give_up(db, now, saved, given_up)
       and is_free(db, saved.season_id, wanted, Load {
         week: saved.week,
         trays: saved.booking.trays,
@@ -80,7 +93,8 @@ pub proof fn what_is_shown_as_free_is_free(
 }
 
 // However short the season is, and whatever has happened to the sailing time, a shipment can be
-// cut. It can also be put off to any week of its season that hasn't ended.
+// cut, cancelled, or put off to any week of its season that hasn't ended. Once its own week has
+// ended, that's so just if the week is missing the trays that it gives up.
 pub proof fn a_shipment_can_always_give_way(
   db: State,
   now: Moment,
@@ -90,13 +104,17 @@ pub proof fn a_shipment_can_always_give_way(
 ) {
   require db.is_valid() and db.shipments.row(id) == saved
   require wanted.trays <= saved.booking.trays
+
+  spec has_ended = db.seasons.row(saved.season_id) is some(row) and row.is_past(saved.week, now)
+  claim every trays: Int { has_ended or may_give_up(db, now, saved, trays) }
   claim can_become(db, now, saved, Booking { ..saved.booking, trays: wanted.trays })
+    == may_give_up(db, now, saved, saved.booking.trays - wanted.trays)
 
   spec sails_no_sooner = wanted.arrives.day_number() - wanted.sailing_days
     >= saved.booking.arrives.day_number() - saved.booking.sailing_days
   claim if sails_no_sooner
       and is_current(db, saved.market_id, wanted)
       and is_open(db, now, saved.season_id, wanted) {
-    can_become(db, now, saved, wanted)
+    can_become(db, now, saved, wanted) == may_give_up(db, now, saved, saved.booking.trays)
   }
 }

@@ -1,6 +1,10 @@
 // What can come off a week that has ended. These call the server directly, as anyone could.
+import sim
+import tasks
 import server/scenarios { wait }
-import ./board { Board, march, set_up, to_japan }
+import ../share/booking { Booking }
+import ../share/plan { PlannedShipment, Status }
+import ./board { Board, april, march, set_up, to_japan, to_spain }
 import ./history
 import ./main { play }
 import ./shipments { cancelling, changing }
@@ -17,18 +21,122 @@ pub fn one_tray_short(after: Duration) -> (Board, Text) {
   (board, id)
 }
 
+// Week 1 loads 100 trays for Japan and is missing 10. Week 2 loads 100 for Spain and is missing 20.
+pub fn two_short_weeks() -> Board {
+  board = set_up()
+  board.estimate([100, 100, 0, 0, 0, 0])
+  _ = board.ship_to_japan(march(17), 100)
+  _ = board.ship_to_spain(april(10), 100)
+  wait(24h * 14)
+  board.estimate([90, 80, 0, 0, 0, 0])
+  board
+}
+
+// Week 1 is missing 100 trays, and loads 400 for Japan and 100 for Spain.
+pub fn one_shared_week() -> Board {
+  board = set_up()
+  board.estimate([500, 200, 0, 0, 0, 0])
+  _ = board.ship_to_japan(march(17), 400)
+  _ = board.ship_to_spain(april(3), 100)
+  wait(24h * 7)
+  board.estimate([400, 200, 0, 0, 0, 0])
+  board
+}
+
+fn shipment_to(board: Board, market: Str) -> PlannedShipment {
+  board.plan().shipments.first_where(it => it.market == market) else never
+}
+
+// Returns whether the cut was saved.
+pub fn cut_to(board: Board, market: Str, trays: Int) -> Bool {
+  (manager, was) =
+    (if market == "Japan" { board.ann } else { board.bo }, shipment_to(board, market))
+  reply = manager.post_call(changing(was.id, was.booking, Booking { ..was.booking, trays }))
+  expect reply.status() == 200 or reply.contains("which has ended and is missing")
+  reply.status() == 200
+}
+
+fn statuses(board: Board) -> List<Status> {
+  plan = board.plan()
+  plan.shipments.map(it => plan.status(it))
+}
+
 test "one missing tray lets one tray come off a shipment, and frees none" {
   play(() => {
     ((board, id), booking) = (one_tray_short(24h * 7), to_japan(march(17), 400))
     changes = board.ann.send(Server.history.list(none))
-    expect board.ann.send(cancelling(id, booking)) fails e and e.kind is :invalid
-    for wanted in [to_japan(march(17), 398), to_japan(march(31), 400), to_japan(march(31), 1)] {
-      expect board.ann.send(changing(id, booking, wanted)) fails e and e.kind is :invalid
+    reason = "trays off week 1 (1 Mar), which has ended and is missing 1 tray."
+    expect board.ann.send(cancelling(id, booking)) fails e
+      and e.message == "That wasn't cancelled. It would take 400 {reason}"
+    for (day, trays, given_up) in [(17, 398, 2), (31, 400, 400), (31, 399, 400), (31, 1, 400)] {
+      expect board.ann.send(changing(id, booking, to_japan(march(day), trays))) fails e
+        and e.message == "That wasn't saved. It would take {given_up} {reason}"
     }
 
     expect board.ann.send(Server.history.list(none)) == changes
     _ = board.ann.send(changing(id, booking, to_japan(march(17), 399)))
     plan = board.plan()
     expect plan.status(plan.shipments[0]) is :sailed and plan.supply.stock == [0, 0, 0, 0, 0, 0]
+  })
+}
+
+test "a whole shipment can be cancelled until its Sunday is over in New Zealand" {
+  play(() => {
+    (board, id) = one_tray_short(145h)  // It's now 11 pm on Sunday there.
+    board.ann.send(cancelling(id, to_japan(march(17), 400)))
+    expect board.plan().free(0) == 399
+  })
+}
+
+test "each of two short weeks gives up its own missing trays, whoever goes first" {
+  (first, second) = each((("Spain", 80), ("Japan", 90)), (("Japan", 90), ("Spain", 80)))
+  play(() => {
+    board = two_short_weeks()
+    expect board.plan().supply.stock[..2] == [-10, -30]
+    expect not cut_to(board, first.0, first.1 - 1) and cut_to(board, first.0, first.1)
+    if first.0 == "Spain" {
+      expect statuses(board) == [:short, :short] and not cut_to(board, "Spain", 79)
+    }
+
+    expect not cut_to(board, second.0, second.1 - 1) and cut_to(board, second.0, second.1)
+    expect statuses(board) == [:sailed, :sailed] and board.plan().supply.stock == [0, 0, 0, 0, 0, 0]
+  })
+}
+
+test "a shipment can be cancelled or delayed if its week is missing all of it" {
+  is_delayed = each(false, true)
+  play(() => {
+    board = one_shared_week()
+    (japan, spain) = (shipment_to(board, "Japan"), shipment_to(board, "Spain"))
+    expect board.ann.send(cancelling(japan.id, japan.booking)) fails e
+      and e.message.ends_with("is missing 100 trays.")
+    if is_delayed {
+      _ = board.bo.send(changing(spain.id, spain.booking, to_spain(april(17), 100)))
+      expect board.plan().supply.stock == [0, 200, 100, 100, 100, 100]
+    } else {
+      board.bo.send(cancelling(spain.id, spain.booking))
+      expect board.plan().supply.stock == [0, 200, 200, 200, 200, 200]
+    }
+  })
+}
+
+// Each seed runs the tasks in other orders.
+test "two managers who cut at once can't both give up the same missing trays" (_seed: sim.Seed) {
+  set_time_limit(2m)
+  play(() => {
+    board = one_shared_week()
+    (japan, spain) = (shipment_to(board, "Japan"), shipment_to(board, "Spain"))
+    cuts = [
+      (board.ann, changing(japan.id, japan.booking, to_japan(march(17), 340))),
+      (board.bo, changing(spain.id, spain.booking, to_spain(april(3), 40))),
+    ]
+
+    replies = simulate(only: [], () => tasks.map_index(2, i => cuts[i].0.post_call(cuts[i].1)))
+    expect replies.count(reply => reply.status() == 200) == 1
+    expect replies.count(reply => reply.contains("is missing 40 trays")) == 1
+    other = if replies[0].status() == 200 { spain } else { japan }
+    expect not cut_to(board, other.market, other.booking.trays - 41)
+    expect cut_to(board, other.market, other.booking.trays - 40)
+    expect statuses(board) == [:sailed, :sailed]
   })
 }

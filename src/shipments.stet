@@ -7,7 +7,9 @@ import ../share/booking { Booking, Note, ShipmentDetails }
 import ../share/stock { Load, no_load }
 import ../share/words
 import ./access
-import ./entitlements { can_become, changeable, is_current, is_free, is_open, is_saved }
+import ./entitlements {
+  can_become, changeable, is_current, is_free, is_open, is_saved, may_give_up,
+}
 import ./history
 import ./state { Market, Shipment, State }
 
@@ -80,8 +82,7 @@ fn rebook(edit db: State, edit tx: Tx, id: Str, saved: Shipment, booking: Bookin
     check_sailing_time(market, booking)
   }
 
-  holds = Load { week: saved.week, trays: saved.booking.trays }
-  week = find_room(db, tx.now, saved.season_id, booking, holds)
+  week = find_room(db, tx.now, saved.season_id, booking, saved.load())
   shipment = Shipment { ..saved, week, booking }
   db.remove_shipment(id)
   db.add_shipment(id, shipment)
@@ -91,7 +92,8 @@ fn rebook(edit db: State, edit tx: Tx, id: Str, saved: Shipment, booking: Bookin
 export mutation cancel(edit db: State, edit tx: Tx, id: Text, seen: Seen<ShipmentDetails>) {
   claim succeeds
     == (changeable(old db, old tx.user_id, old tx.now, id) is some(was)
-      and seen.value == details_of(old db, old tx.user_id, id, was))
+      and seen.value == details_of(old db, old tx.user_id, id, was)
+      and may_give_up(old db, old tx.now, was, was.booking.trays))
   claim if succeeds {
     not db.shipments.has(id)
       and db.shipments.differs_only_at(old db.shipments, id)
@@ -100,6 +102,7 @@ export mutation cancel(edit db: State, edit tx: Tx, id: Text, seen: Seen<Shipmen
 
   saved = access.own_open_shipment(db, tx.user_id, tx.now, id)
   seen.check_unchanged(details_of(db, tx.user_id, id, saved))
+  check_can_leave(db, tx.now, saved)
   market = access.market(db, saved.market_id)
   db.remove_shipment(id)
   db.notes.remove(id)
@@ -118,6 +121,15 @@ fn check_sailing_time(market: Market, booking: Booking) {
   if booking.sailing_days != market.sailing_days {
     fail calls.invalid(
       "The sailing to {market.name} now takes {words.days(market.sailing_days)}. Check the loading week, and try again."
+    )
+  }
+}
+
+fn check_can_leave(db: State, now: Moment, saved: Shipment) {
+  supply = db.supply(saved.season_id, access.season(db, saved.season_id), now)
+  if not supply.can_leave(saved.load()) {
+    fail calls.invalid(
+      "That wasn't cancelled. {supply.explain_at_sea(saved.week, saved.booking.trays)}"
     )
   }
 }

@@ -8,7 +8,7 @@ import server/store
 import ../share/booking { Booking, Note }
 import ../share/calendar { Calendar, Monday, SailingDays, WeekCount, max_weeks }
 import ../share/plan { Packing }
-import ../share/stock
+import ../share/stock { Load }
 import ../share/supply { Supply }
 import ./roles { Role }
 import ./rules
@@ -64,6 +64,8 @@ pub data Shipment { season_id: Text, market_id: Text, week: Size, booking: Booki
 
 // Its key in `State.loaded`.
 pub fn Shipment.slot(self) -> (Text, Int) { (@season_id, @week) }
+
+pub fn Shipment.load(self) -> Load { Load { week: @week, trays: @booking.trays } }
 
 pub data ShipmentIndexes { season: store.Index<Text>, market: store.Index<Text> }
 
