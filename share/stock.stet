@@ -146,3 +146,30 @@ pub proof fn giving_way_fits(stock: [Int], held: Load, wanted: Load) {
   require held.week <= wanted.week < stock.size and wanted.trays <= held.trays
   claim wanted.trays <= room(stock, wanted.week, held)
 }
+
+// Giving up missing trays leaves none in stock that week, to be promised again. It changes no other
+// week's missing trays, so each week gives up the same number whoever goes first.
+pub proof fn missing_trays_come_off_once(before: [Int], after: [Int], given_up: Load) {
+  require given_up.week < before.size and after.size == before.size
+  require 0 < given_up.trays <= missing(before, given_up.week)
+  require every week in 0..after.size { after[week] == before[week] + given_up.taken_by(week) }
+  claim after[given_up.week] <= 0
+  claim every week in 0..after.size {
+    missing(after, week)
+      == missing(before, week) - (if week == given_up.week { given_up.trays } else { 0 })
+  }
+}
+
+// While a week is short, there's a week to put right that's no later. No week is missing more than
+// it loads, so its own shipments can always give that up.
+pub proof fn a_shortfall_can_be_ended(packed: [Int], loaded: [Int], week: Int) {
+  require packed.size == loaded.size and 0 <= week < packed.size
+  require packed[week] >= 0 and loaded[week] >= 0
+
+  spec stock = project(packed, loaded)
+  claim if stock[week] < 0 {
+    first_short_week(stock) is some(first) and first <= week and missing(stock, first) > 0
+  }
+
+  claim missing(stock, week) <= loaded[week]
+}

@@ -118,3 +118,21 @@ pub proof fn a_shipment_can_always_give_way(
     can_become(db, now, saved, wanted) == may_give_up(db, now, saved, saved.booking.trays)
   }
 }
+
+// In a week that has ended, a manager is entitled to give up just the trays that a plan shows as
+// missing. While there are any, none of that week's shipments has sailed.
+pub proof fn what_is_shown_as_missing_can_come_off(
+  db: State,
+  now: Moment,
+  shown: Supply,
+  user_id: Text,
+  id: Text,
+  saved: Shipment,
+  trays: Int,
+) {
+  require db.is_valid() and db.shipments.row(id) == saved and db.manages(user_id, saved.market_id)
+  require db.is_supply_of(shown, saved.season_id, now) and saved.week < shown.this_week
+  require trays > 0
+  claim (changeable(db, user_id, now, id) == saved and may_give_up(db, now, saved, trays))
+    == (trays <= stock.missing(shown.stock, saved.week))
+}
