@@ -48,18 +48,25 @@ pub fn Supply.misfit(self, wanted: Booking, holds: Load) -> Misfit? {
   none
 }
 
-// Returns the earliest open week that has room for this many trays.
+// Whether a shipment can be moved to this week with this many trays.
+pub fn Supply.can_move(self, week: Int, trays: Int, holds: Load) -> Bool {
+  week >= @this_week and @can_leave(holds) and trays <= stock.room(@stock, week, holds)
+}
+
+// Returns the earliest open week that has room for this many trays, if the shipment can move.
 pub fn Supply.first_week_for(self, trays: Int, holds: Load) -> Int? {
   claim if result is some(found) {
-    max(0, @this_week) <= found < @stock.size and trays <= stock.room(@stock, found, holds)
+    max(0, @this_week) <= found < @stock.size
+      and @can_leave(holds)
+      and trays <= stock.room(@stock, found, holds)
   }
 
   claim every earlier in max(0, @this_week)..(result else @stock.size) {
-    trays > stock.room(@stock, earlier, holds)
+    not @can_leave(holds) or trays > stock.room(@stock, earlier, holds)
   }
 
   for week in (try @first_open_week())..@stock.size {
-    if trays <= stock.room(@stock, week, holds) { return week }
+    if @can_move(week, trays, holds) { return week }
   }
 
   none

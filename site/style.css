@@ -139,10 +139,14 @@ dialog.booking {
 }
 .verdict > * { margin: 0 }
 .verdict p { display: flex; align-items: center; gap: 0.5rem }
-.verdict button, .week-panel > button { border: 1px solid var(--input); background: var(--card) }
-.verdict button:hover, .week-panel > button:hover { background: var(--selected) }
+:is(.verdict, .past-week) button, .week-panel > button {
+  border: 1px solid var(--input);
+  background: var(--card);
+}
+:is(.verdict, .past-week) button:hover, .week-panel > button:hover { background: var(--selected) }
 .verdict svg { flex: none }
 .verdict .row:empty { display: none }
+.past-week { align-items: center; justify-content: space-between }
 
 /* The packing estimate */
 .adjuster { display: flex; flex-flow: row wrap; align-items: end; gap: 0.75rem }

@@ -2,10 +2,11 @@
 // whether the trays are there.
 import editing { Draft }
 import icons { Icon }
-import ../../share/booking { ShipmentDetails }
+import ../../share/booking { Booking, ShipmentDetails }
 import ../../share/calendar { days_after }
 import ../../share/plan { Plan, PlannedShipment }
-import ../../share/stock { no_load }
+import ../../share/stock { Load, no_load }
+import ../../share/supply { Supply }
 import ../../share/words
 import ./layout { Field }
 import ./stock_chart { Legend, StockChart }
@@ -25,6 +26,7 @@ pub view BookingFields(
   live arrives = @details.booking.arrives.value()
   live week = @arrives.map(day => @calendar.count_back(day, sailing_days))
   live wanted = @details.booking.value()
+  live closed = closed_weeks(plan.supply, saved, @details.booking.trays.value() else @holds.trays)
 
   task follow_sailing_time {
     restart on sailing_days
@@ -60,7 +62,7 @@ pub view BookingFields(
         <Icon name={icons.ship}/>
         "Loads in week {week + 1}, sailing on {words.day(days_after(day, -sailing_days))} for {words.days(sailing_days)}."
       </p>
-      if @wanted is none and week >= plan.supply.this_week {
+      if @wanted is none and week >= plan.supply.this_week and plan.supply.can_leave(@holds) {
         <p>
           <Icon name={icons.package}/>
           "It can have up to {words.trays(stock.room(plan.supply.stock, week, @holds))}."
@@ -80,10 +82,14 @@ pub view BookingFields(
     }
   </div>
   <div class="chart compact">
-    <p>"The stock with this shipment. Pick a week to load it then."</p>
+    <p>
+      "The stock with this shipment."
+      if @closed.size < @calendar.weeks - 1 { " Pick a week to load it then." }
+    </p>
     <StockChart
-      supply={@wanted.map(it => plan.supply.trying(it, @holds)) else plan.supply}
+      supply={@wanted.map(it => preview(plan.supply, it, @holds)) else plan.supply}
       selected={@week}
+      closed={@closed}
       on.pick={move_to(value)}
     />
     <Legend/>
@@ -98,4 +104,18 @@ pub view BookingFields(
       />
     </label>
   </div>
+}
+
+// A change that gives up too much isn't drawn, since that would show trays at sea as free.
+fn preview(supply: Supply, wanted: Booking, holds: Load) -> Supply {
+  if supply.misfit(wanted, holds) is some(:at_sea) { supply } else { supply.trying(wanted, holds) }
+}
+
+// Once a shipment's week has ended, it's only offered the other weeks that it could be saved in.
+fn closed_weeks(supply: Supply, saved: PlannedShipment?, trays: Int) -> List<Int> {
+  shipment = saved else return []
+  if shipment.week >= supply.this_week { return [] }
+  List
+    .filled_by(supply.stock.size, week => week)
+    .filter(week => week != shipment.week and not supply.can_move(week, trays, shipment.load()))
 }

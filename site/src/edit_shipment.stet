@@ -3,10 +3,12 @@ import calls
 import editing { Draft }
 import widgets/dialog
 import widgets/toasts
+import ../../share/booking { Booking, Trays }
 import ../../share/plan { Plan, PlannedShipment }
 import ../../share/words
 import ../../src/shipments
 import ./booking_fields { BookingFields }
+import ./past_week_notice { PastWeekNotice }
 
 // Draws the dialog while `id` is that of one of the plan's shipments.
 pub view ShipmentEditor(plan: Plan, edit id: Text?) {
@@ -34,6 +36,18 @@ view EditDialog(plan: Plan, shipment: PlannedShipment, on.close) {
   live keeps_dates =
     not @is_recounted and @draft.booking.arrives.value() == shipment.booking.arrives
   live sailing_days = if @keeps_dates { shipment.booking.sailing_days } else { shipment.days_now }
+  live has_ended = shipment.week < plan.supply.this_week
+  live recounted = Booking {
+    ..(@draft.booking.value() else shipment.booking),
+    sailing_days: shipment.days_now,
+  }
+
+  // Other dates may be in another week, which would give up all of it.
+  fn cut_to(trays: Trays) {
+    @is_recounted = false
+    @draft.booking.arrives.set(shipment.booking.arrives)
+    @draft.booking.trays.set(trays)
+  }
 
   fn cancel() {
     is_sure = await dialog.confirm(
@@ -57,13 +71,18 @@ view EditDialog(plan: Plan, shipment: PlannedShipment, on.close) {
       }
     >
       <h2>"Change a shipment to {shipment.market}"</h2>
+      if @has_ended {
+        <PastWeekNotice plan={plan} shipment={shipment} on.cut={cut_to(value)}/>
+      }
       if @sailing_days != shipment.days_now {
         <div class="alert warning">
           <p>
             "The sailing now takes {words.days(shipment.days_now)}, so this would arrive on {words.day(shipment.due())}. "
-            <button type="button" class="link" on.click={@is_recounted = true}>
-              "Count back again"
-            </button>
+            if not @has_ended or plan.supply.misfit(@recounted, shipment.load()) is none {
+              <button type="button" class="link" on.click={@is_recounted = true}>
+                "Count back again"
+              </button>
+            }
           </p>
         </div>
       }
@@ -75,9 +94,11 @@ view EditDialog(plan: Plan, shipment: PlannedShipment, on.close) {
         on.move={@is_recounted = true}
       />
       <footer>
-        <button type="button" class="ghost danger aside" on.click={await cancel()}>
-          "Cancel shipment"
-        </button>
+        if plan.supply.can_leave(shipment.load()) {
+          <button type="button" class="ghost danger aside" on.click={await cancel()}>
+            "Cancel shipment"
+          </button>
+        }
         <button type="button" on.click={on.close()}>"Close"</button>
         <button class="primary">"Save"</button>
       </footer>

@@ -8,14 +8,19 @@ import ../../share/supply { Supply }
 import ../../share/words
 import ./scale { Scale }
 
-pub view StockChart(supply: Supply, selected: Int? = none, on.pick: Int) {
+// The weeks that are `closed` can be read, but not picked.
+pub view StockChart(supply: Supply, selected: Int? = none, closed: List<Int> = [], on.pick: Int) {
   live axis = Scale.fitting(supply.stock)
   var id = page.uuid()
+
+  fn pick(week: Int) {
+    if not closed.has(week) { on.pick(week) }
+  }
 
   // The chart is one stop for the Tab key, and the arrows move within it.
   fn step_to(week: Int) {
     if week < 0 or week >= supply.stock.size { return }
-    on.pick(week)
+    pick(week)
     Window.focus("week-{@id}-{week}")
   }
 
@@ -39,8 +44,9 @@ pub view StockChart(supply: Supply, selected: Int? = none, on.pick: Int) {
           class.is-short={supply.stock[week] < 0}
           aria-label={summary}
           aria-current={if selected == week { "true" }}
+          aria-disabled={closed.has(week)}
           data-tip={summary}
-          on.click={on.pick(week)}
+          on.click={pick(week)}
           on.keydown.left={step_to(week - 1)}
           on.keydown.right={step_to(week + 1)}
         >

@@ -17,6 +17,8 @@ pub view Verdict(
   week = wanted.loading_week(supply.calendar)
   left = supply.trying(wanted, holds).stock
 
+  if saved is some(shipment) and supply.has_sailed(shipment.week) { return }
+
   if supply.misfit(wanted, holds) is some(misfit) {
     <p class="danger"><Icon name={icons.circle_alert}/>{supply.explain(misfit, wanted, holds)}</p>
     if misfit is :too_many { <Starved plan={plan} week={week} saved={saved}/> }
@@ -34,9 +36,12 @@ pub view Verdict(
     <p class="warning">
       <Icon name={icons.triangle_alert}/>"Its week is still {words.trays(-left[week])} short."
     </p>
-    <div class="row">
-      <ResizeButton trays={wanted.trays + left[week]} on.resize={on.resize(value)}/>
-    </div>
+    // A week that has ended may be missing less than it's short, and has an offer of its own.
+    if week >= supply.this_week {
+      <div class="row">
+        <ResizeButton trays={wanted.trays + left[week]} on.resize={on.resize(value)}/>
+      </div>
+    }
   } else {
     <p class="success">
       <Icon name={icons.circle_check}/>
@@ -58,7 +63,7 @@ view Starved(plan: Plan, week: Int, saved: PlannedShipment?) {
 }
 
 // Draws nothing unless `trays` is enough for a shipment.
-view ResizeButton(trays: Int, on.resize: Trays) {
+pub view ResizeButton(trays: Int, on.resize: Trays) {
   amount = Trays.of(trays) else return
 
   <button type="button" class="small" on.click={on.resize(amount)}>
