@@ -1,7 +1,7 @@
 // Managers put right a week that has ended, through the page.
 import calls { Edit }
 import test_tabs { BrowserTab, css }
-import server/scenarios { TestClient, becomes_true }
+import server/scenarios { TestClient, becomes_true, wait }
 import ./board { Board }
 import ./main { play }
 import ./markets { MarketDetails }
@@ -130,5 +130,33 @@ test "whatever the form offers for a past week is saved" with test_tabs {
     tab.click(label)
     tab.click(if label == "Cancel shipment" { "Give them up" } else { "Save" })
     expect tab.count(css("dialog.booking")) == 0
+  })
+}
+
+test "the alert shows what each short week that has ended is missing" with test_tabs {
+  play(() => {
+    board = two_short_weeks()
+    tab = board.pat.open_tab("/seasons/{board.gold}")
+    expect tab.texts(css(".short-week hgroup p"))
+      == ["10 short", "Missing 10 trays", "30 short", "Missing 20 trays"]
+    expect cut_to(board, "Spain", 80)
+    expect becomes_true(15s, () => {
+      tab.texts(css(".short-week .missing")) == ["Missing 10 trays", "Missing no trays"]
+    })
+
+    // Week 3 is short too, but has no shipment to list.
+    unlisted = "The other short weeks that have ended loaded nothing, so they're missing no trays."
+    expect not tab.is_visible(unlisted)
+    wait(24h * 7)
+    tab.reload()
+    expect tab.is_visible(unlisted)
+  })
+}
+
+test "a short week that hasn't ended isn't said to be missing anything" with test_tabs {
+  play(() => {
+    (board, _) = one_tray_short(145h)
+    tab = board.pat.open_tab("/seasons/{board.gold}")
+    expect tab.texts(css(".short-week hgroup p")) == ["1 short"]
   })
 }

@@ -1,6 +1,7 @@
 // Names the first short week and the shipments affected. It draws nothing if no week is short.
 import icons { Icon }
 import ../../share/plan { Plan, PlannedShipment }
+import ../../share/stock
 import ../../share/words
 
 pub view ShortfallAlert(plan: Plan, buttons: view(PlannedShipment)) {
@@ -24,6 +25,11 @@ pub view ShortfallAlert(plan: Plan, buttons: view(PlannedShipment)) {
         <hgroup>
           <h3>"Week {week + 1}, {words.day(plan.supply.calendar.monday(week))}"</h3>
           <p class="deficit">"{(-plan.supply.stock[week]).with_commas()} short"</p>
+          if week < plan.supply.this_week {
+            <p class="missing">
+              "Missing {words.trays_or_none(stock.missing(plan.supply.stock, week))}"
+            </p>
+          }
         </hgroup>
         <ul>
           for shipment in affected {
@@ -38,7 +44,21 @@ pub view ShortfallAlert(plan: Plan, buttons: view(PlannedShipment)) {
         </ul>
       </div>
     }
+    if has_unlisted_past_week(plan) {
+      <p class="muted">
+        "The other short weeks that have ended loaded nothing, so they're missing no trays."
+      </p>
+    }
   </div>
+}
+
+// The alert only lists the short weeks that have shipments.
+fn has_unlisted_past_week(plan: Plan) -> Bool {
+  for week, on_hand in plan.supply.stock {
+    if week < plan.supply.this_week and on_hand < 0 and plan.loading[week] == 0 { return true }
+  }
+
+  false
 }
 
 fn describe(shipment: PlannedShipment) -> Text {
