@@ -1,7 +1,8 @@
 // What the shortfall alert tells the managers to do.
 import test_tabs { css }
-import server/scenarios { wait }
+import server/scenarios { move_clock, wait }
 import ./account { signed_in }
+import ../share/plan { Packing }
 import ./board { Board, march, set_up }
 import ./main { play }
 
@@ -26,5 +27,30 @@ test "once the short week has ended, the alert only says to cut" with test_tabs 
     expect advice(board) == "cut these shipments by what's missing."
     wait(24h * 34 + 12h)  // It's now 12 April there, and the season is over.
     expect advice(board) == "cut these shipments by what's missing."
+  })
+}
+
+// Japan loads 100 trays in each of weeks 1 and 3. The weeks that are short are counted by hand.
+test "the advice suits the weeks that are short, at every point in a season" with test_tabs {
+  set_time_limit(2m)
+  (packing, last_short_week, remedy): (Packing, Int, Str) = each(
+    ([90, 110, 0, 0, 0, 0], 1, "cut or delay"),
+    ([90, 0, 110, 0, 0, 0], 2, "cut or delay"),
+    ([90, 20, 0, 90, 0, 0], 3, "cut or delay"),
+    ([100, 0, 90, 0, 0, 10], 5, "cut or delay"),
+    ([90, 0, 100, 0, 0, 0], 6, "cut"),
+  )
+  weeks_ended = each(0..=7)
+  play(() => {
+    board = set_up()
+    _ = board.ship_to_japan(march(17), 100)
+    _ = board.ship_to_japan(march(31), 100)
+    board.estimate(packing)
+    move_clock(24h * 7 * weeks_ended)
+    if last_short_week <= weeks_ended {
+      expect advice(board) == "cut these shipments by what's missing."
+    } else {
+      expect advice(board) == "{remedy} these shipments, or earlier ones."
+    }
   })
 }
