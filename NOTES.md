@@ -47,7 +47,7 @@ The brief is silent on these. Each has the answer that the app gives today.
 - When an estimate makes any week short or shorter, each manager who has an affected shipment is mailed a list of theirs, unless they're disabled or haven't accepted their invitation. A mail that can't be sent is tried again for as long as it's true.
 - The planner may revise any week, including one that has ended. Changing weeks by a percentage rounds each down.
 - The form of a shipment whose week has ended gives the most that can come off, and offers that cut. It offers no cancellation, week or size that would be refused. If the week is missing nothing, it names the season's first short week as the one to put right.
-- The shortfall alert lists the short weeks that have shipments, and gives what each is missing once it has ended. A week with no shipments is never missing any.
+- The shortfall alert lists the short weeks that have shipments, and gives what each is missing once it has ended. A week with no shipments is never missing any. When every short week has ended, the alert only says to cut these shipments by what's missing.
 - An estimate that hasn't been saved is kept on the planner's device, until they save it or undo it.
 - The history leaves out private notes, and changes to them.
 - A shipment that has sailed keeps its dates and its note, and isn't marked when its market's sailing time changes.

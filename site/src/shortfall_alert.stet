@@ -7,16 +7,13 @@ import ../../share/words
 pub view ShortfallAlert(plan: Plan, buttons: view(PlannedShipment)) {
   short = plan.shortfall() else return
 
-  // A delay only helps if enough fruit is packed in the end.
-  remedy = if plan.supply.stock[plan.weeks() - 1] < 0 { "cut" } else { "cut or delay" }
-
   <div class="shortfall" role="status">
     <h2><Icon name={icons.triangle_alert}/>{short.headline(plan.supply.calendar)}</h2>
     <p>
       if short.at_worst > short.missing {
         "At its worst the season is {words.trays(short.at_worst)} short. "
       }
-      "Nothing has been trimmed. Managers will need to {remedy} these shipments, or earlier ones."
+      "Nothing has been trimmed. Managers will need to {remedy(plan)}."
     </p>
     for week in 0..plan.weeks() {
       affected = short.affected.filter(shipment => shipment.week == week)
@@ -50,6 +47,15 @@ pub view ShortfallAlert(plan: Plan, buttons: view(PlannedShipment)) {
       </p>
     }
   </div>
+}
+
+fn remedy(plan: Plan) -> Text {
+  last_short = plan.supply.stock.find_last_where(it => it < 0) else panic("a week is short")
+  if last_short < plan.supply.this_week { return "cut these shipments by what's missing" }
+
+  // A delay only helps if enough fruit is packed in the end.
+  change = if last_short == plan.weeks() - 1 { "cut" } else { "cut or delay" }
+  "{change} these shipments, or earlier ones"
 }
 
 // The alert only lists the short weeks that have shipments.
