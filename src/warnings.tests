@@ -1,6 +1,8 @@
 import server/scenarios {
-  Behavior, PeerResponse, checkpoint, kill, last_as_reply, set_peer, set_peer_behavior, start, wait,
+  Behavior, Checkpoint, PeerResponse, checkpoint, kill, last_as_reply, set_peer, set_peer_behavior,
+  start, wait,
 }
+import ./board { Board, march, set_up }
 import ./main { play }
 import ./people { id_of }
 import ./plans { busy_board }
@@ -114,5 +116,40 @@ test "an address that keeps being refused doesn't hold up a colleague's warning"
     board.estimate([1000, 0, 0, 0, 0, 0])
     wait(1m)
     expect since.outgoing_calls("MAIL ann@example.com").size == 1
+  })
+}
+
+// Japan has all of week 1's 400 trays.
+fn fully_promised() -> Board {
+  board = set_up()
+  board.estimate([400, 0, 0, 0, 0, 0])
+  _ = board.ship_to_japan(march(17), 400)
+  board
+}
+
+// The first line of each mail to Japan's manager.
+fn openings(since: Checkpoint) -> List<Text> {
+  since.outgoing_calls("MAIL ann@example.com").map(it => last_as_reply([it]).body.lines()[0])
+}
+
+fn opening(season: Str, short: Int) -> Text {
+  "The estimate for {season} has fallen. The fruit first runs short in week 1 (1 Mar), by {words.trays(short)}."
+}
+
+test "two falls while the mail is down bring one warning, and a later fall brings another" {
+  play(() => {
+    board = fully_promised()
+    set_peer("smtp", :down)
+    board.estimate([390, 0, 0, 0, 0, 0])
+    wait(1m)
+    board.estimate([380, 0, 0, 0, 0, 0])
+    wait(1m)
+    since = checkpoint()
+    set_peer("smtp", :ok)
+    wait(1h)
+    expect openings(since) == [opening("Gold", 20)]
+    board.estimate([370, 0, 0, 0, 0, 0])
+    wait(1m)
+    expect openings(since) == [opening("Gold", 20), opening("Gold", 30)]
   })
 }
