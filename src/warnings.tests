@@ -1,11 +1,17 @@
+import calls { Edit }
 import server/scenarios {
   Behavior, Checkpoint, PeerResponse, checkpoint, kill, last_as_reply, set_peer, set_peer_behavior,
   start, wait,
 }
-import ./board { Board, march, set_up }
+import ../share/booking { ShipmentDetails }
+import ../share/plan { Packing, by_week }
+import ./board { Board, march, set_up, to_japan }
+import ./estimates
 import ./main { play }
 import ./people { id_of }
 import ./plans { busy_board }
+import ./seasons { SeasonDetails }
+import ./shipments { changing }
 
 with scenarios
 
@@ -151,5 +157,103 @@ test "two falls while the mail is down bring one warning, and a later fall bring
     board.estimate([370, 0, 0, 0, 0, 0])
     wait(1m)
     expect openings(since) == [opening("Gold", 20), opening("Gold", 30)]
+  })
+}
+
+type Fruit = gold | green
+type Lost = Int where 0 <= it <= 3
+type Event = revise(Fruit, Lost) | pause | restart
+
+// Each season has promised Japan all of its 400 trays, and each revision says how many are lost.
+fn play_outage(trouble: PeerResponse, events: [Event]) {
+  board = fully_promised()
+  green = board.pat.send(Server.seasons.add("Green", march(1), 1))
+  revise(board, green, 400)
+  details = ShipmentDetails { booking: to_japan(march(17), 400) }
+  _ = board.ann.send(Server.shipments.add(green, board.japan, details))
+
+  set_peer("smtp", trouble, optional: true)
+  var lost = [0, 0]
+  for event in events {
+    match event {
+      :revise(fruit, trays) => {
+        lost[Int(fruit)] = trays
+        revise(board, if fruit is :gold { board.gold } else { green }, 400 - trays)
+      }
+      :pause => wait(3m)
+      :restart => {
+        kill()
+        start([])
+      }
+    }
+  }
+
+  wait(1s)
+  since = checkpoint()
+  set_peer("smtp", :ok, optional: true)
+  wait(1h)
+  short = [("Gold", lost[0]), ("Green", lost[1])].filter(it => it.1 > 0)
+  expect openings(since).sorted() == short.map(it => opening(it.0, it.1))
+}
+
+fn revise(board: Board, season_id: Str, first_week: Int) {
+  was = copy board.pat.send(Server.plans.get(season_id)).packing
+  var packing: Packing = copy was
+  packing[0] = first_week
+  _ = board.pat.send(
+    Server.estimates.revise(season_id, Edit.of(by_week(was), by_week(packing)), "")
+  )
+}
+
+test "each season that falls short during an outage brings its own warning" {
+  play(() => {
+    play_outage(:down, [
+      :revise(:gold, 1), :revise(:green, 1), :revise(:gold, 2), :revise(:green, 3),
+    ])
+  })
+}
+
+test "whatever happens during an outage, each short season brings one warning, with today's figures" (
+  events: List<Event>,
+  is_refusing: Bool,
+) {
+  set_time_limit(5m)
+  play(() => play_outage(if is_refusing { :status(452) } else { :down }, events))
+}
+
+type Meanwhile = two_falls | cut_and_fall | rise | longer_season
+
+test "while a warning is on its way, falls bring just one more, and other changes bring none" {
+  meanwhile = each(Meanwhile.all)
+  play(() => {
+    (board, since) = (fully_promised(), checkpoint())
+    set_peer("smtp", :slow(20s))
+    revise(board, board.gold, 390)
+    wait(5s)
+    match meanwhile {
+      :two_falls => for trays in [380, 370] { revise(board, board.gold, trays) }
+      :cut_and_fall => {
+        shipment = copy board.plan().shipments[0]
+        _ = board.ann.send(changing(shipment.id, shipment.booking, to_japan(march(17), 390)))
+        revise(board, board.gold, 385)
+      }
+      :rise => revise(board, board.gold, 395)
+      :longer_season => {
+        was = SeasonDetails { name: "Gold", weeks: 6 }
+        _ = board.pat.send(Server.seasons.update(board.gold, Edit.of(was, SeasonDetails {
+          ..was,
+          weeks: 7,
+        })))
+      }
+    }
+
+    wait(1h)
+    figures: List<Int> = match meanwhile {
+      :two_falls => [10, 30]
+      :cut_and_fall => [10, 5]
+      :rise | :longer_season => [10]
+    }
+
+    expect openings(since) == figures.map(it => opening("Gold", it))
   })
 }
