@@ -45,6 +45,7 @@ The brief is silent on these. Each has the answer that the app gives today.
 - A season or a market can only be deleted while it has no shipments.
 - A sailing takes 1 to 90 days. A week's packing, or a shipment, is at most 100,000,000 trays.
 - When an estimate makes any week short or shorter, each manager who has an affected shipment is mailed a list of theirs, unless they're disabled or haven't accepted their invitation. A mail that can't be sent is tried again for as long as it's true.
+- However many falls there are while a warning waits, a manager gets one for that season, with the figures as they are when it's sent. A fall after that, even while the mail is on its way, brings a new one.
 - The planner may revise any week, including one that has ended. Changing weeks by a percentage rounds each down.
 - The form of a shipment whose week has ended gives the most that can come off, and offers that cut. It offers no cancellation, week or size that would be refused. If the week is missing nothing, it names the season's first short week as the one to put right.
 - The shortfall alert lists the short weeks that have shipments, and gives what each is missing once it has ended. A week with no shipments is never missing any. When every short week has ended, the alert only says to cut these shipments by what's missing.

@@ -6,8 +6,9 @@ import smtp
 import server/backend { Tx }
 import server/jobs
 import server/mail
-import ../share/plan { Plan }
+import ../share/plan { Packed, Plan }
 import ../share/shortfall { Shortfall }
+import ../share/stock
 import ../share/words
 import ./access
 import ./mail_settings { Mailer }
@@ -25,10 +26,17 @@ Warnings is jobs.Queue {
   Value = Warning
 }
 
+// The queue counts jobs by their owner, so each manager has one for each season.
+fn Warning.owner(self) -> Text { "{@manager_id} {@season_id}" }
+
+// A warning that's already waiting will have the new figures, so it isn't queued again.
 pub fn queue(db: State, edit tx: Tx, season_id: Str, short: Shortfall) {
   manager_ids = short.affected.flat_map(it => access.shipping_market(db, it.market_id).manager_ids)
   for id in Set.of(manager_ids) {
-    Warnings {}.add(edit tx, id, Warning { manager_id: id, season_id })
+    warning = Warning { manager_id: id, season_id }
+    if Warnings {}.count_for(tx, warning.owner()) == 0 {
+      Warnings {}.add(edit tx, warning.owner(), warning)
+    }
   }
 }
 
@@ -38,20 +46,39 @@ pub fn send_queued() {
 
   // A refusal may only mean a full mailbox, so a warning is tried for as long as it's true.
   options = jobs.Options { give_up: :not_ever }
-  Warnings {}.run_calls(
+  Warnings {}.run(
     database,
     :one_peer,
-    job => send(mailer, site_url, job.value),
+    job => try_warning(mailer, site_url, job.value),
+    repeat_if_fallen,
     options: options,
   )
 }
 
-// This reads the plan afresh at each try, so a warning that's no longer true isn't sent.
-fn send(mailer: Mailer, site_url: Href, job: Warning) {
+// This reads the plan afresh at each try, so a warning that's no longer true isn't sent. It returns
+// the estimate that it went by.
+fn try_warning(mailer: Mailer, site_url: Href, job: Warning) -> List<Packed> {
+  db = database.state()
+  season = db.seasons.get(job.season_id) else return []
+  send(mailer, site_url, db, job)
+  season.packing
+}
+
+// A fall while the mail was on its way queued nothing, and isn't in that mail.
+fn repeat_if_fallen(edit db: State, edit tx: Tx, job: Warning, estimate: List<Packed>) {
+  season = db.seasons.get(job.season_id) else return
+  weeks = season.packing.size
+  packed = List.filled_by(weeks, week => estimate.get(week) else 0)  // It may have been lengthened.
+  without_fall = stock.project(packed, db.loading(job.season_id, weeks))
+  if not stock.is_no_shorter(without_fall, db.stock(job.season_id)) {
+    Warnings {}.add(edit tx, job.owner(), job)
+  }
+}
+
+fn send(mailer: Mailer, site_url: Href, db: State, job: Warning) {
   Warning { manager_id, season_id } = job
   member = database.members().get(manager_id) else return
-  db = database.state()
-  if member.disabled or member.invited or not db.seasons.has(season_id) { return }
+  if member.disabled or member.invited { return }
   plan = plans.shown_to(manager_id, db, Clock.now(), season_id) catch _ {
     fail error.other("the plan can't be read")
   }
