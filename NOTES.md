@@ -1,15 +1,7 @@
 # Notes
 
 ## Open questions
-The brief is silent on these. Each has the answer that the app gives today.
-
-- **Which shipments does a shortfall affect?** Those that load in a week whose projected stock is below zero. So earlier sailings get their fruit first, and all the shipments of a short week are named, since the app doesn't choose among them.
-- **May the planner cut a shipment to end a shortfall?** No. They can make themselves one of its market's managers, which everyone sees in the history, and which also shows them that market's private notes.
-- **Does a new sailing time move the shipments that are already planned?** No, since that could take a colleague's fruit. Each keeps its loading week, and is marked with the day on which it would now arrive, until its manager plans it again. Any new arrival uses the new time, so a slightly later one may have to load earlier, and be refused.
-- **When has a shipment sailed?** When its loading week has ended in New Zealand. The plan goes by weeks, so all of this week is still open, even a day of it that has passed.
-- **Does fruit spoil, or come in varieties?** No. A tray keeps until its season ends. To plan Gold and Green apart, give each a season of its own.
-- **Does the history have to serve as an audit?** No. It gives names, which two people may share, and a planner chooses the name of anyone they invite. For an estimate it gives the crop's old and new totals, and not each week's.
-- **Is there a limit on one manager's bookings?** No. One account can take every free tray, or add so many shipments that the plan is too large for anyone to open. Each adds up to 1 KB to it.
+- **Should the alert also only say to cut when every affected shipment's week has ended, but later weeks are still short?** Today it doesn't. If week 1 is missing a tray and nothing more is packed, the open weeks are short too, so it says "cut these shipments, or earlier ones", though the earlier ones have sailed. It shows what's missing either way, and the form offers only what can be saved.
 
 ## Rules that always hold
 
@@ -53,3 +45,13 @@ The brief is silent on these. Each has the answer that the app gives today.
 - The history leaves out private notes, and changes to them.
 - A shipment that has sailed keeps its dates and its note, and isn't marked when its market's sailing time changes.
 - A manager who is disabled stays listed on their markets until a planner takes them off. Withdrawing an invitation takes that person off at once.
+
+### Settled by the owner
+- A shortfall affects the shipments that load in a week whose projected stock is below zero. So earlier sailings get their fruit first, and all the shipments of a short week are named, since the app doesn't choose among them.
+- The planner can't cut a shipment to end a shortfall. They can make themselves one of its market's managers, which everyone sees in the history, and which also shows them that market's private notes.
+- A new sailing time doesn't move the shipments that are already planned, since that could take a colleague's fruit. Each keeps its loading week, and is marked with the day on which it would now arrive, until its manager plans it again. Any new arrival uses the new time, so a slightly later one may have to load earlier, and be refused.
+- A shipment has sailed when its loading week has ended in New Zealand, unless that week is short. The plan goes by weeks, so all of this week is still open, even a day of it that has passed.
+- Fruit doesn't spoil, or come in varieties. A tray keeps until its season ends. To plan Gold and Green apart, give each a season of its own.
+- The history is no audit. It gives names, which two people may share, and a planner chooses the name of anyone they invite. For an estimate it gives the crop's old and new totals, and not each week's.
+- There's no limit on an invited manager's bookings. One account can take every free tray, or add so many shipments that the plan is too large for anyone to open. Each adds up to 1 KB to it.
+- A shipment can't be brought forward out of a week that it leaves short (rule 3).

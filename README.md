@@ -2,7 +2,9 @@
 
 A kiwifruit season plan that tells each market manager how many trays they can still ship without starving a colleague's later sailing.
 
-The supply planner enters each week's packing. Managers plan arrivals, and each is counted back through its market's sailing time to a loading week. A chart splits every week's stock into the trays that are free and those that later sailings need. If the estimate falls, nothing is trimmed: the app names the first short week and the shipments affected, and mails their managers. NOTES.md has the rules, and the questions that are open.
+The supply planner enters each week's packing. Managers plan arrivals, and each is counted back through its market's sailing time to a loading week. A chart splits every week's stock into the trays that are free and those that later sailings need. If the estimate falls, nothing is trimmed: the app names the first short week and the shipments affected, and mails their managers. NOTES.md has the rules, and any question that's open.
+
+Once a week has ended, its fruit is at sea, so only the trays that it's missing can come off its shipments. Those are the trays by which its stock is below both zero and every earlier week's. Once its week has ended, a ship that never left can't be cancelled unless that week is missing all of its trays, and a cut can't be put back.
 
 ## Starting it
 
@@ -21,21 +23,24 @@ For every change that the server can save (src/state.stet):
 - A change to an estimate or a sailing time changes no shipment.
 - A week's load is the sum of its shipments, and each shipment loads in the week that holds its arrival less its sailing time. When it's planned or given new dates, that's its market's sailing time.
 - Nobody puts a shipment in a week that has ended, or changes one that has sailed. A week has ended once its Sunday is over, and its shipments have then sailed unless it's short. So lowering a past week's estimate can reopen them. Finding today's date in New Zealand is only tested.
+- No change takes more off a week that has ended than that week is missing, so two managers can't both give up the same missing trays.
 - Only a market's managers change its shipments or their notes, and a note belongs to its shipment's market. Only a planner or an admin changes a season or a market.
 - A change to a season, a market or a shipment adds to the history under its author's name, and no line of that is ever changed. What the line says is only tested.
 
 A server that refused everything would keep those, so it's also proved what it accepts, from a screen that's up to date (src/shipments.stet, src/entitlements.stet and src/estimates.stet):
 - A manager's new shipment is saved exactly when it loads in an open week of the season, and asks for no more than the plan shows as free.
-- Until a shipment has sailed, its manager can cut it, cancel it, or put it off to any open week of its season, however short the season is. In an open week, they can add to it or bring it forward exactly when that starves nobody.
+- Until a shipment's week has ended, its manager can cut it, cancel it, or put it off to any later week of its season, however short the season is. They can add to it or bring it forward to an open week exactly when that starves nobody.
+- Once its week has ended, they can cut it by up to what the plan shows that week to be missing, and no more. They can cancel it, or put it off to an open week, exactly when the week is missing all of its trays.
 - What's saved is what was asked for, and no other shipment or note changes. Once a shipment has sailed, even a change to its note is refused.
 - An estimate is saved as it was typed, however low it is. Renaming or lengthening a season leaves it alone (src/seasons.stet).
 
 For the figures that people decide by (src/plans.stet and share/):
 - A plan has its own season's stock, and lists each of that season's shipments once, as it's saved.
 - A week's stock is all that's packed by then, less all that's loaded. Its free trays are the lowest stock from then on, or none if that's negative.
-- A shortfall names the first short week, what's missing then and at worst, and just the shipments of the short weeks.
+- A shortfall names the first short week, how short that is and the worst week is, and just the shipments of the short weeks.
+- While a week is short, the first short week is missing trays, and no week is missing more than it loads. Giving them up leaves no stock in that week, and doesn't change what any other week is missing. So a past shortfall can be ended in any order, and each week gives up the same number. A market that has no manager has to be given one first.
 - A shipment is Short if its week is. Otherwise it's Sailed, Loading or Covered, as its week is past, under way or to come.
-- A preview has the stock that its estimate or booking would leave. A booking that's said to fit starves nobody, and one that's said to be too large would. The week that's offered instead is the first open one with room.
+- A preview has the stock that its estimate or booking would leave. A booking that's said to fit starves nobody, and one that's said to be too large would. The week that's offered instead is the first open one with room, and none is offered to a shipment that can't leave its own.
 
 For private notes (src/privacy.stet):
 - The one function that can read a note gives it to the managers of its shipment's market, and a blank to anyone else.
@@ -49,7 +54,7 @@ The first list above is also checked at each change. A new release tests the row
 
 ## What's only tested
 
-Everything that the page shows, the market and the dates that it sends, the mail, signing in, and who may read the plan. The tests open the real page for several people, and read back its figures and its chart. They compare the server with a plain model over generated weeks of work, and with two managers and the planner acting at once. They try the routes as a visitor, another manager and someone who has left, and search for a request that panics. They also cover screens that are out of date, lost replies, crashes and a mail outage.
+Everything that the page shows, the market and the dates that it sends, the mail, signing in, and who may read the plan. The tests open the real page for several people, and read back its figures and its chart. They compare the server with a plain model over generated weeks of work, and with two managers and the planner acting at once. They try the routes as a visitor, another manager and someone who has left, and search for a request that panics. They press each of the offers that the form makes for a past week, and read the alert's advice in every week of a season. They also cover screens that are out of date, lost replies, crashes, and generated mail outages, after which each short season brings one warning. A mail can still come twice if the server stops, or the line drops, just as the relay takes it.
 
 ## Stet's parts
 
