@@ -99,7 +99,7 @@ td .badge { margin-inline: 0 }
   padding-block-start: 0.5rem;
   border-block-start: 1px solid color-mix(in srgb, var(--destructive) 15%, transparent);
 }
-.short-week hgroup { flex: 0 0 8.5rem }
+.short-week hgroup { flex: 0 0 10rem }
 .short-week h3 { font-size: 1em }
 .short-week ul {
   display: grid;
