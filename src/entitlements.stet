@@ -40,12 +40,12 @@ pub spec fn changeable(db: State, user_id: Str, now: Moment, id: Str) -> Shipmen
 
 // Whether this many trays may come off a shipment's week. If that has ended, its stock mustn't rise
 // above zero, or above any earlier week's.
-pub spec fn may_give_up(db: State, now: Moment, saved: Shipment, trays: Int) -> Bool {
-  season = db.seasons.row(saved.season_id) else return false
-  if trays <= 0 or not season.is_past(saved.week, now) { return true }
-  left = season.packing[..saved.week + 1].sum() - db.loaded_by(saved.season_id, saved.week) + trays
-  left <= 0 and every earlier in 0..saved.week {
-    left <= season.packing[..earlier + 1].sum() - db.loaded_by(saved.season_id, earlier)
+pub spec fn may_give_up(db: State, now: Moment, season_id: Str, week: Int, trays: Int) -> Bool {
+  season = db.seasons.row(season_id) else return false
+  if trays <= 0 or not season.is_past(week, now) { return true }
+  left = season.packing[..week + 1].sum() - db.loaded_by(season_id, week) + trays
+  left <= 0 and every earlier in 0..week {
+    left <= season.packing[..earlier + 1].sum() - db.loaded_by(season_id, earlier)
   }
 }
 
@@ -58,7 +58,7 @@ pub spec fn can_become(db: State, now: Moment, saved: Shipment, wanted: Booking)
   wanted == saved.booking
     or ((keeps_dates or is_current(db, saved.market_id, wanted))
       and (stays_put or is_open(db, now, saved.season_id, wanted))
-      and may_give_up(db, now, saved, given_up)
+      and may_give_up(db, now, saved.season_id, saved.week, given_up)
       and is_free(db, saved.season_id, wanted, Load {
         week: saved.week,
         trays: saved.booking.trays,
@@ -106,16 +106,20 @@ pub proof fn a_shipment_can_always_give_way(
   require wanted.trays <= saved.booking.trays
 
   spec has_ended = db.seasons.row(saved.season_id) is some(row) and row.is_past(saved.week, now)
-  claim every trays: Int { has_ended or may_give_up(db, now, saved, trays) }
+  claim every trays: Int {
+    has_ended or may_give_up(db, now, saved.season_id, saved.week, trays)
+  }
+
   claim can_become(db, now, saved, Booking { ..saved.booking, trays: wanted.trays })
-    == may_give_up(db, now, saved, saved.booking.trays - wanted.trays)
+    == may_give_up(db, now, saved.season_id, saved.week, saved.booking.trays - wanted.trays)
 
   spec sails_no_sooner = wanted.arrives.day_number() - wanted.sailing_days
     >= saved.booking.arrives.day_number() - saved.booking.sailing_days
   claim if sails_no_sooner
       and is_current(db, saved.market_id, wanted)
       and is_open(db, now, saved.season_id, wanted) {
-    can_become(db, now, saved, wanted) == may_give_up(db, now, saved, saved.booking.trays)
+    can_become(db, now, saved, wanted)
+      == may_give_up(db, now, saved.season_id, saved.week, saved.booking.trays)
   }
 }
 
@@ -133,6 +137,7 @@ pub proof fn what_is_shown_as_missing_can_come_off(
   require db.is_valid() and db.shipments.row(id) == saved and db.manages(user_id, saved.market_id)
   require db.is_supply_of(shown, saved.season_id, now) and saved.week < shown.this_week
   require trays > 0
-  claim (changeable(db, user_id, now, id) == saved and may_give_up(db, now, saved, trays))
+  claim (changeable(db, user_id, now, id) == saved
+      and may_give_up(db, now, saved.season_id, saved.week, trays))
     == (trays <= stock.missing(shown.stock, saved.week))
 }

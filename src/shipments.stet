@@ -93,7 +93,7 @@ export mutation cancel(edit db: State, edit tx: Tx, id: Text, seen: Seen<Shipmen
   claim succeeds
     == (changeable(old db, old tx.user_id, old tx.now, id) is some(was)
       and seen.value == details_of(old db, old tx.user_id, id, was)
-      and may_give_up(old db, old tx.now, was, was.booking.trays))
+      and may_give_up(old db, old tx.now, was.season_id, was.week, was.booking.trays))
   claim if succeeds {
     not db.shipments.has(id)
       and db.shipments.differs_only_at(old db.shipments, id)
@@ -138,6 +138,16 @@ fn check_can_leave(db: State, now: Moment, saved: Shipment) {
 fn find_room(db: State, now: Moment, season_id: Str, booking: Booking, holds: Load) -> Size {
   claim if succeeds {
     db.seasons.has(season_id) and is_free(db, season_id, booking, holds)
+  }
+
+  // `update`'s claim takes a long search without this.
+  claim if db.seasons.row(season_id) is some(season) and holds.week < season.packing.size {
+    stays_put = holds.trays > 0 and season.week_of(booking) == holds.week
+    given_up = holds.trays - (if stays_put { booking.trays } else { 0 })
+    succeeds
+      == ((stays_put or is_open(db, now, season_id, booking))
+        and may_give_up(db, now, season_id, holds.week, given_up)
+        and is_free(db, season_id, booking, holds))
   }
 
   supply = db.supply(season_id, access.season(db, season_id), now)
