@@ -84,7 +84,9 @@ pub view BookingFields(
   <div class="chart compact">
     <p>
       "The stock with this shipment."
-      if @closed.size < @calendar.weeks - 1 { " Pick a week to load it then." }
+      if @closed.is_empty() or @closed.size < @calendar.weeks - 1 {
+        " Pick a week to load it then."
+      }
     </p>
     <StockChart
       supply={@wanted.map(it => preview(plan.supply, it, @holds)) else plan.supply}
