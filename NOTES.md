@@ -1,7 +1,8 @@
 # Notes
 
 ## Open questions
-- **Should the alert also only say to cut when every affected shipment's week has ended, but later weeks are still short?** Today it doesn't. If week 1 is missing a tray and nothing more is packed, the open weeks are short too, so it says "cut these shipments, or earlier ones", though the earlier ones have sailed. It shows what's missing either way, and the form offers only what can be saved.
+- **What should everyone be told when the Waiting markets can't all accept?** After a cut by hand, Japan's 120 and Spain's 80 may each fit a shortage of 150, but whoever accepts first puts the other Out of date. Today the figure counts every Waiting market, as the ticket says, so it says that no week would be short. A line beside it says that they can't all accept.
+- **May a market that's Out of date decline?** Today it may, since the ticket only says that it can't accept.
 
 ## Rules that always hold
 
@@ -16,19 +17,34 @@
    - A week that has ended is **missing** the trays by which its stock is below both zero and every earlier week's stock. Stocks of -10, -30 and -25 are missing 10, 20 and none.
    - No change takes more off such a week than it's missing when the change is saved, even when two managers act at once. A cut gives up the difference. Cancelling a shipment, or moving it to another week, gives up all of it.
    - The managers can always end a past week's shortfall by cutting or cancelling, in any order, and each week gives up the same number of trays whoever goes first.
-8. Every change to a season, a market or a shipment is written in the history under the name of whoever made it, and the history is never changed.
+8. Every change to a season, a market or a shipment, and every proposal, withdrawal and answer, is written in the history under the name of whoever made it, and the history is never changed.
 
 ### People
 | | Sees | Does |
 |-|-|-|
 | A visitor | Only the sign-in form | Nothing. People join by invitation |
-| A market manager | Every season, market and shipment, the history, and their own markets' private notes | Plans, changes and cancels their own markets' shipments |
-| A supply planner | The same, and people's email addresses | Also keeps the seasons, the packing estimates and the markets, says who manages each market, and invites or disables managers |
+| A market manager | Every season, market, shipment and proposal, the history, and their own markets' private notes | Plans, changes and cancels their own markets' shipments, and accepts or declines their cuts |
+| A supply planner | The same, and people's email addresses | Also keeps the seasons, the packing estimates and the markets, says who manages each market, proposes and withdraws cuts, and invites or disables managers |
 | An admin | The same as a planner | Also gives out roles |
 
 9. Only a market's managers can plan, change or cancel its shipments, whatever anyone's role is.
 10. Only a market's managers can read or write the private notes on its shipments.
 11. Only a planner or an admin can change a season, its estimate or a market.
+
+### Sharing out a shortfall
+12. The planner may spare any markets, and only the others' shipments are counted and cut.
+    - Each week that has ended shares its missing trays among its own shipments.
+    - Then, from the first week that hasn't ended, each week that's still short has a ratio: its shortage over the trays loaded from the start through that week. The shipments through the week with the highest, the latest if tied, share its shortage. That's repeated from the next week until none is short.
+    - Shares are in proportion to size, rounded down. Leftover trays come one each from the group's first shipments, in the plan's order of sailing. Cutting every tray cancels a shipment.
+    - If sparing leaves too little to cut, nothing can be proposed, and the app names the first week that can't be covered.
+13. Only a planner or an admin proposes or withdraws. Proposing saves exactly the cuts that they previewed, or is refused. It changes no shipment, and frees no trays.
+14. A season has one proposal at most. It ends when it's withdrawn or replaced, when the estimate changes, or once no week is short. Accepted cuts stay.
+15. Only a market's managers answer for it, and it answers once. A proposal cuts a shipment only when one of them accepts, and then by exactly what they were shown, all or none. Dates and notes are kept. Declining changes no shipment.
+16. If every market accepts, in any order, and nothing else changes, no week is left short, and the cuts total exactly the worst shortage.
+17. Accepting never takes a tray that the season doesn't need, or one that's at sea. So an unanswered market is **Out of date**, and can't accept, while any of these is so. Otherwise it's **Waiting**.
+    - A shipment that it's asked to cut has gone, or has another size or loading week.
+    - Its cuts would take more off a week that has ended than that week is missing.
+    - Its cuts would lower the season's worst shortage by fewer trays than they take.
 
 ## Other rules
 - Weeks run from Monday to Sunday, and are numbered from the season's first. A season has 1 to 60 of them.
@@ -40,7 +56,13 @@
 - However many falls there are while a warning waits, a manager gets one for that season, with the figures as they are when it's sent. A fall after that, even while the mail is on its way, brings a new one.
 - The planner may revise any week, including one that has ended. Changing weeks by a percentage rounds each down.
 - The form of a shipment whose week has ended gives the most that can come off, and offers that cut. It offers no cancellation, week or size that would be refused. If the week is missing nothing, it names the season's first short week as the one to put right.
-- The shortfall alert lists the short weeks that have shipments, and gives what each is missing once it has ended. A week with no shipments is never missing any. When every short week has ended, the alert only says to cut these shipments by what's missing.
+- The shortfall alert lists the short weeks that have shipments, and gives what each is missing once it has ended. A week with no shipments is never missing any. When every affected shipment's week has ended, the alert only says to cut these shipments by what's missing.
+- The free trays of a week that has ended are shown in grey, as ended, in every chart and in the week table.
+- A shipment whose share comes to no trays isn't listed in a proposal, and a market with only such shipments isn't asked.
+- Each manager of an asked market gets one mail for a proposal, as reliably as a warning. It lists the cuts of their markets that are Waiting when it's sent, and isn't sent if there are none, or if the proposal has ended.
+- A reason for declining is optional, has up to 200 characters, and is shown to everyone, in the history too.
+- Renaming or lengthening a season doesn't end its proposal, and nor does saving an estimate unchanged. A proposal that every market has answered stays while a week is short.
+- A market that's deleted after it was asked stays in the proposal, as "A deleted market".
 - An estimate that hasn't been saved is kept on the planner's device, until they save it or undo it.
 - The history leaves out private notes, and changes to them.
 - A shipment that has sailed keeps its dates and its note, and isn't marked when its market's sailing time changes.
