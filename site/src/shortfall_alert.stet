@@ -13,7 +13,7 @@ pub view ShortfallAlert(plan: Plan, buttons: view(PlannedShipment)) {
       if short.at_worst > short.missing {
         "At its worst the season is {words.trays(short.at_worst)} short. "
       }
-      "Nothing has been trimmed. Managers will need to {remedy(plan)}."
+      "Nothing has been trimmed. Managers will need to {remedy(plan, short.affected)}."
     </p>
     for week in 0..plan.weeks() {
       affected = short.affected.filter(shipment => shipment.week == week)
@@ -49,12 +49,12 @@ pub view ShortfallAlert(plan: Plan, buttons: view(PlannedShipment)) {
   </div>
 }
 
-fn remedy(plan: Plan) -> Text {
-  last_short = plan.supply.stock.find_last_where(it => it < 0) else panic("a week is short")
-  if last_short < plan.supply.this_week { return "cut these shipments by what's missing" }
+fn remedy(plan: Plan, affected: [PlannedShipment]) -> Text {
+  have_ended = affected.all(it => it.week < plan.supply.this_week)
+  if have_ended { return "cut these shipments by what's missing" }
 
   // A delay only helps if enough fruit is packed in the end.
-  change = if last_short == plan.weeks() - 1 { "cut" } else { "cut or delay" }
+  change = if plan.supply.stock[plan.weeks() - 1] < 0 { "cut" } else { "cut or delay" }
   "{change} these shipments, or earlier ones"
 }
 
