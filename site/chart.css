@@ -1,6 +1,7 @@
 /* The stock chart, and the rows that line up with its weeks. */
 .fill-free { background: light-dark(#6aa121, #8cc63f) }
 .fill-held { background: light-dark(#d9c5a0, #77644a) }
+.fill-ended { background: light-dark(#b9b9b9, #666) }
 .fill-short { background: light-dark(#d3372b, #f2756a) }
 
 .chart { --gutter: 6rem; font-size: 0.75rem; color: var(--muted-foreground) }
@@ -29,7 +30,7 @@
 
 .week-bar { position: relative; height: 100%; min-width: 0; padding: 0; border-radius: 0 }
 .week-bar i { position: absolute; inset-inline: 10%; min-height: 1px; print-color-adjust: exact }
-.week-bar.ended i:not(.fill-short) { opacity: 0.45 }
+.week-bar.ended .fill-held { opacity: 0.45 }
 .week-bar.is-short { background: color-mix(in srgb, var(--destructive) 9%, transparent) }
 button.week-bar:is(:hover, [aria-current]) {
   background: color-mix(in srgb, var(--foreground) 7%, transparent);

@@ -1,9 +1,9 @@
 // These read the chart back from the page.
 import test_tabs { BrowserTab, css }
-import server/scenarios
-import ./board { march }
+import server/scenarios { wait }
+import ./board { march, set_up }
 import ./main { play }
-import ./plans { busy_board }
+import ./plans { busy_board, table_column }
 
 with scenarios
 
@@ -67,5 +67,27 @@ test "a market's dot adds up its week's shipments, and half the width is a quart
     expect tab.is_visible("Japan loads 500 trays in week 1")
     dots = tab.bounding_boxes(css(".sailings i"))
     expect percent(dots[0].width / dots[3].width) == 50
+  })
+}
+
+test "the free trays of a week that has ended are grey, and keep their figures" with test_tabs {
+  play(() => {
+    board = set_up()
+    board.estimate([400, 0, 0, 0, 0, 0])
+    _ = board.ship_to_japan(march(17), 300)
+    wait(24h * 7)
+    tab = board.ann.open_tab("/seasons/{board.gold}")
+    expect bars(tab, "ended") == [(0, 100)] and bars(tab, "free") == List.filled(5, (0, 100))
+    expect tab.name_of(css(".week-bar:has(.fill-ended)"))
+      == "Week 1, 1 Mar: 100 in stock, 100 free, ended"
+    expect tab.is_visible("Week 2, 8 Mar: 100 in stock, 100 free")
+
+    expect table_column(tab, 2)[..3] == ["1 Mar Ended", "8 Mar Now", "15 Mar"]
+    expect table_column(tab, 6) == ["100", "100", "100", "100", "100", "100"]
+    expect tab.texts(css("tbody tr:first-child strong.muted")) == ["100"]
+    expect tab.count(css("tbody tr:first-child .free-trays")) == 0
+    expect tab.count(css("tbody .free-trays")) == 5
+    tab.visit("/")
+    expect ["ended", "free"].map(color => tab.count(css(".sketch .fill-{color}"))) == [1, 5]
   })
 }

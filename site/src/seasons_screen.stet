@@ -61,7 +61,7 @@ view SeasonCard(season: ListedSeason) {
         <p class="danger">{short.headline(supply.calendar)}</p>
       }
     </div>
-    <StockSketch projected={supply.stock}/>
+    <StockSketch supply={supply}/>
   </article>
 }
 

@@ -50,7 +50,7 @@ pub view StockChart(supply: Supply, selected: Int? = none, closed: List<Int> = [
           on.keydown.left={step_to(week - 1)}
           on.keydown.right={step_to(week + 1)}
         >
-          <Bar axis={@axis} on_hand={supply.stock[week]} free={stock.free(supply.stock, week)}/>
+          <Bar axis={@axis} supply={supply} week={week}/>
           if week == supply.this_week { <span class="now">"Now"</span> }
         </button>
       }
@@ -60,14 +60,12 @@ pub view StockChart(supply: Supply, selected: Int? = none, closed: List<Int> = [
 }
 
 // Just the bars, for a list of seasons.
-pub view StockSketch(projected: List<Int>) {
-  live axis = Scale.fitting(projected)
+pub view StockSketch(supply: Supply) {
+  live axis = Scale.fitting(supply.stock)
 
   <div class="chart-weeks sketch" aria-hidden="true">
-    for week, on_hand in projected key week {
-      <div class="week-bar">
-        <Bar axis={@axis} on_hand={on_hand} free={stock.free(projected, week)}/>
-      </div>
+    for week in 0..supply.stock.size {
+      <div class="week-bar"><Bar axis={@axis} supply={supply} week={week}/></div>
     }
   </div>
 }
@@ -76,12 +74,15 @@ fn summarize(supply: Supply, week: Int) -> Text {
   (on_hand, free) = (supply.stock[week], stock.free(supply.stock, week))
   title = "Week {week + 1}, {words.day(supply.calendar.monday(week))}"
   if on_hand < 0 { return "{title}: {(-on_hand).with_commas()} short" }
-  "{title}: {on_hand.with_commas()} in stock, {free.with_commas()} free"
+  ending = if week < supply.this_week { ", ended" } else { "" }
+  "{title}: {on_hand.with_commas()} in stock, {free.with_commas()} free{ending}"
 }
 
-view Bar(axis: Scale, on_hand: Int, free: Int) {
+view Bar(axis: Scale, supply: Supply, week: Int) {
+  (on_hand, free) = (supply.stock[week], stock.free(supply.stock, week))
+
   if free > 0 {
-    <Segment class="fill-free" axis={axis} from={0} to={free}/>
+    <Segment class={if week < supply.this_week { "fill-ended" } else { "fill-free" }} axis={axis} from={0} to={free}/>
   }
   if on_hand > free {
     <Segment class="fill-held" axis={axis} from={free} to={on_hand}/>
@@ -114,6 +115,7 @@ pub view Legend() {
   <ul class="legend">
     <li><i class="fill-free"></i>"Free to promise"</li>
     <li><i class="fill-held"></i>"Held for later sailings"</li>
+    <li><i class="fill-ended"></i>"Ended"</li>
     <li><i class="fill-short"></i>"Short"</li>
   </ul>
 }

@@ -35,15 +35,17 @@ pub view WeekTable(plan: Plan) {
 
   <data_table.Table table={@table} label="Weeks" cards={false} class="weeks">
     view cell(row, field) {
+      has_ended = row.number <= plan.supply.this_week
       match field {
         "monday" => {
           "{words.day(row.monday)} "
           if row.number == plan.supply.this_week + 1 { <span class="badge primary">"Now"</span> }
+          if has_ended { <span class="badge">"Ended"</span> }
         }
         "packed" => <Amount trays={row.packed}/>
         "loaded" => <Amount trays={row.loaded}/>
         "stock" => <Amount trays={row.stock}/>
-        "free" => <strong class="free-trays"><Amount trays={row.free}/></strong>
+        "free" => <strong class={if has_ended { "muted" } else { "free-trays" }}><Amount trays={row.free}/></strong>
         else => "{row.number}"
       }
     }
