@@ -84,6 +84,9 @@ pub fn first_short_week(stock: [Int]) -> Size? {
   stock.find_where(trays => trays < 0)
 }
 
+// Returns how short the shortest week is, or 0 if none is short.
+pub fn worst_shortage(stock: [Int]) -> Int { max(0, -(stock.min() else 0)) }
+
 // Returns the trays by which a week's stock is below both zero and every earlier week's. So a tray
 // that leaves several weeks short is only missing from the first.
 pub fn missing(stock: [Int], week: Int) -> Int {

@@ -1,0 +1,20 @@
+// What a proposal asks of a shipment, and what a list of such cuts would do to the stock.
+import ./booking { Trays }
+import ./supply { Supply }
+
+// `week` and `trays` are the shipment's when the cut was worked out, and `off` is what it loses.
+pub data Cut { key shipment_id: Text, market_id: Text, week: Size, trays: Trays, off: Trays }
+  where off <= trays
+
+pub fn total(cuts: [Cut]) -> Int { cuts.sum(it => it.off) }
+
+// Returns the trays that the cuts leave in stock at the end of a week.
+pub fn freed_by(cuts: [Cut], week: Int) -> Int {
+  cuts.sum(it => if it.week <= week { Int(it.off) } else { 0 })
+}
+
+// Returns the supply as it would be once the cuts were made.
+pub fn applied(supply: Supply, cuts: [Cut]) -> Supply {
+  stock = List.filled_by(supply.stock.size, week => supply.stock[week] + freed_by(cuts, week))
+  Supply { ..supply, stock }
+}
