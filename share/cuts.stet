@@ -8,6 +8,20 @@ pub data Cut { key shipment_id: Text, market_id: Text, week: Size, trays: Trays,
 
 pub fn total(cuts: [Cut]) -> Int { cuts.sum(it => it.off) }
 
+pub fn of_market(cuts: [Cut], market_id: Str) -> List<Cut> {
+  cuts.filter(it => it.market_id == market_id)
+}
+
+// Returns each market that's asked for a cut, once.
+pub fn market_ids(cuts: [Cut]) -> List<Text> {
+  var ids = List<Text>()
+  for cut in cuts {
+    if not ids.has(cut.market_id) { ids.push(cut.market_id) }
+  }
+
+  ids
+}
+
 // Returns the trays that the cuts leave in stock at the end of a week.
 pub fn freed_by(cuts: [Cut], week: Int) -> Int {
   cuts.sum(it => if it.week <= week { Int(it.off) } else { 0 })

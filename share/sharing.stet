@@ -1,10 +1,12 @@
 // Shares a shortfall out among the shipments. The page previews with this, and the server works it
 // out again as it saves.
 import ./booking { Trays }
+import ./calendar { Calendar }
 import ./cuts { Cut }
 import ./plan { Plan, PlannedShipment }
 import ./stock
 import ./supply { Supply }
+import ./words
 
 // The cuts are in order of sailing. `uncovered` has the first week with too little left to cut.
 pub type Sharing = shared(List<Cut>) | uncovered(Int)
@@ -33,6 +35,10 @@ pub fn share_out(plan: Plan, spared: [Text]) -> Sharing {
   }
 
   :shared(found)
+}
+
+pub fn explain_uncovered(calendar: Calendar, week: Int) -> Text {
+  "With those markets spared, there's too little left to cut to cover {words.week(calendar, week)}."
 }
 
 fn loaded(shipments: [PlannedShipment], first: Int, last: Int) -> Int {

@@ -1,6 +1,6 @@
 import time { Date }
 import ./booking { Booking }
-import ./calendar { Calendar, days_after }
+import ./calendar { days_after }
 import ./plan { Packing }
 
 // A market's id, the week that it loads in, counted from 1, and its trays.

@@ -1,9 +1,9 @@
 // Who may do what. Everyone who is signed in may read the plan, and an export that takes `Staff` is
 // only for planners and admins.
-import calls
+import calls { Seen }
 import server/private_rows { Private }
 import ../share/booking { Note }
-import ./state { Market, Season, Shipment, State }
+import ./state { Market, Proposal, Season, Shipment, State }
 
 pub fn season(db: State, id: Str) -> Season {
   db.seasons.get(id) else fail calls.not_found("There's no such season. It may have been deleted.")
@@ -11,6 +11,13 @@ pub fn season(db: State, id: Str) -> Season {
 
 pub fn market(db: State, id: Str) -> Market {
   db.markets.get(id) else fail calls.not_found("There's no such market. It may have been deleted.")
+}
+
+// Returns a season's proposal, if it's still the one whose id was `seen`.
+pub fn proposal(db: State, season_id: Str, seen: Seen<Text>) -> Proposal {
+  found = db.proposals.get(season_id) else fail calls.not_found("That proposal has ended.")
+  seen.check_unchanged(found.id, message: "That proposal has been replaced. Check the new one.")
+  found
 }
 
 // For an id that comes from a saved shipment, whose market is proved to exist.

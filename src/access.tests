@@ -1,7 +1,7 @@
 import calls { Edit, Seen }
 import server/access_test { Customer }
 import server/request_search
-import server/scenarios { anonymous, checkpoint, wait }
+import server/scenarios { TestClient, anonymous, checkpoint, wait }
 import server/two_worlds
 import ../share/booking { ShipmentDetails }
 import ../share/plan { Packing, by_week }
@@ -14,6 +14,7 @@ import ./seasons { SeasonDetails }
 import ./estimates
 import ./shipments { cancelling, changing }
 import ./plans
+import ./proposals { previewed }
 
 // Everyone who is signed in reads one plan, so only the routes that change shipments aren't
 // `:shared`. This fails if a visitor or a leaver can use a route, or a manager can use another's
@@ -138,6 +139,8 @@ fn set_up_users(name: Str) -> Customer {
   user.send(cancelling(user.send(adding), small))
   _ = leaver.send(changing(leaver.send(adding), small, large))
 
+  share_out_a_shortfall(name, clerk, user, market)
+
   // `leavers` aren't tried on a `:shared` route, so this one is `refused` all of them.
   (disabled, disabled_id) = invited("gone-{name}", :planner)
   admin.send(Server.people.set_disabled(disabled_id, true))
@@ -147,6 +150,7 @@ fn set_up_users(name: Str) -> Customer {
     staff_only: [
       "/_calls/people/*",
       "/_calls/estimates/*",
+      "/_calls/proposals/* except /_calls/proposals/get",
       "/_calls/seasons/* except /_calls/seasons/list",
       "/_calls/markets/* except /_calls/markets/list",
     ],
@@ -158,6 +162,23 @@ fn set_up_users(name: Str) -> Customer {
     ],
     leavers: [(leaver, admin.new_call(Server.people.set_disabled(leaver_id, true)))],
   }
+}
+
+// This has a season of its own, so that the other keeps trays to be booked.
+fn share_out_a_shortfall(name: Str, clerk: TestClient, user: TestClient, market: Str) {
+  season = clerk.send(Server.seasons.add("{name} hail", march(1), 1))
+  _ = clerk.send(Server.estimates.revise(season, Edit.of(by_week([0]), by_week([50])), ""))
+  details = ShipmentDetails { booking: to_japan(march(17), 50) }
+  _ = user.send(Server.shipments.add(season, market, details))
+  _ = clerk.send(Server.estimates.revise(season, Edit.of(by_week([50]), by_week([40])), ""))
+  clerk.send(Server.proposals.withdraw(season, proposed(clerk, season)))
+  _ = proposed(clerk, season)
+}
+
+fn proposed(clerk: TestClient, season: Str) -> Seen<Text> {
+  found = previewed(clerk.send(Server.plans.get(season)))
+  clerk.send(Server.proposals.propose(season, [], Seen.of(found)))
+  Seen.of(clerk.send(Server.proposals.get(season))?.id else never)
 }
 
 // The search starts from the requests that it has seen succeed.

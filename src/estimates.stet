@@ -41,6 +41,7 @@ export mutation revise(
   stock_before = db.stock(id)
   packing: Packing = weeks.map(it => it.trays)
   db.seasons.put(id, Season { ..season, packing })
+  db.proposals.remove(id)
   var text = describe(season.packing, packing, reason)
   if plans.shown_to(tx.user_id, db, tx.now, id).shortfall() is some(short) {
     text.add(" {short.headline(season.calendar())}")

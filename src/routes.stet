@@ -9,6 +9,7 @@ import ./history
 import ./markets
 import ./people
 import ./plans
+import ./proposals
 import ./reset
 import ./shipments
 import ./state { database }
@@ -29,6 +30,7 @@ pub fn add(edit router: backend.Router) {
   markets.add_routes(edit router)
   people.add_routes(edit router)
   plans.add_routes(edit router)
+  proposals.add_routes(edit router)
   reset.add_routes(edit router)
   seasons.add_routes(edit router)
   shipments.add_routes(edit router)

@@ -62,6 +62,32 @@ pub fn new_dates_use_the_markets_time(before: State, after: State) -> Bool {
   )
 }
 
+// A manager's change ends a proposal too, if it leaves no week short.
+pub fn only_planners_propose(before: State, after: State, is_planner: Bool) -> Bool {
+  is_planner or after.proposals.all_changes(before.proposals, (season_id, was, proposal) => {
+    if proposal is none { not after.has_shortfall(season_id) } else { was?.id == proposal?.id }
+  })
+}
+
+// A manager accepts a proposal by its id.
+pub fn proposals_keep_their_cuts(before: State, after: State) -> Bool {
+  after.proposals.all_changes(before.proposals, (_, old_proposal, new_proposal) => {
+    (some(was), some(now)) = (old_proposal, new_proposal) else return true
+    now.id != was.id or now.cuts == was.cuts
+  })
+}
+
+pub fn outdated_proposals_end(before: State, after: State) -> Bool {
+  after.seasons.all_changes(before.seasons, (id, old_season, new_season) => {
+    (some(was), some(now)) = (old_season, new_season) else return true
+    not after.proposals.has(id)
+      or now.packing == List.filled_by(now.packing.size, week => was.packing.get(week) else 0)
+  })
+    and after.loaded.all_changes(before.loaded, ((season_id, _), _, _) => {
+      not after.proposals.has(season_id) or after.has_shortfall(season_id)
+    })
+}
+
 pub fn shipments_are_counted_back(before: State, after: State) -> Bool {
   claim if result and are_of_one_change(before, after) {
     every id: Text {

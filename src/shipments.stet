@@ -86,6 +86,7 @@ fn rebook(edit db: State, edit tx: Tx, id: Str, saved: Shipment, booking: Bookin
   shipment = Shipment { ..saved, week, booking }
   db.remove_shipment(id)
   db.add_shipment(id, shipment)
+  db.end_needless_proposal(saved.season_id)
   record(edit db, edit tx, saved.season_id, describe_change(market, saved, shipment))
 }
 
@@ -106,6 +107,7 @@ export mutation cancel(edit db: State, edit tx: Tx, id: Text, seen: Seen<Shipmen
   market = access.market(db, saved.market_id)
   db.remove_shipment(id)
   db.notes.remove(id)
+  db.end_needless_proposal(saved.season_id)
   record(edit db, edit tx, saved.season_id, "cancelled {market.name}'s {describe(saved)}.")
 }
 

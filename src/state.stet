@@ -7,6 +7,7 @@ import server/saved_state
 import server/store
 import ../share/booking { Booking, Note }
 import ../share/calendar { Calendar, Monday, SailingDays, WeekCount, max_weeks }
+import ../share/cuts { Cut }
 import ../share/plan { Packing }
 import ../share/stock { Load }
 import ../share/supply { Supply }
@@ -76,6 +77,9 @@ pub ShipmentIndexes is store.Indexes<Text, Shipment> {
   }
 }
 
+// The cuts that the planner has asked for, in order of sailing. They never change under one id.
+pub data Proposal { id: Text, cuts: List<Cut> }
+
 // One line of the history. `subject` is a season's or a market's name as it was then, and `text`
 // completes a sentence that begins with the author's name.
 pub data Entry { at: Moment, author_id: Text, subject: Text, text: Text }
@@ -90,7 +94,8 @@ pub type State {
   pub loaded: store.Table<(Text, Int), Int> = store.Table(),
   // By shipment id. Each one's owner is its market's id.
   pub notes: store.Table<Text, Private<Note>> = store.Table(),
-  pub history: store.Table<Text, Entry> = store.Table(),  // by id, so the oldest is first
+  pub proposals: store.Table<Text, Proposal> = store.Table(),  // by season id
+  pub history: store.Table<Text, Entry> = store.Table(),       // by id, so the oldest is first
 }
 
 pub State is store.Tables
@@ -207,6 +212,15 @@ pub fn State.remove_shipment(edit self, id: Str) {
   @add_to_week(shipment.slot(), -shipment.booking.trays)
 }
 
+pub fn State.has_shortfall(self, season_id: Str) -> Bool {
+  stock.first_short_week(@stock(season_id)) is not none
+}
+
+// Call this once a change has cut, delayed or cancelled all that it's going to.
+pub fn State.end_needless_proposal(edit self, season_id: Str) {
+  if @proposals.has(season_id) and not @has_shortfall(season_id) { @proposals.remove(season_id) }
+}
+
 // An empty week has no row, so that a deleted season leaves none behind.
 fn State.add_to_week(edit self, slot: (Text, Int), trays: Int) {
   claim every week in 0..max_weeks {
@@ -241,11 +255,12 @@ pub State is saved_state.Stored {
   fn rules(before: State, after: State, edit tx: saved_state.Tx) {
     // A new table won't compile until it's listed here. Give it a rule, and test that in
     // state.tests.
-    State { names, seasons, markets, shipments, loaded: _, notes: _, history } = after
+    State { names, seasons, markets, shipments, loaded: _, notes: _, proposals, history } = after
     is_planner = tx.role >= Role.planner.rank()
     same_seasons = seasons.all_changes(before.seasons, (_, _, _) => false)
     same_markets = markets.all_changes(before.markets, (_, _, _) => false)
     same_shipments = shipments.all_changes(before.shipments, (_, _, _) => false)
+    same_proposals = proposals.all_changes(before.proposals, (_, _, _) => false)
 
     own_name = names.all_changes(before.names, (member_id, _, _) => member_id == tx.user_id)
     kept_names = tx.keeps_rule("only a planner can set someone else's name", own_name or is_planner)
@@ -293,8 +308,20 @@ pub State is saved_state.Stored {
     kept_at_sea = tx.keeps_rule("a past week gives up no more than it's missing", only_missing)
     proved require kept_at_sea
 
-    is_recorded =
-      (same_seasons and same_markets and same_shipments) or history.size() > before.history.size()
+    by_planner = rules.only_planners_propose(before, after, is_planner)
+    kept_proposers = tx.keeps_rule("only a planner can make or withdraw a proposal", by_planner)
+    proved require kept_proposers
+
+    cuts_stay = rules.proposals_keep_their_cuts(before, after)
+    kept_cuts = tx.keeps_rule("a proposal's cuts never change", cuts_stay)
+    proved require kept_cuts
+
+    have_ended = rules.outdated_proposals_end(before, after)
+    kept_endings = tx.keeps_rule("a proposal ends with its estimate or its shortfall", have_ended)
+    proved require kept_endings
+
+    is_recorded = (same_seasons and same_markets and same_shipments and same_proposals)
+      or history.size() > before.history.size()
     kept_record = tx.keeps_rule("every change is in the history", is_recorded)
     proved require kept_record
 

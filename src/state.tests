@@ -251,3 +251,57 @@ test "a shipment's season and market exist" {
   expect broken_rule("pat", :planner, db => db.markets.remove("japan")) == rule
   expect broken_rule("pat", :planner, db => db.seasons.remove("gold")) == rule
 }
+
+// Japan is asked for 30 of the 150 trays that it loads in the third week, which is 30 short.
+fn with_proposal() -> State {
+  var sample = sample_state()
+  sample.seasons.put("gold", gold([100, 50, 0, 50]))
+  sample.proposals.put("gold", asking("first", 30))
+  sample
+}
+
+fn asking(id: Str, off: Trays) -> Proposal {
+  Proposal {
+    id,
+    cuts: [Cut { shipment_id: "later", market_id: "japan", week: 2, trays: 150, off }],
+  }
+}
+
+test "only a planner can make or withdraw a proposal" {
+  (rule, before) = ("only a planner can make or withdraw a proposal", with_proposal())
+  replacement = asking("second", 20)
+  expect broken_from(before, "pat", :planner, db => db.proposals.put("gold", replacement)) is none
+  expect broken_from(before, "ann", :manager, db => db.proposals.put("gold", replacement)) == rule
+  expect broken_rule("ann", :manager, db => db.proposals.put("gold", replacement)) == rule
+  expect broken_from(before, "pat", :planner, db => db.proposals.remove("gold")) is none
+  expect broken_from(before, "ann", :manager, db => db.proposals.remove("gold")) == rule
+}
+
+test "a proposal's cuts never change" {
+  expect broken_from(
+    with_proposal(),
+    "pat",
+    :admin,
+    db => db.proposals.put("gold", asking("first", 31)),
+  ) == "a proposal's cuts never change"
+}
+
+test "a proposal ends with its estimate or its shortfall" {
+  (rule, before) = ("a proposal ends with its estimate or its shortfall", with_proposal())
+  (revised, longer) = (gold([100, 50, 0, 51]), gold([100, 50, 0, 50, 0]))
+  expect broken_from(before, "pat", :planner, db => db.seasons.put("gold", revised)) == rule
+  expect broken_from(before, "pat", :planner, db => db.seasons.put("gold", longer)) is none
+  expect broken_from(before, "ann", :manager, db => force(edit db, "later", "japan", 2, 120))
+    == rule
+  expect broken_from(before, "ann", :manager, db => force(edit db, "later", "japan", 2, 121))
+    is none
+}
+
+test "a change to a proposal has to be in the history" {
+  unrecorded = broken_from(with_proposal(), "pat", :planner, db => {
+    db.proposals.remove("gold")
+    db.history.remove("2")
+  })
+
+  expect unrecorded == "every change is in the history"
+}

@@ -1,0 +1,82 @@
+// The planner's proposal for sharing out a shortfall. Nothing here changes a shipment.
+import calls { Seen }
+import unicode
+import server/backend { Staff, Tx, User }
+import ../share/cuts { Cut }
+import ../share/sharing
+import ../share/words
+import ./access
+import ./history
+import ./markets
+import ./plans
+import ./state { Proposal, State }
+
+// What one market is asked for.
+pub data Ask { key market_id: Text, market: Text, managers: Text, is_mine: Bool, cuts: List<Cut> }
+
+pub data ShownProposal { id: Text, asks: List<Ask> }
+
+export query get(user: User, db: State, season_id: Text) -> ShownProposal? {
+  shown_to(user.id, db, season_id)
+}
+
+pub fn shown_to(user_id: Str, db: State, season_id: Str) -> ShownProposal? {
+  proposal = try db.proposals.get(season_id)
+  asks = cuts.market_ids(proposal.cuts).map(market_id => {
+    // A market can be deleted once it has cancelled its shipments.
+    market = db.markets.get(market_id)
+    Ask {
+      market_id,
+      market: market?.name else "A deleted market",
+      managers: market.map(it => markets.manager_names(db, it)) else "",
+      is_mine: db.manages(user_id, market_id),
+      cuts: cuts.of_market(proposal.cuts, market_id),
+    }
+  })
+
+  ShownProposal { id: proposal.id, asks: asks.sorted_by(it => unicode.lower(it.market)) }
+}
+
+// `spared` has markets' ids, and `seen` the cuts that were previewed. This replaces any proposal
+// that the season has.
+export mutation propose(
+  _: Staff,
+  edit db: State,
+  edit tx: Tx,
+  season_id: Text,
+  spared: List<Text>,
+  seen: Seen<List<Cut>>,
+) {
+  plan = plans.shown_to(tx.user_id, db, tx.now, season_id)
+  found = match sharing.share_out(plan, spared) {
+    :shared(found) => found
+    :uncovered(week) => fail calls.invalid(sharing.explain_uncovered(plan.supply.calendar, week))
+  }
+
+  if found.is_empty() {
+    fail calls.invalid("No week is short, so there's nothing to share out.")
+  }
+
+  seen.check_unchanged(found, message: "The cuts have changed. Check them, and propose again.")
+
+  (id, replaced) = (tx.new_id(), db.proposals.get(season_id)?.id)
+  if id == replaced { panic("an id is never given twice") }
+  db.proposals.put(season_id, Proposal { id, cuts: found })
+  ending = if replaced is none { "" } else { ", in place of the last proposal" }
+  history.record(edit db, edit tx, plan.name, "proposed cutting {describe(db, found)}{ending}.")
+}
+
+// `seen` has the proposal's id, so that nobody withdraws a newer one by mistake.
+export mutation withdraw(_: Staff, edit db: State, edit tx: Tx, season_id: Text, seen: Seen<Text>) {
+  season = access.season(db, season_id)
+  proposal = access.proposal(db, season_id, seen)
+  db.proposals.remove(season_id)
+  text = "withdrew the proposal to cut {words.trays(cuts.total(proposal.cuts))}."
+  history.record(edit db, edit tx, season.name, text)
+}
+
+fn describe(db: State, found: [Cut]) -> Text {
+  words.listed(cuts.market_ids(found).map(id => {
+    "{words.trays(cuts.total(cuts.of_market(found, id)))} from {access.shipping_market(db, id).name}"
+  }))
+}
