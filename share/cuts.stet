@@ -1,6 +1,8 @@
 // What a proposal asks of a shipment, and what a list of such cuts would do to the stock.
 import ./booking { Trays }
+import ./stock
 import ./supply { Supply }
+import ./words
 
 // `week` and `trays` are the shipment's when the cut was worked out, and `off` is what it loses.
 pub data Cut { key shipment_id: Text, market_id: Text, week: Size, trays: Trays, off: Trays }
@@ -22,6 +24,10 @@ pub fn market_ids(cuts: [Cut]) -> List<Text> {
   ids
 }
 
+pub fn taken_off(cuts: [Cut], week: Int) -> Int {
+  cuts.sum(it => if it.week == week { Int(it.off) } else { 0 })
+}
+
 // Returns the trays that the cuts leave in stock at the end of a week.
 pub fn freed_by(cuts: [Cut], week: Int) -> Int {
   cuts.sum(it => if it.week <= week { Int(it.off) } else { 0 })
@@ -29,6 +35,34 @@ pub fn freed_by(cuts: [Cut], week: Int) -> Int {
 
 // Returns the supply as it would be once the cuts were made.
 pub fn applied(supply: Supply, cuts: [Cut]) -> Supply {
-  stock = List.filled_by(supply.stock.size, week => supply.stock[week] + freed_by(cuts, week))
-  Supply { ..supply, stock }
+  left = List.filled_by(supply.stock.size, week => supply.stock[week] + freed_by(cuts, week))
+  Supply { ..supply, stock: left }
+}
+
+// Returns how short the season would be at its worst, once the cuts were made.
+pub fn shortage_after(supply: Supply, cuts: [Cut]) -> Int {
+  stock.worst_shortage(applied(supply, cuts).stock)
+}
+
+// How some cuts take too much. `at_sea` has a week that has ended.
+pub type Excess = at_sea(Int) | not_needed
+
+pub fn excess(supply: Supply, cuts: [Cut]) -> Excess? {
+  for week in 0..min(supply.this_week, supply.stock.size) {
+    if taken_off(cuts, week) > stock.missing(supply.stock, week) { return Excess.at_sea(week) }
+  }
+
+  if relief(supply, cuts) < total(cuts) { :not_needed } else { none }
+}
+
+fn relief(supply: Supply, cuts: [Cut]) -> Int {
+  stock.worst_shortage(supply.stock) - shortage_after(supply, cuts)
+}
+
+pub fn explain(supply: Supply, cuts: [Cut], why: Excess) -> Text {
+  match why {
+    :at_sea(week) => supply.explain_at_sea(week, taken_off(cuts, week))
+    :not_needed =>
+      "It would take {words.trays(total(cuts))}, and lower the season's worst shortage by {words.trays_or_none(relief(supply, cuts))}."
+  }
 }

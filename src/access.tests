@@ -6,6 +6,7 @@ import server/two_worlds
 import ../share/booking { ShipmentDetails }
 import ../share/plan { Packing, by_week }
 import ./account { signed_in }
+import ./answers
 import ./board { march, set_up, to_japan }
 import ./main { play }
 import ./markets { MarketDetails }
@@ -16,15 +17,16 @@ import ./shipments { cancelling, changing }
 import ./plans
 import ./proposals { previewed }
 
-// Everyone who is signed in reads one plan, so only the routes that change shipments aren't
+// Everyone who is signed in reads one plan, so only the routes that act for a market aren't
 // `:shared`. This fails if a visitor or a leaver can use a route, or a manager can use another's
 // shipments or what's only for planners. It finds each export by itself.
 test "each route refuses those who may not use it" with scenarios {
   set_time_limit(5m)
   access_test.run(play, set_up_users, [
-    :shared("/* except /_calls/shipments/*"),
+    :shared("/* except /_calls/shipments/* /_calls/answers/*"),
     :shared_input("POST /_calls/shipments/add", "season_id"),  // Every market ships from a season.
     :shared_reply("/_calls/shipments/*"),  // A refusal names the market, which everyone may see.
+    :shared_reply("/_calls/answers/*"),
   ])
 }
 
@@ -139,11 +141,10 @@ fn set_up_users(name: Str) -> Customer {
   user.send(cancelling(user.send(adding), small))
   _ = leaver.send(changing(leaver.send(adding), small, large))
 
-  share_out_a_shortfall(name, clerk, user, market)
-
   // `leavers` aren't tried on a `:shared` route, so this one is `refused` all of them.
   (disabled, disabled_id) = invited("gone-{name}", :planner)
   admin.send(Server.people.set_disabled(disabled_id, true))
+  share_out_a_shortfall(name, admin, user, market)
   Customer {
     people: [user],
     staff: [copy admin, copy clerk],  // They may see every user's data.
@@ -159,26 +160,30 @@ fn set_up_users(name: Str) -> Customer {
       (disabled, only_once_signed_in),
       (clerk, only_for_admins),
       (clerk, "/_calls/shipments/*"),
+      (clerk, "/_calls/answers/*"),
     ],
     leavers: [(leaver, admin.new_call(Server.people.set_disabled(leaver_id, true)))],
   }
 }
 
 // This has a season of its own, so that the other keeps trays to be booked.
-fn share_out_a_shortfall(name: Str, clerk: TestClient, user: TestClient, market: Str) {
-  season = clerk.send(Server.seasons.add("{name} hail", march(1), 1))
-  _ = clerk.send(Server.estimates.revise(season, Edit.of(by_week([0]), by_week([50])), ""))
+fn share_out_a_shortfall(name: Str, staff: TestClient, user: TestClient, market: Str) {
+  season = staff.send(Server.seasons.add("{name} hail", march(1), 1))
+  _ = staff.send(Server.estimates.revise(season, Edit.of(by_week([0]), by_week([50])), ""))
   details = ShipmentDetails { booking: to_japan(march(17), 50) }
   _ = user.send(Server.shipments.add(season, market, details))
-  _ = clerk.send(Server.estimates.revise(season, Edit.of(by_week([50]), by_week([40])), ""))
-  clerk.send(Server.proposals.withdraw(season, proposed(clerk, season)))
-  _ = proposed(clerk, season)
+  _ = staff.send(Server.estimates.revise(season, Edit.of(by_week([50]), by_week([40])), ""))
+  user.send(Server.answers.accept(season, market, proposed(staff, season)))
+  _ = staff.send(Server.estimates.revise(season, Edit.of(by_week([40]), by_week([30])), ""))
+  user.send(Server.answers.decline(season, market, proposed(staff, season), "Fixed contract"))
+  staff.send(Server.proposals.withdraw(season, proposed(staff, season)))
+  _ = proposed(staff, season)
 }
 
-fn proposed(clerk: TestClient, season: Str) -> Seen<Text> {
-  found = previewed(clerk.send(Server.plans.get(season)))
-  clerk.send(Server.proposals.propose(season, [], Seen.of(found)))
-  Seen.of(clerk.send(Server.proposals.get(season))?.id else never)
+fn proposed(staff: TestClient, season: Str) -> Seen<Text> {
+  found = previewed(staff.send(Server.plans.get(season)))
+  staff.send(Server.proposals.propose(season, [], Seen.of(found)))
+  Seen.of(staff.send(Server.proposals.get(season))?.id else never)
 }
 
 // The search starts from the requests that it has seen succeed.

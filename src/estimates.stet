@@ -7,10 +7,8 @@ import ../share/words
 import ./access
 import ./history
 import ./plans
-import ./state { Season, State }
+import ./state { Reason, Season, State }
 import ./warnings
-
-pub type Reason = Text where it.char_count() <= 200, "Keep the reason to 200 characters."
 
 // The crop is what it is, so this is saved even if it leaves the season short.
 export mutation revise(
@@ -59,7 +57,7 @@ fn describe(before: Packing, after: Packing, reason: Str) -> Text {
     if trays != before[week] { changed += 1 }
   }
 
-  why: Text = if reason.is_blank() { "" } else { " (“{reason.trim()}”)" }
+  why = history.because(reason)
   crop = "{before.sum().with_commas()} to {words.trays(after.sum())}"
   "revised {changed.with_noun("week", "weeks")} of the estimate, taking the crop from {crop}{why}."
 }

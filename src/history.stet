@@ -26,3 +26,8 @@ export query list(_user: User, db: State, before: Text?) -> Changes {
 pub fn record(edit db: State, edit tx: Tx, subject: Str, text: Str) {
   db.history.insert(tx.new_id(), Entry { at: tx.now, author_id: tx.user_id, subject, text })
 }
+
+// Returns someone's reason as it ends a line, if they gave one.
+pub fn because(reason: Str) -> Text {
+  if reason.is_blank() { "" } else { " (“{reason.trim()}”)" }
+}

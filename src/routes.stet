@@ -3,6 +3,7 @@ import server/backend
 import server/http
 import ./account
 import ./account_mail
+import ./answers
 import ./seasons
 import ./estimates
 import ./history
@@ -25,6 +26,7 @@ pub fn config() -> http.Config {
 // A file's add_routes serves its queries and mutations.
 pub fn add(edit router: backend.Router) {
   account.add_routes(edit router)
+  answers.add_routes(edit router)
   estimates.add_routes(edit router)
   history.add_routes(edit router)
   markets.add_routes(edit router)

@@ -77,6 +77,18 @@ pub fn proposals_keep_their_cuts(before: State, after: State) -> Bool {
   })
 }
 
+pub fn markets_answer_once(before: State, after: State, user_id: Str) -> Bool {
+  after.proposals.all_changes(before.proposals, (_, old_proposal, new_proposal) => {
+    now = new_proposal else return true
+    was = old_proposal else return now.answers.is_empty()
+    if now.id != was.id { return now.answers.is_empty() }
+    was.answers.all((market_id, answer) => now.answers.get(market_id) == answer)
+      and now.answers.all((market_id, _) => {
+        was.answers.has(market_id) or before.manages(user_id, market_id)
+      })
+  })
+}
+
 pub fn outdated_proposals_end(before: State, after: State) -> Bool {
   after.seasons.all_changes(before.seasons, (id, old_season, new_season) => {
     (some(was), some(now)) = (old_season, new_season) else return true

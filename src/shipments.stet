@@ -4,6 +4,7 @@ import calls { Edit, Seen }
 import server/backend { Tx }
 import server/private_rows { Private }
 import ../share/booking { Booking, Note, ShipmentDetails }
+import ../share/cuts { Cut }
 import ../share/stock { Load, no_load }
 import ../share/words
 import ./access
@@ -83,11 +84,8 @@ fn rebook(edit db: State, edit tx: Tx, id: Str, saved: Shipment, booking: Bookin
   }
 
   week = find_room(db, tx.now, saved.season_id, booking, saved.load())
-  shipment = Shipment { ..saved, week, booking }
-  db.remove_shipment(id)
-  db.add_shipment(id, shipment)
+  replace_with(edit db, edit tx, id, saved, market, Shipment { ..saved, week, booking })
   db.end_needless_proposal(saved.season_id)
-  record(edit db, edit tx, saved.season_id, describe_change(market, saved, shipment))
 }
 
 export mutation cancel(edit db: State, edit tx: Tx, id: Text, seen: Seen<ShipmentDetails>) {
@@ -104,10 +102,37 @@ export mutation cancel(edit db: State, edit tx: Tx, id: Text, seen: Seen<Shipmen
   saved = access.own_open_shipment(db, tx.user_id, tx.now, id)
   seen.check_unchanged(details_of(db, tx.user_id, id, saved))
   check_can_leave(db, tx.now, saved)
-  market = access.market(db, saved.market_id)
+  remove(edit db, edit tx, id, saved, access.market(db, saved.market_id))
+  db.end_needless_proposal(saved.season_id)
+}
+
+// Makes one of the cuts that a manager has accepted. The shipment keeps its dates and its note.
+pub fn make_cut(edit db: State, edit tx: Tx, cut: Cut) {
+  id = cut.shipment_id
+  saved = db.shipments.get(id) else panic("the shipment is as it was asked")
+  market = access.shipping_market(db, saved.market_id)
+  if cut.off == saved.booking.trays { return remove(edit db, edit tx, id, saved, market) }
+
+  booking = Booking { ..saved.booking, trays: saved.booking.trays - cut.off }
+  replace_with(edit db, edit tx, id, saved, market, Shipment { ..saved, booking })
+}
+
+fn replace_with(
+  edit db: State,
+  edit tx: Tx,
+  id: Str,
+  saved: Shipment,
+  market: Market,
+  shipment: Shipment,
+) {
+  db.remove_shipment(id)
+  db.add_shipment(id, shipment)
+  record(edit db, edit tx, saved.season_id, describe_change(market, saved, shipment))
+}
+
+fn remove(edit db: State, edit tx: Tx, id: Str, saved: Shipment, market: Market) {
   db.remove_shipment(id)
   db.notes.remove(id)
-  db.end_needless_proposal(saved.season_id)
   record(edit db, edit tx, saved.season_id, "cancelled {market.name}'s {describe(saved)}.")
 }
 

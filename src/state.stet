@@ -22,6 +22,8 @@ pub type UserName = Text
 pub type Name = Text
   where not it.is_blank() and it.char_count() <= 40, "Enter a name of up to 40 characters."
 
+pub type Reason = Text where it.char_count() <= 200, "Keep the reason to 200 characters."
+
 pub data Season { name: Name, starts: Monday, packing: Packing }
 
 pub fn Season.calendar(self) -> Calendar { Calendar { starts: @starts, weeks: @packing.size } }
@@ -77,8 +79,10 @@ pub ShipmentIndexes is store.Indexes<Text, Shipment> {
   }
 }
 
-// The cuts that the planner has asked for, in order of sailing. They never change under one id.
-pub data Proposal { id: Text, cuts: List<Cut> }
+pub type Answer = accepted | declined(Reason)
+
+// The cuts are in order of sailing, and never change under one id. The answers are by market id.
+pub data Proposal { id: Text, cuts: List<Cut>, answers: Map<Text, Answer> = Map() }
 
 // One line of the history. `subject` is a season's or a market's name as it was then, and `text`
 // completes a sentence that begins with the author's name.
@@ -201,6 +205,14 @@ pub fn State.has_sailed(self, shipment: Shipment, now: Moment) -> Bool {
   @supply(shipment.season_id, season, now).has_sailed(shipment.week)
 }
 
+// Whether a cut's shipment is still there, with the size and the week that it had.
+pub fn State.is_as_asked(self, season_id: Str, cut: Cut) -> Bool {
+  @shipments.get(cut.shipment_id) is some(it)
+    and it.slot() == (season_id, cut.week)
+    and it.market_id == cut.market_id
+    and it.booking.trays == cut.trays
+}
+
 pub fn State.add_shipment(edit self, id: Str, shipment: Shipment) {
   @shipments.insert(id, shipment)
   @add_to_week(shipment.slot(), shipment.booking.trays)
@@ -315,6 +327,10 @@ pub State is saved_state.Stored {
     cuts_stay = rules.proposals_keep_their_cuts(before, after)
     kept_cuts = tx.keeps_rule("a proposal's cuts never change", cuts_stay)
     proved require kept_cuts
+
+    own_answers = rules.markets_answer_once(before, after, tx.user_id)
+    kept_answers = tx.keeps_rule("only a market's managers answer for it, and once", own_answers)
+    proved require kept_answers
 
     have_ended = rules.outdated_proposals_end(before, after)
     kept_endings = tx.keeps_rule("a proposal ends with its estimate or its shortfall", have_ended)

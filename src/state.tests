@@ -286,6 +286,25 @@ test "a proposal's cuts never change" {
   ) == "a proposal's cuts never change"
 }
 
+fn answer(edit db: State, market_id: Str, given: Answer) {
+  _ = db.proposals.update("gold", it => { it.answers[market_id] = given })
+}
+
+test "only a market's managers answer for it, and once" {
+  rule = "only a market's managers answer for it, and once"
+  var before = with_proposal()
+  expect broken_from(before, "ann", :manager, db => answer(edit db, "japan", :declined(""))) is none
+  expect broken_from(before, "bo", :admin, db => answer(edit db, "japan", :declined(""))) == rule
+
+  answer(edit before, "japan", :declined(""))
+  expect broken_from(before, "ann", :manager, db => answer(edit db, "japan", :accepted)) == rule
+  (cleared, answered) =
+    (asking("first", 30), Proposal { ..(before.proposals.get("gold") else never), id: "second" })
+  expect broken_from(before, "pat", :admin, db => db.proposals.put("gold", cleared)) == rule
+  expect broken_from(before, "pat", :admin, db => db.proposals.put("gold", answered)) == rule
+  expect broken_rule("pat", :admin, db => db.proposals.put("gold", answered)) == rule
+}
+
 test "a proposal ends with its estimate or its shortfall" {
   (rule, before) = ("a proposal ends with its estimate or its shortfall", with_proposal())
   (revised, longer) = (gold([100, 50, 0, 51]), gold([100, 50, 0, 50, 0]))
