@@ -1,13 +1,15 @@
-// Making and ending a proposal. These call the server directly, as anyone could.
+// Making, reading and ending a proposal. These call the server directly, as anyone could.
 import calls { Edit }
 import server/scenarios { kill, start }
 import ../share/booking { Booking }
 import ../share/calendar { days_after }
 import ../share/plan { Plan }
 import ./account { signed_in }
-import ./board { Board, april, march, set_up, to_spain }
+import ./answers { accepting, declining }
+import ./board { Board, april, march, set_up, to_japan, to_spain }
 import ./history { latest_change }
 import ./main { play }
+import ./markets
 import ./seasons { SeasonDetails }
 import ./shipments { cancelling, changing }
 
@@ -154,5 +156,73 @@ test "a proposal outlasts a longer season, an unchanged estimate and a cut that'
     _ = board.pat.send(Server.seasons.update(board.gold, renaming))
     resize_spain(board, 201)
     expect current(board)?.id == seen.value
+  })
+}
+
+// Returns each market's standing, and how short the season would be if those waiting accepted.
+fn outlook(board: Board) -> (List<Standing>, Int) {
+  shown = current(board) else never
+  (shown.asks.map(it => it.standing), shown.left_short)
+}
+
+test "everyone is told each answer, and how short the season would still be" {
+  play(() => {
+    board = short_season()
+    seen = put_forward(board)
+    expect outlook(board) == ([:waiting, :waiting], 0)
+    board.bo.send(declining(board, board.spain, seen, reason: "Fixed contract"))
+    expect outlook(board) == ([:waiting, :declined("Fixed contract")], 80)
+    board.ann.send(accepting(board, board.japan, seen))
+    expect outlook(board) == ([:accepted, :declined("Fixed contract")], 80)
+  })
+}
+
+test "a market that has cut by hand is out of date, and the other can still accept" {
+  play(() => {
+    board = short_season()
+    seen = put_forward(board)
+    resize_spain(board, 390)
+    why = "The shipment of 400 trays in week 2 (8 Mar) has been changed."
+    expect outlook(board) == ([:waiting, :out_of_date(why)], 70)
+    board.ann.send(accepting(board, board.japan, seen))
+    expect board.plan().shortfall()?.at_worst == 70
+    board.bo.send(declining(board, board.spain, seen))
+    expect outlook(board) == ([:accepted, :declined("")], 70)
+  })
+}
+
+test "a market is only out of date while its shipment is in another week" {
+  play(() => {
+    board = set_up()
+    board.estimate([100, 0, 0, 0, 0, 0])
+    (id, wednesday) = (board.ship_to_japan(march(17), 60), to_japan(march(17), 60))
+    _ = board.ship_to_spain(april(17), 40)
+    board.estimate([90, 0, 0, 0, 0, 0])
+    seen = put_forward(board)
+    (next_week, friday) = (to_japan(march(24), 60), to_japan(march(19), 60))
+    _ = board.ann.send(changing(id, wednesday, next_week))
+    expect outlook(board).0[0] is :out_of_date(_)
+    _ = board.ann.send(changing(id, next_week, friday))
+    expect outlook(board) == ([:waiting, :waiting], 0)
+    board.ann.send(accepting(board, board.japan, seen))
+    expect board.plan().shipments[0].booking == to_japan(march(19), 54)
+  })
+}
+
+test "a proposal can still be read once a market that it asks has been deleted" {
+  play(() => {
+    board = short_season()
+    board.estimate([400, 0, 0, 0, 500, 0])
+    _ = put_forward(board)
+    for shipment in board.plan().shipments.filter(it => it.market == "Spain") {
+      board.bo.send(cancelling(shipment.id, shipment.booking))
+    }
+
+    spain = copy board.pat.send(Server.markets.list())[1]
+    board.pat.send(Server.markets.delete(spain.id, Seen.of(spain.details)))
+    ask = copy (current(board) else never).asks[0]
+    expect ask.market == "A deleted market"
+    expect ask.standing
+      == :out_of_date("The shipment of 400 trays in week 2 (8 Mar) has been cancelled.")
   })
 }
