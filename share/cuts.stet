@@ -8,6 +8,9 @@ import ./words
 pub data Cut { key shipment_id: Text, market_id: Text, week: Size, trays: Trays, off: Trays }
   where off <= trays
 
+pub fn Cut.left(self) -> Int { @trays - @off }
+pub fn Cut.cancels(self) -> Bool { @off == @trays }
+
 pub fn total(cuts: [Cut]) -> Int { cuts.sum(it => it.off) }
 
 pub fn of_market(cuts: [Cut], market_id: Str) -> List<Cut> {

@@ -11,6 +11,7 @@ import ./answers
 import ./history
 import ./markets
 import ./plans
+import ./proposal_mail
 import ./state { Answer, Proposal, State }
 
 // `declined` has the market's own reason, which may be blank, and `out_of_date` has the app's.
@@ -94,9 +95,10 @@ export mutation propose(
 
   seen.check_unchanged(found, message: "The cuts have changed. Check them, and propose again.")
 
-  (id, replaced) = (tx.new_id(), db.proposals.get(season_id)?.id)
-  if id == replaced { panic("an id is never given twice") }
-  db.proposals.put(season_id, Proposal { id, cuts: found })
+  (proposal, replaced) = (Proposal { id: tx.new_id(), cuts: found }, db.proposals.get(season_id)?.id)
+  if proposal.id == replaced { panic("an id is never given twice") }
+  proposal_mail.queue(db, edit tx, season_id, proposal)
+  db.proposals.put(season_id, proposal)
   ending = if replaced is none { "" } else { ", in place of the last proposal" }
   history.record(edit db, edit tx, plan.name, "proposed cutting {describe(db, found)}{ending}.")
 }

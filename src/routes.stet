@@ -10,6 +10,7 @@ import ./history
 import ./markets
 import ./people
 import ./plans
+import ./proposal_mail
 import ./proposals
 import ./reset
 import ./shipments
@@ -39,6 +40,7 @@ pub fn add(edit router: backend.Router) {
   backend.add_sign_out(edit router, database)
   router.background(() => account_mail.send_links(database))
   router.background(() => warnings.send_queued())
+  router.background(() => proposal_mail.send_queued())
 }
 
 // Says who sent each request.

@@ -2,16 +2,15 @@
 // it's saved.
 import error
 import json { Json }
-import smtp
 import server/backend { Tx }
 import server/jobs
-import server/mail
 import ../share/plan { Packed, Plan }
 import ../share/shortfall { Shortfall }
 import ../share/stock
 import ../share/words
 import ./access
 import ./mail_settings { Mailer }
+import ./manager_mail { Letter }
 import ./plans
 import ./state { State, database }
 
@@ -43,15 +42,12 @@ pub fn queue(db: State, edit tx: Tx, season_id: Str, short: Shortfall) {
 // Runs until the server stops. account_mail.stet logs what's wrong with the settings.
 pub fn send_queued() {
   (mailer, site_url) = (mail_settings.mailer(), mail_settings.site_url()) catch _ { return }
-
-  // A refusal may only mean a full mailbox, so a warning is tried for as long as it's true.
-  options = jobs.Options { give_up: :not_ever }
   Warnings {}.run(
     database,
     :one_peer,
     job => try_warning(mailer, site_url, job.value),
     repeat_if_fallen,
-    options: options,
+    options: manager_mail.keep_trying,
   )
 }
 
@@ -77,24 +73,13 @@ fn repeat_if_fallen(edit db: State, edit tx: Tx, job: Warning, estimate: List<Pa
 
 fn send(mailer: Mailer, site_url: Href, db: State, job: Warning) {
   Warning { manager_id, season_id } = job
-  member = database.members().get(manager_id) else return
-  if member.disabled or member.invited { return }
   plan = plans.shown_to(manager_id, db, Clock.now(), season_id) catch _ {
     fail error.other("the plan can't be read")
   }
 
-  warning = compose(plan) else return
-  link: Href = "{site_url}/seasons/{season_id}"
-  address =
-    smtp.Address.parse_international(member.name) else fail jobs.give_up(error.other("bad address"))
-  message = smtp.Mail {
-    sender: smtp.Mailbox { name: "Fruit Left to Promise", address: mailer.sender },
-    to: [smtp.Mailbox { name: "", address }],
-    subject: "A lower crop estimate affects your shipments",
-    text: "{warning}\n\n{link}\n",
-  }
-
-  jobs.require_sent(mail.try_send_smtp(mailer.relay, "", message))
+  text = compose(plan) else return
+  subject = "A lower crop estimate affects your shipments"
+  manager_mail.send(mailer, site_url, Letter { manager_id, season_id, subject, text })
 }
 
 // Returns none if none of the reader's shipments is affected.

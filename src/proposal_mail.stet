@@ -1,0 +1,77 @@
+// Mails each manager the cuts that a proposal asks of their markets.
+import json { Json }
+import server/backend { Tx }
+import server/jobs
+import ../share/calendar { Calendar }
+import ../share/cuts { Cut }
+import ../share/words
+import ./access
+import ./mail_settings { Mailer }
+import ./manager_mail { Letter }
+import ./proposals
+import ./state { Proposal, State, database }
+
+data Request { manager_id: Text, season_id: Text, proposal_id: Text }
+
+Request is Json { is_saved = true }
+
+data Requests {}
+
+Requests is jobs.Queue {
+  name = "cut_requests"
+  Value = Request
+}
+
+// A manager of several markets gets one mail for them all.
+pub fn queue(db: State, edit tx: Tx, season_id: Str, proposal: Proposal) {
+  market_ids = cuts.market_ids(proposal.cuts)
+  for id in Set.of(market_ids.flat_map(it => access.shipping_market(db, it).manager_ids)) {
+    Requests {}.add(edit tx, id, Request { manager_id: id, season_id, proposal_id: proposal.id })
+  }
+}
+
+// Runs until the server stops. account_mail.stet logs what's wrong with the settings.
+pub fn send_queued() {
+  (mailer, site_url) = (mail_settings.mailer(), mail_settings.site_url()) catch _ { return }
+  Requests {}.run_calls(
+    database,
+    :one_peer,
+    job => try_request(mailer, site_url, job.value),
+    options: manager_mail.keep_trying,
+  )
+}
+
+// This reads the proposal afresh at each try, so nobody is asked for cuts that they can't accept.
+fn try_request(mailer: Mailer, site_url: Href, job: Request) {
+  letter = compose(database.state(), Clock.now(), job) else return
+  manager_mail.send(mailer, site_url, letter)
+}
+
+// Returns none if the proposal has ended, or if none of the reader's markets is waiting.
+fn compose(db: State, now: Moment, job: Request) -> Letter? {
+  Request { manager_id, season_id, proposal_id } = job
+  season = try db.seasons.get(season_id)
+  shown = try proposals.shown_to(manager_id, db, now, season_id)
+  waiting = shown.asks.filter(it => it.is_mine and it.standing is :waiting)
+  if shown.id != proposal_id or waiting.is_empty() { return none }
+
+  lines = waiting.flat_map(ask => ask.cuts.map(cut => line(season.calendar(), ask.market, cut)))
+  text = """
+    {season.name} is short of fruit, and your supply planner proposes sharing that out.
+
+    You're asked to accept or decline these cuts. Nothing is trimmed unless you accept.
+    {lines.join("\n")}
+    """
+
+  Letter { manager_id, season_id, subject: "You're asked to cut your shipments", text }
+}
+
+fn line(calendar: Calendar, market: Str, cut: Cut) -> Text {
+  outcome: Text = if cut.cancels() {
+    "which cancels it"
+  } else {
+    "leaving {cut.left().with_commas()}"
+  }
+
+  "- {market}, {words.trays(cut.trays)}, loading in {words.week(calendar, cut.week)}: {cut.off.with_commas()} off, {outcome}"
+}

@@ -1,0 +1,113 @@
+import server/scenarios {
+  Checkpoint, PeerResponse, checkpoint, kill, last_as_reply, set_peer, start, wait,
+}
+import ./answers { accepting, declining }
+import ./board { Board, april, march, set_up }
+import ./main { play }
+import ./people { id_of }
+import ./proposals { put_forward, resize_spain, short_season }
+
+with scenarios
+
+// Returns the cuts that each mail to them lists.
+fn mailed(since: Checkpoint, name: Str) -> List<List<Text>> {
+  since.outgoing_calls("MAIL {name}@example.com").map(call => {
+    last_as_reply([call]).body.lines().filter(it => it.starts_with("- ")).map(it => Text(it))
+  })
+}
+
+// The warnings about the lower estimate have gone by the time that this returns.
+fn warned() -> Board {
+  board = short_season()
+  wait(1m)
+  board
+}
+
+const japans_cuts: List<Text> = [
+  "- Japan, 300 trays, loading in week 1 (1 Mar): 60 off, leaving 240",
+  "- Japan, 300 trays, loading in week 3 (15 Mar): 60 off, leaving 240",
+]
+
+const spains_cuts: List<Text> = [
+  "- Spain, 400 trays, loading in week 2 (8 Mar): 80 off, leaving 320",
+]
+
+test "each manager who's asked gets one mail of their own cuts" {
+  play(() => {
+    (board, since) = (warned(), checkpoint())
+    _ = put_forward(board)
+    wait(1h)
+    expect mailed(since, "ann") == [japans_cuts] and mailed(since, "bo") == [spains_cuts]
+    expect mailed(since, "pat").is_empty()
+    body = last_as_reply(since.outgoing_calls("MAIL bo@example.com")).body
+    expect body.contains("https://app.example/seasons/{board.gold}")
+  })
+}
+
+test "a manager of two markets gets one mail, and one who has left gets none" {
+  play(() => {
+    (board, since) = (warned(), checkpoint())
+    board.change_japan(japan => japan.manager_ids.push(id_of(board.pat, "bo")))
+    board.pat.send(Server.people.set_disabled(id_of(board.pat, "ann"), true))
+    _ = put_forward(board)
+    wait(1h)
+    expect mailed(since, "bo") == [japans_cuts + spains_cuts] and mailed(since, "ann").is_empty()
+  })
+}
+
+test "the mail says when a cut would cancel a shipment" {
+  play(() => {
+    board = set_up()
+    _ = (board.ship_to_japan(march(17), 1), board.ship_to_spain(april(10), 100))
+    board.estimate([51, 0, 0, 0, 0, 0])
+    wait(1m)
+    since = checkpoint()
+    _ = put_forward(board)
+    wait(1m)
+    expect mailed(since, "ann")
+      == [["- Japan, 1 tray, loading in week 1 (1 Mar): 1 off, which cancels it"]]
+  })
+}
+
+test "the mail outlasts a crash, and a long weekend of any trouble with the relay" {
+  set_time_limit(2m)
+  trouble: PeerResponse = each(:down, :drop, :status(452), :status(550))
+  play(() => {
+    board = warned()
+    set_peer("smtp", trouble)
+    _ = put_forward(board)
+    kill()
+    start([])
+    wait(24h * 4)
+    since = checkpoint()
+    set_peer("smtp", :ok)
+    wait(1h)
+    expect mailed(since, "ann") == [japans_cuts] and mailed(since, "bo") == [spains_cuts]
+  })
+}
+
+type Meanwhile = accepted | declined | out_of_date | withdrawn | replaced
+
+test "a mail that has been held up is only sent to a manager whose market is still waiting" {
+  meanwhile = each(Meanwhile.all)
+  play(() => {
+    board = warned()
+    set_peer("smtp", :down)
+    seen = put_forward(board)
+    wait(1m)
+    match meanwhile {
+      :accepted => board.bo.send(accepting(board, board.spain, seen))
+      :declined => board.bo.send(declining(board, board.spain, seen))
+      :out_of_date => resize_spain(board, 390)
+      :withdrawn => board.pat.send(Server.proposals.withdraw(board.gold, seen))
+      :replaced => _ = put_forward(board)
+    }
+
+    wait(1s)
+    since = checkpoint()
+    set_peer("smtp", :ok)
+    wait(1h)
+    expect mailed(since, "ann") == if meanwhile is :withdrawn { [] } else { [japans_cuts] }
+    expect mailed(since, "bo") == if meanwhile is :replaced { [spains_cuts] } else { [] }
+  })
+}
