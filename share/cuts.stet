@@ -65,7 +65,6 @@ fn relief(supply: Supply, cuts: [Cut]) -> Int {
 pub fn explain(supply: Supply, cuts: [Cut], why: Excess) -> Text {
   match why {
     :at_sea(week) => supply.explain_at_sea(week, taken_off(cuts, week))
-    :not_needed =>
-      "It would take {words.trays(total(cuts))}, and lower the season's worst shortage by {words.trays_or_none(relief(supply, cuts))}."
+    :not_needed => "It would take {words.trays(total(cuts))}, and lower the season's worst shortage by {words.trays_or_none(relief(supply, cuts))}."
   }
 }

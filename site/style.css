@@ -121,8 +121,14 @@ td .badge { margin-inline: 0 }
 }
 .short-week small { display: block }
 
+.shortfall > button { justify-self: start }
+
+/* Sharing out a shortfall */
+.market-totals li > div { flex: 1 }
+.market-totals label { flex: none }
+
 /* A shipment's dialog */
-dialog.booking {
+dialog.booking, dialog.share-out {
   width: 40rem;
   max-width: calc(100vw - 1rem);
   text-align: start;

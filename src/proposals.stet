@@ -95,7 +95,8 @@ export mutation propose(
 
   seen.check_unchanged(found, message: "The cuts have changed. Check them, and propose again.")
 
-  (proposal, replaced) = (Proposal { id: tx.new_id(), cuts: found }, db.proposals.get(season_id)?.id)
+  (proposal, replaced) =
+    (Proposal { id: tx.new_id(), cuts: found }, db.proposals.get(season_id)?.id)
   if proposal.id == replaced { panic("an id is never given twice") }
   proposal_mail.queue(db, edit tx, season_id, proposal)
   db.proposals.put(season_id, proposal)

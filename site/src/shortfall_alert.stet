@@ -4,7 +4,7 @@ import ../../share/plan { Plan, PlannedShipment }
 import ../../share/stock
 import ../../share/words
 
-pub view ShortfallAlert(plan: Plan, buttons: view(PlannedShipment)) {
+pub view ShortfallAlert(plan: Plan, buttons: view(PlannedShipment), offer: view()) {
   short = plan.shortfall() else return
 
   <div class="shortfall" role="status">
@@ -15,6 +15,7 @@ pub view ShortfallAlert(plan: Plan, buttons: view(PlannedShipment)) {
       }
       "Nothing has been trimmed. Managers will need to {remedy(plan, short.affected)}."
     </p>
+    offer()
     for week in 0..plan.weeks() {
       affected = short.affected.filter(shipment => shipment.week == week)
       if affected.is_empty() { continue }

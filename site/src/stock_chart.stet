@@ -82,7 +82,12 @@ view Bar(axis: Scale, supply: Supply, week: Int) {
   (on_hand, free) = (supply.stock[week], stock.free(supply.stock, week))
 
   if free > 0 {
-    <Segment class={if week < supply.this_week { "fill-ended" } else { "fill-free" }} axis={axis} from={0} to={free}/>
+    <Segment
+      class={if week < supply.this_week { "fill-ended" } else { "fill-free" }}
+      axis={axis}
+      from={0}
+      to={free}
+    />
   }
   if on_hand > free {
     <Segment class="fill-held" axis={axis} from={free} to={on_hand}/>

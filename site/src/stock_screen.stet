@@ -2,10 +2,13 @@
 import ../../share/plan { Plan }
 import ../../share/stock
 import ../../share/supply { Supply }
+import ../../src/account
 import ../../src/plans
+import ../../src/proposals
 import ./edit_shipment { ChangeButton, ShipmentEditor }
 import ./sailings_strip { SailingsStrip }
 import ./season_layout { SeasonLayout }
+import ./share_out { ShareOutButton }
 import ./shortfall_alert { ShortfallAlert }
 import ./stock_chart { Legend, StockChart }
 import ./week_panel { WeekPanel }
@@ -14,12 +17,19 @@ import ./week_table { WeekTable }
 // `week` is the number of the week that's picked on the chart.
 view StockScreen(id: Text, edit week: Int? = none) at "/seasons/{id}" in SeasonLayout {
   live plan = await Server.plans.get(id)
+  live proposal = await Server.proposals.get(id)
+  live is_planner = await Server.account.is_planner()
   live picked = (@week else (@plan.supply.this_week + 1)).clamp(1, @plan.weeks()) - 1
   var editing_id: Text? = none
 
   <ShortfallAlert plan={@plan}>
     view buttons(shipment) {
       <ChangeButton plan={@plan} shipment={shipment} id={edit @editing_id}/>
+    }
+    view offer() {
+      if @is_planner {
+        <ShareOutButton plan={@plan} replaces={@proposal is not none}/>
+      }
     }
   </ShortfallAlert>
   <Figures plan={@plan}/>

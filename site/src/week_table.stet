@@ -45,7 +45,9 @@ pub view WeekTable(plan: Plan) {
         "packed" => <Amount trays={row.packed}/>
         "loaded" => <Amount trays={row.loaded}/>
         "stock" => <Amount trays={row.stock}/>
-        "free" => <strong class={if has_ended { "muted" } else { "free-trays" }}><Amount trays={row.free}/></strong>
+        "free" => <strong class={if has_ended { "muted" } else { "free-trays" }}>
+          <Amount trays={row.free}/>
+        </strong>
         else => "{row.number}"
       }
     }

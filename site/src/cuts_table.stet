@@ -1,0 +1,54 @@
+// Each shipment's cut, in a preview or a proposal.
+import fields
+import time { Date }
+import extra/data_table { column }
+import ../../share/cuts { Cut }
+import ../../share/plan { Plan }
+import ../../share/words
+
+// A shipment that has been cancelled has no market or arrival.
+data CutRow { id: Text, market: Text?, week: Int, arrives: Date?, trays: Int, off: Int, left: Int }
+
+CutRow is fields.Fields
+
+fn rows(plan: Plan, asked: [Cut]) -> List<CutRow> {
+  shipments = Map.of(plan.shipments, it => (it.id, (it.market, it.due())))
+  asked.map(cut => CutRow {
+    id: cut.shipment_id,
+    market: shipments.get(cut.shipment_id)?.0,
+    week: cut.week + 1,
+    arrives: shipments.get(cut.shipment_id)?.1,
+    trays: cut.trays,
+    off: cut.off,
+    left: cut.left(),
+  })
+}
+
+pub view CutsTable(plan: Plan, asked: List<Cut>, label: Str, names_markets: Bool = false) {
+  live columns = [
+    column("market", "Market", sortable: false),
+    column("week", "Week", sortable: false),
+    column("arrives", "Arrives", sortable: false),
+    column("trays", "Trays", sortable: false),
+    column("off", "Cut", sortable: false),
+    column("left", "Left", sortable: false),
+  ].filter(it => names_markets or it.field != "market")
+  live table = data_table.table(rows(plan, asked), row => row.id, @columns)
+
+  <data_table.Table table={@table} label={label} cards={false} class="cuts">
+    view cell(row, field) {
+      match field {
+        "arrives" => "{row.arrives.map(day => words.day(day)) else ""}"
+        "trays" => "{row.trays.with_commas()}"
+        "off" => <strong>"{row.off.with_commas()}"</strong>
+        "left" => if row.left == 0 {
+          <span class="badge danger">"Cancelled"</span>
+        } else {
+          "{row.left.with_commas()}"
+        }
+        else => "{@table.cell_text(row, field)}"
+      }
+    }
+  </data_table.Table>
+  if @table.page_count > 1 { <data_table.Footer table={@table}/> }
+}

@@ -1,0 +1,103 @@
+// The planner previews and proposes cuts, through the page.
+import test_tabs { BrowserTab, css }
+import server/scenarios { becomes_true }
+import ./answers { accepting }
+import ./board { Board, april, march, set_up }
+import ./main { play }
+import ./proposals { asked, current, put_forward, resize_spain, short_season }
+
+with scenarios
+
+pub fn open_preview(board: Board) -> BrowserTab {
+  tab = board.pat.open_tab("/seasons/{board.gold}")
+  tab.click("Share out the shortfall")
+  tab
+}
+
+fn cells(tab: BrowserTab, position: Int) -> List<Text> {
+  tab.texts(css("dialog .cuts tbody td:nth-child({position})"))
+}
+
+fn totals(tab: BrowserTab) -> List<Text> { tab.texts(css(".market-totals li > span")) }
+
+test "the planner previews each cut, each market's total and the chart, and proposes them"
+    with test_tabs {
+  play(() => {
+    board = short_season()
+    expect not board.ann.open_tab("/seasons/{board.gold}").is_visible("Share out the shortfall")
+    tab = open_preview(board)
+    expect tab.texts(css(".market-totals strong")) == ["Japan", "Spain"]
+    expect totals(tab) == ["120 trays off", "80 trays off"]
+    expect [1, 2, 3, 4, 5, 6].map(position => cells(tab, position)) == [
+      ["Japan", "Spain", "Japan"],
+      ["1", "2", "3"],
+      ["17 Mar", "10 Apr", "31 Mar"],
+      ["300", "400", "300"],
+      ["60", "80", "60"],
+      ["240", "320", "240"],
+    ]
+    stocks = [1, 2, 3, 4, 5, 6].map(it => tab.name_of(css("dialog .week-bar:nth-child({it})")))
+    expect stocks.map(it => it.words().list()[4].to_int() else never) == [560, 240, 0, 0, 300, 300]
+
+    tab.click("Propose these cuts")
+    expect tab.count(css("dialog.share-out")) == 0
+    expect asked(board) == [("Japan", 1, 60), ("Japan", 3, 60), ("Spain", 2, 80)]
+  })
+}
+
+test "the preview follows which markets are spared, and names a week that can't be covered"
+    with test_tabs {
+  play(() => {
+    board = short_season()
+    board.ann.send(accepting(board, board.japan, put_forward(board)))
+    tab = open_preview(board)
+    expect tab.has_text(css("dialog.share-out"), "This replaces the current proposal")
+    expect cells(tab, 5) == ["22", "37", "21"]
+    tab.click("Spare Japan")
+    expect cells(tab, 5) == ["80"] and totals(tab) == ["no trays off", "80 trays off"]
+    tab.click("Spare Spain")
+    expect tab.has_text(css("dialog .alert"), "too little left to cut to cover week 3 (15 Mar).")
+    expect tab.is_disabled("Propose these cuts") and cells(tab, 5).is_empty()
+    tab.click("Spare Japan")
+    expect cells(tab, 5) == ["40", "40"]
+    tab.click("Propose these cuts")
+    expect asked(board) == [("Japan", 1, 40), ("Japan", 3, 40)]
+  })
+}
+
+test "a preview whose figures change while it's open has to be proposed again" with test_tabs {
+  has_refreshed = each(false, true)
+  play(() => {
+    board = short_season()
+    tab = open_preview(board)
+    if not has_refreshed { tab.set_network(:offline) }
+    resize_spain(board, 250)
+    if has_refreshed {
+      expect becomes_true(15s, () => cells(tab, 5) == ["18", "15", "17"])
+    }
+
+    tab.set_network(:ok)
+    tab.click("Propose these cuts")
+    expect current(board) is none
+    expect becomes_true(15s, () => cells(tab, 5) == ["18", "15", "17"])
+    tab.click("Propose these cuts")
+    expect asked(board) == [("Japan", 1, 18), ("Japan", 3, 17), ("Spain", 2, 15)]
+  })
+}
+
+// Japan loads 1 tray in week 1 and 100 in week 3, and Spain 100 in week 2. There are only 101.
+pub fn one_tiny_shipment() -> Board {
+  board = set_up()
+  board.estimate([201, 0, 0, 0, 0, 0])
+  _ = (board.ship_to_japan(march(17), 1), board.ship_to_japan(march(31), 100))
+  _ = board.ship_to_spain(april(10), 100)
+  board.estimate([101, 0, 0, 0, 0, 0])
+  board
+}
+
+test "a cut of every tray is previewed as a cancellation" with test_tabs {
+  play(() => {
+    tab = open_preview(one_tiny_shipment())
+    expect cells(tab, 5) == ["1", "50", "49"] and cells(tab, 6) == ["Cancelled", "50", "51"]
+  })
+}
