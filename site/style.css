@@ -124,6 +124,14 @@ td .badge { margin-inline: 0 }
 .shortfall > button { justify-self: start }
 
 /* Sharing out a shortfall */
+.season-nav + .proposal { padding-block-start: 0; border: 0 }
+.asks {
+  display: grid;
+  grid-template-columns: repeat(auto-fill, minmax(min(24rem, 100%), 1fr));
+  align-items: start;
+  gap: 1rem;
+}
+.ask .why { margin: 0; overflow-wrap: anywhere }
 .market-totals li > div { flex: 1 }
 .market-totals label { flex: none }
 

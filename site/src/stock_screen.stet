@@ -6,6 +6,7 @@ import ../../src/account
 import ../../src/plans
 import ../../src/proposals
 import ./edit_shipment { ChangeButton, ShipmentEditor }
+import ./proposal_panel { ProposalPanel }
 import ./sailings_strip { SailingsStrip }
 import ./season_layout { SeasonLayout }
 import ./share_out { ShareOutButton }
@@ -22,6 +23,9 @@ view StockScreen(id: Text, edit week: Int? = none) at "/seasons/{id}" in SeasonL
   live picked = (@week else (@plan.supply.this_week + 1)).clamp(1, @plan.weeks()) - 1
   var editing_id: Text? = none
 
+  if @proposal is some(proposal) {
+    <ProposalPanel plan={@plan} proposal={proposal} is_planner={@is_planner}/>
+  }
   <ShortfallAlert plan={@plan}>
     view buttons(shipment) {
       <ChangeButton plan={@plan} shipment={shipment} id={edit @editing_id}/>

@@ -1,0 +1,161 @@
+// Everyone reads a proposal, and managers answer it, through the page.
+import test_tabs { BrowserTab, css }
+import server/scenarios { TestClient, becomes_true, wait }
+import ./answers { accepting, sizes }
+import ./board { Board, april, march, set_up }
+import ./main { play }
+import ./proposals { current, put_forward, resize_spain, short_season }
+import ./proposing { one_tiny_shipment }
+import ./shipments { cancelling }
+import ./history
+
+with scenarios
+
+fn open(board: Board, reader: TestClient) -> BrowserTab { reader.open_tab("/seasons/{board.gold}") }
+fn standings(tab: BrowserTab) -> List<Text> { tab.texts(css(".ask > .row > .badge")) }
+fn outlook(tab: BrowserTab) -> Text { tab.texts(css(".outlook")).join("") }
+fn offers(tab: BrowserTab) -> List<Text> { tab.texts(css(".proposal button")) }
+
+fn cells(tab: BrowserTab, position: Int) -> List<Text> {
+  tab.texts(css(".ask tbody td:nth-child({position})"))
+}
+
+fn accept(tab: BrowserTab, market: Str) {
+  tab.click("Accept {market}'s cuts")
+  tab.click("Make the cuts")
+}
+
+test "everyone sees each market's cuts, and the proposal goes once both have accepted"
+    with test_tabs {
+  play(() => {
+    board = short_season()
+    _ = put_forward(board)
+    (planner, ann, bo) = (open(board, board.pat), open(board, board.ann), open(board, board.bo))
+    for tab in [planner, ann, bo] {
+      expect tab.texts(css(".ask h3")) == ["Japan, 120 trays off", "Spain, 80 trays off"]
+      expect [1, 2, 3, 4, 5].map(position => cells(tab, position)) == [
+        ["1", "3", "2"],
+        ["17 Mar", "31 Mar", "10 Apr"],
+        ["300", "300", "400"],
+        ["60", "60", "80"],
+        ["240", "240", "320"],
+      ]
+      expect standings(tab) == ["Waiting", "Waiting"]
+      expect outlook(tab) == "If every waiting market accepted, no week would be short."
+    }
+
+    expect offers(planner) == ["Withdraw"] and offers(ann) == ["Accept", "Decline"]
+    accept(ann, "Japan")
+    expect standings(ann) == ["Accepted", "Waiting"] and offers(ann).is_empty()
+    expect becomes_true(15s, () => standings(bo) == ["Accepted", "Waiting"])
+    accept(bo, "Spain")
+    expect bo.is_visible("The cuts have been made.") and sizes(board) == [240, 320, 240, 200]
+    expect becomes_true(15s, () => planner.count(css(".proposal, .shortfall")) == 0)
+  })
+}
+
+test "everyone sees why a market declined, until the planner withdraws the proposal"
+    with test_tabs {
+  play(() => {
+    board = short_season()
+    board.ann.send(accepting(board, board.japan, put_forward(board)))
+    bo = open(board, board.bo)
+    bo.click("Decline Spain's cuts")
+    bo.type("Reason, if you like", "ā".repeat(201))
+    bo.click("Decline the cuts")
+    expect bo.is_visible("Keep the reason to 200 characters.")
+    bo.type("Reason, if you like", "Fixed contract")
+    bo.click("Decline the cuts")
+    expect offers(bo).is_empty()
+
+    planner = open(board, board.pat)
+    for tab in [planner, open(board, board.ann), bo] {
+      expect standings(tab) == ["Accepted", "Declined"]
+      expect tab.texts(css(".why")) == ["“Fixed contract”"]
+      expect outlook(tab) == "No market is waiting, so the season would still be 80 trays short."
+    }
+
+    planner.click("Withdraw")
+    planner.click("Withdraw it")
+    expect planner.count(css(".proposal")) == 0 and current(board) is none
+  })
+}
+
+test "a market that's out of date is told why, and can only decline" with test_tabs {
+  play(() => {
+    board = short_season()
+    _ = put_forward(board)
+    resize_spain(board, 390)
+    tab = open(board, board.ann)
+    expect standings(tab) == ["Waiting", "Out of date"]
+    expect outlook(tab)
+      == "If every waiting market accepted, the season would still be 70 trays short."
+    resize_spain(board, 250)
+    expect becomes_true(15s, () => standings(tab) == ["Out of date", "Out of date"])
+    expect tab.texts(css(".why")) == [
+      "It would take 120 trays, and lower the season's worst shortage by 50 trays.",
+      "The shipment of 400 trays in week 2 (8 Mar) has been changed.",
+    ]
+    expect offers(tab) == ["Decline"]
+    tab.click("Decline Japan's cuts")
+    tab.click("Decline the cuts")
+    expect standings(tab) == ["Declined", "Out of date"] and tab.count(css(".why")) == 1
+  })
+}
+
+test "the page says when the waiting markets can't all accept" with test_tabs {
+  play(() => {
+    board = set_up()
+    _ = (board.ship_to_japan(march(17), 900), board.ship_to_spain(april(3), 90))
+    _ = board.ship_to_japan(march(18), 2)
+    board.estimate([892, 0, 0, 0, 0, 0])
+    _ = put_forward(board)
+    unasked = copy board.plan().shipments[2]
+    board.ann.send(cancelling(unasked.id, unasked.booking))
+    tab = open(board, board.bo)
+    expect standings(tab) == ["Waiting", "Waiting"]
+    expect outlook(tab).ends_with("add up to too much, so they can't all accept.")
+    accept(tab, "Spain")
+    expect standings(tab) == ["Out of date", "Accepted"]
+  })
+}
+
+test "a proposal that's replaced while a manager is deciding isn't accepted" with test_tabs {
+  has_refreshed = each(false, true)
+  play(() => {
+    board = short_season()
+    _ = put_forward(board)
+    tab = open(board, board.ann)
+    tab.click("Accept Japan's cuts")
+    if not has_refreshed { tab.set_network(:offline) }
+    _ = put_forward(board, [board.spain])
+    if has_refreshed {
+      expect becomes_true(15s, () => cells(tab, 4) == ["100", "100"])
+    }
+
+    tab.set_network(:ok)
+    tab.click("Make the cuts")
+    wait(15s)
+    expect sizes(board) == [300, 400, 300, 200] and cells(tab, 4) == ["100", "100"]
+    accept(tab, "Japan")
+    expect sizes(board) == [200, 400, 200, 200]
+  })
+}
+
+test "a manager is shown that a shipment would be cancelled, and a lost reply cuts nothing twice"
+    with test_tabs {
+  play(() => {
+    board = one_tiny_shipment()
+    _ = put_forward(board)
+    tab = open(board, board.ann)
+    expect cells(tab, 5) == ["Cancelled", "51", "50"]
+    tab.click("Accept Japan's cuts")
+    expect tab.is_visible("This cancels 1 shipment.")
+    tab.set_network(:lost_reply(1))
+    tab.click("Make the cuts")
+    expect becomes_true(30s, () => tab.is_visible("The cuts have been made."))
+    expect sizes(board) == [100, 51]
+    expect board.bo.send(Server.history.list(none)).items[1].text
+      == "cancelled Japan's 1 tray (loading in week 1, arriving 17 Mar)."
+  })
+}
