@@ -121,7 +121,7 @@ td .badge { margin-inline: 0 }
 }
 .short-week small { display: block }
 
-.shortfall > button { justify-self: start }
+.shortfall > button { justify-self: start; border: 1px solid var(--input); background: var(--card) }
 
 /* Sharing out a shortfall */
 .season-nav + .proposal { padding-block-start: 0; border: 0 }
@@ -131,9 +131,24 @@ td .badge { margin-inline: 0 }
   align-items: start;
   gap: 1rem;
 }
+.ask.mine { order: -1 }
 .ask .why { margin: 0; overflow-wrap: anywhere }
 .market-totals li > div { flex: 1 }
 .market-totals label { flex: none }
+.share-out form > footer {
+  position: sticky;
+  bottom: -1.5rem;
+  z-index: 2;
+  margin-block-end: -1.5rem;
+  padding-block: 0.75rem;
+  background: var(--card);
+}
+
+/* A phone has no room for a cut's arrival, or in a preview for its shipment's old size. */
+@media (width < 40rem) {
+  .cuts :is(th, td):nth-last-child(4), .share-out .cuts :is(th, td):nth-last-child(3) { display: none }
+  .cuts :is(th, td) { padding-inline: 0.25rem }
+}
 
 /* A shipment's dialog */
 dialog.booking, dialog.share-out {

@@ -148,7 +148,7 @@ test "a manager is shown that a shipment would be cancelled, and a lost reply cu
     board = one_tiny_shipment()
     _ = put_forward(board)
     tab = open(board, board.ann)
-    expect cells(tab, 5) == ["Cancelled", "51", "50"]
+    expect cells(tab, 5) == ["Cancels it", "51", "50"]
     tab.click("Accept Japan's cuts")
     expect tab.is_visible("This cancels 1 shipment.")
     tab.set_network(:lost_reply(1))

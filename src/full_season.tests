@@ -72,3 +72,19 @@ test "a full season fits on a phone" with scenarios, test_tabs {
     }
   })
 }
+
+test "no cut is out of sight on a phone, in a preview or a proposal" with scenarios, test_tabs {
+  play(() => {
+    board = set_up()
+    board.estimate(board.plan().packing.map(it => Packed(it * 70 / 100)))
+    tab = board.pat.open_tab("/seasons/{board.gold}")
+    tab.resize(360, 740)
+    tab.click("Share out the shortfall")
+    expect tab.bounding_box(css(".cuts table")).width <= tab.bounding_box(css("dialog form")).width
+    tab.click("Propose these cuts")
+    (cards, tables) =
+      (tab.bounding_boxes(css(".ask > .row")), tab.bounding_boxes(css(".ask table")))
+    expect tables.size == 4 and tables.all(it => it.width <= cards[0].width)
+    expect not tab.overflows_horizontally(css("html"))
+  })
+}

@@ -98,6 +98,18 @@ pub fn one_tiny_shipment() -> Board {
 test "a cut of every tray is previewed as a cancellation" with test_tabs {
   play(() => {
     tab = open_preview(one_tiny_shipment())
-    expect cells(tab, 5) == ["1", "50", "49"] and cells(tab, 6) == ["Cancelled", "50", "51"]
+    expect cells(tab, 5) == ["1", "50", "49"] and cells(tab, 6) == ["Cancels it", "50", "51"]
+  })
+}
+
+test "turning the page of a long preview proposes nothing" with test_tabs {
+  play(() => {
+    board = set_up()
+    for _ in 0..26 { _ = board.ship_to_japan(march(17), 10) }
+    board.estimate([233, 0, 0, 0, 0, 0])
+    tab = open_preview(board)
+    expect cells(tab, 5) == List.filled(1, Text("2")) + List.filled(24, Text("1"))
+    tab.click("Next page")
+    expect cells(tab, 5) == ["1"] and current(board) is none
   })
 }

@@ -42,7 +42,7 @@ pub view CutsTable(plan: Plan, asked: List<Cut>, label: Str, names_markets: Bool
         "trays" => "{row.trays.with_commas()}"
         "off" => <strong>"{row.off.with_commas()}"</strong>
         "left" => if row.left == 0 {
-          <span class="badge danger">"Cancelled"</span>
+          <span class="badge danger">"Cancels it"</span>
         } else {
           "{row.left.with_commas()}"
         }

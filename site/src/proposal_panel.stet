@@ -76,7 +76,7 @@ view AskCard(plan: Plan, proposal_id: Text, ask: Ask) {
     toasts.show("The cuts have been made.", kind: :success)
   }
 
-  <article class="card stack ask">
+  <article class="card stack ask" class.mine={ask.is_mine}>
     <div class="row">
       <hgroup>
         <h3>"{ask.market}, {@amount} off"</h3>

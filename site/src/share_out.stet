@@ -12,16 +12,7 @@ import ./cuts_table { CutsTable }
 import ./stock_chart { Legend, StockChart }
 
 // `replaces` says that the season already has a proposal.
-pub view ShareOutButton(plan: Plan, replaces: Bool) {
-  var is_open = false
-
-  <button on.click={@is_open = true}>"Share out the shortfall"</button>
-  if @is_open {
-    <ShareOutDialog plan={plan} replaces={replaces} on.close={@is_open = false}/>
-  }
-}
-
-view ShareOutDialog(plan: Plan, replaces: Bool, on.close) {
+pub view ShareOutDialog(plan: Plan, replaces: Bool, on.close) {
   var spared: List<Text> = []
   live outcome = sharing.share_out(plan, @spared)
   live found: List<Cut> = if @outcome is :shared(shared) { shared } else { [] }
@@ -77,6 +68,8 @@ view ShareOutDialog(plan: Plan, replaces: Bool, on.close) {
         <p class="alert danger" role="status">
           {sharing.explain_uncovered(plan.supply.calendar, week)}
         </p>
+      } else if @found.is_empty() {
+        <p class="alert success" role="status">"No week is short any more."</p>
       } else {
         <div class="chart compact">
           <p>"The stock if every market accepts."</p>

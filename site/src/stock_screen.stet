@@ -9,7 +9,7 @@ import ./edit_shipment { ChangeButton, ShipmentEditor }
 import ./proposal_panel { ProposalPanel }
 import ./sailings_strip { SailingsStrip }
 import ./season_layout { SeasonLayout }
-import ./share_out { ShareOutButton }
+import ./share_out { ShareOutDialog }
 import ./shortfall_alert { ShortfallAlert }
 import ./stock_chart { Legend, StockChart }
 import ./week_panel { WeekPanel }
@@ -22,6 +22,7 @@ view StockScreen(id: Text, edit week: Int? = none) at "/seasons/{id}" in SeasonL
   live is_planner = await Server.account.is_planner()
   live picked = (@week else (@plan.supply.this_week + 1)).clamp(1, @plan.weeks()) - 1
   var editing_id: Text? = none
+  var is_sharing_out = false
 
   if @proposal is some(proposal) {
     <ProposalPanel plan={@plan} proposal={proposal} is_planner={@is_planner}/>
@@ -32,7 +33,7 @@ view StockScreen(id: Text, edit week: Int? = none) at "/seasons/{id}" in SeasonL
     }
     view offer() {
       if @is_planner {
-        <ShareOutButton plan={@plan} replaces={@proposal is not none}/>
+        <button on.click={@is_sharing_out = true}>"Share out the shortfall"</button>
       }
     }
   </ShortfallAlert>
@@ -50,6 +51,13 @@ view StockScreen(id: Text, edit week: Int? = none) at "/seasons/{id}" in SeasonL
     <WeekTable plan={@plan}/>
   </section>
   <ShipmentEditor plan={@plan} id={edit @editing_id}/>
+  if @is_sharing_out {
+    <ShareOutDialog
+      plan={@plan}
+      replaces={@proposal is not none}
+      on.close={@is_sharing_out = false}
+    />
+  }
 }
 
 view Figures(plan: Plan) {
