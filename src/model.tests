@@ -1,15 +1,18 @@
 // Plays generated weeks of work against the server, and against a plain model that hands out each
 // tray from a list. The model shares no arithmetic with the app.
-import calls { Edit }
+import calls { Edit, Seen }
 import tasks
-import server/scenarios { kill, move_clock, start }
+import server/scenarios { TestClient, kill, move_clock, start }
 import ../share/booking { Booking, ShipmentDetails }
 import ../share/calendar { days_after }
 import ../share/plan { Packed, Plan, Status, by_week }
+import ../share/sharing
+import ./answers { accepting, declining }
 import ./board { Board, march, set_up, to_japan }
 import ./estimates
 import ./main { play }
 import ./plans
+import ./proposals { current, put_forward }
 import ./seasons
 import ./shipments { cancelling, changing }
 
@@ -24,17 +27,35 @@ data Order { week: Week, weekday: Weekday = 3, trays: Amount }
 
 // The u8 picks one of the market's sailings.
 type Work = book(Order) | rebook(u8, Order) | resize(u8, Amount) | cancel(u8)
-type Step = japan(Work) | spain(Work) | estimate(Week, Amount) | slow_japan | next_week | restart
+
+type Step =
+  | japan(Work)
+  | spain(Work)
+  | estimate(Week, Amount)
+  | slow_japan
+  | next_week
+  | restart
+  | share(Sharing)
+
+// `propose` has the market to spare.
+type Sharing = propose(Market?) | accept(Market) | decline(Market) | withdraw
 
 data Sailing { id: Text, market: Market, order: Order, days: Int }
 
 type Answer = saved | too_many | week_ended | sailed | at_sea
+
+type Stance = waiting | accepted | declined | out_of_date
+
+// `asked` has each sailing as it was, and what's to come off it. sharing.tests checks those
+// amounts.
+data Proposed { id: Text, asked: List<(Sailing, Int)>, answers: Map<Market, Stance> = Map() }
 
 data Model {
   packing: List<Packed>,
   sailings: List<Sailing> = [],
   this_week: Int = 0,
   days_to_japan: Int = 14,
+  proposed: Proposed? = none,
 }
 
 // Returns how many of the trays that are ordered up to this week can't be found.
@@ -148,7 +169,46 @@ fn Model.answer(edit self, request: Request, id: Str) -> Answer {
 
   if not next.is_no_worse_than(self) { return :too_many }
   self = next
+  if @worst() == 0 { @proposed = none }
   :saved
+}
+
+fn Model.worst(self) -> Int { weeks.map(week => @unfilled(week)).max() else never }
+
+fn Model.asked_of(self, market: Market) -> List<(Sailing, Int)> {
+  (@proposed?.asked else []).filter(it => it.0.market == market)
+}
+
+fn Model.after_cuts(self, asked: [(Sailing, Int)]) -> Model {
+  var next = copy self
+  for (was, off) in asked {
+    at = next.sailings.find_where(it => it.id == was.id) else never
+    if off == was.order.trays {
+      _ = next.sailings.remove(at)
+    } else {
+      next.sailings[at].order.trays -= off
+    }
+  }
+
+  next
+}
+
+// Returns none if the market isn't asked.
+fn Model.stance(self, market: Market) -> Stance? {
+  asked = @asked_of(market)
+  if asked.is_empty() { return none }
+  if (try @proposed).answers.get(market) is some(given) { return given }
+  for (was, _) in asked {
+    order = @sailings.first_where(it => it.id == was.id)?.order else return :out_of_date
+    if order.week != was.order.week or order.trays != was.order.trays { return :out_of_date }
+  }
+
+  next = @after_cuts(asked)
+  for week in 0..@this_week {
+    if @ordered_in(week) - next.ordered_in(week) > @left_behind(week) { return :out_of_date }
+  }
+
+  if @worst() - next.worst() < asked.sum(it => it.1) { :out_of_date } else { :waiting }
 }
 
 fn Sailing.booking(self) -> Booking {
@@ -183,11 +243,68 @@ fn work_alone(board: Board, edit model: Model, market: Market, work: Work) {
   expect answer == expected
 }
 
+fn Market.at(self, board: Board) -> (TestClient, Text) {
+  if self is :japan { (board.ann, board.japan) } else { (board.bo, board.spain) }
+}
+
+fn share(board: Board, edit model: Model, step: Sharing) {
+  seen = Seen.of(Text(model.proposed?.id else ""))
+  match step {
+    :propose(spare) => {
+      spared = Market.all.filter(it => it == spare).map(it => it.at(board).1)
+      :shared(found) = sharing.share_out(board.plan(), spared) else return
+      if model.worst() == 0 { return }
+      asked = found.map(cut => {
+        (model.sailings.first_where(it => it.id == cut.shipment_id) else never, Int(cut.off))
+      })
+
+      model.proposed = Proposed { id: put_forward(board, spared).value, asked }
+    }
+    :accept(market) => {
+      (manager, market_id) = market.at(board)
+      is_saved = manager.post_call(accepting(board, market_id, seen)).status() == 200
+      expect is_saved == (model.stance(market) is some(:waiting))
+      if not is_saved { return }
+      model = model.after_cuts(model.asked_of(market))
+      if edit model.proposed is some(proposed) { proposed.answers[market] = :accepted }
+      if model.worst() == 0 { model.proposed = none }
+    }
+    :decline(market) => {
+      (manager, market_id) = market.at(board)
+      is_saved = manager.post_call(declining(board, market_id, seen)).status() == 200
+      expect is_saved == (model.stance(market) is some(:waiting | :out_of_date))
+      if is_saved and edit model.proposed is some(proposed) { proposed.answers[market] = :declined }
+    }
+    :withdraw => {
+      reply = board.pat.post_call(Server.proposals.withdraw(board.gold, seen))
+      expect (reply.status() == 200) == (model.proposed is not none)
+      model.proposed = none
+    }
+  }
+}
+
+fn compare_proposals(board: Board, model: Model) {
+  shown = current(board)
+  expect shown?.id == model.proposed?.id
+  proposal = shown else return
+  stances = proposal.asks.map(it => match it.standing {
+    :waiting => Stance.waiting
+    :accepted => :accepted
+    :declined(_) => :declined
+    :out_of_date(_) => :out_of_date
+  })
+
+  expect stances == Market.all.filter_map(it => model.stance(it))
+  waiting = Market.all.filter(it => model.stance(it) is some(:waiting))
+  expect proposal.left_short == model.after_cuts(waiting.flat_map(it => model.asked_of(it))).worst()
+}
+
 fn take_step(board: Board, edit model: Model, step: Step) {
   match step {
     :japan(work) => work_alone(board, edit model, :japan, work)
     :spain(work) => work_alone(board, edit model, :spain, work)
     :estimate(week, trays) => {
+      if model.packing[week] != trays - 1 { model.proposed = none }
       model.packing[week] = trays - 1
       preview = board.plan().repacked(model.packing)
       board.estimate(model.packing)
@@ -206,6 +323,7 @@ fn take_step(board: Board, edit model: Model, step: Step) {
       kill()
       start([])
     }
+    :share(sharing_step) => share(board, edit model, sharing_step)
   }
 }
 
@@ -229,6 +347,8 @@ fn compare(board: Board, model: Model) {
     is_retimed = sailing.market is :japan and model.status(sailing) is not :sailed
     expect shown.days_now == if is_retimed { model.days_to_japan } else { sailing.days }
   }
+
+  compare_proposals(board, model)
 }
 
 // Most of the crop goes first, so that a lower estimate often leaves the season short.
@@ -307,6 +427,46 @@ test "the server agrees with the model however short two past weeks are" (
   })
 
   play(() => { _ = play_steps(set_up(), falls + steps) })
+}
+
+// The first four weeks load 18 trays, and now pack at most 16.
+fn falling_short(packed: (Amount, Amount), weeks_ended: Int, spare: Market?) -> List<Step> {
+  List.filled(weeks_ended, Step.next_week)
+    + [:estimate(0, packed.0), :estimate(1, packed.1), :estimate(2, 1), :share(:propose(spare))]
+}
+
+type WeeksEnded = Int where 0 <= it <= 4
+
+test "the server agrees with the model whatever follows a proposal" (
+  packed: (Amount, Amount),
+  weeks_ended: WeeksEnded,
+  steps: List<Step>,
+) with scenarios {
+  set_time_limit(5m)
+  answering: List<Step> = [:share(:accept(:spain)), :share(:accept(:japan))]
+  play(() => {
+    _ = play_steps(set_up(), falling_short(packed, weeks_ended, none) + steps + answering)
+  })
+}
+
+test "if every market accepts, in either order, the season gives up just its worst shortage" (
+  packed: (Amount, Amount),
+  weeks_ended: WeeksEnded,
+  is_spain_first: Bool,
+) with scenarios {
+  set_time_limit(5m)
+  play(() => {
+    board = set_up()
+    before = play_steps(board, falling_short(packed, weeks_ended, none))
+    var model = copy before
+    for market in if is_spain_first { [Market.spain, :japan] } else { [Market.japan, :spain] } {
+      take_step(board, edit model, :share(:accept(market)))
+      compare(board, model)
+    }
+
+    expect model.worst() == 0 and current(board) is none
+    expect before.ordered_ahead_of(6) - model.ordered_ahead_of(6) == before.worst()
+  })
 }
 
 test "two managers and the planner who act at once get what they would in some order" (
