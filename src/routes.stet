@@ -33,10 +33,12 @@ pub fn add(edit router: backend.Router) {
   markets.add_routes(edit router)
   people.add_routes(edit router)
   plans.add_routes(edit router)
-  proposals.add_routes(edit router)
   reset.add_routes(edit router)
   seasons.add_routes(edit router)
   shipments.add_routes(edit router)
+
+  // A proposal comes with every cut that was previewed, and the usual limit holds only 14,000.
+  router.with(http.Options { max_body: 32_000_000 }, group => proposals.add_routes(edit group))
   backend.add_sign_out(edit router, database)
   router.background(() => account_mail.send_links(database))
   router.background(() => warnings.send_queued())
