@@ -1,5 +1,6 @@
 // What a proposal asks of a shipment, and what a list of such cuts would do to the stock.
 import ./booking { Trays }
+import ./settling { all_off, off_by, off_in }
 import ./stock
 import ./supply { Supply }
 import ./words
@@ -11,7 +12,11 @@ pub data Cut { key shipment_id: Text, market_id: Text, week: Size, trays: Trays,
 pub fn Cut.left(self) -> Int { @trays - @off }
 pub fn Cut.cancels(self) -> Bool { @off == @trays }
 
-pub fn total(cuts: [Cut]) -> Int { cuts.sum(it => it.off) }
+pub fn total(cuts: [Cut]) -> Int {
+  claim result == all_off(cuts)
+
+  cuts.sum(it => it.off)
+}
 
 pub fn of_market(cuts: [Cut], market_id: Str) -> List<Cut> {
   cuts.filter(it => it.market_id == market_id)
@@ -28,16 +33,25 @@ pub fn market_ids(cuts: [Cut]) -> List<Text> {
 }
 
 pub fn taken_off(cuts: [Cut], week: Int) -> Int {
+  claim result == off_in(cuts, week)
+
   cuts.sum(it => if it.week == week { Int(it.off) } else { 0 })
 }
 
 // Returns the trays that the cuts leave in stock at the end of a week.
 pub fn freed_by(cuts: [Cut], week: Int) -> Int {
+  claim result == off_by(cuts, week)
+
   cuts.sum(it => if it.week <= week { Int(it.off) } else { 0 })
 }
 
 // Returns the supply as it would be once the cuts were made.
 pub fn applied(supply: Supply, cuts: [Cut]) -> Supply {
+  claim result.calendar == supply.calendar and result.this_week == supply.this_week
+  claim every week in 0..supply.stock.size {
+    result.stock[week] == supply.stock[week] + off_by(cuts, week)
+  }
+
   left = List.filled_by(supply.stock.size, week => supply.stock[week] + freed_by(cuts, week))
   Supply { ..supply, stock: left }
 }
@@ -51,6 +65,9 @@ pub fn shortage_after(supply: Supply, cuts: [Cut]) -> Int {
 pub type Excess = at_sea(Int) | not_needed
 
 pub fn excess(supply: Supply, cuts: [Cut]) -> Excess? {
+  claim (result is none)
+    == (settling.spares_the_sea(supply, cuts) and settling.is_needed(supply.stock, cuts))
+
   for week in 0..min(supply.this_week, supply.stock.size) {
     if taken_off(cuts, week) > stock.missing(supply.stock, week) { return Excess.at_sea(week) }
   }

@@ -85,7 +85,12 @@ pub fn first_short_week(stock: [Int]) -> Size? {
 }
 
 // Returns how short the shortest week is, or 0 if none is short.
-pub fn worst_shortage(stock: [Int]) -> Int { max(0, -(stock.min() else 0)) }
+pub fn worst_shortage(stock: [Int]) -> Int {
+  claim result >= 0 and every trays in stock { trays + result >= 0 }
+  claim result == 0 or any trays in stock { trays + result == 0 }
+
+  max(0, -(stock.min() else 0))
+}
 
 // Returns the trays by which a week's stock is below both zero and every earlier week's. So a tray
 // that leaves several weeks short is only missing from the first.

@@ -3,6 +3,7 @@
 import calls { Seen }
 import server/private_rows { Private }
 import ../share/booking { Note }
+import ./rules
 import ./state { Market, Proposal, Season, Shipment, State }
 
 pub fn season(db: State, id: Str) -> Season {
@@ -23,6 +24,17 @@ pub fn proposal(db: State, season_id: Str, seen: Seen<Text>) -> Proposal {
 // For an id that comes from a saved shipment, whose market is proved to exist.
 pub fn shipping_market(db: State, id: Str) -> Market {
   db.markets.get(id) else panic("a shipment's market exists")
+}
+
+// For an id that's known to be saved. A rule's proof starts from any rows at all, so this tests
+// what the invariants have already made sure of.
+pub fn sound_shipment(db: State, id: Str) -> Shipment {
+  shipment = db.shipments.get(id) else panic("the shipment exists")
+  if not rules.is_counted_back(db, shipment) or not rules.note_matches(db, id) {
+    panic("a shipment is in its week, and its note belongs to its market")
+  }
+
+  shipment
 }
 
 // No role stands in for being one of a market's managers, not even an admin's.

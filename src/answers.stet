@@ -3,11 +3,13 @@
 import calls { Seen }
 import server/backend { Tx }
 import ../share/cuts { Cut }
+import ../share/settling { off_in }
 import ../share/supply { Supply }
 import ../share/words
 import ./access
+import ./cutting
+import ./entitlements { are_made, can_be_made }
 import ./history
-import ./shipments
 import ./state { Answer, Proposal, Reason, State }
 
 // `seen` has the id of the proposal that the manager was shown.
@@ -25,9 +27,17 @@ export mutation accept(
     fail calls.invalid("{market.name}'s cuts are out of date, so none was made. {why}")
   }
 
+  // So a week that has ended is short if it gives up any trays, and its shipments haven't sailed.
+  prove every cut in asked { off_in(asked, cut.week) > 0 }
+  prove every cut in asked {
+    cut.week >= season.packing.size
+      or not season.is_past(cut.week, tx.now)
+      or db.is_short(season_id, cut.week)
+  }
+
   save(edit db, season_id, proposal, market_id, :accepted)
   history.record(edit db, edit tx, season.name, "accepted {describe(market.name, asked)}.")
-  for cut in asked { shipments.make_cut(edit db, edit tx, cut) }
+  cutting.make_cuts(edit db, edit tx, season_id, asked)
   db.end_needless_proposal(season_id)
 }
 
@@ -65,6 +75,8 @@ fn save(edit db: State, season_id: Str, take proposal: Proposal, market_id: Str,
 
 // Returns none if these cuts can all be made.
 pub fn why_out_of_date(db: State, season_id: Str, supply: Supply, asked: [Cut]) -> Text? {
+  claim (result is none) == can_be_made(db, season_id, supply, asked)
+
   if asked.first_where(it => not db.is_as_asked(season_id, it)) is some(cut) {
     change = if db.shipments.has(cut.shipment_id) { "changed" } else { "cancelled" }
     return "The shipment of {words.trays(cut.trays)} in {words.week(supply.calendar, cut.week)} has been {change}."

@@ -12,6 +12,7 @@ import ./main { play }
 import ./people { invited }
 import ./plans
 import ./proposals { asked, current, put_forward, resize_spain, short_season }
+import ./shipments
 
 with scenarios
 

@@ -1,7 +1,9 @@
-// What a manager is entitled to, for the claims in shipments.stet. It's written from NOTES.md, and
-// on purpose calls none of the code that decides whether a booking fits.
+// What a manager is entitled to, for the claims in shipments.stet and answers.stet. It's written
+// from NOTES.md, and on purpose calls none of the code that decides whether a booking fits.
 import server/private_rows { Private }
 import ../share/booking { Booking, ShipmentDetails }
+import ../share/cuts { Cut }
+import ../share/settling { is_needed, spares_the_sea }
 import ../share/stock { Load, no_load }
 import ../share/supply { Supply }
 import ./state { Shipment, State }
@@ -77,6 +79,43 @@ pub spec fn is_saved(
     and shipment.market_id == market_id
     and shipment.booking == details.booking
     and identical(db.notes.row(id), some(Private(market_id, details.note)))
+}
+
+// Whether each shipment is as it was when it was asked, and the cuts take no tray that's at sea or
+// that the season doesn't need.
+pub spec fn can_be_made(db: State, season_id: Str, supply: Supply, asked: [Cut]) -> Bool {
+  (every cut in asked { is_unchanged(db, season_id, cut) })
+    and spares_the_sea(supply, asked)
+    and is_needed(supply.stock, asked)
+}
+
+pub spec fn is_unchanged(db: State, season_id: Str, cut: Cut) -> Bool {
+  shipment = db.shipments.row(cut.shipment_id) else return false
+  shipment.season_id == season_id
+    and shipment.market_id == cut.market_id
+    and shipment.week == cut.week
+    and shipment.booking.trays == cut.trays
+}
+
+// Whether a shipment has lost just its cut and kept its dates and its note, or has gone with its
+// note if the cut was all of it.
+pub spec fn is_cut(before: State, after: State, cut: Cut) -> Bool {
+  id = cut.shipment_id
+  was = before.shipments.row(id) else return false
+  now = after.shipments.row(id)
+    else return cut.off == was.booking.trays and after.notes.row(id) is none
+  now.booking.trays == was.booking.trays - cut.off
+    and now == (Shipment { ..was, booking: Booking { ..was.booking, trays: now.booking.trays } })
+    and identical(after.notes.row(id), before.notes.row(id))
+}
+
+// Whether all of these cuts have been made, and no other shipment or note has changed.
+pub spec fn are_made(before: State, after: State, asked: [Cut]) -> Bool {
+  (every cut in asked { is_cut(before, after, cut) }) and every id: Text {
+    (any cut in asked { cut.shipment_id == id })
+      or (after.shipments.row(id) == before.shipments.row(id)
+        and identical(after.notes.row(id), before.notes.row(id)))
+  }
 }
 
 // A new shipment is entitled to just the trays that a plan shows as free.

@@ -31,3 +31,11 @@ pub fn record(edit db: State, edit tx: Tx, subject: Str, text: Str) {
 pub fn because(reason: Str) -> Text {
   if reason.is_blank() { "" } else { " (“{reason.trim()}”)" }
 }
+
+// Whether the history has at most gained some lines of this author's.
+pub spec fn only_grew(before: State, after: State, author_id: Str) -> Bool {
+  after.history.size() >= before.history.size() and every id: Text {
+    after.history.row(id) == before.history.row(id)
+      or (before.history.row(id) is none and after.history.row(id)?.author_id == author_id)
+  }
+}

@@ -96,8 +96,35 @@ pub fn outdated_proposals_end(before: State, after: State) -> Bool {
       or now.packing == List.filled_by(now.packing.size, week => was.packing.get(week) else 0)
   })
     and after.loaded.all_changes(before.loaded, ((season_id, _), _, _) => {
-      not after.proposals.has(season_id) or after.has_shortfall(season_id)
+      ended_shortfall = before.has_shortfall(season_id) and not after.has_shortfall(season_id)
+      not (ended_shortfall and after.proposals.has(season_id))
     })
+}
+
+// Whether each week's total has changed by as much as its shipments have.
+pub spec fn totals_follow(before: State, after: State) -> Bool {
+  after.loaded.has_same_origin(before.loaded)
+    and after.shipments.has_same_origin(before.shipments)
+    and every slot: (Text, Int) {
+      after.shipments.sum_change(before.shipments, it => if it.slot() == slot {
+        Int(it.booking.trays)
+      } else {
+        0
+      }) == (after.loaded.row(slot) else 0) - (before.loaded.row(slot) else 0)
+    }
+}
+
+pub fn weeks_add_up(before: State, after: State) -> Bool {
+  claim if totals_follow(before, after) { result }
+
+  after.shipments.totals_match(
+    before.shipments,
+    key: shipment => shipment.slot(),
+    amount: shipment => shipment.booking.trays,
+    totals: after.loaded,
+    totals_before: before.loaded,
+    total: trays => trays,
+  )
 }
 
 pub fn shipments_are_counted_back(before: State, after: State) -> Bool {
@@ -112,7 +139,7 @@ pub fn shipments_are_counted_back(before: State, after: State) -> Bool {
   after.shipments.all_new_values(before.shipments, it => it, it => is_counted_back(after, it))
 }
 
-fn is_counted_back(db: State, shipment: Shipment) -> Bool {
+pub fn is_counted_back(db: State, shipment: Shipment) -> Bool {
   db.seasons.get(shipment.season_id) is some(season)
     and shipment.week == shipment.booking.loading_week(season.calendar())
     and shipment.week < season.packing.size
@@ -141,7 +168,7 @@ pub fn notes_follow_their_shipments(before: State, after: State) -> Bool {
     and after.shipments.all_changes(before.shipments, (id, _, _) => note_matches(after, id))
 }
 
-fn note_matches(db: State, id: Str) -> Bool {
+pub fn note_matches(db: State, id: Str) -> Bool {
   note = db.notes.get(id) else return true
   db.shipments.get(id)?.market_id == note.owner
 }

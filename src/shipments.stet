@@ -4,7 +4,6 @@ import calls { Edit, Seen }
 import server/backend { Tx }
 import server/private_rows { Private }
 import ../share/booking { Booking, Note, ShipmentDetails }
-import ../share/cuts { Cut }
 import ../share/stock { Load, no_load }
 import ../share/words
 import ./access
@@ -106,18 +105,8 @@ export mutation cancel(edit db: State, edit tx: Tx, id: Text, seen: Seen<Shipmen
   db.end_needless_proposal(saved.season_id)
 }
 
-// Makes one of the cuts that a manager has accepted. The shipment keeps its dates and its note.
-pub fn make_cut(edit db: State, edit tx: Tx, cut: Cut) {
-  id = cut.shipment_id
-  saved = db.shipments.get(id) else panic("the shipment is as it was asked")
-  market = access.shipping_market(db, saved.market_id)
-  if cut.off == saved.booking.trays { return remove(edit db, edit tx, id, saved, market) }
-
-  booking = Booking { ..saved.booking, trays: saved.booking.trays - cut.off }
-  replace_with(edit db, edit tx, id, saved, market, Shipment { ..saved, booking })
-}
-
-fn replace_with(
+// These two check nothing, so they're for a change that's known to be allowed.
+pub fn replace_with(
   edit db: State,
   edit tx: Tx,
   id: Str,
@@ -130,7 +119,7 @@ fn replace_with(
   record(edit db, edit tx, saved.season_id, describe_change(market, saved, shipment))
 }
 
-fn remove(edit db: State, edit tx: Tx, id: Str, saved: Shipment, market: Market) {
+pub fn remove(edit db: State, edit tx: Tx, id: Str, saved: Shipment, market: Market) {
   db.remove_shipment(id)
   db.notes.remove(id)
   record(edit db, edit tx, saved.season_id, "cancelled {market.name}'s {describe(saved)}.")

@@ -352,14 +352,7 @@ pub State is saved_state.Stored {
 
   // A release also tests these on the rows that it starts with.
   fn invariants(before: State, after: State, edit checks: saved_state.Checks) {
-    adds_up = after.shipments.totals_match(
-      before.shipments,
-      key: shipment => shipment.slot(),
-      amount: shipment => shipment.booking.trays,
-      totals: after.loaded,
-      totals_before: before.loaded,
-      total: trays => trays,
-    )
+    adds_up = rules.weeks_add_up(before, after)
     kept_adds_up = checks.keeps_rule("a week loads the sum of its shipments", adds_up)
     proved require kept_adds_up
 
