@@ -1,6 +1,7 @@
 // What the cuts of a proposal have to achieve, for the claims about them. It's written from
 // NOTES.md, and nothing here is built.
 import ./cuts { Cut }
+import ./stock { worst_shortage }
 import ./supply { Supply }
 
 pub spec fn all_off(cuts: [Cut]) -> Int { cuts.sum(it => Int(it.off)) }
@@ -22,6 +23,13 @@ pub spec fn spares_the_sea(supply: Supply, cuts: [Cut]) -> Bool {
   }
 }
 
+pub proof fn only_missing_trays_are_taken(supply: Supply, cuts: [Cut]) {
+  require spares_the_sea(supply, cuts)
+  claim every week in 0..min(supply.this_week, supply.stock.size) {
+    off_in(cuts, week) <= stock.missing(supply.stock, week)
+  }
+}
+
 // Whether the worst shortage falls by every tray that the cuts take. It does if each week then has
 // as much as the worst week would with all of those trays, and that's not more than it needs.
 pub spec fn is_needed(stock: [Int], cuts: [Cut]) -> Bool {
@@ -29,6 +37,14 @@ pub spec fn is_needed(stock: [Int], cuts: [Cut]) -> Bool {
     worst + all_off(cuts) <= 0
       and every week in 0..stock.size { stock[week] + off_by(cuts, week) >= worst + all_off(cuts) }
   }
+}
+
+pub proof fn needed_cuts_lower_the_worst_shortage(before: [Int], after: [Int], cuts: [Cut]) {
+  require after.size == before.size and is_needed(before, cuts)
+  require every week in 0..after.size { after[week] == before[week] + off_by(cuts, week) }
+  claim worst_shortage(after) == worst_shortage(before) - all_off(cuts)
+
+  prove every week: Int { 0 <= off_by(cuts, week) <= all_off(cuts) }
 }
 
 // Whether the cuts leave no week short, total just the worst shortage, and leave no stock in any

@@ -3,12 +3,13 @@
 import calls { Seen }
 import server/backend { Tx }
 import ../share/cuts { Cut }
-import ../share/settling { off_in }
+import ../share/settling { all_off, off_by, off_in }
+import ../share/stock { worst_shortage }
 import ../share/supply { Supply }
 import ../share/words
 import ./access
 import ./cutting
-import ./entitlements { are_made, can_be_made }
+import ./entitlements { are_made, asked_of, can_be_made, changes_no_shipment, may_answer }
 import ./history
 import ./state { Answer, Proposal, Reason, State }
 
@@ -20,11 +21,66 @@ export mutation accept(
   market_id: Text,
   seen: Seen<Text>,
 ) {
+  spec shown = asked_of(old db, season_id, market_id)
+  claim succeeds
+    == (may_answer(old db, old tx.user_id, season_id, market_id, seen.value)
+      and (old db).seasons.row(season_id) is some(row)
+      and can_be_made(old db, season_id, (old db).supply(season_id, row, old tx.now), shown))
+  claim if succeeds { are_made(old db, db, shown) }
+  claim if succeeds and db.proposals.row(season_id) is some(it) {
+    it.answers.get(market_id) is some(:accepted)
+  }
+
+  // The proposal stays for the other markets, for just as long as a week is short.
+  claim if succeeds { db.proposals.has(season_id) == db.has_shortfall(season_id) }
+
+  spec stock_before = (old db).stock(season_id)
+  claim if succeeds {
+    every week in 0..stock_before.size {
+      db.stock(season_id)[week] == stock_before[week] + off_by(shown, week)
+    }
+  }
+
+  // No market gives up a tray that the season doesn't need.
+  claim if succeeds {
+    worst_shortage(db.stock(season_id)) == worst_shortage(stock_before) - all_off(shown)
+  }
+
+  // Nor one that's at sea.
+  claim if succeeds {
+    every cut in shown {
+      (old db).shipments.row(cut.shipment_id) is some(it)
+        and not (old db).has_sailed(it, old tx.now)
+    }
+  }
+
+  claim if succeeds and (old db).seasons.row(season_id) is some(row) {
+    every week in 0..row.packing.size {
+      not row.is_past(week, old tx.now) or off_in(shown, week) <= stock.missing(stock_before, week)
+    }
+  }
+
+  // The proofs of the store's rules need these.
+  claim if succeeds { cutting.have_come_off(old db, db, season_id, shown) }
+  claim if succeeds {
+    every id: Text {
+      identical(db.notes.row(id), old db.notes.row(id))
+        or (db.notes.row(id) is none and old db.notes.row(id)?.owner == market_id)
+    }
+  }
+
+  claim if succeeds { stock.starves_nobody(stock_before, db.stock(season_id)) }
+
   market = access.own_market(db, tx.user_id, market_id)
   (season, proposal) = (access.season(db, season_id), access.proposal(db, season_id, seen))
   asked = unanswered_cuts(proposal, market_id)
   if why_out_of_date(db, season_id, db.supply(season_id, season, tx.now), asked) is some(why) {
     fail calls.invalid("{market.name}'s cuts are out of date, so none was made. {why}")
+  }
+
+  proof settling.only_missing_trays_are_taken(db.supply(season_id, season, tx.now), asked)
+  prove every week in 0..season.packing.size {
+    not season.is_past(week, tx.now) or off_in(asked, week) <= stock.missing(stock_before, week)
   }
 
   // So a week that has ended is short if it gives up any trays, and its shipments haven't sailed.
@@ -39,6 +95,8 @@ export mutation accept(
   history.record(edit db, edit tx, season.name, "accepted {describe(market.name, asked)}.")
   cutting.make_cuts(edit db, edit tx, season_id, asked)
   db.end_needless_proposal(season_id)
+  prove every week: Int { off_by(asked, week) >= 0 }
+  proof settling.needed_cuts_lower_the_worst_shortage(stock_before, db.stock(season_id), asked)
 }
 
 // Everyone sees the reason, which may be blank.
@@ -50,6 +108,12 @@ export mutation decline(
   seen: Seen<Text>,
   reason: Reason,
 ) {
+  claim succeeds == may_answer(old db, old tx.user_id, season_id, market_id, seen.value)
+  claim changes_no_shipment(old db, db)
+  claim if succeeds {
+    db.proposals.row(season_id) is some(it) and it.answers.get(market_id) == Answer.declined(reason)
+  }
+
   market = access.own_market(db, tx.user_id, market_id)
   (season, proposal) = (access.season(db, season_id), access.proposal(db, season_id, seen))
   asked = unanswered_cuts(proposal, market_id)

@@ -40,7 +40,7 @@ pub fn make_cuts(edit db: State, edit tx: Tx, season_id: Str, asked: [Cut]) {
 }
 
 // Whether this season's weeks load less by just these cuts, and no other season's has changed.
-spec fn have_come_off(before: State, after: State, season_id: Str, asked: [Cut]) -> Bool {
+pub spec fn have_come_off(before: State, after: State, season_id: Str, asked: [Cut]) -> Bool {
   (every week in 0..max_weeks {
     after.loaded_by(season_id, week) == before.loaded_by(season_id, week) - off_by(asked, week)
   })
@@ -53,6 +53,7 @@ spec fn have_come_off(before: State, after: State, season_id: Str, asked: [Cut])
     }
 }
 
+// Whether a shipment passes `access.sound_shipment`.
 spec fn was_sound(db: State, id: Str) -> Bool {
   db.shipments.row(id) is some(it)
     and db.is_in_its_week(it)

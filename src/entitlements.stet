@@ -81,6 +81,33 @@ pub spec fn is_saved(
     and identical(db.notes.row(id), some(Private(market_id, details.note)))
 }
 
+pub spec fn asked_of(db: State, season_id: Str, market_id: Str) -> [Cut] {
+  proposal = db.proposals.row(season_id) else return []
+  proposal.cuts.filter(it => it.market_id == market_id)
+}
+
+// Whether this is the season's proposal, and it asks this user's market, which hasn't answered.
+pub spec fn may_answer(
+  db: State,
+  user_id: Str,
+  season_id: Str,
+  market_id: Str,
+  proposal_id: Str,
+) -> Bool {
+  proposal = db.proposals.row(season_id) else return false
+  db.seasons.has(season_id)
+    and db.manages(user_id, market_id)
+    and proposal.id == proposal_id
+    and not proposal.answers.has(market_id)
+    and not asked_of(db, season_id, market_id).is_empty()
+}
+
+pub spec fn changes_no_shipment(before: State, after: State) -> Bool {
+  identical(after.shipments, before.shipments)
+    and identical(after.loaded, before.loaded)
+    and identical(after.notes, before.notes)
+}
+
 // Whether each shipment is as it was when it was asked, and the cuts take no tray that's at sea or
 // that the season doesn't need.
 pub spec fn can_be_made(db: State, season_id: Str, supply: Supply, asked: [Cut]) -> Bool {

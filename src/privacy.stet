@@ -8,6 +8,7 @@ import ./access
 import ./history
 import ./markets
 import ./plans
+import ./proposals
 import ./seasons
 import ./shipments
 import ./state { State }
@@ -59,6 +60,21 @@ pub fn plans_hide_notes(
   changed = behind_the_back_of(user.id, db, other)
   before = outcome(() => plans.get(user, db, now, id))
   after = outcome(() => plans.get(user, changed, now, id))
+  proof_only(identical(before, after))
+}
+
+pub fn proposals_hide_notes(
+  db: State,
+  other: OtherNote,
+  user: User,
+  now: Now,
+  id: Text,
+) -> ProofOnly<Bool> fails nothing {
+  claim result
+
+  changed = behind_the_back_of(user.id, db, other)
+  before = outcome(() => proposals.get(user, db, now, id))
+  after = outcome(() => proposals.get(user, changed, now, id))
   proof_only(identical(before, after))
 }
 

@@ -3,11 +3,13 @@ import calls { Seen }
 import unicode
 import server/backend { Now, Staff, Tx, User }
 import ../share/cuts { Cut }
+import ../share/settling { settles }
 import ../share/sharing
 import ../share/supply { Supply }
 import ../share/words
 import ./access
 import ./answers
+import ./entitlements { asked_of, can_be_made, changes_no_shipment, is_unchanged }
 import ./history
 import ./markets
 import ./plans
@@ -36,6 +38,12 @@ export query get(user: User, db: State, now: Now, season_id: Text) -> ShownPropo
 }
 
 pub fn shown_to(user_id: Str, db: State, now: Moment, season_id: Str) -> ShownProposal? {
+  // A manager is shown the cuts that accepting would make.
+  claim if result is some(shown) {
+    db.proposals.row(season_id)?.id == shown.id
+      and every ask in shown.asks { ask.cuts == asked_of(db, season_id, ask.market_id) }
+  }
+
   proposal = try db.proposals.get(season_id)
   supply = db.supply(season_id, try db.seasons.get(season_id), now)
   asks = cuts.market_ids(proposal.cuts).map(market_id => {
@@ -63,6 +71,8 @@ pub fn shown_to(user_id: Str, db: State, now: Moment, season_id: Str) -> ShownPr
 }
 
 fn standing(db: State, season_id: Str, supply: Supply, asked: [Cut], answer: Answer?) -> Standing {
+  claim (result is :waiting) == (answer is none and can_be_made(db, season_id, supply, asked))
+
   match answer {
     some(:accepted) => :accepted
     some(:declined(reason)) => :declined(reason.trim())
@@ -83,6 +93,22 @@ export mutation propose(
   spared: List<Text>,
   seen: Seen<List<Cut>>,
 ) {
+  claim changes_no_shipment(old db, db)
+  claim if succeeds {
+    db.proposals.row(season_id) is some(it) and it.cuts == seen.value and it.answers.is_empty()
+  }
+
+  claim if succeeds {
+    (old db).seasons.row(season_id) is some(row)
+      and settles((old db).supply(season_id, row, old tx.now), seen.value)
+  }
+
+  claim if succeeds {
+    every cut in seen.value {
+      is_unchanged(db, season_id, cut) and not spared.has(cut.market_id)
+    }
+  }
+
   plan = plans.shown_to(tx.user_id, db, tx.now, season_id)
   found = match sharing.share_out(plan, spared) {
     :shared(found) => found
@@ -106,6 +132,8 @@ export mutation propose(
 
 // `seen` has the proposal's id, so that nobody withdraws a newer one by mistake.
 export mutation withdraw(_: Staff, edit db: State, edit tx: Tx, season_id: Text, seen: Seen<Text>) {
+  claim changes_no_shipment(old db, db)
+
   season = access.season(db, season_id)
   proposal = access.proposal(db, season_id, seen)
   db.proposals.remove(season_id)
