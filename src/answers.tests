@@ -101,6 +101,34 @@ test "two managers who accept at once make their market's cuts once" (_seed: sim
   })
 }
 
+// Each seed runs the tasks in other orders.
+test "an acceptance that races a cut by hand and a withdrawal makes all of its cuts or none" (
+  _seed: sim.Seed,
+) {
+  set_time_limit(2m)
+  play(() => {
+    board = short_season()
+    seen = put_forward(board)
+    replies = simulate(only: [], () => tasks.map_index(3, i => match i {
+      0 => board.ann.post_call(accepting(board, board.japan, seen)).status()
+      1 => {
+        resize_spain(board, 250)
+        200
+      }
+      else => board.pat.post_call(Server.proposals.withdraw(board.gold, seen)).status()
+    }))
+
+    japan = if replies[0] == 200 { 240 } else { 300 }
+    expect sizes(board) == [japan, 250, japan, 200] and current(board) is none
+
+    // The cut by hand leaves too little for Japan's to be needed, so it can't have come first.
+    changes = board.bo.send(Server.history.list(none)).items.map(it => it.author)
+    if replies[0] == 200 {
+      expect (changes.find("bo") else never) < (changes.find("ann") else never)
+    }
+  })
+}
+
 test "a market that declines keeps its shipments, and can't answer again" {
   play(() => {
     board = short_season()

@@ -1,10 +1,14 @@
 // The planner previews and proposes cuts, through the page.
+import calls { Seen }
 import test_tabs { BrowserTab, css }
 import server/scenarios { becomes_true }
+import ../share/calendar { days_after }
+import ../share/plan { Packed }
 import ./answers { accepting }
 import ./board { Board, april, march, set_up }
 import ./main { play }
 import ./proposals { asked, current, put_forward, resize_spain, short_season }
+import ./seasons
 
 with scenarios
 
@@ -111,5 +115,28 @@ test "turning the page of a long preview proposes nothing" with test_tabs {
     expect cells(tab, 5) == List.filled(1, Text("2")) + List.filled(24, Text("1"))
     tab.click("Next page")
     expect cells(tab, 5) == ["1"] and current(board) is none
+  })
+}
+
+// The page and the server each multiply numbers whose product doesn't fit in 64 bits.
+test "the page and the server agree on the cuts of the largest season" with test_tabs {
+  set_time_limit(2m)
+  (packed_before_last, expected): (Packed, List<Int>) = each(
+    (100_000_000, List.filled(39, 1_666_667) + List.filled(21, 1_666_666)),
+    (1, List.filled(60, 99_999_999)),
+  )
+  play(() => {
+    small = set_up()
+    board = Board { ..small, gold: small.pat.send(Server.seasons.add("Vast", march(1), 60)) }
+    board.estimate(List.filled(60, 100_000_000))
+    for week in 0..60 {
+      _ = board.ship_to_japan(days_after(march(17), 7 * week), 100_000_000)
+    }
+
+    board.estimate(List.filled_by(60, week => if week < 59 { packed_before_last } else { 1 }))
+    open_preview(board).click("Propose these cuts")
+    expect asked(board).map(it => it.2) == expected
+    board.ann.send(accepting(board, board.japan, Seen.of(current(board)?.id else never)))
+    expect board.plan().shortfall() is none and board.plan().supply.stock[59] == 0
   })
 }
