@@ -62,6 +62,7 @@
 - Each manager of an asked market gets one mail for a proposal, as reliably as a warning. It lists the cuts of their markets that are Waiting when it's sent, and isn't sent if there are none, or if the proposal has ended.
 - A reason for declining is optional, has up to 200 characters, and is shown to everyone, in the history too.
 - Renaming or lengthening a season doesn't end its proposal, and nor does saving an estimate unchanged. A proposal that every market has answered stays while a week is short.
+- A proposal can have about 230,000 cuts, since the request that makes it can be 32 MB.
 - A market that's deleted after it was asked stays in the proposal, as "A deleted market".
 - An estimate that hasn't been saved is kept on the planner's device, until they save it or undo it.
 - The history leaves out private notes, and changes to them.

@@ -6,6 +6,8 @@ The supply planner enters each week's packing. Managers plan arrivals, and each 
 
 Once a week has ended, its fruit is at sea, so only the trays that it's missing can come off its shipments. Those are the trays by which its stock is below both zero and every earlier week's. Once its week has ended, a ship that never left can't be cancelled unless that week is missing all of its trays, and a cut can't be put back.
 
+From the shortfall alert, the planner can share a shortfall out. They preview cuts in proportion to each shipment's size, sparing any markets that they choose, and propose them. Each market's managers are mailed their cuts, and accept or decline them on the season's stock screen. Nothing is trimmed until they accept.
+
 ## Starting it
 
     ADMIN_EMAIL=you@example.com ADMIN_PASSWORD=choose-a-long-one stet run --watch
@@ -14,7 +16,7 @@ Open http://127.0.0.1:8081 and sign in. Invite the planner and the managers unde
 
     stet prove --thorough && stet test --thorough --scripts    # checks a change
 
-Start reading at share/stock.stet, which has the arithmetic, and src/state.stet, which has the data and its rules. src/ is the server, site/ is the page, and both use share/.
+Start reading at share/stock.stet, which has the arithmetic, and src/state.stet, which has the data and its rules. share/sharing.stet works out a proposal's cuts. src/ is the server, site/ is the page, and both use share/.
 
 ## What's proved
 
@@ -25,7 +27,8 @@ For every change that the server can save (src/state.stet):
 - Nobody puts a shipment in a week that has ended, or changes one that has sailed. A week has ended once its Sunday is over, and its shipments have then sailed unless it's short. So lowering a past week's estimate can reopen them. Finding today's date in New Zealand is only tested.
 - No change takes more off a week that has ended than that week is missing, so two managers can't both give up the same missing trays.
 - Only a market's managers change its shipments or their notes, and a note belongs to its shipment's market. Only a planner or an admin changes a season or a market.
-- A change to a season, a market or a shipment adds to the history under its author's name, and no line of that is ever changed. What the line says is only tested.
+- Only a planner or an admin makes a proposal, or ends one while a week is short. Its cuts never change. Only a market's managers answer for it, and an answer is never changed. A proposal ends with any change to its estimate, and with the change that leaves no week short.
+- A change to a season, a market, a shipment or a proposal adds to the history under its author's name, and no line of that is ever changed. What the line says is only tested.
 
 A server that refused everything would keep those, so it's also proved what it accepts, from a screen that's up to date (src/shipments.stet, src/entitlements.stet and src/estimates.stet):
 - A manager's new shipment is saved exactly when it loads in an open week of the season, and asks for no more than the plan shows as free.
@@ -42,9 +45,18 @@ For the figures that people decide by (src/plans.stet and share/):
 - A shipment is Short if its week is. Otherwise it's Sailed, Loading or Covered, as its week is past, under way or to come.
 - A preview has the stock that its estimate or booking would leave. A booking that's said to fit starves nobody, and one that's said to be too large would. The week that's offered instead is the first open one with room, and none is offered to a shipment that can't leave its own.
 
+For sharing out a shortfall (src/proposals.stet, src/answers.stet and share/settling.stet):
+- A proposal that's saved has exactly the cuts that were previewed, and none is from a spared market. Proposing, withdrawing and declining change no shipment.
+- Its cuts leave no week short, and total exactly the worst shortage. While nothing else changes and no week ends, whichever market goes first can accept, and the others' cuts then do the same for what's left. So they can all accept, in any order.
+- A market's manager can decline exactly when it's asked in the season's current proposal and hasn't answered. They can accept exactly when it also isn't Out of date, and that's the same test by which it's shown as Waiting.
+- Accepting makes all the cuts that the market is sent to show, and changes no other shipment. Each keeps its dates and its note, or is cancelled if its cut is all of it.
+- Accepting lowers the worst shortage by every tray that it takes. It cuts nothing that has sailed, and takes no more off a week that has ended than that week is missing.
+
+That the shares follow the steps in NOTES.md, down to which shipments get the leftover trays, is only tested. So are that a planner's proposal isn't refused without cause, which week is named as one that can't be covered, and how short the season is said to be if every Waiting market accepts.
+
 For private notes (src/privacy.stet):
 - The one function that can read a note gives it to the managers of its shipment's market, and a blank to anyone else.
-- What a saved note says makes no difference to the plan, the seasons, the markets or the history that anyone else is sent, or to the reply when they try to change or cancel a shipment. That no other reply gives it away, and that it isn't copied into the history, the mail or the log, is only tested. Nothing checks how long a reply takes, or what its compressed size tells someone who watches the network.
+- What a saved note says makes no difference to the plan, the proposal, the seasons, the markets or the history that anyone else is sent, or to the reply when they try to change or cancel a shipment. That no other reply gives it away, and that it isn't copied into the history, the mail or the log, is only tested. Nothing checks how long a reply takes, or what its compressed size tells someone who watches the network.
 
 The proofs trust Stet's store, and its word for who is calling. They stop at what a function returns, so they don't cover the page that calls it and draws the answer. They say nothing of a call that panics or that meets a full disk, which saves nothing.
 
@@ -54,7 +66,7 @@ The first list above is also checked at each change. A new release tests the row
 
 ## What's only tested
 
-Everything that the page shows, the market and the dates that it sends, the mail, signing in, and who may read the plan. The tests open the real page for several people, and read back its figures and its chart. They compare the server with a plain model over generated weeks of work, and with two managers and the planner acting at once. They try the routes as a visitor, another manager and someone who has left, and search for a request that panics. They press each of the offers that the form makes for a past week, and read the alert's advice in every week of a season. They also cover screens that are out of date, lost replies, crashes, and generated mail outages, after which each short season brings one warning. A mail can still come twice if the server stops, or the line drops, just as the relay takes it.
+Everything that the page shows, the market and the dates that it sends, the mail, signing in, and who may read the plan. The tests open the real page for several people, and read back its figures and its chart. They compare the server with a plain model over generated weeks of work, proposals and answers, and with two managers and the planner acting at once. They compare the cuts with a slow version of their steps, and have an acceptance race another, a cut by hand and a withdrawal. They try the routes as a visitor, another manager and someone who has left, and search for a request that panics. They press each of the offers that the form makes for a past week, and read the alert's advice in every week of a season. They also cover screens that are out of date, lost replies, crashes, and generated mail outages, after which each short season brings one warning. A proposal's mail is tried through outages and a crash too. A mail can still come twice if the server stops, or the line drops, just as the relay takes it.
 
 ## Stet's parts
 
