@@ -45,7 +45,7 @@ For the figures that people decide by (src/plans.stet and share/):
 - A shipment is Short if its week is. Otherwise it's Sailed, Loading or Covered, as its week is past, under way or to come.
 - A preview has the stock that its estimate or booking would leave. A booking that's said to fit starves nobody, and one that's said to be too large would. The week that's offered instead is the first open one with room, and none is offered to a shipment that can't leave its own.
 
-For sharing out a shortfall (src/proposals.stet, src/answers.stet and share/settling.stet):
+For sharing out a shortfall (src/proposals.stet, src/standings.stet, src/answers.stet and share/settling.stet):
 - A proposal that's saved has exactly the cuts that were previewed, and none is from a spared market. Proposing, withdrawing and declining change no shipment.
 - Its cuts leave no week short, and total exactly the worst shortage. While nothing else changes and no week ends, whichever market goes first can accept, and the others' cuts then do the same for what's left. So they can all accept, in any order.
 - A market's manager can decline exactly when it's asked in the season's current proposal and hasn't answered. They can accept exactly when it also isn't Out of date, and that's the same test by which it's shown as Waiting.

@@ -16,6 +16,7 @@ import ./estimates
 import ./shipments { cancelling, changing }
 import ./plans
 import ./proposals { previewed }
+import ./standings
 
 // Everyone who is signed in reads one plan, so only the routes that act for a market aren't
 // `:shared`. This fails if a visitor or a leaver can use a route, or a manager can use another's
@@ -151,7 +152,7 @@ fn set_up_users(name: Str) -> Customer {
     staff_only: [
       "/_calls/people/*",
       "/_calls/estimates/*",
-      "/_calls/proposals/* except /_calls/proposals/get",
+      "/_calls/proposals/*",
       "/_calls/seasons/* except /_calls/seasons/list",
       "/_calls/markets/* except /_calls/markets/list",
     ],
@@ -183,7 +184,7 @@ fn share_out_a_shortfall(name: Str, staff: TestClient, user: TestClient, market:
 fn proposed(staff: TestClient, season: Str) -> Seen<Text> {
   found = previewed(staff.send(Server.plans.get(season)))
   staff.send(Server.proposals.propose(season, [], Seen.of(found)))
-  Seen.of(staff.send(Server.proposals.get(season))?.id else never)
+  Seen.of(staff.send(Server.standings.get(season))?.id else never)
 }
 
 // The search starts from the requests that it has seen succeed.

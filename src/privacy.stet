@@ -8,9 +8,9 @@ import ./access
 import ./history
 import ./markets
 import ./plans
-import ./proposals
 import ./seasons
 import ./shipments
+import ./standings
 import ./state { State }
 
 // Something else that a shipment's note might have said.
@@ -73,8 +73,8 @@ pub fn proposals_hide_notes(
   claim result
 
   changed = behind_the_back_of(user.id, db, other)
-  before = outcome(() => proposals.get(user, db, now, id))
-  after = outcome(() => proposals.get(user, changed, now, id))
+  before = outcome(() => standings.get(user, db, now, id))
+  after = outcome(() => standings.get(user, changed, now, id))
   proof_only(identical(before, after))
 }
 

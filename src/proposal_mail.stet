@@ -8,7 +8,7 @@ import ../share/words
 import ./access
 import ./mail_settings { Mailer }
 import ./manager_mail { Letter }
-import ./proposals
+import ./standings
 import ./state { Proposal, State, database }
 
 data Request { manager_id: Text, season_id: Text, proposal_id: Text }
@@ -51,7 +51,7 @@ fn try_request(mailer: Mailer, site_url: Href, job: Request) {
 fn compose(db: State, now: Moment, job: Request) -> Letter? {
   Request { manager_id, season_id, proposal_id } = job
   season = try db.seasons.get(season_id)
-  shown = try proposals.shown_to(manager_id, db, now, season_id)
+  shown = try standings.shown_to(manager_id, db, now, season_id)
   waiting = shown.asks.filter(it => it.is_mine and it.standing is :waiting)
   if shown.id != proposal_id or waiting.is_empty() { return none }
 

@@ -12,6 +12,7 @@ import ./main { play }
 import ./markets
 import ./seasons { SeasonDetails }
 import ./shipments { cancelling, changing }
+import ./standings { ShownProposal, Standing }
 
 with scenarios
 
@@ -40,7 +41,7 @@ pub fn put_forward(board: Board, spared: List<Text> = []) -> Seen<Text> {
   Seen.of(current(board)?.id else never)
 }
 
-pub fn current(board: Board) -> ShownProposal? { board.bo.send(Server.proposals.get(board.gold)) }
+pub fn current(board: Board) -> ShownProposal? { board.bo.send(Server.standings.get(board.gold)) }
 
 // Returns each cut's market, its week's number and the trays that come off.
 pub fn asked(board: Board) -> List<(Text, Int, Int)> {

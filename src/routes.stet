@@ -14,6 +14,7 @@ import ./proposal_mail
 import ./proposals
 import ./reset
 import ./shipments
+import ./standings
 import ./state { database }
 import ./warnings
 
@@ -36,8 +37,10 @@ pub fn add(edit router: backend.Router) {
   reset.add_routes(edit router)
   seasons.add_routes(edit router)
   shipments.add_routes(edit router)
+  standings.add_routes(edit router)
 
   // A proposal comes with every cut that was previewed, and the usual limit holds only 14,000.
+  // Keep queries out of this group, since the page would poll them and not follow them.
   router.with(http.Options { max_body: 32_000_000 }, group => proposals.add_routes(edit group))
   backend.add_sign_out(edit router, database)
   router.background(() => account_mail.send_links(database))

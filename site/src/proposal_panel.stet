@@ -6,7 +6,8 @@ import ../../share/cuts
 import ../../share/plan { Plan }
 import ../../share/words
 import ../../src/answers
-import ../../src/proposals { Ask, ShownProposal, Standing }
+import ../../src/proposals
+import ../../src/standings { Ask, ShownProposal, Standing }
 import ./cuts_table { CutsTable }
 import ./layout { Field }
 

@@ -4,7 +4,7 @@ import ../../share/stock
 import ../../share/supply { Supply }
 import ../../src/account
 import ../../src/plans
-import ../../src/proposals
+import ../../src/standings
 import ./edit_shipment { ChangeButton, ShipmentEditor }
 import ./proposal_panel { ProposalPanel }
 import ./sailings_strip { SailingsStrip }
@@ -18,7 +18,7 @@ import ./week_table { WeekTable }
 // `week` is the number of the week that's picked on the chart.
 view StockScreen(id: Text, edit week: Int? = none) at "/seasons/{id}" in SeasonLayout {
   live plan = await Server.plans.get(id)
-  live proposal = await Server.proposals.get(id)
+  live proposal = await Server.standings.get(id)
   live is_planner = await Server.account.is_planner()
   live picked = (@week else (@plan.supply.this_week + 1)).clamp(1, @plan.weeks()) - 1
   var editing_id: Text? = none
