@@ -87,6 +87,14 @@ test "only a market's managers can tell what its notes say" with scenarios {
       _ = outsider.post_call(Server.shipments.update(id, Edit.of(guess, guess)))
       _ = outsider.post_call(Server.shipments.cancel(id, Seen.of(guess)))
     }
+
+    // A proposal is worked out from the plan, which has the note.
+    board.estimate([5, 0, 0, 0, 0, 0])
+    seen = proposed(board.pat, board.gold)
+    for outsider in [board.bo, board.pat] {
+      _ = outsider.post_call(Server.standings.get(board.gold))
+      _ = outsider.post_call(Server.answers.accept(board.gold, board.japan, seen))
+    }
   })
 }
 
@@ -191,7 +199,10 @@ fn proposed(staff: TestClient, season: Str) -> Seen<Text> {
 fn set_up_and_delete(name: Str) -> Customer {
   (customer, admin) = (set_up_users(name), signed_in("admin"))
   spare = MarketDetails { name: "spare {name}", sailing_days: 1, manager_ids: [] }
-  admin.send(Server.markets.delete(admin.send(Server.markets.add(spare)), Seen.of(spare)))
+  (market, slower) =
+    (admin.send(Server.markets.add(spare)), MarketDetails { ..spare, sailing_days: 2 })
+  _ = admin.send(Server.markets.update(market, Edit.of(spare, slower)))
+  admin.send(Server.markets.delete(market, Seen.of(slower)))
   season = admin.send(Server.seasons.add(spare.name, march(1), 1))
   admin.send(Server.seasons.delete(season, Seen.of(Packing([0]))))
   customer
