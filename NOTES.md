@@ -1,8 +1,8 @@
 # Notes
 
 ## Open questions
-- **What should everyone be told when the Waiting markets can't all accept?** After a cut by hand, Japan's 120 and Spain's 80 may each fit a shortage of 150, but whoever accepts first puts the other Out of date. Today the figure counts every Waiting market, as the ticket says, so it says that no week would be short. A line beside it says that they can't all accept.
-- **May a market that's Out of date decline?** Today it may, since the ticket only says that it can't accept.
+- **Should anyone but a market's managers see its notes in the history or a proposal?** The ticket says to show them, and doesn't say to whom. Today nobody else does, not even a planner, since notes are private (rule 10).
+- **Should a market's new manager see the notes on its earlier lines?** Today they do, as does a planner who makes themselves one. That includes a note that has since been edited or whose shipment was cancelled, so a price that was saved by mistake can no longer be wiped.
 
 ## Rules that always hold
 
@@ -18,6 +18,7 @@
    - No change takes more off such a week than it's missing when the change is saved, even when two managers act at once. A cut gives up the difference. Cancelling a shipment, or moving it to another week, gives up all of it.
    - The managers can always end a past week's shortfall by cutting or cancelling, in any order, and each week gives up the same number of trays whoever goes first.
 8. Every change to a season, a market or a shipment, and every proposal, withdrawal and answer, is written in the history under the name of whoever made it, and the history is never changed.
+   - A line that plans, changes or cancels one shipment, including an accepted cut, has its note as that change left it. A cancellation has the note that the shipment had. Nothing that happens to the shipment afterwards alters that.
 
 ### People
 | | Sees | Does |
@@ -28,7 +29,7 @@
 | An admin | The same as a planner | Also gives out roles |
 
 9. Only a market's managers can plan, change or cancel its shipments, whatever anyone's role is.
-10. Only a market's managers can read or write the private notes on its shipments.
+10. Only a market's managers can read or write the private notes on its shipments. That goes for the history and a proposal too, and means whoever manages it now.
 11. Only a planner or an admin can change a season, its estimate or a market.
 
 ### Sharing out a shortfall
@@ -60,12 +61,15 @@
 - The free trays of a week that has ended are shown in grey, as ended, in every chart and in the week table.
 - A shipment whose share comes to no trays isn't listed in a proposal, and a market with only such shipments isn't asked.
 - Each manager of an asked market gets one mail for a proposal, as reliably as a warning. It lists the cuts of their markets that are Waiting when it's sent, and isn't sent if there are none, or if the proposal has ended.
+- A proposal shows each shipment's present note with its cut, and none once the shipment has gone. The planner's preview and the mails have no notes.
+- In each new proposal, a market's table starts folded, unless the reader can still answer for it. It then stays as they leave it. Its total, its status and any reason are always in sight.
+- When the Waiting markets can't all accept, the proposal says so, and that the planner should propose again. It doesn't then say how short the season would be if they did.
 - A reason for declining is optional, has up to 200 characters, and is shown to everyone, in the history too.
 - Renaming or lengthening a season doesn't end its proposal, and nor does saving an estimate unchanged. A proposal that every market has answered stays while a week is short.
 - A proposal can have about 230,000 cuts, since the request that makes it can be 32 MB.
 - A market that's deleted after it was asked stays in the proposal, as "A deleted market".
 - An estimate that hasn't been saved is kept on the planner's device, until they save it or undo it.
-- The history leaves out private notes, and changes to them.
+- Changing only a note adds no line to the history. A line's note is shown under it in full, as plain text. A blank one shows nothing, and nor does a line from before notes were kept there. Once a market is deleted, nobody can read its lines' notes.
 - A shipment that has sailed keeps its dates and its note, and isn't marked when its market's sailing time changes.
 - A manager who is disabled stays listed on their markets until a planner takes them off. Withdrawing an invitation takes that person off at once.
 
@@ -78,3 +82,4 @@
 - The history is no audit. It gives names, which two people may share, and a planner chooses the name of anyone they invite. For an estimate it gives the crop's old and new totals, and not each week's.
 - There's no limit on an invited manager's bookings. One account can take every free tray, or add so many shipments that the plan is too large for anyone to open. Each adds up to 1 KB to it.
 - A shipment can't be brought forward out of a week that it leaves short (rule 3).
+- A market that's Out of date may decline.
