@@ -74,7 +74,18 @@ pub fn note(db: State, user_id: Str, shipment_id: Str) -> Note {
     identical(row, Private(row.owner, result))
   }
 
-  stored = db.notes.get(shipment_id) else return ""
+  read_note(db, user_id, db.notes.get(shipment_id))
+}
+
+// Opens a shipment's note or a history line's, for whoever manages its market now.
+pub fn read_note(db: State, user_id: Str, saved: Private<Note>?) -> Note {
+  claim if saved is some(it) and db.manages(user_id, it.owner) {
+    identical(it, Private(it.owner, result))
+  } else {
+    result.is_empty()
+  }
+
+  stored = saved else return ""
   if not db.manages(user_id, stored.owner) { return "" }
   stored.read(private_rows.read_as(stored.owner)) else panic("it's being read as its owner")
 }

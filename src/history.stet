@@ -1,9 +1,13 @@
-// Who changed what, and when. Everyone may read it, so nothing private goes in it.
+// Who changed what, and when. Everyone may read it, so nothing private goes in a line's text.
 import server/backend { Tx, User }
+import server/private_rows { Private }
+import ../share/booking { Note }
+import ./access
 import ./account
 import ./state { Entry, State }
 
-pub data Change { key id: Text, at: Moment, author: Text, subject: Text, text: Text }
+// `note` is blank unless the line is about one of the reader's own markets' shipments.
+pub data Change { key id: Text, at: Moment, author: Text, subject: Text, text: Text, note: Note }
 
 // `next` is what to pass as `before` for the following page, if there is one.
 pub data Changes { items: List<Change>, next: Text? }
@@ -11,20 +15,21 @@ pub data Changes { items: List<Change>, next: Text? }
 const page_size = 50
 
 // Gives the newest first.
-export query list(_user: User, db: State, before: Text?) -> Changes {
+export query list(user: User, db: State, before: Text?) -> Changes {
   page = db.history.all().reversed().page(before else "", page_size, (id, entry) => Change {
     id,
     at: entry.at,
     author: account.name_of(db, entry.author_id),
     subject: entry.subject,
     text: entry.text,
+    note: access.read_note(db, user.id, entry.note),
   })
 
   Changes { items: page.items, next: page.next }
 }
 
-pub fn record(edit db: State, edit tx: Tx, subject: Str, text: Str) {
-  db.history.insert(tx.new_id(), Entry { at: tx.now, author_id: tx.user_id, subject, text })
+pub fn record(edit db: State, edit tx: Tx, subject: Str, text: Str, note: Private<Note>? = none) {
+  db.history.insert(tx.new_id(), Entry { at: tx.now, author_id: tx.user_id, subject, text, note })
 }
 
 // Returns someone's reason as it ends a line, if they gave one.

@@ -19,7 +19,7 @@ import ./routes
 import ./state { database }
 
 // Nothing else can look inside a saved note.
-claim never uses private_rows.read_as except [access.note]
+claim never uses private_rows.read_as except [access.read_note]
 
 fn main() {
   system.private_file_modes()  // so that this machine's other users can't read what it saves

@@ -27,6 +27,11 @@ pub fn only_own_shipments(before: State, after: State, user_id: Str) -> Bool {
 pub fn only_own_notes(before: State, after: State, user_id: Str) -> Bool {
   after.notes.all_old_rows(before.notes, it => before.manages(user_id, it.owner))
     and after.notes.all_new_values(before.notes, it => it.owner, id => before.manages(user_id, id))
+    and after.history.all_new_values(
+      before.history,
+      it => it.note?.owner,
+      owner => { before.manages(user_id, owner else return true) },
+    )
 }
 
 // An invariant ties `loaded` to the shipments, so no shipment can take trays without changing it.

@@ -40,7 +40,7 @@ export mutation add(
   (id, shipment) = (tx.new_id(), Shipment { season_id, market_id, week, booking })
   db.add_shipment(id, shipment)
   db.notes.insert(id, Private(market_id, note))
-  record(edit db, edit tx, season_id, "planned {market.name}'s {describe(shipment)}.")
+  record(edit db, edit tx, id, season_id, "planned {market.name}'s {describe(shipment)}.")
   id
 }
 
@@ -69,8 +69,10 @@ export mutation update(
 
   saved = access.own_open_shipment(db, tx.user_id, tx.now, id)
   details = change.over(details_of(db, tx.user_id, id, saved))
-  if details.booking != saved.booking { rebook(edit db, edit tx, id, saved, details.booking) }
+
+  // The note is saved first, so that the history gets the new one.
   db.notes.put(id, Private(saved.market_id, details.note))
+  if details.booking != saved.booking { rebook(edit db, edit tx, id, saved, details.booking) }
   details
 }
 
@@ -116,13 +118,14 @@ pub fn replace_with(
 ) {
   db.remove_shipment(id)
   db.add_shipment(id, shipment)
-  record(edit db, edit tx, saved.season_id, describe_change(market, saved, shipment))
+  record(edit db, edit tx, id, saved.season_id, describe_change(market, saved, shipment))
 }
 
 pub fn remove(edit db: State, edit tx: Tx, id: Str, saved: Shipment, market: Market) {
+  // This comes first, while there's still a note to copy.
+  record(edit db, edit tx, id, saved.season_id, "cancelled {market.name}'s {describe(saved)}.")
   db.remove_shipment(id)
   db.notes.remove(id)
-  record(edit db, edit tx, saved.season_id, "cancelled {market.name}'s {describe(saved)}.")
 }
 
 fn details_of(db: State, user_id: Str, id: Str, saved: Shipment) -> ShipmentDetails {
@@ -186,9 +189,10 @@ fn describe_change(market: Market, was: Shipment, now: Shipment) -> Text {
   "{text} Its sailing now takes {words.days(days)}, and not {old_days}."
 }
 
-fn record(edit db: State, edit tx: Tx, season_id: Str, text: Str) {
+// The line gets the note that the shipment has at this point.
+fn record(edit db: State, edit tx: Tx, id: Str, season_id: Str, text: Str) {
   claim succeeds == (old db).seasons.has(season_id)
 
   season = access.season(db, season_id)
-  history.record(edit db, edit tx, season.name, text)
+  history.record(edit db, edit tx, season.name, text, note: db.notes.get(id))
 }

@@ -85,8 +85,15 @@ pub type Answer = accepted | declined(Reason)
 pub data Proposal { id: Text, cuts: List<Cut>, answers: Map<Text, Answer> = Map() }
 
 // One line of the history. `subject` is a season's or a market's name as it was then, and `text`
-// completes a sentence that begins with the author's name.
-pub data Entry { at: Moment, author_id: Text, subject: Text, text: Text }
+// completes a sentence that begins with the author's name. A line about one shipment has a copy of
+// its note, which still belongs to its market.
+pub data Entry {
+  at: Moment,
+  author_id: Text,
+  subject: Text,
+  text: Text,
+  note: Private<Note>? = none,
+}
 
 pub type State {
   // By user id. Show these to others, and not email addresses.

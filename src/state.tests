@@ -48,6 +48,10 @@ fn entry_by(author_id: Str) -> Entry {
   Entry { at: Moment.epoch(), author_id, subject: "Gold", text: "did something." }
 }
 
+fn noted_by(author_id: Str, note: Note) -> Entry {
+  Entry { ..entry_by(author_id), note: Private("japan", note) }
+}
+
 test "only a planner can set someone else's name" {
   expect broken_rule("ann", :manager, db => db.names.put("ann", "Ann")) is none
   expect broken_rule("pat", :planner, db => db.names.put("ann", "Ann")) is none
@@ -97,6 +101,14 @@ test "the history is never changed" {
     == "the history is never changed"
 }
 
+test "nor is a line's note" {
+  var before = sample_state()
+  before.history.put("1", noted_by("ann", "Aeon"))
+  later = each(noted_by("ann", "Seiyu"), entry_by("ann"))
+  expect broken_from(before, "ann", :manager, db => db.history.put("1", later))
+    == "the history is never changed"
+}
+
 test "a season keeps the weeks that it has" {
   changed = each(gold([100, 100, 0]), Season { ..gold([100, 100, 0, 50]), starts: march(8) })
   expect broken_rule("pat", :planner, db => db.seasons.put("gold", changed))
@@ -116,6 +128,9 @@ test "only a market's managers can write its notes" {
   note = Private("japan", Note("At $41"))
   expect broken_rule("ann", :manager, db => db.notes.put("later", note)) is none
   expect broken_rule("bo", :admin, db => db.notes.put("later", note))
+    == "only a market's managers can write its notes"
+  expect broken_rule("ann", :manager, db => db.history.put("2", noted_by("ann", "Aeon"))) is none
+  expect broken_rule("bo", :admin, db => db.history.put("2", noted_by("bo", "Aeon")))
     == "only a market's managers can write its notes"
   var before = sample_state()
   before.notes.put("later", note)

@@ -1,0 +1,122 @@
+// The notes that say which order a line of the history is about.
+import calls { Edit, Seen }
+import server/scenarios { TestClient, kill, start }
+import ../share/booking { Booking, ShipmentDetails }
+import ../share/calendar { Day }
+import ./account { signed_in }
+import ./answers { accepting }
+import ./board { Board, april, march, set_up, to_japan }
+import ./history
+import ./main { play }
+import ./markets
+import ./people { id_of }
+import ./plans
+import ./proposals { put_forward }
+import ./shipments
+
+with scenarios
+
+// Week 1 packs 1,000 trays, and the others nothing.
+pub fn one_picking() -> Board {
+  board = set_up()
+  board.estimate([1000, 0, 0, 0, 0, 0])
+  board
+}
+
+// Japan loads 300 trays in each of weeks 1 and 3, and Spain 400 in week 2. There are only 800.
+pub fn two_orders(first: Str, second: Str) -> Board {
+  board = one_picking()
+  _ = (order(board, march(17), 300, first), order(board, march(31), 300, second))
+  _ = board.ship_to_spain(april(10), 400)
+  board.estimate([800, 0, 0, 0, 0, 0])
+  board
+}
+
+fn order(board: Board, arrives: Day, trays: Int, note: Str) -> Text {
+  board.ann.send(board.adding(board.japan, to_japan(arrives, trays), note: note))
+}
+
+fn details(board: Board, id: Str) -> ShipmentDetails {
+  plan = board.ann.send(Server.plans.get(board.gold))
+  (plan.shipments.first_where(it => it.id == id) else never).details()
+}
+
+fn amend(board: Board, id: Str, trays: Int, note: Str) {
+  was = details(board, id)
+  wanted = ShipmentDetails { booking: Booking { ..was.booking, trays }, note }
+  _ = board.ann.send(Server.shipments.update(id, Edit.of(was, wanted)))
+}
+
+fn cancel(board: Board, id: Str) {
+  board.ann.send(Server.shipments.cancel(id, Seen.of(details(board, id))))
+}
+
+// Returns what Ann did in each of her lines, and its note as the reader is sent it, oldest first.
+fn anns_lines(reader: TestClient) -> List<(Text, Text)> {
+  lines = reader.send(Server.history.list(none)).items.reversed().filter(it => it.author == "ann")
+  lines.map(it => (Text(it.text.cut(' ').0), Text(it.note)))
+}
+
+test "each line keeps the note that its change left, even through a restart" {
+  play(() => {
+    board = one_picking()
+    id = order(board, march(17), 300, "Aeon, order 17")
+    amend(board, id, 300, "Aeon, order 18")
+    amend(board, id, 250, "Aeon, order 18")
+    amend(board, id, 200, "Seiyu")
+    cancel(board, id)
+    expected: List<(Text, Text)> = [
+      ("planned", "Aeon, order 17"),
+      ("changed", "Aeon, order 18"),
+      ("changed", "Seiyu"),
+      ("cancelled", "Seiyu"),
+    ]
+    expect anns_lines(board.ann) == expected
+    kill()
+    start([])
+    expect anns_lines(board.ann) == expected
+  })
+}
+
+test "a change that's refused leaves its note nowhere" {
+  play(() => {
+    board = one_picking()
+    id = order(board, march(17), 300, "Aeon")
+    expect amend(board, id, 1001, "Seiyu") fails e and e.kind is :invalid
+    cancel(board, id)
+    expect anns_lines(board.ann) == [("planned", "Aeon"), ("cancelled", "Aeon")]
+  })
+}
+
+test "each accepted cut has its shipment's note of that moment, and the acceptance has none" {
+  play(() => {
+    board = two_orders("Aeon", "Seiyu")
+    seen = put_forward(board)
+    amend(board, board.plan().shipments[2].id, 300, "Life")
+    board.ann.send(accepting(board, board.japan, seen))
+    expect anns_lines(board.ann)[2..]
+      == [("accepted", ""), ("changed", "Aeon"), ("changed", "Life")]
+  })
+}
+
+test "a line's note is only sent to whoever manages its market now" {
+  play(() => {
+    board = one_picking()
+    cancel(board, order(board, march(17), 300, "Aeon"))
+    hidden: List<(Text, Text)> = [("planned", ""), ("cancelled", "")]
+    for outsider in [board.bo, board.pat, signed_in("admin")] {
+      expect anns_lines(outsider) == hidden
+    }
+
+    bo_id = id_of(board.pat, "bo")
+    board.change_japan(japan => { japan.manager_ids = [bo_id] })
+    expect anns_lines(board.ann) == hidden
+    expect anns_lines(board.bo) == [("planned", "Aeon"), ("cancelled", "Aeon")]
+
+    // Another market of the same name doesn't inherit them.
+    japan = copy board.pat.send(Server.markets.list())[0].details
+    board.pat.send(Server.markets.delete(board.japan, Seen.of(japan)))
+    _ = board.pat.send(Server.markets.add(japan))
+    expect anns_lines(board.bo) == hidden
+  })
+}
