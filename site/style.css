@@ -12,6 +12,14 @@ td .badge { margin-inline: 0 }
 .list small { white-space: normal }
 .pair { display: grid; grid-template-columns: repeat(auto-fit, minmax(9rem, 1fr)); gap: 1rem }
 
+/* A shipment's note is shown as it was typed, and wraps even if it has no spaces. */
+.order-note { white-space: pre-wrap; overflow-wrap: anywhere }
+.history .order-note {
+  margin-block: 0.25rem;
+  padding-inline-start: 0.5rem;
+  border-inline-start: 2px solid var(--primary);
+}
+
 /* Signing in */
 .doorway { padding-block-start: 12vh }
 .sign-in .logo { width: 3.5rem; height: 3.5rem }

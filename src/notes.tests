@@ -1,5 +1,6 @@
 // The notes that say which order a line of the history is about.
 import calls { Edit, Seen }
+import test_tabs { BrowserTab, css }
 import server/scenarios { TestClient, kill, start }
 import ../share/booking { Booking, ShipmentDetails }
 import ../share/calendar { Day }
@@ -118,5 +119,24 @@ test "a line's note is only sent to whoever manages its market now" {
     board.pat.send(Server.markets.delete(board.japan, Seen.of(japan)))
     _ = board.pat.send(Server.markets.add(japan))
     expect anns_lines(board.bo) == hidden
+  })
+}
+
+fn shown_notes(tab: BrowserTab) -> List<Text> { tab.texts(css(".order-note")) }
+
+test "the history shows a note in full as plain text, and leaves no place for a blank one"
+    with test_tabs {
+  play(() => {
+    (board, markup, long) = (one_picking(), `<b>Ōsaka</b> & "Kōbe"`, "W".repeat(200))
+    for note in ["", "   ", "\u{3000}", markup, long] { _ = order(board, march(17), 10, note) }
+    tab = board.ann.open_tab("/history")
+    expect shown_notes(tab) == [long, markup] and tab.count(css(".history b")) == 0
+    expect tab.texts(css(".history li:nth-child(2) p + .order-note")) == [markup]
+
+    tab.resize(360, 740)
+    box = tab.bounding_boxes(css(".order-note"))[0]
+    expect box.x + box.width <= 360.0 and not tab.overflows_horizontally(css("html"))
+    expect not tab.overflows_horizontally(css(".order-note", text: long))
+    expect shown_notes(board.pat.open_tab("/history")).is_empty()
   })
 }

@@ -1,8 +1,12 @@
 // These tests break each rule in `State.rules` on purpose. The mutations never do, so nothing else
 // would notice if a rule were weakened or removed. The same works for a rule that you add.
+import calls { Edit }
 import time { Date }
-import ../share/booking { Trays }
+import server/backend { fake_user }
+import ../share/booking { ShipmentDetails, Trays }
 import ../share/calendar { days_after }
+import ./history
+import ./shipments
 
 // Returns the name of the rule that this edit breaks, if any.
 fn broken_rule(user_id: Str, role: Role, make_edit: fn(edit State)) -> Text? {
@@ -107,6 +111,20 @@ test "nor is a line's note" {
   later = each(noted_by("ann", "Seiyu"), entry_by("ann"))
   expect broken_from(before, "ann", :manager, db => db.history.put("1", later))
     == "the history is never changed"
+}
+
+test "a line from before notes were kept doesn't gain one, though its shipment's next line has it" {
+  var db = sample_state(), tx = saved_state.fake_tx("ann", march(10).start_of_day())
+  db.notes.put("later", Private("japan", Note("Aeon")))
+  db.history.clear()
+  db.history.put("0", Entry { ..entry_by("ann"), text: "planned Japan's 150 trays." })
+  planned = history.list(fake_user("ann"), db, none).items
+
+  was = ShipmentDetails { booking: db.shipments.get("later")?.booking else never, note: "Aeon" }
+  cut = ShipmentDetails { ..was, booking: Booking { ..was.booking, trays: 125 } }
+  _ = shipments.update(edit db, edit tx, "later", Edit.of(was, cut))
+  lines = history.list(fake_user("ann"), db, none).items
+  expect lines.map(it => Text(it.note)) == ["Aeon", ""] and lines[1..] == planned
 }
 
 test "a season keeps the weeks that it has" {

@@ -18,6 +18,7 @@ view HistoryScreen(before: Text? = none) at "/history" in Shell {
         <Avatar name={change.author}/>
         <div>
           <p><strong>{change.author}</strong>" {change.text}"</p>
+          if not change.note.is_blank() { <div class="order-note">{change.note}</div> }
           <small>"{change.subject} · "<RelativeTime at={change.at} is_past={true}/></small>
         </div>
       </li>
