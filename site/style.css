@@ -14,8 +14,8 @@ td .badge { margin-inline: 0 }
 
 /* A shipment's note is shown as it was typed, and wraps even if it has no spaces. */
 .order-note { white-space: pre-wrap; overflow-wrap: anywhere }
-.history .order-note {
-  margin-block: 0.25rem;
+.history .order-note { margin-block: 0.25rem }
+:is(.history, .cuts) .order-note {
   padding-inline-start: 0.5rem;
   border-inline-start: 2px solid var(--primary);
 }
@@ -141,6 +141,8 @@ td .badge { margin-inline: 0 }
 }
 .ask.mine { order: -1 }
 .ask .why { margin: 0; overflow-wrap: anywhere }
+.cuts tr:has(+ .note-row) > td { padding-block-end: 0.125rem; border-block-end: 0 }
+.cuts .note-row > td { height: auto; padding-block-start: 0 }
 .market-totals li > div { flex: 1 }
 .market-totals label { flex: none }
 .share-out form > footer {

@@ -11,8 +11,11 @@ import ./history
 
 with scenarios
 
-fn open(board: Board, reader: TestClient) -> BrowserTab { reader.open_tab("/seasons/{board.gold}") }
-fn standings(tab: BrowserTab) -> List<Text> { tab.texts(css(".ask > .row > .badge")) }
+pub fn open(board: Board, reader: TestClient) -> BrowserTab {
+  reader.open_tab("/seasons/{board.gold}")
+}
+
+pub fn standings(tab: BrowserTab) -> List<Text> { tab.texts(css(".ask > .row > .badge")) }
 fn outlook(tab: BrowserTab) -> Text { tab.texts(css(".outlook")).join("") }
 fn offers(tab: BrowserTab) -> List<Text> { tab.texts(css(".proposal button")) }
 
@@ -20,7 +23,7 @@ fn cells(tab: BrowserTab, position: Int) -> List<Text> {
   tab.texts(css(".ask tbody td:nth-child({position})"))
 }
 
-fn accept(tab: BrowserTab, market: Str) {
+pub fn accept(tab: BrowserTab, market: Str) {
   tab.click("Accept {market}'s cuts")
   tab.click("Make the cuts")
 }

@@ -1,10 +1,11 @@
-// The notes that say which order a line of the history is about.
+// The notes that say which order a line of the history, or a proposed cut, is about.
 import calls { Edit, Seen }
 import test_tabs { BrowserTab, css }
-import server/scenarios { TestClient, kill, start }
+import server/scenarios { TestClient, becomes_true, checkpoint, kill, start, wait }
 import ../share/booking { Booking, ShipmentDetails }
 import ../share/calendar { Day }
 import ./account { signed_in }
+import ./answering { accept, open, standings }
 import ./answers { accepting }
 import ./board { Board, april, march, set_up, to_japan }
 import ./history
@@ -138,5 +139,62 @@ test "the history shows a note in full as plain text, and leaves no place for a 
     expect box.x + box.width <= 360.0 and not tab.overflows_horizontally(css("html"))
     expect not tab.overflows_horizontally(css(".order-note", text: long))
     expect shown_notes(board.pat.open_tab("/history")).is_empty()
+  })
+}
+
+// Returns each row of the reader's own market's table, where a note follows its cut.
+fn own_rows(tab: BrowserTab) -> List<Text> { tab.texts(css(".ask.mine tbody tr")) }
+
+test "a proposal shows its manager each shipment's present note, and mails none" with test_tabs {
+  play(() => {
+    (board, since) = (two_orders("Aeon", "Seiyu"), checkpoint())
+    _ = put_forward(board)
+    tab = open(board, board.ann)
+    (first, second) = ("1 17 Mar 300 60 240", "3 31 Mar 300 60 240")
+    expect own_rows(tab) == [first, "Aeon", second, "Seiyu"]
+    for outsider in [board.bo, board.pat] {
+      expect not open(board, outsider).received_text().contains("Aeon")
+    }
+
+    wait(1m)
+    expect since.places_reached("60 off, leaving 240") == [:mail("ann@example.com")]
+    expect since.places_reached("Aeon").is_empty()
+
+    amend(board, board.plan().shipments[2].id, 300, "Life")
+    expect becomes_true(15s, () => own_rows(tab) == [first, "Aeon", second, "Life"])
+    expect standings(tab) == ["Waiting", "Waiting"]
+    accept(tab, "Japan")
+    tab.visit("/history")
+    expect shown_notes(tab) == ["Life", "Aeon", "Seiyu", "Aeon"]
+  })
+}
+
+test "a shipment that a cut cancels has its note in the history, and no longer in the proposal"
+    with test_tabs {
+  play(() => {
+    board = one_picking()
+    _ = (order(board, march(17), 1, "Sample"), order(board, march(31), 100, "   "))
+    _ = board.ship_to_spain(april(10), 100)
+    board.estimate([101, 0, 0, 0, 0, 0])
+    _ = put_forward(board)
+    tab = open(board, board.ann)
+    expect own_rows(tab) == ["1 17 Mar 1 1 Cancels it", "Sample", "3 31 Mar 100 49 51"]
+    accept(tab, "Japan")
+    expect own_rows(tab) == ["1 1 1 Cancels it", "3 31 Mar 100 49 51"]
+    expect anns_lines(board.ann)[3] == ("cancelled", "Sample")
+  })
+}
+
+test "the longest note pushes no cut out of sight on a phone" with test_tabs {
+  play(() => {
+    long = "W".repeat(200)
+    board = two_orders(long, "Seiyu")
+    _ = put_forward(board)
+    tab = open(board, board.ann)
+    tab.resize(360, 740)
+    expect shown_notes(tab) == [long, "Seiyu"]
+    expect tab.bounding_box(css(".mine table")).width
+      <= tab.bounding_box(css(".mine > .row:first-child")).width
+    expect not tab.overflows_horizontally(css("html"))
   })
 }

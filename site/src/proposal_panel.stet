@@ -91,7 +91,7 @@ view AskCard(plan: Plan, proposal_id: Text, ask: Ask) {
       <p class="why">"“{reason}”"</p>
     }
     if ask.standing is :out_of_date(why) { <p class="why">{why}</p> }
-    <CutsTable plan={plan} asked={ask.cuts} label="{ask.market}'s cuts"/>
+    <CutsTable plan={plan} asked={ask.cuts} label="{ask.market}'s cuts" shows_notes={true}/>
     if @may_answer {
       <div class="row">
         if ask.standing is :waiting {
