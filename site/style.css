@@ -141,6 +141,8 @@ td .badge { margin-inline: 0 }
 }
 .ask.mine { order: -1 }
 .ask .why { margin: 0; overflow-wrap: anywhere }
+.ask details { border: 0 }
+.ask summary { padding-block: 0.25rem }
 .cuts tr:has(+ .note-row) > td { padding-block-end: 0.125rem; border-block-end: 0 }
 .cuts .note-row > td { height: auto; padding-block-start: 0 }
 .market-totals li > div { flex: 1 }

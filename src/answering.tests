@@ -1,9 +1,10 @@
 // Everyone reads a proposal, and managers answer it, through the page.
 import test_tabs { BrowserTab, css }
 import server/scenarios { TestClient, becomes_true, wait }
-import ./answers { accepting, sizes }
+import ./answers { accepting, declining, sizes }
 import ./board { Board, april, march, set_up }
 import ./main { play }
+import ./notes { two_orders }
 import ./proposals { current, put_forward, resize_spain, short_season }
 import ./proposing { one_tiny_shipment }
 import ./shipments { cancelling }
@@ -23,6 +24,13 @@ fn cells(tab: BrowserTab, position: Int) -> List<Text> {
   tab.texts(css(".ask tbody td:nth-child({position})"))
 }
 
+// Returns the heading of each table that's unfolded.
+fn unfolded(tab: BrowserTab) -> List<Text> { tab.texts(css(".ask details[open] > summary")) }
+
+pub fn unfold_all(tab: BrowserTab) {
+  for heading in tab.texts(css(".ask details:not([open]) > summary")) { tab.click(heading) }
+}
+
 pub fn accept(tab: BrowserTab, market: Str) {
   tab.click("Accept {market}'s cuts")
   tab.click("Make the cuts")
@@ -36,6 +44,7 @@ test "everyone sees each market's cuts, and the proposal goes once both have acc
     (planner, ann, bo) = (open(board, board.pat), open(board, board.ann), open(board, board.bo))
     for tab in [planner, ann, bo] {
       expect tab.texts(css(".ask h3")) == ["Japan, 120 trays off", "Spain, 80 trays off"]
+      unfold_all(tab)
       expect [1, 2, 3, 4, 5].map(position => cells(tab, position)) == [
         ["1", "3", "2"],
         ["17 Mar", "31 Mar", "10 Apr"],
@@ -81,6 +90,41 @@ test "everyone sees why a market declined, until the planner withdraws the propo
     planner.click("Withdraw")
     planner.click("Withdraw it")
     expect planner.count(css(".proposal")) == 0 and current(board) is none
+  })
+}
+
+test "a table starts folded unless its reader can answer for it, and stays as they leave it"
+    with test_tabs {
+  play(() => {
+    board = two_orders("", "")
+    seen = put_forward(board)
+    (planner, ann) = (open(board, board.pat), open(board, board.ann))
+    expect unfolded(ann) == ["Japan's 2 cuts"] and cells(ann, 4) == ["60", "60"]
+    expect unfolded(planner).is_empty() and cells(planner, 4).is_empty()
+    for tab in [planner, ann] {
+      expect tab.texts(css(".ask h3")) == ["Japan, 120 trays off", "Spain, 80 trays off"]
+      expect standings(tab) == ["Waiting", "Waiting"]
+    }
+
+    planner.click("Japan's 2 cuts")
+    ann.click("Japan's 2 cuts")
+    board.bo.send(declining(board, board.spain, seen, reason: "Fixed contract"))
+    for tab in [planner, ann] {
+      expect becomes_true(15s, () => tab.is_visible("“Fixed contract”"))
+    }
+
+    expect cells(planner, 4) == ["60", "60"] and unfolded(ann).is_empty()
+
+    // Bo has answered, until a new proposal asks him again.
+    bo = open(board, board.bo)
+    expect unfolded(bo).is_empty()
+    _ = put_forward(board)
+    expect becomes_true(15s, () => unfolded(bo) == ["Spain's 1 cut"])
+
+    // A market that's out of date can still decline.
+    resize_spain(board, 390)
+    bo.reload()
+    expect standings(bo) == ["Waiting", "Out of date"] and unfolded(bo) == ["Spain's 1 cut"]
   })
 }
 
@@ -151,6 +195,7 @@ test "a manager is shown that a shipment would be cancelled, and a lost reply cu
     board = one_tiny_shipment()
     _ = put_forward(board)
     tab = open(board, board.ann)
+    unfold_all(tab)
     expect cells(tab, 5) == ["Cancels it", "51", "50"]
     tab.click("Accept Japan's cuts")
     expect tab.is_visible("This cancels 1 shipment.")

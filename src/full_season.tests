@@ -5,6 +5,7 @@ import server/scenarios
 import ../share/booking { Booking }
 import ../share/calendar { days_after }
 import ../share/plan { Packed }
+import ./answering { unfold_all }
 import ./board { Board, march }
 import ./main { play }
 import ./markets { MarketDetails }
@@ -82,6 +83,7 @@ test "no cut is out of sight on a phone, in a preview or a proposal" with scenar
     tab.click("Share out the shortfall")
     expect tab.bounding_box(css(".cuts table")).width <= tab.bounding_box(css("dialog form")).width
     tab.click("Propose these cuts")
+    unfold_all(tab)
     (cards, tables) =
       (tab.bounding_boxes(css(".ask > .row")), tab.bounding_boxes(css(".ask table")))
     expect tables.size == 4 and tables.all(it => it.width <= cards[0].width)

@@ -91,7 +91,7 @@ view AskCard(plan: Plan, proposal_id: Text, ask: Ask) {
       <p class="why">"“{reason}”"</p>
     }
     if ask.standing is :out_of_date(why) { <p class="why">{why}</p> }
-    <CutsTable plan={plan} asked={ask.cuts} label="{ask.market}'s cuts" shows_notes={true}/>
+    <FoldingCuts key={proposal_id} plan={plan} ask={ask} starts_open={@may_answer}/>
     if @may_answer {
       <div class="row">
         if ask.standing is :waiting {
@@ -123,6 +123,16 @@ view AskCard(plan: Plan, proposal_id: Text, ask: Ask) {
       </form>
     </dialog.Dialog>
   }
+}
+
+view FoldingCuts(plan: Plan, ask: Ask, starts_open: Bool) {
+  // This doesn't follow the parameter, so that only the reader folds or unfolds it.
+  var started_open = starts_open
+
+  <details open={@started_open}>
+    <summary>"{ask.market}'s {ask.cuts.size.with_noun("cut", "cuts")}"</summary>
+    <CutsTable plan={plan} asked={ask.cuts} label="{ask.market}'s cuts" shows_notes={true}/>
+  </details>
 }
 
 view StandingBadge(standing: Standing) {
