@@ -1,13 +1,16 @@
 // Everyone reads a proposal, and managers answer it, through the page.
 import test_tabs { BrowserTab, css }
 import server/scenarios { TestClient, becomes_true, wait }
+import ../share/booking { Booking }
 import ./answers { accepting, declining, sizes }
 import ./board { Board, april, march, set_up }
 import ./main { play }
+import ./markets { MarketDetails }
 import ./notes { two_orders }
+import ./people { invited }
 import ./proposals { current, put_forward, resize_spain, short_season }
 import ./proposing { one_tiny_shipment }
-import ./shipments { cancelling }
+import ./shipments { cancelling, changing }
 import ./history
 
 with scenarios
@@ -150,6 +153,8 @@ test "a market that's out of date is told why, and can only decline" with test_t
   })
 }
 
+const propose_again = "The waiting markets' cuts now add up to too much, so they can't all accept. The planner should propose again."
+
 test "the page says when the waiting markets can't all accept" with test_tabs {
   play(() => {
     board = set_up()
@@ -161,9 +166,42 @@ test "the page says when the waiting markets can't all accept" with test_tabs {
     board.ann.send(cancelling(unasked.id, unasked.booking))
     tab = open(board, board.bo)
     expect standings(tab) == ["Waiting", "Waiting"]
-    expect outlook(tab).ends_with("add up to too much, so they can't all accept.")
+    expect outlook(tab) == propose_again
     accept(tab, "Spain")
     expect standings(tab) == ["Out of date", "Accepted"]
+  })
+}
+
+test "once a spared market cuts by hand, one market can accept and the other only decline"
+    with test_tabs {
+  play(() => {
+    (board, (cy, cy_id)) = (set_up(), invited("cy"))
+    korea = board.pat.send(Server.markets.add(MarketDetails {
+      name: "Korea",
+      sailing_days: 14,
+      manager_ids: [cy_id],
+    }))
+
+    board.estimate([1100, 0, 0, 0, 0, 0])
+    _ = (board.ship_to_japan(march(17), 300), board.ship_to_japan(march(31), 300))
+    _ = board.ship_to_spain(april(10), 400)
+    booking = Booking { arrives: march(24), sailing_days: 14, trays: 100 }
+    id = cy.send(board.adding(korea, booking))
+    board.estimate([900, 0, 0, 0, 0, 0])
+    _ = put_forward(board, [korea])
+    _ = cy.send(changing(id, booking, Booking { ..booking, trays: 50 }))
+
+    ann = open(board, board.ann)
+    expect ann.texts(css(".ask h3")) == ["Japan, 120 trays off", "Spain, 80 trays off"]
+    expect standings(ann) == ["Waiting", "Waiting"] and outlook(ann) == propose_again
+    accept(ann, "Japan")
+    expect outlook(ann) == "No market is waiting, so the season would still be 30 trays short."
+
+    bo = open(board, board.bo)
+    expect standings(bo) == ["Accepted", "Out of date"]
+    bo.click("Decline Spain's cuts")
+    bo.click("Decline the cuts")
+    expect standings(bo) == ["Accepted", "Declined"]
   })
 }
 

@@ -38,6 +38,10 @@ pub view ProposalPanel(plan: Plan, proposal: ShownProposal, is_planner: Bool) {
 }
 
 fn outlook(proposal: ShownProposal) -> Text {
+  if not proposal.all_can_accept {
+    return "The waiting markets' cuts now add up to too much, so they can't all accept. The planner should propose again."
+  }
+
   result: Text = if proposal.left_short == 0 {
     "no week would be short"
   } else {
@@ -48,9 +52,7 @@ fn outlook(proposal: ShownProposal) -> Text {
     return "No market is waiting, so {result}."
   }
 
-  text = "If every waiting market accepted, {result}."
-  if proposal.all_can_accept { return text }
-  "{text} But their cuts now add up to too much, so they can't all accept."
+  "If every waiting market accepted, {result}."
 }
 
 view AskCard(plan: Plan, proposal_id: Text, ask: Ask) {
