@@ -17,6 +17,7 @@ import ./shipments { cancelling, changing }
 import ./plans
 import ./proposals { previewed }
 import ./standings
+import ./history
 
 // Everyone who is signed in reads one plan, so only the routes that act for a market aren't
 // `:shared`. This fails if a visitor or a leaver can use a route, or a manager can use another's
@@ -95,6 +96,10 @@ test "only a market's managers can tell what its notes say" with scenarios {
       _ = outsider.post_call(Server.standings.get(board.gold))
       _ = outsider.post_call(Server.answers.accept(board.gold, board.japan, seen))
     }
+
+    // The cut's line in the history has the note too.
+    board.ann.send(Server.answers.accept(board.gold, board.japan, seen))
+    for outsider in [board.bo, board.pat] { _ = outsider.post_call(Server.history.list(none)) }
   })
 }
 

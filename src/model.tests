@@ -10,11 +10,12 @@ import ../share/sharing
 import ./answers { accepting, declining }
 import ./board { Board, march, set_up, to_japan }
 import ./estimates
+import ./history
 import ./main { play }
 import ./plans
 import ./proposals { current, put_forward }
 import ./seasons
-import ./shipments { cancelling, changing }
+import ./shipments
 
 const weeks = [0, 1, 2, 3, 4, 5]
 
@@ -26,7 +27,7 @@ type Market = japan | spain
 data Order { week: Week, weekday: Weekday = 3, trays: Amount }
 
 // The u8 picks one of the market's sailings.
-type Work = book(Order) | rebook(u8, Order) | resize(u8, Amount) | cancel(u8)
+type Work = book(Order) | rebook(u8, Order) | resize(u8, Amount) | cancel(u8) | renote(u8)
 
 type Step =
   | japan(Work)
@@ -40,7 +41,7 @@ type Step =
 // `propose` has the market to spare.
 type Sharing = propose(Market?) | accept(Market) | decline(Market) | withdraw
 
-data Sailing { id: Text, market: Market, order: Order, days: Int }
+data Sailing { id: Text, market: Market, order: Order, days: Int, note: Text = "" }
 
 type Answer = saved | too_many | week_ended | sailed | at_sea
 
@@ -56,6 +57,8 @@ data Model {
   this_week: Int = 0,
   days_to_japan: Int = 14,
   proposed: Proposed? = none,
+  lines: List<(Market, Text)> = [],  // The note on each line of the history that has one.
+  requests: Int = 0,
 }
 
 // Returns how many of the trays that are ordered up to this week can't be found.
@@ -130,17 +133,26 @@ data Request { market: Market, was: Sailing?, wanted: Sailing? }
 // Returns none if the market has no sailing to work on.
 fn Model.request(self, market: Market, work: Work) -> Request? {
   days = if market is :japan { @days_to_japan } else { 31 }
+  note = "Order {@requests}"
   match work {
-    :book(order) => Request { market, was: none, wanted: Sailing { id: "", market, order, days } }
+    :book(order) => Request {
+      market,
+      was: none,
+      wanted: Sailing { id: "", market, order, days, note },
+    }
     :rebook(pick, order) => {
       was = try @pick(market, pick)
-      Request { market, was, wanted: Sailing { ..was, order, days } }
+      Request { market, was, wanted: Sailing { ..was, order, days, note } }
     }
     :resize(pick, trays) => {
       was = try @pick(market, pick)
       Request { market, was, wanted: Sailing { ..was, order: Order { ..was.order, trays } } }
     }
     :cancel(pick) => Request { market, was: try @pick(market, pick), wanted: none }
+    :renote(pick) => {
+      was = try @pick(market, pick)
+      Request { market, was, wanted: Sailing { ..was, note } }
+    }
   }
 }
 
@@ -169,6 +181,10 @@ fn Model.answer(edit self, request: Request, id: Str) -> Answer {
 
   if not next.is_no_worse_than(self) { return :too_many }
   self = next
+  if request.wanted?.booking() != request.was?.booking() {
+    @lines.push((request.market, request.wanted?.note else request.was?.note else never))
+  }
+
   if @worst() == 0 { @proposed = none }
   :saved
 }
@@ -183,6 +199,7 @@ fn Model.after_cuts(self, asked: [(Sailing, Int)]) -> Model {
   var next = copy self
   for (was, off) in asked {
     at = next.sailings.find_where(it => it.id == was.id) else never
+    next.lines.push((was.market, next.sailings[at].note))
     if off == was.order.trays {
       _ = next.sailings.remove(at)
     } else {
@@ -216,15 +233,18 @@ fn Sailing.booking(self) -> Booking {
   Booking { arrives, sailing_days: @days, trays: @order.trays }
 }
 
+fn Sailing.details(self) -> ShipmentDetails { ShipmentDetails { booking: @booking(), note: @note } }
+
 // Returns the server's answer, and the sailing's id.
 fn send(board: Board, request: Request) -> (Answer, Text) {
   manager = if request.market is :japan { board.ann } else { board.bo }
   market_id = if request.market is :japan { board.japan } else { board.spain }
   reply = match (request.was, request.wanted) {
-    (none, some(wanted)) => manager.post_call(board.adding(market_id, wanted.booking()))
+    (none, some(wanted)) =>
+      manager.post_call(board.adding(market_id, wanted.booking(), note: wanted.note))
     (some(was), some(wanted)) =>
-      manager.post_call(changing(was.id, was.booking(), wanted.booking()))
-    (some(was), none) => manager.post_call(cancelling(was.id, was.booking()))
+      manager.post_call(Server.shipments.update(was.id, Edit.of(was.details(), wanted.details())))
+    (some(was), none) => manager.post_call(Server.shipments.cancel(was.id, Seen.of(was.details())))
     (none, none) => never
   }
 
@@ -238,6 +258,7 @@ fn send(board: Board, request: Request) -> (Answer, Text) {
 
 fn work_alone(board: Board, edit model: Model, market: Market, work: Work) {
   request = model.request(market, work) else return
+  model.requests += 1
   (answer, id) = send(board, request)
   expected = model.answer(request, id)
   expect answer == expected
@@ -351,6 +372,20 @@ fn compare(board: Board, model: Model) {
   compare_proposals(board, model)
 }
 
+// Each manager is sent the notes of their own market's lines, and no others.
+fn compare_notes(board: Board, model: Model) {
+  for market in Market.all {
+    var sent = List<Text>(), before: Text? = none
+    loop {
+      page = market.at(board).0.send(Server.history.list(before))
+      sent.extend(page.items.map(it => Text(it.note)).filter(it => not it.is_empty()))
+      before = page.next else break
+    }
+
+    expect sent.reversed() == model.lines.filter(it => it.0 == market).map(it => it.1)
+  }
+}
+
 // Most of the crop goes first, so that a lower estimate often leaves the season short.
 const opening: List<Step> = [
   :japan(:book(Order { week: 1, trays: 9 })),
@@ -373,6 +408,7 @@ fn play_steps(board: Board, steps: [Step]) -> Model {
     compare(board, model)
   }
 
+  compare_notes(board, model)
   model
 }
 
@@ -506,5 +542,6 @@ test "two managers and the planner who act at once get what they would in some o
 
     expect not explanations.is_empty()
     compare(board, explanations[0])
+    compare_notes(board, explanations[0])
   })
 }
