@@ -27,6 +27,7 @@ export mutation accept(
       and (old db).seasons.row(season_id) is some(row)
       and can_be_made(old db, season_id, (old db).supply(season_id, row, old tx.now), shown))
   claim if succeeds { are_made(old db, db, shown) }
+  claim if succeeds { cutting.are_recorded(old db, db, shown) }
   claim if succeeds and db.proposals.row(season_id) is some(it) {
     it.answers.get(market_id) is some(:accepted)
   }

@@ -20,6 +20,7 @@ pub fn make_cuts(edit db: State, edit tx: Tx, season_id: Str, asked: [Cut]) {
   claim every cut in asked { was_sound(old db, cut.shipment_id) }
   claim have_come_off(old db, db, season_id, asked)
   claim history.only_grew(old db, db, old tx.user_id)
+  claim are_recorded(old db, db, asked)
   claim rules.weeks_add_up(old db, db)
   claim rules.shipments_are_counted_back(old db, db)
   claim rules.notes_follow_their_shipments(old db, db)
@@ -29,9 +30,24 @@ pub fn make_cuts(edit db: State, edit tx: Tx, season_id: Str, asked: [Cut]) {
     invariant every it in asked[..done] { was_sound(old db, it.shipment_id) }
     invariant have_come_off(old db, db, season_id, asked[..done])
     invariant history.only_grew(old db, db, old tx.user_id)
+    invariant are_recorded(old db, db, asked[..done])
     invariant db.notes.has_same_origin(old db.notes) and rules.totals_follow(old db, db)
 
+    spec earlier = db
     make_cut(edit db, edit tx, season_id, cut)
+    prove any id: Text {
+      history.is_new_line(earlier, db, id, old db.notes.row(cut.shipment_id))
+    }
+
+    prove any id: Text {
+      history.is_new_line(old db, db, id, old db.notes.row(cut.shipment_id))
+    }
+
+    prove every it in asked[..done] {
+      any id: Text {
+        history.is_new_line(old db, db, id, old db.notes.row(it.shipment_id))
+      }
+    }
   }
 
   prove every id: Text {
@@ -50,6 +66,23 @@ pub spec fn have_come_off(before: State, after: State, season_id: Str, asked: [C
       } else {
         after.loaded.row(slot) == before.loaded.row(slot)
       }
+    }
+}
+
+// Whether each cut has a new line with the note that its shipment had, and no other new line has a
+// note.
+pub spec fn are_recorded(before: State, after: State, asked: [Cut]) -> Bool {
+  (every cut in asked {
+    any id: Text {
+      history.is_new_line(before, after, id, before.notes.row(cut.shipment_id))
+    }
+  })
+    and every id: Text {
+      identical(after.history.row(id), before.history.row(id))
+        or history.is_new_line(before, after, id, none)
+        or any cut in asked {
+          history.is_new_line(before, after, id, before.notes.row(cut.shipment_id))
+        }
     }
 }
 
@@ -75,6 +108,7 @@ fn make_cut(edit db: State, edit tx: Tx, season_id: Str, cut: Cut) {
   }
 
   claim history.only_grew(old db, db, old tx.user_id)
+  claim history.gained_a_line(old db, db, old db.notes.row(cut.shipment_id))
 
   id = cut.shipment_id
   if not db.is_as_asked(season_id, cut) { panic("no shipment is cut twice") }

@@ -16,6 +16,20 @@ const page_size = 50
 
 // Gives the newest first.
 export query list(user: User, db: State, before: Text?) -> Changes {
+  // A line's note is the one that was saved with it, so nothing about its shipment comes into it.
+  claim if succeeds {
+    every change in result.items {
+      db.history.row(change.id) is some(line)
+        and change.subject == line.subject
+        and change.text == line.text
+        and if line.note is some(saved) and db.manages(user.id, saved.owner) {
+          identical(saved, Private(saved.owner, change.note))
+        } else {
+          change.note.is_empty()
+        }
+    }
+  }
+
   page = db.history.all().reversed().page(before else "", page_size, (id, entry) => Change {
     id,
     at: entry.at,
@@ -43,4 +57,18 @@ pub spec fn only_grew(before: State, after: State, author_id: Str) -> Bool {
     after.history.row(id) == before.history.row(id)
       or (before.history.row(id) is none and after.history.row(id)?.author_id == author_id)
   }
+}
+
+// Whether the history has gained just one line, which has this note, and is otherwise as it was.
+pub spec fn gained_a_line(before: State, after: State, note: Private<Note>?) -> Bool {
+  after.history.size() == before.history.size() + 1
+    and (any id: Text { is_new_line(before, after, id, note) })
+    and every id: Text {
+      identical(after.history.row(id), before.history.row(id))
+        or is_new_line(before, after, id, note)
+    }
+}
+
+pub spec fn is_new_line(before: State, after: State, id: Text, note: Private<Note>?) -> Bool {
+  before.history.row(id) is none and after.history.row(id) is some(it) and identical(it.note, note)
 }

@@ -11,10 +11,11 @@ import ./plans
 import ./seasons
 import ./shipments
 import ./standings
-import ./state { State }
+import ./state { Entry, State }
 
-// Something else that a shipment's note might have said.
-pub data OtherNote { shipment_id: Text, text: Note }
+// Something else that a note might have said. `line_id` picks a line of the history whose note says
+// it too.
+pub data OtherNote { shipment_id: Text, line_id: Text?, text: Note }
 
 type Outcome<T, E> = replied(T) | refused(E)
 
@@ -29,9 +30,10 @@ fn dry_run<T, E>(db: State, tx: Tx, call: fn(edit State, edit Tx) -> T fails E) 
   outcome(() => call(edit trial, edit trial_tx))
 }
 
-// Returns the State with the other note, unless this user manages its shipment's market.
+// Returns the State with the other note, unless this user manages its market.
 fn behind_the_back_of(user_id: Str, db: State, other: OtherNote) -> State {
-  claim identical(result, State { ..db, notes: result.notes })
+  claim identical(result, State { ..db, notes: result.notes, history: result.history })
+  claim if other.line_id is none { identical(result.history, db.history) }
   claim if db.notes_match_shipments() {
     every id: Text {
       access.note(result, user_id, id) == access.note(db, user_id, id)
@@ -42,6 +44,13 @@ fn behind_the_back_of(user_id: Str, db: State, other: OtherNote) -> State {
   if db.shipments.get(other.shipment_id) is some(shipment)
       and not db.manages(user_id, shipment.market_id) {
     changed.notes.put(other.shipment_id, Private(shipment.market_id, other.text))
+  }
+
+  if other.line_id is some(line_id)
+      and db.history.get(line_id) is some(line)
+      and line.note is some(note)
+      and not db.manages(user_id, note.owner) {
+    changed.history.put(line_id, Entry { ..line, note: Private(note.owner, other.text) })
   }
 
   changed
@@ -98,8 +107,10 @@ pub fn markets_hide_notes(db: State, other: OtherNote, user: User) -> ProofOnly<
   proof_only(identical(before, after))
 }
 
+// A proof can't tell which lines are on a page, so `history.list` has a claim for their own notes.
 pub fn history_hides_notes(db: State, other: OtherNote, user: User, page: Text?) -> ProofOnly<Bool>
     fails nothing {
+  proved require other.line_id is none
   claim result
 
   changed = behind_the_back_of(user.id, db, other)

@@ -33,6 +33,10 @@ export mutation add(
       and db.notes.differs_only_at(old db.notes, result)
   }
 
+  claim if succeeds {
+    history.gained_a_line(old db, db, Private(market_id, details.note))
+  }
+
   ShipmentDetails { booking, note } = details
   market = access.own_market(db, tx.user_id, market_id)
   check_sailing_time(market, booking)
@@ -67,6 +71,15 @@ export mutation update(
       and db.notes.differs_only_at(old db.notes, id)
   }
 
+  // Its line has the note as this save leaves it, and a note alone gets no line.
+  claim if succeeds {
+    if db.shipments.row(id) == old db.shipments.row(id) {
+      identical(db.history, old db.history)
+    } else {
+      history.gained_a_line(old db, db, db.notes.row(id))
+    }
+  }
+
   saved = access.own_open_shipment(db, tx.user_id, tx.now, id)
   details = change.over(details_of(db, tx.user_id, id, saved))
 
@@ -99,6 +112,8 @@ export mutation cancel(edit db: State, edit tx: Tx, id: Text, seen: Seen<Shipmen
       and db.shipments.differs_only_at(old db.shipments, id)
       and db.notes.differs_only_at(old db.notes, id)
   }
+
+  claim if succeeds { history.gained_a_line(old db, db, old db.notes.row(id)) }
 
   saved = access.own_open_shipment(db, tx.user_id, tx.now, id)
   seen.check_unchanged(details_of(db, tx.user_id, id, saved))
