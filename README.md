@@ -8,6 +8,8 @@ Once a week has ended, its fruit is at sea, so only the trays that it's missing 
 
 From the shortfall alert, the planner can share a shortfall out. They preview cuts in proportion to each shipment's size, sparing any markets that they choose, and propose them. Each market's managers are mailed their cuts, and accept or decline them on the season's stock screen. Nothing is trimmed until they accept.
 
+A shipment's private note says which order it is. Its market's managers see it with each proposed cut, and under each of the shipment's lines in the history, as it was when that change was saved. Nobody else sees it in either place.
+
 ## Starting it
 
     ADMIN_EMAIL=you@example.com ADMIN_PASSWORD=choose-a-long-one stet run --watch
@@ -28,7 +30,7 @@ For every change that the server can save (src/state.stet):
 - No change takes more off a week that has ended than that week is missing, so two managers can't both give up the same missing trays.
 - Only a market's managers change its shipments or their notes, and a note belongs to its shipment's market. Only a planner or an admin changes a season or a market.
 - Only a planner or an admin makes a proposal, or ends one while a week is short. Its cuts never change. Only a market's managers answer for it, and an answer is never changed. A proposal ends with any change to its estimate, and with the change that leaves no week short.
-- A change to a season, a market, a shipment or a proposal adds to the history under its author's name, and no line of that is ever changed. What the line says is only tested.
+- A change to a season, a market, a shipment or a proposal adds to the history under its author's name, and no line of that is ever changed, nor its note. A line's note belongs to a market that its author managed. The line's wording is only tested.
 
 A server that refused everything would keep those, so it's also proved what it accepts, from a screen that's up to date (src/shipments.stet, src/entitlements.stet and src/estimates.stet):
 - A manager's new shipment is saved exactly when it loads in an open week of the season, and asks for no more than the plan shows as free.
@@ -54,9 +56,16 @@ For sharing out a shortfall (src/proposals.stet, src/standings.stet, src/answers
 
 That the shares follow the steps in NOTES.md, down to which shipments get the leftover trays, is only tested. So are that a planner's proposal isn't refused without cause, which week is named as one that can't be covered, and how short the season is said to be if every Waiting market accepts.
 
+For the notes in the history (src/shipments.stet, src/cutting.stet and src/history.stet):
+- Planning or changing a shipment adds one line, with the note as that save left it. Cancelling adds one with the note that the shipment had. Changing only a note adds none.
+- Each accepted cut adds a line with the note that its shipment had then.
+- Whoever manages that market now is sent each line with the note that was saved in it, whatever has happened to the shipment. Anyone else is sent a blank, as everyone is for a line that has no note.
+
+That the other lines have no note, and which lines are on a page, are only tested.
+
 For private notes (src/privacy.stet):
-- The one function that can read a note gives it to the managers of its shipment's market, and a blank to anyone else.
-- What a saved note says makes no difference to the plan, the proposal, the seasons, the markets or the history that anyone else is sent, or to the reply when they try to change or cancel a shipment. That no other reply gives it away, and that it isn't copied into the history, the mail or the log, is only tested. Nothing checks how long a reply takes, or what its compressed size tells someone who watches the network.
+- The one function that can read a note gives it to the managers of its market, and a blank to anyone else.
+- What a shipment's note says makes no difference to the plan, the proposal, the seasons, the markets or the history that anyone else is sent, or to the reply when they try to change or cancel a shipment. The same goes for a line's note, except that for the history it's only proved that they're sent a blank. That no other reply gives a note away, and that it isn't copied into a line's wording, the mail or the log, is only tested. Nothing checks how long a reply takes, or what its compressed size tells someone who watches the network.
 
 The proofs trust Stet's store, and its word for who is calling. They stop at what a function returns, so they don't cover the page that calls it and draws the answer. They say nothing of a call that panics or that meets a full disk, which saves nothing.
 
@@ -66,11 +75,11 @@ The first list above is also checked at each change. A new release tests the row
 
 ## What's only tested
 
-Everything that the page shows, the market and the dates that it sends, the mail, signing in, and who may read the plan. The tests open the real page for several people, and read back its figures and its chart. They compare the server with a plain model over generated weeks of work, proposals and answers, and with two managers and the planner acting at once. They compare the cuts with a slow version of their steps, and have an acceptance race another, a cut by hand and a withdrawal. They try the routes as a visitor, another manager and someone who has left, and search for a request that panics. They press each of the offers that the form makes for a past week, and read the alert's advice in every week of a season. They also cover screens that are out of date, lost replies, crashes, and generated mail outages, after which each short season brings one warning. A proposal's mail is tried through outages and a crash too. A mail can still come twice if the server stops, or the line drops, just as the relay takes it.
+Everything that the page shows, the market and the dates that it sends, the mail, signing in, and who may read the plan. The tests open the real page for several people, and read back its figures and its chart. They compare the server with a plain model over generated weeks of work, proposals, answers and the history's notes, and with two managers and the planner acting at once. They compare the cuts with a slow version of their steps, and have an acceptance race another, a cut by hand and a withdrawal. They try the routes as a visitor, another manager and someone who has left, and search for a request that panics. They press each of the offers that the form makes for a past week, and read the alert's advice in every week of a season. They also cover screens that are out of date, lost replies, crashes, and generated mail outages, after which each short season brings one warning. A proposal's mail is tried through outages and a crash too. A mail can still come twice if the server stops, or the line drops, just as the relay takes it.
 
 ## Stet's parts
 
-The page uses Stet's look, data tables, dialogs, menus, toasts, tooltips and MultiSelect. Stet has no chart, so that's drawn here. Two parts were left:
+The page uses Stet's look, data tables, dialogs, menus, toasts, tooltips and MultiSelect. Stet has no chart, so that's drawn here. A proposal's tables fold with the browser's own `<details>`. Two parts were left:
 - widgets/tabs, since a season's screens have their own addresses, and so need links.
 - The data table's grid. The estimate is a form of ordinary fields in a data table, so that Stet's forms can mark the weeks that another planner has changed meanwhile. Pasting uses the grid's clipboard reader.
 

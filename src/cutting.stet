@@ -33,21 +33,7 @@ pub fn make_cuts(edit db: State, edit tx: Tx, season_id: Str, asked: [Cut]) {
     invariant are_recorded(old db, db, asked[..done])
     invariant db.notes.has_same_origin(old db.notes) and rules.totals_follow(old db, db)
 
-    spec earlier = db
     make_cut(edit db, edit tx, season_id, cut)
-    prove any id: Text {
-      history.is_new_line(earlier, db, id, old db.notes.row(cut.shipment_id))
-    }
-
-    prove any id: Text {
-      history.is_new_line(old db, db, id, old db.notes.row(cut.shipment_id))
-    }
-
-    prove every it in asked[..done] {
-      any id: Text {
-        history.is_new_line(old db, db, id, old db.notes.row(it.shipment_id))
-      }
-    }
   }
 
   prove every id: Text {
