@@ -66,7 +66,7 @@
 - When the Waiting markets can't all accept, the proposal says so, and that the planner should propose again. It doesn't then say how short the season would be if they did.
 - A reason for declining is optional, has up to 200 characters, and is shown to everyone, in the history too.
 - Renaming or lengthening a season doesn't end its proposal, and nor does saving an estimate unchanged. A proposal that every market has answered stays while a week is short.
-- A proposal can have about 230,000 cuts, since the request that makes it can be 32 MB.
+- A proposal can have about 180,000 cuts, since the request that makes it can use 256 MiB of memory. With the longest names, and notes that the planner is sent, that's under 60,000. Long notes don't stop one from being accepted, though other saves wait meanwhile.
 - A market that's deleted after it was asked stays in the proposal, as "A deleted market".
 - An estimate that hasn't been saved is kept on the planner's device, until they save it or undo it.
 - Changing only a note adds no line to the history. A line's note is shown under it in full, as plain text. A blank one shows nothing, and nor does a line from before notes were kept there. Once a market is deleted, nobody can read its lines' notes.

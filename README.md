@@ -17,6 +17,7 @@ A shipment's private note says which order it is. Its market's managers see it w
 Open http://127.0.0.1:8081 and sign in. Invite the planner and the managers under People, add the markets, and start a season. `stet run` prints each invitation instead of mailing it. It needs Node 22.15 or later, as the tests do.
 
     stet prove --thorough && stet test --thorough --scripts    # checks a change
+    stet build && slow/largest_acceptance.py tmp/main          # takes a few minutes
 
 Start reading at share/stock.stet, which has the arithmetic, and src/state.stet, which has the data and its rules. share/sharing.stet works out a proposal's cuts. src/ is the server, site/ is the page, and both use share/.
 

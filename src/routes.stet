@@ -28,7 +28,6 @@ pub fn config() -> http.Config {
 // A file's add_routes serves its queries and mutations.
 pub fn add(edit router: backend.Router) {
   account.add_routes(edit router)
-  answers.add_routes(edit router)
   estimates.add_routes(edit router)
   history.add_routes(edit router)
   markets.add_routes(edit router)
@@ -42,6 +41,10 @@ pub fn add(edit router: backend.Router) {
   // A proposal comes with every cut that was previewed, and the usual limit holds only 14,000.
   // Keep queries out of this group, since the page would poll them and not follow them.
   router.with(http.Options { max_body: 32_000_000 }, group => proposals.add_routes(edit group))
+
+  // Accepting copies each cut's note into the history, which mustn't put a large proposal over the
+  // usual limits.
+  router.with(http.Options { memory: 1 << 30, cpu: 60s }, group => answers.add_routes(edit group))
   backend.add_sign_out(edit router, database)
   router.background(() => account_mail.send_links(database))
   router.background(() => warnings.send_queued())

@@ -262,6 +262,9 @@ pub const store_options: saved_state.Options = saved_state.Options {
     // the rest, so say that in your README.
     top_role: Role.admin.rank(),
   },
+  // Accepting is one change, which copies each cut's note into the history. With the longest notes,
+  // the usual limit holds about 50,000 cuts, and this holds the largest proposal's.
+  max_change_bytes: 512 << 20,
 }
 
 pub State is saved_state.Stored {
