@@ -23,15 +23,17 @@ Start reading at share/stock.stet, which has the arithmetic, and src/state.stet,
 
 ## What's proved
 
+A week is *short* if its stock is below zero, and *open* until its Sunday is over.
+
 For every change that the server can save (src/state.stet):
-- No change to a shipment makes a week short, makes a short week shorter, or loads more trays ahead of a week that it leaves short. So two managers can't take the same trays.
+- No change to a shipment makes a week short, or a short week shorter. So two managers can't take the same trays. Nor can a shipment be brought forward to get its fruit ahead of the others in a short week.
 - A change to an estimate or a sailing time changes no shipment.
 - A week's load is the sum of its shipments, and each shipment loads in the week that holds its arrival less its sailing time. When it's planned or given new dates, that's its market's sailing time.
-- Nobody puts a shipment in a week that has ended, or changes one that has sailed. A week has ended once its Sunday is over, and its shipments have then sailed unless it's short. So lowering a past week's estimate can reopen them. Finding today's date in New Zealand is only tested.
+- Nobody puts a shipment in a week that has ended, or changes one that has sailed. Once a week has ended, its shipments have sailed unless it's short. So lowering a past week's estimate can reopen them. Finding today's date in New Zealand is only tested.
 - No change takes more off a week that has ended than that week is missing, so two managers can't both give up the same missing trays.
 - Only a market's managers change its shipments or their notes, and a note belongs to its shipment's market. Only a planner or an admin changes a season or a market.
 - Only a planner or an admin makes a proposal, or ends one while a week is short. Its cuts never change. Only a market's managers answer for it, and an answer is never changed. A proposal ends with any change to its estimate, and with the change that leaves no week short.
-- A change to a season, a market, a shipment or a proposal adds to the history under its author's name, and no line of that is ever changed, nor its note. A line's note belongs to a market that its author managed. The line's wording is only tested.
+- A change to a season, a market, a shipment or a proposal adds to the history under its author's name, and no line is ever changed, nor its note. Only a market's managers can put its notes there. A line's wording is only tested.
 
 A server that refused everything would keep those, so it's also proved what it accepts, from a screen that's up to date (src/shipments.stet, src/entitlements.stet and src/estimates.stet):
 - A manager's new shipment is saved exactly when it loads in an open week of the season, and asks for no more than the plan shows as free.
@@ -41,7 +43,7 @@ A server that refused everything would keep those, so it's also proved what it a
 - An estimate is saved as it was typed, however low it is. Renaming or lengthening a season leaves it alone (src/seasons.stet).
 
 For the figures that people decide by (src/plans.stet and share/):
-- A plan has its own season's stock, and lists each of that season's shipments once, as it's saved.
+- A plan has its own season's stock, and lists each of that season's shipments once, with the trays, the loading week and the arrival that were saved. The rest of a shipment's row is only tested: its note, its market's name, and its new arrival day after a change of sailing time.
 - A week's stock is all that's packed by then, less all that's loaded. Its free trays are the lowest stock from then on, or none if that's negative.
 - A shortfall names the first short week, how short that is and the worst week is, and just the shipments of the short weeks.
 - While a week is short, the first short week is missing trays, and no week is missing more than it loads. Giving them up leaves no stock in that week, and doesn't change what any other week is missing. So a past shortfall can be ended in any order, and each week gives up the same number. A market that has no manager has to be given one first.
@@ -51,24 +53,31 @@ For the figures that people decide by (src/plans.stet and share/):
 For sharing out a shortfall (src/proposals.stet, src/standings.stet, src/answers.stet and share/settling.stet):
 - A proposal that's saved has exactly the cuts that were previewed, and none is from a spared market. Proposing, withdrawing and declining change no shipment.
 - Its cuts leave no week short, and total exactly the worst shortage. While nothing else changes and no week ends, whichever market goes first can accept, and the others' cuts then do the same for what's left. So they can all accept, in any order.
-- A market's manager can decline exactly when it's asked in the season's current proposal and hasn't answered. They can accept exactly when it also isn't Out of date, and that's the same test by which it's shown as Waiting.
-- Accepting makes all the cuts that the market is sent to show, and changes no other shipment. Each keeps its dates and its note, or is cancelled if its cut is all of it.
+- A market's manager can decline exactly when it's asked in the season's current proposal and hasn't answered. They can accept exactly when it also isn't Out of date (rule 17 in NOTES.md).
+- Accepting makes exactly the cuts that the proposal lists for that market, and changes no other shipment. Each keeps its dates and its note, or is cancelled if its cut is all of it.
 - Accepting lowers the worst shortage by every tray that it takes. It cuts nothing that has sailed, and takes no more off a week that has ended than that week is missing.
 
-That the shares follow the steps in NOTES.md, down to which shipments get the leftover trays, is only tested. So are that a planner's proposal isn't refused without cause, which week is named as one that can't be covered, and how short the season is said to be if every Waiting market accepts.
+These parts of a proposal are only tested:
+- That the shares are in proportion, by the steps in NOTES.md, down to which shipments get the leftover trays.
+- That a planner's proposal isn't refused without cause, and which week is named as one that can't be covered.
+- That every asked market is listed, with the right status, and each cut with the right note.
+- What it says would happen if every Waiting market accepted: whether they all can, and how short the season would still be.
 
 For the notes in the history (src/shipments.stet, src/cutting.stet and src/history.stet):
 - Planning or changing a shipment adds one line, with the note as that save left it. Cancelling adds one with the note that the shipment had. Changing only a note adds none.
 - Each accepted cut adds a line with the note that its shipment had then.
-- Whoever manages that market now is sent each line with the note that was saved in it, whatever has happened to the shipment. Anyone else is sent a blank, as everyone is for a line that has no note.
+- A market's present managers are sent each of its lines with the note that was saved in it, whatever has happened to the shipment. Anyone else is sent the line with a blank note.
 
 That the other lines have no note, and which lines are on a page, are only tested.
 
 For private notes (src/privacy.stet):
-- The one function that can read a note gives it to the managers of its market, and a blank to anyone else.
-- What a shipment's note says makes no difference to the plan, the proposal, the seasons, the markets or the history that anyone else is sent, or to the reply when they try to change or cancel a shipment. The same goes for a line's note, except that for the history it's only proved that they're sent a blank. That no other reply gives a note away, and that it isn't copied into a line's wording, the mail or the log, is only tested. Nothing checks how long a reply takes, or what its compressed size tells someone who watches the network.
+- The server has one way to read a note, which gives a blank for anyone who doesn't manage its market.
+- Someone outside a market is sent the same plan, proposal, seasons, markets and history, whatever its shipments' notes say. They get the same reply if they try to change or cancel a shipment.
+- The notes on the history's lines change none of those replies either. For the history itself, just the blank note is proved.
 
-The proofs trust Stet's store, and its word for who is calling. They stop at what a function returns, so they don't cover the page that calls it and draws the answer. They say nothing of a call that panics or that meets a full disk, which saves nothing.
+That no other reply gives a note away, and that a note isn't copied into a line's wording, a mail or the log, is only tested. Nothing checks how long a reply takes, or what its compressed size tells someone who watches the network.
+
+The proofs trust Stet's store, and its word for who is calling. They stop at what a function returns, so they don't cover the page that calls it and draws the answer. They say nothing of a call that panics, runs out of memory or time, or meets a full disk, which saves nothing.
 
 ## What's checked as it runs
 
