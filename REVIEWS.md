@@ -21,3 +21,18 @@ README.md or NOTES.md allows each of these. I saw each happen, and it could hurt
 - **The built server.** A stranger, another market's manager and the planner, against the plan, the notes and the accounts. Ninety bookings racing for 1,000 trays. 250 random seasons, whose 124 proposals and 57 refusals to cover a week matched my own version of rule 12. Every market accepted twice at once, and each cut was made once, with its own note in the history. With 12,000 shipments that had 200-letter notes, revising, proposing and accepting each took under half a second, and a kill and restart lost nothing. I didn't rerun the 180,000 cuts of slow/.
 - **The page.** A proposal replaced or withdrawn under an open Accept or Decline. A shipment cut, moved or given a new sailing time under its open form. A week ending, and a manager removed or disabled, under an open screen. An unsaved estimate through a sign-out, a lost reply, a longer season and a colleague's save. Odd numbers, dates, pastes and addresses, formulas in the download, 60 cuts and their history over several pages, 72 markets, a phone, and random clicking.
 - **The proofs.** In a scratch copy I blanked the plan's notes, added a day to its new arrivals, showed answered markets as unanswered, left other markets out of a proposal, and said that the Waiting markets can always all accept. The claims of src/plans.stet, src/standings.stet and src/privacy.stet still passed. The committed code has none of those slips, and README.md now says that they aren't proved.
+
+## 8 January 2027, at 18ac5e5 (issue 23)
+No new bug. The code is the same as in the review above, so its bug and its three questions are still open.
+
+### For the owner to decide
+NOTES.md allows both of these. I saw each happen, and it could hurt someone.
+1. **Should a market that has accepted be asked for a second share, after a small change to the estimate?** Take the shipments of the ticket's case 3, where Japan is asked for 120 and Spain for 80. Japan accepts. The planner then adds one tray to week 6, which leaves week 3 just as short. That ends the proposal (rule 14), but the estimate's screen doesn't warn of it, the history doesn't say so, and Bo, who was mailed his cuts, isn't told. The next preview asks Japan for 43 more and Spain for 37, and doesn't mention Japan's 120. So Japan would lose 163 for answering first, unless the planner remembers to spare it.
+2. **Should the planner be told when nobody has heard of a market's shortfall?** Ann, Japan's only manager, is disabled. The planner lowers the estimate and proposes. The alert, the preview, the proposal and the list of markets all still name Ann, with no sign that she's disabled, and Japan is Waiting, though no mail has gone. The planner then gives Japan to Cy, who gets neither the warning nor the request.
+
+### What I tried
+- **Chromium, with the built server.** Four time zones and languages, typed dates, years from 1 to 20277, pastes from the clipboard, repeated percentages, double clicks, Escape, Back and reload. Searching and filtering the shipments while they changed. Nine tabs at once, and a restart under an open tab. Unsaved estimates in two seasons and two tabs. Two managers editing one shipment, and two planners editing one market. A second person signing in over someone's half-typed note, which they weren't shown. With 5,000 shipments in 40 markets, no step from revising to accepting took over two seconds. Names of 40 or 100 letters with no space make two screens scroll sideways on a phone, which I don't count as a bug.
+- **Mail, through an SMTP relay.** Nine refused addresses and two that hung held up nobody else's warning or invitation. A warning that was queued with no relay set was sent once there was one. Odd addresses, and a market's name with a lone dot on a line.
+- **Releases and damaged data.** Data from before proposals came through both later releases, with its waiting mail and no notes on its old lines. The last release refuses to start on a history that has notes. A second server, and a journal that's emptied or has one bit changed, are refused. One that's cut short starts without its last changes, and logs that.
+- **Accounts.** Two admins demoting each other at once, 60 times, always left one. A planner can't take over or withdraw an admin's invitation. ADMIN_EMAIL doesn't enable or promote an existing account. In scenes, an expired invitation, a session that ends under an open form, and a booking that's altered and sent again after a lost reply, which was saved once.
+- **Not tried:** out/backup, since `stet deploy` needs a tool that isn't installed here.
