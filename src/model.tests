@@ -2,6 +2,7 @@
 // tray from a list. The model shares no arithmetic with the app.
 import calls { Edit, Seen }
 import tasks
+import time { Date }
 import server/scenarios { TestClient, kill, move_clock, start }
 import ../share/booking { Booking, ShipmentDetails }
 import ../share/calendar { days_after }
@@ -34,6 +35,7 @@ type Step =
   | spain(Work)
   | estimate(Week, Amount)
   | slow_japan
+  | hasten_japan
   | next_week
   | restart
   | share(Sharing)
@@ -56,6 +58,7 @@ data Model {
   sailings: List<Sailing> = [],
   this_week: Int = 0,
   days_to_japan: Int = 14,
+  days_as_weeks_ended: List<Int> = [],  // Japan's, for each week that has ended.
   proposed: Proposed? = none,
   lines: List<(Market, Text)> = [],  // The note on each line of the history that has one.
   requests: Int = 0,
@@ -127,12 +130,22 @@ fn Model.status(self, sailing: Sailing) -> Status {
   }
 }
 
+fn Model.days_to(self, market: Market) -> Int {
+  if market is :japan { @days_to_japan } else { 31 }
+}
+
+fn Model.due(self, sailing: Sailing) -> Date {
+  Order { week, weekday, .. } = sailing.order
+  as_it_left = if sailing.market is :japan { @days_as_weeks_ended.get(week) } else { none }
+  days_after(march(1), week * 7 + weekday + (as_it_left else @days_to(sailing.market)))
+}
+
 // What a manager sends. A new sailing has no `was`, and a cancelled one no `wanted`.
 data Request { market: Market, was: Sailing?, wanted: Sailing? }
 
 // Returns none if the market has no sailing to work on.
 fn Model.request(self, market: Market, work: Work) -> Request? {
-  days = if market is :japan { @days_to_japan } else { 31 }
+  days = @days_to(market)
   note = "Order {@requests}"
   match work {
     :book(order) => Request {
@@ -331,13 +344,15 @@ fn take_step(board: Board, edit model: Model, step: Step) {
       board.estimate(model.packing)
       expect board.plan().supply == preview.supply
     }
-    :slow_japan => {
-      model.days_to_japan = min(90, model.days_to_japan + 5)
+    :slow_japan | :hasten_japan => {
+      change = if step is :slow_japan { 5 } else { -5 }
+      model.days_to_japan = (model.days_to_japan + change).clamp(1, 90)
       board.change_japan(japan => { japan.sailing_days = model.days_to_japan })
     }
     // After a fifth week, everyone would have to sign in again.
     :next_week => if model.this_week < 4 {
       model.this_week += 1
+      model.days_as_weeks_ended.push(model.days_to_japan)
       move_clock(24h * 7)
     }
     :restart => {
@@ -365,8 +380,10 @@ fn compare(board: Board, model: Model) {
     expect shown.week == sailing.order.week and shown.booking == sailing.booking()
     expect plan.status(shown) == model.status(sailing)
     expect shown.is_mine == (sailing.market is :japan)
-    is_retimed = sailing.market is :japan and model.status(sailing) is not :sailed
-    expect shown.days_now == if is_retimed { model.days_to_japan } else { sailing.days }
+    due = model.due(sailing)
+    expect shown.due() == due
+    expect shown.new_arrival() == if due == shown.booking.arrives { none } else { some(due) }
+    expect shown.days_now == model.days_to(sailing.market)
   }
 
   compare_proposals(board, model)
@@ -463,6 +480,22 @@ test "the server agrees with the model however short two past weeks are" (
   })
 
   play(() => { _ = play_steps(set_up(), falls + steps) })
+}
+
+type Voyage = slower | faster | next_week | estimate(Amount)
+
+test "the server agrees with the model on arrivals, whenever times and estimates change" (
+  events: List<Voyage>,
+) with scenarios {
+  set_time_limit(5m)
+  steps = events.map(event => match event {
+    :slower => Step.slow_japan
+    :faster => :hasten_japan
+    :next_week => :next_week
+    :estimate(trays) => :estimate(1, trays)
+  })
+
+  play(() => { _ = play_steps(set_up(), [Step.next_week] + steps) })
 }
 
 // The first four weeks load 18 trays, and now pack at most 16.
