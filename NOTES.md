@@ -1,6 +1,7 @@
 # Notes
 
 ## Open questions
+- **Should new dates inside a week that has ended clear a shipment's mark?** While that week is short, its manager can give it another day in the same week, which is counted back with today's time. If that time has changed since the week ended, the shipment is still marked by the old one (rule 6), and its form says so first.
 - **Should anyone but a market's managers see its notes in the history or a proposal?** The ticket says to show them, and doesn't say to whom. Today nobody else does, not even a planner, since notes are private (rule 10).
 - **Should a market's new manager see the notes on its earlier lines?** Today they do, as does a planner who makes themselves one. That includes a note that has since been edited or whose shipment was cancelled, so a price that was saved by mistake can no longer be wiped.
 
@@ -13,6 +14,7 @@
 4. A manager can always take the trays that are free. In a week that hasn't ended, they can also cut, delay or cancel any shipment of theirs, however short the season is. A delay is a later sailing, in a week of the same season that hasn't ended.
 5. A lower estimate never trims, moves or removes anyone's shipment. It's saved even if it leaves the season short, and the app then names the first short week and the shipments affected.
 6. A shipment loads in the week of its season that holds its arrival day less its sailing time. That's the time that its market had when the shipment was planned, or last given new dates.
+   - It's marked with another arrival if its market's time differs from that one. Once its loading week has ended, that goes by the time that the market had as the week ended, so no later sailing time or estimate changes the arrival that it shows. New dates still use today's time.
 7. Nobody plans a loading in a week that has ended, or changes a shipment that has sailed. If a past week is short, its fruit wasn't all there, so its shipments can still be cut, delayed or cancelled, within these limits.
    - A week that has ended is **missing** the trays by which its stock is below both zero and every earlier week's stock. Stocks of -10, -30 and -25 are missing 10, 20 and none.
    - No change takes more off such a week than it's missing when the change is saved, even when two managers act at once. A cut gives up the difference. Cancelling a shipment, or moving it to another week, gives up all of it.
@@ -70,7 +72,8 @@
 - A market that's deleted after it was asked stays in the proposal, as "A deleted market".
 - An estimate that hasn't been saved is kept on the planner's device, until they save it or undo it.
 - Changing only a note adds no line to the history. A line's note is shown under it in full, as plain text. A blank one shows nothing, and nor does a line from before notes were kept there. Once a market is deleted, nobody can read its lines' notes.
-- A shipment that has sailed keeps its dates and its note, and isn't marked when its market's sailing time changes.
+- A shipment that has sailed keeps its dates and its note.
+- Once a shipment's week has ended, its form only offers to count back again if that would be saved, and would clear its mark.
 - A manager who is disabled stays listed on their markets until a planner takes them off. Withdrawing an invitation takes that person off at once.
 
 ### Settled by the owner

@@ -6,6 +6,8 @@ The supply planner enters each week's packing. Managers plan arrivals, and each 
 
 Once a week has ended, its fruit is at sea, so only the trays that it's missing can come off its shipments. Those are the trays by which its stock is below both zero and every earlier week's. Once its week has ended, a ship that never left can't be cancelled unless that week is missing all of its trays, and a cut can't be put back.
 
+If a market's sailing time changes, its shipments are marked with the day on which they'd now arrive. Once a shipment's week has ended, its mark goes by the time that its market had as that week ended. Earlier releases didn't keep the day of a change, so the time that a market has when you upgrade counts as the one that it always had. An old shipment that was planned with another time is then marked, even if it had landed before the change.
+
 From the shortfall alert, the planner can share a shortfall out. They preview cuts in proportion to each shipment's size, sparing any markets that they choose, and propose them. Each market's managers are mailed their cuts, and accept or decline them on the season's stock screen. Nothing is trimmed until they accept.
 
 A shipment's private note says which order it is. Its market's managers see it with each proposed cut, and under each of the shipment's lines in the history, as it was when that change was saved. Nobody else sees it in either place.

@@ -26,7 +26,8 @@ pub data PlannedShipment {
   market_id: Text,
   market: Text,
   managers: Text,
-  days_now: Int,  // The market's sailing time today, or the booking's once it has sailed.
+  days_now: Int,     // The market's sailing time today, which any new dates use.
+  days_at_sea: Int,  // The same until its week has ended, and then the time as that week ended.
   week: Size,
   booking: Booking,
   is_mine: Bool,
@@ -34,11 +35,17 @@ pub data PlannedShipment {
 }
 
 pub fn PlannedShipment.load(self) -> Load { Load { week: @week, trays: @booking.trays } }
-pub fn PlannedShipment.due(self) -> Date { days_after(@booking.sails(), @days_now) }
+pub fn PlannedShipment.due(self) -> Date { days_after(@booking.sails(), @days_at_sea) }
 
-// Returns none unless its market's sailing time has changed.
+// Returns how long the sailing would take if it loaded in this week, which is its own or an open
+// one.
+pub fn PlannedShipment.days_from(self, week: Int) -> Int {
+  if week == @week { @days_at_sea } else { @days_now }
+}
+
+// Returns none if it's due on the day that was planned.
 pub fn PlannedShipment.new_arrival(self) -> Date? {
-  if @days_now == @booking.sailing_days { none } else { @due() }
+  if @days_at_sea == @booking.sailing_days { none } else { @due() }
 }
 
 pub fn PlannedShipment.details(self) -> ShipmentDetails {

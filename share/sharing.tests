@@ -20,6 +20,7 @@ fn plan_of(packing: Packing, sailings: [Sailing], weeks_ended: Int = 0) -> Plan 
       market,
       managers: "",
       days_now: 14,
+      days_at_sea: 14,
       week: week - 1,
       booking: Booking { arrives, sailing_days: 14, trays },
       is_mine: false,

@@ -4,6 +4,8 @@ import server/scenarios { kill, start, wait }
 import ./board { Board, march, set_up }
 import ./main { play }
 import ./plans { table_column }
+import ./proposals { put_forward }
+import ./proposing { open_preview }
 
 with scenarios
 
@@ -62,5 +64,72 @@ test "a ship that has landed gains no other arrival when its week falls short" w
     tab.click("Make it 299")
     tab.click("Save")
     expect board.plan().loading[0] == 299 and listed(board) == ["17 Mar", "Sailed", ""]
+  })
+}
+
+test "a new time reaches a shipment until its Sunday is over in New Zealand" {
+  (after, due) = each((145h, 31), (146h, 17))  // It's then 11 pm on Sunday there, or midnight.
+  play(() => {
+    board = one_sailing()
+    wait(after)
+    retime(board, 28)
+    wait(2h)
+    expect board.plan().shipments[0].due() == march(due)
+  })
+}
+
+test "the alert, the form and the cuts all give the arrival that a shipment sailed with"
+    with test_tabs {
+  days_today = each(14, 20, 28)
+  play(() => {
+    board = one_sailing()
+    retime(board, 28)
+    wait(24h * 7)
+    retime(board, days_today)
+    board.estimate([299, 2000, 500, 0, 1500, 0])
+    expect open_preview(board).texts(css("dialog .cuts td:nth-child(3)")) == ["31 Mar"]
+    _ = put_forward(board)
+    tab = open_form(board)
+    expect tab.texts(css(".ask td:nth-child(2)")) == ["31 Mar"]
+    expect tab.texts(css(".shortfall small")) == ["Arrives 17 Mar, now 31 Mar · ann"]
+    expect tab.texts(css(".new-arrival"))
+      == ["The sailing took 28 days when its week ended, which makes its arrival 31 Mar."]
+  })
+}
+
+test "new dates use today's time, and only a new week changes how long the sailing takes"
+    with test_tabs {
+  (arrival, explanation, shown): (Str, List<Text>, List<Text>) = each(
+    ("2027-03-30", [], ["30 Mar", "Loading", ""]),
+    (
+      "2027-03-24",
+      ["The sailing took 28 days when its week ended, which makes its arrival 1 Apr."],
+      ["24 Mar Now 1 Apr", "Short", "2027-04-01"],
+    ),
+  )
+  play(() => {
+    board = one_sailing()
+    retime(board, 28)
+    wait(24h * 7)
+    retime(board, 20)
+    board.estimate([0, 2000, 500, 0, 1500, 0])
+    tab = open_form(board)
+    tab.type("Arrival", arrival)
+    expect tab.texts(css(".new-arrival")) == explanation
+    tab.click("Save")
+    expect board.plan().shipments[0].booking.sailing_days == 20 and listed(board) == shown
+  })
+}
+
+test "counting back again clears the mark of a short week that has ended" with test_tabs {
+  play(() => {
+    board = one_sailing()
+    retime(board, 15)
+    wait(24h * 7)
+    board.estimate([299, 2000, 500, 0, 1500, 0])
+    tab = open_form(board)
+    tab.click("Count back again")
+    tab.click("Save")
+    expect listed(board) == ["17 Mar", "Short", ""]
   })
 }

@@ -8,7 +8,8 @@ import ../share/words
 import ./access
 import ./account
 import ./history
-import ./state { Market, Name, State }
+import ./state { EarlierTime, Market, Name, State }
+import ./today
 
 pub data MarketDetails { name: Name, sailing_days: SailingDays, manager_ids: List<Text> }
 pub data ListedMarket { key id: Text, details: MarketDetails, managers: Text, is_mine: Bool }
@@ -16,7 +17,7 @@ pub data ListedMarket { key id: Text, details: MarketDetails, managers: Text, is
 pub ListedMarket is fields.Fields
 
 fn details_of(market: Market) -> MarketDetails {
-  Market { name, sailing_days, manager_ids } = market
+  Market { name, sailing_days, manager_ids, .. } = market
   MarketDetails { name, sailing_days, manager_ids }
 }
 
@@ -53,7 +54,13 @@ export mutation update(
   change: Edit<MarketDetails>,
 ) -> MarketDetails {
   saved = access.market(db, id)
-  market = checked(db, tx, id, change.over(details_of(saved)))
+  var market = checked(db, tx, id, change.over(details_of(saved)))
+  market.earlier_times = saved.earlier_times
+  if market.sailing_days != saved.sailing_days {
+    until = today.in_new_zealand(tx.now)
+    market.earlier_times.push(EarlierTime { days: saved.sailing_days, until })
+  }
+
   if market != saved {
     text = "changed {describe(db, saved)} to {describe(db, market)}."
     history.record(edit db, edit tx, market.name, text)

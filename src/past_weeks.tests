@@ -21,12 +21,18 @@ pub fn one_tray_short(after: Duration) -> (Board, Text) {
   (board, id)
 }
 
-// Week 1 loads 100 trays for Japan and is missing 10. Week 2 loads 100 for Spain and is missing 20.
-pub fn two_short_weeks() -> Board {
+// Week 1 loads all of its 100 trays for Japan, and week 2 all of its 100 for Spain.
+pub fn two_full_weeks() -> Board {
   board = set_up()
   board.estimate([100, 100, 0, 0, 0, 0])
   _ = board.ship_to_japan(march(17), 100)
   _ = board.ship_to_spain(april(10), 100)
+  board
+}
+
+// Those weeks have ended. Week 1 is missing 10 trays, and week 2 is missing 20.
+pub fn two_short_weeks() -> Board {
+  board = two_full_weeks()
   wait(24h * 14)
   board.estimate([90, 80, 0, 0, 0, 0])
   board

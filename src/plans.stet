@@ -1,4 +1,5 @@
 // A season's plan, which everyone who is signed in may read.
+import time { Date }
 import server/backend { Now, User }
 import ../share/plan { Plan, PlannedShipment }
 import ../share/supply { Supply }
@@ -12,6 +13,10 @@ export query get(user: User, db: State, now: Now, id: Text) -> Plan {
       and lists_the_seasons_shipments(result.shipments, db, id)
   }
 
+  claim if succeeds {
+    every it in result.shipments { has_its_markets_times(it, db, now, id) }
+  }
+
   shown_to(user.id, db, now, id)
 }
 
@@ -19,6 +24,10 @@ pub fn shown_to(user_id: Str, db: State, now: Moment, id: Str) -> Plan {
   claim succeeds == db.seasons.has(id)
   claim if succeeds { has_the_seasons_stock(result, db, now, id) }
   claim if succeeds { lists_the_seasons_shipments(result.shipments, db, id) }
+
+  claim if succeeds {
+    every it in result.shipments { has_its_markets_times(it, db, now, id) }
+  }
 
   // A warning's mail lists the shipments that are marked as its reader's.
   claim if succeeds {
@@ -52,8 +61,9 @@ fn planned(user_id: Str, db: State, supply: Supply, id: Str, saved: Shipment) ->
     market_id: saved.market_id,
     market: market.name,
     managers: markets.manager_names(db, market),
-    days_now: if supply.has_sailed(saved.week) {
-      saved.booking.sailing_days
+    days_now: market.sailing_days,
+    days_at_sea: if saved.week < supply.this_week {
+      market.days_before(supply.calendar.monday(saved.week + 1))
     } else {
       market.sailing_days
     },
@@ -71,6 +81,22 @@ spec fn has_the_seasons_stock(plan: Plan, db: State, now: Moment, id: Str) -> Bo
     and plan.loading.size == season.packing.size
     and every week in 0..plan.loading.size {
       plan.loading[..week + 1].sum() == db.loaded_by(id, week)
+    }
+}
+
+// New dates go by today's sailing time. So does a shipment's arrival, until its week has ended, and
+// from then on that goes by the time as the next Monday began.
+spec fn has_its_markets_times(shown: PlannedShipment, db: State, now: Moment, id: Str) -> Bool {
+  season = db.seasons.row(id) else return false
+  market = db.markets.row(shown.market_id) else return false
+  shown.days_now == market.sailing_days
+    and if season.is_past(shown.week, now) {
+      any monday: Date {
+        monday.day_number() == season.starts.day_number() + 7 * (shown.week + 1)
+          and shown.days_at_sea == market.days_before(monday)
+      }
+    } else {
+      shown.days_at_sea == market.sailing_days
     }
 }
 

@@ -5,7 +5,7 @@ import server/scenarios { TestClient, becomes_true, wait }
 import ./board { Board }
 import ./main { play }
 import ./markets { MarketDetails }
-import ./past_weeks { cut_to, one_shared_week, one_tray_short, two_short_weeks }
+import ./past_weeks { cut_to, one_shared_week, one_tray_short, two_full_weeks, two_short_weeks }
 import ./planning { verdict }
 import ./plans { table_column }
 
@@ -110,18 +110,21 @@ test "an open form follows a colleague's cuts" with test_tabs {
 }
 
 // It's week 3. Spain's 100 trays sail on the Wednesday of week 2, which is missing all, some or
-// none of them. Counted back again, they'd load in week 3, 2 or 1.
+// none of them. Counted back again, they'd load in week 3, 2 or 1. That's only offered if the time
+// changed before their week ended.
 test "whatever the form offers for a past week is saved" with test_tabs {
   set_time_limit(5m)
   (packed, days) = (each(0, 70, 100), each(26, 30, 34))
   (arrival, trays) = each(("04-10", "100"), ("04-10", "1"), ("04-10", "500"), ("04-20", "500"))
-  offer = each(0, 1, 2)
+  (offer, changes_late) = (each(0, 1, 2), each(false, true))
   play(() => {
-    board = two_short_weeks()
-    board.estimate([90, packed, 200, 400, 0, 0])
+    board = two_full_weeks()
+    if changes_late { wait(24h * 14) }
     was = copy board.pat.send(Server.markets.list()).filter(it => it.id == board.spain)[0].details
     retimed = MarketDetails { ..was, sailing_days: days }
     _ = board.pat.send(Server.markets.update(board.spain, Edit.of(was, retimed)))
+    if not changes_late { wait(24h * 14) }
+    board.estimate([90, packed, 200, 400, 0, 0])
     tab = open_form(board, board.bo)
     tab.type("Arrival", "2027-{arrival}")
     tab.type("Trays", trays)

@@ -1,7 +1,9 @@
 // The tests behind `State.rules` that take more than a line. Each compares the State before a
 // change with the State after it.
+import time { Date }
 import ../share/stock
-import ./state { Shipment, State }
+import ./state { Market, Shipment, State }
+import ./today
 
 // A table can only be compared with itself as it was earlier in the same change.
 spec fn are_of_one_change(before: State, after: State) -> Bool {
@@ -65,6 +67,27 @@ pub fn new_dates_use_the_markets_time(before: State, after: State) -> Bool {
     it => (it.market_id, it.booking.arrives, it.booking.sailing_days),
     ((market_id, _, days)) => after.markets.get(market_id)?.sailing_days == days,
   )
+}
+
+// A shipment at sea goes by one of these. A time holds from one change to the next, so it's enough
+// to compare the days of the changes, and today.
+pub fn past_sailing_times_stay(before: State, after: State, now: Moment) -> Bool {
+  after.markets.all_changes(before.markets, (_, old_market, new_market) => {
+    (some(was), some(market)) = (old_market, new_market) else return true
+    keeps_times_through(was, market, today.in_new_zealand(now))
+  })
+}
+
+fn keeps_times_through(was: Market, now: Market, last: Date) -> Bool {
+  claim result == every day: Date {
+    day.day_number() > last.day_number() or now.days_before(day) == was.days_before(day)
+  }
+
+  now.days_before(last) == was.days_before(last)
+    and (was.earlier_times + now.earlier_times).all(it => {
+      it.until.day_number() > last.day_number()
+        or now.days_before(it.until) == was.days_before(it.until)
+    })
 }
 
 // A manager's change ends a proposal too, if it leaves no week short.

@@ -1,5 +1,6 @@
 // What the server saves, and the rules that it follows. Rows are held in memory, and each change is
 // synced to a log on disk before the reply is sent.
+import time { Date }
 import unicode
 import server/members
 import server/private_rows { Private }
@@ -53,7 +54,21 @@ pub SeasonIndexes is store.Indexes<Text, Season> {
   }
 }
 
-pub data Market { name: Name, sailing_days: SailingDays, manager_ids: List<Text> }
+// A sailing time that a market had until it was changed, on this day in New Zealand.
+pub data EarlierTime { days: SailingDays, until: Date }
+
+pub data Market {
+  name: Name,
+  sailing_days: SailingDays,
+  manager_ids: List<Text>,
+  earlier_times: List<EarlierTime> = [],  // The oldest is first.
+}
+
+// Returns the sailing time that it had as this day began.
+pub fn Market.days_before(self, day: Date) -> SailingDays {
+  @earlier_times.first_where(it => it.until.day_number() >= day.day_number())?.days
+    else @sailing_days
+}
 
 pub data MarketIndexes { name: store.Index<Text> }
 
@@ -321,6 +336,10 @@ pub State is saved_state.Stored {
     is_current = rules.new_dates_use_the_markets_time(before, after)
     kept_times = tx.keeps_rule("a new date uses its market's sailing time", is_current)
     proved require kept_times
+
+    times_stay = rules.past_sailing_times_stay(before, after, tx.now)
+    kept_arrivals = tx.keeps_rule("a market's past sailing times never change", times_stay)
+    proved require kept_arrivals
 
     past_stays = rules.the_past_is_kept(before, after, tx.now)
     kept_past = tx.keeps_rule("nobody ships in the past, or changes what has sailed", past_stays)

@@ -6,6 +6,7 @@ import server/backend { fake_user }
 import ../share/booking { ShipmentDetails, Trays }
 import ../share/calendar { days_after }
 import ./history
+import ./plans
 import ./shipments
 
 // Returns the name of the rule that this edit breaks, if any.
@@ -210,6 +211,37 @@ test "a new date uses its market's sailing time, and a new size needn't" {
   expect broken_from(before, "ann", :manager, db => force(edit db, "later", "japan", 2, 1)) is none
   expect broken_from(before, "ann", :manager, db => recount(edit db, "later", 12)) == rule
   expect broken_from(before, "ann", :manager, db => recount(edit db, "later", 13)) is none
+}
+
+test "a market's past sailing times never change" {
+  rule = "a market's past sailing times never change"
+  var before = sample_state()
+  retime(edit before, 16, [(14, 9)])
+  expect broken_from(before, "pat", :planner, db => retime(edit db, 20, [(14, 9), (16, 10)]))
+    is none
+  wrong: List<(SailingDays, time.Day)> =
+    each([(14, 9)], [(14, 9), (16, 9)], [(16, 10)], [(14, 8), (16, 10)], [(15, 9), (16, 10)])
+  expect broken_from(before, "pat", :planner, db => retime(edit db, 20, wrong)) == rule
+}
+
+// `earlier` has each of Japan's earlier times, and the day in March on which it was changed.
+fn retime(edit db: State, sailing_days: SailingDays, earlier: [(SailingDays, time.Day)]) {
+  earlier_times = earlier.map(((days, day)) => EarlierTime { days, until: march(day) })
+  db.markets.put("japan", Market {
+    name: "Japan",
+    sailing_days,
+    manager_ids: ["ann"],
+    earlier_times,
+  })
+}
+
+test "a sailing time from before changes were dated counts as having always applied" {
+  var db = sample_state()
+  now = march(10).start_of_day()
+  retime(edit db, 28, [])
+  expect plans.shown_to("ann", db, now, "gold").shipments[0].new_arrival() == march(29)
+  retime(edit db, 20, [(28, 10)])
+  expect plans.shown_to("ann", db, now, "gold").shipments[0].new_arrival() == march(29)
 }
 
 test "a shipment that's moved to another market can't keep the first one's sailing time" {

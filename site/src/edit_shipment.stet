@@ -4,6 +4,7 @@ import editing { Draft }
 import widgets/dialog
 import widgets/toasts
 import ../../share/booking { Booking, Trays }
+import ../../share/calendar { days_after }
 import ../../share/plan { Plan, PlannedShipment }
 import ../../share/words
 import ../../src/shipments
@@ -37,10 +38,13 @@ view EditDialog(plan: Plan, shipment: PlannedShipment, on.close) {
     not @is_recounted and @draft.booking.arrives.value() == shipment.booking.arrives
   live sailing_days = if @keeps_dates { shipment.booking.sailing_days } else { shipment.days_now }
   live has_ended = shipment.week < plan.supply.this_week
-  live recounted = Booking {
-    ..(@draft.booking.value() else shipment.booking),
-    sailing_days: shipment.days_now,
+  live typed = Booking {
+    arrives: @draft.booking.arrives.value() else shipment.booking.arrives,
+    sailing_days: @sailing_days,
+    trays: @draft.booking.trays.value() else shipment.booking.trays,
   }
+
+  live recounted = Booking { ..@typed, sailing_days: shipment.days_now }
 
   // Other dates may be in another week, which would give up all of it.
   fn cut_to(trays: Trays) {
@@ -74,11 +78,11 @@ view EditDialog(plan: Plan, shipment: PlannedShipment, on.close) {
       if @has_ended {
         <PastWeekNotice plan={plan} shipment={shipment} on.cut={cut_to(value)}/>
       }
-      if @sailing_days != shipment.days_now {
-        <div class="alert warning">
+      if explain_arrival(plan, shipment, @typed) is some(explanation) {
+        <div class="alert warning new-arrival">
           <p>
-            "The sailing now takes {words.days(shipment.days_now)}, so this would arrive on {words.day(shipment.due())}. "
-            if not @has_ended or plan.supply.misfit(@recounted, shipment.load()) is none {
+            "{explanation} "
+            if not @has_ended or is_worth_offering(plan, shipment, @recounted) {
               <button type="button" class="link" on.click={@is_recounted = true}>
                 "Count back again"
               </button>
@@ -104,4 +108,22 @@ view EditDialog(plan: Plan, shipment: PlannedShipment, on.close) {
       </footer>
     </form>
   </dialog.Dialog>
+}
+
+// Returns none if the shipment would arrive on the booking's own day.
+fn explain_arrival(plan: Plan, shipment: PlannedShipment, booking: Booking) -> Text? {
+  days = shipment.days_from(booking.loading_week(plan.supply.calendar))
+  if days == booking.sailing_days { return none }
+  due = words.day(days_after(booking.sails(), days))
+  if shipment.week < plan.supply.this_week {
+    "The sailing took {words.days(days)} when its week ended, which makes its arrival {due}."
+  } else {
+    "The sailing now takes {words.days(days)}, so this would arrive on {due}."
+  }
+}
+
+// Once its week has ended, new dates may be refused, or may still not be when it arrives.
+fn is_worth_offering(plan: Plan, shipment: PlannedShipment, recounted: Booking) -> Bool {
+  plan.supply.misfit(recounted, shipment.load()) is none
+    and explain_arrival(plan, shipment, recounted) is none
 }
