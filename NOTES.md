@@ -58,6 +58,8 @@
 - When an estimate makes any week short or shorter, each manager who has an affected shipment is mailed a list of theirs, unless they're disabled or haven't accepted their invitation. A mail that can't be sent is tried again for as long as it's true.
 - However many falls there are while a warning waits, a manager gets one for that season, with the figures as they are when it's sent. A fall after that, even while the mail is on its way, brings a new one.
 - The planner may revise any week, including one that has ended. Changing weeks by a percentage rounds each down.
+- If a week ends while a manager is being asked to confirm a cancellation or a proposal's cuts, and those take trays off it, the question is taken back. Pressing again brings the warning that the trays can't be put back.
+- The planner is warned about raising a week that has ended whether or not anything was cut from it.
 - The form of a shipment whose week has ended gives the most that can come off, and offers that cut. It offers no cancellation, week or size that would be refused. If the week is missing nothing, it names the season's first short week as the one to put right.
 - The shortfall alert lists the short weeks that have shipments, and gives what each is missing once it has ended. A week with no shipments is never missing any. When every affected shipment's week has ended, the alert only says to cut these shipments by what's missing.
 - The free trays of a week that has ended are shown in grey, as ended, in every chart and in the week table.

@@ -6,6 +6,8 @@ The supply planner enters each week's packing. Managers plan arrivals, and each 
 
 Once a week has ended, its fruit is at sea, so only the trays that it's missing can come off its shipments. Those are the trays by which its stock is below both zero and every earlier week's. Once its week has ended, a ship that never left can't be cancelled unless that week is missing all of its trays, and a cut can't be put back.
 
+The app can't tell whether a past week's estimate is true. If one is typed too low, and trays are cut to match, they stay cut when it's corrected. They may then be shown as free, and be booked again, even though they sailed. So a manager is warned before taking trays off a week that has ended, and the planner while raising one, but neither is refused.
+
 If a market's sailing time changes, its shipments are marked with the day on which they'd now arrive. Once a shipment's week has ended, its mark goes by the time that its market had as that week ended. Earlier releases didn't keep the day of a change, so the time that a market has when you upgrade counts as the one that it always had. An old shipment that was planned with another time is then marked, even if it had landed before the change.
 
 From the shortfall alert, the planner can share a shortfall out. They preview cuts in proportion to each shipment's size, sparing any markets that they choose, and propose them. Each market's managers are mailed their cuts, and accept or decline them on the season's stock screen. Nothing is trimmed until they accept.

@@ -27,6 +27,7 @@ test "a mistyped past week brings a warning before its cut, and before it's corr
     expect ann.has_text(css("dialog.booking"), for_good)
     ann.click("Close")
     ann.click("Accept Japan's cuts")
+    expect question(ann).contains("It takes 900 trays off weeks that have ended.")
     expect question(ann).contains(for_good)
     ann.click("Make the cuts")
     expect board.plan().loading[0] == 100
@@ -35,7 +36,8 @@ test "a mistyped past week brings a warning before its cut, and before it's corr
     planner.type("Trays packed in week 2", "50")
     expect not planner.has_text(css("main"), "sailed")
     planner.type("Trays packed in week 1", "1,000")
-    expect planner.has_text(css("main"), stay_cut)
+    expect planner.texts(css(".raised"))
+      == ["This raises week 1, which has ended. Any trays cut from its shipments {stay_cut}"]
     planner.click("Save estimate")
     expect board.plan().packing == [1000, 50, 0, 0, 0, 0]
     expect not planner.has_text(css("main"), "sailed")
@@ -98,7 +100,11 @@ test "a manager is warned though the week only ends while they're deciding" with
     last_press = begin(tab, way)
     expect not is_warned(tab, way)
     wait(6m)
-    if way is not :cutting { tab.click(last_press) }
+    if way is not :cutting {
+      expect question(tab).is_empty()
+      tab.click(if way is :accepting { "Accept Japan's cuts" } else { "Cancel shipment" })
+    }
+
     expect is_warned(tab, way) and board.plan().loading[1] == 100
     tab.click(last_press)
     expect board.plan().loading[1] == if way is :cutting { 40 } else { 0 }

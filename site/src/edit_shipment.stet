@@ -9,7 +9,7 @@ import ../../share/plan { Plan, PlannedShipment }
 import ../../share/words
 import ../../src/shipments
 import ./booking_fields { BookingFields }
-import ./past_week_notice { PastWeekNotice }
+import ./past_week_notice { PastWeekNotice, no_way_back }
 
 // Draws the dialog while `id` is that of one of the plan's shipments.
 pub view ShipmentEditor(plan: Plan, edit id: Text?) {
@@ -56,7 +56,7 @@ view EditDialog(plan: Plan, shipment: PlannedShipment, on.close) {
   fn cancel() {
     is_sure = await dialog.confirm(
       "Cancel {words.trays(shipment.booking.trays)} to {shipment.market}?",
-      detail: "Another manager may take them straight away.",
+      detail: if @has_ended { no_way_back } else { "Another manager may take them straight away." },
       accept: "Give them up",
       decline: "Keep them",
       is_destructive: true,
@@ -99,7 +99,13 @@ view EditDialog(plan: Plan, shipment: PlannedShipment, on.close) {
       />
       <footer>
         if plan.supply.can_leave(shipment.load()) {
-          <button type="button" class="ghost danger aside" on.click={await cancel()}>
+          // The key takes back a question that was asked before the week ended.
+          <button
+            key={@has_ended}
+            type="button"
+            class="ghost danger aside"
+            on.click={await cancel()}
+          >
             "Cancel shipment"
           </button>
         }

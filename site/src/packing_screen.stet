@@ -3,6 +3,7 @@ import drafts
 import editing { Draft }
 import widgets/toasts
 import ../../share/plan { Packing, Plan, WeekEstimate, by_week }
+import ../../share/words
 import ../../src/account
 import ../../src/estimates
 import ../../src/plans
@@ -59,6 +60,7 @@ view PackingForm(saved: Plan) {
         <StockChart supply={@preview.supply} on.pick={Window.focus("packed-{value}")}/>
         <Legend/>
       </div>
+      <RaisedPastWeeks saved={saved} packing={@preview.packing}/>
       <div class="save-row">
         <Field
           label="Reason, for the history"
@@ -75,6 +77,26 @@ view PackingForm(saved: Plan) {
       <ShortfallAlert plan={@preview}/>
     </div>
   </form>
+}
+
+// The figure that's being corrected may have had trays cut that were on a ship all along.
+view RaisedPastWeeks(saved: Plan, packing: Packing) {
+  raised = List
+    .filled_by(saved.weeks(), week => week)
+    .filter(week => week < saved.supply.this_week and packing[week] > saved.packing[week])
+
+  if raised.is_empty() { return }
+
+  numbers = words.listed(raised.map(week => "{week + 1}"))
+
+  <p class="alert warning raised" role="status">
+    if raised.size == 1 {
+      "This raises week {numbers}, which has ended. Any trays cut from its shipments "
+    } else {
+      "This raises weeks {numbers}, which have ended. Any trays cut from their shipments "
+    }
+    "stay cut, and may be shown as free even if they sailed."
+  </p>
 }
 
 // A week whose field doesn't hold a number yet is previewed as it's saved.

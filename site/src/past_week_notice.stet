@@ -5,11 +5,17 @@ import ../../share/stock
 import ../../share/words
 import ./verdict { ResizeButton }
 
+// Nothing is refused for this, since the app can't tell whether the week's estimate is true.
+pub const no_way_back = "Trays that come off a week that has ended can't be put back, and should come off only if they never sailed."
+
 pub view PastWeekNotice(plan: Plan, shipment: PlannedShipment, on.cut: Trays) {
   most = plan.supply.can_give_up(shipment.load())
 
   <div class="alert warning past-week">
-    <p>{explain(plan, shipment)}</p>
+    <div class="stack tight">
+      <p>{explain(plan, shipment)}</p>
+      if most > 0 { <strong>{no_way_back}</strong> }
+    </div>
     if most > 0 {
       <ResizeButton trays={shipment.booking.trays - most} on.resize={on.cut(value)}/>
     }

@@ -2,7 +2,7 @@
 import calls
 import widgets/dialog
 import widgets/toasts
-import ../../share/cuts
+import ../../share/cuts { Cut }
 import ../../share/plan { Plan }
 import ../../share/words
 import ../../src/answers
@@ -10,6 +10,7 @@ import ../../src/proposals
 import ../../src/standings { Ask, ShownProposal, Standing }
 import ./cuts_table { CutsTable }
 import ./layout { Field }
+import ./past_week_notice { no_way_back }
 
 pub view ProposalPanel(plan: Plan, proposal: ShownProposal, is_planner: Bool) {
   live decision = calls.deciding_on(proposal.id)
@@ -59,17 +60,13 @@ view AskCard(plan: Plan, proposal_id: Text, ask: Ask) {
   live decision = calls.deciding_on(proposal_id)
   live amount = words.trays(cuts.total(ask.cuts))
   live may_answer = ask.is_mine and ask.standing is :waiting | :out_of_date(_)
+  live off_ended_weeks = cuts.freed_by(ask.cuts, plan.supply.this_week - 1)
   var is_declining = false
 
   fn accept() {
-    cancelled = ask.cuts.count(it => it.cancels())
     is_sure = await dialog.confirm(
       "Cut {@amount} from {ask.market}?",
-      detail: if cancelled == 0 {
-        "Its shipments keep their dates and notes."
-      } else {
-        "This cancels {cancelled.with_noun("shipment", "shipments")}."
-      },
+      detail: consequences(ask.cuts, @off_ended_weeks),
       accept: "Make the cuts",
       decline: "Not now",
       is_destructive: true,
@@ -97,7 +94,13 @@ view AskCard(plan: Plan, proposal_id: Text, ask: Ask) {
     if @may_answer {
       <div class="row">
         if ask.standing is :waiting {
-          <button class="primary" aria-label="Accept {ask.market}'s cuts" on.click={await accept()}>
+          // The key takes back a question that was asked before one of the weeks ended.
+          <button
+            key={@off_ended_weeks}
+            class="primary"
+            aria-label="Accept {ask.market}'s cuts"
+            on.click={await accept()}
+          >
             "Accept"
           </button>
         }
@@ -125,6 +128,18 @@ view AskCard(plan: Plan, proposal_id: Text, ask: Ask) {
       </form>
     </dialog.Dialog>
   }
+}
+
+fn consequences(asked: [Cut], off_ended_weeks: Int) -> Text {
+  cancelled = asked.count(it => it.cancels())
+  effect: Text = if cancelled == 0 {
+    "Its shipments keep their dates and notes."
+  } else {
+    "This cancels {cancelled.with_noun("shipment", "shipments")}."
+  }
+
+  if off_ended_weeks == 0 { return effect }
+  "{effect} It takes {words.trays(off_ended_weeks)} off weeks that have ended. {no_way_back}"
 }
 
 view FoldingCuts(plan: Plan, ask: Ask, starts_open: Bool) {
