@@ -1,6 +1,7 @@
 // The planner's estimate of what will be packed.
 import calls { Edit }
 import server/backend { Staff, Tx }
+import ../share/calendar { max_weeks }
 import ../share/plan { Packing, WeekEstimate, by_week }
 import ../share/stock
 import ../share/words
@@ -25,6 +26,15 @@ export mutation revise(
         and typed.size == was.packing.size
         and identical(change, Edit.of(by_week(was.packing), by_week(typed))) {
       succeeds and db.seasons.row(id) == (Season { ..was, packing: typed })
+    }
+  }
+
+  // The proposal is kept whole, with its answers, exactly when no week's shortage changes.
+  claim if succeeds {
+    if every week in 0..max_weeks { db.shortage(id, week) == (old db).shortage(id, week) } {
+      identical(db.proposals.row(id), old db.proposals.row(id))
+    } else {
+      not db.proposals.has(id)
     }
   }
 

@@ -338,8 +338,9 @@ fn take_step(board: Board, edit model: Model, step: Step) {
     :japan(work) => work_alone(board, edit model, :japan, work)
     :spain(work) => work_alone(board, edit model, :spain, work)
     :estimate(week, trays) => {
-      if model.packing[week] != trays - 1 { model.proposed = none }
+      before = copy model
       model.packing[week] = trays - 1
+      if weeks.any(it => model.unfilled(it) != before.unfilled(it)) { model.proposed = none }
       preview = board.plan().repacked(model.packing)
       board.estimate(model.packing)
       expect board.plan().supply == preview.supply
@@ -515,6 +516,24 @@ test "the server agrees with the model whatever follows a proposal" (
   answering: List<Step> = [:share(:accept(:spain)), :share(:accept(:japan))]
   play(() => {
     _ = play_steps(set_up(), falling_short(packed, weeks_ended, none) + steps + answering)
+  })
+}
+
+// Weeks 2 to 4 are short, and the others aren't.
+test "the server agrees with the model on which estimates a half-answered proposal outlives"
+    with scenarios {
+  set_time_limit(5m)
+  (week, trays) = (each(0..6), each(1, 4, 5, 6, 7, 9))
+  play(() => {
+    _ = play_steps(set_up(), [
+      :estimate(0, 6),
+      :estimate(1, 5),
+      :estimate(4, 9),
+      :share(:propose(none)),
+      :share(:accept(:japan)),
+      :estimate(week, trays),
+      :share(:accept(:spain)),
+    ])
   })
 }
 

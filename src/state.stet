@@ -169,6 +169,13 @@ pub spec fn State.is_short(self, season_id: Str, week: Int) -> Bool {
     and @loaded_by(season_id, week) > season.packing[..week + 1].sum()
 }
 
+// How many more trays are loaded by the end of a week than are packed by then, if any.
+pub spec fn State.shortage(self, season_id: Str, week: Int) -> Int {
+  season = @seasons.row(season_id) else return 0
+  if not @is_short(season_id, week) { return 0 }
+  @loaded_by(season_id, week) - season.packing[..week + 1].sum()
+}
+
 // Returns the trays that are loaded in each of a season's first weeks.
 pub fn State.loading(self, season_id: Str, weeks: WeekCount) -> List<Int> {
   claim result.size == weeks
