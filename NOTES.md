@@ -41,7 +41,7 @@
     - Shares are in proportion to size, rounded down. Leftover trays come one each from the group's first shipments, in the plan's order of sailing. Cutting every tray cancels a shipment.
     - If sparing leaves too little to cut, nothing can be proposed, and the app names the first week that can't be covered.
 13. Only a planner or an admin proposes or withdraws. Proposing saves exactly the cuts that they previewed, or is refused. It changes no shipment, and frees no trays.
-14. A season has one proposal at most. It ends when it's withdrawn or replaced, when the estimate changes, or once no week is short. Accepted cuts stay.
+14. A season has one proposal at most. It ends when it's withdrawn or replaced, or once no week is short. It outlives a change of estimate, with its answers, exactly when no week's shortage changes. Accepted cuts stay.
 15. Only a market's managers answer for it, and it answers once. A proposal cuts a shipment only when one of them accepts, and then by exactly what they were shown, all or none. Dates and notes are kept. Declining changes no shipment.
 16. If every market accepts, in any order, and nothing else changes, no week is left short, and the cuts total exactly the worst shortage.
 17. Accepting never takes a tray that the season doesn't need, or one that's at sea. So an unanswered market is **Out of date**, and can't accept, while any of these is so. Otherwise it's **Waiting**.
@@ -69,7 +69,8 @@
 - In each new proposal, a market's table starts folded, unless the reader can still answer for it. It then stays as they leave it. Its total, its status and any reason are always in sight.
 - When the Waiting markets can't all accept, the proposal says so, and that the planner should propose again. It doesn't then say how short the season would be if they did.
 - A reason for declining is optional, has up to 200 characters, and is shown to everyone, in the history too.
-- Renaming or lengthening a season doesn't end its proposal, and nor does saving an estimate unchanged. A proposal that every market has answered stays while a week is short.
+- While an unsaved estimate would end the proposal, its screen says so, and names each market that has accepted, with its trays. Its line in the history then says that it ended the proposal. Nobody is mailed about that.
+- Renaming or lengthening a season doesn't end its proposal. A proposal that every market has answered stays while a week is short.
 - A proposal can have about 180,000 cuts, since the request that makes it can use 256 MiB of memory. With the longest names, and notes that the planner is sent, that's under 60,000. Long notes don't stop one from being accepted, though other saves wait meanwhile.
 - A market that's deleted after it was asked stays in the proposal, as "A deleted market".
 - An estimate that hasn't been saved is kept on the planner's device, until they save it or undo it.

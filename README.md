@@ -12,6 +12,8 @@ If a market's sailing time changes, its shipments are marked with the day on whi
 
 From the shortfall alert, the planner can share a shortfall out. They preview cuts in proportion to each shipment's size, sparing any markets that they choose, and propose them. Each market's managers are mailed their cuts, and accept or decline them on the season's stock screen. Nothing is trimmed until they accept.
 
+An estimate that changes how short any week is ends the proposal, and its screen says so first. Any other keeps it, with its answers. A new proposal shares afresh, so a market that has already accepted is asked for more, unless the planner spares it.
+
 A shipment's private note says which order it is. Its market's managers see it with each proposed cut, and under each of the shipment's lines in the history, as it was when that change was saved. Nobody else sees it in either place.
 
 ## Starting it
@@ -36,7 +38,7 @@ For every change that the server can save (src/state.stet):
 - Nobody puts a shipment in a week that has ended, or changes one that has sailed. Once a week has ended, its shipments have sailed unless it's short. So lowering a past week's estimate can reopen them. Finding today's date in New Zealand is only tested.
 - No change takes more off a week that has ended than that week is missing, so two managers can't both give up the same missing trays.
 - Only a market's managers change its shipments or their notes, and a note belongs to its shipment's market. Only a planner or an admin changes a season or a market.
-- Only a planner or an admin makes a proposal, or ends one while a week is short. Its cuts never change. Only a market's managers answer for it, and an answer is never changed. A proposal ends with any change to its estimate, and with the change that leaves no week short.
+- Only a planner or an admin makes a proposal, or ends one while a week is short. Its cuts never change. Only a market's managers answer for it, and an answer is never changed. A proposal outlives a change of estimate exactly when no week's shortage changes, and ends with the change that leaves no week short.
 - A change to a season, a market, a shipment or a proposal adds to the history under its author's name, and no line is ever changed, nor its note. Only a market's managers can put its notes there. A line's wording is only tested.
 
 A server that refused everything would keep those, so it's also proved what it accepts, from a screen that's up to date (src/shipments.stet, src/entitlements.stet and src/estimates.stet):

@@ -123,6 +123,15 @@ pub fn is_no_shorter(before: [Int], after: [Int]) -> Bool {
   true
 }
 
+// Whether each week is exactly as short as it was, or still isn't short.
+pub fn is_just_as_short(before: [Int], after: [Int]) -> Bool {
+  claim result
+    == (before.size == after.size
+      and every week in 0..after.size { min(0, after[week]) == min(0, before[week]) })
+
+  is_no_shorter(before, after) and is_no_shorter(after, before)
+}
+
 // Whether the sailings of each short week still have all the fruit that they had. Its closing stock
 // can't show that alone, since it's the same if one of them loads a week sooner and is served
 // first.

@@ -49,12 +49,16 @@ export mutation revise(
   stock_before = db.stock(id)
   packing: Packing = weeks.map(it => it.trays)
   db.seasons.put(id, Season { ..season, packing })
-  db.proposals.remove(id)
   var text = describe(season.packing, packing, reason)
   if plans.shown_to(tx.user_id, db, tx.now, id).shortfall() is some(short) {
     text.add(" {short.headline(season.calendar())}")
     is_worse = not stock.is_no_shorter(stock_before, db.stock(id))
     if is_worse { warnings.queue(db, edit tx, id, short) }
+  }
+
+  if db.proposals.has(id) and not stock.is_just_as_short(stock_before, db.stock(id)) {
+    db.proposals.remove(id)
+    text.add(" That ended the proposal.")
   }
 
   history.record(edit db, edit tx, season.name, text)

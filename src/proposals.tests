@@ -126,14 +126,14 @@ test "a new proposal replaces the last, which then can't be withdrawn" {
 
 type Ending = revised | cut | delayed | cancelled
 
-test "a proposal ends for good when the estimate changes, or once no week is short" {
+test "a proposal ends for good when an estimate changes a shortage, or once no week is short" {
   ending = each(Ending.all)
   play(() => {
     board = short_season()
     _ = put_forward(board)
     spain = copy board.plan().shipments[1]
     match ending {
-      :revised => board.estimate([800, 0, 0, 0, 501, 0])
+      :revised => board.estimate([801, 0, 0, 0, 500, 0])
       :cut => resize_spain(board, 200)
       :delayed => {
         _ = board.bo.send(changing(spain.id, spain.booking, to_spain(april(29), 400)))

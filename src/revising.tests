@@ -1,11 +1,13 @@
 // What a new estimate does to a proposal, through the page.
 import test_tabs { BrowserTab, css }
-import server/scenarios { checkpoint, wait }
+import server/scenarios { becomes_true, checkpoint, wait }
 import ./answering { accept, open, standings }
-import ./answers { accepting, sizes }
-import ./board { Board }
+import ./answers { accepting, declining, sizes }
+import ./board { Board, march, to_japan }
 import ./history { latest_change }
 import ./main { play }
+import ./markets { MarketDetails }
+import ./people { id_of }
 import ./proposals { current, put_forward, short_season }
 
 with scenarios
@@ -54,5 +56,58 @@ test "the planner is told that an estimate ends the proposal, and so is the hist
     expect sizes(board) == [240, 400, 240, 200] and board.plan().supply.stock[2] == -90
     expect latest_change(board.bo)
       == "pat revised 1 week of the estimate, taking the crop from 1,300 to 1,290 trays. The fruit first runs short in week 3 (15 Mar), by 90 trays. That ended the proposal."
+  })
+}
+
+test "the notice names each market that has accepted, and follows the answers" with test_tabs {
+  play(() => {
+    board = short_season()
+    korea = board.pat.send(Server.markets.add(MarketDetails {
+      name: "Korea",
+      sailing_days: 14,
+      manager_ids: [id_of(board.pat, "bo")],
+    }))
+
+    board.estimate([1100, 0, 0, 0, 500, 0])
+    _ = board.bo.send(board.adding(korea, to_japan(march(24), 100)))
+    board.estimate([880, 0, 0, 0, 500, 0])
+    planner = open_estimate(board)
+    planner.type("Trays packed in week 1", "2000")
+    expect notice(planner).is_empty()
+
+    seen = put_forward(board)
+    expect becomes_true(15s, () => notice(planner).size == 1)
+    expect not notice(planner)[0].contains("has accepted")
+    board.ann.send(accepting(board, board.japan, seen))
+    board.bo.send(accepting(board, korea, seen))
+    board.bo.send(declining(board, board.spain, seen))
+    accepted =
+      "week is. Japan has accepted 120 trays off. Korea has accepted 20 trays off. Accepted"
+    expect becomes_true(15s, () => notice(planner)[0].contains(accepted))
+
+    // No week is short now, so the line has no shortfall to give.
+    planner.click("Save estimate")
+    expect latest_change(board.bo).ends_with("to 2,500 trays. That ended the proposal.")
+  })
+}
+
+test "the screen and the history say that a proposal ends just when it does" with test_tabs {
+  set_time_limit(2m)
+  (week, trays, ends) = each(
+    (1, 801, true),
+    (3, 80, true),
+    (4, 1, true),  // Week 3 is as short as it was, and is still the worst.
+    (5, 280, false),
+    (5, 279, true),
+    (5, 9000, false),
+  )
+  play(() => {
+    board = half_answered()
+    planner = open_estimate(board)
+    planner.type("Trays packed in week {week}", "{trays}")
+    expect notice(planner).size == if ends { 1 } else { 0 }
+    planner.click("Save estimate")
+    expect (current(board) is none) == ends
+    expect latest_change(board.bo).contains("ended the proposal") == ends
   })
 }

@@ -117,16 +117,25 @@ pub fn markets_answer_once(before: State, after: State, user_id: Str) -> Bool {
   })
 }
 
-pub fn outdated_proposals_end(before: State, after: State) -> Bool {
+// Weeks that are added with nothing packed in them aren't a new estimate.
+pub fn proposals_follow_their_shortages(before: State, after: State) -> Bool {
   after.seasons.all_changes(before.seasons, (id, old_season, new_season) => {
     (some(was), some(now)) = (old_season, new_season) else return true
-    not after.proposals.has(id)
-      or now.packing == List.filled_by(now.packing.size, week => was.packing.get(week) else 0)
+    is_unchanged =
+      now.packing == List.filled_by(now.packing.size, week => was.packing.get(week) else 0)
+    if is_unchanged or stock.is_just_as_short(before.stock(id), after.stock(id)) {
+      after.proposals.get(id)?.id == before.proposals.get(id)?.id
+    } else {
+      not after.proposals.has(id)
+    }
   })
-    and after.loaded.all_changes(before.loaded, ((season_id, _), _, _) => {
-      ended_shortfall = before.has_shortfall(season_id) and not after.has_shortfall(season_id)
-      not (ended_shortfall and after.proposals.has(season_id))
-    })
+}
+
+pub fn needless_proposals_end(before: State, after: State) -> Bool {
+  after.loaded.all_changes(before.loaded, ((season_id, _), _, _) => {
+    ended_shortfall = before.has_shortfall(season_id) and not after.has_shortfall(season_id)
+    not (ended_shortfall and after.proposals.has(season_id))
+  })
 }
 
 // Whether each week's total has changed by as much as its shipments have.

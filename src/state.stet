@@ -368,8 +368,13 @@ pub State is saved_state.Stored {
     kept_answers = tx.keeps_rule("only a market's managers answer for it, and once", own_answers)
     proved require kept_answers
 
-    have_ended = rules.outdated_proposals_end(before, after)
-    kept_endings = tx.keeps_rule("a proposal ends with its estimate or its shortfall", have_ended)
+    follows = rules.proposals_follow_their_shortages(before, after)
+    kept_shortages =
+      tx.keeps_rule("an estimate ends a proposal just if a shortage changes", follows)
+    proved require kept_shortages
+
+    have_ended = rules.needless_proposals_end(before, after)
+    kept_endings = tx.keeps_rule("a proposal ends with its shortfall", have_ended)
     proved require kept_endings
 
     is_recorded = (same_seasons and same_markets and same_shipments and same_proposals)

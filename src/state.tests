@@ -370,11 +370,31 @@ test "only a market's managers answer for it, and once" {
   expect broken_rule("pat", :admin, db => db.proposals.put("gold", answered)) == rule
 }
 
-test "a proposal ends with its estimate or its shortfall" {
-  (rule, before) = ("a proposal ends with its estimate or its shortfall", with_proposal())
-  (revised, longer) = (gold([100, 50, 0, 51]), gold([100, 50, 0, 50, 0]))
-  expect broken_from(before, "pat", :planner, db => db.seasons.put("gold", revised)) == rule
-  expect broken_from(before, "pat", :planner, db => db.seasons.put("gold", longer)) is none
+test "an estimate ends a proposal just if a shortage changes" {
+  (packing, ends): (Packing, Bool) = each(
+    ([100, 50, 0, 51], false),
+    ([30, 120, 0, 30], false),
+    ([100, 50, 0, 50, 0], false),
+    ([100, 50, 1, 50], true),
+    ([100, 49, 0, 50], true),
+    ([100, 50, 0, 29], true),
+    ([29, 121, 0, 50], true),
+  )
+  is_removed = each(false, true)
+  broken = broken_from(with_proposal(), "pat", :planner, db => {
+    db.seasons.put("gold", gold(packing))
+    if is_removed { db.proposals.remove("gold") }
+  })
+
+  if is_removed == ends {
+    expect broken is none
+  } else {
+    expect broken == "an estimate ends a proposal just if a shortage changes"
+  }
+}
+
+test "a proposal ends with its shortfall" {
+  (rule, before) = ("a proposal ends with its shortfall", with_proposal())
   expect broken_from(before, "ann", :manager, db => force(edit db, "later", "japan", 2, 120))
     == rule
   expect broken_from(before, "ann", :manager, db => force(edit db, "later", "japan", 2, 121))

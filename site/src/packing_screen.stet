@@ -2,11 +2,14 @@
 import drafts
 import editing { Draft }
 import widgets/toasts
+import ../../share/cuts
 import ../../share/plan { Packing, Plan, WeekEstimate, by_week }
+import ../../share/stock
 import ../../share/words
 import ../../src/account
 import ../../src/estimates
 import ../../src/plans
+import ../../src/standings { ShownProposal }
 import ./layout { Field }
 import ./packing_table { Adjuster, PackingTable }
 import ./season_layout { SeasonLayout }
@@ -15,10 +18,11 @@ import ./stock_chart { Legend, StockChart }
 
 view PackingScreen(id: Text) at "/seasons/{id}/packing" in SeasonLayout {
   live plan = await Server.plans.get(id)
+  live proposal = await Server.standings.get(id)
   live is_planner = await Server.account.is_planner()
 
   if @is_planner {
-    <PackingForm saved={@plan}/>
+    <PackingForm saved={@plan} proposal={@proposal}/>
   } else {
     <p class="empty">
       "Only a supply planner can change the estimate. You can read it under Stock."
@@ -26,7 +30,7 @@ view PackingScreen(id: Text) at "/seasons/{id}/packing" in SeasonLayout {
   }
 }
 
-view PackingForm(saved: Plan) {
+view PackingForm(saved: Plan, proposal: ShownProposal?) {
   var draft = Draft.of(by_week(saved.packing))
   live preview = saved.repacked(as_typed(@draft, saved.packing))
   live is_changed = @preview.packing != saved.packing
@@ -61,6 +65,10 @@ view PackingForm(saved: Plan) {
         <Legend/>
       </div>
       <RaisedPastWeeks saved={saved} packing={@preview.packing}/>
+      if proposal is some(current)
+          and not stock.is_just_as_short(saved.supply.stock, @preview.supply.stock) {
+        <EndsProposal proposal={current}/>
+      }
       <div class="save-row">
         <Field
           label="Reason, for the history"
@@ -96,6 +104,16 @@ view RaisedPastWeeks(saved: Plan, packing: Packing) {
       "This raises weeks {numbers}, which have ended. Any trays cut from their shipments "
     }
     "stay cut, and may be shown as free even if they sailed."
+  </p>
+}
+
+view EndsProposal(proposal: ShownProposal) {
+  <p class="alert warning ends-proposal" role="status">
+    "Saving this ends the proposal, since it changes how short a week is. "
+    for ask in proposal.asks if ask.standing is :accepted {
+      "{ask.market} has accepted {words.trays(cuts.total(ask.cuts))} off. "
+    }
+    "Accepted cuts stay, and a new proposal shares afresh unless you spare a market."
   </p>
 }
 
