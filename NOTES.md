@@ -19,6 +19,7 @@
    - A week that has ended is **missing** the trays by which its stock is below both zero and every earlier week's stock. Stocks of -10, -30 and -25 are missing 10, 20 and none.
    - No change takes more off such a week than it's missing when the change is saved, even when two managers act at once. A cut gives up the difference. Cancelling a shipment, or moving it to another week, gives up all of it.
    - The managers can always end a past week's shortfall by cutting or cancelling, in any order, and each week gives up the same number of trays whoever goes first.
+   - So the cut that's offered for a short week that hasn't ended is its shortage, less all that the ended weeks are missing. None is offered if that leaves nothing. The form says how much must come off ended weeks, and a larger cut can still be typed.
 8. Every change to a season, a market or a shipment, and every proposal, withdrawal and answer, is written in the history under the name of whoever made it, and the history is never changed.
    - A line that plans, changes or cancels one shipment, including an accepted cut, has its note as that change left it. A cancellation has the note that the shipment had. Nothing that happens to the shipment afterwards alters that.
 

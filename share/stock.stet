@@ -177,6 +177,14 @@ pub proof fn missing_trays_come_off_once(before: [Int], after: [Int], given_up: 
   }
 }
 
+// Between them, a season's first weeks are missing as many trays as the shortest of them is short.
+pub proof fn missing_trays_add_up(stock: [Int], weeks: Int) {
+  require 0 <= weeks <= stock.size
+  claim range_list(0, weeks).sum(week => missing(stock, week)) == worst_shortage(stock[..weeks])
+
+  if weeks > 0 { missing_trays_add_up(stock, weeks - 1) }
+}
+
 // While a week is short, there's a week to put right that's no later. No week is missing more than
 // it loads, so its own shipments can always give that up.
 pub proof fn a_shortfall_can_be_ended(packed: [Int], loaded: [Int], week: Int) {

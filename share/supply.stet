@@ -27,6 +27,17 @@ pub fn Supply.can_give_up(self, holds: Load) -> Int {
 // Whether a shipment can be cancelled or moved to another week, either of which gives up all of it.
 pub fn Supply.can_leave(self, holds: Load) -> Bool { @can_give_up(holds) == holds.trays }
 
+// Returns how short an open week will still be once the weeks that have ended are put right.
+pub fn Supply.left_to_cut(self, week: Int) -> Int {
+  require max(0, @this_week) <= week < @stock.size
+  spec given_up = range_list(0, max(0, @this_week)).sum(ended => stock.missing(@stock, ended))
+  claim result == max(0, -@stock[week] - given_up)
+
+  weeks_ended = max(0, @this_week)
+  proof stock.missing_trays_add_up(@stock, weeks_ended)
+  max(0, -@stock[week] - stock.worst_shortage(@stock[..weeks_ended]))
+}
+
 pub type Misfit = outside_season | week_ended | at_sea | too_many
 
 // `holds` is what the shipment loads now, or `no_load` if it's a new one.

@@ -44,6 +44,7 @@ test "the cut that's offered leaves out what a week that has ended must give up"
 }
 
 type Packs = Int where 0 <= it <= 14
+type WeeksEnded = Int where 0 <= it <= 2
 
 // Japan loads 10 trays in each of weeks 1 and 2, and Spain 30 in week 3. Japan puts the weeks that
 // have ended right after Bo has taken whatever he's offered.
@@ -51,9 +52,9 @@ test "an offered cut covers its week, with no tray to spare, once the past weeks
   first: Packs,
   second: Packs,
   third: Packs,
+  weeks_ended: WeeksEnded,
 ) with test_tabs {
   set_time_limit(5m)
-  weeks_ended = each(0..=2)
   play(() => {
     board = set_up()
     _ = (board.ship_to_japan(march(17), 10), board.ship_to_japan(march(24), 10))

@@ -4,6 +4,7 @@ import icons { Icon }
 import ../../share/booking { Booking, Trays }
 import ../../share/plan { Plan, PlannedShipment }
 import ../../share/stock { no_load }
+import ../../share/supply { Supply }
 import ../../share/words
 
 pub view Verdict(
@@ -15,7 +16,8 @@ pub view Verdict(
 ) {
   (supply, holds) = (plan.supply, saved?.load() else no_load)
   week = wanted.loading_week(supply.calendar)
-  left = supply.trying(wanted, holds).stock
+  preview = supply.trying(wanted, holds)
+  left = preview.stock
 
   if saved is some(shipment) and supply.has_sailed(shipment.week) { return }
 
@@ -38,15 +40,31 @@ pub view Verdict(
     </p>
     // A week that has ended may be missing less than it's short, and has an offer of its own.
     if week >= supply.this_week {
-      <div class="row">
-        <ResizeButton trays={wanted.trays + left[week]} on.resize={on.resize(value)}/>
-      </div>
+      <CutOffer supply={preview} week={week} trays={wanted.trays} on.resize={on.resize(value)}/>
     }
   } else {
     <p class="success">
       <Icon name={icons.circle_check}/>
       "It fits, with {words.trays(stock.free(left, week))} to spare."
     </p>
+  }
+}
+
+// `supply` is as it would be with the shipment's `trays`, which leave their open week short.
+view CutOffer(supply: Supply, week: Int, trays: Int, on.resize: Trays) {
+  (shortage, cut) = (-supply.stock[week], supply.left_to_cut(week))
+
+  if cut < shortage {
+    part: Text = if cut == 0 {
+      "All of that"
+    } else {
+      "{(shortage - cut).with_commas()} of those {shortage.with_commas()}"
+    }
+
+    <p><Icon name={icons.history}/>"{part} must come off weeks that have ended."</p>
+  }
+  if cut > 0 {
+    <div class="row"><ResizeButton trays={trays - cut} on.resize={on.resize(value)}/></div>
   }
 }
 
