@@ -74,9 +74,11 @@ pub fn Board.ship_to_spain(self, arrives: Day, trays: Int) -> Text {
   @bo.send(@adding(@spain, to_spain(arrives, trays)))
 }
 
-pub fn Board.change_japan(self, change: fn(edit MarketDetails)) {
-  was = copy @pat.send(Server.markets.list()).filter(it => it.id == @japan)[0].details
+pub fn Board.change_japan(self, change: fn(edit MarketDetails)) { @change_market(@japan, change) }
+
+pub fn Board.change_market(self, id: Str, change: fn(edit MarketDetails)) {
+  was = copy @pat.send(Server.markets.list()).filter(it => it.id == id)[0].details
   var details = copy was
   change(edit details)
-  _ = @pat.send(Server.markets.update(@japan, Edit.of(was, details)))
+  _ = @pat.send(Server.markets.update(id, Edit.of(was, details)))
 }

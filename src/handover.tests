@@ -1,12 +1,21 @@
 // Managers who can't be reached, and what someone hears when they're given a market.
+import calls { Seen }
 import test_tabs { BrowserTab, css }
-import server/scenarios { Checkpoint, TestClient, checkpoint, last_as_reply, wait }
+import server/scenarios {
+  Checkpoint, TestClient, anonymous, becomes_true, checkpoint, kill, last_as_reply, set_peer, start,
+  wait,
+}
+import ./account { mailed_code, signed_in }
 import ./answering { open }
-import ./board { Board }
+import ./answers { declining }
+import ./board { Board, april, march }
+import ./history { latest_change }
 import ./main { play }
 import ./people { id_of, invited }
 import ./plans { table_column }
-import ./proposals { put_forward, short_season }
+import ./proposals { current, put_forward, resize_spain, short_season }
+import ./reset
+import ./seasons
 
 with scenarios
 
@@ -86,5 +95,157 @@ test "a manager's replacement gets the warning and the request, and nobody else 
     board.change_japan(japan => japan.manager_ids.push(id_of(board.pat, "di")))
     wait(1h)
     expect since.outgoing_calls("MAIL").size == 2
+  })
+}
+
+test "only planners and admins are told who is disabled or invited, and never by the history"
+    with test_tabs {
+  set_time_limit(2m)
+  play(() => {
+    board = without_ann()
+    for name in ["di", "ed"] {
+      board.pat.send(Server.people.invite(name, "{name}@example.com", :manager))
+    }
+
+    board.change_japan(
+      japan => japan.manager_ids.extend(["di", "ed"].map(it => id_of(board.pat, it)))
+    )
+    expect latest_change(board.pat).ends_with("(14 days, managed by ann, di, ed).")
+    board.pat.send(Server.people.set_disabled(id_of(board.pat, "ed"), true))
+    expect japans_managers(board, signed_in("admin"))
+      == everywhere("ann (disabled), di (invited), ed (disabled)")
+    expect japans_managers(board, board.bo) == everywhere("ann, di, ed")[..3]
+  })
+}
+
+test "an open screen drops a mark once that manager can be mailed" with test_tabs {
+  play(() => {
+    (board, since) = (without_ann(), checkpoint())
+    board.pat.send(Server.people.invite("di", "di@example.com", :manager))
+    tab = open(board, board.pat)
+    board.change_japan(japan => japan.manager_ids.push(id_of(board.pat, "di")))
+    expect becomes_true(15s, () => in_alert(tab) == "ann (disabled), di (invited)")
+    anonymous().send(Server.reset.set_password(mailed_code("di", since), "a-password"))
+    expect becomes_true(15s, () => in_alert(tab) == "ann (disabled), di")
+    board.pat.send(Server.people.set_disabled(id_of(board.pat, "ann"), false))
+    expect becomes_true(15s, () => in_alert(tab) == "ann, di")
+  })
+}
+
+type Person = cy | di | ed
+type Market = japan | spain
+
+// `staff` gives someone a market, or takes it from them if they have it.
+type Event = staff(Person, Market) | retime(Market) | decline(Market) | outdate_spain | disable_cy
+
+// Gold is short for Japan alone, and asks both markets. Green is short for both, and asks Spain.
+// Cy and Ed have accepted their invitations, and Di hasn't.
+fn two_short_seasons() -> (Board, Text) {
+  board = short_season()
+  green = Board { ..board, gold: board.pat.send(Server.seasons.add("Green", march(1), 1)) }
+  green.estimate([20])
+  _ = (green.ship_to_japan(march(17), 10), green.ship_to_spain(april(3), 10))
+  green.estimate([15])
+  _ = (put_forward(board), put_forward(green, [board.japan]), invited("cy"), invited("ed"))
+  board.pat.send(Server.people.invite("di", "di@example.com", :manager))
+  wait(1m)
+  (board, green.gold)
+}
+
+// Returns whom each mail is to, which season it links to, and whether it's a warning or a request.
+fn all_mail(since: Checkpoint, green: Str) -> List<Text> {
+  ["ann", "bo", "pat", "cy", "di", "ed"].flat_map(name => {
+    since.outgoing_calls("MAIL {name}@example.com").map(call => {
+      body = last_as_reply([call]).body
+      season = if body.contains("/seasons/{green}") { "Green" } else { "Gold" }
+      "{name}: {season} {if body.starts_with("The estimate") { "warning" } else { "request" }}"
+    })
+  })
+}
+
+test "whoever is given a market hears all that's asked of it, and no other change mails anyone" (
+  events: List<Event>,
+) {
+  set_time_limit(5m)
+  play(() => {
+    (board, green) = two_short_seasons()
+    var given = Set<(Person, Market)>(), is_waiting = [true, true], is_cy_disabled = false
+    for event in events {
+      since = checkpoint()
+      var expected = List<Text>()
+      match event {
+        :staff(person, market) => {
+          (id, is_new) = (id_of(board.pat, person.name), not given.has((person, market)))
+          if is_new { given.add((person, market)) } else { given.swap_remove((person, market)) }
+          board.change_market(market.id_at(board), details => {
+            if is_new {
+              details.manager_ids.push(id)
+            } else {
+              details.manager_ids.retain(it => it != id)
+            }
+          })
+
+          if is_new and (person is :ed or (person is :cy and not is_cy_disabled)) {
+            own = if market is :japan { "Gold warning" } else { "Green request" }
+            expected = ["{person.name}: Green warning", "{person.name}: {own}"]
+            if is_waiting[Int(market)] { expected.push("{person.name}: Gold request") }
+          }
+        }
+        :retime(market) => board.change_market(market.id_at(board), details => {
+          details.sailing_days = details.sailing_days % 90 + 1
+          details.manager_ids.reverse()
+        })
+        :decline(market) => {
+          manager = if market is :japan { board.ann } else { board.bo }
+          seen = Seen.of(Text(current(board)?.id else never))
+          _ = manager.post_call(declining(board, market.id_at(board), seen))
+          is_waiting[Int(market)] = false
+        }
+        :outdate_spain => {
+          resize_spain(board, 399)
+          is_waiting[Int(Market.spain)] = false
+        }
+        :disable_cy => {
+          is_cy_disabled = not is_cy_disabled
+          board.pat.send(Server.people.set_disabled(id_of(board.pat, "cy"), is_cy_disabled))
+        }
+      }
+
+      wait(10s)
+      expect all_mail(since, green).sorted() == expected.sorted()
+    }
+  })
+}
+
+fn Market.id_at(self, board: Board) -> Text {
+  if self is :japan { board.japan } else { board.spain }
+}
+
+// Weeks 2 and 3 are short, so each market has a shipment to be warned of.
+test "a manager who gains a market while their mail is held up, or on its way, hears of it once" {
+  set_time_limit(2m)
+  is_on_its_way = each(false, true)
+  play(() => {
+    board = short_season()
+    wait(1m)
+    set_peer("smtp", if is_on_its_way { :slow(20s) } else { :down })
+    var since = checkpoint()
+    board.estimate([600, 0, 0, 0, 900, 0])
+    _ = put_forward(board)
+    wait(5s)
+    board.change_japan(japan => japan.manager_ids.push(id_of(board.pat, "bo")))
+    if not is_on_its_way {
+      kill()
+      start([])
+      wait(1m)
+      since = checkpoint()
+      set_peer("smtp", :ok)
+    }
+
+    wait(1h)
+    markets = mailed(since, "bo").map(lines => lines.map(it => Text(it[2..7])).join(" "))
+    (warning, request) = ("Spain Japan", "Japan Japan Spain")
+    expect markets.filter(it => it != "Spain") == [warning, request]
+    expect markets.count(it => it == "Spain") == if is_on_its_way { 2 } else { 0 }
   })
 }
