@@ -2,8 +2,7 @@
 
 ## Open questions
 - **Should new dates inside a week that has ended clear a shipment's mark?** While that week is short, its manager can give it another day in the same week, which is counted back with today's time. If that time has changed since the week ended, the shipment is still marked by the old one (rule 6), and its form says so first.
-- **Should anyone but a market's managers see its notes in the history or a proposal?** The ticket says to show them, and doesn't say to whom. Today nobody else does, not even a planner, since notes are private (rule 10).
-- **Should a market's new manager see the notes on its earlier lines?** Today they do, as does a planner who makes themselves one. That includes a note that has since been edited or whose shipment was cancelled, so a price that was saved by mistake can no longer be wiped.
+- **Should someone who accepts their invitation, or is enabled again, get the mail that they missed?** Today only being added to a market sends it, and not to someone who can't be mailed then. So once their mark goes, the planner can't tell that they never heard.
 
 ## Rules that always hold
 
@@ -78,6 +77,8 @@
 - Changing only a note adds no line to the history. A line's note is shown under it in full, as plain text. A blank one shows nothing, and nor does a line from before notes were kept there. Once a market is deleted, nobody can read its lines' notes.
 - A shipment that has sailed keeps its dates and its note.
 - Once a shipment's week has ended, its form only offers to count back again if that would be saved, and would clear its mark.
+- Planners and admins see "(disabled)" or "(invited)" after the name of a manager who can't be mailed, and just the first if both are so. Managers see neither, and nor does the history have them.
+- Someone who's added to a market is mailed the warning of each season in which it has an affected shipment, and the request of each proposal in which it's Waiting. As usual, each covers all of their markets, and isn't sent twice if it was still held up. Being enabled again, or accepting an invitation, brings no mail.
 - A manager who is disabled stays listed on their markets until a planner takes them off. Withdrawing an invitation takes that person off at once.
 
 ### Settled by the owner
@@ -90,3 +91,4 @@
 - There's no limit on an invited manager's bookings. One account can take every free tray, or add so many shipments that the plan is too large for anyone to open. Each adds up to 1 KB to it.
 - A shipment can't be brought forward out of a week that it leaves short (rule 3).
 - A market that's Out of date may decline.
+- Only a market's present managers see its notes. That includes those on its earlier lines in the history, which can't be wiped.

@@ -14,6 +14,8 @@ From the shortfall alert, the planner can share a shortfall out. They preview cu
 
 An estimate that changes how short any week is ends the proposal, and its screen says so first. Any other keeps it, with its answers. A new proposal shares afresh, so a market that has already accepted is asked for more, unless the planner spares it.
 
+Planners and admins see "(disabled)" or "(invited)" after a manager who gets no mail. Someone who's added to a market is mailed the warnings and the proposed cuts that still apply to it.
+
 A shipment's private note says which order it is. Its market's managers see it with each proposed cut, and under each of the shipment's lines in the history, as it was when that change was saved. Nobody else sees it in either place.
 
 ## Starting it

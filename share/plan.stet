@@ -25,7 +25,6 @@ pub data PlannedShipment {
   key id: Text,
   market_id: Text,
   market: Text,
-  managers: Text,
   days_now: Int,     // The market's sailing time today, which any new dates use.
   days_at_sea: Int,  // The same until its week has ended, and then the time as that week ended.
   week: Size,

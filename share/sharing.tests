@@ -18,7 +18,6 @@ fn plan_of(packing: Packing, sailings: [Sailing], weeks_ended: Int = 0) -> Plan 
       id: "{at}",
       market_id: market,
       market,
-      managers: "",
       days_now: 14,
       days_at_sea: 14,
       week: week - 1,

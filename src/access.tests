@@ -4,13 +4,14 @@ import server/request_search
 import server/scenarios { TestClient, anonymous, checkpoint, wait }
 import server/two_worlds
 import ../share/booking { ShipmentDetails }
+import ../share/cuts { Cut }
 import ../share/plan { Packing, by_week }
 import ./account { signed_in }
 import ./answers
 import ./board { march, set_up, to_japan }
 import ./main { play }
 import ./markets { MarketDetails }
-import ./people { invited }
+import ./people { id_of, invited }
 import ./seasons { SeasonDetails }
 import ./estimates
 import ./shipments { cancelling, changing }
@@ -67,6 +68,30 @@ test "only a planner can tell what someone's email address is" with scenarios {
     for outsider in [bo, anonymous()] {
       _ = outsider.post_call(Server.seasons.update(gold_id, Edit.of(gold, gold)))
       _ = outsider.post_call(Server.markets.update(japan_id, Edit.of(japan, japan)))
+    }
+  })
+}
+
+test "only a planner can tell that a market's manager has been disabled" with scenarios {
+  set_time_limit(5m)
+
+  // Whoever has her password can tell, by trying to sign in as her.
+  two_worlds.run(play, except: ["POST /_calls/account/sign_in"], worlds => {
+    board = set_up()
+    (ann_id, id) = (id_of(board.pat, "ann"), board.ship_to_japan(march(22), 10))
+    _ = worlds.secretly_either(
+      owner: board.pat,
+      outsiders: [board.bo, anonymous()],
+      () => board.pat.post_call(Server.people.set_disabled(ann_id, true)),
+      () => board.pat.post_call(Server.people.set_disabled(ann_id, false)),
+    )
+
+    booking = to_japan(march(22), 10)
+    for outsider in [board.bo, anonymous()] {
+      _ = outsider.post_call(board.adding(board.japan, booking))
+      _ = outsider.post_call(changing(id, booking, booking))
+      _ = outsider.post_call(cancelling(id, booking))
+      _ = outsider.post_call(Server.proposals.propose(board.gold, [], Seen.of(List<Cut>())))
     }
   })
 }
@@ -167,7 +192,7 @@ fn set_up_users(name: Str) -> Customer {
       "/_calls/estimates/*",
       "/_calls/proposals/*",
       "/_calls/seasons/* except /_calls/seasons/list",
-      "/_calls/markets/* except /_calls/markets/list",
+      "/_calls/markets/* except /_calls/markets/list /_calls/markets/managers",
     ],
     refused: [
       (signed_out, only_once_signed_in),

@@ -3,16 +3,23 @@ import calls { Edit, Seen }
 import fields
 import unicode
 import server/backend { Staff, Tx, User }
+import server/members { Member, Members }
 import ../share/calendar { SailingDays }
 import ../share/words
 import ./access
 import ./account
 import ./history
-import ./state { EarlierTime, Market, Name, State }
+import ./proposal_mail
+import ./roles { Role }
+import ./state { EarlierTime, Market, Name, State, database }
 import ./today
+import ./warnings
 
 pub data MarketDetails { name: Name, sailing_days: SailingDays, manager_ids: List<Text> }
-pub data ListedMarket { key id: Text, details: MarketDetails, managers: Text, is_mine: Bool }
+pub data ListedMarket { key id: Text, details: MarketDetails, is_mine: Bool }
+
+// The names of each market's managers, by its id. A market that has none is left out.
+pub type Managers = Map<Text, Text>
 
 pub ListedMarket is fields.Fields
 
@@ -21,19 +28,37 @@ fn details_of(market: Market) -> MarketDetails {
   MarketDetails { name, sailing_days, manager_ids }
 }
 
-pub fn manager_names(db: State, market: Market) -> Text {
-  market.manager_ids.map(id => account.name_of(db, id)).join(", ")
-}
-
 export query list(user: User, db: State) -> List<ListedMarket> {
   listed = db.markets.all().to_list().map(((id, market)) => ListedMarket {
     id,
     details: details_of(market),
-    managers: manager_names(db, market),
     is_mine: db.manages(user.id, id),
   })
 
   listed.sorted_by(market => unicode.lower(market.details.name))
+}
+
+// This is a query of its own, since one that takes the State can't read the accounts.
+export query managers(user: User) -> Managers {
+  managers_shown_to(user, database.state(), database.members())
+}
+
+// Only planners and admins are told who can't be mailed.
+pub fn managers_shown_to(user: User, db: State, accounts: Members) -> Managers {
+  is_planner = user.role >= Role.planner.rank()
+  managed = db.markets.all().to_list().filter(it => not it.1.manager_ids.is_empty())
+  Map.of(managed, ((market_id, market)) => {
+    names = market.manager_ids.map(id => {
+      account.name_of(db, id) + if is_planner { mark(accounts.get(id)) } else { "" }
+    })
+
+    (market_id, names.join(", "))
+  })
+}
+
+fn mark(member: Member?) -> Text {
+  if member?.disabled == true { return " (disabled)" }
+  if member?.invited == true { " (invited)" } else { "" }
 }
 
 // Returns the new market's id.
@@ -65,6 +90,12 @@ export mutation update(
     text = "changed {describe(db, saved)} to {describe(db, market)}."
     history.record(edit db, edit tx, market.name, text)
     db.markets.put(id, market)
+  }
+
+  newcomers = market.manager_ids.filter(it => not saved.manager_ids.has(it))
+  if not newcomers.is_empty() {
+    warnings.queue_for_market(db, edit tx, id, newcomers)
+    proposal_mail.queue_for_market(db, edit tx, id, newcomers)
   }
 
   details_of(market)
@@ -115,6 +146,7 @@ fn checked(db: State, tx: Tx, id: Str, details: MarketDetails) -> Market {
 }
 
 fn describe(db: State, market: Market) -> Text {
-  managers: Text = if market.manager_ids.is_empty() { "nobody" } else { manager_names(db, market) }
-  "{market.name} ({words.days(market.sailing_days)}, managed by {managers})"
+  names = market.manager_ids.map(id => account.name_of(db, id))
+  who: Text = if names.is_empty() { "nobody" } else { names.join(", ") }
+  "{market.name} ({words.days(market.sailing_days)}, managed by {who})"
 }

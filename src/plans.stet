@@ -4,7 +4,6 @@ import server/backend { Now, User }
 import ../share/plan { Plan, PlannedShipment }
 import ../share/supply { Supply }
 import ./access
-import ./markets
 import ./state { Shipment, State }
 
 export query get(user: User, db: State, now: Now, id: Text) -> Plan {
@@ -60,7 +59,6 @@ fn planned(user_id: Str, db: State, supply: Supply, id: Str, saved: Shipment) ->
     id,
     market_id: saved.market_id,
     market: market.name,
-    managers: markets.manager_names(db, market),
     days_now: market.sailing_days,
     days_at_sea: if saved.week < supply.this_week {
       market.days_before(supply.calendar.monday(saved.week + 1))

@@ -2,6 +2,7 @@
 // sent, even in a refusal. Nothing calls this code. Add a function for each new query.
 import calls { Edit, Seen }
 import server/backend { Now, Tx, User }
+import server/members { Members }
 import server/private_rows { Private }
 import ../share/booking { Note, ShipmentDetails }
 import ./access
@@ -104,6 +105,20 @@ pub fn markets_hide_notes(db: State, other: OtherNote, user: User) -> ProofOnly<
   changed = behind_the_back_of(user.id, db, other)
   before = outcome(() => markets.list(user, db))
   after = outcome(() => markets.list(user, changed))
+  proof_only(identical(before, after))
+}
+
+pub fn managers_hide_notes(
+  db: State,
+  other: OtherNote,
+  user: User,
+  accounts: Members,
+) -> ProofOnly<Bool> fails nothing {
+  claim result
+
+  changed = behind_the_back_of(user.id, db, other)
+  before = markets.managers_shown_to(user, db, accounts)
+  after = markets.managers_shown_to(user, changed, accounts)
   proof_only(identical(before, after))
 }
 

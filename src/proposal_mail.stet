@@ -26,8 +26,26 @@ Requests is jobs.Queue {
 pub fn queue(db: State, edit tx: Tx, season_id: Str, proposal: Proposal) {
   market_ids = cuts.market_ids(proposal.cuts)
   for id in Set.of(market_ids.flat_map(it => access.shipping_market(db, it).manager_ids)) {
-    Requests {}.add(edit tx, id, Request { manager_id: id, season_id, proposal_id: proposal.id })
+    queue_one(edit tx, Request { manager_id: id, season_id, proposal_id: proposal.id })
   }
+}
+
+// Asks a market's new managers about each proposal that's waiting for it.
+pub fn queue_for_market(db: State, edit tx: Tx, market_id: Str, manager_ids: [Text]) {
+  for season_id in db.proposals.all().keys() {
+    shown = standings.shown_to(tx.user_id, db, tx.now, season_id) else continue
+    if not shown.asks.any(it => it.market_id == market_id and it.standing is :waiting) { continue }
+    for manager_id in manager_ids {
+      queue_one(edit tx, Request { manager_id, season_id, proposal_id: shown.id })
+    }
+  }
+}
+
+// This replaces the same request if it's queued, since that may be on its way with fewer markets.
+fn queue_one(edit tx: Tx, request: Request) {
+  owner = "{request.manager_id} {request.proposal_id}"
+  Requests {}.remove_for(edit tx, owner)
+  Requests {}.add(edit tx, owner, request)
 }
 
 // Runs until the server stops. account_mail.stet logs what's wrong with the settings.

@@ -46,8 +46,10 @@ test "each manager who's asked gets one mail of their own cuts" {
 
 test "a manager of two markets gets one mail, and one who has left gets none" {
   play(() => {
-    (board, since) = (warned(), checkpoint())
+    board = warned()
     board.change_japan(japan => japan.manager_ids.push(id_of(board.pat, "bo")))
+    wait(1m)  // That brings him Japan's warning.
+    since = checkpoint()
     board.pat.send(Server.people.set_disabled(id_of(board.pat, "ann"), true))
     _ = put_forward(board)
     wait(1h)

@@ -65,7 +65,8 @@ test "a proposal is saved as it was previewed, changes no shipment and frees no 
     kill()
     start([])
     expect asked(board) == [("Japan", 1, 60), ("Japan", 3, 60), ("Spain", 2, 80)]
-    expect current(board)?.asks.map(it => (it.managers, it.is_mine))
+    managers = board.bo.send(Server.markets.managers())
+    expect current(board)?.asks.map(it => (managers.get(it.market_id) else never, it.is_mine))
       == some([("ann", false), ("bo", true)])
     expect board.plan() == before
     expect latest_change(board.ann)

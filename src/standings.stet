@@ -5,7 +5,6 @@ import ../share/cuts { Cut }
 import ../share/supply { Supply }
 import ./answers
 import ./entitlements { asked_of, can_be_made }
-import ./markets
 import ./state { Answer, State }
 
 // `declined` has the market's own reason, which may be blank, and `out_of_date` has the app's.
@@ -15,7 +14,6 @@ pub type Standing = waiting | accepted | declined(Text) | out_of_date(Text)
 pub data Ask {
   key market_id: Text,
   market: Text,
-  managers: Text,
   is_mine: Bool,
   cuts: List<Cut>,
   standing: Standing,
@@ -46,7 +44,6 @@ pub fn shown_to(user_id: Str, db: State, now: Moment, season_id: Str) -> ShownPr
     Ask {
       market_id,
       market: market?.name else "A deleted market",
-      managers: market.map(it => markets.manager_names(db, it)) else "",
       is_mine: db.manages(user_id, market_id),
       cuts: asked,
       standing: standing(db, season_id, supply, asked, proposal.answers.get(market_id)),

@@ -39,6 +39,28 @@ pub fn queue(db: State, edit tx: Tx, season_id: Str, short: Shortfall) {
   }
 }
 
+// Warns a market's new managers of each season in which it has an affected shipment. This replaces
+// a warning that's queued, since that may be on its way without this market.
+pub fn queue_for_market(db: State, edit tx: Tx, market_id: Str, manager_ids: [Text]) {
+  slots = Set.of(db.shipments.all_with_key(it => it.market, market_id).map(it => it.value().slot()))
+  for season_id in db.seasons.all().keys() {
+    if not is_affected(db.stock(season_id), season_id, slots) { continue }
+    for manager_id in manager_ids {
+      warning = Warning { manager_id, season_id }
+      Warnings {}.remove_for(edit tx, warning.owner())
+      Warnings {}.add(edit tx, warning.owner(), warning)
+    }
+  }
+}
+
+fn is_affected(projected: [Int], season_id: Str, slots: Set<(Text, Int)>) -> Bool {
+  for week, on_hand in projected {
+    if on_hand < 0 and slots.has((season_id, week)) { return true }
+  }
+
+  false
+}
+
 // Runs until the server stops. account_mail.stet logs what's wrong with the settings.
 pub fn send_queued() {
   (mailer, site_url) = (mail_settings.mailer(), mail_settings.site_url()) catch _ { return }

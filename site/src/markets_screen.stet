@@ -1,21 +1,29 @@
 // The markets, which everyone can read and a planner can change.
+import fields
 import icons { Icon }
 import extra/data_table { column }
 import ../../src/account
-import ../../src/markets
+import ../../src/markets { ListedMarket }
 import ./layout { Shell }
 import ./market_forms { EditMarketDialog, NewMarketDialog }
 
+data MarketRow { market: ListedMarket, managers: Text }
+
+MarketRow is fields.Fields
+
 view MarketsScreen() at "/markets" in Shell {
   live listed = await Server.markets.list()
+  live managers = await Server.markets.managers()
   live is_planner = await Server.account.is_planner()
   live columns = [
-    column("details.name", "Market"),
+    column("market.details.name", "Market"),
     column("managers", "Managed by", cell_class: "wrap"),
-    column("details.sailing_days", "Days at sea"),
+    column("market.details.sailing_days", "Days at sea"),
     data_table.actions_column("Changes", width: 88),
   ]
-  live table = data_table.table(@listed, market => market.id, @columns, is_paged: false)
+  live rows =
+    @listed.map(market => MarketRow { market, managers: @managers.get(market.id) else "" })
+  live table = data_table.table(@rows, row => row.market.id, @columns, is_paged: false)
   var is_adding = false
   var editing_id: Text? = none
 
@@ -38,13 +46,14 @@ view MarketsScreen() at "/markets" in Shell {
     label="All markets"
     empty="The supply planner hasn't added a market yet."
   >
-    view cell(market, field) {
+    view cell(row, field) {
+      market = row.market
       match field {
-        "details.name" => {
+        "market.details.name" => {
           <strong>"{market.details.name} "</strong>
           if market.is_mine { <span class="badge primary">"Yours"</span> }
         }
-        "managers" if market.managers.is_empty() => <span class="badge warning">"Nobody yet"</span>
+        "managers" if row.managers.is_empty() => <span class="badge warning">"Nobody yet"</span>
         "actions" => if @is_planner {
           <button
             class="small"
@@ -54,7 +63,7 @@ view MarketsScreen() at "/markets" in Shell {
             "Edit"
           </button>
         }
-        else => "{@table.cell_text(market, field)}"
+        else => "{@table.cell_text(row, field)}"
       }
     }
   </data_table.Table>

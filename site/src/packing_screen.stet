@@ -8,6 +8,7 @@ import ../../share/stock
 import ../../share/words
 import ../../src/account
 import ../../src/estimates
+import ../../src/markets { Managers }
 import ../../src/plans
 import ../../src/standings { ShownProposal }
 import ./layout { Field }
@@ -19,10 +20,11 @@ import ./stock_chart { Legend, StockChart }
 view PackingScreen(id: Text) at "/seasons/{id}/packing" in SeasonLayout {
   live plan = await Server.plans.get(id)
   live proposal = await Server.standings.get(id)
+  live managers = await Server.markets.managers()
   live is_planner = await Server.account.is_planner()
 
   if @is_planner {
-    <PackingForm saved={@plan} proposal={@proposal}/>
+    <PackingForm saved={@plan} proposal={@proposal} managers={@managers}/>
   } else {
     <p class="empty">
       "Only a supply planner can change the estimate. You can read it under Stock."
@@ -30,7 +32,7 @@ view PackingScreen(id: Text) at "/seasons/{id}/packing" in SeasonLayout {
   }
 }
 
-view PackingForm(saved: Plan, proposal: ShownProposal?) {
+view PackingForm(saved: Plan, proposal: ShownProposal?, managers: Managers) {
   var draft = Draft.of(by_week(saved.packing))
   live preview = saved.repacked(as_typed(@draft, saved.packing))
   live is_changed = @preview.packing != saved.packing
@@ -82,7 +84,7 @@ view PackingForm(saved: Plan, proposal: ShownProposal?) {
         }
       </div>
       <drafts.Autosave name="estimate"/>
-      <ShortfallAlert plan={@preview}/>
+      <ShortfallAlert plan={@preview} managers={managers}/>
     </div>
   </form>
 }

@@ -6,13 +6,14 @@ import ../../share/cuts { Cut }
 import ../../share/plan { Plan }
 import ../../share/words
 import ../../src/answers
+import ../../src/markets { Managers }
 import ../../src/proposals
 import ../../src/standings { Ask, ShownProposal, Standing }
 import ./cuts_table { CutsTable }
 import ./layout { Field }
 import ./past_week_notice { no_way_back }
 
-pub view ProposalPanel(plan: Plan, proposal: ShownProposal, is_planner: Bool) {
+pub view ProposalPanel(plan: Plan, proposal: ShownProposal, managers: Managers, is_planner: Bool) {
   live decision = calls.deciding_on(proposal.id)
 
   fn withdraw() {
@@ -32,7 +33,7 @@ pub view ProposalPanel(plan: Plan, proposal: ShownProposal, is_planner: Bool) {
     </header>
     <div class="asks">
       for ask in proposal.asks {
-        <AskCard plan={plan} proposal_id={proposal.id} ask={ask}/>
+        <AskCard plan={plan} proposal_id={proposal.id} ask={ask} managers={managers}/>
       }
     </div>
   </section>
@@ -56,7 +57,7 @@ fn outlook(proposal: ShownProposal) -> Text {
   "If every waiting market accepted, {result}."
 }
 
-view AskCard(plan: Plan, proposal_id: Text, ask: Ask) {
+view AskCard(plan: Plan, proposal_id: Text, ask: Ask, managers: Managers) {
   live decision = calls.deciding_on(proposal_id)
   live amount = words.trays(cuts.total(ask.cuts))
   live may_answer = ask.is_mine and ask.standing is :waiting | :out_of_date(_)
@@ -80,9 +81,7 @@ view AskCard(plan: Plan, proposal_id: Text, ask: Ask) {
     <div class="row">
       <hgroup>
         <h3>"{ask.market}, {@amount} off"</h3>
-        <p>
-          {if ask.managers.is_empty() { "No manager" } else { ask.managers }}
-        </p>
+        <p>{managers.get(ask.market_id) else "No manager"}</p>
       </hgroup>
       <StandingBadge standing={ask.standing}/>
     </div>

@@ -7,12 +7,13 @@ import ../../share/cuts { Cut }
 import ../../share/plan { Plan, PlannedShipment }
 import ../../share/sharing
 import ../../share/words
+import ../../src/markets { Managers }
 import ../../src/proposals
 import ./cuts_table { CutsTable }
 import ./stock_chart { Legend, StockChart }
 
 // `replaces` says that the season already has a proposal.
-pub view ShareOutDialog(plan: Plan, replaces: Bool, on.close) {
+pub view ShareOutDialog(plan: Plan, managers: Managers, replaces: Bool, on.close) {
   var spared: List<Text> = []
   live outcome = sharing.share_out(plan, @spared)
   live found: List<Cut> = if @outcome is :shared(shared) { shared } else { [] }
@@ -43,9 +44,7 @@ pub view ShareOutDialog(plan: Plan, replaces: Bool, on.close) {
           <li>
             <div>
               <strong>{shipment.market}</strong>
-              <small>
-                {if shipment.managers.is_empty() { "No manager" } else { shipment.managers }}
-              </small>
+              <small>{managers.get(shipment.market_id) else "No manager"}</small>
             </div>
             if @outcome is :shared(_) {
               <span>
@@ -86,7 +85,7 @@ pub view ShareOutDialog(plan: Plan, replaces: Bool, on.close) {
   </dialog.Dialog>
 }
 
-// A shipment stands for each market that has any, since it has the market's name and managers.
+// A shipment stands for each market that has any, since it has the market's name.
 fn one_for_each_market(plan: Plan) -> List<PlannedShipment> {
   Map
     .of(plan.shipments, it => (it.market_id, it))

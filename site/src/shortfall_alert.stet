@@ -3,8 +3,14 @@ import icons { Icon }
 import ../../share/plan { Plan, PlannedShipment }
 import ../../share/stock
 import ../../share/words
+import ../../src/markets { Managers }
 
-pub view ShortfallAlert(plan: Plan, buttons: view(PlannedShipment), offer: view()) {
+pub view ShortfallAlert(
+  plan: Plan,
+  managers: Managers,
+  buttons: view(PlannedShipment),
+  offer: view(),
+) {
   short = plan.shortfall() else return
 
   <div class="shortfall" role="status">
@@ -34,7 +40,7 @@ pub view ShortfallAlert(plan: Plan, buttons: view(PlannedShipment), offer: view(
             <li>
               <div>
                 <strong>"{shipment.market}, {words.trays(shipment.booking.trays)}"</strong>
-                <small class="muted">{describe(shipment)}</small>
+                <small class="muted">{describe(shipment, managers)}</small>
               </div>
               buttons(shipment)
             </li>
@@ -68,8 +74,8 @@ fn has_unlisted_past_week(plan: Plan) -> Bool {
   false
 }
 
-fn describe(shipment: PlannedShipment) -> Text {
-  managers: Str = if shipment.managers.is_empty() { "no manager" } else { shipment.managers }
+fn describe(shipment: PlannedShipment, managers: Managers) -> Text {
+  names = managers.get(shipment.market_id) else "no manager"
   change = shipment.new_arrival().map(day => ", now {words.day(day)}") else ""
-  "Arrives {words.day(shipment.booking.arrives)}{change} · {managers}"
+  "Arrives {words.day(shipment.booking.arrives)}{change} · {names}"
 }

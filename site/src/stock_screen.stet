@@ -3,6 +3,7 @@ import ../../share/plan { Plan }
 import ../../share/stock
 import ../../share/supply { Supply }
 import ../../src/account
+import ../../src/markets
 import ../../src/plans
 import ../../src/standings
 import ./edit_shipment { ChangeButton, ShipmentEditor }
@@ -19,15 +20,16 @@ import ./week_table { WeekTable }
 view StockScreen(id: Text, edit week: Int? = none) at "/seasons/{id}" in SeasonLayout {
   live plan = await Server.plans.get(id)
   live proposal = await Server.standings.get(id)
+  live managers = await Server.markets.managers()
   live is_planner = await Server.account.is_planner()
   live picked = (@week else (@plan.supply.this_week + 1)).clamp(1, @plan.weeks()) - 1
   var editing_id: Text? = none
   var is_sharing_out = false
 
   if @proposal is some(proposal) {
-    <ProposalPanel plan={@plan} proposal={proposal} is_planner={@is_planner}/>
+    <ProposalPanel plan={@plan} proposal={proposal} managers={@managers} is_planner={@is_planner}/>
   }
-  <ShortfallAlert plan={@plan}>
+  <ShortfallAlert plan={@plan} managers={@managers}>
     view buttons(shipment) {
       <ChangeButton plan={@plan} shipment={shipment} id={edit @editing_id}/>
     }
@@ -54,6 +56,7 @@ view StockScreen(id: Text, edit week: Int? = none) at "/seasons/{id}" in SeasonL
   if @is_sharing_out {
     <ShareOutDialog
       plan={@plan}
+      managers={@managers}
       replaces={@proposal is not none}
       on.close={@is_sharing_out = false}
     />
