@@ -117,6 +117,11 @@ pub fn drop_manager(edit db: State, edit tx: Tx, user_id: Str) {
   name = account.name_of(db, user_id)
   for id in db.markets.all().keys() {
     invariant every other: Text { db.markets.has(other) == (old db).markets.has(other) }
+    invariant every other: Text {
+      db.markets.row(other)?.sailing_days == old db.markets.row(other)?.sailing_days
+        and db.markets.row(other)?.earlier_times == old db.markets.row(other)?.earlier_times
+    }
+
     invariant db.history.size() > (old db).history.size() or identical(db, old db)
 
     market = access.market(db, id)
