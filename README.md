@@ -8,7 +8,7 @@ Once a week has ended, its fruit is at sea, so only the trays that it's missing 
 
 The app can't tell whether a past week's estimate is true. If one is typed too low, and trays are cut to match, they stay cut when it's corrected. They may then be shown as free, and be booked again, even though they sailed. So a manager is warned before taking trays off a week that has ended, and the planner while raising one, but neither is refused.
 
-If a market's sailing time changes, its shipments are marked with the day on which they'd now arrive. Once a shipment's week has ended, its mark goes by the time that its market had as that week ended. Earlier releases didn't keep the day of a change, so the time that a market has when you upgrade counts as the one that it always had. An old shipment that was planned with another time is then marked, even if it had landed before the change.
+If a market's sailing time changes, its shipments are marked with the day on which they'd now arrive. Once a shipment's week has ended, its mark goes by the time that its market had as that week ended. Earlier releases didn't keep the day of a change, so the time that a market has when you upgrade counts as the one that it always had. An old shipment that was planned with another time is then marked, even if it had landed before the change. Once this release has saved a market, going back to an earlier one takes a backup.
 
 From the shortfall alert, the planner can share a shortfall out. They preview cuts in proportion to each shipment's size, sparing any markets that they choose, and propose them. Each market's managers are mailed their cuts, and accept or decline them on the season's stock screen. Nothing is trimmed until they accept.
 
@@ -35,7 +35,7 @@ A week is *short* if its stock is below zero, and *open* until its Sunday is ove
 
 For every change that the server can save (src/state.stet):
 - No change to a shipment makes a week short, or a short week shorter. So two managers can't take the same trays. Nor can a shipment be brought forward to get its fruit ahead of the others in a short week.
-- A change to an estimate or a sailing time changes no shipment.
+- A change to an estimate or a sailing time changes no shipment. No change alters the sailing time that a market is recorded as having had when today, or any earlier day, began.
 - A week's load is the sum of its shipments, and each shipment loads in the week that holds its arrival less its sailing time. When it's planned or given new dates, that's its market's sailing time.
 - Nobody puts a shipment in a week that has ended, or changes one that has sailed. Once a week has ended, its shipments have sailed unless it's short. So lowering a past week's estimate can reopen them. Finding today's date in New Zealand is only tested.
 - No change takes more off a week that has ended than that week is missing, so two managers can't both give up the same missing trays.
@@ -48,13 +48,15 @@ A server that refused everything would keep those, so it's also proved what it a
 - Until a shipment's week has ended, its manager can cut it, cancel it, or put it off to any later week of its season, however short the season is. They can add to it or bring it forward to an open week exactly when that starves nobody.
 - Once its week has ended, they can cut it by up to what the plan shows that week to be missing, and no more. They can cancel it, or put it off to an open week, exactly when the week is missing all of its trays.
 - What's saved is what was asked for, and no other shipment or note changes. Once a shipment has sailed, even a change to its note is refused.
-- An estimate is saved as it was typed, however low it is. Renaming or lengthening a season leaves it alone (src/seasons.stet).
+- An estimate is saved as it was typed, however low it is. If it changes no week's shortage, the proposal keeps its cuts and its answers. Renaming or lengthening a season leaves it alone (src/seasons.stet).
 
 For the figures that people decide by (src/plans.stet and share/):
-- A plan has its own season's stock, and lists each of that season's shipments once, with the trays, the loading week and the arrival that were saved. The rest of a shipment's row is only tested: its note, its market's name, and its new arrival day after a change of sailing time.
+- A plan has its own season's stock, and lists each of that season's shipments once, with the trays, the loading week and the arrival that were saved. Its note and its market's name are only tested.
+- A shipment's arrival goes by today's sailing time until its week has ended, and then by the time that's recorded for the start of the next Monday. So from then on, no sailing time or estimate changes it. That the record has the right time for each day is only tested.
 - A week's stock is all that's packed by then, less all that's loaded. Its free trays are the lowest stock from then on, or none if that's negative.
 - A shortfall names the first short week, how short that is and the worst week is, and just the shipments of the short weeks.
 - While a week is short, the first short week is missing trays, and no week is missing more than it loads. Giving them up leaves no stock in that week, and doesn't change what any other week is missing. So a past shortfall can be ended in any order, and each week gives up the same number. A market that has no manager has to be given one first.
+- The cut that's worked out for a short open week is its shortage, less all that the ended weeks are missing, or none if that leaves nothing.
 - A shipment is Short if its week is. Otherwise it's Sailed, Loading or Covered, as its week is past, under way or to come.
 - A preview has the stock that its estimate or booking would leave. A booking that's said to fit starves nobody, and one that's said to be too large would. The week that's offered instead is the first open one with room, and none is offered to a shipment that can't leave its own.
 
@@ -80,7 +82,7 @@ That the other lines have no note, and which lines are on a page, are only teste
 
 For private notes (src/privacy.stet):
 - The server has one way to read a note, which gives a blank for anyone who doesn't manage its market.
-- Someone outside a market is sent the same plan, proposal, seasons, markets and history, whatever its shipments' notes say. They get the same reply if they try to change or cancel a shipment.
+- Someone outside a market is sent the same plan, proposal, seasons, markets, managers and history, whatever its shipments' notes say. They get the same reply if they try to change or cancel a shipment.
 - The notes on the history's lines change none of those replies either. For the history itself, just the blank note is proved.
 
 That no other reply gives a note away, and that a note isn't copied into a line's wording, a mail or the log, is only tested. Nothing checks how long a reply takes, or what its compressed size tells someone who watches the network.
@@ -93,7 +95,7 @@ The first list above is also checked at each change. A new release tests the row
 
 ## What's only tested
 
-Everything that the page shows, the market and the dates that it sends, the mail, signing in, and who may read the plan. The tests open the real page for several people, and read back its figures and its chart. They compare the server with a plain model over generated weeks of work, proposals, answers and the history's notes, and with two managers and the planner acting at once. They compare the cuts with a slow version of their steps, and have an acceptance race another, a cut by hand and a withdrawal. They try the routes as a visitor, another manager and someone who has left, and search for a request that panics. They press each of the offers that the form makes for a past week, and read the alert's advice in every week of a season. They also cover screens that are out of date, lost replies, crashes, and generated mail outages, after which each short season brings one warning. A proposal's mail is tried through outages and a crash too. A mail can still come twice if the server stops, or the line drops, just as the relay takes it.
+Everything that the page shows, including its warnings and offers, the market and the dates that it sends, the mail, signing in, and who may read the plan or see that a manager is disabled. The tests open the real page for several people, and read back its figures and its chart. They compare the server with a plain model over generated weeks of work, sailing times, proposals, answers and the history's notes, and with two managers and the planner acting at once. They compare the cuts with a slow version of their steps, and have an acceptance race another, a cut by hand and a withdrawal. They try the routes as a visitor, another manager and someone who has left, and search for a request that panics. They press each of the offers that the form makes for a past week, and read the alert's advice in every week of a season. They take the offered cut in generated seasons, and look for the warning at each way of taking trays off a week. They check every mail that generated changes of managers bring. They also cover screens that are out of date, lost replies, crashes, and generated mail outages, after which each short season brings one warning. A proposal's mail is tried through outages and a crash too. A mail can still come twice if the server stops, or the line drops, just as the relay takes it.
 
 ## Stet's parts
 

@@ -34,7 +34,12 @@ pub data PlannedShipment {
 }
 
 pub fn PlannedShipment.load(self) -> Load { Load { week: @week, trays: @booking.trays } }
-pub fn PlannedShipment.due(self) -> Date { days_after(@booking.sails(), @days_at_sea) }
+
+pub fn PlannedShipment.due(self) -> Date {
+  claim result.day_number() == @booking.arrives.day_number() - @booking.sailing_days + @days_at_sea
+
+  days_after(@booking.sails(), @days_at_sea)
+}
 
 // Returns how long the sailing would take if it loaded in this week, which is its own or an open
 // one.
@@ -44,6 +49,9 @@ pub fn PlannedShipment.days_from(self, week: Int) -> Int {
 
 // Returns none if it's due on the day that was planned.
 pub fn PlannedShipment.new_arrival(self) -> Date? {
+  claim (result is none) == (@due().day_number() == @booking.arrives.day_number())
+  claim result is none or result == @due()
+
   if @days_at_sea == @booking.sailing_days { none } else { @due() }
 }
 
