@@ -172,7 +172,7 @@ test "trays at sea can't be accepted away, and nor can a proposal that has been 
     expect asked(board) == [("Japan", 3, 120)]
     expect board.ann.send(accepting(board, board.japan, first)) fails e
       and e.message == "That proposal has been replaced. Check the new one."
-    board.estimate([800, 0, 0, 0, 501, 0])
+    board.estimate([801, 0, 0, 0, 500, 0])
     expect current(board) is none and sizes(board) == [300, 320, 300, 200]
   })
 }
