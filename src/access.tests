@@ -6,19 +6,19 @@ import server/two_worlds
 import ../share/booking { ShipmentDetails }
 import ../share/cuts { Cut }
 import ../share/plan { Packing, by_week }
-import ./account { signed_in }
 import ./answers
-import ./board { march, set_up, to_japan }
+import ./estimates
+import ./helpers/accounts { id_of, invited, signed_in }
+import ./helpers/board { cancelling, changing, march, proposed, set_up, to_japan }
+import ./history
 import ./main { play }
 import ./markets { MarketDetails }
-import ./people { id_of, invited }
-import ./seasons { SeasonDetails }
-import ./estimates
-import ./shipments { cancelling, changing }
+import ./people
 import ./plans
-import ./proposals { previewed }
+import ./proposals
+import ./seasons { SeasonDetails }
+import ./shipments
 import ./standings
-import ./history
 
 // Everyone who is signed in reads one plan, so only the routes that act for a market aren't
 // `:shared`. This fails if a visitor or a leaver can use a route, or a manager can use another's
@@ -91,7 +91,7 @@ test "only a planner can tell that a market's manager has been disabled" with sc
       _ = outsider.post_call(board.adding(board.japan, booking))
       _ = outsider.post_call(changing(id, booking, booking))
       _ = outsider.post_call(cancelling(id, booking))
-      _ = outsider.post_call(Server.proposals.propose(board.gold, [], Seen.of(List<Cut>())))
+      _ = outsider.post_call(Server.proposals.propose(board.season, [], Seen.of(List<Cut>())))
     }
   })
 }
@@ -116,14 +116,14 @@ test "only a market's managers can tell what its notes say" with scenarios {
 
     // A proposal is worked out from the plan, which has the note.
     board.estimate([5, 0, 0, 0, 0, 0])
-    seen = proposed(board.pat, board.gold)
+    seen = proposed(board.pat, board.season)
     for outsider in [board.bo, board.pat] {
-      _ = outsider.post_call(Server.standings.get(board.gold))
-      _ = outsider.post_call(Server.answers.accept(board.gold, board.japan, seen))
+      _ = outsider.post_call(Server.standings.get(board.season))
+      _ = outsider.post_call(Server.answers.accept(board.season, board.japan, seen))
     }
 
     // The cut's line in the history has the note too.
-    board.ann.send(Server.answers.accept(board.gold, board.japan, seen))
+    board.ann.send(Server.answers.accept(board.season, board.japan, seen))
     for outsider in [board.bo, board.pat] { _ = outsider.post_call(Server.history.list(none)) }
   })
 }
@@ -141,9 +141,9 @@ test "a note isn't logged or mailed, and is hidden from its writer once she leav
     expect since.places_reached("Japan, 777 trays") == [:mail("ann@example.com")]
     expect since.places_reached(note).is_empty()
 
-    expect board.ann.send(Server.plans.get(board.gold)).shipments[0].note == note
+    expect board.ann.send(Server.plans.get(board.season)).shipments[0].note == note
     board.change_japan(japan => japan.manager_ids.clear())
-    expect board.ann.send(Server.plans.get(board.gold)).shipments[0].note == ""
+    expect board.ann.send(Server.plans.get(board.season)).shipments[0].note == ""
   })
 }
 
@@ -217,12 +217,6 @@ fn share_out_a_shortfall(name: Str, staff: TestClient, user: TestClient, market:
   user.send(Server.answers.decline(season, market, proposed(staff, season), "Fixed contract"))
   staff.send(Server.proposals.withdraw(season, proposed(staff, season)))
   _ = proposed(staff, season)
-}
-
-fn proposed(staff: TestClient, season: Str) -> Seen<Text> {
-  found = previewed(staff.send(Server.plans.get(season)))
-  staff.send(Server.proposals.propose(season, [], Seen.of(found)))
-  Seen.of(staff.send(Server.standings.get(season))?.id else never)
 }
 
 // The search starts from the requests that it has seen succeed.

@@ -1,16 +1,16 @@
 // What the shortfall alert tells the managers to do.
 import test_tabs { css }
 import server/scenarios { move_clock, wait }
-import ./account { signed_in }
 import ../share/plan { Packing }
-import ./board { Board, march, set_up }
+import ./helpers/accounts { signed_in }
+import ./helpers/board { Board, march, set_up }
 import ./main { play }
 
 with scenarios
 
 // A sign-in doesn't last for a whole season, so this begins with a new one.
 fn advice(board: Board) -> Text {
-  tab = signed_in("ann").open_tab("/seasons/{board.gold}")
+  tab = signed_in("ann").open_tab("/seasons/{board.season}")
   text = copy tab.texts(css(".shortfall > p"))[0]
   tab.close()
   text.cut_text("Managers will need to ").1 else never

@@ -2,21 +2,18 @@
 import test_tabs { BrowserTab, css }
 import server/scenarios { TestClient, becomes_true, wait }
 import ../share/booking { Booking }
-import ./answers { accepting, declining, sizes }
-import ./board { Board, april, march, set_up }
-import ./main { play }
-import ./markets { MarketDetails }
-import ./notes { two_orders }
-import ./people { invited }
-import ./proposals { current, put_forward, resize_spain, short_season }
-import ./proposing { one_tiny_shipment }
-import ./shipments { cancelling, changing }
+import ./helpers/accounts { invited }
+import ./helpers/board { Board, adding_market, april, cancelling, changing, march, set_up }
 import ./history
+import ./main { play }
+import ./notes { two_orders }
+import ./proposals { short_season }
+import ./proposing { one_tiny_shipment }
 
 with scenarios
 
 pub fn open(board: Board, reader: TestClient) -> BrowserTab {
-  reader.open_tab("/seasons/{board.gold}")
+  reader.open_tab("/seasons/{board.season}")
 }
 
 pub fn standings(tab: BrowserTab) -> List<Text> { tab.texts(css(".ask > .row > .badge")) }
@@ -43,7 +40,7 @@ test "everyone sees each market's cuts, and the proposal goes once both have acc
     with test_tabs {
   play(() => {
     board = short_season()
-    _ = put_forward(board)
+    _ = board.propose()
     (planner, ann, bo) = (open(board, board.pat), open(board, board.ann), open(board, board.bo))
     for tab in [planner, ann, bo] {
       expect tab.texts(css(".ask h3")) == ["Japan, 120 trays off", "Spain, 80 trays off"]
@@ -64,7 +61,7 @@ test "everyone sees each market's cuts, and the proposal goes once both have acc
     expect standings(ann) == ["Accepted", "Waiting"] and offers(ann).is_empty()
     expect becomes_true(15s, () => standings(bo) == ["Accepted", "Waiting"])
     accept(bo, "Spain")
-    expect bo.is_visible("The cuts have been made.") and sizes(board) == [240, 320, 240, 200]
+    expect bo.is_visible("The cuts have been made.") and board.sizes() == [240, 320, 240, 200]
     expect becomes_true(15s, () => planner.count(css(".proposal, .shortfall")) == 0)
   })
 }
@@ -73,7 +70,7 @@ test "everyone sees why a market declined, until the planner withdraws the propo
     with test_tabs {
   play(() => {
     board = short_season()
-    board.ann.send(accepting(board, board.japan, put_forward(board)))
+    board.ann.send(board.accepting(board.japan, board.propose()))
     bo = open(board, board.bo)
     bo.click("Decline Spain's cuts")
     bo.type("Reason, if you like", "ā".repeat(201))
@@ -92,7 +89,7 @@ test "everyone sees why a market declined, until the planner withdraws the propo
 
     planner.click("Withdraw")
     planner.click("Withdraw it")
-    expect planner.count(css(".proposal")) == 0 and current(board) is none
+    expect planner.count(css(".proposal")) == 0 and board.proposal() is none
   })
 }
 
@@ -100,7 +97,7 @@ test "a table starts folded unless its reader can answer for it, and stays as th
     with test_tabs {
   play(() => {
     board = two_orders("", "")
-    seen = put_forward(board)
+    seen = board.propose()
     (planner, ann) = (open(board, board.pat), open(board, board.ann))
     expect unfolded(ann) == ["Japan's 2 cuts"] and cells(ann, 4) == ["60", "60"]
     expect unfolded(planner).is_empty() and cells(planner, 4).is_empty()
@@ -111,7 +108,7 @@ test "a table starts folded unless its reader can answer for it, and stays as th
 
     planner.click("Japan's 2 cuts")
     ann.click("Japan's 2 cuts")
-    board.bo.send(declining(board, board.spain, seen, reason: "Fixed contract"))
+    board.bo.send(board.declining(board.spain, seen, reason: "Fixed contract"))
     for tab in [planner, ann] {
       expect becomes_true(15s, () => tab.is_visible("“Fixed contract”"))
     }
@@ -121,11 +118,11 @@ test "a table starts folded unless its reader can answer for it, and stays as th
     // Bo has answered, until a new proposal asks him again.
     bo = open(board, board.bo)
     expect unfolded(bo).is_empty()
-    _ = put_forward(board)
+    _ = board.propose()
     expect becomes_true(15s, () => unfolded(bo) == ["Spain's 1 cut"])
 
     // A market that's out of date can still decline.
-    resize_spain(board, 390)
+    board.resize(:spain, 390)
     bo.reload()
     expect standings(bo) == ["Waiting", "Out of date"] and unfolded(bo) == ["Spain's 1 cut"]
   })
@@ -134,13 +131,13 @@ test "a table starts folded unless its reader can answer for it, and stays as th
 test "a market that's out of date is told why, and can only decline" with test_tabs {
   play(() => {
     board = short_season()
-    _ = put_forward(board)
-    resize_spain(board, 390)
+    _ = board.propose()
+    board.resize(:spain, 390)
     tab = open(board, board.ann)
     expect standings(tab) == ["Waiting", "Out of date"]
     expect outlook(tab)
       == "If every waiting market accepted, the season would still be 70 trays short."
-    resize_spain(board, 250)
+    board.resize(:spain, 250)
     expect becomes_true(15s, () => standings(tab) == ["Out of date", "Out of date"])
     expect tab.texts(css(".why")) == [
       "It would take 120 trays, and lower the season's worst shortage by 50 trays.",
@@ -161,7 +158,7 @@ test "the page says when the waiting markets can't all accept" with test_tabs {
     _ = (board.ship_to_japan(march(17), 900), board.ship_to_spain(april(3), 90))
     _ = board.ship_to_japan(march(18), 2)
     board.estimate([892, 0, 0, 0, 0, 0])
-    _ = put_forward(board)
+    _ = board.propose()
     unasked = copy board.plan().shipments[2]
     board.ann.send(cancelling(unasked.id, unasked.booking))
     tab = open(board, board.bo)
@@ -176,11 +173,7 @@ test "once a spared market cuts by hand, one market can accept and the other onl
     with test_tabs {
   play(() => {
     (board, (cy, cy_id)) = (set_up(), invited("cy"))
-    korea = board.pat.send(Server.markets.add(MarketDetails {
-      name: "Korea",
-      sailing_days: 14,
-      manager_ids: [cy_id],
-    }))
+    korea = board.pat.send(adding_market("Korea", 14, cy_id))
 
     board.estimate([1100, 0, 0, 0, 0, 0])
     _ = (board.ship_to_japan(march(17), 300), board.ship_to_japan(march(31), 300))
@@ -188,7 +181,7 @@ test "once a spared market cuts by hand, one market can accept and the other onl
     booking = Booking { arrives: march(24), sailing_days: 14, trays: 100 }
     id = cy.send(board.adding(korea, booking))
     board.estimate([900, 0, 0, 0, 0, 0])
-    _ = put_forward(board, [korea])
+    _ = board.propose([korea])
     _ = cy.send(changing(id, booking, Booking { ..booking, trays: 50 }))
 
     ann = open(board, board.ann)
@@ -209,11 +202,11 @@ test "a proposal that's replaced while a manager is deciding isn't accepted" wit
   has_refreshed = each(false, true)
   play(() => {
     board = short_season()
-    _ = put_forward(board)
+    _ = board.propose()
     tab = open(board, board.ann)
     tab.click("Accept Japan's cuts")
     if not has_refreshed { tab.set_network(:offline) }
-    _ = put_forward(board, [board.spain])
+    _ = board.propose([board.spain])
     if has_refreshed {
       expect becomes_true(15s, () => cells(tab, 4) == ["100", "100"])
     }
@@ -221,9 +214,9 @@ test "a proposal that's replaced while a manager is deciding isn't accepted" wit
     tab.set_network(:ok)
     tab.click("Make the cuts")
     wait(15s)
-    expect sizes(board) == [300, 400, 300, 200] and cells(tab, 4) == ["100", "100"]
+    expect board.sizes() == [300, 400, 300, 200] and cells(tab, 4) == ["100", "100"]
     accept(tab, "Japan")
-    expect sizes(board) == [200, 400, 200, 200]
+    expect board.sizes() == [200, 400, 200, 200]
   })
 }
 
@@ -231,7 +224,7 @@ test "a manager is shown that a shipment would be cancelled, and a lost reply cu
     with test_tabs {
   play(() => {
     board = one_tiny_shipment()
-    _ = put_forward(board)
+    _ = board.propose()
     tab = open(board, board.ann)
     unfold_all(tab)
     expect cells(tab, 5) == ["Cancels it", "51", "50"]
@@ -240,7 +233,7 @@ test "a manager is shown that a shipment would be cancelled, and a lost reply cu
     tab.set_network(:lost_reply(1))
     tab.click("Make the cuts")
     expect becomes_true(30s, () => tab.is_visible("The cuts have been made."))
-    expect sizes(board) == [100, 51]
+    expect board.sizes() == [100, 51]
     expect board.bo.send(Server.history.list(none)).items[1].text
       == "cancelled Japan's 1 tray (loading in week 1, arriving 17 Mar)."
   })

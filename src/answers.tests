@@ -5,37 +5,20 @@ import tasks
 import server/scenarios { wait }
 import ../share/booking { ShipmentDetails }
 import ../share/plan { Status }
-import ./account { signed_in }
-import ./board { Board, april, march, set_up, to_japan }
-import ./history { latest_change }
+import ./helpers/accounts { invited, signed_in }
+import ./helpers/board { Board, april, latest_change, march, set_up, to_japan }
+import ./history
 import ./main { play }
-import ./people { invited }
 import ./plans
-import ./proposals { asked, current, put_forward, resize_spain, short_season }
+import ./proposals { short_season }
 import ./shipments
 
 with scenarios
 
-pub fn accepting(board: Board, market_id: Str, seen: Seen<Text>) -> ExportCall<()> {
-  Server.answers.accept(board.gold, market_id, seen)
-}
-
-pub fn declining(
-  board: Board,
-  market_id: Str,
-  seen: Seen<Text>,
-  reason: Str = "",
-) -> ExportCall<()> {
-  Server.answers.decline(board.gold, market_id, seen, reason)
-}
-
-// In order of sailing.
-pub fn sizes(board: Board) -> List<Int> { board.plan().shipments.map(it => Int(it.booking.trays)) }
-
 fn both_accept(board: Board, seen: Seen<Text>, is_spain_first: Bool) {
-  if is_spain_first { board.bo.send(accepting(board, board.spain, seen)) }
-  board.ann.send(accepting(board, board.japan, seen))
-  if not is_spain_first { board.bo.send(accepting(board, board.spain, seen)) }
+  if is_spain_first { board.bo.send(board.accepting(board.spain, seen)) }
+  board.ann.send(board.accepting(board.japan, seen))
+  if not is_spain_first { board.bo.send(board.accepting(board.spain, seen)) }
 }
 
 test "once both markets accept, in either order, no week is short and the proposal has ended" {
@@ -46,16 +29,16 @@ test "once both markets accept, in either order, no week is short and the propos
     noting =
       calls.Edit.of(first.details(), ShipmentDetails { booking: first.booking, note: "At $41" })
     _ = board.ann.send(Server.shipments.update(first.id, noting))
-    seen = put_forward(board)
-    board.change_japan(japan => { japan.sailing_days = days_to_japan })
+    seen = board.propose()
+    board.retime(:japan, days_to_japan)
     both_accept(board, seen, is_spain_first)
 
-    plan = board.ann.send(Server.plans.get(board.gold))
+    plan = board.ann.send(Server.plans.get(board.season))
     expect plan.shipments.filter(it => it.is_mine).map(it => (it.booking, Text(it.note)))
       == [(to_japan(march(17), 240), "At $41"), (to_japan(march(31), 240), "")]
-    expect sizes(board) == [240, 320, 240, 200]
-    expect plan.supply.stock == [560, 240, 0, 0, 300, 300] and current(board) is none
-    expect board.ann.send(accepting(board, board.japan, seen)) fails e
+    expect board.sizes() == [240, 320, 240, 200]
+    expect plan.supply.stock == [560, 240, 0, 0, 300, 300] and board.proposal() is none
+    expect board.ann.send(board.accepting(board.japan, seen)) fails e
       and e.message == "That proposal has ended."
   })
 }
@@ -63,18 +46,18 @@ test "once both markets accept, in either order, no week is short and the propos
 test "only a market's managers answer for it, and only if it's asked" {
   play(() => {
     board = short_season()
-    seen = put_forward(board, [board.spain])
+    seen = board.propose([board.spain])
     for outsider in [board.pat, board.bo, signed_in("admin")] {
-      expect outsider.send(accepting(board, board.japan, seen)) fails e and e.kind is :forbidden
-      expect outsider.send(declining(board, board.japan, seen)) fails e and e.kind is :forbidden
+      expect outsider.send(board.accepting(board.japan, seen)) fails e and e.kind is :forbidden
+      expect outsider.send(board.declining(board.japan, seen)) fails e and e.kind is :forbidden
     }
 
-    for answering in [accepting(board, board.spain, seen), declining(board, board.spain, seen)] {
+    for answering in [board.accepting(board.spain, seen), board.declining(board.spain, seen)] {
       expect board.bo.send(answering) fails e
         and e.message == "That market isn't asked to cut anything."
     }
 
-    expect sizes(board) == [300, 400, 300, 200]
+    expect board.sizes() == [300, 400, 300, 200]
   })
 }
 
@@ -84,11 +67,11 @@ test "two managers who accept at once make their market's cuts once" (_seed: sim
   play(() => {
     (board, (cy, cy_id)) = (short_season(), invited("cy"))
     board.change_japan(japan => japan.manager_ids.push(cy_id))
-    (managers, call) = ([board.ann, cy], accepting(board, board.japan, put_forward(board)))
+    (managers, call) = ([board.ann, cy], board.accepting(board.japan, board.propose()))
     replies = simulate(only: [], () => tasks.map_index(2, i => managers[i].post_call(call)))
     expect replies.count(reply => reply.status() == 200) == 1
     expect replies.count(reply => reply.contains("has already answered")) == 1
-    expect sizes(board) == [240, 400, 240, 200]
+    expect board.sizes() == [240, 400, 240, 200]
 
     name = if replies[0].status() == 200 { "ann" } else { "cy" }
     changes = board.bo.send(Server.history.list(none)).items
@@ -108,18 +91,18 @@ test "an acceptance that races a cut by hand and a withdrawal makes all of its c
   set_time_limit(2m)
   play(() => {
     board = short_season()
-    seen = put_forward(board)
+    seen = board.propose()
     replies = simulate(only: [], () => tasks.map_index(3, i => match i {
-      0 => board.ann.post_call(accepting(board, board.japan, seen)).status()
+      0 => board.ann.post_call(board.accepting(board.japan, seen)).status()
       1 => {
-        resize_spain(board, 250)
+        board.resize(:spain, 250)
         200
       }
-      else => board.pat.post_call(Server.proposals.withdraw(board.gold, seen)).status()
+      else => board.pat.post_call(Server.proposals.withdraw(board.season, seen)).status()
     }))
 
     japan = if replies[0] == 200 { 240 } else { 300 }
-    expect sizes(board) == [japan, 250, japan, 200] and current(board) is none
+    expect board.sizes() == [japan, 250, japan, 200] and board.proposal() is none
 
     // The cut by hand leaves too little for Japan's to be needed, so it can't have come first.
     changes = board.bo.send(Server.history.list(none)).items.map(it => it.author)
@@ -132,48 +115,48 @@ test "an acceptance that races a cut by hand and a withdrawal makes all of its c
 test "a market that declines keeps its shipments, and can't answer again" {
   play(() => {
     board = short_season()
-    seen = put_forward(board)
-    board.ann.send(accepting(board, board.japan, seen))
-    board.bo.send(declining(board, board.spain, seen, reason: "Fixed contract"))
+    seen = board.propose()
+    board.ann.send(board.accepting(board.japan, seen))
+    board.bo.send(board.declining(board.spain, seen, reason: "Fixed contract"))
     expect latest_change(board.ann)
       == "bo declined the proposal to cut 80 trays from Spain (“Fixed contract”)."
-    for answering in [accepting(board, board.spain, seen), declining(board, board.spain, seen)] {
+    for answering in [board.accepting(board.spain, seen), board.declining(board.spain, seen)] {
       expect board.bo.send(answering) fails e and e.message == "That market has already answered."
     }
 
-    board.pat.send(Server.proposals.withdraw(board.gold, seen))
-    expect sizes(board) == [240, 400, 240, 200]
+    board.pat.send(Server.proposals.withdraw(board.season, seen))
+    expect board.sizes() == [240, 400, 240, 200]
   })
 }
 
 test "after a cut by hand, a market can only accept cuts that are still needed in full" {
   play(() => {
     board = short_season()
-    seen = put_forward(board)
-    resize_spain(board, 250)
-    expect board.ann.send(accepting(board, board.japan, seen)) fails e
+    seen = board.propose()
+    board.resize(:spain, 250)
+    expect board.ann.send(board.accepting(board.japan, seen)) fails e
       and e.message.ends_with("120 trays, and lower the season's worst shortage by 50 trays.")
-    expect board.bo.send(accepting(board, board.spain, seen)) fails e
+    expect board.bo.send(board.accepting(board.spain, seen)) fails e
       and e.message.ends_with("The shipment of 400 trays in week 2 (8 Mar) has been changed.")
-    expect sizes(board) == [300, 250, 300, 200]
+    expect board.sizes() == [300, 250, 300, 200]
   })
 }
 
 test "trays at sea can't be accepted away, and nor can a proposal that has been replaced" {
   play(() => {
     board = short_season()
-    first = put_forward(board)
+    first = board.propose()
     wait(24h * 7)
-    expect board.ann.send(accepting(board, board.japan, first)) fails e
+    expect board.ann.send(board.accepting(board.japan, first)) fails e
       and e.message.ends_with("off week 1 (1 Mar), which has ended and is missing no trays.")
-    board.bo.send(accepting(board, board.spain, first))
+    board.bo.send(board.accepting(board.spain, first))
 
-    _ = put_forward(board, [board.spain])
-    expect asked(board) == [("Japan", 3, 120)]
-    expect board.ann.send(accepting(board, board.japan, first)) fails e
+    _ = board.propose([board.spain])
+    expect board.asked() == [("Japan", 3, 120)]
+    expect board.ann.send(board.accepting(board.japan, first)) fails e
       and e.message == "That proposal has been replaced. Check the new one."
     board.estimate([801, 0, 0, 0, 500, 0])
-    expect current(board) is none and sizes(board) == [300, 320, 300, 200]
+    expect board.proposal() is none and board.sizes() == [300, 320, 300, 200]
   })
 }
 
@@ -185,8 +168,8 @@ test "an early week that's hit hardest gives up more than the later ones" {
     _ = (board.ship_to_japan(march(17), 100), board.ship_to_japan(march(31), 200))
     _ = board.ship_to_spain(april(10), 200)
     board.estimate([50, 360, 0, 0, 0, 0])
-    both_accept(board, put_forward(board), is_spain_first)
-    expect sizes(board) == [50, 180, 180] and board.plan().supply.stock == [0, 180, 0, 0, 0, 0]
+    both_accept(board, board.propose(), is_spain_first)
+    expect board.sizes() == [50, 180, 180] and board.plan().supply.stock == [0, 180, 0, 0, 0, 0]
   })
 }
 
@@ -199,8 +182,8 @@ test "a week that has ended gives up its missing trays, in either order, and has
     _ = (board.ship_to_spain(april(3), 100), board.ship_to_spain(april(10), 100))
     wait(24h * 7)
     board.estimate([450, 150, 0, 0, 0, 0])
-    seen = put_forward(board)
-    expect asked(board) == [("Japan", 1, 40), ("Japan", 3, 25), ("Spain", 1, 10), ("Spain", 2, 25)]
+    seen = board.propose()
+    expect board.asked() == [("Japan", 1, 40), ("Japan", 3, 25), ("Spain", 1, 10), ("Spain", 2, 25)]
     both_accept(board, seen, is_spain_first)
     plan = board.plan()
     expect plan.shipments.map(it => plan.status(it)) == [Status.sailed, :sailed, :loading, :covered]

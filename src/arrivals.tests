@@ -1,10 +1,9 @@
 // The arrival that a shipment shows once its loading week has ended.
 import test_tabs { BrowserTab, css }
 import server/scenarios { kill, start, wait }
-import ./board { Board, march, set_up }
+import ./helpers/board { Board, march, set_up }
 import ./main { play }
 import ./plans { table_column }
-import ./proposals { put_forward }
 import ./proposing { open_preview }
 
 with scenarios
@@ -16,13 +15,9 @@ fn one_sailing() -> Board {
   board
 }
 
-fn retime(board: Board, days: Int) {
-  board.change_japan(japan => { japan.sailing_days = days })
-}
-
 // Returns the first shipment's arrival and status in the list, and "Now arrives" in the download.
 fn listed(board: Board) -> List<Text> {
-  tab = board.ann.open_tab("/seasons/{board.gold}/shipments")
+  tab = board.ann.open_tab("/seasons/{board.season}/shipments")
   tab.click("Download")
   row = copy tab.downloads().last()?.text().lines()[1] else never
   shown = [table_column(tab, 5)[0], table_column(tab, 6)[0], Text(row.cut_last(',').1 else never)]
@@ -31,7 +26,7 @@ fn listed(board: Board) -> List<Text> {
 }
 
 fn open_form(board: Board) -> BrowserTab {
-  tab = board.ann.open_tab("/seasons/{board.gold}")
+  tab = board.ann.open_tab("/seasons/{board.season}")
   tab.click("Change Japan's arrival on 17 Mar")
   tab
 }
@@ -39,11 +34,11 @@ fn open_form(board: Board) -> BrowserTab {
 test "a shipment at sea keeps the arrival that it had as it sailed" with test_tabs {
   play(() => {
     board = one_sailing()
-    retime(board, 28)
+    board.retime(:japan, 28)
     wait(24h * 7)
     expect listed(board) == ["17 Mar Now 31 Mar", "Sailed", "2027-03-31"]
     wait(24h * 7)
-    retime(board, 20)
+    board.retime(:japan, 20)
     expect listed(board) == ["17 Mar Now 31 Mar", "Sailed", "2027-03-31"]
     kill()
     start([])
@@ -55,7 +50,7 @@ test "a ship that has landed gains no other arrival when its week falls short" w
   play(() => {
     board = one_sailing()
     wait(24h * 21)
-    retime(board, 28)
+    board.retime(:japan, 28)
     board.estimate([299, 2000, 500, 0, 1500, 0])
     expect listed(board) == ["17 Mar", "Short", ""]
     tab = open_form(board)
@@ -72,7 +67,7 @@ test "a new time reaches a shipment until its Sunday is over in New Zealand" {
   play(() => {
     board = one_sailing()
     wait(after)
-    retime(board, 28)
+    board.retime(:japan, 28)
     wait(2h)
     expect board.plan().shipments[0].due() == march(due)
   })
@@ -83,12 +78,12 @@ test "the alert, the form and the cuts all give the arrival that a shipment sail
   days_today = each(14, 20, 28)
   play(() => {
     board = one_sailing()
-    retime(board, 28)
+    board.retime(:japan, 28)
     wait(24h * 7)
-    retime(board, days_today)
+    board.retime(:japan, days_today)
     board.estimate([299, 2000, 500, 0, 1500, 0])
     expect open_preview(board).texts(css("dialog .cuts td:nth-child(3)")) == ["31 Mar"]
-    _ = put_forward(board)
+    _ = board.propose()
     tab = open_form(board)
     expect tab.texts(css(".ask td:nth-child(2)")) == ["31 Mar"]
     expect tab.texts(css(".shortfall small")) == ["Arrives 17 Mar, now 31 Mar · ann"]
@@ -109,9 +104,9 @@ test "new dates use today's time, and only a new week changes how long the saili
   )
   play(() => {
     board = one_sailing()
-    retime(board, 28)
+    board.retime(:japan, 28)
     wait(24h * 7)
-    retime(board, 20)
+    board.retime(:japan, 20)
     board.estimate([0, 2000, 500, 0, 1500, 0])
     tab = open_form(board)
     tab.type("Arrival", arrival)
@@ -124,7 +119,7 @@ test "new dates use today's time, and only a new week changes how long the saili
 test "counting back again clears the mark of a short week that has ended" with test_tabs {
   play(() => {
     board = one_sailing()
-    retime(board, 15)
+    board.retime(:japan, 15)
     wait(24h * 7)
     board.estimate([299, 2000, 500, 0, 1500, 0])
     tab = open_form(board)

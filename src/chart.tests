@@ -1,7 +1,7 @@
 // These read the chart back from the page.
 import test_tabs { BrowserTab, css }
 import server/scenarios { wait }
-import ./board { march, set_up }
+import ./helpers/board { march, set_up }
 import ./main { play }
 import ./plans { busy_board, table_column }
 
@@ -25,7 +25,7 @@ test "each bar is split into free and held trays, and a short week's hangs below
     board.estimate([1000, 1400, 300, 0, 1500, 0])
 
     // The stock is [600, 2000, 1500, -500, 1000, 300], so 1% is 25 trays, and zero is at 20%.
-    tab = board.bo.open_tab("/seasons/{board.gold}")
+    tab = board.bo.open_tab("/seasons/{board.season}")
     expect tab.texts(css(".tick span")) == ["2k", "1.5k", "1k", "500", "0", "-500"]
     expect bars(tab, "free") == [(20, 12), (20, 12)]
     expect bars(tab, "held") == [(20, 24), (20, 80), (20, 60), (32, 28)]
@@ -45,7 +45,7 @@ test "each bar is split into free and held trays, and a short week's hangs below
 test "picking a week says whose later sailing needs its stock" with test_tabs {
   play(() => {
     board = busy_board()
-    tab = board.ann.open_tab("/seasons/{board.gold}?week=99")
+    tab = board.ann.open_tab("/seasons/{board.season}?week=99")
     tab.click("Week 2, 8 Mar: 2,600 in stock, 300 free")
     expect tab.is_visible("Week 2, 8 Mar to 14 Mar") and tab.is_visible("300 trays free")
     expect tab.texts(css(".reason"))
@@ -63,7 +63,7 @@ test "a market's dot adds up its week's shipments, and half the width is a quart
   play(() => {
     board = busy_board()
     _ = board.ship_to_japan(march(17), 100)
-    tab = board.ann.open_tab("/seasons/{board.gold}")
+    tab = board.ann.open_tab("/seasons/{board.season}")
     expect tab.is_visible("Japan loads 500 trays in week 1")
     dots = tab.bounding_boxes(css(".sailings i"))
     expect percent(dots[0].width / dots[3].width) == 50
@@ -76,7 +76,7 @@ test "the free trays of a week that has ended are grey, and keep their figures" 
     board.estimate([400, 0, 0, 0, 0, 0])
     _ = board.ship_to_japan(march(17), 300)
     wait(24h * 7)
-    tab = board.ann.open_tab("/seasons/{board.gold}")
+    tab = board.ann.open_tab("/seasons/{board.season}")
     expect bars(tab, "ended") == [(0, 100)] and bars(tab, "free") == List.filled(5, (0, 100))
     expect tab.name_of(css(".week-bar:has(.fill-ended)"))
       == "Week 1, 1 Mar: 100 in stock, 100 free, ended"

@@ -1,7 +1,6 @@
 import test_tabs { css }
 import server/scenarios
-import ./board { set_up }
-import ./history { latest_change }
+import ./helpers/board { latest_change, set_up }
 import ./main { play }
 import ./plans { busy_board, table_column }
 
@@ -12,7 +11,7 @@ test "the planner sees whom a lower estimate affects before saving, and nobody i
   play(() => {
     board = busy_board()
     before = board.plan()
-    tab = board.pat.open_tab("/seasons/{board.gold}")
+    tab = board.pat.open_tab("/seasons/{board.season}")
     tab.click("Packing estimate")
     tab.type("Trays packed in week 2", "1,500")
     tab.press_in("Trays packed in week 2", "enter")
@@ -34,7 +33,7 @@ test "the planner sees whom a lower estimate affects before saving, and nobody i
 test "an estimate can be pasted, changed by a percentage, and undone" with test_tabs {
   play(() => {
     board = set_up()
-    tab = board.pat.open_tab("/seasons/{board.gold}/packing")
+    tab = board.pat.open_tab("/seasons/{board.season}/packing")
     tab.type("Trays packed in week 1", "7")
     tab.click("Undo changes")
     tab.paste("Trays packed in week 6", "1\n2\n")
@@ -52,7 +51,7 @@ test "an estimate can be pasted, changed by a percentage, and undone" with test_
 test "a week that isn't a whole number of trays stops the save" with test_tabs {
   play(() => {
     board = set_up()
-    tab = board.pat.open_tab("/seasons/{board.gold}/packing")
+    tab = board.pat.open_tab("/seasons/{board.season}/packing")
     tab.paste("Trays packed in week 1", "5\n{each("-1", "lots", "1,5", "1234,567")}")
     tab.click("Save estimate")
     expect tab.count(css(".field-error")) == 1 and board.plan().packing[0] == 1000
@@ -63,7 +62,7 @@ test "a pasted number is read just as it would be if it were typed" with test_ta
   text: Text = "{each("", "0", "12", "1234")}{each(",5", ",500", ",500,000", ".500")}"
   play(() => {
     board = set_up()
-    tab = board.pat.open_tab("/seasons/{board.gold}/packing")
+    tab = board.pat.open_tab("/seasons/{board.season}/packing")
     tab.type("Trays packed in week 1", text)
     as_typed = table_column(tab, 4)
     tab.paste("Trays packed in week 1", "{text}\n2000")
@@ -74,7 +73,7 @@ test "a pasted number is read just as it would be if it were typed" with test_ta
 test "a pasted estimate is still there after a look at the shipments" with test_tabs {
   play(() => {
     board = set_up()
-    tab = board.pat.open_tab("/seasons/{board.gold}/packing")
+    tab = board.pat.open_tab("/seasons/{board.season}/packing")
     tab.paste("Trays packed in week 1", "11\n22\n33\n")
     tab.click("Shipments")
     tab.click("Packing estimate")
@@ -91,7 +90,7 @@ test "an estimate is kept until it's saved, however it's entered and wherever th
   (entry, detour) = (each(Entry.all), each(Detour.all))
   play(() => {
     board = set_up()
-    tab = board.pat.open_tab("/seasons/{board.gold}/packing")
+    tab = board.pat.open_tab("/seasons/{board.season}/packing")
     match entry {
       :typed => tab.type("Trays packed in week 5", "750")
       :pasted => tab.paste("Trays packed in week 4", "0\n750")
@@ -115,7 +114,7 @@ test "an estimate is kept until it's saved, however it's entered and wherever th
 test "an estimate that's been saved or undone doesn't come back" with test_tabs {
   play(() => {
     board = set_up()
-    tab = board.pat.open_tab("/seasons/{board.gold}/packing")
+    tab = board.pat.open_tab("/seasons/{board.season}/packing")
     tab.type("Trays packed in week 1", "7")
     tab.click(each("Save estimate", "Undo changes"))
     board.estimate([900, 2000, 500, 0, 1500, 0])
@@ -127,7 +126,7 @@ test "an estimate that's been saved or undone doesn't come back" with test_tabs 
 test "two planners who revise different weeks both keep their changes" with test_tabs {
   play(() => {
     board = set_up()
-    tab = board.pat.open_tab("/seasons/{board.gold}/packing")
+    tab = board.pat.open_tab("/seasons/{board.season}/packing")
     tab.type("Trays packed in week 1", "900")
     board.estimate([1000, 2000, 500, 0, 1500, 77])
     tab.click("Save estimate")
@@ -141,11 +140,12 @@ test "the server takes an estimate only from a planner, and only for the season'
   play(() => {
     board = set_up()
     saved = by_week(board.plan().packing)
-    expect board.ann.send(Server.estimates.revise(board.gold, Edit.of(saved, saved), "")) fails e
+    expect board.ann.send(Server.estimates.revise(board.season, Edit.of(saved, saved), "")) fails e
       and e.kind is :forbidden
     for wrong in [by_week([1, 2]), saved.reversed()] {
-      expect board.pat.send(Server.estimates.revise(board.gold, Edit.of(saved, wrong), "")) fails e
-        and e.message == "Give a number for each week of the season, in order."
+      expect board.pat.send(
+        Server.estimates.revise(board.season, Edit.of(saved, wrong), "")
+      ) fails e and e.message == "Give a number for each week of the season, in order."
     }
   })
 }

@@ -6,10 +6,9 @@ import ../share/booking { Booking }
 import ../share/calendar { days_after }
 import ../share/plan { Packed }
 import ./answering { unfold_all }
-import ./board { Board, march }
+import ./helpers/accounts { invited }
+import ./helpers/board { Board, adding_market, march }
 import ./main { play }
-import ./markets { MarketDetails }
-import ./people { invited }
 import ./seasons
 
 const thousands_packed = [
@@ -19,7 +18,7 @@ const thousands_packed = [
 pub fn set_up() -> Board {
   ((pat, _), (ann, ann_id), (bo, bo_id)) =
     (invited("Mere", :planner), invited("Aiko"), invited("Mateo"))
-  gold = pat.send(Server.seasons.add("Gold 2027", Date { year: 2027, month: 2, day: 15 }, 32))
+  season = pat.send(Server.seasons.add("Gold 2027", Date { year: 2027, month: 2, day: 15 }, 32))
   routes = [
     ("Japan", 14, ann_id),
     ("Spain", 31, bo_id),
@@ -27,10 +26,10 @@ pub fn set_up() -> Board {
     ("North America", 21, bo_id),
   ]
   ids = routes.map(((name, sailing_days, id)) => {
-    pat.send(Server.markets.add(MarketDetails { name, sailing_days, manager_ids: [id] }))
+    pat.send(adding_market(name, sailing_days, id))
   })
 
-  board = Board { pat, ann, bo, gold, japan: ids[0], spain: ids[1] }
+  board = Board { pat, ann, bo, season, japan: ids[0], spain: ids[1] }
   board.estimate(List.filled_by(32, week => Packed((thousands_packed.get(week) else 0) * 1000)))
   for index, (_, sailing_days, manager_id) in routes {
     manager = if manager_id == ann_id { board.ann } else { board.bo }
@@ -52,7 +51,7 @@ pub fn set_up() -> Board {
 test "a full season's estimate isn't cut off on a small laptop" with scenarios, test_tabs {
   play(() => {
     board = set_up()
-    tab = board.pat.open_tab("/seasons/{board.gold}/packing")
+    tab = board.pat.open_tab("/seasons/{board.season}/packing")
     tab.resize(1024, 640)
     tab.type("By percent", "-50")
     tab.click("Apply")
@@ -68,7 +67,7 @@ test "a full season fits on a phone" with scenarios, test_tabs {
     tab = board.pat.open_tab("/")
     tab.resize(360, 740)
     for screen in ["", "/shipments", "/packing"] {
-      tab.visit("/seasons/{board.gold}{screen}")
+      tab.visit("/seasons/{board.season}{screen}")
       expect tab.is_visible("Gold 2027") and not tab.overflows_horizontally(css("html"))
     }
   })
@@ -78,7 +77,7 @@ test "no cut is out of sight on a phone, in a preview or a proposal" with scenar
   play(() => {
     board = set_up()
     board.estimate(board.plan().packing.map(it => Packed(it * 70 / 100)))
-    tab = board.pat.open_tab("/seasons/{board.gold}")
+    tab = board.pat.open_tab("/seasons/{board.season}")
     tab.resize(360, 740)
     tab.click("Share out the shortfall")
     expect tab.bounding_box(css(".cuts table")).width <= tab.bounding_box(css("dialog form")).width

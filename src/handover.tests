@@ -5,17 +5,14 @@ import server/scenarios {
   Checkpoint, TestClient, anonymous, becomes_true, checkpoint, kill, last_as_reply, set_peer, start,
   wait,
 }
-import ./account { mailed_code, signed_in }
 import ./answering { open }
-import ./answers { declining }
-import ./board { Board, april, march }
-import ./history { latest_change }
+import ./helpers/accounts { id_of, invited, mailed_code, signed_in }
+import ./helpers/board { Board, Market, april, latest_change, march }
 import ./main { play }
-import ./people { id_of, invited }
+import ./people
 import ./plans { table_column }
-import ./proposals { current, put_forward, resize_spain, short_season }
+import ./proposals { short_season }
 import ./reset
-import ./seasons
 
 with scenarios
 
@@ -27,7 +24,7 @@ fn japans_managers(board: Board, reader: TestClient) -> List<Text> {
   if tab.is_visible("Share out the shortfall") {
     tab.click("Share out the shortfall")
     shown.push(tab.texts(css(".market-totals small"))[0])
-    tab.visit("/seasons/{board.gold}/packing")
+    tab.visit("/seasons/{board.season}/packing")
     shown.push(in_alert(tab))
   }
 
@@ -64,7 +61,7 @@ fn without_ann() -> Board {
   board.estimate([1000, 0, 0, 0, 500, 0])
   board.pat.send(Server.people.set_disabled(id_of(board.pat, "ann"), true))
   board.estimate([800, 0, 0, 0, 500, 0])
-  _ = put_forward(board)
+  _ = board.propose()
   wait(1m)
   board
 }
@@ -133,7 +130,6 @@ test "an open screen drops a mark once that manager can be mailed" with test_tab
 }
 
 type Person = cy | di | ed
-type Market = japan | spain
 
 // `staff` gives someone a market, or takes it from them if they have it.
 type Event = staff(Person, Market) | retime(Market) | decline(Market) | outdate_spain | disable_cy
@@ -142,14 +138,14 @@ type Event = staff(Person, Market) | retime(Market) | decline(Market) | outdate_
 // Cy and Ed have accepted their invitations, and Di hasn't.
 fn two_short_seasons() -> (Board, Text) {
   board = short_season()
-  green = Board { ..board, gold: board.pat.send(Server.seasons.add("Green", march(1), 1)) }
+  green = board.in_new_season("Green", 1)
   green.estimate([20])
   _ = (green.ship_to_japan(march(17), 10), green.ship_to_spain(april(3), 10))
   green.estimate([15])
-  _ = (put_forward(board), put_forward(green, [board.japan]), invited("cy"), invited("ed"))
+  _ = (board.propose(), green.propose([board.japan]), invited("cy"), invited("ed"))
   board.pat.send(Server.people.invite("di", "di@example.com", :manager))
   wait(1m)
-  (board, green.gold)
+  (board, green.season)
 }
 
 // Returns whom each mail is to, which season it links to, and whether it's a warning or a request.
@@ -177,7 +173,7 @@ test "whoever is given a market hears all that's asked of it, and no other chang
         :staff(person, market) => {
           (id, is_new) = (id_of(board.pat, person.name), not given.has((person, market)))
           if is_new { given.add((person, market)) } else { given.swap_remove((person, market)) }
-          board.change_market(market.id_at(board), details => {
+          board.change_market(market, details => {
             if is_new {
               details.manager_ids.push(id)
             } else {
@@ -191,18 +187,17 @@ test "whoever is given a market hears all that's asked of it, and no other chang
             if is_waiting[Int(market)] { expected.push("{person.name}: Gold request") }
           }
         }
-        :retime(market) => board.change_market(market.id_at(board), details => {
+        :retime(market) => board.change_market(market, details => {
           details.sailing_days = details.sailing_days % 90 + 1
           details.manager_ids.reverse()
         })
         :decline(market) => {
-          manager = if market is :japan { board.ann } else { board.bo }
-          seen = Seen.of(Text(current(board)?.id else never))
-          _ = manager.post_call(declining(board, market.id_at(board), seen))
+          seen = Seen.of(Text(board.proposal()?.id else never))
+          _ = board.manager(market).post_call(board.declining(board.market_id(market), seen))
           is_waiting[Int(market)] = false
         }
         :outdate_spain => {
-          resize_spain(board, 399)
+          board.resize(:spain, 399)
           is_waiting[Int(Market.spain)] = false
         }
         :disable_cy => {
@@ -217,10 +212,6 @@ test "whoever is given a market hears all that's asked of it, and no other chang
   })
 }
 
-fn Market.id_at(self, board: Board) -> Text {
-  if self is :japan { board.japan } else { board.spain }
-}
-
 // Weeks 2 and 3 are short, so each market has a shipment to be warned of.
 test "a manager who gains a market while their mail is held up, or on its way, hears of it once" {
   set_time_limit(2m)
@@ -231,7 +222,7 @@ test "a manager who gains a market while their mail is held up, or on its way, h
     set_peer("smtp", if is_on_its_way { :slow(20s) } else { :down })
     var since = checkpoint()
     board.estimate([600, 0, 0, 0, 900, 0])
-    _ = put_forward(board)
+    _ = board.propose()
     wait(5s)
     board.change_japan(japan => japan.manager_ids.push(id_of(board.pat, "bo")))
     if not is_on_its_way {

@@ -3,18 +3,12 @@ import test_tabs { css }
 import time { Date }
 import server/scenarios { TestClient, move_clock }
 import ../share/booking { Booking, ShipmentDetails }
-import ./account { signed_in }
-import ./board { march, set_up, to_japan }
+import ./helpers/accounts { invited, signed_in }
+import ./helpers/board { changing, latest_change, march, set_up, to_japan }
 import ./main { play }
 import ./markets
-import ./people { invited }
 import ./seasons { SeasonDetails }
-import ./shipments { changing }
-
-pub fn latest_change(reader: TestClient) -> Text {
-  changes = reader.send(Server.history.list(none))
-  "{changes.items[0].author} {changes.items[0].text}"
-}
+import ./shipments
 
 test "a manager reads who did what, newest first and a page at a time" with scenarios, test_tabs {
   play(() => {
@@ -46,11 +40,11 @@ test "each change has one line, and a refusal or a note has none" with scenarios
     board.ann.send(Server.shipments.cancel(id, Seen.of(noted)))
     renaming =
       Edit.of(SeasonDetails { name: "Gold", weeks: 6 }, SeasonDetails { name: "Red", weeks: 7 })
-    _ = board.pat.send(Server.seasons.update(board.gold, renaming))
+    _ = board.pat.send(Server.seasons.update(board.season, renaming))
     spain = Seen.of(board.pat.send(Server.markets.list())[1].details)
     board.pat.send(Server.markets.delete(board.spain, spain))
     move_clock(24h)
-    board.pat.send(Server.seasons.delete(board.gold, Seen.of(board.plan().packing)))
+    board.pat.send(Server.seasons.delete(board.season, Seen.of(board.plan().packing)))
 
     changes = board.bo.send(Server.history.list(none)).items.reversed()
     expect changes.map(it => "{time.date(it.at).day} {it.subject}: {it.author} {it.text}") == [
@@ -72,7 +66,7 @@ test "a shipment that's only counted back again has a line that says so" with sc
   play(() => {
     (board, booking) = (set_up(), to_japan(march(29), 300))
     id = board.ship_to_japan(march(29), 300)
-    board.change_japan(japan => { japan.sailing_days = 12 })
+    board.retime(:japan, 12)
     _ = board.ann.send(changing(id, booking, Booking { ..booking, sailing_days: 12 }))
     expect latest_change(board.bo).ends_with(" Its sailing now takes 12 days, and not 14.")
   })
@@ -84,9 +78,9 @@ test "no two different changes to a shipment read alike" with scenarios {
     var lines = Set<Text>()
     for sailing_days in [14, 13, 12] {
       for (day, trays) in [(29, 10), (29, 11), (30, 10)] {
-        board.change_japan(japan => { japan.sailing_days = 14 })
+        board.retime(:japan, 14)
         id = board.ship_to_japan(march(29), 10)
-        board.change_japan(japan => { japan.sailing_days = sailing_days })
+        board.retime(:japan, sailing_days)
         _ = board.ann.send(changing(id, booking, Booking {
           arrives: march(day),
           sailing_days,

@@ -1,9 +1,9 @@
 import test_tabs { css, role }
 import server/scenarios
-import ./account { signed_in }
-import ./history { latest_change }
+import ./helpers/accounts { id_of, invited, signed_in }
+import ./helpers/board { latest_change }
 import ./main { play }
-import ./people { id_of, invited }
+import ./people
 
 with scenarios
 

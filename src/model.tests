@@ -8,14 +8,12 @@ import ../share/booking { Booking, ShipmentDetails }
 import ../share/calendar { days_after }
 import ../share/plan { Packed, Plan, Status, by_week }
 import ../share/sharing
-import ./answers { accepting, declining }
-import ./board { Board, march, set_up, to_japan }
 import ./estimates
+import ./helpers/board { Board, Market, march, set_up }
 import ./history
 import ./main { play }
 import ./plans
-import ./proposals { current, put_forward }
-import ./seasons
+import ./proposals
 import ./shipments
 
 const weeks = [0, 1, 2, 3, 4, 5]
@@ -23,7 +21,6 @@ const weeks = [0, 1, 2, 3, 4, 5]
 type Week = Int where 0 <= it < 6
 type Weekday = Int where 0 <= it < 7
 type Amount = Int where 1 <= it <= 9
-type Market = japan | spain
 
 data Order { week: Week, weekday: Weekday = 3, trays: Amount }
 
@@ -250,8 +247,7 @@ fn Sailing.details(self) -> ShipmentDetails { ShipmentDetails { booking: @bookin
 
 // Returns the server's answer, and the sailing's id.
 fn send(board: Board, request: Request) -> (Answer, Text) {
-  manager = if request.market is :japan { board.ann } else { board.bo }
-  market_id = if request.market is :japan { board.japan } else { board.spain }
+  (manager, market_id) = (board.manager(request.market), board.market_id(request.market))
   reply = match (request.was, request.wanted) {
     (none, some(wanted)) =>
       manager.post_call(board.adding(market_id, wanted.booking(), note: wanted.note))
@@ -277,26 +273,22 @@ fn work_alone(board: Board, edit model: Model, market: Market, work: Work) {
   expect answer == expected
 }
 
-fn Market.at(self, board: Board) -> (TestClient, Text) {
-  if self is :japan { (board.ann, board.japan) } else { (board.bo, board.spain) }
-}
-
 fn share(board: Board, edit model: Model, step: Sharing) {
   seen = Seen.of(Text(model.proposed?.id else ""))
   match step {
     :propose(spare) => {
-      spared = Market.all.filter(it => it == spare).map(it => it.at(board).1)
+      spared = Market.all.filter(it => it == spare).map(it => board.market_id(it))
       :shared(found) = sharing.share_out(board.plan(), spared) else return
       if model.worst() == 0 { return }
       asked = found.map(cut => {
         (model.sailings.first_where(it => it.id == cut.shipment_id) else never, Int(cut.off))
       })
 
-      model.proposed = Proposed { id: put_forward(board, spared).value, asked }
+      model.proposed = Proposed { id: board.propose(spared).value, asked }
     }
     :accept(market) => {
-      (manager, market_id) = market.at(board)
-      is_saved = manager.post_call(accepting(board, market_id, seen)).status() == 200
+      (manager, market_id) = (board.manager(market), board.market_id(market))
+      is_saved = manager.post_call(board.accepting(market_id, seen)).status() == 200
       expect is_saved == (model.stance(market) is some(:waiting))
       if not is_saved { return }
       model = model.after_cuts(model.asked_of(market))
@@ -304,13 +296,13 @@ fn share(board: Board, edit model: Model, step: Sharing) {
       if model.worst() == 0 { model.proposed = none }
     }
     :decline(market) => {
-      (manager, market_id) = market.at(board)
-      is_saved = manager.post_call(declining(board, market_id, seen)).status() == 200
+      (manager, market_id) = (board.manager(market), board.market_id(market))
+      is_saved = manager.post_call(board.declining(market_id, seen)).status() == 200
       expect is_saved == (model.stance(market) is some(:waiting | :out_of_date))
       if is_saved and edit model.proposed is some(proposed) { proposed.answers[market] = :declined }
     }
     :withdraw => {
-      reply = board.pat.post_call(Server.proposals.withdraw(board.gold, seen))
+      reply = board.pat.post_call(Server.proposals.withdraw(board.season, seen))
       expect (reply.status() == 200) == (model.proposed is not none)
       model.proposed = none
     }
@@ -318,7 +310,7 @@ fn share(board: Board, edit model: Model, step: Sharing) {
 }
 
 fn compare_proposals(board: Board, model: Model) {
-  shown = current(board)
+  shown = board.proposal()
   expect shown?.id == model.proposed?.id
   proposal = shown else return
   stances = proposal.asks.map(it => match it.standing {
@@ -348,7 +340,7 @@ fn take_step(board: Board, edit model: Model, step: Step) {
     :slow_japan | :hasten_japan => {
       change = if step is :slow_japan { 5 } else { -5 }
       model.days_to_japan = (model.days_to_japan + change).clamp(1, 90)
-      board.change_japan(japan => { japan.sailing_days = model.days_to_japan })
+      board.retime(:japan, model.days_to_japan)
     }
     // After a fifth week, everyone would have to sign in again.
     :next_week => if model.this_week < 4 {
@@ -365,7 +357,7 @@ fn take_step(board: Board, edit model: Model, step: Step) {
 }
 
 fn compare(board: Board, model: Model) {
-  plan = board.ann.send(Server.plans.get(board.gold))
+  plan = board.ann.send(Server.plans.get(board.season))
   for week in 0..6 { expect plan.free(week) == model.free(week) }
 
   (short, unfilled) = (plan.shortfall(), weeks.map(week => model.unfilled(week)))
@@ -395,7 +387,7 @@ fn compare_notes(board: Board, model: Model) {
   for market in Market.all {
     var sent = List<Text>(), before: Text? = none
     loop {
-      page = market.at(board).0.send(Server.history.list(before))
+      page = board.manager(market).send(Server.history.list(before))
       sent.extend(page.items.map(it => Text(it.note)).filter(it => not it.is_empty()))
       before = page.next else break
     }
@@ -416,10 +408,9 @@ fn play_steps(board: Board, steps: [Step]) -> Model {
   board.estimate(model.packing)
 
   // Another season has the same weeks, and neither its fruit nor its shipment may show in this one.
-  green = board.pat.send(Server.seasons.add("Green", march(1), 2))
-  _ = board.pat.send(Server.estimates.revise(green, Edit.of(by_week([0, 0]), by_week([50, 0])), ""))
-  details = ShipmentDetails { booking: to_japan(march(22), 7) }
-  _ = board.ann.send(Server.shipments.add(green, board.japan, details))
+  green = board.in_new_season("Green", 2)
+  green.estimate([50, 0])
+  _ = green.ship_to_japan(march(22), 7)
 
   for step in opening + steps {
     take_step(board, edit model, step)
@@ -552,7 +543,7 @@ test "if every market accepts, in either order, the season gives up just its wor
       compare(board, model)
     }
 
-    expect model.worst() == 0 and current(board) is none
+    expect model.worst() == 0 and board.proposal() is none
     expect before.ordered_ahead_of(6) - model.ordered_ahead_of(6) == before.worst()
   })
 }
@@ -571,7 +562,7 @@ test "two managers and the planner who act at once get what they would in some o
     var packing = copy before.packing
     packing[week] = trays - 1
     revising =
-      Server.estimates.revise(board.gold, Edit.of(by_week(before.packing), by_week(packing)), "")
+      Server.estimates.revise(board.season, Edit.of(by_week(before.packing), by_week(packing)), "")
     replies = simulate(only: [], () => tasks.map_index(3, i => {
       if requests.get(i) is some(request) { return send(board, request) }
       _ = board.pat.send(revising)

@@ -2,9 +2,8 @@
 import test_tabs { BrowserTab, css }
 import server/scenarios { move_clock, wait }
 import ./answering { open }
-import ./board { Board, april, march, set_up }
+import ./helpers/board { Board, april, march, set_up }
 import ./main { play }
-import ./proposals { put_forward }
 
 with scenarios
 
@@ -20,7 +19,7 @@ test "a mistyped past week brings a warning before its cut, and before it's corr
     _ = board.ship_to_japan(march(17), 1000)
     wait(24h * 7)
     board.estimate([100, 0, 0, 0, 0, 0])
-    _ = put_forward(board)
+    _ = board.propose()
 
     ann = open(board, board.ann)
     ann.click("Change Japan's arrival on 17 Mar")
@@ -32,7 +31,7 @@ test "a mistyped past week brings a warning before its cut, and before it's corr
     ann.click("Make the cuts")
     expect board.plan().loading[0] == 100
 
-    planner = board.pat.open_tab("/seasons/{board.gold}/packing")
+    planner = board.pat.open_tab("/seasons/{board.season}/packing")
     planner.type("Trays packed in week 2", "50")
     expect not planner.has_text(css("main"), "sailed")
     planner.type("Trays packed in week 1", "1,000")
@@ -51,7 +50,7 @@ fn nothing_packed() -> Board {
   board = set_up()
   _ = (board.ship_to_spain(april(3), 100), board.ship_to_japan(march(24), 100))
   board.estimate([0, 0, 0, 0, 0, 0])
-  _ = put_forward(board)
+  _ = board.propose()
   board
 }
 
@@ -119,7 +118,7 @@ test "the planner is warned just while an estimate raises a week that has ended"
   play(() => {
     board = set_up()
     move_clock(24h * 7 * weeks_ended)
-    tab = board.pat.open_tab("/seasons/{board.gold}/packing")
+    tab = board.pat.open_tab("/seasons/{board.season}/packing")
     for first in Revision.all {
       for second in Revision.all {
         tab.type("Trays packed in week 1", "{999 + Int(first)}")

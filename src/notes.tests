@@ -3,17 +3,13 @@ import calls { Edit, Seen }
 import test_tabs { BrowserTab, css }
 import server/scenarios { TestClient, becomes_true, checkpoint, kill, start, wait }
 import ../share/booking { Booking, ShipmentDetails }
-import ../share/calendar { Day }
-import ./account { signed_in }
 import ./answering { accept, open, standings }
-import ./answers { accepting }
-import ./board { Board, april, march, set_up, to_japan }
+import ./helpers/accounts { id_of, signed_in }
+import ./helpers/board { Board, april, march, set_up }
 import ./history
 import ./main { play }
 import ./markets
-import ./people { id_of }
 import ./plans
-import ./proposals { put_forward }
 import ./shipments
 
 with scenarios
@@ -28,18 +24,17 @@ pub fn one_picking() -> Board {
 // Japan loads 300 trays in each of weeks 1 and 3, and Spain 400 in week 2. There are only 800.
 pub fn two_orders(first: Str, second: Str) -> Board {
   board = one_picking()
-  _ = (order(board, march(17), 300, first), order(board, march(31), 300, second))
+  _ = (
+    board.ship_to_japan(march(17), 300, note: first),
+    board.ship_to_japan(march(31), 300, note: second),
+  )
   _ = board.ship_to_spain(april(10), 400)
   board.estimate([800, 0, 0, 0, 0, 0])
   board
 }
 
-fn order(board: Board, arrives: Day, trays: Int, note: Str) -> Text {
-  board.ann.send(board.adding(board.japan, to_japan(arrives, trays), note: note))
-}
-
 fn details(board: Board, id: Str) -> ShipmentDetails {
-  plan = board.ann.send(Server.plans.get(board.gold))
+  plan = board.ann.send(Server.plans.get(board.season))
   (plan.shipments.first_where(it => it.id == id) else never).details()
 }
 
@@ -62,7 +57,7 @@ fn anns_lines(reader: TestClient) -> List<(Text, Text)> {
 test "each line keeps the note that its change left, even through a restart" {
   play(() => {
     board = one_picking()
-    id = order(board, march(17), 300, "Aeon, order 17")
+    id = board.ship_to_japan(march(17), 300, note: "Aeon, order 17")
     amend(board, id, 300, "Aeon, order 18")
     amend(board, id, 250, "Aeon, order 18")
     amend(board, id, 200, "Seiyu")
@@ -83,7 +78,7 @@ test "each line keeps the note that its change left, even through a restart" {
 test "a change that's refused leaves its note nowhere" {
   play(() => {
     board = one_picking()
-    id = order(board, march(17), 300, "Aeon")
+    id = board.ship_to_japan(march(17), 300, note: "Aeon")
     expect amend(board, id, 1001, "Seiyu") fails e and e.kind is :invalid
     cancel(board, id)
     expect anns_lines(board.ann) == [("planned", "Aeon"), ("cancelled", "Aeon")]
@@ -93,9 +88,9 @@ test "a change that's refused leaves its note nowhere" {
 test "each accepted cut has its shipment's note of that moment, and the acceptance has none" {
   play(() => {
     board = two_orders("Aeon", "Seiyu")
-    seen = put_forward(board)
+    seen = board.propose()
     amend(board, board.plan().shipments[2].id, 300, "Life")
-    board.ann.send(accepting(board, board.japan, seen))
+    board.ann.send(board.accepting(board.japan, seen))
     expect anns_lines(board.ann)[2..]
       == [("accepted", ""), ("changed", "Aeon"), ("changed", "Life")]
   })
@@ -104,7 +99,7 @@ test "each accepted cut has its shipment's note of that moment, and the acceptan
 test "a line's note is only sent to whoever manages its market now" {
   play(() => {
     board = one_picking()
-    cancel(board, order(board, march(17), 300, "Aeon"))
+    cancel(board, board.ship_to_japan(march(17), 300, note: "Aeon"))
     hidden: List<(Text, Text)> = [("planned", ""), ("cancelled", "")]
     for outsider in [board.bo, board.pat, signed_in("admin")] {
       expect anns_lines(outsider) == hidden
@@ -129,7 +124,10 @@ test "the history shows a note in full as plain text, and leaves no place for a 
     with test_tabs {
   play(() => {
     (board, markup, long) = (one_picking(), `<b>Ōsaka</b> & "Kōbe"`, "W".repeat(200))
-    for note in ["", "   ", "\u{3000}", markup, long] { _ = order(board, march(17), 10, note) }
+    for note in ["", "   ", "\u{3000}", markup, long] {
+      _ = board.ship_to_japan(march(17), 10, note: note)
+    }
+
     tab = board.ann.open_tab("/history")
     expect shown_notes(tab) == [long, markup] and tab.count(css(".history b")) == 0
     expect tab.texts(css(".history li:nth-child(2) p + .order-note")) == [markup]
@@ -148,7 +146,7 @@ fn own_rows(tab: BrowserTab) -> List<Text> { tab.texts(css(".ask.mine tbody tr")
 test "a proposal shows its manager each shipment's present note, and mails none" with test_tabs {
   play(() => {
     (board, since) = (two_orders("Aeon", "Seiyu"), checkpoint())
-    _ = put_forward(board)
+    _ = board.propose()
     tab = open(board, board.ann)
     (first, second) = ("1 17 Mar 300 60 240", "3 31 Mar 300 60 240")
     expect own_rows(tab) == [first, "Aeon", second, "Seiyu"]
@@ -173,10 +171,13 @@ test "a shipment that a cut cancels has its note in the history, and no longer i
     with test_tabs {
   play(() => {
     board = one_picking()
-    _ = (order(board, march(17), 1, "Sample"), order(board, march(31), 100, "   "))
+    _ = (
+      board.ship_to_japan(march(17), 1, note: "Sample"),
+      board.ship_to_japan(march(31), 100, note: "   "),
+    )
     _ = board.ship_to_spain(april(10), 100)
     board.estimate([101, 0, 0, 0, 0, 0])
-    _ = put_forward(board)
+    _ = board.propose()
     tab = open(board, board.ann)
     expect own_rows(tab) == ["1 17 Mar 1 1 Cancels it", "Sample", "3 31 Mar 100 49 51"]
     accept(tab, "Japan")
@@ -189,7 +190,7 @@ test "the longest note pushes no cut out of sight on a phone" with test_tabs {
   play(() => {
     long = "W".repeat(200)
     board = two_orders(long, "Seiyu")
-    _ = put_forward(board)
+    _ = board.propose()
     tab = open(board, board.ann)
     tab.resize(360, 740)
     expect shown_notes(tab) == [long, "Seiyu"]

@@ -4,11 +4,10 @@ import server/scenarios { move_clock, wait }
 import ../share/booking { Booking }
 import ../share/plan { PlannedShipment }
 import ./answering { open }
-import ./board { Board, april, march, set_up }
+import ./helpers/board { Board, april, cancelling, changing, march, set_up }
 import ./main { play }
-import ./past_weeks { cut_to, one_shared_week }
+import ./past_weeks { one_shared_week }
 import ./planning { verdict }
-import ./shipments { cancelling, changing }
 
 with scenarios
 
@@ -34,7 +33,8 @@ test "the cut that's offered leaves out what a week that has ended must give up"
     expect offers(tab).is_empty()
     expect verdict(tab)[1..]
       == ["Its week is still 100 trays short.", "All of that must come off weeks that have ended."]
-    expect cut_to(board, "Japan", 900) and board.plan().supply.stock[..2] == [0, 0]
+    board.resize(:japan, 900)
+    expect board.plan().supply.stock[..2] == [0, 0]
 
     // He may still type a larger cut.
     tab.type("Trays", "350")
@@ -63,7 +63,7 @@ test "an offered cut covers its week, with no tray to spare, once the past weeks
     board.estimate([first, second, 21 + third, 0, 0, 0])
     short_before = max(0, -board.plan().supply.stock[2])
 
-    tab = board.bo.open_tab("/seasons/{board.gold}/shipments")
+    tab = board.bo.open_tab("/seasons/{board.season}/shipments")
     tab.click("Change Spain's arrival on 17 Apr")
     (said, offer) = (verdict(tab)[2..].join(""), offers(tab).first().map(it => Text(it)))
     if offer is some(label) { tab.click(label) }

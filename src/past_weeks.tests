@@ -2,12 +2,12 @@
 import sim
 import tasks
 import server/scenarios { wait }
-import ../share/booking { Booking }
 import ../share/plan { PlannedShipment, Status }
-import ./board { Board, april, march, set_up, to_japan, to_spain }
+import ./helpers/board {
+  Board, Market, april, cancelling, changing, march, set_up, to_japan, to_spain,
+}
 import ./history
 import ./main { play }
-import ./shipments { cancelling, changing }
 
 with scenarios
 
@@ -49,17 +49,13 @@ pub fn one_shared_week() -> Board {
   board
 }
 
-fn shipment_to(board: Board, market: Str) -> PlannedShipment {
-  board.plan().shipments.first_where(it => it.market == market) else never
-}
+// Whether a cut by hand is refused for taking trays that are at sea.
+fn is_too_deep(board: Board, market: Market, trays: Int) -> Bool {
+  board.resize(market, trays) catch e {
+    return e.message.contains("which has ended and is missing")
+  }
 
-// Returns whether the cut was saved.
-pub fn cut_to(board: Board, market: Str, trays: Int) -> Bool {
-  (manager, was) =
-    (if market == "Japan" { board.ann } else { board.bo }, shipment_to(board, market))
-  reply = manager.post_call(changing(was.id, was.booking, Booking { ..was.booking, trays }))
-  expect reply.status() == 200 or reply.contains("which has ended and is missing")
-  reply.status() == 200
+  false
 }
 
 fn statuses(board: Board) -> List<Status> {
@@ -95,16 +91,19 @@ test "a whole shipment can be cancelled until its Sunday is over in New Zealand"
 }
 
 test "each of two short weeks gives up its own missing trays, whoever goes first" {
-  (first, second) = each((("Spain", 80), ("Japan", 90)), (("Japan", 90), ("Spain", 80)))
+  (first, second) =
+    each(((Market.spain, 80), (Market.japan, 90)), ((Market.japan, 90), (Market.spain, 80)))
   play(() => {
     board = two_short_weeks()
     expect board.plan().supply.stock[..2] == [-10, -30]
-    expect not cut_to(board, first.0, first.1 - 1) and cut_to(board, first.0, first.1)
-    if first.0 == "Spain" {
-      expect statuses(board) == [:short, :short] and not cut_to(board, "Spain", 79)
+    expect is_too_deep(board, first.0, first.1 - 1)
+    board.resize(first.0, first.1)
+    if first.0 is :spain {
+      expect statuses(board) == [:short, :short] and is_too_deep(board, :spain, 79)
     }
 
-    expect not cut_to(board, second.0, second.1 - 1) and cut_to(board, second.0, second.1)
+    expect is_too_deep(board, second.0, second.1 - 1)
+    board.resize(second.0, second.1)
     expect statuses(board) == [:sailed, :sailed] and board.plan().supply.stock == [0, 0, 0, 0, 0, 0]
   })
 }
@@ -113,7 +112,7 @@ test "a shipment can be cancelled or delayed if its week is missing all of it" {
   is_delayed = each(false, true)
   play(() => {
     board = one_shared_week()
-    (japan, spain) = (shipment_to(board, "Japan"), shipment_to(board, "Spain"))
+    (japan, spain) = (board.first_shipment(:japan), board.first_shipment(:spain))
     expect board.ann.send(cancelling(japan.id, japan.booking)) fails e
       and e.message.ends_with("is missing 100 trays.")
     if is_delayed {
@@ -131,7 +130,7 @@ test "two managers who cut at once can't both give up the same missing trays" (_
   set_time_limit(2m)
   play(() => {
     board = one_shared_week()
-    (japan, spain) = (shipment_to(board, "Japan"), shipment_to(board, "Spain"))
+    (japan, spain) = (board.first_shipment(:japan), board.first_shipment(:spain))
     cuts = [
       (board.ann, changing(japan.id, japan.booking, to_japan(march(17), 340))),
       (board.bo, changing(spain.id, spain.booking, to_spain(april(3), 40))),
@@ -140,9 +139,10 @@ test "two managers who cut at once can't both give up the same missing trays" (_
     replies = simulate(only: [], () => tasks.map_index(2, i => cuts[i].0.post_call(cuts[i].1)))
     expect replies.count(reply => reply.status() == 200) == 1
     expect replies.count(reply => reply.contains("is missing 40 trays")) == 1
-    other = if replies[0].status() == 200 { spain } else { japan }
-    expect not cut_to(board, other.market, other.booking.trays - 41)
-    expect cut_to(board, other.market, other.booking.trays - 40)
+    other: Market = if replies[0].status() == 200 { :spain } else { :japan }
+    trays = board.first_shipment(other).booking.trays
+    expect is_too_deep(board, other, trays - 41)
+    board.resize(other, trays - 40)
     expect statuses(board) == [:sailed, :sailed]
   })
 }

@@ -2,17 +2,16 @@
 import calls { Seen }
 import test_tabs { BrowserTab, css }
 import server/scenarios { TestClient, becomes_true, wait }
-import ./board { Board, set_up }
-import ./history { latest_change }
+import ./helpers/accounts { id_of }
+import ./helpers/board { Board, Market, latest_change, set_up }
 import ./main { play }
 import ./markets { MarketDetails }
-import ./people { id_of }
 import ./plans { busy_board, table_column }
 
 with scenarios
 
 fn fill_in(board: Board, manager: TestClient, arrival: Str, trays: Str) -> BrowserTab {
-  tab = manager.open_tab("/seasons/{board.gold}")
+  tab = manager.open_tab("/seasons/{board.season}")
   tab.click("Plan an arrival")
   tab.type("Arrival", arrival)
   tab.type("Trays", trays)
@@ -101,7 +100,7 @@ test "an open form follows a new sailing time" with test_tabs {
   play(() => {
     board = busy_board()
     tab = fill_in(board, board.ann, "2027-03-22", "100")
-    board.change_japan(japan => { japan.sailing_days = 15 })
+    board.retime(:japan, 15)
     expect becomes_true(
       15s,
       () => verdict(tab)[0] == "Loads in week 1, sailing on 7 Mar for 15 days.",
@@ -116,8 +115,8 @@ test "someone with two markets starts from a week on the chart, and chooses one"
     board = busy_board()
     bo_id = id_of(board.pat, "bo")
     board.change_japan(japan => japan.manager_ids.push(bo_id))
-    expect not board.pat.open_tab("/seasons/{board.gold}").is_visible("Plan an arrival")
-    tab = board.bo.open_tab("/seasons/{board.gold}?week=5")
+    expect not board.pat.open_tab("/seasons/{board.season}").is_visible("Plan an arrival")
+    tab = board.bo.open_tab("/seasons/{board.season}?week=5")
     tab.click("Load in week 5")
     expect verdict(tab)[0] == "Loads in week 5, sailing on 4 Apr for 14 days."
     tab.type("Market", "Spain")
@@ -137,7 +136,7 @@ test "an open form keeps its market when its manager is given another" with test
     board.change_japan(japan => japan.manager_ids.push(bo_id))
     wait(15s)
     tab.click("Promise trays")
-    expect board.ann.send(Server.plans.get(board.gold)).shipments.all(it => it.note.is_empty())
+    expect board.ann.send(Server.plans.get(board.season)).shipments.all(it => it.note.is_empty())
     expect latest_change(board.bo)
       == "bo planned Spain's 100 trays (loading in week 4, arriving 22 Apr)."
   })

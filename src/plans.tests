@@ -1,11 +1,9 @@
 // These read back what the stock screen shows, and compare it with sums that were done by hand.
 import test_tabs { BrowserTab, css }
 import server/scenarios { becomes_true, wait }
-import ./account { signed_in }
-import ./board { Board, april, march, set_up }
+import ./helpers/accounts { invited, signed_in }
+import ./helpers/board { Board, adding_market, april, march, set_up }
 import ./main { play }
-import ./markets { MarketDetails }
-import ./people { invited }
 import ./seasons
 
 with scenarios
@@ -42,7 +40,7 @@ test "when the estimate falls, an open screen names the first week and the shipm
     with test_tabs {
   play(() => {
     board = busy_board()
-    tab = board.bo.open_tab("/seasons/{board.gold}")
+    tab = board.bo.open_tab("/seasons/{board.season}")
     board.estimate([500, 400, 200, 0, 2800, 0])
     expect becomes_true(
       15s,
@@ -65,11 +63,11 @@ test "the free trays are this week's, until the season has ended" with test_tabs
   play(() => {
     board = busy_board()
     wait(24h * 28)
-    tab = signed_in("bo").open_tab("/seasons/{board.gold}")
+    tab = signed_in("bo").open_tab("/seasons/{board.season}")
     expect tab.texts(css(".headline dd")) == ["1,100"]
     tab.close()
     wait(24h * 14)
-    expect signed_in("ann").open_tab("/seasons/{board.gold}").texts(css(".stats dd"))
+    expect signed_in("ann").open_tab("/seasons/{board.season}").texts(css(".stats dd"))
       == ["1,100", "3,900", "5,000"]
   })
 }
@@ -82,11 +80,7 @@ test "an empty season tells each person what's missing" with test_tabs {
     tab = ann.open_tab(screen)
     expect tab.has_text(css(".alert"), "give you a market")
       and tab.is_visible("Trays free in week 1")
-    _ = planner.send(Server.markets.add(MarketDetails {
-      name: "Korea",
-      sailing_days: 16,
-      manager_ids: [ann_id],
-    }))
+    _ = planner.send(adding_market("Korea", 16, ann_id))
 
     tab.reload()
     expect tab.has_text(css(".alert"), "has entered an estimate")

@@ -1,11 +1,11 @@
 import server/scenarios {
   Checkpoint, PeerResponse, checkpoint, kill, last_as_reply, set_peer, start, wait,
 }
-import ./answers { accepting, declining }
-import ./board { Board, april, march, set_up }
+import ./helpers/accounts { id_of }
+import ./helpers/board { Board, april, march, set_up }
 import ./main { play }
-import ./people { id_of }
-import ./proposals { put_forward, resize_spain, short_season }
+import ./people
+import ./proposals { short_season }
 
 with scenarios
 
@@ -35,12 +35,12 @@ const spains_cuts: List<Text> = [
 test "each manager who's asked gets one mail of their own cuts" {
   play(() => {
     (board, since) = (warned(), checkpoint())
-    _ = put_forward(board)
+    _ = board.propose()
     wait(1h)
     expect mailed(since, "ann") == [japans_cuts] and mailed(since, "bo") == [spains_cuts]
     expect mailed(since, "pat").is_empty()
     body = last_as_reply(since.outgoing_calls("MAIL bo@example.com")).body
-    expect body.contains("https://app.example/seasons/{board.gold}")
+    expect body.contains("https://app.example/seasons/{board.season}")
   })
 }
 
@@ -51,7 +51,7 @@ test "a manager of two markets gets one mail, and one who has left gets none" {
     wait(1m)  // That brings him Japan's warning.
     since = checkpoint()
     board.pat.send(Server.people.set_disabled(id_of(board.pat, "ann"), true))
-    _ = put_forward(board)
+    _ = board.propose()
     wait(1h)
     expect mailed(since, "bo") == [japans_cuts + spains_cuts] and mailed(since, "ann").is_empty()
   })
@@ -64,7 +64,7 @@ test "the mail says when a cut would cancel a shipment" {
     board.estimate([51, 0, 0, 0, 0, 0])
     wait(1m)
     since = checkpoint()
-    _ = put_forward(board)
+    _ = board.propose()
     wait(1m)
     expect mailed(since, "ann")
       == [["- Japan, 1 tray, loading in week 1 (1 Mar): 1 off, which cancels it"]]
@@ -77,7 +77,7 @@ test "the mail outlasts a crash, and a long weekend of any trouble with the rela
   play(() => {
     board = warned()
     set_peer("smtp", trouble)
-    _ = put_forward(board)
+    _ = board.propose()
     kill()
     start([])
     wait(24h * 4)
@@ -95,14 +95,14 @@ test "a mail that has been held up is only sent to a manager whose market is sti
   play(() => {
     board = warned()
     set_peer("smtp", :down)
-    seen = put_forward(board)
+    seen = board.propose()
     wait(1m)
     match meanwhile {
-      :accepted => board.bo.send(accepting(board, board.spain, seen))
-      :declined => board.bo.send(declining(board, board.spain, seen))
-      :out_of_date => resize_spain(board, 390)
-      :withdrawn => board.pat.send(Server.proposals.withdraw(board.gold, seen))
-      :replaced => _ = put_forward(board)
+      :accepted => board.bo.send(board.accepting(board.spain, seen))
+      :declined => board.bo.send(board.declining(board.spain, seen))
+      :out_of_date => board.resize(:spain, 390)
+      :withdrawn => board.pat.send(Server.proposals.withdraw(board.season, seen))
+      :replaced => _ = board.propose()
     }
 
     wait(1s)

@@ -4,16 +4,14 @@ import test_tabs { BrowserTab, css }
 import server/scenarios { becomes_true }
 import ../share/calendar { days_after }
 import ../share/plan { Packed }
-import ./answers { accepting }
-import ./board { Board, april, march, set_up }
+import ./helpers/board { Board, april, march, set_up }
 import ./main { play }
-import ./proposals { asked, current, put_forward, resize_spain, short_season }
-import ./seasons
+import ./proposals { short_season }
 
 with scenarios
 
 pub fn open_preview(board: Board) -> BrowserTab {
-  tab = board.pat.open_tab("/seasons/{board.gold}")
+  tab = board.pat.open_tab("/seasons/{board.season}")
   tab.click("Share out the shortfall")
   tab
 }
@@ -28,7 +26,7 @@ test "the planner previews each cut, each market's total and the chart, and prop
     with test_tabs {
   play(() => {
     board = short_season()
-    expect not board.ann.open_tab("/seasons/{board.gold}").is_visible("Share out the shortfall")
+    expect not board.ann.open_tab("/seasons/{board.season}").is_visible("Share out the shortfall")
     tab = open_preview(board)
     expect tab.texts(css(".market-totals strong")) == ["Japan", "Spain"]
     expect totals(tab) == ["120 trays off", "80 trays off"]
@@ -45,7 +43,7 @@ test "the planner previews each cut, each market's total and the chart, and prop
 
     tab.click("Propose these cuts")
     expect tab.count(css("dialog.share-out")) == 0
-    expect asked(board) == [("Japan", 1, 60), ("Japan", 3, 60), ("Spain", 2, 80)]
+    expect board.asked() == [("Japan", 1, 60), ("Japan", 3, 60), ("Spain", 2, 80)]
   })
 }
 
@@ -53,7 +51,7 @@ test "the preview follows which markets are spared, and names a week that can't 
     with test_tabs {
   play(() => {
     board = short_season()
-    board.ann.send(accepting(board, board.japan, put_forward(board)))
+    board.ann.send(board.accepting(board.japan, board.propose()))
     tab = open_preview(board)
     expect tab.has_text(css("dialog.share-out"), "This replaces the current proposal")
     expect cells(tab, 5) == ["22", "37", "21"]
@@ -65,7 +63,7 @@ test "the preview follows which markets are spared, and names a week that can't 
     tab.click("Spare Japan")
     expect cells(tab, 5) == ["40", "40"]
     tab.click("Propose these cuts")
-    expect asked(board) == [("Japan", 1, 40), ("Japan", 3, 40)]
+    expect board.asked() == [("Japan", 1, 40), ("Japan", 3, 40)]
   })
 }
 
@@ -75,17 +73,17 @@ test "a preview whose figures change while it's open has to be proposed again" w
     board = short_season()
     tab = open_preview(board)
     if not has_refreshed { tab.set_network(:offline) }
-    resize_spain(board, 250)
+    board.resize(:spain, 250)
     if has_refreshed {
       expect becomes_true(15s, () => cells(tab, 5) == ["18", "15", "17"])
     }
 
     tab.set_network(:ok)
     tab.click("Propose these cuts")
-    expect current(board) is none
+    expect board.proposal() is none
     expect becomes_true(15s, () => cells(tab, 5) == ["18", "15", "17"])
     tab.click("Propose these cuts")
-    expect asked(board) == [("Japan", 1, 18), ("Japan", 3, 17), ("Spain", 2, 15)]
+    expect board.asked() == [("Japan", 1, 18), ("Japan", 3, 17), ("Spain", 2, 15)]
   })
 }
 
@@ -114,7 +112,7 @@ test "turning the page of a long preview proposes nothing" with test_tabs {
     tab = open_preview(board)
     expect cells(tab, 5) == List.filled(1, Text("2")) + List.filled(24, Text("1"))
     tab.click("Next page")
-    expect cells(tab, 5) == ["1"] and current(board) is none
+    expect cells(tab, 5) == ["1"] and board.proposal() is none
   })
 }
 
@@ -126,8 +124,7 @@ test "the page and the server agree on the cuts of the largest season" with test
     (1, List.filled(60, 99_999_999)),
   )
   play(() => {
-    small = set_up()
-    board = Board { ..small, gold: small.pat.send(Server.seasons.add("Vast", march(1), 60)) }
+    board = set_up().in_new_season("Vast", 60)
     board.estimate(List.filled(60, 100_000_000))
     for week in 0..60 {
       _ = board.ship_to_japan(days_after(march(17), 7 * week), 100_000_000)
@@ -135,8 +132,8 @@ test "the page and the server agree on the cuts of the largest season" with test
 
     board.estimate(List.filled_by(60, week => if week < 59 { packed_before_last } else { 1 }))
     open_preview(board).click("Propose these cuts")
-    expect asked(board).map(it => it.2) == expected
-    board.ann.send(accepting(board, board.japan, Seen.of(current(board)?.id else never)))
+    expect board.asked().map(it => it.2) == expected
+    board.ann.send(board.accepting(board.japan, Seen.of(board.proposal()?.id else never)))
     expect board.plan().shortfall() is none and board.plan().supply.stock[59] == 0
   })
 }

@@ -1,11 +1,9 @@
 // Managers put right a week that has ended, through the page.
-import calls { Edit }
 import test_tabs { BrowserTab, css }
 import server/scenarios { TestClient, becomes_true, wait }
-import ./board { Board }
+import ./helpers/board { Board }
 import ./main { play }
-import ./markets { MarketDetails }
-import ./past_weeks { cut_to, one_shared_week, one_tray_short, two_full_weeks, two_short_weeks }
+import ./past_weeks { one_shared_week, one_tray_short, two_full_weeks, two_short_weeks }
 import ./planning { verdict }
 import ./plans { table_column }
 
@@ -13,7 +11,7 @@ with scenarios
 
 // Opens the form of the manager's only shipment.
 fn open_form(board: Board, manager: TestClient) -> BrowserTab {
-  tab = manager.open_tab("/seasons/{board.gold}")
+  tab = manager.open_tab("/seasons/{board.season}")
   tab.click(css(".shortfall button"))
   tab
 }
@@ -97,9 +95,9 @@ test "an open form follows a colleague's cuts" with test_tabs {
   play(() => {
     board = one_shared_week()
     tab = open_form(board, board.bo)
-    expect cut_to(board, "Japan", 340)
+    board.resize(:japan, 340)
     expect becomes_true(15s, () => offers(tab) == ["Make it 60"])
-    expect cut_to(board, "Japan", 300)
+    board.resize(:japan, 300)
     expect becomes_true(
       15s,
       () => notice(tab) == ["This shipment has sailed, so it can't be changed."],
@@ -120,9 +118,7 @@ test "whatever the form offers for a past week is saved" with test_tabs {
   play(() => {
     board = two_full_weeks()
     if changes_late { wait(24h * 14) }
-    was = copy board.pat.send(Server.markets.list()).filter(it => it.id == board.spain)[0].details
-    retimed = MarketDetails { ..was, sailing_days: days }
-    _ = board.pat.send(Server.markets.update(board.spain, Edit.of(was, retimed)))
+    board.retime(:spain, days)
     if not changes_late { wait(24h * 14) }
     board.estimate([90, packed, 200, 400, 0, 0])
     tab = open_form(board, board.bo)
@@ -139,10 +135,10 @@ test "whatever the form offers for a past week is saved" with test_tabs {
 test "the alert shows what each short week that has ended is missing" with test_tabs {
   play(() => {
     board = two_short_weeks()
-    tab = board.pat.open_tab("/seasons/{board.gold}")
+    tab = board.pat.open_tab("/seasons/{board.season}")
     expect tab.texts(css(".short-week hgroup p"))
       == ["10 short", "Missing 10 trays", "30 short", "Missing 20 trays"]
-    expect cut_to(board, "Spain", 80)
+    board.resize(:spain, 80)
     expect becomes_true(15s, () => {
       tab.texts(css(".short-week .missing")) == ["Missing 10 trays", "Missing no trays"]
     })
@@ -159,7 +155,7 @@ test "the alert shows what each short week that has ended is missing" with test_
 test "a short week that hasn't ended isn't said to be missing anything" with test_tabs {
   play(() => {
     (board, _) = one_tray_short(145h)
-    tab = board.pat.open_tab("/seasons/{board.gold}")
+    tab = board.pat.open_tab("/seasons/{board.season}")
     expect tab.texts(css(".short-week hgroup p")) == ["1 short"]
   })
 }

@@ -1,11 +1,10 @@
 // Managers list, change and cancel their shipments, through the page.
 import test_tabs { css }
 import server/scenarios { becomes_true, wait }
-import ./board { april, march, set_up, to_japan }
+import ./helpers/board { april, changing, march, set_up, to_japan }
 import ./main { play }
 import ./planning { verdict }
 import ./plans { busy_board, table_column }
-import ./shipments { changing }
 
 with scenarios
 
@@ -14,7 +13,7 @@ test "every shipment is listed, and a manager can change their own until they sa
     board = busy_board()
     board.estimate([1000, 1500, 500, 0, 1500, 0])
     wait(24h * 14)
-    tab = board.ann.open_tab("/seasons/{board.gold}/shipments")
+    tab = board.ann.open_tab("/seasons/{board.season}/shipments")
     expect table_column(tab, 1) == ["Japan", "Japan", "Spain", "Japan"]
     expect table_column(tab, 2) == ["400", "800", "2,000", "700"]
     expect table_column(tab, 3) == ["1", "3", "4", "6"]
@@ -27,7 +26,7 @@ test "every shipment is listed, and a manager can change their own until they sa
     expect becomes_true(5s, () => tab.is_visible("1,900 trays in all"))
     tab.click("Download")
     expect tab.downloads()[0].text().lines().size == 4
-    board.change_japan(japan => { japan.sailing_days = 15 })
+    board.retime(:japan, 15)
     expect becomes_true(15s, () => table_column(tab, 5)[..2] == ["15 Mar", "29 Mar Now 30 Mar"])
   })
 }
@@ -36,7 +35,7 @@ test "a manager ends a shortfall from its alert, by cutting their shipment" with
   play(() => {
     board = busy_board()
     board.estimate([1000, 1500, 500, 0, 1500, 0])
-    tab = board.bo.open_tab("/seasons/{board.gold}")
+    tab = board.bo.open_tab("/seasons/{board.season}")
     tab.click("Change Spain's arrival on 22 Apr")
     expect verdict(tab)[1] == "Its week is still 200 trays short."
     tab.click("Make it 1,800")
@@ -51,7 +50,7 @@ test "a manager who would load ahead of a short week is told whom that starves" 
     board = busy_board()
     _ = board.ship_to_japan(april(5), 300)
     board.estimate([1000, 1800, 500, 0, 1500, 0])
-    tab = board.ann.open_tab("/seasons/{board.gold}")
+    tab = board.ann.open_tab("/seasons/{board.season}")
     tab.click("Change Japan's arrival on 5 Apr")
     tab.type("Arrival", "2027-04-04")
     expect verdict(tab)[1..] == [
@@ -64,7 +63,7 @@ test "a manager who would load ahead of a short week is told whom that starves" 
 test "cancelling asks first, and then frees the trays" with test_tabs {
   play(() => {
     board = busy_board()
-    tab = board.bo.open_tab("/seasons/{board.gold}/shipments")
+    tab = board.bo.open_tab("/seasons/{board.season}/shipments")
     tab.click("Change Spain's arrival on 22 Apr")
     tab.click("Cancel shipment")
     tab.click("Keep them")
@@ -78,7 +77,7 @@ test "cancelling asks first, and then frees the trays" with test_tabs {
 test "a note is listed and downloaded for its own market alone" with test_tabs {
   play(() => {
     board = busy_board()
-    tab = board.bo.open_tab("/seasons/{board.gold}/shipments")
+    tab = board.bo.open_tab("/seasons/{board.season}/shipments")
     tab.click("Change Spain's arrival on 22 Apr")
     tab.type("Private note", "For Mercado Sol")
     tab.click("Save")
@@ -87,7 +86,7 @@ test "a note is listed and downloaded for its own market alone" with test_tabs {
     expect tab.downloads()[0]
       .text()
       .contains("Spain,2000,4,2027-03-22,2027-04-22,Covered,For Mercado Sol")
-    expect not board.ann.open_tab("/seasons/{board.gold}/shipments")
+    expect not board.ann.open_tab("/seasons/{board.season}/shipments")
       .received_text()
       .contains("Mercado")
   })
@@ -96,8 +95,8 @@ test "a note is listed and downloaded for its own market alone" with test_tabs {
 test "a new sailing time is pointed out, and used only when the manager asks" with test_tabs {
   play(() => {
     board = busy_board()
-    board.change_japan(japan => { japan.sailing_days = 17 })
-    tab = board.ann.open_tab("/seasons/{board.gold}/shipments")
+    board.retime(:japan, 17)
+    tab = board.ann.open_tab("/seasons/{board.season}/shipments")
     tab.click("Change Japan's arrival on 29 Mar")
     tab.type("Trays", "750")
     tab.click("Save")
@@ -112,8 +111,8 @@ test "a new sailing time is pointed out, and used only when the manager asks" wi
 test "the download has the day on which a slower sailing now arrives" with test_tabs {
   play(() => {
     board = busy_board()
-    board.change_japan(japan => { japan.sailing_days = 17 })
-    tab = board.ann.open_tab("/seasons/{board.gold}/shipments")
+    board.retime(:japan, 17)
+    tab = board.ann.open_tab("/seasons/{board.season}/shipments")
     tab.click("Download")
     expect tab.downloads()[0].text().lines()[2..4] == [
       "Japan,800,3,2027-03-15,2027-03-29,Covered,,2027-04-01",
@@ -128,8 +127,8 @@ test "every screen that gives a shipment's old arrival gives its new one too" wi
     board = set_up()
     _ = board.ship_to_japan(march(30), 10)
     board.estimate([0, 0, 0, 0, 0, 0])
-    board.change_japan(japan => { japan.sailing_days = days })
-    tab = board.pat.open_tab("/seasons/{board.gold}{each("", "/shipments", "/packing")}")
+    board.retime(:japan, days)
+    tab = board.pat.open_tab("/seasons/{board.season}{each("", "/shipments", "/packing")}")
     if tab.is_visible(css("input[type=search]")) {
       tab.type(css("input[type=search]"), due)
       wait(5s)
@@ -144,8 +143,8 @@ test "a shipment loads in the week that's offered, though the sailing time has c
     with test_tabs {
   play(() => {
     board = busy_board()
-    board.change_japan(japan => { japan.sailing_days = 17 })
-    tab = board.ann.open_tab("/seasons/{board.gold}/shipments")
+    board.retime(:japan, 17)
+    tab = board.ann.open_tab("/seasons/{board.season}/shipments")
     tab.click("Change Japan's arrival on 29 Mar")
     tab.type("Trays", "1500")
     tab.click("Load it all in week 5")
@@ -161,8 +160,8 @@ test "each week that's picked is the one that loads, on the ship's own weekday" 
   play(() => {
     board = set_up()
     _ = board.ship_to_japan(march(30), 10)  // It sails on the Tuesday of week 3.
-    board.change_japan(japan => { japan.sailing_days = days })
-    tab = board.ann.open_tab("/seasons/{board.gold}/shipments")
+    board.retime(:japan, days)
+    tab = board.ann.open_tab("/seasons/{board.season}/shipments")
     tab.click("Change Japan's arrival on 30 Mar")
     for week in [first, second] {
       tab.click(css("dialog .week-bar:nth-child({week + 1})"))
@@ -178,7 +177,7 @@ test "each week that's picked is the one that loads, on the ship's own weekday" 
 test "a change from another device isn't overwritten until the manager says so" with test_tabs {
   play(() => {
     board = busy_board()
-    tab = board.ann.open_tab("/seasons/{board.gold}/shipments")
+    tab = board.ann.open_tab("/seasons/{board.season}/shipments")
     tab.click("Change Japan's arrival on 29 Mar")
     tab.type("Trays", "750")
     id = board.plan().shipments[1].id
@@ -194,7 +193,7 @@ test "a change from another device isn't overwritten until the manager says so" 
 test "a shipment that grows too large is offered its own trays and the free ones" with test_tabs {
   play(() => {
     board = busy_board()
-    tab = board.bo.open_tab("/seasons/{board.gold}/shipments")
+    tab = board.bo.open_tab("/seasons/{board.season}/shipments")
     tab.click("Change Spain's arrival on 22 Apr")
     tab.type("Trays", "2400")
     expect verdict(tab)[1..] == ["This shipment can have only 2,300 trays in week 4 (22 Mar)."]

@@ -2,25 +2,25 @@
 import test_tabs { BrowserTab, css }
 import server/scenarios { becomes_true, checkpoint, wait }
 import ./answering { accept, open, standings }
-import ./answers { accepting, declining, sizes }
-import ./board { Board, march, to_japan }
-import ./history { latest_change }
+import ./helpers/accounts { id_of }
+import ./helpers/board { Board, adding_market, latest_change, march, to_japan }
 import ./main { play }
-import ./markets { MarketDetails }
-import ./people { id_of }
-import ./proposals { current, put_forward, short_season }
+import ./proposals { short_season }
 
 with scenarios
 
 // Japan has accepted its 120 trays off, and Spain is waiting for 80. All of the mail has gone.
 fn half_answered() -> Board {
   board = short_season()
-  board.ann.send(accepting(board, board.japan, put_forward(board)))
+  board.ann.send(board.accepting(board.japan, board.propose()))
   wait(1m)
   board
 }
 
-fn open_estimate(board: Board) -> BrowserTab { board.pat.open_tab("/seasons/{board.gold}/packing") }
+fn open_estimate(board: Board) -> BrowserTab {
+  board.pat.open_tab("/seasons/{board.season}/packing")
+}
+
 fn notice(tab: BrowserTab) -> List<Text> { tab.texts(css(".ends-proposal")) }
 
 test "one more tray in a week that isn't short keeps the proposal and its answers" with test_tabs {
@@ -52,8 +52,8 @@ test "the planner is told that an estimate ends the proposal, and so is the hist
       "Saving this ends the proposal, since it changes how short a week is. Japan has accepted 120 trays off. Accepted cuts stay, and a new proposal shares afresh unless you spare a market.",
     ]
     planner.click("Save estimate")
-    expect current(board) is none and notice(planner).is_empty()
-    expect sizes(board) == [240, 400, 240, 200] and board.plan().supply.stock[2] == -90
+    expect board.proposal() is none and notice(planner).is_empty()
+    expect board.sizes() == [240, 400, 240, 200] and board.plan().supply.stock[2] == -90
     expect latest_change(board.bo)
       == "pat revised 1 week of the estimate, taking the crop from 1,300 to 1,290 trays. The fruit first runs short in week 3 (15 Mar), by 90 trays. That ended the proposal."
   })
@@ -62,11 +62,7 @@ test "the planner is told that an estimate ends the proposal, and so is the hist
 test "the notice names each market that has accepted, and follows the answers" with test_tabs {
   play(() => {
     board = short_season()
-    korea = board.pat.send(Server.markets.add(MarketDetails {
-      name: "Korea",
-      sailing_days: 14,
-      manager_ids: [id_of(board.pat, "bo")],
-    }))
+    korea = board.pat.send(adding_market("Korea", 14, id_of(board.pat, "bo")))
 
     board.estimate([1100, 0, 0, 0, 500, 0])
     _ = board.bo.send(board.adding(korea, to_japan(march(24), 100)))
@@ -75,12 +71,12 @@ test "the notice names each market that has accepted, and follows the answers" w
     planner.type("Trays packed in week 1", "2000")
     expect notice(planner).is_empty()
 
-    seen = put_forward(board)
+    seen = board.propose()
     expect becomes_true(15s, () => notice(planner).size == 1)
     expect not notice(planner)[0].contains("has accepted")
-    board.ann.send(accepting(board, board.japan, seen))
-    board.bo.send(accepting(board, korea, seen))
-    board.bo.send(declining(board, board.spain, seen))
+    board.ann.send(board.accepting(board.japan, seen))
+    board.bo.send(board.accepting(korea, seen))
+    board.bo.send(board.declining(board.spain, seen))
     accepted =
       "week is. Japan has accepted 120 trays off. Korea has accepted 20 trays off. Accepted"
     expect becomes_true(15s, () => notice(planner)[0].contains(accepted))
@@ -107,7 +103,7 @@ test "the screen and the history say that a proposal ends just when it does" wit
     planner.type("Trays packed in week {week}", "{trays}")
     expect notice(planner).size == if ends { 1 } else { 0 }
     planner.click("Save estimate")
-    expect (current(board) is none) == ends
+    expect (board.proposal() is none) == ends
     expect latest_change(board.bo).contains("ended the proposal") == ends
   })
 }

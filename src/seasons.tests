@@ -1,10 +1,9 @@
 import test_tabs { css }
 import server/scenarios
 import ../share/calendar { days_after }
-import ./account { signed_in }
-import ./board { march, set_up }
+import ./helpers/accounts { invited, signed_in }
+import ./helpers/board { march, set_up }
 import ./main { play }
-import ./people { invited }
 
 test "a season starts on a Monday, and is listed with its dates" with scenarios, test_tabs {
   play(() => {
@@ -35,7 +34,7 @@ test "a season needs a planner, and a name of its own" with scenarios {
 test "a planner lengthens a season, can't shorten it, and deletes it" with scenarios, test_tabs {
   play(() => {
     board = set_up()
-    tab = board.pat.open_tab("/seasons/{board.gold}/packing")
+    tab = board.pat.open_tab("/seasons/{board.season}/packing")
     tab.click("Edit season")
     tab.type("Length in weeks", "5")
     tab.click("Save")
@@ -56,10 +55,10 @@ test "a manager can't change a season, and nobody can delete one that has shipme
     with scenarios {
   play(() => {
     board = set_up()
-    deleting = Server.seasons.delete(board.gold, Seen.of(board.plan().packing))
+    deleting = Server.seasons.delete(board.season, Seen.of(board.plan().packing))
     change =
       Edit.of(SeasonDetails { name: "Gold", weeks: 6 }, SeasonDetails { name: "Red", weeks: 6 })
-    expect board.ann.send(Server.seasons.update(board.gold, change)) fails e
+    expect board.ann.send(Server.seasons.update(board.season, change)) fails e
       and e.kind is :forbidden
     expect board.ann.send(deleting) fails e and e.kind is :forbidden
     _ = board.ship_to_japan(march(22), 1)

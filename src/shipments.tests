@@ -2,22 +2,14 @@
 import sim
 import tasks
 import server/scenarios { anonymous, kill, start, wait }
-import ./board { april, march, set_up, to_japan, to_spain }
-import ./history { latest_change }
+import ./helpers/board {
+  april, cancelling, changing, latest_change, march, set_up, to_japan, to_spain,
+}
 import ./main { play }
-import ./plans
 import ./markets
+import ./plans
 
 with scenarios
-
-pub fn changing(id: Str, was: Booking, wanted: Booking) -> calls.ExportCall<ShipmentDetails> {
-  change = Edit.of(ShipmentDetails { booking: was }, ShipmentDetails { booking: wanted })
-  Server.shipments.update(id, change)
-}
-
-pub fn cancelling(id: Str, booking: Booking) -> calls.ExportCall<()> {
-  Server.shipments.cancel(id, Seen.of(ShipmentDetails { booking }))
-}
 
 test "an early shipment can take all that a colleague's later sailing leaves, and no more" {
   play(() => {
@@ -103,7 +95,7 @@ test "nobody but Japan's manager can touch its shipments, and she can't once she
   play(() => {
     (board, booking) = (set_up(), to_japan(march(22), 400))
     id = board.ship_to_japan(march(22), 400)
-    expect anonymous().send(Server.plans.get(board.gold)) fails e and e.kind is :signed_out
+    expect anonymous().send(Server.plans.get(board.season)) fails e and e.kind is :signed_out
     expect anonymous().send(board.adding(board.japan, booking)) fails e and e.kind is :signed_out
     board.change_japan(japan => japan.manager_ids.clear())
     for other in [board.ann, board.bo, board.pat] {
@@ -180,7 +172,7 @@ test "a new sailing time moves no shipment, and is needed for any new date" {
   play(() => {
     (board, booking) = (set_up(), to_japan(march(22), 400))
     id = board.ship_to_japan(march(22), 400)
-    board.change_japan(japan => { japan.sailing_days = 21 })
+    board.retime(:japan, 21)
     expect board.ship_to_japan(march(29), 1) fails e and e.message.contains("now takes 21 days")
     expect board.ann.send(changing(id, booking, to_japan(march(29), 400))) fails e
       and e.message.contains("now takes 21 days")

@@ -5,6 +5,7 @@ import time { Date }
 import server/backend { fake_user }
 import ../share/booking { ShipmentDetails, Trays }
 import ../share/calendar { days_after }
+import ./helpers/board { march }
 import ./history
 import ./plans
 import ./shipments
@@ -46,7 +47,6 @@ fn recount(edit db: State, id: Str, sailing_days: SailingDays) {
   _ = db.shipments.update(id, it => { it.booking.sailing_days = sailing_days })
 }
 
-fn march(day: time.Day) -> Date { Date { year: 2027, month: 3, day } }
 fn gold(packing: Packing) -> Season { Season { name: "Gold", starts: march(1), packing } }
 
 fn entry_by(author_id: Str) -> Entry {

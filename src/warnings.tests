@@ -3,15 +3,12 @@ import server/scenarios {
   Behavior, Checkpoint, PeerResponse, checkpoint, kill, last_as_reply, set_peer, set_peer_behavior,
   start, wait,
 }
-import ../share/booking { ShipmentDetails }
-import ../share/plan { Packing, by_week }
-import ./board { Board, march, set_up, to_japan }
-import ./estimates
+import ./helpers/accounts { id_of }
+import ./helpers/board { Board, march, set_up }
 import ./main { play }
-import ./people { id_of }
+import ./people
 import ./plans { busy_board }
 import ./seasons { SeasonDetails }
-import ./shipments { changing }
 
 with scenarios
 
@@ -62,7 +59,7 @@ test "each of a market's managers gets one mail, unless they haven't accepted th
       == [1, 1, 1, 0]
     body = last_as_reply(since.outgoing_calls("MAIL bo@example.com")).body
     expect body.contains("- Japan, 800 trays") and body.contains("- Spain, 2,000 trays")
-    expect body.contains("https://app.example/seasons/{board.gold}")
+    expect body.contains("https://app.example/seasons/{board.season}")
   })
 }
 
@@ -167,10 +164,9 @@ type Event = revise(Fruit, Lost) | pause | restart
 // Each season has promised Japan all of its 400 trays, and each revision says how many are lost.
 fn play_outage(trouble: PeerResponse, events: [Event]) {
   board = fully_promised()
-  green = board.pat.send(Server.seasons.add("Green", march(1), 1))
-  revise(board, green, 400)
-  details = ShipmentDetails { booking: to_japan(march(17), 400) }
-  _ = board.ann.send(Server.shipments.add(green, board.japan, details))
+  green = board.in_new_season("Green", 1)
+  green.estimate([400])
+  _ = green.ship_to_japan(march(17), 400)
 
   set_peer("smtp", trouble, optional: true)
   var lost = [0, 0]
@@ -178,7 +174,10 @@ fn play_outage(trouble: PeerResponse, events: [Event]) {
     match event {
       :revise(fruit, trays) => {
         lost[Int(fruit)] = trays
-        revise(board, if fruit is :gold { board.gold } else { green }, 400 - trays)
+        match fruit {
+          :gold => board.estimate([400 - trays, 0, 0, 0, 0, 0])
+          :green => green.estimate([400 - trays])
+        }
       }
       :pause => wait(3m)
       :restart => {
@@ -194,15 +193,6 @@ fn play_outage(trouble: PeerResponse, events: [Event]) {
   wait(1h)
   short = [("Gold", lost[0]), ("Green", lost[1])].filter(it => it.1 > 0)
   expect openings(since).sorted() == short.map(it => opening(it.0, it.1))
-}
-
-fn revise(board: Board, season_id: Str, first_week: Int) {
-  was = copy board.pat.send(Server.plans.get(season_id)).packing
-  var packing: Packing = copy was
-  packing[0] = first_week
-  _ = board.pat.send(
-    Server.estimates.revise(season_id, Edit.of(by_week(was), by_week(packing)), "")
-  )
 }
 
 test "each season that falls short during an outage brings its own warning" {
@@ -228,19 +218,18 @@ test "while a warning is on its way, falls bring just one more, and other change
   play(() => {
     (board, since) = (fully_promised(), checkpoint())
     set_peer("smtp", :slow(20s))
-    revise(board, board.gold, 390)
+    board.estimate([390, 0, 0, 0, 0, 0])
     wait(5s)
     match meanwhile {
-      :two_falls => for trays in [380, 370] { revise(board, board.gold, trays) }
+      :two_falls => for trays in [380, 370] { board.estimate([trays, 0, 0, 0, 0, 0]) }
       :cut_and_fall => {
-        shipment = copy board.plan().shipments[0]
-        _ = board.ann.send(changing(shipment.id, shipment.booking, to_japan(march(17), 390)))
-        revise(board, board.gold, 385)
+        board.resize(:japan, 390)
+        board.estimate([385, 0, 0, 0, 0, 0])
       }
-      :rise => revise(board, board.gold, 395)
+      :rise => board.estimate([395, 0, 0, 0, 0, 0])
       :longer_season => {
         was = SeasonDetails { name: "Gold", weeks: 6 }
-        _ = board.pat.send(Server.seasons.update(board.gold, Edit.of(was, SeasonDetails {
+        _ = board.pat.send(Server.seasons.update(board.season, Edit.of(was, SeasonDetails {
           ..was,
           weeks: 7,
         })))
