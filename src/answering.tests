@@ -3,22 +3,16 @@ import test_tabs { BrowserTab, css }
 import server/scenarios { TestClient, becomes_true, wait }
 import ../share/booking { Booking }
 import ./helpers/accounts { invited }
-import ./helpers/board { Board, adding_market, april, cancelling, changing, march, set_up }
+import ./helpers/board { adding_market, april, cancelling, changing, march, set_up }
+import ./helpers/screens { accept, open_stock, standings, unfold_all }
+import ./helpers/set_ups { one_tiny_shipment, short_season, two_orders }
 import ./history
 import ./main { play }
-import ./notes { two_orders }
-import ./proposals { short_season }
-import ./proposing { one_tiny_shipment }
 
 with scenarios
 
-pub fn open(board: Board, reader: TestClient) -> BrowserTab {
-  reader.open_tab("/seasons/{board.season}")
-}
-
-pub fn standings(tab: BrowserTab) -> List<Text> { tab.texts(css(".ask > .row > .badge")) }
 fn outlook(tab: BrowserTab) -> Text { tab.texts(css(".outlook")).join("") }
-fn offers(tab: BrowserTab) -> List<Text> { tab.texts(css(".proposal button")) }
+fn proposal_buttons(tab: BrowserTab) -> List<Text> { tab.texts(css(".proposal button")) }
 
 fn cells(tab: BrowserTab, position: Int) -> List<Text> {
   tab.texts(css(".ask tbody td:nth-child({position})"))
@@ -27,21 +21,13 @@ fn cells(tab: BrowserTab, position: Int) -> List<Text> {
 // Returns the heading of each table that's unfolded.
 fn unfolded(tab: BrowserTab) -> List<Text> { tab.texts(css(".ask details[open] > summary")) }
 
-pub fn unfold_all(tab: BrowserTab) {
-  for heading in tab.texts(css(".ask details:not([open]) > summary")) { tab.click(heading) }
-}
-
-pub fn accept(tab: BrowserTab, market: Str) {
-  tab.click("Accept {market}'s cuts")
-  tab.click("Make the cuts")
-}
-
 test "everyone sees each market's cuts, and the proposal goes once both have accepted"
     with test_tabs {
   play(() => {
     board = short_season()
     _ = board.propose()
-    (planner, ann, bo) = (open(board, board.pat), open(board, board.ann), open(board, board.bo))
+    (planner, ann, bo) =
+      (open_stock(board, board.pat), open_stock(board, board.ann), open_stock(board, board.bo))
     for tab in [planner, ann, bo] {
       expect tab.texts(css(".ask h3")) == ["Japan, 120 trays off", "Spain, 80 trays off"]
       unfold_all(tab)
@@ -56,9 +42,10 @@ test "everyone sees each market's cuts, and the proposal goes once both have acc
       expect outlook(tab) == "If every waiting market accepted, no week would be short."
     }
 
-    expect offers(planner) == ["Withdraw"] and offers(ann) == ["Accept", "Decline"]
+    expect proposal_buttons(planner) == ["Withdraw"]
+      and proposal_buttons(ann) == ["Accept", "Decline"]
     accept(ann, "Japan")
-    expect standings(ann) == ["Accepted", "Waiting"] and offers(ann).is_empty()
+    expect standings(ann) == ["Accepted", "Waiting"] and proposal_buttons(ann).is_empty()
     expect becomes_true(15s, () => standings(bo) == ["Accepted", "Waiting"])
     accept(bo, "Spain")
     expect bo.is_visible("The cuts have been made.") and board.sizes() == [240, 320, 240, 200]
@@ -71,17 +58,17 @@ test "everyone sees why a market declined, until the planner withdraws the propo
   play(() => {
     board = short_season()
     board.ann.send(board.accepting(board.japan, board.propose()))
-    bo = open(board, board.bo)
+    bo = open_stock(board, board.bo)
     bo.click("Decline Spain's cuts")
     bo.type("Reason, if you like", "ā".repeat(201))
     bo.click("Decline the cuts")
     expect bo.is_visible("Keep the reason to 200 characters.")
     bo.type("Reason, if you like", "Fixed contract")
     bo.click("Decline the cuts")
-    expect offers(bo).is_empty()
+    expect proposal_buttons(bo).is_empty()
 
-    planner = open(board, board.pat)
-    for tab in [planner, open(board, board.ann), bo] {
+    planner = open_stock(board, board.pat)
+    for tab in [planner, open_stock(board, board.ann), bo] {
       expect standings(tab) == ["Accepted", "Declined"]
       expect tab.texts(css(".why")) == ["“Fixed contract”"]
       expect outlook(tab) == "No market is waiting, so the season would still be 80 trays short."
@@ -98,7 +85,7 @@ test "a table starts folded unless its reader can answer for it, and stays as th
   play(() => {
     board = two_orders("", "")
     seen = board.propose()
-    (planner, ann) = (open(board, board.pat), open(board, board.ann))
+    (planner, ann) = (open_stock(board, board.pat), open_stock(board, board.ann))
     expect unfolded(ann) == ["Japan's 2 cuts"] and cells(ann, 4) == ["60", "60"]
     expect unfolded(planner).is_empty() and cells(planner, 4).is_empty()
     for tab in [planner, ann] {
@@ -116,7 +103,7 @@ test "a table starts folded unless its reader can answer for it, and stays as th
     expect cells(planner, 4) == ["60", "60"] and unfolded(ann).is_empty()
 
     // Bo has answered, until a new proposal asks him again.
-    bo = open(board, board.bo)
+    bo = open_stock(board, board.bo)
     expect unfolded(bo).is_empty()
     _ = board.propose()
     expect becomes_true(15s, () => unfolded(bo) == ["Spain's 1 cut"])
@@ -133,7 +120,7 @@ test "a market that's out of date is told why, and can only decline" with test_t
     board = short_season()
     _ = board.propose()
     board.resize(:spain, 390)
-    tab = open(board, board.ann)
+    tab = open_stock(board, board.ann)
     expect standings(tab) == ["Waiting", "Out of date"]
     expect outlook(tab)
       == "If every waiting market accepted, the season would still be 70 trays short."
@@ -143,7 +130,7 @@ test "a market that's out of date is told why, and can only decline" with test_t
       "It would take 120 trays, and lower the season's worst shortage by 50 trays.",
       "The shipment of 400 trays in week 2 (8 Mar) has been changed.",
     ]
-    expect offers(tab) == ["Decline"]
+    expect proposal_buttons(tab) == ["Decline"]
     tab.click("Decline Japan's cuts")
     tab.click("Decline the cuts")
     expect standings(tab) == ["Declined", "Out of date"] and tab.count(css(".why")) == 1
@@ -161,7 +148,7 @@ test "the page says when the waiting markets can't all accept" with test_tabs {
     _ = board.propose()
     unasked = copy board.plan().shipments[2]
     board.ann.send(cancelling(unasked.id, unasked.booking))
-    tab = open(board, board.bo)
+    tab = open_stock(board, board.bo)
     expect standings(tab) == ["Waiting", "Waiting"]
     expect outlook(tab) == propose_again
     accept(tab, "Spain")
@@ -184,13 +171,13 @@ test "once a spared market cuts by hand, one market can accept and the other onl
     _ = board.propose([korea])
     _ = cy.send(changing(id, booking, Booking { ..booking, trays: 50 }))
 
-    ann = open(board, board.ann)
+    ann = open_stock(board, board.ann)
     expect ann.texts(css(".ask h3")) == ["Japan, 120 trays off", "Spain, 80 trays off"]
     expect standings(ann) == ["Waiting", "Waiting"] and outlook(ann) == propose_again
     accept(ann, "Japan")
     expect outlook(ann) == "No market is waiting, so the season would still be 30 trays short."
 
-    bo = open(board, board.bo)
+    bo = open_stock(board, board.bo)
     expect standings(bo) == ["Accepted", "Out of date"]
     bo.click("Decline Spain's cuts")
     bo.click("Decline the cuts")
@@ -203,7 +190,7 @@ test "a proposal that's replaced while a manager is deciding isn't accepted" wit
   play(() => {
     board = short_season()
     _ = board.propose()
-    tab = open(board, board.ann)
+    tab = open_stock(board, board.ann)
     tab.click("Accept Japan's cuts")
     if not has_refreshed { tab.set_network(:offline) }
     _ = board.propose([board.spain])
@@ -225,7 +212,7 @@ test "a manager is shown that a shipment would be cancelled, and a lost reply cu
   play(() => {
     board = one_tiny_shipment()
     _ = board.propose()
-    tab = open(board, board.ann)
+    tab = open_stock(board, board.ann)
     unfold_all(tab)
     expect cells(tab, 5) == ["Cancels it", "51", "50"]
     tab.click("Accept Japan's cuts")

@@ -7,10 +7,11 @@ import ../share/booking { ShipmentDetails }
 import ../share/plan { Status }
 import ./helpers/accounts { invited, signed_in }
 import ./helpers/board { Board, april, latest_change, march, set_up, to_japan }
+import ./helpers/set_ups { short_season }
 import ./history
 import ./main { play }
 import ./plans
-import ./proposals { short_season }
+import ./proposals
 import ./shipments
 
 with scenarios

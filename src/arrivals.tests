@@ -2,9 +2,8 @@
 import test_tabs { BrowserTab, css }
 import server/scenarios { kill, start, wait }
 import ./helpers/board { Board, march, set_up }
+import ./helpers/screens { open_form, open_preview, open_shipments, table_column }
 import ./main { play }
-import ./plans { table_column }
-import ./proposing { open_preview }
 
 with scenarios
 
@@ -17,18 +16,12 @@ fn one_sailing() -> Board {
 
 // Returns the first shipment's arrival and status in the list, and "Now arrives" in the download.
 fn listed(board: Board) -> List<Text> {
-  tab = board.ann.open_tab("/seasons/{board.season}/shipments")
+  tab = open_shipments(board, board.ann)
   tab.click("Download")
   row = copy tab.downloads().last()?.text().lines()[1] else never
   shown = [table_column(tab, 5)[0], table_column(tab, 6)[0], Text(row.cut_last(',').1 else never)]
   tab.close()
   shown
-}
-
-fn open_form(board: Board) -> BrowserTab {
-  tab = board.ann.open_tab("/seasons/{board.season}")
-  tab.click("Change Japan's arrival on 17 Mar")
-  tab
 }
 
 test "a shipment at sea keeps the arrival that it had as it sailed" with test_tabs {
@@ -53,7 +46,7 @@ test "a ship that has landed gains no other arrival when its week falls short" w
     board.retime(:japan, 28)
     board.estimate([299, 2000, 500, 0, 1500, 0])
     expect listed(board) == ["17 Mar", "Short", ""]
-    tab = open_form(board)
+    tab = open_form(board, :japan, "17 Mar")
     expect tab.texts(css(".shortfall small")) == ["Arrives 17 Mar · ann"]
     expect tab.value("Arrival") == "2027-03-17" and not tab.screen().contains("31 Mar")
     tab.click("Make it 299")
@@ -84,7 +77,7 @@ test "the alert, the form and the cuts all give the arrival that a shipment sail
     board.estimate([299, 2000, 500, 0, 1500, 0])
     expect open_preview(board).texts(css("dialog .cuts td:nth-child(3)")) == ["31 Mar"]
     _ = board.propose()
-    tab = open_form(board)
+    tab = open_form(board, :japan, "17 Mar")
     expect tab.texts(css(".ask td:nth-child(2)")) == ["31 Mar"]
     expect tab.texts(css(".shortfall small")) == ["Arrives 17 Mar, now 31 Mar · ann"]
     expect tab.texts(css(".new-arrival"))
@@ -108,7 +101,7 @@ test "new dates use today's time, and only a new week changes how long the saili
     wait(24h * 7)
     board.retime(:japan, 20)
     board.estimate([0, 2000, 500, 0, 1500, 0])
-    tab = open_form(board)
+    tab = open_form(board, :japan, "17 Mar")
     tab.type("Arrival", arrival)
     expect tab.texts(css(".new-arrival")) == explanation
     tab.click("Save")
@@ -122,7 +115,7 @@ test "counting back again clears the mark of a short week that has ended" with t
     board.retime(:japan, 15)
     wait(24h * 7)
     board.estimate([299, 2000, 500, 0, 1500, 0])
-    tab = open_form(board)
+    tab = open_form(board, :japan, "17 Mar")
     tab.click("Count back again")
     tab.click("Save")
     expect listed(board) == ["17 Mar", "Short", ""]

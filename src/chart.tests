@@ -2,8 +2,9 @@
 import test_tabs { BrowserTab, css }
 import server/scenarios { wait }
 import ./helpers/board { march, set_up }
+import ./helpers/screens { open_stock, table_column }
+import ./helpers/set_ups { busy_board }
 import ./main { play }
-import ./plans { busy_board, table_column }
 
 with scenarios
 
@@ -25,7 +26,7 @@ test "each bar is split into free and held trays, and a short week's hangs below
     board.estimate([1000, 1400, 300, 0, 1500, 0])
 
     // The stock is [600, 2000, 1500, -500, 1000, 300], so 1% is 25 trays, and zero is at 20%.
-    tab = board.bo.open_tab("/seasons/{board.season}")
+    tab = open_stock(board, board.bo)
     expect tab.texts(css(".tick span")) == ["2k", "1.5k", "1k", "500", "0", "-500"]
     expect bars(tab, "free") == [(20, 12), (20, 12)]
     expect bars(tab, "held") == [(20, 24), (20, 80), (20, 60), (32, 28)]
@@ -63,7 +64,7 @@ test "a market's dot adds up its week's shipments, and half the width is a quart
   play(() => {
     board = busy_board()
     _ = board.ship_to_japan(march(17), 100)
-    tab = board.ann.open_tab("/seasons/{board.season}")
+    tab = open_stock(board, board.ann)
     expect tab.is_visible("Japan loads 500 trays in week 1")
     dots = tab.bounding_boxes(css(".sailings i"))
     expect percent(dots[0].width / dots[3].width) == 50
@@ -76,7 +77,7 @@ test "the free trays of a week that has ended are grey, and keep their figures" 
     board.estimate([400, 0, 0, 0, 0, 0])
     _ = board.ship_to_japan(march(17), 300)
     wait(24h * 7)
-    tab = board.ann.open_tab("/seasons/{board.season}")
+    tab = open_stock(board, board.ann)
     expect bars(tab, "ended") == [(0, 100)] and bars(tab, "free") == List.filled(5, (0, 100))
     expect tab.name_of(css(".week-bar:has(.fill-ended)"))
       == "Week 1, 1 Mar: 100 in stock, 100 free, ended"

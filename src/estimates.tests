@@ -1,8 +1,9 @@
 import test_tabs { css }
 import server/scenarios
 import ./helpers/board { latest_change, set_up }
+import ./helpers/screens { open_estimate, open_stock, table_column }
+import ./helpers/set_ups { busy_board }
 import ./main { play }
-import ./plans { busy_board, table_column }
 
 with scenarios
 
@@ -11,7 +12,7 @@ test "the planner sees whom a lower estimate affects before saving, and nobody i
   play(() => {
     board = busy_board()
     before = board.plan()
-    tab = board.pat.open_tab("/seasons/{board.season}")
+    tab = open_stock(board, board.pat)
     tab.click("Packing estimate")
     tab.type("Trays packed in week 2", "1,500")
     tab.press_in("Trays packed in week 2", "enter")
@@ -33,7 +34,7 @@ test "the planner sees whom a lower estimate affects before saving, and nobody i
 test "an estimate can be pasted, changed by a percentage, and undone" with test_tabs {
   play(() => {
     board = set_up()
-    tab = board.pat.open_tab("/seasons/{board.season}/packing")
+    tab = open_estimate(board)
     tab.type("Trays packed in week 1", "7")
     tab.click("Undo changes")
     tab.paste("Trays packed in week 6", "1\n2\n")
@@ -51,7 +52,7 @@ test "an estimate can be pasted, changed by a percentage, and undone" with test_
 test "a week that isn't a whole number of trays stops the save" with test_tabs {
   play(() => {
     board = set_up()
-    tab = board.pat.open_tab("/seasons/{board.season}/packing")
+    tab = open_estimate(board)
     tab.paste("Trays packed in week 1", "5\n{each("-1", "lots", "1,5", "1234,567")}")
     tab.click("Save estimate")
     expect tab.count(css(".field-error")) == 1 and board.plan().packing[0] == 1000
@@ -62,7 +63,7 @@ test "a pasted number is read just as it would be if it were typed" with test_ta
   text: Text = "{each("", "0", "12", "1234")}{each(",5", ",500", ",500,000", ".500")}"
   play(() => {
     board = set_up()
-    tab = board.pat.open_tab("/seasons/{board.season}/packing")
+    tab = open_estimate(board)
     tab.type("Trays packed in week 1", text)
     as_typed = table_column(tab, 4)
     tab.paste("Trays packed in week 1", "{text}\n2000")
@@ -73,7 +74,7 @@ test "a pasted number is read just as it would be if it were typed" with test_ta
 test "a pasted estimate is still there after a look at the shipments" with test_tabs {
   play(() => {
     board = set_up()
-    tab = board.pat.open_tab("/seasons/{board.season}/packing")
+    tab = open_estimate(board)
     tab.paste("Trays packed in week 1", "11\n22\n33\n")
     tab.click("Shipments")
     tab.click("Packing estimate")
@@ -90,7 +91,7 @@ test "an estimate is kept until it's saved, however it's entered and wherever th
   (entry, detour) = (each(Entry.all), each(Detour.all))
   play(() => {
     board = set_up()
-    tab = board.pat.open_tab("/seasons/{board.season}/packing")
+    tab = open_estimate(board)
     match entry {
       :typed => tab.type("Trays packed in week 5", "750")
       :pasted => tab.paste("Trays packed in week 4", "0\n750")
@@ -114,7 +115,7 @@ test "an estimate is kept until it's saved, however it's entered and wherever th
 test "an estimate that's been saved or undone doesn't come back" with test_tabs {
   play(() => {
     board = set_up()
-    tab = board.pat.open_tab("/seasons/{board.season}/packing")
+    tab = open_estimate(board)
     tab.type("Trays packed in week 1", "7")
     tab.click(each("Save estimate", "Undo changes"))
     board.estimate([900, 2000, 500, 0, 1500, 0])
@@ -126,7 +127,7 @@ test "an estimate that's been saved or undone doesn't come back" with test_tabs 
 test "two planners who revise different weeks both keep their changes" with test_tabs {
   play(() => {
     board = set_up()
-    tab = board.pat.open_tab("/seasons/{board.season}/packing")
+    tab = open_estimate(board)
     tab.type("Trays packed in week 1", "900")
     board.estimate([1000, 2000, 500, 0, 1500, 77])
     tab.click("Save estimate")

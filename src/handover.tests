@@ -5,13 +5,13 @@ import server/scenarios {
   Checkpoint, TestClient, anonymous, becomes_true, checkpoint, kill, last_as_reply, set_peer, start,
   wait,
 }
-import ./answering { open }
 import ./helpers/accounts { id_of, invited, mailed_code, signed_in }
 import ./helpers/board { Board, Market, april, latest_change, march }
+import ./helpers/mailbox { is_warning, japans_request, japans_warning, mailed, mails_to }
+import ./helpers/screens { open_stock, table_column }
+import ./helpers/set_ups { short_season, warned_season }
 import ./main { play }
 import ./people
-import ./plans { table_column }
-import ./proposals { short_season }
 import ./reset
 
 with scenarios
@@ -19,7 +19,7 @@ with scenarios
 // Returns who manages Japan, as the alert, the proposal, the list of markets and, for someone who
 // can open them, the previews of the cuts and of an estimate give it.
 fn japans_managers(board: Board, reader: TestClient) -> List<Text> {
-  tab = open(board, reader)
+  tab = open_stock(board, reader)
   var shown: List<Text> = [in_alert(tab), tab.texts(css(".ask hgroup p"))[0]]
   if tab.is_visible("Share out the shortfall") {
     tab.click("Share out the shortfall")
@@ -39,21 +39,6 @@ fn in_alert(tab: BrowserTab) -> Text {
 }
 
 fn everywhere(names: Str) -> List<Text> { List.filled(5, Text(names)) }
-
-// Returns the lines that each mail to them lists, with warnings before requests.
-fn mailed(since: Checkpoint, name: Str) -> List<List<Text>> {
-  mails = since.outgoing_calls("MAIL {name}@example.com").map(it => Text(last_as_reply([it]).body))
-  mails
-    .sorted_by(it => (not it.starts_with("The estimate"), Text(it)))
-    .map(body => body.lines().filter(it => it.starts_with("- ")).map(it => Text(it)))
-}
-
-const japans_warning: List<Text> = ["- Japan, 300 trays, loading in week 3 (15 Mar)"]
-
-const japans_request: List<Text> = [
-  "- Japan, 300 trays, loading in week 1 (1 Mar): 60 off, leaving 240",
-  "- Japan, 300 trays, loading in week 3 (15 Mar): 60 off, leaving 240",
-]
 
 // Ann was disabled before the estimate fell and the cuts were proposed. Bo has had his mail.
 fn without_ann() -> Board {
@@ -119,7 +104,7 @@ test "an open screen drops a mark once that manager can be mailed" with test_tab
   play(() => {
     (board, since) = (without_ann(), checkpoint())
     board.pat.send(Server.people.invite("di", "di@example.com", :manager))
-    tab = open(board, board.pat)
+    tab = open_stock(board, board.pat)
     board.change_japan(japan => japan.manager_ids.push(id_of(board.pat, "di")))
     expect becomes_true(15s, () => in_alert(tab) == "ann (disabled), di (invited)")
     anonymous().send(Server.reset.set_password(mailed_code("di", since), "a-password"))
@@ -151,10 +136,9 @@ fn two_short_seasons() -> (Board, Text) {
 // Returns whom each mail is to, which season it links to, and whether it's a warning or a request.
 fn all_mail(since: Checkpoint, green: Str) -> List<Text> {
   ["ann", "bo", "pat", "cy", "di", "ed"].flat_map(name => {
-    since.outgoing_calls("MAIL {name}@example.com").map(call => {
-      body = last_as_reply([call]).body
-      season = if body.contains("/seasons/{green}") { "Green" } else { "Gold" }
-      "{name}: {season} {if body.starts_with("The estimate") { "warning" } else { "request" }}"
+    mails_to(since, name).map(mail => {
+      season = if mail.contains("/seasons/{green}") { "Green" } else { "Gold" }
+      "{name}: {season} {if is_warning(mail) { "warning" } else { "request" }}"
     })
   })
 }
@@ -217,8 +201,7 @@ test "a manager who gains a market while their mail is held up, or on its way, h
   set_time_limit(2m)
   is_on_its_way = each(false, true)
   play(() => {
-    board = short_season()
-    wait(1m)
+    board = warned_season()
     set_peer("smtp", if is_on_its_way { :slow(20s) } else { :down })
     var since = checkpoint()
     board.estimate([600, 0, 0, 0, 900, 0])

@@ -1,16 +1,14 @@
 // Trays that come off a week that has ended can't be put back, so both sides are warned first.
 import test_tabs { BrowserTab, css }
 import server/scenarios { move_clock, wait }
-import ./answering { open }
 import ./helpers/board { Board, april, march, set_up }
+import ./helpers/screens { open_estimate, open_stock, question }
 import ./main { play }
 
 with scenarios
 
 const for_good = "can't be put back, and should come off only if they never sailed."
 const stay_cut = "stay cut, and may be shown as free even if they sailed."
-
-fn question(tab: BrowserTab) -> Text { tab.texts(css("dialog[open]:not(.booking)")).join(" ") }
 
 test "a mistyped past week brings a warning before its cut, and before it's corrected"
     with test_tabs {
@@ -21,7 +19,7 @@ test "a mistyped past week brings a warning before its cut, and before it's corr
     board.estimate([100, 0, 0, 0, 0, 0])
     _ = board.propose()
 
-    ann = open(board, board.ann)
+    ann = open_stock(board, board.ann)
     ann.click("Change Japan's arrival on 17 Mar")
     expect ann.has_text(css("dialog.booking"), for_good)
     ann.click("Close")
@@ -31,7 +29,7 @@ test "a mistyped past week brings a warning before its cut, and before it's corr
     ann.click("Make the cuts")
     expect board.plan().loading[0] == 100
 
-    planner = board.pat.open_tab("/seasons/{board.season}/packing")
+    planner = open_estimate(board)
     planner.type("Trays packed in week 2", "50")
     expect not planner.has_text(css("main"), "sailed")
     planner.type("Trays packed in week 1", "1,000")
@@ -82,7 +80,7 @@ test "however trays come off, their manager is warned just if their week has end
   play(() => {
     board = nothing_packed()
     move_clock(24h * 7 * weeks_ended)
-    tab = open(board, board.ann)
+    tab = open_stock(board, board.ann)
     last_press = begin(tab, way)
     expect is_warned(tab, way) == (weeks_ended >= 2)
     tab.click(last_press)
@@ -95,7 +93,7 @@ test "a manager is warned though the week only ends while they're deciding" with
   play(() => {
     board = nothing_packed()
     move_clock(24h * 7 + 145h + 55m)  // It's five minutes to midnight on Sunday there.
-    tab = open(board, board.ann)
+    tab = open_stock(board, board.ann)
     last_press = begin(tab, way)
     expect not is_warned(tab, way)
     wait(6m)
@@ -118,7 +116,7 @@ test "the planner is warned just while an estimate raises a week that has ended"
   play(() => {
     board = set_up()
     move_clock(24h * 7 * weeks_ended)
-    tab = board.pat.open_tab("/seasons/{board.season}/packing")
+    tab = open_estimate(board)
     for first in Revision.all {
       for second in Revision.all {
         tab.type("Trays packed in week 1", "{999 + Int(first)}")

@@ -3,9 +3,10 @@ import calls { Edit, Seen }
 import test_tabs { BrowserTab, css }
 import server/scenarios { TestClient, becomes_true, checkpoint, kill, start, wait }
 import ../share/booking { Booking, ShipmentDetails }
-import ./answering { accept, open, standings }
 import ./helpers/accounts { id_of, signed_in }
-import ./helpers/board { Board, april, march, set_up }
+import ./helpers/board { Board, april, march }
+import ./helpers/screens { accept, open_stock, standings }
+import ./helpers/set_ups { one_picking, two_orders }
 import ./history
 import ./main { play }
 import ./markets
@@ -13,25 +14,6 @@ import ./plans
 import ./shipments
 
 with scenarios
-
-// Week 1 packs 1,000 trays, and the others nothing.
-pub fn one_picking() -> Board {
-  board = set_up()
-  board.estimate([1000, 0, 0, 0, 0, 0])
-  board
-}
-
-// Japan loads 300 trays in each of weeks 1 and 3, and Spain 400 in week 2. There are only 800.
-pub fn two_orders(first: Str, second: Str) -> Board {
-  board = one_picking()
-  _ = (
-    board.ship_to_japan(march(17), 300, note: first),
-    board.ship_to_japan(march(31), 300, note: second),
-  )
-  _ = board.ship_to_spain(april(10), 400)
-  board.estimate([800, 0, 0, 0, 0, 0])
-  board
-}
 
 fn details(board: Board, id: Str) -> ShipmentDetails {
   plan = board.ann.send(Server.plans.get(board.season))
@@ -147,11 +129,11 @@ test "a proposal shows its manager each shipment's present note, and mails none"
   play(() => {
     (board, since) = (two_orders("Aeon", "Seiyu"), checkpoint())
     _ = board.propose()
-    tab = open(board, board.ann)
+    tab = open_stock(board, board.ann)
     (first, second) = ("1 17 Mar 300 60 240", "3 31 Mar 300 60 240")
     expect own_rows(tab) == [first, "Aeon", second, "Seiyu"]
     for outsider in [board.bo, board.pat] {
-      expect not open(board, outsider).received_text().contains("Aeon")
+      expect not open_stock(board, outsider).received_text().contains("Aeon")
     }
 
     wait(1m)
@@ -178,7 +160,7 @@ test "a shipment that a cut cancels has its note in the history, and no longer i
     _ = board.ship_to_spain(april(10), 100)
     board.estimate([101, 0, 0, 0, 0, 0])
     _ = board.propose()
-    tab = open(board, board.ann)
+    tab = open_stock(board, board.ann)
     expect own_rows(tab) == ["1 17 Mar 1 1 Cancels it", "Sample", "3 31 Mar 100 49 51"]
     accept(tab, "Japan")
     expect own_rows(tab) == ["1 1 1 Cancels it", "3 31 Mar 100 49 51"]
@@ -191,7 +173,7 @@ test "the longest note pushes no cut out of sight on a phone" with test_tabs {
     long = "W".repeat(200)
     board = two_orders(long, "Seiyu")
     _ = board.propose()
-    tab = open(board, board.ann)
+    tab = open_stock(board, board.ann)
     tab.resize(360, 740)
     expect shown_notes(tab) == [long, "Seiyu"]
     expect tab.bounding_box(css(".mine table")).width

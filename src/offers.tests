@@ -3,15 +3,14 @@ import test_tabs { BrowserTab, css }
 import server/scenarios { move_clock, wait }
 import ../share/booking { Booking }
 import ../share/plan { PlannedShipment }
-import ./answering { open }
 import ./helpers/board { Board, april, cancelling, changing, march, set_up }
+import ./helpers/screens { open_form, open_shipments, verdict }
+import ./helpers/set_ups { one_shared_week }
 import ./main { play }
-import ./past_weeks { one_shared_week }
-import ./planning { verdict }
 
 with scenarios
 
-fn offers(tab: BrowserTab) -> List<Text> { tab.texts(css(".verdict button")) }
+fn offered_cuts(tab: BrowserTab) -> List<Text> { tab.texts(css(".verdict button")) }
 
 test "the cut that's offered leaves out what a week that has ended must give up" with test_tabs {
   play(() => {
@@ -19,9 +18,8 @@ test "the cut that's offered leaves out what a week that has ended must give up"
     _ = (board.ship_to_japan(march(17), 1000), board.ship_to_spain(april(10), 500))
     wait(24h * 7)
     board.estimate([900, 450, 500, 0, 1500, 0])
-    tab = open(board, board.bo)
-    tab.click("Change Spain's arrival on 10 Apr")
-    expect offers(tab) == ["Make it 450"]
+    tab = open_form(board, :spain, "10 Apr")
+    expect offered_cuts(tab) == ["Make it 450"]
     expect verdict(tab)[1..] == [
       "Its week is still 150 trays short.",
       "100 of those 150 must come off weeks that have ended.",
@@ -30,7 +28,7 @@ test "the cut that's offered leaves out what a week that has ended must give up"
     tab.click("Save")
 
     tab.click("Change Spain's arrival on 10 Apr")
-    expect offers(tab).is_empty()
+    expect offered_cuts(tab).is_empty()
     expect verdict(tab)[1..]
       == ["Its week is still 100 trays short.", "All of that must come off weeks that have ended."]
     board.resize(:japan, 900)
@@ -63,9 +61,9 @@ test "an offered cut covers its week, with no tray to spare, once the past weeks
     board.estimate([first, second, 21 + third, 0, 0, 0])
     short_before = max(0, -board.plan().supply.stock[2])
 
-    tab = board.bo.open_tab("/seasons/{board.season}/shipments")
+    tab = open_shipments(board, board.bo)
     tab.click("Change Spain's arrival on 17 Apr")
-    (said, offer) = (verdict(tab)[2..].join(""), offers(tab).first().map(it => Text(it)))
+    (said, offer) = (verdict(tab)[2..].join(""), offered_cuts(tab).first().map(it => Text(it)))
     if offer is some(label) { tab.click(label) }
     tab.click("Save")
 
@@ -108,10 +106,9 @@ test "a shipment that's delayed out of a past week is offered a cut by what's th
   play(() => {
     board = one_shared_week()
     board.estimate([380, 70, 0, 0, 0, 0])  // Week 1 is missing Spain's 100 trays, and 20 more.
-    tab = open(board, board.bo)
-    tab.click("Change Spain's arrival on 3 Apr")
+    tab = open_form(board, :spain, "3 Apr")
     tab.type("Arrival", "2027-04-10")
-    expect offers(tab) == ["Make it 70"]
+    expect offered_cuts(tab) == ["Make it 70"]
     expect verdict(tab)[2] == "20 of those 50 must come off weeks that have ended."
   })
 }

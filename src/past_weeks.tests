@@ -3,51 +3,12 @@ import sim
 import tasks
 import server/scenarios { wait }
 import ../share/plan { PlannedShipment, Status }
-import ./helpers/board {
-  Board, Market, april, cancelling, changing, march, set_up, to_japan, to_spain,
-}
+import ./helpers/board { Board, Market, april, cancelling, changing, march, to_japan, to_spain }
+import ./helpers/set_ups { one_shared_week, one_tray_short, two_short_weeks }
 import ./history
 import ./main { play }
 
 with scenarios
-
-// Japan has all of week 1's 400 trays. After this long, the planner finds that there were 399.
-pub fn one_tray_short(after: Duration) -> (Board, Text) {
-  board = set_up()
-  board.estimate([400, 0, 0, 0, 0, 0])
-  id = board.ship_to_japan(march(17), 400)
-  wait(after)
-  board.estimate([399, 0, 0, 0, 0, 0])
-  (board, id)
-}
-
-// Week 1 loads all of its 100 trays for Japan, and week 2 all of its 100 for Spain.
-pub fn two_full_weeks() -> Board {
-  board = set_up()
-  board.estimate([100, 100, 0, 0, 0, 0])
-  _ = board.ship_to_japan(march(17), 100)
-  _ = board.ship_to_spain(april(10), 100)
-  board
-}
-
-// Those weeks have ended. Week 1 is missing 10 trays, and week 2 is missing 20.
-pub fn two_short_weeks() -> Board {
-  board = two_full_weeks()
-  wait(24h * 14)
-  board.estimate([90, 80, 0, 0, 0, 0])
-  board
-}
-
-// Week 1 is missing 100 trays, and loads 400 for Japan and 100 for Spain.
-pub fn one_shared_week() -> Board {
-  board = set_up()
-  board.estimate([500, 200, 0, 0, 0, 0])
-  _ = board.ship_to_japan(march(17), 400)
-  _ = board.ship_to_spain(april(3), 100)
-  wait(24h * 7)
-  board.estimate([400, 200, 0, 0, 0, 0])
-  board
-}
 
 // Whether a cut by hand is refused for taking trays that are at sea.
 fn is_too_deep(board: Board, market: Market, trays: Int) -> Bool {
@@ -65,7 +26,8 @@ fn statuses(board: Board) -> List<Status> {
 
 test "one missing tray lets one tray come off a shipment, and frees none" {
   play(() => {
-    ((board, id), booking) = (one_tray_short(24h * 7), to_japan(march(17), 400))
+    board = one_tray_short(24h * 7)
+    (id, booking) = (board.first_shipment(:japan).id, to_japan(march(17), 400))
     changes = board.ann.send(Server.history.list(none))
     reason = "trays off week 1 (1 Mar), which has ended and is missing 1 tray."
     expect board.ann.send(cancelling(id, booking)) fails e
@@ -84,8 +46,8 @@ test "one missing tray lets one tray come off a shipment, and frees none" {
 
 test "a whole shipment can be cancelled until its Sunday is over in New Zealand" {
   play(() => {
-    (board, id) = one_tray_short(145h)  // It's now 11 pm on Sunday there.
-    board.ann.send(cancelling(id, to_japan(march(17), 400)))
+    board = one_tray_short(145h)  // It's now 11 pm on Sunday there.
+    board.ann.send(cancelling(board.first_shipment(:japan).id, to_japan(march(17), 400)))
     expect board.plan().free(0) == 399
   })
 }

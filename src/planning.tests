@@ -4,21 +4,21 @@ import test_tabs { BrowserTab, css }
 import server/scenarios { TestClient, becomes_true, wait }
 import ./helpers/accounts { id_of }
 import ./helpers/board { Board, Market, latest_change, set_up }
+import ./helpers/screens { open_stock, table_column, verdict }
+import ./helpers/set_ups { busy_board }
 import ./main { play }
 import ./markets { MarketDetails }
-import ./plans { busy_board, table_column }
+import ./plans
 
 with scenarios
 
 fn fill_in(board: Board, manager: TestClient, arrival: Str, trays: Str) -> BrowserTab {
-  tab = manager.open_tab("/seasons/{board.season}")
+  tab = open_stock(board, manager)
   tab.click("Plan an arrival")
   tab.type("Arrival", arrival)
   tab.type("Trays", trays)
   tab
 }
-
-pub fn verdict(tab: BrowserTab) -> List<Text> { tab.texts(css(".verdict p")) }
 
 test "an arrival is counted back as it's typed, and then takes its trays" with test_tabs {
   play(() => {
@@ -115,7 +115,7 @@ test "someone with two markets starts from a week on the chart, and chooses one"
     board = busy_board()
     bo_id = id_of(board.pat, "bo")
     board.change_japan(japan => japan.manager_ids.push(bo_id))
-    expect not board.pat.open_tab("/seasons/{board.season}").is_visible("Plan an arrival")
+    expect not open_stock(board, board.pat).is_visible("Plan an arrival")
     tab = board.bo.open_tab("/seasons/{board.season}?week=5")
     tab.click("Load in week 5")
     expect verdict(tab)[0] == "Loads in week 5, sailing on 4 Apr for 14 days."

@@ -2,25 +2,13 @@
 import test_tabs { BrowserTab, css }
 import server/scenarios { becomes_true, wait }
 import ./helpers/accounts { invited, signed_in }
-import ./helpers/board { Board, adding_market, april, march, set_up }
+import ./helpers/board { adding_market, march }
+import ./helpers/screens { open_stock, table_column }
+import ./helpers/set_ups { busy_board }
 import ./main { play }
 import ./seasons
 
 with scenarios
-
-// Its stock is [600, 2600, 2300, 300, 1800, 1100].
-pub fn busy_board() -> Board {
-  board = set_up()
-  _ = board.ship_to_japan(april(19), 700)
-  _ = board.ship_to_spain(april(22), 2000)
-  _ = board.ship_to_japan(march(29), 800)
-  _ = board.ship_to_japan(march(15), 400)
-  board
-}
-
-pub fn table_column(tab: BrowserTab, position: Int) -> List<Text> {
-  tab.texts(css("tbody td:nth-child({position})"))
-}
 
 test "the stock screen has each week's stock and free trays" with test_tabs {
   play(() => {
@@ -40,7 +28,7 @@ test "when the estimate falls, an open screen names the first week and the shipm
     with test_tabs {
   play(() => {
     board = busy_board()
-    tab = board.bo.open_tab("/seasons/{board.season}")
+    tab = open_stock(board, board.bo)
     board.estimate([500, 400, 200, 0, 2800, 0])
     expect becomes_true(
       15s,

@@ -2,58 +2,38 @@ import server/scenarios {
   Checkpoint, PeerResponse, checkpoint, kill, last_as_reply, set_peer, start, wait,
 }
 import ./helpers/accounts { id_of }
-import ./helpers/board { Board, april, march, set_up }
+import ./helpers/board { april, march, set_up }
+import ./helpers/mailbox { japans_request, mailed, mails_to, spains_request }
+import ./helpers/set_ups { warned_season }
 import ./main { play }
 import ./people
-import ./proposals { short_season }
+import ./proposals
 
 with scenarios
 
-// Returns the cuts that each mail to them lists.
-fn mailed(since: Checkpoint, name: Str) -> List<List<Text>> {
-  since.outgoing_calls("MAIL {name}@example.com").map(call => {
-    last_as_reply([call]).body.lines().filter(it => it.starts_with("- ")).map(it => Text(it))
-  })
-}
-
-// The warnings about the lower estimate have gone by the time that this returns.
-fn warned() -> Board {
-  board = short_season()
-  wait(1m)
-  board
-}
-
-const japans_cuts: List<Text> = [
-  "- Japan, 300 trays, loading in week 1 (1 Mar): 60 off, leaving 240",
-  "- Japan, 300 trays, loading in week 3 (15 Mar): 60 off, leaving 240",
-]
-
-const spains_cuts: List<Text> = [
-  "- Spain, 400 trays, loading in week 2 (8 Mar): 80 off, leaving 320",
-]
-
 test "each manager who's asked gets one mail of their own cuts" {
   play(() => {
-    (board, since) = (warned(), checkpoint())
+    (board, since) = (warned_season(), checkpoint())
     _ = board.propose()
     wait(1h)
-    expect mailed(since, "ann") == [japans_cuts] and mailed(since, "bo") == [spains_cuts]
+    expect mailed(since, "ann") == [japans_request] and mailed(since, "bo") == [spains_request]
     expect mailed(since, "pat").is_empty()
-    body = last_as_reply(since.outgoing_calls("MAIL bo@example.com")).body
+    body = mails_to(since, "bo").last() else never
     expect body.contains("https://app.example/seasons/{board.season}")
   })
 }
 
 test "a manager of two markets gets one mail, and one who has left gets none" {
   play(() => {
-    board = warned()
+    board = warned_season()
     board.change_japan(japan => japan.manager_ids.push(id_of(board.pat, "bo")))
     wait(1m)  // That brings him Japan's warning.
     since = checkpoint()
     board.pat.send(Server.people.set_disabled(id_of(board.pat, "ann"), true))
     _ = board.propose()
     wait(1h)
-    expect mailed(since, "bo") == [japans_cuts + spains_cuts] and mailed(since, "ann").is_empty()
+    expect mailed(since, "bo") == [japans_request + spains_request]
+      and mailed(since, "ann").is_empty()
   })
 }
 
@@ -75,7 +55,7 @@ test "the mail outlasts a crash, and a long weekend of any trouble with the rela
   set_time_limit(2m)
   trouble: PeerResponse = each(:down, :drop, :status(452), :status(550))
   play(() => {
-    board = warned()
+    board = warned_season()
     set_peer("smtp", trouble)
     _ = board.propose()
     kill()
@@ -84,7 +64,7 @@ test "the mail outlasts a crash, and a long weekend of any trouble with the rela
     since = checkpoint()
     set_peer("smtp", :ok)
     wait(1h)
-    expect mailed(since, "ann") == [japans_cuts] and mailed(since, "bo") == [spains_cuts]
+    expect mailed(since, "ann") == [japans_request] and mailed(since, "bo") == [spains_request]
   })
 }
 
@@ -93,7 +73,7 @@ type Meanwhile = accepted | declined | out_of_date | withdrawn | replaced
 test "a mail that has been held up is only sent to a manager whose market is still waiting" {
   meanwhile = each(Meanwhile.all)
   play(() => {
-    board = warned()
+    board = warned_season()
     set_peer("smtp", :down)
     seen = board.propose()
     wait(1m)
@@ -109,7 +89,7 @@ test "a mail that has been held up is only sent to a manager whose market is sti
     since = checkpoint()
     set_peer("smtp", :ok)
     wait(1h)
-    expect mailed(since, "ann") == if meanwhile is :withdrawn { [] } else { [japans_cuts] }
-    expect mailed(since, "bo") == if meanwhile is :replaced { [spains_cuts] } else { [] }
+    expect mailed(since, "ann") == if meanwhile is :withdrawn { [] } else { [japans_request] }
+    expect mailed(since, "bo") == if meanwhile is :replaced { [spains_request] } else { [] }
   })
 }

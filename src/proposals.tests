@@ -1,30 +1,17 @@
 // Making, reading and ending a proposal. These call the server directly, as anyone could.
 import calls { Edit }
 import server/scenarios { kill, start }
-import ../share/calendar { days_after }
 import ./helpers/accounts { signed_in }
 import ./helpers/board {
   Board, april, cancelling, changing, latest_change, march, previewed, set_up, to_japan, to_spain,
 }
+import ./helpers/set_ups { short_season }
 import ./main { play }
 import ./markets
 import ./seasons { SeasonDetails }
 import ./standings { ShownProposal, Standing }
 
 with scenarios
-
-// Japan loads 300 trays in weeks 1 and 3, and Spain 400 in week 2 and 200 in week 5. The stock is
-// [500, 100, -200, -200, 100, 100].
-pub fn short_season() -> Board {
-  board = set_up()
-  board.estimate([1000, 0, 0, 0, 500, 0])
-  _ = board.ship_to_japan(march(17), 300)
-  _ = board.ship_to_japan(march(31), 300)
-  _ = board.ship_to_spain(april(10), 400)
-  _ = board.ship_to_spain(days_after(april(10), 21), 200)
-  board.estimate([800, 0, 0, 0, 500, 0])
-  board
-}
 
 test "a proposal is saved as it was previewed, changes no shipment and frees no trays" {
   play(() => {

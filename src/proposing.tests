@@ -4,17 +4,12 @@ import test_tabs { BrowserTab, css }
 import server/scenarios { becomes_true }
 import ../share/calendar { days_after }
 import ../share/plan { Packed }
-import ./helpers/board { Board, april, march, set_up }
+import ./helpers/board { march, set_up }
+import ./helpers/screens { open_preview, open_stock }
+import ./helpers/set_ups { one_tiny_shipment, short_season }
 import ./main { play }
-import ./proposals { short_season }
 
 with scenarios
-
-pub fn open_preview(board: Board) -> BrowserTab {
-  tab = board.pat.open_tab("/seasons/{board.season}")
-  tab.click("Share out the shortfall")
-  tab
-}
 
 fn cells(tab: BrowserTab, position: Int) -> List<Text> {
   tab.texts(css("dialog .cuts tbody td:nth-child({position})"))
@@ -26,7 +21,7 @@ test "the planner previews each cut, each market's total and the chart, and prop
     with test_tabs {
   play(() => {
     board = short_season()
-    expect not board.ann.open_tab("/seasons/{board.season}").is_visible("Share out the shortfall")
+    expect not open_stock(board, board.ann).is_visible("Share out the shortfall")
     tab = open_preview(board)
     expect tab.texts(css(".market-totals strong")) == ["Japan", "Spain"]
     expect totals(tab) == ["120 trays off", "80 trays off"]
@@ -85,16 +80,6 @@ test "a preview whose figures change while it's open has to be proposed again" w
     tab.click("Propose these cuts")
     expect board.asked() == [("Japan", 1, 18), ("Japan", 3, 17), ("Spain", 2, 15)]
   })
-}
-
-// Japan loads 1 tray in week 1 and 100 in week 3, and Spain 100 in week 2. There are only 101.
-pub fn one_tiny_shipment() -> Board {
-  board = set_up()
-  board.estimate([201, 0, 0, 0, 0, 0])
-  _ = (board.ship_to_japan(march(17), 1), board.ship_to_japan(march(31), 100))
-  _ = board.ship_to_spain(april(10), 100)
-  board.estimate([101, 0, 0, 0, 0, 0])
-  board
 }
 
 test "a cut of every tray is previewed as a cancellation" with test_tabs {

@@ -1,25 +1,16 @@
 // Managers put right a week that has ended, through the page.
 import test_tabs { BrowserTab, css }
 import server/scenarios { TestClient, becomes_true, wait }
-import ./helpers/board { Board }
+import ./helpers/screens { open_form, open_stock, table_column, verdict }
+import ./helpers/set_ups { one_shared_week, one_tray_short, two_full_weeks, two_short_weeks }
 import ./main { play }
-import ./past_weeks { one_shared_week, one_tray_short, two_full_weeks, two_short_weeks }
-import ./planning { verdict }
-import ./plans { table_column }
 
 with scenarios
-
-// Opens the form of the manager's only shipment.
-fn open_form(board: Board, manager: TestClient) -> BrowserTab {
-  tab = manager.open_tab("/seasons/{board.season}")
-  tab.click(css(".shortfall button"))
-  tab
-}
 
 fn notice(tab: BrowserTab) -> List<Text> { tab.texts(css(".past-week p")) }
 
 // Every button but those that close the form, save it or pick a week on the chart.
-fn offers(tab: BrowserTab) -> List<Text> {
+fn form_buttons(tab: BrowserTab) -> List<Text> {
   tab.texts(css("dialog.booking form button:not(.week-bar)"))
     .filter(it => it != "Close" and it != "Save")
 }
@@ -32,11 +23,11 @@ fn weeks_offered(tab: BrowserTab) -> List<Int> {
 
 test "the form says that one tray can come off, and offers that cut alone" with test_tabs {
   play(() => {
-    (board, _) = one_tray_short(24h * 7)
-    tab = open_form(board, board.ann)
+    board = one_tray_short(24h * 7)
+    tab = open_form(board, :japan, "17 Mar")
     expect notice(tab)
       == ["Week 1 has ended and is missing 1 tray, so at most 1 tray can come off."]
-    expect offers(tab) == ["Make it 399"] and weeks_offered(tab) == [0]
+    expect form_buttons(tab) == ["Make it 399"] and weeks_offered(tab) == [0]
     expect not tab.has_text(css("dialog.booking"), "Pick a week")
     tab.press_in(css(week_bar(0)), "right")
     expect tab.value("Arrival") == "2027-03-17"
@@ -48,7 +39,7 @@ test "the form says that one tray can come off, and offers that cut alone" with 
     tab.type("Arrival", "2027-03-31")
     expect verdict(tab)[1].starts_with("It would take 400 trays off week 1")
     tab.type("Trays", "")
-    expect verdict(tab).size == 1 and offers(tab) == ["Make it 399"]
+    expect verdict(tab).size == 1 and form_buttons(tab) == ["Make it 399"]
 
     tab.click("Make it 399")
     tab.click("Save")
@@ -61,15 +52,15 @@ test "the form says that one tray can come off, and offers that cut alone" with 
 test "a short week that's missing nothing names the week to put right" with test_tabs {
   play(() => {
     board = two_short_weeks()
-    tab = open_form(board, board.bo)
-    expect offers(tab) == ["Make it 80"]
+    tab = open_form(board, :spain, "10 Apr")
+    expect form_buttons(tab) == ["Make it 80"]
     tab.click("Make it 80")
     tab.click("Save")
     tab.click("Change Spain's arrival on 10 Apr")
     expect notice(tab) == [
       "Week 2 has ended and is missing no trays, so none can come off. The week to put right is week 1 (1 Mar).",
     ]
-    expect offers(tab).is_empty() and weeks_offered(tab) == [1]
+    expect form_buttons(tab).is_empty() and weeks_offered(tab) == [1]
   })
 }
 
@@ -78,11 +69,11 @@ test "a shipment whose week is missing all of it is offered a cancellation, and 
   play(() => {
     board = one_shared_week()
     board.estimate([400, 50, 150, 0, 0, 0])
-    tab = open_form(board, board.bo)
+    tab = open_form(board, :spain, "3 Apr")
     expect notice(tab) == [
       "Week 1 has ended and is missing 100 trays, so this shipment's 100 trays can come off. To give up all of it, cancel it.",
     ]
-    expect offers(tab) == ["Cancel shipment"] and weeks_offered(tab) == [0, 1, 2, 3, 4, 5]
+    expect form_buttons(tab) == ["Cancel shipment"] and weeks_offered(tab) == [0, 1, 2, 3, 4, 5]
     tab.type("Trays", "150")
     expect weeks_offered(tab) == [0, 2, 3, 4, 5]
     tab.click(css(week_bar(2)))
@@ -94,16 +85,16 @@ test "a shipment whose week is missing all of it is offered a cancellation, and 
 test "an open form follows a colleague's cuts" with test_tabs {
   play(() => {
     board = one_shared_week()
-    tab = open_form(board, board.bo)
+    tab = open_form(board, :spain, "3 Apr")
     board.resize(:japan, 340)
-    expect becomes_true(15s, () => offers(tab) == ["Make it 60"])
+    expect becomes_true(15s, () => form_buttons(tab) == ["Make it 60"])
     board.resize(:japan, 300)
     expect becomes_true(
       15s,
       () => notice(tab) == ["This shipment has sailed, so it can't be changed."],
     )
     tab.type("Trays", "500")
-    expect offers(tab).is_empty() and weeks_offered(tab) == [0]
+    expect form_buttons(tab).is_empty() and weeks_offered(tab) == [0]
   })
 }
 
@@ -121,11 +112,11 @@ test "whatever the form offers for a past week is saved" with test_tabs {
     board.retime(:spain, days)
     if not changes_late { wait(24h * 14) }
     board.estimate([90, packed, 200, 400, 0, 0])
-    tab = open_form(board, board.bo)
+    tab = open_form(board, :spain, "10 Apr")
     tab.type("Arrival", "2027-{arrival}")
     tab.type("Trays", trays)
-    expect offers(tab).size <= 3
-    label = offers(tab).get(offer) else return
+    expect form_buttons(tab).size <= 3
+    label = form_buttons(tab).get(offer) else return
     tab.click(label)
     tab.click(if label == "Cancel shipment" { "Give them up" } else { "Save" })
     expect tab.count(css("dialog.booking")) == 0
@@ -135,9 +126,10 @@ test "whatever the form offers for a past week is saved" with test_tabs {
 test "the alert shows what each short week that has ended is missing" with test_tabs {
   play(() => {
     board = two_short_weeks()
-    tab = board.pat.open_tab("/seasons/{board.season}")
+    tab = open_stock(board, board.pat)
     expect tab.texts(css(".short-week hgroup p"))
       == ["10 short", "Missing 10 trays", "30 short", "Missing 20 trays"]
+    expect open_stock(board, board.bo).texts(css(".shortfall button")) == ["Change"]
     board.resize(:spain, 80)
     expect becomes_true(15s, () => {
       tab.texts(css(".short-week .missing")) == ["Missing 10 trays", "Missing no trays"]
@@ -154,8 +146,8 @@ test "the alert shows what each short week that has ended is missing" with test_
 
 test "a short week that hasn't ended isn't said to be missing anything" with test_tabs {
   play(() => {
-    (board, _) = one_tray_short(145h)
-    tab = board.pat.open_tab("/seasons/{board.season}")
+    board = one_tray_short(145h)
+    tab = open_stock(board, board.pat)
     expect tab.texts(css(".short-week hgroup p")) == ["1 short"]
   })
 }

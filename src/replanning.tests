@@ -2,9 +2,9 @@
 import test_tabs { css }
 import server/scenarios { becomes_true, wait }
 import ./helpers/board { april, changing, march, set_up, to_japan }
+import ./helpers/screens { open_form, open_shipments, table_column, verdict }
+import ./helpers/set_ups { busy_board }
 import ./main { play }
-import ./planning { verdict }
-import ./plans { busy_board, table_column }
 
 with scenarios
 
@@ -13,7 +13,7 @@ test "every shipment is listed, and a manager can change their own until they sa
     board = busy_board()
     board.estimate([1000, 1500, 500, 0, 1500, 0])
     wait(24h * 14)
-    tab = board.ann.open_tab("/seasons/{board.season}/shipments")
+    tab = open_shipments(board, board.ann)
     expect table_column(tab, 1) == ["Japan", "Japan", "Spain", "Japan"]
     expect table_column(tab, 2) == ["400", "800", "2,000", "700"]
     expect table_column(tab, 3) == ["1", "3", "4", "6"]
@@ -35,8 +35,7 @@ test "a manager ends a shortfall from its alert, by cutting their shipment" with
   play(() => {
     board = busy_board()
     board.estimate([1000, 1500, 500, 0, 1500, 0])
-    tab = board.bo.open_tab("/seasons/{board.season}")
-    tab.click("Change Spain's arrival on 22 Apr")
+    tab = open_form(board, :spain, "22 Apr")
     expect verdict(tab)[1] == "Its week is still 200 trays short."
     tab.click("Make it 1,800")
     tab.click("Save")
@@ -50,8 +49,7 @@ test "a manager who would load ahead of a short week is told whom that starves" 
     board = busy_board()
     _ = board.ship_to_japan(april(5), 300)
     board.estimate([1000, 1800, 500, 0, 1500, 0])
-    tab = board.ann.open_tab("/seasons/{board.season}")
-    tab.click("Change Japan's arrival on 5 Apr")
+    tab = open_form(board, :japan, "5 Apr")
     tab.type("Arrival", "2027-04-04")
     expect verdict(tab)[1..] == [
       "This shipment can have only 100 trays in week 3 (15 Mar).",
@@ -63,7 +61,7 @@ test "a manager who would load ahead of a short week is told whom that starves" 
 test "cancelling asks first, and then frees the trays" with test_tabs {
   play(() => {
     board = busy_board()
-    tab = board.bo.open_tab("/seasons/{board.season}/shipments")
+    tab = open_shipments(board, board.bo)
     tab.click("Change Spain's arrival on 22 Apr")
     tab.click("Cancel shipment")
     tab.click("Keep them")
@@ -77,7 +75,7 @@ test "cancelling asks first, and then frees the trays" with test_tabs {
 test "a note is listed and downloaded for its own market alone" with test_tabs {
   play(() => {
     board = busy_board()
-    tab = board.bo.open_tab("/seasons/{board.season}/shipments")
+    tab = open_shipments(board, board.bo)
     tab.click("Change Spain's arrival on 22 Apr")
     tab.type("Private note", "For Mercado Sol")
     tab.click("Save")
@@ -86,9 +84,7 @@ test "a note is listed and downloaded for its own market alone" with test_tabs {
     expect tab.downloads()[0]
       .text()
       .contains("Spain,2000,4,2027-03-22,2027-04-22,Covered,For Mercado Sol")
-    expect not board.ann.open_tab("/seasons/{board.season}/shipments")
-      .received_text()
-      .contains("Mercado")
+    expect not open_shipments(board, board.ann).received_text().contains("Mercado")
   })
 }
 
@@ -96,7 +92,7 @@ test "a new sailing time is pointed out, and used only when the manager asks" wi
   play(() => {
     board = busy_board()
     board.retime(:japan, 17)
-    tab = board.ann.open_tab("/seasons/{board.season}/shipments")
+    tab = open_shipments(board, board.ann)
     tab.click("Change Japan's arrival on 29 Mar")
     tab.type("Trays", "750")
     tab.click("Save")
@@ -112,7 +108,7 @@ test "the download has the day on which a slower sailing now arrives" with test_
   play(() => {
     board = busy_board()
     board.retime(:japan, 17)
-    tab = board.ann.open_tab("/seasons/{board.season}/shipments")
+    tab = open_shipments(board, board.ann)
     tab.click("Download")
     expect tab.downloads()[0].text().lines()[2..4] == [
       "Japan,800,3,2027-03-15,2027-03-29,Covered,,2027-04-01",
@@ -144,7 +140,7 @@ test "a shipment loads in the week that's offered, though the sailing time has c
   play(() => {
     board = busy_board()
     board.retime(:japan, 17)
-    tab = board.ann.open_tab("/seasons/{board.season}/shipments")
+    tab = open_shipments(board, board.ann)
     tab.click("Change Japan's arrival on 29 Mar")
     tab.type("Trays", "1500")
     tab.click("Load it all in week 5")
@@ -161,7 +157,7 @@ test "each week that's picked is the one that loads, on the ship's own weekday" 
     board = set_up()
     _ = board.ship_to_japan(march(30), 10)  // It sails on the Tuesday of week 3.
     board.retime(:japan, days)
-    tab = board.ann.open_tab("/seasons/{board.season}/shipments")
+    tab = open_shipments(board, board.ann)
     tab.click("Change Japan's arrival on 30 Mar")
     for week in [first, second] {
       tab.click(css("dialog .week-bar:nth-child({week + 1})"))
@@ -177,7 +173,7 @@ test "each week that's picked is the one that loads, on the ship's own weekday" 
 test "a change from another device isn't overwritten until the manager says so" with test_tabs {
   play(() => {
     board = busy_board()
-    tab = board.ann.open_tab("/seasons/{board.season}/shipments")
+    tab = open_shipments(board, board.ann)
     tab.click("Change Japan's arrival on 29 Mar")
     tab.type("Trays", "750")
     id = board.plan().shipments[1].id
@@ -193,7 +189,7 @@ test "a change from another device isn't overwritten until the manager says so" 
 test "a shipment that grows too large is offered its own trays and the free ones" with test_tabs {
   play(() => {
     board = busy_board()
-    tab = board.bo.open_tab("/seasons/{board.season}/shipments")
+    tab = open_shipments(board, board.bo)
     tab.click("Change Spain's arrival on 22 Apr")
     tab.type("Trays", "2400")
     expect verdict(tab)[1..] == ["This shipment can have only 2,300 trays in week 4 (22 Mar)."]

@@ -1,11 +1,11 @@
 // What a new estimate does to a proposal, through the page.
 import test_tabs { BrowserTab, css }
 import server/scenarios { becomes_true, checkpoint, wait }
-import ./answering { accept, open, standings }
 import ./helpers/accounts { id_of }
 import ./helpers/board { Board, adding_market, latest_change, march, to_japan }
+import ./helpers/screens { accept, open_estimate, open_stock, standings }
+import ./helpers/set_ups { short_season }
 import ./main { play }
-import ./proposals { short_season }
 
 with scenarios
 
@@ -15,10 +15,6 @@ fn half_answered() -> Board {
   board.ann.send(board.accepting(board.japan, board.propose()))
   wait(1m)
   board
-}
-
-fn open_estimate(board: Board) -> BrowserTab {
-  board.pat.open_tab("/seasons/{board.season}/packing")
 }
 
 fn notice(tab: BrowserTab) -> List<Text> { tab.texts(css(".ends-proposal")) }
@@ -33,7 +29,7 @@ test "one more tray in a week that isn't short keeps the proposal and its answer
     expect latest_change(board.bo)
       == "pat revised 1 week of the estimate, taking the crop from 1,300 to 1,301 trays. The fruit first runs short in week 3 (15 Mar), by 80 trays."
 
-    bo = open(board, board.bo)
+    bo = open_stock(board, board.bo)
     expect standings(bo) == ["Accepted", "Waiting"] and bo.is_visible("Spain, 80 trays off")
     wait(1h)
     expect since.outgoing_calls("MAIL").is_empty()

@@ -3,6 +3,7 @@ import server/scenarios
 import ../share/calendar { days_after }
 import ./helpers/accounts { invited, signed_in }
 import ./helpers/board { march, set_up }
+import ./helpers/screens { open_estimate }
 import ./main { play }
 
 test "a season starts on a Monday, and is listed with its dates" with scenarios, test_tabs {
@@ -34,7 +35,7 @@ test "a season needs a planner, and a name of its own" with scenarios {
 test "a planner lengthens a season, can't shorten it, and deletes it" with scenarios, test_tabs {
   play(() => {
     board = set_up()
-    tab = board.pat.open_tab("/seasons/{board.season}/packing")
+    tab = open_estimate(board)
     tab.click("Edit season")
     tab.type("Length in weeks", "5")
     tab.click("Save")

@@ -4,10 +4,11 @@ import server/scenarios {
   start, wait,
 }
 import ./helpers/accounts { id_of }
-import ./helpers/board { Board, march, set_up }
+import ./helpers/board { march }
+import ./helpers/mailbox { mails_to }
+import ./helpers/set_ups { busy_board, fully_promised }
 import ./main { play }
 import ./people
-import ./plans { busy_board }
 import ./seasons { SeasonDetails }
 
 with scenarios
@@ -19,13 +20,13 @@ test "a manager is mailed once about their own affected shipments, and only as t
     wait(1m)
     board.estimate([1000, 1600, 500, 0, 1500, 0])
     wait(1m)
-    expect since.outgoing_calls("MAIL bo@example.com").size == 1
-    expect since.outgoing_calls("MAIL ann@example.com").is_empty()
+    expect mails_to(since, "bo").size == 1
+    expect mails_to(since, "ann").is_empty()
 
     board.estimate([1000, 0, 0, 0, 0, 0])
     wait(1m)
-    expect since.outgoing_calls("MAIL ann@example.com").size == 1
-    body = last_as_reply(since.outgoing_calls("MAIL ann@example.com")).body
+    expect mails_to(since, "ann").size == 1
+    body = mails_to(since, "ann").last() else never
     expect body.contains("The fruit first runs short in week 3 (15 Mar), by 200 trays.")
     expect body.lines().filter(line => line.starts_with("- ")) == [
       "- Japan, 800 trays, loading in week 3 (15 Mar)",
@@ -40,7 +41,7 @@ test "someone who has left isn't mailed" {
     board.pat.send(Server.people.set_disabled(id_of(board.pat, "bo"), true))
     board.estimate([1000, 0, 0, 0, 0, 0])
     wait(1m)
-    expect since.outgoing_calls("MAIL bo@example.com").is_empty()
+    expect mails_to(since, "bo").is_empty()
   })
 }
 
@@ -55,9 +56,8 @@ test "each of a market's managers gets one mail, unless they haven't accepted th
     since = checkpoint()
     board.estimate([1000, 0, 0, 0, 0, 0])
     wait(1m)
-    expect ["ann", "pat", "bo", "cy"].map(it => since.outgoing_calls("MAIL {it}@example.com").size)
-      == [1, 1, 1, 0]
-    body = last_as_reply(since.outgoing_calls("MAIL bo@example.com")).body
+    expect ["ann", "pat", "bo", "cy"].map(it => mails_to(since, it).size) == [1, 1, 1, 0]
+    body = mails_to(since, "bo").last() else never
     expect body.contains("- Japan, 800 trays") and body.contains("- Spain, 2,000 trays")
     expect body.contains("https://app.example/seasons/{board.season}")
   })
@@ -77,7 +77,7 @@ test "a warning outlasts an outage and a crash, unless the crop has recovered by
     since = checkpoint()
     set_peer("smtp", :ok)
     wait(1h)
-    expect since.outgoing_calls("MAIL bo@example.com").size == if has_recovered { 0 } else { 1 }
+    expect mails_to(since, "bo").size == if has_recovered { 0 } else { 1 }
   })
 }
 
@@ -90,7 +90,7 @@ test "a manager whose mailbox was full is warned once it has room" {
     since = checkpoint()
     set_peer("smtp", :ok)
     wait(1h)
-    expect since.outgoing_calls("MAIL bo@example.com").size == 1
+    expect mails_to(since, "bo").size == 1
   })
 }
 
@@ -105,7 +105,7 @@ test "a warning outlasts a long weekend of any trouble with the relay" {
     since = checkpoint()
     set_peer("smtp", :ok)
     wait(1h)
-    expect since.outgoing_calls("MAIL bo@example.com").size == 1
+    expect mails_to(since, "bo").size == 1
   })
 }
 
@@ -118,22 +118,12 @@ test "an address that keeps being refused doesn't hold up a colleague's warning"
     since = checkpoint()
     board.estimate([1000, 0, 0, 0, 0, 0])
     wait(1m)
-    expect since.outgoing_calls("MAIL ann@example.com").size == 1
+    expect mails_to(since, "ann").size == 1
   })
 }
 
-// Japan has all of week 1's 400 trays.
-fn fully_promised() -> Board {
-  board = set_up()
-  board.estimate([400, 0, 0, 0, 0, 0])
-  _ = board.ship_to_japan(march(17), 400)
-  board
-}
-
 // The first line of each mail to Japan's manager.
-fn openings(since: Checkpoint) -> List<Text> {
-  since.outgoing_calls("MAIL ann@example.com").map(it => last_as_reply([it]).body.lines()[0])
-}
+fn openings(since: Checkpoint) -> List<Text> { mails_to(since, "ann").map(it => it.lines()[0]) }
 
 fn opening(season: Str, short: Int) -> Text {
   "The estimate for {season} has fallen. The fruit first runs short in week 1 (1 Mar), by {words.trays(short)}."
