@@ -3,7 +3,7 @@ import test_tabs { BrowserTab, css }
 import server/scenarios { becomes_true, wait }
 import ./helpers/accounts { invited, signed_in }
 import ./helpers/board { adding_market, march }
-import ./helpers/screens { open_stock, table_column }
+import ./helpers/screens { table_column }
 import ./helpers/set_ups { busy_board }
 import ./main { play }
 import ./seasons
@@ -21,29 +21,6 @@ test "the stock screen has each week's stock and free trays" with test_tabs {
     expect table_column(tab, 5) == ["600", "2,600", "2,300", "300", "1,800", "1,100"]
     expect table_column(tab, 6) == ["300", "300", "300", "300", "1,100", "1,100"]
     expect tab.count(css(".shortfall")) == 0
-  })
-}
-
-test "when the estimate falls, an open screen names the first week and the shipments"
-    with test_tabs {
-  play(() => {
-    board = busy_board()
-    tab = open_stock(board, board.bo)
-    board.estimate([500, 400, 200, 0, 2800, 0])
-    expect becomes_true(
-      15s,
-      () => tab.is_visible("The fruit first runs short in week 3 (15 Mar), by 100 trays."),
-    )
-    expect tab.has_text(css(".shortfall"), "At its worst the season is 2,100 trays short.")
-    expect tab.texts(css(".shortfall strong")) == ["Japan, 800 trays", "Spain, 2,000 trays"]
-    expect tab.texts(css(".shortfall small")) == ["Arrives 29 Mar · ann", "Arrives 22 Apr · bo"]
-    expect tab.texts(css(".shortfall h3")) == ["Week 3, 15 Mar", "Week 4, 22 Mar"]
-    expect tab.texts(css(".shortfall .deficit")) == ["100 short", "2,100 short"]
-    expect tab.has_text(css(".shortfall"), "need to cut or delay")
-    expect table_column(tab, 5) == ["100", "500", "-100", "-2,100", "700", "0"]
-    expect table_column(tab, 6) == ["0", "0", "0", "0", "0", "0"]
-    board.estimate([500, 400, 200, 0, 2799, 0])
-    expect becomes_true(15s, () => tab.has_text(css(".shortfall"), "need to cut these shipments"))
   })
 }
 

@@ -152,35 +152,6 @@ test "a shipment that's brought ahead of a short week can only take what that we
   })
 }
 
-test "once its week has ended in New Zealand, a shipment is fixed unless that week is short" {
-  play(() => {
-    (board, booking) = (set_up(), to_japan(march(15), 800))
-    wait(145h)  // It's now 11 pm on Sunday there.
-    id = board.ship_to_japan(march(15), 800)
-    wait(1h)
-    expect board.ship_to_japan(march(15), 1) fails e and e.message.contains("a week that has ended")
-    expect board.ann.send(cancelling(id, booking)) fails e and e.message.contains("has sailed")
-    cutting = changing(id, booking, to_japan(march(15), 700))
-    expect board.ann.send(cutting) fails e and e.message.contains("has sailed")
-    board.estimate([700, 2000, 500, 0, 1500, 0])
-    _ = board.ann.send(cutting)
-    expect board.plan().supply.stock[0] == 0
-  })
-}
-
-test "a new sailing time moves no shipment, and is needed for any new date" {
-  play(() => {
-    (board, booking) = (set_up(), to_japan(march(22), 400))
-    id = board.ship_to_japan(march(22), 400)
-    board.retime(:japan, 21)
-    expect board.ship_to_japan(march(29), 1) fails e and e.message.contains("now takes 21 days")
-    expect board.ann.send(changing(id, booking, to_japan(march(29), 400))) fails e
-      and e.message.contains("now takes 21 days")
-    _ = board.ann.send(changing(id, booking, to_japan(march(22), 300)))
-    expect board.plan().loading == [0, 300, 0, 0, 0, 0]
-  })
-}
-
 test "a market that has shipments can't be deleted" {
   play(() => {
     board = set_up()

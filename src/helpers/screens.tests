@@ -23,6 +23,15 @@ pub fn open_form(board: Board, market: Market, arrives: Str) -> BrowserTab {
   tab
 }
 
+// Opens the form for a new shipment, and types in it.
+pub fn fill_in(board: Board, manager: TestClient, arrival: Str, trays: Str) -> BrowserTab {
+  tab = open_stock(board, manager)
+  tab.click("Plan an arrival")
+  tab.type("Arrival", arrival)
+  tab.type("Trays", trays)
+  tab
+}
+
 pub fn open_preview(board: Board) -> BrowserTab {
   tab = open_stock(board, board.pat)
   tab.click("Share out the shortfall")

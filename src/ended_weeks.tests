@@ -1,9 +1,11 @@
 // What can come off a week that has ended. These call the server directly, as anyone could.
 import sim
 import tasks
-import server/scenarios { wait }
+import server/scenarios { anonymous, kill, start, wait }
 import ../share/plan { PlannedShipment, Status }
-import ./helpers/board { Board, Market, april, cancelling, changing, march, to_japan, to_spain }
+import ./helpers/board {
+  Board, Market, april, cancelling, changing, march, set_up, to_japan, to_spain,
+}
 import ./helpers/set_ups { one_shared_week, one_tray_short, two_short_weeks }
 import ./history
 import ./main { play }
@@ -22,6 +24,22 @@ fn is_too_deep(board: Board, market: Market, trays: Int) -> Bool {
 fn statuses(board: Board) -> List<Status> {
   plan = board.plan()
   plan.shipments.map(it => plan.status(it))
+}
+
+test "once its week has ended in New Zealand, a shipment is fixed unless that week is short" {
+  play(() => {
+    (board, booking) = (set_up(), to_japan(march(15), 800))
+    wait(145h)  // It's now 11 pm on Sunday there.
+    id = board.ship_to_japan(march(15), 800)
+    wait(1h)
+    expect board.ship_to_japan(march(15), 1) fails e and e.message.contains("a week that has ended")
+    expect board.ann.send(cancelling(id, booking)) fails e and e.message.contains("has sailed")
+    cutting = changing(id, booking, to_japan(march(15), 700))
+    expect board.ann.send(cutting) fails e and e.message.contains("has sailed")
+    board.estimate([700, 2000, 500, 0, 1500, 0])
+    _ = board.ann.send(cutting)
+    expect board.plan().supply.stock[0] == 0
+  })
 }
 
 test "one missing tray lets one tray come off a shipment, and frees none" {

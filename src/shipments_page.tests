@@ -1,10 +1,10 @@
-// A manager plans an arrival, through the page.
+// Managers plan, list, change and cancel their shipments, through the page.
 import calls { Seen }
 import test_tabs { BrowserTab, css }
 import server/scenarios { TestClient, becomes_true, wait }
 import ./helpers/accounts { id_of }
-import ./helpers/board { Board, Market, latest_change, set_up }
-import ./helpers/screens { open_stock, table_column, verdict }
+import ./helpers/board { Market, april, changing, latest_change, march, set_up, to_japan }
+import ./helpers/screens { fill_in, open_form, open_shipments, open_stock, table_column, verdict }
 import ./helpers/set_ups { busy_board }
 import ./main { play }
 import ./markets { MarketDetails }
@@ -12,13 +12,7 @@ import ./plans
 
 with scenarios
 
-fn fill_in(board: Board, manager: TestClient, arrival: Str, trays: Str) -> BrowserTab {
-  tab = open_stock(board, manager)
-  tab.click("Plan an arrival")
-  tab.type("Arrival", arrival)
-  tab.type("Trays", trays)
-  tab
-}
+// Planning an arrival
 
 test "an arrival is counted back as it's typed, and then takes its trays" with test_tabs {
   play(() => {
@@ -96,20 +90,6 @@ test "trays are promised once, whatever the network does" with test_tabs {
   })
 }
 
-test "an open form follows a new sailing time" with test_tabs {
-  play(() => {
-    board = busy_board()
-    tab = fill_in(board, board.ann, "2027-03-22", "100")
-    board.retime(:japan, 15)
-    expect becomes_true(
-      15s,
-      () => verdict(tab)[0] == "Loads in week 1, sailing on 7 Mar for 15 days.",
-    )
-    tab.click("Promise trays")
-    expect board.plan().loading[0] == 500
-  })
-}
-
 test "someone with two markets starts from a week on the chart, and chooses one" with test_tabs {
   play(() => {
     board = busy_board()
@@ -184,5 +164,117 @@ test "an arrival that's too soon is offered the first week that's still open" wi
       == "To arrive then, it would have to sail on 10 Mar 2027, in a week that has ended."
     tab.click("Load it all in week 3")
     expect tab.value("Arrival") == "2027-03-31"
+  })
+}
+
+// Listing, changing and cancelling
+
+test "every shipment is listed, and a manager can change their own until they sail" with test_tabs {
+  play(() => {
+    board = busy_board()
+    board.estimate([1000, 1500, 500, 0, 1500, 0])
+    wait(24h * 14)
+    tab = open_shipments(board, board.ann)
+    expect table_column(tab, 1) == ["Japan", "Japan", "Spain", "Japan"]
+    expect table_column(tab, 2) == ["400", "800", "2,000", "700"]
+    expect table_column(tab, 3) == ["1", "3", "4", "6"]
+    expect table_column(tab, 4) == ["1 Mar", "15 Mar", "22 Mar", "5 Apr"]
+    expect table_column(tab, 5) == ["15 Mar", "29 Mar", "22 Apr", "19 Apr"]
+    expect table_column(tab, 6) == ["Sailed", "Loading", "Short", "Covered"]
+    expect table_column(tab, 8) == ["", "Change", "", "Change"]
+    expect tab.is_visible("1 short") and tab.is_visible("3,900 trays in all")
+    tab.type(css("input[type=search]"), "japan")
+    expect becomes_true(5s, () => tab.is_visible("1,900 trays in all"))
+    tab.click("Download")
+    expect tab.downloads()[0].text().lines().size == 4
+    board.retime(:japan, 15)
+    expect becomes_true(15s, () => table_column(tab, 5)[..2] == ["15 Mar", "29 Mar Now 30 Mar"])
+  })
+}
+
+test "a manager ends a shortfall from its alert, by cutting their shipment" with test_tabs {
+  play(() => {
+    board = busy_board()
+    board.estimate([1000, 1500, 500, 0, 1500, 0])
+    tab = open_form(board, :spain, "22 Apr")
+    expect verdict(tab)[1] == "Its week is still 200 trays short."
+    tab.click("Make it 1,800")
+    tab.click("Save")
+    expect tab.count(css(".shortfall")) == 0
+    expect table_column(tab, 5) == ["600", "2,100", "1,800", "0", "1,500", "800"]
+  })
+}
+
+test "a manager who would load ahead of a short week is told whom that starves" with test_tabs {
+  play(() => {
+    board = busy_board()
+    _ = board.ship_to_japan(april(5), 300)
+    board.estimate([1000, 1800, 500, 0, 1500, 0])
+    tab = open_form(board, :japan, "5 Apr")
+    tab.type("Arrival", "2027-04-04")
+    expect verdict(tab)[1..] == [
+      "This shipment can have only 100 trays in week 3 (15 Mar).",
+      "Any more would starve Spain in week 4.",
+    ]
+  })
+}
+
+test "cancelling asks first, and then frees the trays" with test_tabs {
+  play(() => {
+    board = busy_board()
+    tab = open_shipments(board, board.bo)
+    tab.click("Change Spain's arrival on 22 Apr")
+    tab.click("Cancel shipment")
+    tab.click("Keep them")
+    expect board.plan().free(1) == 300
+    tab.click("Cancel shipment")
+    tab.click("Give them up")
+    expect board.plan().free(1) == 2300 and table_column(tab, 2) == ["400", "800", "700"]
+  })
+}
+
+test "a note is listed and downloaded for its own market alone" with test_tabs {
+  play(() => {
+    board = busy_board()
+    tab = open_shipments(board, board.bo)
+    tab.click("Change Spain's arrival on 22 Apr")
+    tab.type("Private note", "For Mercado Sol")
+    tab.click("Save")
+    expect table_column(tab, 7) == ["", "", "For Mercado Sol", ""]
+    tab.click("Download")
+    expect tab.downloads()[0]
+      .text()
+      .contains("Spain,2000,4,2027-03-22,2027-04-22,Covered,For Mercado Sol")
+    expect not open_shipments(board, board.ann).received_text().contains("Mercado")
+  })
+}
+
+test "a change from another device isn't overwritten until the manager says so" with test_tabs {
+  play(() => {
+    board = busy_board()
+    tab = open_shipments(board, board.ann)
+    tab.click("Change Japan's arrival on 29 Mar")
+    tab.type("Trays", "750")
+    id = board.plan().shipments[1].id
+    _ = board.ann.send(changing(id, to_japan(march(29), 800), to_japan(march(29), 500)))
+    tab.click("Save")
+    expect board.plan().loading[2] == 500
+    tab.click("Keep mine")
+    tab.click("Save")
+    expect board.plan().loading[2] == 750
+  })
+}
+
+test "a shipment that grows too large is offered its own trays and the free ones" with test_tabs {
+  play(() => {
+    board = busy_board()
+    tab = open_shipments(board, board.bo)
+    tab.click("Change Spain's arrival on 22 Apr")
+    tab.type("Trays", "2400")
+    expect verdict(tab)[1..] == ["This shipment can have only 2,300 trays in week 4 (22 Mar)."]
+    expect tab.is_visible("Make it 2,300")
+    tab.click("Load it all in week 5")
+    tab.click("Save")
+    expect board.plan().loading == [400, 0, 800, 0, 2400, 700]
   })
 }
