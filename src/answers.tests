@@ -1,5 +1,5 @@
 // Accepting and declining. These call the server directly, as anyone could.
-import calls { ExportCall }
+import calls
 import sim
 import tasks
 import server/scenarios { wait }

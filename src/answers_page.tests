@@ -1,6 +1,6 @@
 // Everyone reads a proposal, and managers answer it, through the page.
 import test_tabs { BrowserTab, css }
-import server/scenarios { TestClient, becomes_true, wait }
+import server/scenarios { becomes_true, wait }
 import ../share/booking { Booking }
 import ./helpers/accounts { invited }
 import ./helpers/board { adding_market, april, cancelling, changing, march, set_up }

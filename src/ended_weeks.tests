@@ -1,8 +1,8 @@
 // What can come off a week that has ended. These call the server directly, as anyone could.
 import sim
 import tasks
-import server/scenarios { anonymous, kill, start, wait }
-import ../share/plan { PlannedShipment, Status }
+import server/scenarios { wait }
+import ../share/plan { Status }
 import ./helpers/board {
   Board, Market, april, cancelling, changing, march, set_up, to_japan, to_spain,
 }

@@ -1,7 +1,7 @@
 // What the page offers, and warns of, once a week has ended. shortfall_alert.tests has what the
 // alert says of such a week, and sailing_times.tests the arrivals that its shipments show.
 import test_tabs { BrowserTab, css }
-import server/scenarios { TestClient, becomes_true, move_clock, wait }
+import server/scenarios { becomes_true, move_clock, wait }
 import ../share/booking { Booking }
 import ../share/plan { PlannedShipment }
 import ./helpers/board { Board, april, cancelling, changing, march, set_up }
@@ -236,6 +236,19 @@ test "a shipment that's delayed out of a past week is offered a cut by what's th
   })
 }
 
+test "no week has ended in a season that's still to come" with test_tabs {
+  play(() => {
+    board = set_up().in_new_season("Green", 2, starts: march(15))
+    board.estimate([500, 0])
+    _ = board.ship_to_japan(march(31), 500)
+    board.estimate([380, 0])
+    tab = open_form(board, :japan, "31 Mar")
+    expect tab.count(css(".week-bar.ended, .week-bar .fill-ended, .missing, .past-week")) == 0
+    expect verdict(tab)[1..] == ["Its week is still 120 trays short."]
+    expect offered_cuts(tab) == ["Make it 380"]
+  })
+}
+
 // The warnings that trays can't be put back
 
 const for_good = "can't be put back, and should come off only if they never sailed."
@@ -269,6 +282,25 @@ test "a mistyped past week brings a warning before its cut, and before it's corr
     planner.click("Save estimate")
     expect board.plan().packing == [1000, 50, 0, 0, 0, 0]
     expect not planner.has_text(css("main"), "sailed")
+  })
+}
+
+test "an acceptance only warns of the trays that it takes off weeks that have ended"
+    with test_tabs {
+  play(() => {
+    board = set_up()
+    _ = (board.ship_to_japan(march(17), 100), board.ship_to_japan(march(24), 400))
+    _ = board.ship_to_spain(april(10), 100)
+    wait(24h * 7)
+    board.estimate([0, 400, 500, 0, 1500, 0])
+    _ = board.propose()
+    (ann, bo) = (open_stock(board, board.ann), open_stock(board, board.bo))
+    ann.click("Accept Japan's cuts")
+    expect question(ann)
+      == "Cut 180 trays from Japan? This cancels 1 shipment. It takes 100 trays off weeks that have ended. Trays that come off a week that has ended {for_good} Not now Make the cuts"
+    bo.click("Accept Spain's cuts")
+    expect question(bo)
+      == "Cut 20 trays from Spain? Its shipments keep their dates and notes. Not now Make the cuts"
   })
 }
 
@@ -356,5 +388,17 @@ test "the planner is warned just while an estimate raises a week that has ended"
           == ((first is :higher and weeks_ended >= 1) or (second is :higher and weeks_ended >= 2))
       }
     }
+  })
+}
+
+test "the planner's warning names each raised week that has ended, and no other" with test_tabs {
+  play(() => {
+    board = set_up()
+    wait(24h * 14)
+    tab = open_estimate(board)
+    for at, trays in [1001, 2001, 501] { tab.type("Trays packed in week {at + 1}", "{trays}") }
+    expect tab.texts(css(".raised")) == [
+      "This raises weeks 1 and 2, which have ended. Any trays cut from their shipments {stay_cut}",
+    ]
   })
 }

@@ -1,7 +1,7 @@
 import calls { Edit, Seen }
 import test_tabs { css }
 import time { Date }
-import server/scenarios { TestClient, move_clock }
+import server/scenarios { move_clock }
 import ../share/booking { Booking, ShipmentDetails }
 import ./helpers/accounts { invited, signed_in }
 import ./helpers/board { changing, latest_change, march, set_up, to_japan }

@@ -2,13 +2,12 @@
 import calls { Seen }
 import test_tabs { BrowserTab, css }
 import server/scenarios {
-  Checkpoint, TestClient, anonymous, becomes_true, checkpoint, kill, last_as_reply, set_peer, start,
-  wait,
+  Checkpoint, TestClient, anonymous, becomes_true, checkpoint, kill, set_peer, start, wait,
 }
 import ./helpers/accounts { id_of, invited, mailed_code, signed_in }
 import ./helpers/board { Board, Market, april, latest_change, march }
 import ./helpers/mailbox { is_warning, japans_request, japans_warning, mailed, mails_to }
-import ./helpers/screens { open_stock, table_column }
+import ./helpers/screens { open_stock, standings, table_column }
 import ./helpers/set_ups { short_season, warned_season }
 import ./main { play }
 import ./people
@@ -62,6 +61,19 @@ test "the planner sees that a manager is disabled, or hasn't accepted" with test
   })
 }
 
+test "each screen says when a market has no manager, and it's still asked" with test_tabs {
+  play(() => {
+    board = warned_season()
+    board.change_japan(japan => japan.manager_ids.clear())
+    _ = board.propose()
+    expect japans_managers(board, board.pat)
+      == ["no manager", "No manager", "No manager", "no manager", "Nobody yet"]
+    tab = open_stock(board, board.pat)
+    expect tab.texts(css(".shortfall small")) == ["Arrives 31 Mar · no manager"]
+    expect standings(tab) == ["Waiting", "Waiting"]
+  })
+}
+
 test "a manager's replacement gets the warning and the request, and nobody else gets more" {
   play(() => {
     (board, (_, cy_id)) = (without_ann(), invited("cy"))
@@ -77,6 +89,61 @@ test "a manager's replacement gets the warning and the request, and nobody else 
     board.change_japan(japan => japan.manager_ids.push(id_of(board.pat, "di")))
     wait(1h)
     expect since.outgoing_calls("MAIL").size == 2
+  })
+}
+
+test "accepting an invitation brings none of the mail that was missed, and the next fall does" {
+  play(() => {
+    (board, invitation) = (warned_season(), checkpoint())
+    board.pat.send(Server.people.invite("di", "di@example.com", :manager))
+    board.change_japan(japan => japan.manager_ids.push(id_of(board.pat, "di")))
+    _ = board.propose()
+    wait(1h)
+    expect mails_to(invitation, "di").size == 1
+
+    since = checkpoint()
+    anonymous().send(Server.reset.set_password(mailed_code("di", invitation), "a-password"))
+    wait(1h)
+    expect mails_to(since, "di").is_empty()
+    board.estimate([790, 0, 0, 0, 500, 0])
+    wait(1h)
+    expect mailed(since, "di") == [japans_warning] and mails_to(since, "bo").is_empty()
+    expect mails_to(since, "di")[0].contains("short in week 3 (15 Mar), by 210 trays.")
+  })
+}
+
+test "being enabled again brings none of the mail that was missed" {
+  play(() => {
+    (board, since) = (without_ann(), checkpoint())
+    board.pat.send(Server.people.set_disabled(id_of(board.pat, "ann"), false))
+    wait(1h)
+    expect mails_to(since, "ann").is_empty()
+  })
+}
+
+test "mail that's held up through a restart goes to whoever has the market by then" {
+  play(() => {
+    (board, (_, cy_id)) = (warned_season(), invited("cy"))
+    set_peer("smtp", :down)
+    board.estimate([790, 0, 0, 0, 500, 0])
+    _ = board.propose()
+    board.change_japan(japan => { japan.manager_ids = [cy_id] })
+    kill()
+    start([])
+    wait(1m)
+    since = checkpoint()
+    set_peer("smtp", :ok)
+    wait(1h)
+    expect mails_to(since, "ann").is_empty()
+    expect mailed(since, "cy") == [
+      japans_warning,
+      [
+        "- Japan, 300 trays, loading in week 1 (1 Mar): 63 off, leaving 237",
+        "- Japan, 300 trays, loading in week 3 (15 Mar): 63 off, leaving 237",
+      ],
+    ]
+    expect mailed(since, "bo")
+      == [["- Spain, 400 trays, loading in week 2 (8 Mar): 84 off, leaving 316"]]
   })
 }
 

@@ -3,10 +3,10 @@
 import calls { Edit, Seen }
 import tasks
 import time { Date }
-import server/scenarios { TestClient, kill, move_clock, start }
+import server/scenarios { kill, move_clock, start }
 import ../share/booking { Booking, ShipmentDetails }
 import ../share/calendar { days_after }
-import ../share/plan { Packed, Plan, Status, by_week }
+import ../share/plan { Packed, Status, by_week }
 import ../share/sharing
 import ./estimates
 import ./helpers/board { Board, Market, march, set_up }

@@ -1,6 +1,6 @@
 // These read back what the stock screen shows, and compare it with sums that were done by hand.
-import test_tabs { BrowserTab, css }
-import server/scenarios { becomes_true, wait }
+import test_tabs { css }
+import server/scenarios { wait }
 import ./helpers/accounts { invited, signed_in }
 import ./helpers/board { adding_market, march }
 import ./helpers/screens { table_column }

@@ -1,6 +1,4 @@
-import server/scenarios {
-  Checkpoint, PeerResponse, checkpoint, kill, last_as_reply, set_peer, start, wait,
-}
+import server/scenarios { PeerResponse, checkpoint, kill, set_peer, start, wait }
 import ./helpers/accounts { id_of }
 import ./helpers/board { april, march, set_up }
 import ./helpers/mailbox { japans_request, mailed, mails_to, spains_request }

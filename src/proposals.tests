@@ -9,7 +9,7 @@ import ./helpers/set_ups { short_season }
 import ./main { play }
 import ./markets
 import ./seasons { SeasonDetails }
-import ./standings { ShownProposal, Standing }
+import ./standings { Standing }
 
 with scenarios
 

@@ -1,8 +1,10 @@
 // What a market's new sailing time does to its shipments, and to the arrivals that they show.
 import sim
 import tasks
-import test_tabs { BrowserTab, css }
-import server/scenarios { TestClient, anonymous, becomes_true, kill, start, wait }
+import test_tabs { css }
+import server/scenarios { becomes_true, kill, start, wait }
+import ../share/booking { Booking }
+import ./helpers/accounts { id_of }
 import ./helpers/board { Board, changing, march, set_up, to_japan }
 import ./helpers/screens { fill_in, open_form, open_preview, open_shipments, table_column, verdict }
 import ./helpers/set_ups { busy_board }
@@ -52,6 +54,32 @@ test "a new sailing time is pointed out, and used only when the manager asks" wi
     tab.click("Count back again")
     tab.click("Save")
     expect table_column(tab, 5)[1] == "29 Mar" and board.plan().loading[1] == 750
+  })
+}
+
+type Touch = nothing | new_date | old_date_again | counted_back | counted_back_and_retyped
+
+test "a form saves the time that it shows, which is today's just if it has new dates"
+    with test_tabs {
+  (touch, changes_while_open) = (each(Touch.all), each(false, true))
+  play(() => {
+    board = busy_board()
+    board.retime(:japan, 17)
+    tab = open_shipments(board, board.ann)
+    tab.click("Change Japan's arrival on 29 Mar")
+    if touch is :counted_back | :counted_back_and_retyped { tab.click("Count back again") }
+    if touch is not :nothing | :counted_back { tab.type("Arrival", "2027-03-30") }
+    if touch is :old_date_again | :counted_back_and_retyped { tab.type("Arrival", "2027-03-29") }
+    if changes_while_open { board.retime(:japan, 18) }
+    wait(15s)
+
+    days_today = if changes_while_open { 18 } else { 17 }
+    days = if touch is :nothing | :old_date_again { 14 } else { days_today }
+    expect verdict(tab)[0].ends_with("for {days} days.")
+    tab.type("Trays", "750")
+    tab.click("Save")
+    arrives = march(if touch is :new_date { 30 } else { 29 })
+    expect board.plan().shipments[1].booking == Booking { arrives, sailing_days: days, trays: 750 }
   })
 }
 
@@ -152,6 +180,22 @@ test "a shipment at sea keeps the arrival that it had as it sailed" with test_ta
     kill()
     start([])
     expect listed(board) == ["17 Mar Now 31 Mar", "Sailed", "2027-03-31"]
+  })
+}
+
+test "no later change to its market makes it forget the time that a shipment sailed with"
+    with test_tabs {
+  play(() => {
+    board = one_sailing()
+    board.retime(:japan, 28)
+    wait(24h * 7)
+    board.retime(:japan, 20)
+    board.retime(:japan, 14)
+    board.change_japan(japan => { japan.name = "Nippon" })
+    board.change_japan(japan => japan.manager_ids.push(id_of(board.pat, "bo")))
+    tab = open_shipments(board, board.ann)
+    expect [1, 5, 6].map(it => table_column(tab, it)[0])
+      == ["Nippon", "17 Mar Now 31 Mar", "Sailed"]
   })
 }
 

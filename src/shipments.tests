@@ -1,7 +1,7 @@
 // These call the server directly, as anyone could.
 import sim
 import tasks
-import server/scenarios { anonymous, kill, start, wait }
+import server/scenarios { anonymous, kill, start }
 import ./helpers/board {
   april, cancelling, changing, latest_change, march, set_up, to_japan, to_spain,
 }

@@ -1,7 +1,7 @@
 // Managers plan, list, change and cancel their shipments, through the page.
 import calls { Seen }
-import test_tabs { BrowserTab, css }
-import server/scenarios { TestClient, becomes_true, wait }
+import test_tabs { css }
+import server/scenarios { becomes_true, wait }
 import ./helpers/accounts { id_of }
 import ./helpers/board { Market, april, changing, latest_change, march, set_up, to_japan }
 import ./helpers/screens { fill_in, open_form, open_shipments, open_stock, table_column, verdict }

@@ -1,6 +1,6 @@
 // What the shortfall alert names, and what it tells the managers to do.
-import test_tabs { BrowserTab, css }
-import server/scenarios { TestClient, becomes_true, move_clock, wait }
+import test_tabs { css }
+import server/scenarios { becomes_true, move_clock, wait }
 import ../share/plan { Packing }
 import ./helpers/accounts { signed_in }
 import ./helpers/board { Board, march, set_up }

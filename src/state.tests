@@ -1,7 +1,7 @@
 // These tests break each rule in `State.rules` on purpose. The mutations never do, so nothing else
 // would notice if a rule were weakened or removed. The same works for a rule that you add.
 import calls { Edit }
-import time { Date }
+import time
 import server/backend { fake_user }
 import ../share/booking { ShipmentDetails, Trays }
 import ../share/calendar { days_after }

@@ -1,7 +1,6 @@
 import calls { Edit }
 import server/scenarios {
-  Behavior, Checkpoint, PeerResponse, checkpoint, kill, last_as_reply, set_peer, set_peer_behavior,
-  start, wait,
+  Behavior, Checkpoint, PeerResponse, checkpoint, kill, set_peer, set_peer_behavior, start, wait,
 }
 import ./helpers/accounts { id_of }
 import ./helpers/board { march }
