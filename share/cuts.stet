@@ -38,8 +38,12 @@ pub fn taken_off(cuts: [Cut], week: Int) -> Int {
   cuts.sum(it => if it.week == week { Int(it.off) } else { 0 })
 }
 
+pub fn taken_off_ended_weeks(supply: Supply, cuts: [Cut]) -> Int {
+  cuts.sum(it => if supply.has_ended(it.week) { Int(it.off) } else { 0 })
+}
+
 // Returns the trays that the cuts leave in stock at the end of a week.
-pub fn freed_by(cuts: [Cut], week: Int) -> Int {
+fn freed_by(cuts: [Cut], week: Int) -> Int {
   claim result == off_by(cuts, week)
 
   cuts.sum(it => if it.week <= week { Int(it.off) } else { 0 })
@@ -68,7 +72,7 @@ pub fn excess(supply: Supply, cuts: [Cut]) -> Excess? {
   claim (result is none)
     == (settling.spares_the_sea(supply, cuts) and settling.is_needed(supply.stock, cuts))
 
-  for week in 0..min(supply.this_week, supply.stock.size) {
+  for week in 0..supply.weeks_ended() {
     if taken_off(cuts, week) > stock.missing(supply.stock, week) { return Excess.at_sea(week) }
   }
 

@@ -40,7 +40,7 @@ pub fn share_out(plan: Plan, spared: [Text]) -> Sharing {
       any it in shipments { is_of(cut, it) }
     }
 
-    last = if start < supply.this_week {
+    last = if supply.has_ended(start) {
       start
     } else {
       hardest_hit(supply, shipments, start, freed)
@@ -110,10 +110,13 @@ fn loaded(shipments: [PlannedShipment], first: Int, last: Int) -> Int {
 // A week that has ended can only be covered by its own shipments. Once those weeks are put right,
 // any other can be covered by all that's loaded since.
 fn first_uncovered(supply: Supply, shipments: [PlannedShipment]) -> Int? {
-  for week, on_hand in supply.stock {
-    start = min(week, max(0, supply.this_week))
-    shortage = -on_hand - stock.worst_shortage(supply.stock[..start])
-    if shortage > loaded(shipments, start, week) { return week }
+  first_open = supply.weeks_ended()
+  for week in 0..first_open {
+    if stock.missing(supply.stock, week) > loaded(shipments, week, week) { return week }
+  }
+
+  for week in first_open..supply.stock.size {
+    if supply.left_to_cut(week) > loaded(shipments, first_open, week) { return week }
   }
 
   none

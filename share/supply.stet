@@ -9,18 +9,24 @@ import ./words
 pub data Supply { calendar: Calendar, this_week: Int, stock: List<Int> }
   where stock.size == calendar.weeks
 
+// Whether a week's Sunday is over in New Zealand. Until then it's open.
+pub fn Supply.has_ended(self, week: Int) -> Bool { week < @this_week }
+
+// Returns how many of the season's weeks have ended.
+pub fn Supply.weeks_ended(self) -> Int { @this_week.clamp(0, @calendar.weeks) }
+
 // Returns none once the season has ended.
 pub fn Supply.first_open_week(self) -> Int? {
-  if @this_week < @calendar.weeks { max(0, @this_week) } else { none }
+  if @weeks_ended() < @calendar.weeks { @weeks_ended() } else { none }
 }
 
 // In a short week the fruit wasn't all there, so its shipments stay open to be put right.
-pub fn Supply.has_sailed(self, week: Int) -> Bool { week < @this_week and @stock[week] >= 0 }
+pub fn Supply.has_sailed(self, week: Int) -> Bool { @has_ended(week) and @stock[week] >= 0 }
 
 // Returns the most trays that can come off a shipment. Once its week has ended, the others are at
 // sea.
 pub fn Supply.can_give_up(self, holds: Load) -> Int {
-  if holds.week >= @this_week { return holds.trays }
+  if not @has_ended(holds.week) { return holds.trays }
   min(holds.trays, stock.missing(@stock, holds.week))
 }
 
@@ -33,9 +39,8 @@ pub fn Supply.left_to_cut(self, week: Int) -> Int {
   spec given_up = range_list(0, max(0, @this_week)).sum(ended => stock.missing(@stock, ended))
   claim result == max(0, -@stock[week] - given_up)
 
-  weeks_ended = max(0, @this_week)
-  proof stock.missing_trays_add_up(@stock, weeks_ended)
-  max(0, -@stock[week] - stock.worst_shortage(@stock[..weeks_ended]))
+  proof stock.missing_trays_add_up(@stock, @weeks_ended())
+  max(0, -@stock[week] - stock.worst_shortage(@stock[..@weeks_ended()]))
 }
 
 pub type Misfit = outside_season | week_ended | at_sea | too_many
@@ -53,7 +58,7 @@ pub fn Supply.misfit(self, wanted: Booking, holds: Load) -> Misfit? {
   week = wanted.loading_week(@calendar)
   stays_put = holds.trays > 0 and week == holds.week
   if week < 0 or week >= @calendar.weeks { return :outside_season }
-  if week < @this_week and not stays_put { return :week_ended }
+  if @has_ended(week) and not stays_put { return :week_ended }
   if holds.given_up_for(week, wanted.trays) > @can_give_up(holds) { return :at_sea }
   if wanted.trays > stock.room(@stock, week, holds) { return :too_many }
   none
@@ -61,7 +66,7 @@ pub fn Supply.misfit(self, wanted: Booking, holds: Load) -> Misfit? {
 
 // Whether a shipment can be moved to this week with this many trays.
 pub fn Supply.can_move(self, week: Int, trays: Int, holds: Load) -> Bool {
-  week >= @this_week and @can_leave(holds) and trays <= stock.room(@stock, week, holds)
+  not @has_ended(week) and @can_leave(holds) and trays <= stock.room(@stock, week, holds)
 }
 
 // Returns the earliest open week that has room for this many trays, if the shipment can move.

@@ -60,7 +60,7 @@ fn planned(user_id: Str, db: State, supply: Supply, id: Str, saved: Shipment) ->
     market_id: saved.market_id,
     market: market.name,
     days_now: market.sailing_days,
-    days_at_sea: if saved.week < supply.this_week {
+    days_at_sea: if supply.has_ended(saved.week) {
       market.days_before(supply.calendar.monday(saved.week + 1))
     } else {
       market.sailing_days

@@ -62,7 +62,7 @@ pub view BookingFields(
         <Icon name={icons.ship}/>
         "Loads in week {week + 1}, sailing on {words.day(days_after(day, -sailing_days))} for {words.days(sailing_days)}."
       </p>
-      if @wanted is none and week >= plan.supply.this_week and plan.supply.can_leave(@holds) {
+      if @wanted is none and not plan.supply.has_ended(week) and plan.supply.can_leave(@holds) {
         <p>
           <Icon name={icons.package}/>
           "It can have up to {words.trays(stock.room(plan.supply.stock, week, @holds))}."
@@ -116,7 +116,7 @@ fn preview(supply: Supply, wanted: Booking, holds: Load) -> Supply {
 // Once a shipment's week has ended, it's only offered the other weeks that it could be saved in.
 fn closed_weeks(supply: Supply, saved: PlannedShipment?, trays: Int) -> List<Int> {
   shipment = saved else return []
-  if shipment.week >= supply.this_week { return [] }
+  if not supply.has_ended(shipment.week) { return [] }
   List
     .filled_by(supply.stock.size, week => week)
     .filter(week => week != shipment.week and not supply.can_move(week, trays, shipment.load()))

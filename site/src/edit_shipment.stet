@@ -37,7 +37,7 @@ view EditDialog(plan: Plan, shipment: PlannedShipment, on.close) {
   live keeps_dates =
     not @is_recounted and @draft.booking.arrives.value() == shipment.booking.arrives
   live sailing_days = if @keeps_dates { shipment.booking.sailing_days } else { shipment.days_now }
-  live has_ended = shipment.week < plan.supply.this_week
+  live has_ended = plan.supply.has_ended(shipment.week)
   live typed = Booking {
     arrives: @draft.booking.arrives.value() else shipment.booking.arrives,
     sailing_days: @sailing_days,
@@ -121,7 +121,7 @@ fn explain_arrival(plan: Plan, shipment: PlannedShipment, booking: Booking) -> T
   days = shipment.days_from(booking.loading_week(plan.supply.calendar))
   if days == booking.sailing_days { return none }
   due = words.day(days_after(booking.sails(), days))
-  if shipment.week < plan.supply.this_week {
+  if plan.supply.has_ended(shipment.week) {
     "The sailing took {words.days(days)} when its week ended, which makes its arrival {due}."
   } else {
     "The sailing now takes {words.days(days)}, so this would arrive on {due}."

@@ -92,8 +92,8 @@ view PackingForm(saved: Plan, proposal: ShownProposal?, managers: Managers) {
 // The figure that's being corrected may have had trays cut that were on a ship all along.
 view RaisedPastWeeks(saved: Plan, packing: Packing) {
   raised = List
-    .filled_by(saved.weeks(), week => week)
-    .filter(week => week < saved.supply.this_week and packing[week] > saved.packing[week])
+    .filled_by(saved.supply.weeks_ended(), week => week)
+    .filter(week => packing[week] > saved.packing[week])
 
   if raised.is_empty() { return }
 

@@ -61,7 +61,7 @@ view AskCard(plan: Plan, proposal_id: Text, ask: Ask, managers: Managers) {
   live decision = calls.deciding_on(proposal_id)
   live amount = words.trays(cuts.total(ask.cuts))
   live may_answer = ask.is_mine and ask.standing is :waiting | :out_of_date(_)
-  live off_ended_weeks = cuts.freed_by(ask.cuts, plan.supply.this_week - 1)
+  live off_ended_weeks = cuts.taken_off_ended_weeks(plan.supply, ask.cuts)
   var is_declining = false
 
   fn accept() {

@@ -29,7 +29,7 @@ pub view ShortfallAlert(
         <hgroup>
           <h3>"Week {week + 1}, {words.day(plan.supply.calendar.monday(week))}"</h3>
           <p class="deficit">"{(-plan.supply.stock[week]).with_commas()} short"</p>
-          if week < plan.supply.this_week {
+          if plan.supply.has_ended(week) {
             <p class="missing">
               "Missing {words.trays_or_none(stock.missing(plan.supply.stock, week))}"
             </p>
@@ -57,7 +57,7 @@ pub view ShortfallAlert(
 }
 
 fn remedy(plan: Plan, affected: [PlannedShipment]) -> Text {
-  have_ended = affected.all(it => it.week < plan.supply.this_week)
+  have_ended = affected.all(it => plan.supply.has_ended(it.week))
   if have_ended { return "cut these shipments by what's missing" }
 
   // A delay only helps if enough fruit is packed in the end.
@@ -67,8 +67,8 @@ fn remedy(plan: Plan, affected: [PlannedShipment]) -> Text {
 
 // The alert only lists the short weeks that have shipments.
 fn has_unlisted_past_week(plan: Plan) -> Bool {
-  for week, on_hand in plan.supply.stock {
-    if week < plan.supply.this_week and on_hand < 0 and plan.loading[week] == 0 { return true }
+  for week in 0..plan.supply.weeks_ended() {
+    if plan.supply.stock[week] < 0 and plan.loading[week] == 0 { return true }
   }
 
   false

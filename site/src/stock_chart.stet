@@ -40,7 +40,7 @@ pub view StockChart(supply: Supply, selected: Int? = none, closed: List<Int> = [
           id="week-{@id}-{week}"
           tabindex={if week == (selected else 0) { 0 } else { -1 }}
           class="plain week-bar"
-          class.ended={week < supply.this_week}
+          class.ended={supply.has_ended(week)}
           class.is-short={supply.stock[week] < 0}
           aria-label={summary}
           aria-current={if selected == week { "true" }}
@@ -74,7 +74,7 @@ fn summarize(supply: Supply, week: Int) -> Text {
   (on_hand, free) = (supply.stock[week], stock.free(supply.stock, week))
   title = "Week {week + 1}, {words.day(supply.calendar.monday(week))}"
   if on_hand < 0 { return "{title}: {(-on_hand).with_commas()} short" }
-  ending = if week < supply.this_week { ", ended" } else { "" }
+  ending = if supply.has_ended(week) { ", ended" } else { "" }
   "{title}: {on_hand.with_commas()} in stock, {free.with_commas()} free{ending}"
 }
 
@@ -83,7 +83,7 @@ view Bar(axis: Scale, supply: Supply, week: Int) {
 
   if free > 0 {
     <Segment
-      class={if week < supply.this_week { "fill-ended" } else { "fill-free" }}
+      class={if supply.has_ended(week) { "fill-ended" } else { "fill-free" }}
       axis={axis}
       from={0}
       to={free}

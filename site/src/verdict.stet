@@ -39,7 +39,7 @@ pub view Verdict(
       <Icon name={icons.triangle_alert}/>"Its week is still {words.trays(-left[week])} short."
     </p>
     // A week that has ended may be missing less than it's short, and has an offer of its own.
-    if week >= supply.this_week {
+    if not supply.has_ended(week) {
       <CutOffer supply={preview} week={week} trays={wanted.trays} on.resize={on.resize(value)}/>
     }
   } else {

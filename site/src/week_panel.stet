@@ -15,10 +15,10 @@ pub view WeekPanel(plan: Plan, week: Int) {
       <h3>"{words.trays(plan.free(week))} free"</h3>
     </hgroup>
     <p class="reason">
-      if week < plan.supply.this_week { "This week has ended. " }
+      if plan.supply.has_ended(week) { "This week has ended. " }
       {explain(plan, week)}
     </p>
-    if week >= plan.supply.this_week {
+    if not plan.supply.has_ended(week) {
       <NewShipmentButton plan={plan} week={week}>"Load in week {week + 1}"</NewShipmentButton>
     }
   </div>

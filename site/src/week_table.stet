@@ -35,7 +35,7 @@ pub view WeekTable(plan: Plan) {
 
   <data_table.Table table={@table} label="Weeks" cards={false} class="weeks">
     view cell(row, field) {
-      has_ended = row.number <= plan.supply.this_week
+      has_ended = plan.supply.has_ended(row.number - 1)
       match field {
         "monday" => {
           "{words.day(row.monday)} "
