@@ -86,11 +86,14 @@ pub fn Plan.free(self, week: Int) -> Int {
 
 pub fn Plan.shortfall(self) -> Shortfall? {
   claim result?.week == stock.first_short_week(@supply.stock)
-  claim if result is some(found) {
-    found.affected == @shipments.filter(it => @supply.stock[it.week] < 0)
-  }
 
-  shortfall.find(@supply.stock, @shipments)
+  shortfall.find(@supply.stock)
+}
+
+pub fn Plan.affected(self) -> List<PlannedShipment> {
+  claim result == @shipments.filter(it => @supply.stock[it.week] < 0)
+
+  @shipments.filter(it => shortfall.affects(@supply.stock, it.week))
 }
 
 pub fn Plan.status(self, shipment: PlannedShipment) -> Status {
@@ -99,7 +102,7 @@ pub fn Plan.status(self, shipment: PlannedShipment) -> Status {
   claim (result is :sailed) == (not is_short and shipment.week < @supply.this_week)
   claim (result is :covered) == (not is_short and shipment.week > @supply.this_week)
 
-  if @supply.stock[shipment.week] < 0 { return :short }
+  if shortfall.affects(@supply.stock, shipment.week) { return :short }
   if @supply.has_sailed(shipment.week) { return :sailed }
   if shipment.week == @supply.this_week { :loading } else { :covered }
 }

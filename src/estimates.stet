@@ -50,10 +50,11 @@ export mutation revise(
   packing: Packing = weeks.map(it => it.trays)
   db.seasons.put(id, Season { ..season, packing })
   var text = describe(season.packing, packing, reason)
-  if plans.shown_to(tx.user_id, db, tx.now, id).shortfall() is some(short) {
+  revised = plans.shown_to(tx.user_id, db, tx.now, id)
+  if revised.shortfall() is some(short) {
     text.add(" {short.headline(season.calendar())}")
     is_worse = not stock.is_no_shorter(stock_before, db.stock(id))
-    if is_worse { warnings.queue(db, edit tx, id, short) }
+    if is_worse { warnings.queue(db, edit tx, revised) }
   }
 
   if db.proposals.has(id) and not stock.is_just_as_short(stock_before, db.stock(id)) {

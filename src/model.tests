@@ -365,7 +365,7 @@ fn compare(board: Board, model: Model) {
   expect short?.missing == unfilled.first_where(it => it > 0)
   expect (short?.at_worst else 0) == unfilled.max()
   affected = model.sailings.filter(it => unfilled[it.order.week] > 0).map(it => it.id)
-  expect (short?.affected else []).map(it => it.id).sorted() == affected.sorted()
+  expect plan.affected().map(it => it.id).sorted() == affected.sorted()
 
   expect plan.shipments.map(it => it.id).sorted() == model.sailings.map(it => it.id).sorted()
   for shown in plan.shipments {

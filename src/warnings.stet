@@ -5,7 +5,7 @@ import json { Json }
 import server/backend { Tx }
 import server/jobs
 import ../share/plan { Packed, Plan }
-import ../share/shortfall { Shortfall }
+import ../share/shortfall
 import ../share/stock
 import ../share/words
 import ./access
@@ -29,10 +29,10 @@ Warnings is jobs.Queue {
 fn Warning.owner(self) -> Text { "{@manager_id} {@season_id}" }
 
 // A warning that's already waiting will have the new figures, so it isn't queued again.
-pub fn queue(db: State, edit tx: Tx, season_id: Str, short: Shortfall) {
-  manager_ids = short.affected.flat_map(it => access.shipping_market(db, it.market_id).manager_ids)
+pub fn queue(db: State, edit tx: Tx, plan: Plan) {
+  manager_ids = plan.affected().flat_map(it => access.shipping_market(db, it.market_id).manager_ids)
   for id in Set.of(manager_ids) {
-    warning = Warning { manager_id: id, season_id }
+    warning = Warning { manager_id: id, season_id: plan.id }
     if Warnings {}.count_for(tx, warning.owner()) == 0 {
       Warnings {}.add(edit tx, warning.owner(), warning)
     }
@@ -42,9 +42,9 @@ pub fn queue(db: State, edit tx: Tx, season_id: Str, short: Shortfall) {
 // Warns a market's new managers of each season in which it has an affected shipment. This replaces
 // a warning that's queued, since that may be on its way without this market.
 pub fn queue_for_market(db: State, edit tx: Tx, market_id: Str, manager_ids: [Text]) {
-  slots = Set.of(db.shipments.all_with_key(it => it.market, market_id).map(it => it.value().slot()))
-  for season_id in db.seasons.all().keys() {
-    if not is_affected(db.stock(season_id), season_id, slots) { continue }
+  for season_id, weeks in loading_weeks(db, market_id) {
+    projected = db.stock(season_id)
+    if not weeks.any(week => shortfall.affects(projected, week)) { continue }
     for manager_id in manager_ids {
       warning = Warning { manager_id, season_id }
       Warnings {}.remove_for(edit tx, warning.owner())
@@ -53,12 +53,15 @@ pub fn queue_for_market(db: State, edit tx: Tx, market_id: Str, manager_ids: [Te
   }
 }
 
-fn is_affected(projected: [Int], season_id: Str, slots: Set<(Text, Int)>) -> Bool {
-  for week, on_hand in projected {
-    if on_hand < 0 and slots.has((season_id, week)) { return true }
+// Returns the weeks in which a market loads, by season id. That's far less to read than each plan.
+fn loading_weeks(db: State, market_id: Str) -> Map<Text, Set<Int>> {
+  var weeks = Map<Text, Set<Int>>()
+  for row in db.shipments.all_with_key(it => it.market, market_id) {
+    (season_id, week) = row.value().slot()
+    weeks.get_or_insert(season_id, Set()).add(week)
   }
 
-  false
+  weeks
 }
 
 // Runs until the server stops. account_mail.stet logs what's wrong with the settings.
@@ -107,7 +110,7 @@ fn send(mailer: Mailer, site_url: Href, db: State, job: Warning) {
 // Returns none if none of the reader's shipments is affected.
 fn compose(plan: Plan) -> Text? {
   (short, calendar) = (try plan.shortfall(), plan.supply.calendar)
-  lines = short.affected.filter(it => it.is_mine).map(it => {
+  lines = plan.affected().filter(it => it.is_mine).map(it => {
     "- {it.market}, {words.trays(it.booking.trays)}, loading in {words.week(calendar, it.week)}"
   })
 

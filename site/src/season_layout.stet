@@ -35,8 +35,8 @@ pub view SeasonLayout(id: Text, children: view()) at "/seasons/{id}" in Shell {
     </a>
     <a href="/seasons/{id}/shipments" aria-current={if @screen == "shipments" { "page" }}>
       "Shipments"
-      if @plan.shortfall() is some(short) {
-        <span class="badge danger">"{short.affected.size} short"</span>
+      if @plan.shortfall() is not none {
+        <span class="badge danger">"{@plan.affected().size} short"</span>
       }
     </a>
     if @is_planner {

@@ -57,7 +57,7 @@ view SeasonCard(season: ListedSeason) {
         <div><dt>"Promised"</dt><dd>{season.promised.with_commas()}</dd></div>
         <div><dt>"Crop estimate"</dt><dd>{season.crop.with_commas()}</dd></div>
       </dl>
-      if shortfall.find(supply.stock, []) is some(short) {
+      if shortfall.find(supply.stock) is some(short) {
         <p class="danger">{short.headline(supply.calendar)}</p>
       }
     </div>

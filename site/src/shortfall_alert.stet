@@ -12,6 +12,7 @@ pub view ShortfallAlert(
   offer: view(),
 ) {
   short = plan.shortfall() else return
+  affected = plan.affected()
 
   <div class="shortfall" role="status">
     <h2><Icon name={icons.triangle_alert}/>{short.headline(plan.supply.calendar)}</h2>
@@ -19,12 +20,12 @@ pub view ShortfallAlert(
       if short.at_worst > short.missing {
         "At its worst the season is {words.trays(short.at_worst)} short. "
       }
-      "Nothing has been trimmed. Managers will need to {remedy(plan, short.affected)}."
+      "Nothing has been trimmed. Managers will need to {remedy(plan, affected)}."
     </p>
     offer()
     for week in 0..plan.weeks() {
-      affected = short.affected.filter(shipment => shipment.week == week)
-      if affected.is_empty() { continue }
+      loading = affected.filter(shipment => shipment.week == week)
+      if loading.is_empty() { continue }
       <div class="short-week">
         <hgroup>
           <h3>"Week {week + 1}, {words.day(plan.supply.calendar.monday(week))}"</h3>
@@ -36,7 +37,7 @@ pub view ShortfallAlert(
           }
         </hgroup>
         <ul>
-          for shipment in affected {
+          for shipment in loading {
             <li>
               <div>
                 <strong>"{shipment.market}, {words.trays(shipment.booking.trays)}"</strong>
