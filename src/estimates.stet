@@ -8,8 +8,8 @@ import ../share/words
 import ./access
 import ./history
 import ./plans
+import ./shortfall_mail
 import ./state { Reason, Season, State }
-import ./warnings
 
 // The crop is what it is, so this is saved even if it leaves the season short.
 export mutation revise(
@@ -54,7 +54,7 @@ export mutation revise(
   if revised.shortfall() is some(short) {
     text.add(" {short.headline(season.calendar())}")
     is_worse = not stock.is_no_shorter(stock_before, db.stock(id))
-    if is_worse { warnings.queue(db, edit tx, revised) }
+    if is_worse { shortfall_mail.queue(db, edit tx, revised) }
   }
 
   if db.proposals.has(id) and not stock.is_just_as_short(stock_before, db.stock(id)) {

@@ -1,4 +1,5 @@
-// Managers who can't be reached, and what someone hears when they're given a market.
+// What goes for both mails: who can't be mailed, and what someone hears when they're given a
+// market.
 import calls { Seen }
 import test_tabs { BrowserTab, css }
 import server/scenarios {

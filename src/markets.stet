@@ -9,11 +9,12 @@ import ../share/words
 import ./access
 import ./account
 import ./history
+import ./manager_mail
 import ./proposal_mail
 import ./roles { Role }
+import ./shortfall_mail
 import ./state { EarlierTime, Market, Name, State, database }
 import ./today
-import ./warnings
 
 pub data MarketDetails { name: Name, sailing_days: SailingDays, manager_ids: List<Text> }
 pub data ListedMarket { key id: Text, details: MarketDetails, is_mine: Bool }
@@ -57,8 +58,11 @@ pub fn managers_shown_to(user: User, db: State, accounts: Members) -> Managers {
 }
 
 fn mark(member: Member?) -> Text {
-  if member?.disabled == true { return " (disabled)" }
-  if member?.invited == true { " (invited)" } else { "" }
+  match manager_mail.obstacle(member else return "") {
+    some(:disabled) => " (disabled)"
+    some(:invited) => " (invited)"
+    none => ""
+  }
 }
 
 // Returns the new market's id.
@@ -94,7 +98,7 @@ export mutation update(
 
   newcomers = market.manager_ids.filter(it => not saved.manager_ids.has(it))
   if not newcomers.is_empty() {
-    warnings.queue_for_market(db, edit tx, id, newcomers)
+    shortfall_mail.queue_for_market(db, edit tx, id, newcomers)
     proposal_mail.queue_for_market(db, edit tx, id, newcomers)
   }
 

@@ -1,13 +1,11 @@
-// Mails each manager the cuts that a proposal asks of their markets.
+// Mails each manager a request for the cuts that a proposal asks of their markets.
 import json { Json }
 import server/backend { Tx }
 import server/jobs
 import ../share/calendar { Calendar }
 import ../share/cuts { Cut }
 import ../share/words
-import ./access
-import ./mail_settings { Mailer }
-import ./manager_mail { Letter }
+import ./manager_mail { Letter, Outbox }
 import ./standings
 import ./state { Proposal, State, database }
 
@@ -22,11 +20,13 @@ Requests is jobs.Queue {
   Value = Request
 }
 
-// A manager of several markets gets one mail for them all.
+// The queue counts jobs by their owner, so each manager has one for each proposal.
+fn Request.owner(self) -> Text { "{@manager_id} {@proposal_id}" }
+
 pub fn queue(db: State, edit tx: Tx, season_id: Str, proposal: Proposal) {
-  market_ids = cuts.market_ids(proposal.cuts)
-  for id in Set.of(market_ids.flat_map(it => access.shipping_market(db, it).manager_ids)) {
-    queue_one(edit tx, Request { manager_id: id, season_id, proposal_id: proposal.id })
+  for manager_id in manager_mail.managers_of(db, cuts.market_ids(proposal.cuts)) {
+    request = Request { manager_id, season_id, proposal_id: proposal.id }
+    Requests {}.add(edit tx, request.owner(), request)
   }
 }
 
@@ -36,33 +36,26 @@ pub fn queue_for_market(db: State, edit tx: Tx, market_id: Str, manager_ids: [Te
     shown = standings.shown_to(tx.user_id, db, tx.now, season_id) else continue
     if not shown.asks.any(it => it.market_id == market_id and it.standing is :waiting) { continue }
     for manager_id in manager_ids {
-      queue_one(edit tx, Request { manager_id, season_id, proposal_id: shown.id })
+      request = Request { manager_id, season_id, proposal_id: shown.id }
+      manager_mail.requeue(Requests {}, edit tx, request.owner(), request)
     }
   }
 }
 
-// This replaces the same request if it's queued, since that may be on its way with fewer markets.
-fn queue_one(edit tx: Tx, request: Request) {
-  owner = "{request.manager_id} {request.proposal_id}"
-  Requests {}.remove_for(edit tx, owner)
-  Requests {}.add(edit tx, owner, request)
-}
-
-// Runs until the server stops. account_mail.stet logs what's wrong with the settings.
+// Runs until the server stops.
 pub fn send_queued() {
-  (mailer, site_url) = (mail_settings.mailer(), mail_settings.site_url()) catch _ { return }
+  outbox = manager_mail.open_outbox() else return
   Requests {}.run_calls(
     database,
     :one_peer,
-    job => try_request(mailer, site_url, job.value),
+    job => try_sending(outbox, job.value),
     options: manager_mail.keep_trying,
   )
 }
 
 // This reads the proposal afresh at each try, so nobody is asked for cuts that they can't accept.
-fn try_request(mailer: Mailer, site_url: Href, job: Request) {
-  letter = compose(database.state(), Clock.now(), job) else return
-  manager_mail.send(mailer, site_url, letter)
+fn try_sending(outbox: Outbox, job: Request) {
+  if compose(database.state(), Clock.now(), job) is some(letter) { outbox.send(letter) }
 }
 
 // Returns none if the proposal has ended, or if none of the reader's markets is waiting.

@@ -4,7 +4,6 @@ import server/http
 import ./account
 import ./account_mail
 import ./answers
-import ./seasons
 import ./estimates
 import ./history
 import ./markets
@@ -13,10 +12,11 @@ import ./plans
 import ./proposal_mail
 import ./proposals
 import ./reset
+import ./seasons
 import ./shipments
+import ./shortfall_mail
 import ./standings
 import ./state { database }
-import ./warnings
 
 // To keep one user from filling the server, add `calls_per_tenant` (`stet doc OVERLOAD`).
 pub fn config() -> http.Config {
@@ -47,7 +47,7 @@ pub fn add(edit router: backend.Router) {
   router.with(http.Options { memory: 1 << 30, cpu: 60s }, group => answers.add_routes(edit group))
   backend.add_sign_out(edit router, database)
   router.background(() => account_mail.send_links(database))
-  router.background(() => warnings.send_queued())
+  router.background(() => shortfall_mail.send_queued())
   router.background(() => proposal_mail.send_queued())
 }
 

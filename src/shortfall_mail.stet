@@ -1,5 +1,5 @@
-// Mails the managers whose shipments a lower estimate affects, since most of them are asleep when
-// it's saved.
+// Mails a warning to the managers whose shipments a lower estimate affects, since most of them are
+// asleep when it's saved.
 import error
 import json { Json }
 import server/backend { Tx }
@@ -8,9 +8,7 @@ import ../share/plan { Packed, Plan }
 import ../share/shortfall
 import ../share/stock
 import ../share/words
-import ./access
-import ./mail_settings { Mailer }
-import ./manager_mail { Letter }
+import ./manager_mail { Letter, Outbox }
 import ./plans
 import ./state { State, database }
 
@@ -30,25 +28,22 @@ fn Warning.owner(self) -> Text { "{@manager_id} {@season_id}" }
 
 // A warning that's already waiting will have the new figures, so it isn't queued again.
 pub fn queue(db: State, edit tx: Tx, plan: Plan) {
-  manager_ids = plan.affected().flat_map(it => access.shipping_market(db, it.market_id).manager_ids)
-  for id in Set.of(manager_ids) {
-    warning = Warning { manager_id: id, season_id: plan.id }
+  for manager_id in manager_mail.managers_of(db, plan.affected().map(it => it.market_id)) {
+    warning = Warning { manager_id, season_id: plan.id }
     if Warnings {}.count_for(tx, warning.owner()) == 0 {
       Warnings {}.add(edit tx, warning.owner(), warning)
     }
   }
 }
 
-// Warns a market's new managers of each season in which it has an affected shipment. This replaces
-// a warning that's queued, since that may be on its way without this market.
+// Warns a market's new managers of each season in which it has an affected shipment.
 pub fn queue_for_market(db: State, edit tx: Tx, market_id: Str, manager_ids: [Text]) {
   for season_id, weeks in loading_weeks(db, market_id) {
     projected = db.stock(season_id)
     if not weeks.any(week => shortfall.affects(projected, week)) { continue }
     for manager_id in manager_ids {
       warning = Warning { manager_id, season_id }
-      Warnings {}.remove_for(edit tx, warning.owner())
-      Warnings {}.add(edit tx, warning.owner(), warning)
+      manager_mail.requeue(Warnings {}, edit tx, warning.owner(), warning)
     }
   }
 }
@@ -64,13 +59,13 @@ fn loading_weeks(db: State, market_id: Str) -> Map<Text, Set<Int>> {
   weeks
 }
 
-// Runs until the server stops. account_mail.stet logs what's wrong with the settings.
+// Runs until the server stops.
 pub fn send_queued() {
-  (mailer, site_url) = (mail_settings.mailer(), mail_settings.site_url()) catch _ { return }
+  outbox = manager_mail.open_outbox() else return
   Warnings {}.run(
     database,
     :one_peer,
-    job => try_warning(mailer, site_url, job.value),
+    job => try_sending(outbox, job.value),
     repeat_if_fallen,
     options: manager_mail.keep_trying,
   )
@@ -78,10 +73,10 @@ pub fn send_queued() {
 
 // This reads the plan afresh at each try, so a warning that's no longer true isn't sent. It returns
 // the estimate that it went by.
-fn try_warning(mailer: Mailer, site_url: Href, job: Warning) -> List<Packed> {
+fn try_sending(outbox: Outbox, job: Warning) -> List<Packed> {
   db = database.state()
   season = db.seasons.get(job.season_id) else return []
-  send(mailer, site_url, db, job)
+  if compose(db, Clock.now(), job) is some(letter) { outbox.send(letter) }
   season.packing
 }
 
@@ -96,29 +91,25 @@ fn repeat_if_fallen(edit db: State, edit tx: Tx, job: Warning, estimate: List<Pa
   }
 }
 
-fn send(mailer: Mailer, site_url: Href, db: State, job: Warning) {
+// Returns none if none of the reader's shipments is affected.
+fn compose(db: State, now: Moment, job: Warning) -> Letter? {
   Warning { manager_id, season_id } = job
-  plan = plans.shown_to(manager_id, db, Clock.now(), season_id) catch _ {
+  plan = plans.shown_to(manager_id, db, now, season_id) catch _ {
     fail error.other("the plan can't be read")
   }
 
-  text = compose(plan) else return
-  subject = "A lower crop estimate affects your shipments"
-  manager_mail.send(mailer, site_url, Letter { manager_id, season_id, subject, text })
-}
-
-// Returns none if none of the reader's shipments is affected.
-fn compose(plan: Plan) -> Text? {
   (short, calendar) = (try plan.shortfall(), plan.supply.calendar)
   lines = plan.affected().filter(it => it.is_mine).map(it => {
     "- {it.market}, {words.trays(it.booking.trays)}, loading in {words.week(calendar, it.week)}"
   })
 
   if lines.is_empty() { return none }
-  """
+  text = """
     The estimate for {plan.name} has fallen. {short.headline(calendar)}
 
     These shipments of yours load in a short week. Nothing has been trimmed.
     {lines.join("\n")}
     """
+
+  Letter { manager_id, season_id, subject: "A lower crop estimate affects your shipments", text }
 }
