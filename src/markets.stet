@@ -68,7 +68,9 @@ fn mark(member: Member?) -> Text {
 // Returns the new market's id.
 export mutation add(_: Staff, edit db: State, edit tx: Tx, details: MarketDetails) -> Text {
   id = tx.new_id()
-  market = checked(db, tx, id, details)
+  check_details(db, tx, id, details)
+  MarketDetails { name, sailing_days, manager_ids } = details
+  market = Market { name, sailing_days, manager_ids }
   history.record(edit db, edit tx, market.name, "added the market {describe(db, market)}.")
   db.markets.insert(id, market)
   id
@@ -83,26 +85,35 @@ export mutation update(
   change: Edit<MarketDetails>,
 ) -> MarketDetails {
   saved = access.market(db, id)
-  var market = checked(db, tx, id, change.over(details_of(saved)))
-  market.earlier_times = saved.earlier_times
-  if market.sailing_days != saved.sailing_days {
-    until = today.in_new_zealand(tx.now)
+  details = change.over(details_of(saved))
+  check_details(db, tx, id, details)
+  market = with_details(saved, details, tx.now)
+  if market == saved { return details }
+
+  db.markets.put(id, market)
+  text = "changed {describe(db, saved)} to {describe(db, market)}."
+  history.record(edit db, edit tx, market.name, text)
+  mail_new_managers(db, edit tx, id, saved, market)
+  details
+}
+
+// A sailing time that's replaced is kept with today's date, for the shipments that left under it.
+fn with_details(saved: Market, details: MarketDetails, now: Moment) -> Market {
+  MarketDetails { name, sailing_days, manager_ids } = details
+  var market = Market { ..saved, name, sailing_days, manager_ids }
+  if sailing_days != saved.sailing_days {
+    until = today.in_new_zealand(now)
     market.earlier_times.push(EarlierTime { days: saved.sailing_days, until })
   }
 
-  if market != saved {
-    text = "changed {describe(db, saved)} to {describe(db, market)}."
-    history.record(edit db, edit tx, market.name, text)
-    db.markets.put(id, market)
-  }
+  market
+}
 
+fn mail_new_managers(db: State, edit tx: Tx, id: Str, saved: Market, market: Market) {
   newcomers = market.manager_ids.filter(it => not saved.manager_ids.has(it))
-  if not newcomers.is_empty() {
-    shortfall_mail.queue_for_market(db, edit tx, id, newcomers)
-    proposal_mail.queue_for_market(db, edit tx, id, newcomers)
-  }
-
-  details_of(market)
+  if newcomers.is_empty() { return }
+  shortfall_mail.queue_for_market(db, edit tx, id, newcomers)
+  proposal_mail.queue_for_market(db, edit tx, id, newcomers)
 }
 
 export mutation delete(_: Staff, edit db: State, edit tx: Tx, id: Text, seen: Seen<MarketDetails>) {
@@ -139,8 +150,8 @@ pub fn drop_manager(edit db: State, edit tx: Tx, user_id: Str) {
   }
 }
 
-fn checked(db: State, tx: Tx, id: Str, details: MarketDetails) -> Market {
-  MarketDetails { name, sailing_days, manager_ids } = details
+fn check_details(db: State, tx: Tx, id: Str, details: MarketDetails) {
+  MarketDetails { name, manager_ids, .. } = details
   if db.markets.find(it => it.name, unicode.name_key(name)) is some((other_id, _))
       and other_id != id {
     fail calls.invalid("There's already a market with that name.", field: "name")
@@ -150,8 +161,6 @@ fn checked(db: State, tx: Tx, id: Str, details: MarketDetails) -> Market {
       or Set.of(manager_ids).size < manager_ids.size {
     fail calls.invalid("Choose each manager once, from the people who have an account.")
   }
-
-  Market { name, sailing_days, manager_ids }
 }
 
 fn describe(db: State, market: Market) -> Text {
