@@ -1,4 +1,5 @@
 // A season's whole plan, as one person is shown it.
+import json { Json }
 import time { Date }
 import ./booking { Booking, Note, ShipmentDetails }
 import ./calendar { days_after, max_weeks }
@@ -25,26 +26,35 @@ pub data PlannedShipment {
   key id: Text,
   market_id: Text,
   market: Text,
-  days_now: Int,     // The market's sailing time today, which any new dates use.
-  days_at_sea: Int,  // The same until its week has ended, and then the time as that week ended.
+  // The market's sailing time today, which any new dates use.
+  market_days: Int,
+  // How long this shipment takes. It's `market_days` until its week has ended, and from then on
+  // the market's time as that week ended.
+  voyage_days: Int,
   week: Size,
   booking: Booking,
   is_mine: Bool,
   note: Note,  // This is blank unless it's mine.
 }
 
+// They're sent under their first names, so that a tab that's open through an upgrade still works.
+pub PlannedShipment is Json {
+  market_days as "days_now"
+  voyage_days as "days_at_sea"
+}
+
 pub fn PlannedShipment.load(self) -> Load { Load { week: @week, trays: @booking.trays } }
 
 pub fn PlannedShipment.due(self) -> Date {
-  claim result.day_number() == @booking.arrives.day_number() - @booking.sailing_days + @days_at_sea
+  claim result.day_number() == @booking.arrives.day_number() - @booking.sailing_days + @voyage_days
 
-  days_after(@booking.sails(), @days_at_sea)
+  days_after(@booking.sails(), @voyage_days)
 }
 
 // Returns how long the sailing would take if it loaded in this week, which is its own or an open
 // one.
 pub fn PlannedShipment.days_from(self, week: Int) -> Int {
-  if week == @week { @days_at_sea } else { @days_now }
+  if week == @week { @voyage_days } else { @market_days }
 }
 
 // Returns none if it's due on the day that was planned.
@@ -52,7 +62,7 @@ pub fn PlannedShipment.new_arrival(self) -> Date? {
   claim (result is none) == (@due().day_number() == @booking.arrives.day_number())
   claim result is none or result == @due()
 
-  if @days_at_sea == @booking.sailing_days { none } else { @due() }
+  if @voyage_days == @booking.sailing_days { none } else { @due() }
 }
 
 pub fn PlannedShipment.details(self) -> ShipmentDetails {

@@ -18,8 +18,8 @@ fn plan_of(packing: Packing, sailings: [Sailing], weeks_ended: Int = 0) -> Plan 
       id: "{at}",
       market_id: market,
       market,
-      days_now: 14,
-      days_at_sea: 14,
+      market_days: 14,
+      voyage_days: 14,
       week: week - 1,
       booking: Booking { arrives, sailing_days: 14, trays },
       is_mine: false,

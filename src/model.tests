@@ -376,7 +376,7 @@ fn compare(board: Board, model: Model) {
     due = model.due(sailing)
     expect shown.due() == due
     expect shown.new_arrival() == if due == shown.booking.arrives { none } else { some(due) }
-    expect shown.days_now == model.days_to(sailing.market)
+    expect shown.market_days == model.days_to(sailing.market)
   }
 
   compare_proposals(board, model)

@@ -59,8 +59,8 @@ fn planned(user_id: Str, db: State, supply: Supply, id: Str, saved: Shipment) ->
     id,
     market_id: saved.market_id,
     market: market.name,
-    days_now: market.sailing_days,
-    days_at_sea: if supply.has_ended(saved.week) {
+    market_days: market.sailing_days,
+    voyage_days: if supply.has_ended(saved.week) {
       market.days_before(supply.calendar.monday(saved.week + 1))
     } else {
       market.sailing_days
@@ -87,14 +87,14 @@ spec fn has_the_seasons_stock(plan: Plan, db: State, now: Moment, id: Str) -> Bo
 spec fn has_its_markets_times(shown: PlannedShipment, db: State, now: Moment, id: Str) -> Bool {
   season = db.seasons.row(id) else return false
   market = db.markets.row(shown.market_id) else return false
-  shown.days_now == market.sailing_days
+  shown.market_days == market.sailing_days
     and if season.is_past(shown.week, now) {
       any monday: Date {
         monday.day_number() == season.starts.day_number() + 7 * (shown.week + 1)
-          and shown.days_at_sea == market.days_before(monday)
+          and shown.voyage_days == market.days_before(monday)
       }
     } else {
-      shown.days_at_sea == market.sailing_days
+      shown.voyage_days == market.sailing_days
     }
 }
 

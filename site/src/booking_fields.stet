@@ -40,8 +40,8 @@ pub view BookingFields(
   fn move_to(picked: Int) {
     if @week == picked { return }
     weekday = @arrives.map(day => @calendar.day_in_week(days_after(day, -sailing_days))) else 0
-    days_now = saved?.days_now else sailing_days
-    @details.booking.arrives.set(days_after(@calendar.monday(picked), weekday + days_now))
+    market_days = saved?.market_days else sailing_days
+    @details.booking.arrives.set(days_after(@calendar.monday(picked), weekday + market_days))
     on.move()
   }
 

@@ -36,7 +36,12 @@ view EditDialog(plan: Plan, shipment: PlannedShipment, on.close) {
   var is_recounted = false
   live keeps_dates =
     not @is_recounted and @draft.booking.arrives.value() == shipment.booking.arrives
-  live sailing_days = if @keeps_dates { shipment.booking.sailing_days } else { shipment.days_now }
+  live sailing_days = if @keeps_dates {
+    shipment.booking.sailing_days
+  } else {
+    shipment.market_days
+  }
+
   live has_ended = plan.supply.has_ended(shipment.week)
   live typed = Booking {
     arrives: @draft.booking.arrives.value() else shipment.booking.arrives,
@@ -44,7 +49,7 @@ view EditDialog(plan: Plan, shipment: PlannedShipment, on.close) {
     trays: @draft.booking.trays.value() else shipment.booking.trays,
   }
 
-  live recounted = Booking { ..@typed, sailing_days: shipment.days_now }
+  live recounted = Booking { ..@typed, sailing_days: shipment.market_days }
 
   // Other dates may be in another week, which would give up all of it.
   fn cut_to(trays: Trays) {
