@@ -51,12 +51,6 @@ pub fn PlannedShipment.due(self) -> Date {
   days_after(@booking.sails(), @voyage_days)
 }
 
-// Returns how long the sailing would take if it loaded in this week, which is its own or an open
-// one.
-pub fn PlannedShipment.days_from(self, week: Int) -> Int {
-  if week == @week { @voyage_days } else { @market_days }
-}
-
 // Returns none if it's due on the day that was planned.
 pub fn PlannedShipment.new_arrival(self) -> Date? {
   claim (result is none) == (@due().day_number() == @booking.arrives.day_number())

@@ -2,12 +2,13 @@
 // whether the trays are there.
 import editing { Draft }
 import icons { Icon }
-import ../../share/booking { Booking, ShipmentDetails }
+import ../../share/booking { ShipmentDetails }
 import ../../share/calendar { days_after }
 import ../../share/plan { Plan, PlannedShipment }
-import ../../share/stock { Load, no_load }
-import ../../share/supply { Supply }
+import ../../share/stock { no_load }
+import ../../share/supply
 import ../../share/words
+import ./ended_week
 import ./layout { Field }
 import ./stock_chart { Legend, StockChart }
 import ./verdict { Verdict }
@@ -26,7 +27,8 @@ pub view BookingFields(
   live arrives = @details.booking.arrives.value()
   live week = @arrives.map(day => @calendar.count_back(day, sailing_days))
   live wanted = @details.booking.value()
-  live closed = closed_weeks(plan.supply, saved, @details.booking.trays.value() else @holds.trays)
+  live closed =
+    ended_week.closed_weeks(plan.supply, saved, @details.booking.trays.value() else @holds.trays)
 
   task follow_sailing_time {
     restart on sailing_days
@@ -62,10 +64,10 @@ pub view BookingFields(
         <Icon name={icons.ship}/>
         "Loads in week {week + 1}, sailing on {words.day(days_after(day, -sailing_days))} for {words.days(sailing_days)}."
       </p>
-      if @wanted is none and not plan.supply.has_ended(week) and plan.supply.can_leave(@holds) {
+      if @wanted is none and ended_week.room(plan.supply, week, @holds) is some(room) {
         <p>
           <Icon name={icons.package}/>
-          "It can have up to {words.trays(stock.room(plan.supply.stock, week, @holds))}."
+          "It can have up to {words.trays(room)}."
         </p>
       }
     } else if @wanted is none {
@@ -89,7 +91,7 @@ pub view BookingFields(
       }
     </p>
     <StockChart
-      supply={@wanted.map(it => preview(plan.supply, it, @holds)) else plan.supply}
+      supply={@wanted.map(it => ended_week.preview(plan.supply, it, @holds)) else plan.supply}
       selected={@week}
       closed={@closed}
       on.pick={move_to(value)}
@@ -106,18 +108,4 @@ pub view BookingFields(
       />
     </label>
   </div>
-}
-
-// A change that gives up too much isn't drawn, since that would show trays at sea as free.
-fn preview(supply: Supply, wanted: Booking, holds: Load) -> Supply {
-  if supply.misfit(wanted, holds) is some(:at_sea) { supply } else { supply.trying(wanted, holds) }
-}
-
-// Once a shipment's week has ended, it's only offered the other weeks that it could be saved in.
-fn closed_weeks(supply: Supply, saved: PlannedShipment?, trays: Int) -> List<Int> {
-  shipment = saved else return []
-  if not supply.has_ended(shipment.week) { return [] }
-  List
-    .filled_by(supply.stock.size, week => week)
-    .filter(week => week != shipment.week and not supply.can_move(week, trays, shipment.load()))
 }

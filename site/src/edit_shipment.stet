@@ -4,12 +4,12 @@ import editing { Draft }
 import widgets/dialog
 import widgets/toasts
 import ../../share/booking { Booking, Trays }
-import ../../share/calendar { days_after }
 import ../../share/plan { Plan, PlannedShipment }
 import ../../share/words
 import ../../src/shipments
+import ./arrival_notice { ArrivalNotice }
 import ./booking_fields { BookingFields }
-import ./past_week_notice { PastWeekNotice, no_way_back }
+import ./ended_week { EndedWeekArrival, EndedWeekNotice, no_way_back }
 
 // Draws the dialog while `id` is that of one of the plan's shipments.
 pub view ShipmentEditor(plan: Plan, edit id: Text?) {
@@ -49,8 +49,6 @@ view EditDialog(plan: Plan, shipment: PlannedShipment, on.close) {
     trays: @draft.booking.trays.value() else shipment.booking.trays,
   }
 
-  live recounted = Booking { ..@typed, sailing_days: shipment.market_days }
-
   // Other dates may be in another week, which would give up all of it.
   fn cut_to(trays: Trays) {
     @is_recounted = false
@@ -81,19 +79,18 @@ view EditDialog(plan: Plan, shipment: PlannedShipment, on.close) {
     >
       <h2>"Change a shipment to {shipment.market}"</h2>
       if @has_ended {
-        <PastWeekNotice plan={plan} shipment={shipment} on.cut={cut_to(value)}/>
-      }
-      if explain_arrival(plan, shipment, @typed) is some(explanation) {
-        <div class="alert warning new-arrival">
-          <p>
-            "{explanation} "
-            if not @has_ended or is_worth_offering(plan, shipment, @recounted) {
-              <button type="button" class="link" on.click={@is_recounted = true}>
-                "Count back again"
-              </button>
-            }
-          </p>
-        </div>
+        <EndedWeekNotice plan={plan} shipment={shipment} on.cut={cut_to(value)}/>
+        <EndedWeekArrival
+          supply={plan.supply}
+          shipment={shipment}
+          booking={@typed}
+          on.recount={@is_recounted = true}
+        />
+      } else if @keeps_dates and shipment.new_arrival() is some(due) {
+        <ArrivalNotice
+          text="The sailing now takes {words.days(shipment.market_days)}, so this would arrive on {words.day(due)}."
+          on.recount={@is_recounted = true}
+        />
       }
       <BookingFields
         plan={plan}
@@ -119,22 +116,4 @@ view EditDialog(plan: Plan, shipment: PlannedShipment, on.close) {
       </footer>
     </form>
   </dialog.Dialog>
-}
-
-// Returns none if the shipment would arrive on the booking's own day.
-fn explain_arrival(plan: Plan, shipment: PlannedShipment, booking: Booking) -> Text? {
-  days = shipment.days_from(booking.loading_week(plan.supply.calendar))
-  if days == booking.sailing_days { return none }
-  due = words.day(days_after(booking.sails(), days))
-  if plan.supply.has_ended(shipment.week) {
-    "The sailing took {words.days(days)} when its week ended, which makes its arrival {due}."
-  } else {
-    "The sailing now takes {words.days(days)}, so this would arrive on {due}."
-  }
-}
-
-// Once its week has ended, new dates may be refused, or may still not be when it arrives.
-fn is_worth_offering(plan: Plan, shipment: PlannedShipment, recounted: Booking) -> Bool {
-  plan.supply.misfit(recounted, shipment.load()) is none
-    and explain_arrival(plan, shipment, recounted) is none
 }

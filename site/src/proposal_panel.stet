@@ -10,8 +10,8 @@ import ../../src/markets { Managers }
 import ../../src/proposals
 import ../../src/standings { Ask, ShownProposal, Standing }
 import ./cuts_table { CutsTable }
+import ./ended_week { no_way_back }
 import ./layout { Field }
-import ./past_week_notice { no_way_back }
 
 pub view ProposalPanel(plan: Plan, proposal: ShownProposal, managers: Managers, is_planner: Bool) {
   live decision = calls.deciding_on(proposal.id)

@@ -4,8 +4,9 @@ import icons { Icon }
 import ../../share/booking { Booking, Trays }
 import ../../share/plan { Plan, PlannedShipment }
 import ../../share/stock { no_load }
-import ../../share/supply { Supply }
 import ../../share/words
+import ./ended_week { CutOffer }
+import ./resize_button { ResizeButton }
 
 pub view Verdict(
   plan: Plan,
@@ -38,33 +39,12 @@ pub view Verdict(
     <p class="warning">
       <Icon name={icons.triangle_alert}/>"Its week is still {words.trays(-left[week])} short."
     </p>
-    // A week that has ended may be missing less than it's short, and has an offer of its own.
-    if not supply.has_ended(week) {
-      <CutOffer supply={preview} week={week} trays={wanted.trays} on.resize={on.resize(value)}/>
-    }
+    <CutOffer supply={preview} week={week} trays={wanted.trays} on.resize={on.resize(value)}/>
   } else {
     <p class="success">
       <Icon name={icons.circle_check}/>
       "It fits, with {words.trays(stock.free(left, week))} to spare."
     </p>
-  }
-}
-
-// `supply` is as it would be with the shipment's `trays`, which leave their open week short.
-view CutOffer(supply: Supply, week: Int, trays: Int, on.resize: Trays) {
-  (shortage, cut) = (-supply.stock[week], supply.left_to_cut(week))
-
-  if cut < shortage {
-    part: Text = if cut == 0 {
-      "All of that"
-    } else {
-      "{(shortage - cut).with_commas()} of those {shortage.with_commas()}"
-    }
-
-    <p><Icon name={icons.history}/>"{part} must come off weeks that have ended."</p>
-  }
-  if cut > 0 {
-    <div class="row"><ResizeButton trays={trays - cut} on.resize={on.resize(value)}/></div>
   }
 }
 
@@ -78,13 +58,4 @@ view Starved(plan: Plan, week: Int, saved: PlannedShipment?) {
       "Any more would starve {words.listed(markets)} in week {tightest + 1}."
     </p>
   }
-}
-
-// Draws nothing unless `trays` is enough for a shipment.
-pub view ResizeButton(trays: Int, on.resize: Trays) {
-  amount = Trays.of(trays) else return
-
-  <button type="button" class="small" on.click={on.resize(amount)}>
-    "Make it {amount.with_commas()}"
-  </button>
 }
