@@ -12,6 +12,13 @@ import ./main { play }
 
 with scenarios
 
+// Japan's 300 trays sail on 3 March, to arrive on the 17th.
+fn one_sailing() -> Board {
+  board = set_up()
+  _ = board.ship_to_japan(march(17), 300)
+  board
+}
+
 // Before a shipment's week has ended
 
 test "a new sailing time moves no shipment, and is needed for any new date" {
@@ -83,6 +90,29 @@ test "a form saves the time that it shows, which is today's just if it has new d
   })
 }
 
+test "a form saves the time that it shows when its manager takes another device's" with test_tabs {
+  play(() => {
+    board = one_sailing()
+    board.retime(:japan, 15)
+    tab = open_shipments(board, board.ann)
+    tab.click("Change Japan's arrival on 17 Mar")
+    tab.type("Trays", "250")
+    was = board.first_shipment(:japan)
+    _ = board.ann.send(changing(was.id, was.booking, Booking { ..was.booking, sailing_days: 15 }))
+    wait(15s)
+    board.retime(:japan, 16)
+    wait(15s)
+    tab.click("Count back again")
+    tab.click("Save")
+    tab.click("Use theirs")
+    shown = copy verdict(tab)[0]
+    tab.click("Save")
+    expect board.plan().shipments[0].booking
+      == Booking { ..was.booking, sailing_days: 15, trays: 250 }
+    expect shown == "Loads in week 1, sailing on 2 Mar for 15 days."
+  })
+}
+
 test "the download has the day on which a slower sailing now arrives" with test_tabs {
   play(() => {
     board = busy_board()
@@ -150,13 +180,6 @@ test "each week that's picked is the one that loads, on the ship's own weekday" 
 }
 
 // Once its week has ended
-
-// Japan's 300 trays sail on 3 March, to arrive on the 17th.
-fn one_sailing() -> Board {
-  board = set_up()
-  _ = board.ship_to_japan(march(17), 300)
-  board
-}
 
 // Returns the first shipment's arrival and status in the list, and "Now arrives" in the download.
 fn listed(board: Board) -> List<Text> {

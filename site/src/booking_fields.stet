@@ -2,7 +2,8 @@
 // whether the trays are there.
 import editing { Draft }
 import icons { Icon }
-import ../../share/booking { ShipmentDetails }
+import time { Date }
+import ../../share/booking { Booking, ShipmentDetails }
 import ../../share/calendar { days_after }
 import ../../share/plan { Plan, PlannedShipment }
 import ../../share/stock { no_load }
@@ -13,36 +14,37 @@ import ./layout { Field }
 import ./stock_chart { Legend, StockChart }
 import ./verdict { Verdict }
 
-// `saved` is none for a new shipment. `on.move` says that it's been moved to another week, and so
-// needs its market's current sailing time.
+// Stands for the field that the sailing time doesn't have, and draws nothing. It enters `days` in
+// the draft whenever that changes, which the planner can make it do while the form is open.
+pub view SailingTime(days: Int, edit booking: Draft<Booking>) {
+  task keep_in_draft {
+    restart on days
+
+    if @booking.sailing_days.value() != days { @booking.sailing_days.set(days) }
+  }
+}
+
+// `saved` is none for a new shipment. Picking another week works out an arrival by `market_days`,
+// and `on.move` then says that it has new dates.
 pub view BookingFields(
   plan: Plan,
-  sailing_days: Int,
+  market_days: Int,
   saved: PlannedShipment?,
   edit details: Draft<ShipmentDetails>,
   on.move,
 ) {
   live calendar = plan.supply.calendar
   live holds = saved?.load() else no_load
-  live arrives = @details.booking.arrives.value()
-  live week = @arrives.map(day => @calendar.count_back(day, sailing_days))
   live wanted = @details.booking.value()
+  live sails = sailing_day(@details.booking)
+  live week = @sails.map(day => @calendar.week_of(day))
   live closed =
     ended_week.closed_weeks(plan.supply, saved, @details.booking.trays.value() else @holds.trays)
-
-  task follow_sailing_time {
-    restart on sailing_days
-
-    if @details.booking.sailing_days.value() != sailing_days {
-      @details.booking.sailing_days.set(sailing_days)
-    }
-  }
 
   // A ship usually keeps to its day of the week, so this does too.
   fn move_to(picked: Int) {
     if @week == picked { return }
-    weekday = @arrives.map(day => @calendar.day_in_week(days_after(day, -sailing_days))) else 0
-    market_days = saved?.market_days else sailing_days
+    weekday = @sails.map(day => @calendar.day_in_week(day)) else 0
     @details.booking.arrives.set(days_after(@calendar.monday(picked), weekday + market_days))
     on.move()
   }
@@ -59,10 +61,11 @@ pub view BookingFields(
     />
   </div>
   <div class="verdict" role="status">
-    if @arrives is some(day) and @week is some(week) and 0 <= week < @calendar.weeks {
+    if (@sails, @week, @details.booking.sailing_days.value()) is (some(day), some(week), some(days))
+        and 0 <= week < @calendar.weeks {
       <p>
         <Icon name={icons.ship}/>
-        "Loads in week {week + 1}, sailing on {words.day(days_after(day, -sailing_days))} for {words.days(sailing_days)}."
+        "Loads in week {week + 1}, sailing on {words.day(day)} for {words.days(days)}."
       </p>
       if @wanted is none and ended_week.room(plan.supply, week, @holds) is some(room) {
         <p>
@@ -108,4 +111,9 @@ pub view BookingFields(
       />
     </label>
   </div>
+}
+
+// This is known as soon as there's an arrival, even if there are no trays yet.
+fn sailing_day(booking: Draft<Booking>) -> Date? {
+  days_after(try booking.arrives.value(), -(try booking.sailing_days.value()))
 }

@@ -8,7 +8,7 @@ import ../../share/plan { Plan, PlannedShipment }
 import ../../share/words
 import ../../src/shipments
 import ./arrival_notice { ArrivalNotice }
-import ./booking_fields { BookingFields }
+import ./booking_fields { BookingFields, SailingTime }
 import ./ended_week { EndedWeekArrival, EndedWeekNotice, no_way_back }
 
 // Draws the dialog while `id` is that of one of the plan's shipments.
@@ -32,22 +32,15 @@ pub view ChangeButton(plan: Plan, shipment: PlannedShipment, edit id: Text?) {
 
 view EditDialog(plan: Plan, shipment: PlannedShipment, on.close) {
   live decision = calls.deciding_on(shipment.details())
-  var draft = Draft.of(shipment.details())
-  var is_recounted = false
-  live keeps_dates =
-    not @is_recounted and @draft.booking.arrives.value() == shipment.booking.arrives
-  live sailing_days = if @keeps_dates {
-    shipment.booking.sailing_days
-  } else {
-    shipment.market_days
-  }
-
   live has_ended = plan.supply.has_ended(shipment.week)
-  live typed = Booking {
-    arrives: @draft.booking.arrives.value() else shipment.booking.arrives,
-    sailing_days: @sailing_days,
-    trays: @draft.booking.trays.value() else shipment.booking.trays,
-  }
+
+  // Every part of the form draws from this, and Save sends it.
+  var draft = Draft.of(shipment.details())
+
+  // A shipment keeps its own sailing time until it's given new dates, which use its market's (rule
+  // 6 in NOTES.md). Counting back again, or picking a week, does that even if its arrival stays.
+  var is_recounted = false
+  live has_new_dates = @is_recounted or @draft.booking.arrives.value() != shipment.booking.arrives
 
   // Other dates may be in another week, which would give up all of it.
   fn cut_to(trays: Trays) {
@@ -83,18 +76,22 @@ view EditDialog(plan: Plan, shipment: PlannedShipment, on.close) {
         <EndedWeekArrival
           supply={plan.supply}
           shipment={shipment}
-          booking={@typed}
+          booking={as_typed(@draft.booking, shipment.booking)}
           on.recount={@is_recounted = true}
         />
-      } else if @keeps_dates and shipment.new_arrival() is some(due) {
+      } else if not @has_new_dates and shipment.new_arrival() is some(due) {
         <ArrivalNotice
           text="The sailing now takes {words.days(shipment.market_days)}, so this would arrive on {words.day(due)}."
           on.recount={@is_recounted = true}
         />
       }
+      <SailingTime
+        days={if @has_new_dates { shipment.market_days } else { shipment.booking.sailing_days }}
+        booking={edit @draft.booking}
+      />
       <BookingFields
         plan={plan}
-        sailing_days={@sailing_days}
+        market_days={shipment.market_days}
         saved={shipment}
         details={edit @draft}
         on.move={@is_recounted = true}
@@ -116,4 +113,13 @@ view EditDialog(plan: Plan, shipment: PlannedShipment, on.close) {
       </footer>
     </form>
   </dialog.Dialog>
+}
+
+// A field that doesn't hold a value yet is read as it's saved.
+fn as_typed(draft: Draft<Booking>, saved: Booking) -> Booking {
+  Booking {
+    arrives: draft.arrives.value() else saved.arrives,
+    sailing_days: draft.sailing_days.value() else saved.sailing_days,
+    trays: draft.trays.value() else saved.trays,
+  }
 }

@@ -50,15 +50,14 @@ fn explain(plan: Plan, shipment: PlannedShipment) -> Text {
 }
 
 // Gives the day on which such a shipment would arrive, if that isn't the booking's. Counting back
-// again is only offered if it would be saved, and would put that right.
+// again is only offered if it would be saved, and would clear the mark.
 pub view EndedWeekArrival(supply: Supply, shipment: PlannedShipment, booking: Booking, on.recount) {
-  days = days_to_arrive(supply, shipment, booking)
-
-  if days == booking.sailing_days { return }
+  if not would_be_marked(supply, shipment, booking) { return }
 
   recounted = Booking { ..booking, sailing_days: shipment.market_days }
   is_worth_recounting = supply.misfit(recounted, shipment.load()) is none
-    and days_to_arrive(supply, shipment, recounted) == recounted.sailing_days
+    and not would_be_marked(supply, shipment, recounted)
+  days = shipment.voyage_days
   due = words.day(days_after(booking.sails(), days))
 
   <ArrivalNotice
@@ -68,10 +67,10 @@ pub view EndedWeekArrival(supply: Supply, shipment: PlannedShipment, booking: Bo
   />
 }
 
-// Only a move to another week, which has to be open, changes how long its sailing takes.
-fn days_to_arrive(supply: Supply, shipment: PlannedShipment, booking: Booking) -> Int {
-  stays_put = booking.loading_week(supply.calendar) == shipment.week
-  if stays_put { shipment.voyage_days } else { shipment.market_days }
+// For as long as it stays in its week, it takes the time that it left with, whatever its dates.
+fn would_be_marked(supply: Supply, shipment: PlannedShipment, booking: Booking) -> Bool {
+  booking.loading_week(supply.calendar) == shipment.week
+    and booking.sailing_days != shipment.voyage_days
 }
 
 // Once a shipment's week has ended, it's only offered the other weeks that it could be saved in.

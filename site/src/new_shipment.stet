@@ -7,7 +7,7 @@ import ../../share/calendar { days_after }
 import ../../share/plan { Plan }
 import ../../src/markets { ListedMarket }
 import ../../src/shipments
-import ./booking_fields { BookingFields }
+import ./booking_fields { BookingFields, SailingTime }
 
 // Draws nothing for someone who manages no market. `week` is the loading week to begin with.
 pub view NewShipmentButton(plan: Plan, week: Int, children: view(), ...button) {
@@ -75,9 +75,10 @@ view NewShipmentDialog(
           </select>
         </label>
       }
+      <SailingTime days={@market.details.sailing_days} booking={edit @draft.booking}/>
       <BookingFields
         plan={plan}
-        sailing_days={@market.details.sailing_days}
+        market_days={@market.details.sailing_days}
         saved={none}
         details={edit @draft}
       />

@@ -20,6 +20,7 @@ pub view Verdict(
   preview = supply.trying(wanted, holds)
   left = preview.stock
 
+  // Its notice already says that it can't be changed.
   if saved is some(shipment) and supply.has_sailed(shipment.week) { return }
 
   if supply.misfit(wanted, holds) is some(misfit) {
