@@ -296,6 +296,7 @@ pub State is saved_state.Stored {
 
   // This runs after every change, whichever mutation or job made it. If a rule is broken, nothing
   // is saved. Each `proved require` has `stet prove` show that no change can break its rule.
+  // Keep each rule in this function, since `stet review` loses track of one that's in a helper.
   fn rules(before: State, after: State, edit tx: saved_state.Tx) {
     // A new table won't compile until it's listed here. Give it a rule, and test that in
     // state.tests.
@@ -306,89 +307,115 @@ pub State is saved_state.Stored {
     same_shipments = shipments.all_changes(before.shipments, (_, _, _) => false)
     same_proposals = proposals.all_changes(before.proposals, (_, _, _) => false)
 
+    // Who may change what (rules 9 to 11 in NOTES.md)
+
     own_name = names.all_changes(before.names, (member_id, _, _) => member_id == tx.user_id)
-    kept_names = tx.keeps_rule("only a planner can set someone else's name", own_name or is_planner)
-    proved require kept_names
+    kept_own_name =
+      tx.keeps_rule("only a planner can set someone else's name", own_name or is_planner)
+    proved require kept_own_name
 
-    kept_seasons = tx.keeps_rule("only a planner can change a season", same_seasons or is_planner)
-    proved require kept_seasons
+    kept_who_edits_seasons =
+      tx.keeps_rule("only a planner can change a season", same_seasons or is_planner)
+    proved require kept_who_edits_seasons
 
-    kept_markets = tx.keeps_rule("only a planner can change a market", same_markets or is_planner)
-    proved require kept_markets
+    kept_who_edits_markets =
+      tx.keeps_rule("only a planner can change a market", same_markets or is_planner)
+    proved require kept_who_edits_markets
 
     own_shipments = rules.only_own_shipments(before, after, tx.user_id)
-    kept_owners = tx.keeps_rule("only a market's managers can change its shipments", own_shipments)
-    proved require kept_owners
+    kept_own_shipments =
+      tx.keeps_rule("only a market's managers can change its shipments", own_shipments)
+    proved require kept_own_shipments
 
     own_notes = rules.only_own_notes(before, after, tx.user_id)
-    kept_notes = tx.keeps_rule("only a market's managers can write its notes", own_notes)
-    proved require kept_notes
+    kept_own_notes = tx.keeps_rule("only a market's managers can write its notes", own_notes)
+    proved require kept_own_notes
+
+    // The fruit that's been promised (rules 3 and 5)
 
     weeks_stay = rules.seasons_keep_their_weeks(before, after)
-    kept_weeks = tx.keeps_rule("a season keeps the weeks that it has", weeks_stay)
-    proved require kept_weeks
+    kept_weeks_stay = tx.keeps_rule("a season keeps the weeks that it has", weeks_stay)
+    proved require kept_weeks_stay
 
     nobody_starved = rules.nobody_is_starved(before, after)
-    kept_promises = tx.keeps_rule("nobody takes trays that aren't free", nobody_starved)
-    proved require kept_promises
+    kept_nobody_starved = tx.keeps_rule("nobody takes trays that aren't free", nobody_starved)
+    proved require kept_nobody_starved
 
-    no_trimming = same_seasons or same_shipments
-    kept_shipments = tx.keeps_rule("a new estimate changes no shipment", no_trimming)
-    proved require kept_shipments
+    estimate_trims_nothing = same_seasons or same_shipments
+    kept_estimate_trims_nothing =
+      tx.keeps_rule("a new estimate changes no shipment", estimate_trims_nothing)
+    proved require kept_estimate_trims_nothing
 
-    no_moving = same_markets or same_shipments
-    kept_sailings = tx.keeps_rule("a change to a market changes no shipment", no_moving)
-    proved require kept_sailings
+    // Sailing times (rule 6)
 
-    is_current = rules.new_dates_use_the_markets_time(before, after)
-    kept_times = tx.keeps_rule("a new date uses its market's sailing time", is_current)
-    proved require kept_times
+    market_moves_nothing = same_markets or same_shipments
+    kept_market_moves_nothing =
+      tx.keeps_rule("a change to a market changes no shipment", market_moves_nothing)
+    proved require kept_market_moves_nothing
 
-    times_stay = rules.past_sailing_times_stay(before, after, tx.now)
-    kept_arrivals = tx.keeps_rule("a market's past sailing times never change", times_stay)
-    proved require kept_arrivals
+    new_dates_use_todays_time = rules.new_dates_use_the_markets_time(before, after)
+    kept_new_dates_use_todays_time =
+      tx.keeps_rule("a new date uses its market's sailing time", new_dates_use_todays_time)
+    proved require kept_new_dates_use_todays_time
 
-    past_stays = rules.the_past_is_kept(before, after, tx.now)
-    kept_past = tx.keeps_rule("nobody ships in the past, or changes what has sailed", past_stays)
-    proved require kept_past
+    past_times_stay = rules.past_sailing_times_stay(before, after, tx.now)
+    kept_past_times_stay =
+      tx.keeps_rule("a market's past sailing times never change", past_times_stay)
+    proved require kept_past_times_stay
 
-    only_missing = rules.only_missing_trays_come_off(before, after, tx.now)
-    kept_at_sea = tx.keeps_rule("a past week gives up no more than it's missing", only_missing)
-    proved require kept_at_sea
+    // Weeks that have ended (rule 7)
 
-    by_planner = rules.only_planners_propose(before, after, is_planner)
-    kept_proposers = tx.keeps_rule("only a planner can make or withdraw a proposal", by_planner)
-    proved require kept_proposers
+    past_is_closed = rules.the_past_is_kept(before, after, tx.now)
+    kept_past_is_closed =
+      tx.keeps_rule("nobody ships in the past, or changes what has sailed", past_is_closed)
+    proved require kept_past_is_closed
+
+    only_missing_trays = rules.only_missing_trays_come_off(before, after, tx.now)
+    kept_only_missing_trays =
+      tx.keeps_rule("a past week gives up no more than it's missing", only_missing_trays)
+    proved require kept_only_missing_trays
+
+    // Proposals (rules 13 to 15)
+
+    may_propose = rules.only_planners_propose(before, after, is_planner)
+    kept_may_propose = tx.keeps_rule("only a planner can make or withdraw a proposal", may_propose)
+    proved require kept_may_propose
 
     cuts_stay = rules.proposals_keep_their_cuts(before, after)
-    kept_cuts = tx.keeps_rule("a proposal's cuts never change", cuts_stay)
-    proved require kept_cuts
+    kept_cuts_stay = tx.keeps_rule("a proposal's cuts never change", cuts_stay)
+    proved require kept_cuts_stay
 
     own_answers = rules.markets_answer_once(before, after, tx.user_id)
-    kept_answers = tx.keeps_rule("only a market's managers answer for it, and once", own_answers)
-    proved require kept_answers
+    kept_own_answers =
+      tx.keeps_rule("only a market's managers answer for it, and once", own_answers)
+    proved require kept_own_answers
 
-    follows = rules.proposals_follow_their_shortages(before, after)
-    kept_shortages =
-      tx.keeps_rule("an estimate ends a proposal just if a shortage changes", follows)
-    proved require kept_shortages
+    proposal_follows_estimate = rules.proposals_follow_their_shortages(before, after)
+    kept_proposal_follows_estimate = tx.keeps_rule(
+      "an estimate ends a proposal just if a shortage changes",
+      proposal_follows_estimate,
+    )
+    proved require kept_proposal_follows_estimate
 
-    have_ended = rules.needless_proposals_end(before, after)
-    kept_endings = tx.keeps_rule("a proposal ends with its shortfall", have_ended)
-    proved require kept_endings
+    no_needless_proposal = rules.needless_proposals_end(before, after)
+    kept_no_needless_proposal =
+      tx.keeps_rule("a proposal ends with its shortfall", no_needless_proposal)
+    proved require kept_no_needless_proposal
+
+    // The history (rule 8)
 
     is_recorded = (same_seasons and same_markets and same_shipments and same_proposals)
       or history.size() > before.history.size()
-    kept_record = tx.keeps_rule("every change is in the history", is_recorded)
-    proved require kept_record
+    kept_is_recorded = tx.keeps_rule("every change is in the history", is_recorded)
+    proved require kept_is_recorded
 
     is_signed = history.all_new_values(before.history, it => it.author_id, id => id == tx.user_id)
-    kept_signatures = tx.keeps_rule("nobody signs the history for someone else", is_signed)
-    proved require kept_signatures
+    kept_is_signed = tx.keeps_rule("nobody signs the history for someone else", is_signed)
+    proved require kept_is_signed
 
-    is_fixed = history.all_old_rows(before.history, _ => false)
-    kept_history = tx.keeps_rule("the history is never changed", is_fixed)
-    proved require kept_history
+    history_stays = history.all_old_rows(before.history, _ => false)
+    kept_history_stays = tx.keeps_rule("the history is never changed", history_stays)
+    proved require kept_history_stays
   }
 
   // A release also tests these on the rows that it starts with.
