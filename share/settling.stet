@@ -43,6 +43,7 @@ pub proof fn needed_cuts_lower_the_worst_shortage(before: [Int], after: [Int], c
   require after.size == before.size and is_needed(before, cuts)
   require every week in 0..after.size { after[week] == before[week] + off_by(cuts, week) }
   claim worst_shortage(after) == worst_shortage(before) - all_off(cuts)
+  claim stock.starves_nobody(before, after)
 
   prove every week: Int { 0 <= off_by(cuts, week) <= all_off(cuts) }
 }

@@ -3,13 +3,16 @@
 import calls { Seen }
 import server/backend { Tx }
 import ../share/cuts { Cut }
-import ../share/settling { all_off, off_by, off_in }
+import ../share/settling { all_off, off_by }
 import ../share/stock { worst_shortage }
 import ../share/supply { Supply }
 import ../share/words
 import ./access
 import ./cutting
-import ./entitlements { are_made, asked_of, can_be_made, changes_no_shipment, may_answer }
+import ./entitlements {
+  are_made, asked_of, can_be_made, changes_no_shipment, may_answer, only_drops_notes_of,
+  takes_nothing_at_sea,
+}
 import ./history
 import ./state { Answer, Proposal, Reason, State }
 
@@ -48,28 +51,11 @@ export mutation accept(
   }
 
   // Nor one that's at sea.
-  claim if succeeds {
-    every cut in shown {
-      (old db).shipments.row(cut.shipment_id) is some(it)
-        and not (old db).has_sailed(it, old tx.now)
-    }
-  }
-
-  claim if succeeds and (old db).seasons.row(season_id) is some(row) {
-    every week in 0..row.packing.size {
-      not row.is_past(week, old tx.now) or off_in(shown, week) <= stock.missing(stock_before, week)
-    }
-  }
+  claim if succeeds { takes_nothing_at_sea(old db, old tx.now, season_id, shown) }
 
   // The proofs of the store's rules need these.
   claim if succeeds { cutting.have_come_off(old db, db, season_id, shown) }
-  claim if succeeds {
-    every id: Text {
-      identical(db.notes.row(id), old db.notes.row(id))
-        or (db.notes.row(id) is none and old db.notes.row(id)?.owner == market_id)
-    }
-  }
-
+  claim if succeeds { only_drops_notes_of(old db, db, market_id) }
   claim if succeeds { stock.starves_nobody(stock_before, db.stock(season_id)) }
 
   market = access.own_market(db, tx.user_id, market_id)
@@ -79,24 +65,13 @@ export mutation accept(
     fail calls.invalid("{market.name}'s cuts are out of date, so none was made. {why}")
   }
 
-  proof settling.only_missing_trays_are_taken(db.supply(season_id, season, tx.now), asked)
-  prove every week in 0..season.packing.size {
-    not season.is_past(week, tx.now) or off_in(asked, week) <= stock.missing(stock_before, week)
-  }
-
-  // So a week that has ended is short if it gives up any trays, and its shipments haven't sailed.
-  prove every cut in asked { off_in(asked, cut.week) > 0 }
-  prove every cut in asked {
-    cut.week >= season.packing.size
-      or not season.is_past(cut.week, tx.now)
-      or db.is_short(season_id, cut.week)
-  }
+  proof entitlements.cuts_that_can_be_made_spare_the_sea(db, tx.now, season_id, season, asked)
 
   save(edit db, season_id, proposal, market_id, :accepted)
   history.record(edit db, edit tx, season.name, "accepted {describe(market.name, asked)}.")
   cutting.make_cuts(edit db, edit tx, season_id, asked)
   db.end_needless_proposal(season_id)
-  prove every week: Int { off_by(asked, week) >= 0 }
+
   proof settling.needed_cuts_lower_the_worst_shortage(stock_before, db.stock(season_id), asked)
 }
 

@@ -3,10 +3,10 @@
 import server/private_rows { Private }
 import ../share/booking { Booking, ShipmentDetails }
 import ../share/cuts { Cut }
-import ../share/settling { is_needed, spares_the_sea }
+import ../share/settling { is_needed, off_in, spares_the_sea }
 import ../share/stock { Load, no_load }
 import ../share/supply { Supply }
-import ./state { Shipment, State }
+import ./state { Season, Shipment, State }
 
 pub spec fn is_current(db: State, market_id: Str, booking: Booking) -> Bool {
   db.markets.row(market_id)?.sailing_days == booking.sailing_days
@@ -142,6 +142,55 @@ pub spec fn are_made(before: State, after: State, asked: [Cut]) -> Bool {
     (any cut in asked { cut.shipment_id == id })
       or (after.shipments.row(id) == before.shipments.row(id)
         and identical(after.notes.row(id), before.notes.row(id)))
+  }
+}
+
+// Whether each note is as it was, unless it was this market's and has gone.
+pub spec fn only_drops_notes_of(before: State, after: State, market_id: Str) -> Bool {
+  every id: Text {
+    identical(after.notes.row(id), before.notes.row(id))
+      or (after.notes.row(id) is none and before.notes.row(id)?.owner == market_id)
+  }
+}
+
+// Whether none of the cuts' shipments has sailed, and no week that has ended gives up more than
+// it's missing.
+pub spec fn takes_nothing_at_sea(db: State, now: Moment, season_id: Str, asked: [Cut]) -> Bool {
+  (every cut in asked {
+    db.shipments.row(cut.shipment_id) is some(it) and not db.has_sailed(it, now)
+  })
+    and if db.seasons.row(season_id) is some(season) {
+      every week in 0..season.packing.size {
+        not season.is_past(week, now)
+          or off_in(asked, week) <= stock.missing(db.stock(season_id), week)
+      }
+    }
+}
+
+pub proof fn cuts_that_can_be_made_spare_the_sea(
+  db: State,
+  now: Moment,
+  season_id: Str,
+  season: Season,
+  asked: [Cut],
+) {
+  spec supply = db.supply(season_id, season, now)
+
+  require db.seasons.row(season_id) == season and can_be_made(db, season_id, supply, asked)
+
+  claim takes_nothing_at_sea(db, now, season_id, asked)
+
+  settling.only_missing_trays_are_taken(supply, asked)
+  prove every week in 0..season.packing.size {
+    not season.is_past(week, now) or off_in(asked, week) <= stock.missing(db.stock(season_id), week)
+  }
+
+  // So a week that has ended is short if it gives up any trays, and its shipments haven't sailed.
+  prove every cut in asked { off_in(asked, cut.week) > 0 }
+  prove every cut in asked {
+    cut.week >= season.packing.size
+      or not season.is_past(cut.week, now)
+      or db.is_short(season_id, cut.week)
   }
 }
 
