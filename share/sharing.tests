@@ -92,8 +92,8 @@ type Small = Int where 0 <= it <= 30
 type Week = Int where 1 <= it <= 5
 type Market = jp | es | cn
 
-// The ticket's steps, word for word. It returns what comes off each sailing, or the week that
-// can't be covered.
+// The steps of rule 12 in NOTES.md, one by one. It returns what comes off each sailing, or the week
+// that can't be covered.
 fn by_hand(packing: Packing, sailings: [Sailing], ended: Int, spared: [Text]) -> (List<Int>, Int?) {
   var left = sailings.map(it => it.2), start = 1
   cuttable = List.filled_by(sailings.size, at => at).filter(at => not spared.has(sailings[at].0))
@@ -132,7 +132,7 @@ fn short_by(packing: Packing, sailings: [Sailing], left: [Int], week: Int) -> In
   short
 }
 
-test "the cuts are those of the ticket's steps, and end the shortfall with no tray to spare" (
+test "the cuts are those of rule 12, and end the shortfall with no tray to spare" (
   packed: (Small, Small, Small, Small, Small),
   orders: List<(Market, Week, Small)>,
   weeks_ended: Week?,

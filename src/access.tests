@@ -44,8 +44,7 @@ test "no request makes the server panic" with scenarios {
 }
 
 // The first test lets a `:shared` route send anything. This one plays a scene twice, changing only
-// a secret, and fails if any route then sends an outsider something different. Copy it for each
-// thing that your app hides, such as a private title or a bid.
+// a secret, and fails if any route then sends an outsider something different. So do the next two.
 test "only a planner can tell what someone's email address is" with scenarios {
   set_time_limit(5m)
   two_worlds.run(play, worlds => {
@@ -147,7 +146,7 @@ test "a note isn't logged or mailed, and is hidden from its writer once she leav
   })
 }
 
-// List what a lower role may use after `except`, so that a route that's added later is refused too.
+// What a planner may use comes after `except`, so that a route that's added later is refused too.
 const only_for_admins = """
   /_calls/people/* except /_calls/people/list /_calls/people/invite /_calls/people/withdraw
   /_calls/people/set_disabled

@@ -1,13 +1,12 @@
 // Reads the settings for sending mail:
 // - SMTP: the mail relay's HOST:PORT. It has to offer TLS, unless it needs no login and has a local
-//   address, such as 10.0.0.5 or mail.internal. To print each mail instead, on your own machine,
-//   set it to log. `stet run` does that by itself if none of these is set.
+//   address, such as 10.0.0.5 or mail.internal. The value `log` prints each mail instead, as
+//   `stet run` does if none of these is set.
 // - SMTP_LOGIN: user:password@HOST, if the relay needs a login.
 // - MAIL_FROM: the sender's address.
-// - SITE_URL: where links lead, if a mail has any, such as https://app.example.com. To use it in
-//   place of HOSTS as well, pass it as `public_url` in `http.Config`.
+// - SITE_URL: where a mail's links lead, such as https://app.example.com.
 //
-// To have the server refuse to start without them, call `mailer` in main too.
+// The server starts without them. It then invites nobody, and keeps the managers' mail queued.
 import error
 import settings
 import smtp
@@ -26,7 +25,7 @@ pub fn mailer() -> Mailer {
   Mailer { relay, sender: address }
 }
 
-// Start a link with this, as in "{site_url}/seasons/{id}", which escapes the values.
+// A link that starts with this, as in "{site_url}/seasons/{id}", has its values escaped.
 pub fn site_url() -> Href {
   url = settings.url("SITE_URL") catch invalid { fail error.other("mail: {invalid}") }
   if url is some(public_url) { return "{public_url}" }

@@ -12,9 +12,10 @@ pub view NewMarketDialog(on.close) {
   var draft = Draft<MarketDetails>.blank()
 
   <dialog.Dialog aria-label="Add a market" on.close={on.close()}>
+    // Stet asks a form with a draft which record it's for. There's none yet, so any constant does.
     <form
       edits={edit @draft}
-      key={1}
+      key="new market"
       on.submit={
         _ = await Server.markets.add(form)
         form.reset()
