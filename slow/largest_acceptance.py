@@ -44,13 +44,12 @@ def call(export, **arguments):
 
 
 @contextlib.contextmanager
-def server(data):
+def server(data, log):
     settings = {
         "DATA": data, "PORT": str(port), "SMTP": "log",
         "ADMIN_EMAIL": login["email"], "ADMIN_PASSWORD": login["password"],
     }
-    quiet = subprocess.DEVNULL
-    with subprocess.Popen([program], env=os.environ | settings, stdout=quiet, stderr=quiet) as process:
+    with subprocess.Popen([program], env=os.environ | settings, stdout=log, stderr=log) as process:
         try:
             for _ in range(600):
                 with contextlib.suppress(ConnectionRefusedError), connect() as connection:
@@ -60,6 +59,20 @@ def server(data):
             yield
         finally:
             process.kill()
+
+
+@contextlib.contextmanager
+def mail_sent(log, count):
+    """Waits until the block has brought this many mails, each of which ends with the season's link."""
+    with open(log.name, "rb") as reader:
+        reader.seek(0, os.SEEK_END)
+        yield
+        printed, deadline = b"", time.monotonic() + 120
+        while printed.count(f"/seasons/{season}\n".encode()) < count:
+            assert time.monotonic() < deadline, "the mail wasn't sent"
+            time.sleep(0.2)
+            printed += reader.read()
+    time.sleep(2)  # A mail is printed just before the server saves that it has gone.
 
 
 def estimate(trays_each):
@@ -76,8 +89,8 @@ def fill_week(week):
             notes[added] = details["note"]
 
 
-with tempfile.TemporaryDirectory() as data:
-    with server(data):
+with tempfile.TemporaryDirectory() as data, tempfile.NamedTemporaryFile("ab") as log:
+    with server(data, log):
         call("account/sign_in", **login)
         admin = call("people/list")[0]["id"]
         unmanaged = {"name": "Japan", "sailing_days": 14, "manager_ids": []}
@@ -98,10 +111,14 @@ with tempfile.TemporaryDirectory() as data:
         ]
         call("proposals/propose", season_id=season, spared=[], seen=cuts)
         proposal = call("standings/get", season_id=season)["id"]
-        call("markets/update", id=market, change={"was": unmanaged, "now": managed})
+
+        # The new manager gets a warning and a request. If the save that follows either had to wait
+        # 10 seconds for the acceptance, that would be refused (NOTES.md).
+        with mail_sent(log, 2):
+            call("markets/update", id=market, change={"was": unmanaged, "now": managed})
         call("answers/accept", season_id=season, market_id=market, seen=proposal)
 
-    with server(data):
+    with server(data, log):
         lines = call("history/list", before=None)["items"]
         assert [it["note"] for it in lines] == [notes[it["id"]] for it in shipments[::-1][:50]]
         assert call("seasons/list")[0]["supply"]["stock"] == [0] * weeks
