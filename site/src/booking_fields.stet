@@ -15,7 +15,7 @@ import ./stock_chart { Legend, StockChart }
 import ./verdict { Verdict }
 
 // Stands for the field that the sailing time doesn't have, and draws nothing. It enters `days` in
-// the draft whenever that changes, which the planner can make it do while the form is open.
+// the draft. That takes a task, since the planner may change the market while the form is open.
 pub view SailingTime(days: Int, edit booking: Draft<Booking>) {
   task keep_in_draft {
     restart on days
